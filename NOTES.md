@@ -1,0 +1,28 @@
+# Notes
+
+## Open questions
+SPEC.md is a brief, so each of these was decided here. The cooperative should confirm them.
+
+- **What does a bend cost?** Prices go only by length and thin-end diameter, so a bend has to act
+  through one of those. A log's bow is taken off its thin end before it's classed. A mill that pays
+  by straightness grades would need another column in the price list.
+- **What kind of formula?** A polynomial in the relative distance from the tip, up to the fifth
+  power, which is the usual form of a relative taper curve. One formula serves the whole stand.
+- **Are prices for a log or for a cubic meter?** For a log. Mills work out volume by different
+  rules, and a list by volume converts once, row by row.
+- **What does "by tree size" mean?** By diameter at breast height alone, in whole centimeters,
+  since a crew can measure that at the tree.
+- **Are proceeds net of costs?** No. The brief gives no costs for felling or hauling.
+
+## Rules that must always hold
+1. My tree's logs, saw cuts, stump and leftover top add up exactly to its height in centimeters.
+2. A log is never priced as thicker than it is. Its diameter is rounded down into the highest class
+   that it reaches.
+3. An estimated height is always marked, and a height that I measured is never replaced.
+4. I'm credited with my own trees, each of them once, and the owners' totals add up to the stand's
+   value.
+5. The crew gets no more instructions than were asked for, exactly one of them fits each tree, and
+   no other set of that many would earn more.
+6. The fast loops price every tree exactly as cutting it log by log does.
+
+## Other rules
