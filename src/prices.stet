@@ -1,0 +1,60 @@
+// The sawmill's price list.
+import csv
+import ./input { Mistake }
+import ./trees { max_diameter_cm, max_height_cm }
+
+pub type Money = Decimal(2)
+
+// The price of one log. In hundredths, it fits a 32-bit lane.
+pub type Price = Money where 0 <= it <= 20_000_000, "has to be from 0 to 20000000"
+
+pub type LengthCm = Int where 50 <= it <= max_height_cm, "has to be from 50 to 12000"
+pub type ClassCm = Int where 1 <= it <= max_diameter_cm, "has to be from 1 to 1000"
+
+// A class runs from its own diameter up to the next class of the same length.
+pub data PriceClass { diameter_cm: ClassCm, price: Price }
+
+pub type PriceList { by_length: Map<Int, List<PriceClass>> }
+
+data Row { length_cm: LengthCm, diameter_cm: ClassCm, price: Price }
+Row is csv.Csv
+
+pub fn PriceList.parse(text: Str) -> PriceList {
+  var by_length = Map<Int, List<PriceClass>>()
+  input.each_row<Row>(text, (row, line) => {
+    edit classes = by_length.get_or_insert(row.length_cm, [])
+    if classes.any(class => class.diameter_cm == row.diameter_cm) {
+      message = "{row.length_cm} cm logs of {row.diameter_cm} cm already have a price"
+      fail Mistake { line, message }
+    }
+
+    classes.push(PriceClass { diameter_cm: row.diameter_cm, price: row.price })
+  })
+
+  if by_length.is_empty() { fail Mistake { message: "there are no prices" } }
+  PriceList { by_length }
+}
+
+// The classes that the mill buys in this length, in no particular order.
+pub fn PriceList.classes(self, length_cm: Int) -> [PriceClass] {
+  if @by_length.get(length_cm) is some(classes) { classes } else { [] }
+}
+
+// Rounds a diameter down into its class. Returns none if it's below them all.
+pub fn class_of(classes: [PriceClass], diameter_mm: Int) -> PriceClass? {
+  claim (result is none) == every class in classes { diameter_mm < 10 * class.diameter_cm }
+  claim if result is some(found) {
+    classes.has(found) and 10 * found.diameter_cm <= diameter_mm and every class in classes {
+      class.diameter_cm <= found.diameter_cm or diameter_mm < 10 * class.diameter_cm
+    }
+  }
+
+  var highest: PriceClass? = none
+  for class in classes {
+    if 10 * class.diameter_cm <= diameter_mm and class.diameter_cm > (highest?.diameter_cm else 0) {
+      highest = class
+    }
+  }
+
+  highest
+}

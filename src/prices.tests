@@ -1,0 +1,44 @@
+const header = "length_cm,diameter_cm,price\n"
+
+fn price_of(length_cm: Int, diameter_mm: Int) -> Text {
+  prices = PriceList.parse(header + "400,18,21.50\n400,40,0\n300,14,8\n400,14,12\n")
+  found = class_of(prices.classes(length_cm), diameter_mm) else return "unsold"
+  "{found.diameter_cm} cm at {found.price}"
+}
+
+fn refusal(text: Str) -> Text {
+  _ = PriceList.parse(text) catch mistake { return "{mistake.line else 0}: {mistake.message}" }
+  "accepted"
+}
+
+test "a diameter is rounded down into its class, whatever the order of the rows" {
+  expect price_of(400, each(-5, 0, 139)) == "unsold"
+  expect price_of(400, each(140, 179)) == "14 cm at 12.00"
+  expect price_of(400, each(180, 399)) == "18 cm at 21.50"
+  expect price_of(400, each(400, 99_999)) == "40 cm at 0.00"
+}
+
+test "each length has its own classes" {
+  expect price_of(300, 200) == "14 cm at 8.00"
+  expect price_of(350, 200) == "unsold"
+}
+
+test "a spreadsheet's file is read" {
+  text = "\u{feff}Price, Note ,LENGTH_CM , diameter_cm\r\n 9.5 ,\"posts, mostly\",300,14\r\n,,,\r\n"
+  expect PriceList.parse(text).classes(300) == [PriceClass { diameter_cm: 14, price: 9.5 }]
+}
+
+test "a mistake in the price list is refused, with its line" {
+  expect refusal(header + "400,14,12\n400,14,13\n")
+    == "3: 400 cm logs of 14 cm already have a price"
+  expect refusal(header + "4,14,12\n") == "2: length_cm: has to be from 50 to 12000"
+  expect refusal(header + "400,0,12\n") == "2: diameter_cm: has to be from 1 to 1000"
+  expect refusal(header + "400,14,-1\n") == "2: price: has to be from 0 to 20000000"
+  expect refusal(header + "400,14,1.005\n")
+    == "2: price: must be a number with at most 2 decimal places"
+  expect refusal(header + "400,14,\n")
+    == "2: price: is empty, but must be a number with at most 2 decimal places"
+  expect refusal(header + "400,14\n") == "2: a row has a different number of cells than the header"
+  expect refusal("length_cm,diameter_cm\n400,14\n") == "2: price: there's no column with this name"
+  expect refusal(each(header, "")) == "0: there are no prices"
+}
