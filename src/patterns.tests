@@ -1,0 +1,29 @@
+fn read_all(text: Str) -> Text {
+  price_list = PriceList.parse("length_cm,diameter_cm,price\n300,14,8\n400,14,12\n")
+  patterns = parse(text, price_list) catch mistake {
+    return "{mistake.line else 0}: {mistake.message}"
+  }
+
+  patterns.map(pattern => "{pattern}").join("; ")
+}
+
+test "a pattern is read from each line" {
+  expect read_all("\u{feff}# posts\r\n300...\r\n\r\n 400\t300 # two\n400 300 ... ")
+    == "300 ...; 400 300; 400 300 ..."
+}
+
+test "only a pattern with dots goes on" {
+  once = Pattern { lengths_cm: [400, 300] }
+  expect once.length_cm(0) == 400 and once.length_cm(1) == 300 and once.length_cm(2) is none
+
+  repeating = Pattern { ..once, repeats_last: true }
+  expect repeating.length_cm(0) == 400 and repeating.length_cm(each(1, 2, 99)) == 300
+}
+
+test "a mistake in a pattern is refused, with its line" {
+  expect read_all("300\n\n400 350") == "3: the price list has no logs of 350 cm"
+  expect read_all("4m") == "1: \"4m\" isn't a length in whole cm"
+  expect read_all("400 ... 300") == "1: \"...\" isn't a length in whole cm"
+  expect read_all("...") == "1: \"...\" needs a length to repeat"
+  expect read_all("# nothing\n") == "0: there are no patterns"
+}
