@@ -1,0 +1,142 @@
+// Cuts one tree by one pattern, a log at a time.
+import ./patterns { Pattern }
+import ./prices { LengthCm, Money, PriceClass, PriceList }
+import ./taper { Taper }
+import ./trees { BendMm, Trunk }
+
+// The stump and the felling cut stay below breast height, so every tree has room for them.
+pub type StumpCm = Int where 0 <= it <= 120, "has to be from 0 to 120"
+pub type KerfCm = Int where 0 <= it <= 10, "has to be from 0 to 10"
+
+// All that's the same for every tree in the stand. The kerf is the width of one saw cut.
+pub data Conditions { taper: Taper, price_list: PriceList, stump_cm: StumpCm, kerf_cm: KerfCm }
+
+pub data Piece {
+  start_cm: Int,  // above the ground
+  length_cm: LengthCm,
+  thin_end_mm: Int,
+  bow_mm: Int,
+  class: PriceClass,
+}
+
+// What becomes of a tree.
+pub type Cutting {
+  pub readonly height_cm: Int,
+  pub readonly stump_cm: Int,
+  pub readonly logs: List<Piece>,
+  pub readonly saw_cuts_cm: Int,
+  pub readonly top_cm: Int,
+}
+  claim @stump_cm + @logs.sum(log => log.length_cm) + @saw_cuts_cm + @top_cm == @height_cm
+  claim @stump_cm >= 0 and @saw_cuts_cm >= 0 and @top_cm >= 0
+
+pub fn Cutting.value(self) -> Money { @logs.sum(log => log.class.price) }
+
+// The length of the straight edge that a bend is measured against.
+pub const straight_edge_cm = 400
+
+// How far a log curves from straight, rounded up. On an evenly bent trunk, that grows with the
+// square of the log's length.
+pub fn bow_mm(bend_mm: BendMm, length_cm: LengthCm) -> Int {
+  claim result >= 0
+  claim (result - 1) * 400 * 400 < bend_mm * length_cm * length_cm <= result * 400 * 400
+
+  (bend_mm * length_cm * length_cm).ceil_div(straight_edge_cm * straight_edge_cm)
+}
+
+// Whether the log's class is one that the mill lists for its length, and the highest that its thin
+// end reaches once the bow is taken off.
+spec fn is_rounded_down(log: Piece, trunk: Trunk, conditions: Conditions) -> Bool {
+  classes = conditions.price_list.classes(log.length_cm)
+  end_cm = log.start_cm + log.length_cm
+  usable_mm = log.thin_end_mm - log.bow_mm
+  conditions.taper.reaches(trunk, end_cm, log.thin_end_mm)
+    and not conditions.taper.reaches(trunk, end_cm, log.thin_end_mm + 1)
+    and log.bow_mm == bow_mm(trunk.bend_mm, log.length_cm)
+    and classes.has(log.class)
+    and 10 * log.class.diameter_cm <= usable_mm
+    and every class in classes {
+      class.diameter_cm <= log.class.diameter_cm or usable_mm < 10 * class.diameter_cm
+    }
+}
+
+// Whether the trunk has room for this log and the saw cut above it, and the mill would buy it.
+spec fn would_sell(
+  trunk: Trunk,
+  start_cm: Int,
+  length_cm: LengthCm,
+  conditions: Conditions,
+) -> Bool {
+  end_cm = start_cm + length_cm
+  bow = bow_mm(trunk.bend_mm, length_cm)
+  end_cm + conditions.kerf_cm <= trunk.height_cm
+    and any class in conditions.price_list.classes(length_cm) {
+      conditions.taper.reaches(trunk, end_cm, 10 * class.diameter_cm + bow)
+    }
+}
+
+fn log_at(trunk: Trunk, start_cm: Size, length_cm: LengthCm, conditions: Conditions) -> Piece? {
+  claim if result is none { not would_sell(trunk, start_cm, length_cm, conditions) }
+  claim if result is some(log) {
+    log.start_cm == start_cm
+      and log.length_cm == length_cm
+      and start_cm + length_cm + conditions.kerf_cm <= trunk.height_cm
+      and is_rounded_down(log, trunk, conditions)
+  }
+
+  end_cm = start_cm + length_cm
+  if end_cm + conditions.kerf_cm > trunk.height_cm { return none }
+  thin_end_mm = conditions.taper.diameter_mm(trunk, end_cm)
+  bow = bow_mm(trunk.bend_mm, length_cm)
+  class = try prices.class_of(conditions.price_list.classes(length_cm), thin_end_mm - bow)
+  Piece { start_cm, length_cm, thin_end_mm, bow_mm: bow, class }
+}
+
+// Follows the pattern up from the stump, and stops at the first log that can't be cut and sold.
+pub fn cut(trunk: Trunk, pattern: Pattern, conditions: Conditions) -> Cutting {
+  claim result.height_cm == trunk.height_cm and result.stump_cm == conditions.stump_cm
+
+  // One cut fells the tree, and one more frees each log.
+  claim result.saw_cuts_cm == conditions.kerf_cm * (1 + result.logs.size)
+  claim every log in result.logs { is_rounded_down(log, trunk, conditions) }
+
+  claim every i, log in result.logs { pattern.length_cm(i) == log.length_cm }
+  claim if pattern.length_cm(result.logs.size) is some(next_cm) {
+    not would_sell(trunk, result.height_cm - result.top_cm, next_cm, conditions)
+  }
+
+  // No wood is sold twice: each log starts one saw cut above the stump or the log below it.
+  claim every i, log in result.logs {
+    log.start_cm
+      == conditions.kerf_cm
+        + if i == 0 {
+          conditions.stump_cm
+        } else {
+          result.logs[i - 1].start_cm + result.logs[i - 1].length_cm
+        }
+  }
+
+  kerf_cm = conditions.kerf_cm
+  var logs = List<Piece>(), used_cm = conditions.stump_cm + kerf_cm
+  loop {
+    invariant 0 <= used_cm <= trunk.height_cm
+    invariant used_cm
+      == conditions.stump_cm + logs.sum(log => log.length_cm) + kerf_cm * (1 + logs.size)
+    invariant used_cm
+      == kerf_cm
+        + if logs.last() is some(log) { log.start_cm + log.length_cm } else { conditions.stump_cm }
+
+    length_cm = pattern.length_cm(logs.size) else break
+    logs.push(log_at(trunk, used_cm, length_cm, conditions) else break)
+    used_cm += length_cm + kerf_cm
+  }
+
+  saw_cuts_cm = kerf_cm * (1 + logs.size)
+  Cutting {
+    height_cm: trunk.height_cm,
+    stump_cm: conditions.stump_cm,
+    logs,
+    saw_cuts_cm,
+    top_cm: trunk.height_cm - used_cm,
+  }
+}
