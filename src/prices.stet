@@ -8,7 +8,9 @@ pub type Money = Decimal(2)
 // The price of one log. In hundredths, it fits a 32-bit lane.
 pub type Price = Money where 0 <= it <= 20_000_000, "has to be from 0 to 20000000"
 
-pub type LengthCm = Int where 50 <= it <= max_height_cm, "has to be from 50 to 12000"
+pub const min_length_cm = 50
+
+pub type LengthCm = Int where min_length_cm <= it <= max_height_cm, "has to be from 50 to 12000"
 pub type ClassCm = Int where 1 <= it <= max_diameter_cm, "has to be from 1 to 1000"
 
 // A class runs from its own diameter up to the next class of the same length.
@@ -38,6 +40,15 @@ pub fn PriceList.parse(text: Str) -> PriceList {
 // The classes that the mill buys in this length, in no particular order.
 pub fn PriceList.classes(self, length_cm: Int) -> [PriceClass] {
   if @by_length.get(length_cm) is some(classes) { classes } else { [] }
+}
+
+pub fn PriceList.highest_price(self) -> Price {
+  var highest: Price = 0
+  for _, classes in @by_length {
+    for class in classes { highest = max(highest, class.price) }
+  }
+
+  highest
 }
 
 // Rounds a diameter down into its class. Returns none if it's below them all.

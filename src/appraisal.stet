@@ -1,0 +1,90 @@
+// Values a whole stand: tries the patterns, chooses a plan, and cuts every tree by it.
+import parallel
+import ./cutting { Conditions, Cutting }
+import ./input { Mistake }
+import ./patterns { Pattern }
+import ./plan { Plan, RuleLimit, SizeClass }
+import ./prices { Money, PriceList, min_length_cm }
+import ./proceeds { Credit, Proceeds }
+import ./stand { Tree }
+import ./trees { Trunk, max_diameter_cm, max_height_cm }
+import ./trials { Trials }
+
+pub data Survey { trees: List<Tree>, patterns: List<Pattern>, conditions: Conditions }
+
+pub data Appraisal {
+  plan: Plan,
+  values: List<Money>,  // of each tree, in the survey's order
+  proceeds: Proceeds,
+  best_of_each: Money,  // the stand's value if each tree were cut by its own best pattern
+}
+
+pub fn Survey.pattern_for(self, tree: Tree, chosen: Plan) -> read Pattern {
+  @patterns[chosen.rules[chosen.rule_for(tree.trunk.diameter_mm)].pattern]
+}
+
+pub fn Survey.cut(self, tree: Tree, chosen: Plan) -> Cutting {
+  cutting.cut(tree.trunk, @pattern_for(tree, chosen), @conditions)
+}
+
+pub fn Survey.appraise(self, max_rules: RuleLimit) -> Appraisal {
+  require @trees.size > 0, @patterns.size > 0
+  claim if succeeds { result.plan.rules.size <= max_rules }
+  claim if succeeds {
+    result.values.size == @trees.size
+      and every i, tree in @trees { result.values[i] == @cut(tree, result.plan).value() }
+  }
+
+  claim if succeeds {
+    result.proceeds.by_owner.values().sum(share => share.value) == result.values.sum()
+      and result.proceeds.stand.value == result.values.sum()
+  }
+
+  if could_overflow(@trees.size, @conditions.price_list) {
+    fail Mistake { message: "at these prices, so many trees could be worth too much to add up" }
+  }
+
+  (classes, best_of_each) = @try_patterns()
+  chosen = plan.choose(classes, max_rules)
+  values = parallel.map(@trees, tree => @cut(tree, chosen).value())
+  totals = proceeds.total(credits(@trees, values))
+  if totals.stand.value != chosen.value { panic("the lanes and the exact cuts agree") }
+  Appraisal { plan: chosen, values, proceeds: totals, best_of_each }
+}
+
+// Even at the highest price allowed, this takes more than 19 million trees.
+fn could_overflow(tree_count: Size, price_list: PriceList) -> Bool {
+  most_logs = i128(tree_count) * (max_height_cm / min_length_cm)
+  most_logs * price_list.highest_price().units > Int.max_value()
+}
+
+// Returns the size classes that have trees, and what the trees would earn by their own best
+// patterns.
+fn Survey.try_patterns(self) -> (List<SizeClass>, Money) {
+  var by_diameter = List.filled(max_diameter_cm + 1, List<Trunk>())
+  for tree in @trees { by_diameter[tree.trunk.diameter_mm / 10].push(tree.trunk) }
+  groups = by_diameter.filter(trunks => not trunks.is_empty())
+
+  bench = Trials.new(@patterns, @conditions)
+  earnings = parallel.map(groups, trunks => bench.run(trunks))
+  classes = List.filled_by(groups.size, i => SizeClass {
+    diameter_cm: groups[i][0].diameter_mm / 10,
+    earnings: earnings[i].by_pattern,
+  })
+
+  (classes, earnings.sum(earned => earned.best_of_each))
+}
+
+fn credits(trees: [Tree], values: [Money]) -> List<Credit> {
+  require values.size == trees.size
+  claim result.size == trees.size and result.map(credit => credit.value) == values
+  claim every i, credit in result {
+    credit.owner == trees[i].owner and credit.is_estimated == (trees[i].height_source is :estimated)
+  }
+
+  List.filled_by(trees.size, i => Credit {
+    owner: trees[i].owner,
+    value: values[i],
+    is_estimated: trees[i].height_source is :estimated,
+  })
+}
