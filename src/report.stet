@@ -1,0 +1,82 @@
+// The report that people read: the crew's instructions, and each owner's proceeds.
+import unicode
+import ./appraisal { Appraisal, Survey }
+import ./plan { Plan }
+import ./prices { Money }
+import ./proceeds { Share }
+
+pub fn text(survey: Survey, appraised: Appraisal) -> Text {
+  forgone = appraised.best_of_each - appraised.proceeds.stand.value
+  sections = [
+    instructions(survey, appraised),
+    when_to_stop(survey, appraised.plan),
+    owners(appraised),
+    "Cutting each tree by its own best pattern would earn {amount(forgone)} more.\n",
+  ]
+
+  sections.join("\n")
+}
+
+fn amount(money: Money) -> Text { money.text().with_commas() }
+
+fn instructions(survey: Survey, appraised: Appraisal) -> Text {
+  rules = appraised.plan.rules
+  var counts = List.filled(rules.size, 0), values = List<Money>.filled(rules.size, 0)
+  for i, tree in survey.trees {
+    rule = appraised.plan.rule_for(tree.trunk.diameter_mm)
+    counts[rule] += 1
+    values[rule] += appraised.values[i]
+  }
+
+  var rows: List<List<Text>> = [["Tree diameter", "Logs from the stump up (cm)", "Trees", "Value"]]
+  for i, rule in rules {
+    pattern = survey.patterns[rule.pattern]
+    rows.push([band(appraised.plan, i), "{pattern}", counts[i].with_commas(), amount(values[i])])
+  }
+
+  unicode.format_table(rows, [:left, :left, :right, :right])
+}
+
+fn band(chosen: Plan, rule: Size) -> Text {
+  from_cm = chosen.rules[rule].from_cm
+  match chosen.rules.get(rule + 1) {
+    none => if rule == 0 { "any" } else { "{from_cm} cm and up" }
+    some(next) => if rule == 0 {
+      "under {next.from_cm} cm"
+    } else {
+      "{from_cm} to {next.from_cm - 1}.9 cm"
+    }
+  }
+}
+
+fn when_to_stop(survey: Survey, chosen: Plan) -> Text {
+  used = chosen.rules.map(rule => survey.patterns[rule.pattern])
+  var lengths_cm = used.flat_map(pattern => pattern.lengths_cm).sorted()
+  lengths_cm.dedup()
+
+  var note = ""
+  if used.any(pattern => pattern.repeats_last) {
+    note.add("Dots mean to repeat the last length.\n")
+  }
+
+  note.add("Stop before a log whose thin end, without bark or bow, would be under:\n")
+  for length_cm in lengths_cm {
+    thinnest = survey.conditions.price_list.classes(length_cm).min_by(class => class.diameter_cm)
+      else panic("a pattern's lengths are in the price list")
+    note.add("  {thinnest.diameter_cm} cm for a log of {length_cm} cm\n")
+  }
+
+  note
+}
+
+fn owners(appraised: Appraisal) -> Text {
+  var rows: List<List<Text>> = [["Owner", "Trees", "Estimated heights", "Proceeds"]]
+  for owner, share in appraised.proceeds.by_owner { rows.push(share_row(owner, share)) }
+  rows.push([])
+  rows.push(share_row("Whole stand", appraised.proceeds.stand))
+  unicode.format_table(rows, [:left, :right, :right, :right])
+}
+
+fn share_row(name: Str, share: Share) -> List<Text> {
+  [name, share.trees.with_commas(), share.estimated_heights.with_commas(), amount(share.value)]
+}
