@@ -5,6 +5,7 @@ import system
 import ./appraisal { Survey }
 import ./cutting { Conditions, KerfCm, StumpCm }
 import ./input { Mistake }
+import ./listing { Listing }
 import ./patterns
 import ./plan { RuleLimit }
 import ./prices { PriceList }
@@ -25,6 +26,7 @@ data Options {
   stump: StumpCm = 20,  // the height of a stump
   kerf: KerfCm = 1,  // the width of a saw cut
   rules: RuleLimit = 3,  // the most instructions to give the crew
+  list: Listing?,  // print these as CSV, in place of the report
 }
 
 Options is cli.Cli {
@@ -35,7 +37,8 @@ Options is cli.Cli {
   bark as "--bark PERCENT",
   stump as "--stump CM",
   kerf as "--kerf CM",
-  rules as "--rules N"
+  rules as "--rules N",
+  list as "--list"
 }
 
 table Trouble | exit_code: u8 {
@@ -81,7 +84,10 @@ fn run(options: Options) {
     fail Failure { trouble: :bad_input, message: mistake.message }
   }
 
-  io.with_stdout(add => add(report.text(survey, appraised))) catch e {
+  io.with_stdout(add => match options.list {
+    some(wanted) => listing.write(wanted, survey, appraised, add)
+    none => add(report.text(survey, appraised))
+  }) catch e {
     fail Failure { trouble: :lost_output, message: "the output is incomplete: {e.text()}" }
   }
 }

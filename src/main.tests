@@ -59,6 +59,56 @@ test "one rule covers trees of any size" with scenarios {
   })
 }
 
+test "the lists of trees, logs and owners" with scenarios {
+  tree_list = """
+    tree,owner,diameter_cm,height_cm,height_source,pattern,logs,logs_cm,saw_cuts_cm,stump_cm,top_cm,value
+    1,Ann,30.9,1930,measured,600,1,600,2,20,1308,2500.50
+    2,Bo,20.0,1930,measured,300 ...,2,600,3,20,1307,1200.00
+    3,Bo,30.0,1930,estimated,600,1,600,2,20,1308,2500.50
+    4,Ann,30.5,1930,measured,600,0,0,1,20,1909,0.00
+    5,Cy,8.0,1930,measured,300 ...,0,0,1,20,1909,0.00
+    6,Cy,24.5,1930,measured,400,1,400,2,20,1508,1400.00
+
+    """
+  log_list = """
+    tree,owner,height_source,log,start_cm,length_cm,thin_end_cm,bow_cm,class_cm,price
+    1,Ann,measured,1,21,600,22.4,0.0,20,2500.50
+    2,Bo,measured,1,21,300,17.8,0.0,14,600.00
+    2,Bo,measured,2,322,300,14.5,0.0,14,600.00
+    3,Bo,estimated,1,21,600,21.8,0.0,20,2500.50
+    6,Cy,measured,1,21,400,20.5,0.4,19,1400.00
+
+    """
+  owner_list = """
+    owner,trees,estimated_heights,proceeds
+    Ann,2,0,2500.50
+    Bo,2,1,3700.50
+    Cy,2,0,1400.00
+
+    """
+  with_tool(() => {
+    expect run_command("{usual} --list trees") == CommandResult { stdout: tree_list }
+    expect run_command("{usual} --list logs") == CommandResult { stdout: log_list }
+    expect run_command("{usual} --list owners") == CommandResult { stdout: owner_list }
+  })
+}
+
+test "a stand with nothing to sell still has a plan, and a header for its logs" with scenarios {
+  with_tool(() => {
+    write_file("trees", "{tree_file.lines()[0]}\n1,Ann,5,3,0")
+    expect run_command(usual).stdout.contains("\nany ")
+    expect run_command("{usual} --list logs").stdout.lines().size == 1
+  })
+}
+
+test "an owner's name can't run in a spreadsheet or a terminal" with scenarios {
+  with_tool(() => {
+    write_file("trees", "{tree_file.lines()[0]}\n1,\"=A1,\u{1b}\",5,3,0")
+    expect run_command("{usual} --list owners").stdout.contains("\n\"'=A1,")
+    expect run_command(usual).stdout.contains("\n=A1,\u{fffd} ")
+  })
+}
+
 test "a mistake in a file exits with 1, and says where it is" with scenarios {
   with_tool(() => {
     write_file("trees", "{tree_file}\n2,Cy,20,,0")
