@@ -167,3 +167,112 @@ test "a reader that goes away ends the tool with 141" with scenarios {
     expect process.wait_for_exit(1m) == 141
   })
 }
+
+// A model of the whole command, written from README.md. It calls none of the program's code.
+
+type Small = Int where 0 <= it <= 40
+data ModelTree { is_anns: Bool, diameter: Small, height: Small, bend: Small }
+data ModelRun { stump_cm: Small, kerf_cm: KerfCm, bark_percent: Small }
+
+fn ModelTree.diameter_mm(self) -> Int { 100 + 9 * @diameter }
+fn ModelTree.height_cm(self) -> Int { 600 + 53 * @height }
+
+// Each is a length, a class and a price.
+const model_prices = [
+  (300, 8, 3),
+  (300, 16, 11),
+  (300, 24, 14),
+  (400, 12, 7),
+  (400, 22, 26),
+  (600, 18, 30),
+]
+
+const model_patterns = ["300 ...", "400 400 300", "600 400 ..."]
+
+const model_lengths: List<List<Int>> = [
+  List.filled(9, 300),
+  [400, 400, 300],
+  [600] + List.filled(9, 400),
+]
+
+// This is 2x - 2x^2 + x^3, times the cube of the height.
+fn model_width(at_cm: Int, height: Int) -> Int {
+  rest = height - at_cm
+  2 * rest * height.pow(2) - 2 * rest.pow(2) * height + rest.pow(3)
+}
+
+fn model_value(tree: ModelTree, pattern: Int, settings: ModelRun) -> Int {
+  height = tree.height_cm()
+  var at_cm: Int = settings.stump_cm, value = 0
+  for length in model_lengths[pattern] {
+    at_cm += settings.kerf_cm + length
+    if at_cm + settings.kerf_cm > height { break }
+    thin_end = tree.diameter_mm() * (100 - settings.bark_percent) * model_width(at_cm, height)
+      / (100 * model_width(130, height))
+    bow = (tree.bend * length * length + 159_999) / 160_000
+    row = model_prices.last_where(row => row.0 == length and row.1 * 10 <= thin_end - bow)
+      else break
+    value += row.2
+  }
+
+  value
+}
+
+// Tries each boundary between two rules, with each pair of patterns.
+fn model_best(trees: [ModelTree], settings: ModelRun) -> Int {
+  values = trees.map(tree => List.filled_by(3, pattern => model_value(tree, pattern, settings)))
+  var best = 0
+  for boundary_cm in 10..=47 {
+    for pair in 0..9 {
+      var total = 0
+      for i, tree in trees {
+        total += values[i][if tree.diameter_mm() < 10 * boundary_cm { pair / 3 } else { pair % 3 }]
+      }
+
+      best = max(best, total)
+    }
+  }
+
+  best
+}
+
+test "the command agrees with a plain model" (
+  first: ModelTree,
+  others: List<ModelTree>,
+  settings: ModelRun,
+) with scenarios {
+  trees = [first] + others
+  var rows = "tree,owner,diameter_cm,height_m,bend_cm\n"
+  for i, tree in trees {
+    owner = if tree.is_anns { "Ann" } else { "Bo" }
+    (mm, cm) = (tree.diameter_mm(), tree.height_cm())
+    rows.add("{i},{owner},{mm / 10}.{mm % 10},{cm / 100}.{(cm % 100).zero_pad(2)},")
+    rows.add("{tree.bend / 10}.{tree.bend % 10}\n")
+  }
+
+  command = "trees prices patterns --taper 2x-2x^2+x^3 --rules 2 --stump {settings.stump_cm} "
+    + "--kerf {settings.kerf_cm} --bark {settings.bark_percent} --list"
+  with_tool(() => {
+    write_file("trees", rows)
+    write_file("patterns", model_patterns.join("\n"))
+    price_rows = model_prices.map(row => "{row.0},{row.1},{row.2}\n").join("")
+    write_file("prices", "length_cm,diameter_cm,price\n{price_rows}")
+
+    listed = run_command("{command} trees").stdout
+    var by_owner = Map<Text, Int>()
+    expect listed.lines().size == 1 + trees.size
+    for i, tree in trees {
+      cells = listed.lines()[1 + i].split(',').list()
+      pattern = model_patterns.find(cells[5]) else panic("the pattern is one of those listed")
+      value = model_value(tree, pattern, settings)
+      expect cells[11] == "{value}.00"
+      expect cells[7..11].sum(cell => cell.to_int() else panic("a length")) == tree.height_cm()
+      by_owner.get_or_insert(if tree.is_anns { "Ann" } else { "Bo" }, 0) += value
+    }
+
+    expect by_owner.values().sum() == model_best(trees, settings)
+    owners = run_command("{command} owners").stdout
+    expect owners.lines()[1..].map(line => "{line.cut(',').0} {line.cut_last(',').1 else ""}")
+      == by_owner.map((owner, value) => "{owner} {value}.00")
+  })
+}

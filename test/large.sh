@@ -1,0 +1,54 @@
+#!/bin/sh
+# Runs the built program on a very large stand with 256 patterns, and adds up what it lists. The
+# program itself checks that its vector loops and its exact cuts come to the same value.
+set -eu
+
+count=${TREES:-200000}
+
+awk -v count="$count" 'BEGIN {
+  srand(1)
+  print "tree,owner,diameter_cm,height_m,bend_cm"
+  for (i = 1; i <= count; i++) {
+    diameter = 8 + 30 * (rand() + rand())
+    height = i % 3 == 0 ? "" : sprintf("%.1f", 8 * log(diameter) - 8 + 4 * rand())
+    printf "%d,owner %d,%.1f,%s,%.1f\n", i, i % 500, diameter, height, 4 * rand() * rand()
+  }
+}' > trees
+
+awk 'BEGIN {
+  print "length_cm,diameter_cm,price"
+  for (cm = 200; cm <= 600; cm += 100)
+    for (class = 8; class <= 60; class += 2)
+      printf "%d,%d,%.2f\n", cm, class, cm * class * class * (cm + 700 - class * 7) / 10000000
+}' > prices
+
+lengths='200 300 400 600'
+for a in $lengths; do for b in $lengths; do for c in $lengths; do for d in $lengths; do
+  echo "$a $b $c $d ..."
+done; done; done; done > patterns
+
+cedars() { "$PROGRAM" trees prices patterns --taper '2.1x - 2.2x^2 + 1.25x^3' --bark 4 "$@"; }
+
+expect_equal() {
+  [ "$2" = "$3" ] || { echo "$1: expected $3, but got $2"; exit 1; }
+}
+
+# Adds up the last column of a list, in hundredths.
+total() { awk -F, 'NR > 1 { sub(/\./, "", $NF); sum += $NF } END { printf "%.0f", sum }' "$1"; }
+
+cedars > report
+value=$(awk '/^Whole stand/ { gsub(/[,.]/, "", $NF); print $NF }' report)
+[ "$value" -gt 0 ]
+
+for list in trees logs owners; do
+  cedars --list $list > $list.csv
+  expect_equal "the value of the $list" "$(total $list.csv)" "$value"
+done
+
+expect_equal 'trees whose parts add up to their height' \
+  "$(awk -F, 'NR > 1 && $8 + $9 + $10 + $11 == $4 { n++ } END { print n }' trees.csv)" "$count"
+expect_equal 'trees whose height is marked correctly' \
+  "$(awk -F, 'NR > 1 && ($1 % 3 == 0) == ($5 == "estimated") { n++ } END { print n }' trees.csv)" \
+  "$count"
+expect_equal 'logs in too high a class' \
+  "$(awk -F, 'NR > 1 && $9 > $7 - $8 + 0.01 { n++ } END { print n + 0 }' logs.csv)" 0
