@@ -26,3 +26,17 @@ SPEC.md is a brief, so each of these was decided here. The cooperative should co
 6. The fast loops price every tree exactly as cutting it log by log does.
 
 ## Other rules
+- Of plans that earn the same, the one with the fewest instructions is chosen, and of patterns that
+  earn the same in a band, the one that's listed first.
+- A band begins at the smallest measured diameter in it, so sizes that no tree has fall in the band
+  below.
+- A tree that yields no log is still listed and counted as felled, with a value of 0.
+- Owners are told apart by their exact spelling, apart from spaces around it, and are listed in the
+  order of their first trees.
+- If the measured trees all have one diameter, or the thicker ones are shorter, every estimated
+  height is their mean. If no height was measured, the stand is refused.
+- A number with too many decimals is refused, and never rounded.
+- In the CSV inputs, columns may come in any order and any case. Other columns and empty rows are
+  ignored.
+- In a list, a name or a tag that a spreadsheet would run as a formula gets a `'` before it.
+- A stand is refused if its value might not fit in 64 bits, which takes over 19 million trees.
