@@ -1,5 +1,3 @@
-import arrays
-
 // The classes are 10, 12, 14 cm and so on.
 fn classes_of(earnings: [[Int; 3]]) -> List<SizeClass> {
   List.filled_by(earnings.size, i => SizeClass {
@@ -44,7 +42,7 @@ test "no other plan earns more, or as much with fewer rules" (
   class_count: Count,
   max_rules: Count,
 ) {
-  earnings = amounts[..class_count].map(row => arrays.map(row, amount => Int(amount)))
+  earnings = amounts[..class_count].map(row => [Int(row[0]), Int(row[1]), Int(row[2])])
   plan = choose(classes_of(earnings), max_rules)
 
   var earned = 0

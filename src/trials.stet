@@ -5,8 +5,6 @@
 //
 // The taper is worked out in floats, with a bound on their error. Where that leaves the whole
 // millimeters in doubt, exact arithmetic decides, so the answers are those of `cutting.cut`.
-import arrays
-import hint
 import ./cutting { Conditions }
 import ./patterns { Pattern }
 import ./prices { LengthCm, Money }
@@ -133,7 +131,6 @@ inline fn Trials.thin_ends_mm(
 }
 
 fn exact_where_unequal(low: Row, high: Row, trunks: [Trunk], taper: Taper, end_cm: Int) -> Row {
-  hint.no_inline()
   var exact = low
   for k, trunk in trunks {
     if low[k] != high[k] {
@@ -159,7 +156,8 @@ inline fn bows_mm(stems: Stems, length_cm: LengthCm) -> Row {
 // Prices each candidate that the tallest of these trees has room for, and returns their number.
 simd fn Trials.price_logs(self, trunks: [Trunk], edit bows: [Row], edit log_prices: [Row]) -> Size {
   stems = Stems.new(trunks, @taper)
-  formula = arrays.map(@taper.coefficients, coefficient => F64(coefficient))
+  var formula = [0.0; 6]
+  for power, coefficient in @taper.coefficients { formula[power] = F64(coefficient) }
   for i, length in @lengths { bows[i] = bows_mm(stems, length.cm) }
 
   var tallest_cm = 0
