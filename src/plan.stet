@@ -61,17 +61,19 @@ pub fn choose(classes: [SizeClass], max_rules: RuleLimit) -> Plan {
 // previous round earns more from the classes below. Earnings aren't negative, so after a round of
 // zeros every band starts at the first class.
 fn with_another_band(previous: [Best], classes: [SizeClass]) -> List<Best> {
-  var round = List.filled(classes.size + 1, Best { value: 0, band_start: 0, pattern: 0 })
-  for pattern in 0..classes[0].earnings.size {
-    var band = Best { value: 0, band_start: 0, pattern }
-    for i, class in classes {
+  var bands =
+    List.filled_by(classes[0].earnings.size, pattern => Best { value: 0, band_start: 0, pattern })
+  var round: List<Best> = [bands[0]]
+  for i, class in classes {
+    for edit band in bands {
       if previous[i].value > band.value {
-        band = Best { value: previous[i].value, band_start: i, pattern }
+        band = Best { ..band, value: previous[i].value, band_start: i }
       }
 
-      band.value += class.earnings[pattern]
-      if band.value > round[i + 1].value { round[i + 1] = band }
+      band.value += class.earnings[band.pattern]
     }
+
+    round.push(bands.max_by(band => band.value) else panic("there's at least one pattern"))
   }
 
   round
