@@ -5,7 +5,7 @@ import ./input { Mistake }
 import ./patterns { Pattern }
 import ./plan { Plan, RuleLimit, SizeClass }
 import ./prices { Money, PriceList, min_length_cm }
-import ./proceeds { Credit, Proceeds }
+import ./proceeds { Credit, Proceeds, Share }
 import ./stand { Tree }
 import ./trees { Trunk, max_diameter_cm, max_height_cm }
 import ./trials { Trials }
@@ -29,6 +29,7 @@ pub fn Survey.cut(self, tree: Tree, chosen: Plan) -> Cutting {
 
 pub fn Survey.appraise(self, max_rules: RuleLimit) -> Appraisal {
   require @trees.size > 0, @patterns.size > 0
+  claim fails == could_overflow(@trees.size, @conditions.price_list)
   claim if succeeds { result.plan.rules.size <= max_rules }
   claim if succeeds {
     result.values.size == @trees.size
@@ -38,6 +39,13 @@ pub fn Survey.appraise(self, max_rules: RuleLimit) -> Appraisal {
   claim if succeeds {
     result.proceeds.by_owner.values().sum(share => share.value) == result.values.sum()
       and result.proceeds.stand.value == result.values.sum()
+  }
+
+  claim if succeeds {
+    every owner: Text {
+      share = result.proceeds.by_owner.get(owner) else Share {}
+      proceeds.is_owed(share, owner, credits(@trees, result.values))
+    }
   }
 
   if could_overflow(@trees.size, @conditions.price_list) {

@@ -40,7 +40,7 @@ pub fn total(credits: [Credit]) -> Proceeds {
 }
 
 // Whether the share is made of all of this owner's trees, and nobody else's.
-spec fn is_owed(share: Share, owner: Text, credits: [Credit]) -> Bool {
+pub spec fn is_owed(share: Share, owner: Text, credits: [Credit]) -> Bool {
   share.value.units
       == credits.sum(credit => if credit.owner == owner { credit.value.units } else { 0 })
     and share.trees == credits.count(credit => credit.owner == owner)
