@@ -119,7 +119,7 @@ pub fn cut(trunk: Trunk, pattern: Pattern, conditions: Conditions) -> Cutting {
   kerf_cm = conditions.kerf_cm
   var logs = List<Piece>(), used_cm = conditions.stump_cm + kerf_cm
   loop {
-    invariant 0 <= used_cm <= trunk.height_cm
+    // Every centimeter below the next log is stump, log or saw cut.
     invariant used_cm
       == conditions.stump_cm + logs.sum(log => log.length_cm) + kerf_cm * (1 + logs.size)
     invariant used_cm

@@ -168,7 +168,7 @@ test "a reader that goes away ends the tool with 141" with scenarios {
   })
 }
 
-// A model of the whole command, written from README.md. It calls none of the program's code.
+// A plain model of the whole command. It calls none of the program's code.
 
 type Small = Int where 0 <= it <= 40
 data ModelTree { is_anns: Bool, diameter: Small, height: Small, bend: Small }
