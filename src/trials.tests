@@ -1,5 +1,6 @@
 import sim
 import ./prices { PriceList }
+import ./samples { any_pattern, fine_prices, ordinary_trunk, price_list, tapers }
 
 // The plain version cuts each tree by each pattern, in exact arithmetic.
 fn plain_run(trunks: [Trunk], patterns: [Pattern], conditions: Conditions) -> Earnings {
@@ -15,48 +16,6 @@ fn plain_run(trunks: [Trunk], patterns: [Pattern], conditions: Conditions) -> Ea
 
 fn expect_same(trunks: [Trunk], patterns: [Pattern], conditions: Conditions) {
   expect Trials.new(patterns, conditions).run(trunks) == plain_run(trunks, patterns, conditions)
-}
-
-// Every centimeter up to 60 has its own price, so an error of one class shows.
-fn fine_prices(lengths: [Int]) -> PriceList {
-  var text = "length_cm,diameter_cm,price\n"
-  for length in lengths {
-    for diameter in 4..=60 {
-      text.add("{length},{diameter},{length + diameter * diameter}.01\n")
-    }
-
-    text.add("{length},1000,7\n")
-  }
-
-  PriceList.parse(text)
-}
-
-// The last one's terms nearly cancel at breast height on a short tree, which is hard on floats.
-const tapers = [
-  Taper.parse("x", 0),
-  Taper.parse("2.1x - 2.2x^2 + 1.25x^3", 45),
-  Taper.parse("1 + 0.000001x", 0),
-  Taper.parse("x^5", 500),
-  Taper.parse("0.1 + 3x - 7x^2 + 11x^3 - 9x^4 + 3.2x^5", 1),
-  Taper.parse("0.000001x + 300x^3 - 900x^4 + 720.1x^5", 0),
-]
-
-const lengths_cm: List<LengthCm> = [50, 200, 300, 400, 601]
-const price_list = fine_prices(lengths_cm.map(length => Int(length)))
-
-fn any_pattern() -> Pattern {
-  Pattern {
-    lengths_cm: List.filled_by(1 + Sim.below(4), _ => sim.one_of(lengths_cm)),
-    repeats_last: Sim.below(2) == 0,
-  }
-}
-
-fn ordinary_trunk() -> Trunk {
-  Trunk {
-    diameter_mm: 50 + Sim.below(600),
-    height_cm: 131 + Sim.below(3500),
-    bend_mm: Sim.below(3) * Sim.below(40),
-  }
 }
 
 test "the lanes agree with cutting log by log" (
