@@ -7,8 +7,8 @@ import ./plan { Plan, RuleLimit, SizeClass }
 import ./prices { Money, PriceList, min_length_cm }
 import ./proceeds { Credit, Proceeds, Share }
 import ./stand { Tree }
-import ./trees { Trunk, max_diameter_cm, max_height_cm }
-import ./trials { Trials }
+import ./trees { breast_height_cm, max_diameter_cm, max_height_cm }
+import ./trials { Batch, Stem, Trials }
 
 pub data Survey { trees: List<Tree>, patterns: List<Pattern>, conditions: Conditions }
 
@@ -69,14 +69,18 @@ fn could_overflow(tree_count: Size, price_list: PriceList) -> Bool {
 // Returns the size classes that have trees, and what the trees would earn by their own best
 // patterns.
 fn Survey.try_patterns(self) -> (List<SizeClass>, Money) {
-  var by_diameter = List.filled(max_diameter_cm + 1, List<Trunk>())
-  for tree in @trees { by_diameter[tree.trunk.diameter_mm / 10].push(tree.trunk) }
-  groups = by_diameter.filter(trunks => not trunks.is_empty())
+  var by_diameter = List.filled(max_diameter_cm + 1, List<Stem>())
+  for tree in @trees {
+    (mm, cm, bend) = (tree.trunk.diameter_mm, tree.trunk.height_cm, tree.trunk.bend_mm)
+    by_diameter[mm / 10].push(trials.stem(u32(mm), u32(cm), u32(bend)))
+  }
 
-  bench = Trials.new(@patterns, @conditions)
-  earnings = parallel.map(groups, trunks => bench.run(trunks))
-  classes = List.filled_by(groups.size, i => SizeClass {
-    diameter_cm: groups[i][0].diameter_mm / 10,
+  sizes =
+    List<Size>.filled_by(by_diameter.size, cm => cm).filter(cm => not by_diameter[cm].is_empty())
+  bench = Trials.new(@patterns, @conditions, breast_height_cm + 1, max_height_cm)
+  earnings = parallel.map(sizes, cm => bench.run(cm, [Batch { stems: by_diameter[cm].sorted() }]))
+  classes = List.filled_by(sizes.size, i => SizeClass {
+    diameter_cm: sizes[i],
     earnings: earnings[i].by_pattern,
   })
 

@@ -2,6 +2,8 @@
 //
 // A reading is a diameter in 65,536ths of a millimeter. The floats are out by less than one of
 // those, so only a reading that's next to a whole millimeter needs exact arithmetic.
+import ./cutting { straight_edge_cm }
+import ./prices { LengthCm }
 import ./taper { Taper }
 import ./trees { HeightCm, breast_height_cm, max_diameter_cm, max_height_cm }
 
@@ -70,8 +72,26 @@ pub inline fn whole_mm(reading: i32) -> i32 { reading >> fraction_bits }
 
 pub inline fn is_in_doubt(reading: i32) -> Bool { (reading & 0xfffe) == 0 }
 
-// How much thicker a trunk could be anywhere above a diameter that was rounded down. A formula is
-// only known to narrow from each of 12,000 points to the next, so it could swell between them.
-pub fn Gauge.most_swelling_mm(self, scale: F64) -> Int {
-  (scale / per_mm * @steepness * 2.0 / F64(max_height_cm)).to_int_clamped(0, max_reading) + 2
+// How much thicker any of these trunks could be, anywhere above a diameter that was rounded down. A
+// formula is only known to narrow from each of 12,000 points to the next, so it could swell between
+// them.
+pub inline fn Gauge.most_swelling_mm<n>(self, scales: [F64; n]) -> Int {
+  factor = 2.0 * @steepness / (per_mm * F64(max_height_cm))
+  var most: i32 = 0
+  for k in 0..n {
+    swelling = if scales[k] == 0.0 { F64.infinity() } else { scales[k] * factor }
+    most = max(most, i32(swelling.to_int_clamped(0, max_reading)))
+  }
+
+  Int(most) + 2
+}
+
+pub inline fn bow_factor(length_cm: LengthCm) -> F64 {
+  F64(length_cm * length_cm) / F64(straight_edge_cm * straight_edge_cm)
+}
+
+// Equals `cutting.bow_mm`. The exact bow is a whole number of 160,000ths and the float is out by
+// far less than half of one, so adding all but that half rounds it up.
+pub inline fn bow_mm(bend_mm: F64, factor: F64) -> i32 {
+  i32(bend_mm.mul_add(factor, 1.0 - 0.5 / 160_000.0).to_int_clamped(0, max_reading))
 }

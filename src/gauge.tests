@@ -27,3 +27,9 @@ test "an ordinary reading isn't in doubt, unless the gauge wasn't made for its h
   expect is_in_doubt(Gauge.new(tapers[1], 1000, 1929).reading_of(trunk, 421))
   expect whole_mm(no_wood) == 0 and not is_in_doubt(no_wood)
 }
+
+test "a bow is the exact one" (bend_mm: trees.BendMm, length_cm: LengthCm) {
+  for length in [length_cm, 200, 400, 12_000] {
+    expect bow_mm(F64(bend_mm), bow_factor(length)) == cutting.bow_mm(bend_mm, length)
+  }
+}

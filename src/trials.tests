@@ -1,4 +1,5 @@
 import sim
+import ./trees { max_height_cm }
 import ./prices { PriceList }
 import ./samples { any_pattern, fine_prices, ordinary_trunk, price_list, tapers }
 
@@ -14,8 +15,17 @@ fn plain_run(trunks: [Trunk], patterns: [Pattern], conditions: Conditions) -> Ea
   earnings
 }
 
+fn stems_of(trunks: [Trunk]) -> List<Stem> {
+  trunks.map(trunk => stem(u32(trunk.diameter_mm), u32(trunk.height_cm), u32(trunk.bend_mm)))
+}
+
 fn expect_same(trunks: [Trunk], patterns: [Pattern], conditions: Conditions) {
-  expect Trials.new(patterns, conditions).run(trunks) == plain_run(trunks, patterns, conditions)
+  heights = trunks.map(trunk => trunk.height_cm)
+  bench = Trials.new(patterns, conditions, heights.min() else 131, heights.max() else 131)
+  for diameter_cm, class in trunks.group_by(trunk => trunk.diameter_mm / 10) {
+    expect bench.run(diameter_cm, [Batch { stems: stems_of(class) }])
+      == plain_run(class, patterns, conditions)
+  }
 }
 
 test "the lanes agree with cutting log by log" (
@@ -76,6 +86,35 @@ test "the lanes agree at the ends of every range" {
 
 test "no trees earn nothing" {
   conditions = Conditions { taper: tapers[0], price_list, stump_cm: 20, kerf_cm: 1 }
-  expect Trials.new([Pattern { lengths_cm: [400] }], conditions).run([])
+  expect Trials.new([Pattern { lengths_cm: [400] }], conditions, 131, 2000).run(30, [])
     == Earnings { by_pattern: [0], best_of_each: 0 }
+}
+
+// Long logs have to be thick here, so they often fail below a short one that would sell.
+const choosy = PriceList.parse(
+  "length_cm,diameter_cm,price\n50,3,1\n200,5,0\n200,9,20\n300,14,45\n400,8,70\n400,19,95\n"
+    + "601,17,200\n601,24,330"
+)
+
+test "the lanes agree on full rows of similar trees, which may stand for several" (
+  doublings: u8,
+  kerf_cm: cutting.KerfCm,
+) {
+  (diameter_cm, height_cm) = (5 + Sim.below(60), 500 + Sim.below(2000))
+  spread_cm = sim.one_of([1, 100, 1500])
+  trunks = List.filled_by(60 + Sim.below(10), _ => Trunk {
+    diameter_mm: 10 * diameter_cm + Sim.below(10),
+    height_cm: height_cm + Sim.below(spread_cm),
+    bend_mm: Sim.below(60),
+  })
+
+  patterns = List.filled_by(1 + Sim.below(5), _ => any_pattern())
+  listed = sim.one_of([price_list, choosy])
+  conditions = Conditions { taper: sim.one_of(tapers), price_list: listed, stump_cm: 20, kerf_cm }
+  batch = Batch { stems: stems_of(trunks), doublings: doublings % 20 }
+  once = plain_run(trunks, patterns, conditions)
+  expect Trials.new(patterns, conditions, 500, 4000).run(diameter_cm, [batch]) == Earnings {
+    by_pattern: once.by_pattern.map(value => value * (1 << batch.doublings)),
+    best_of_each: once.best_of_each * (1 << batch.doublings),
+  }
 }
