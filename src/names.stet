@@ -1,0 +1,117 @@
+// The tags and owners of some consecutive trees.
+//
+// Trees are mostly tagged in order, as P412-87, P412-88 and so on, so they're kept as runs. A tree
+// that doesn't follow on from the last is a run of one.
+import parallel
+
+pub const max_digits = 3
+pub type Digits = u8 where it <= max_digits
+
+// Trees of one owner whose tags are a prefix and then `digits` digits, which count up from
+// `serial`.
+pub data Run {
+  prefix_end: Size,  // in `Names.prefixes`, where it starts at the end of the last run's
+  owner: u32,        // an index into `Names.owners`
+  serial: u16,
+  trees: u16,
+  digits: Digits,
+}
+
+pub type Names {
+  pub readonly runs: List<Run> = [],
+  pub readonly owners: List<Text> = [],  // in the order of their first trees
+  prefixes: Text = "",
+  owner_numbers: Map<Text, u32> = Map(),
+}
+
+pub fn Names.new() -> Names { Names {} }
+
+pub fn Names.prefix(self, run: Size) -> Str {
+  start = if run == 0 { 0 } else { @runs[run - 1].prefix_end }
+  @prefixes[start..@runs[run].prefix_end]
+}
+
+// The tag of the tree that has `before` others before it in the run.
+pub fn Names.tag(self, run: Size, before: Size) -> Text {
+  (serial, digits) = (@runs[run].serial + before, @runs[run].digits)
+  if digits == 0 { @prefix(run) } else { @prefix(run) + serial.zero_pad(digits) }
+}
+
+pub fn Names.owner(self, run: Size) -> Str { @owners[@runs[run].owner] }
+
+pub fn Names.add(edit self, tag: Str, owner: Str) {
+  var digits: Digits = 0, serial: u16 = 0, unit: u16 = 1
+  while digits < min(tag.size, max_digits) and tag[tag.size - 1 - digits].is_digit() {
+    serial += unit * u16(tag[tag.size - 1 - digits] - '0')
+    (digits, unit) = (digits + 1, unit * 10)
+  }
+
+  prefix = tag[..tag.size - digits]
+  var number: u32? = none
+  if @runs.last() is some(last) and @owners[last.owner] == owner {
+    number = last.owner
+    if last.digits == digits
+        and last.serial + last.trees == serial
+        and @prefix(@runs.size - 1) == prefix {
+      @add_followers(1)
+      return
+    }
+  }
+
+  known = number else @owner_numbers.get_or_insert(owner, u32(@owners.size))
+  if known == @owners.size { @owners.push(owner) }
+  @prefixes.add(prefix)
+  @runs.push(Run { prefix_end: @prefixes.size, owner: known, serial, trees: 1, digits })
+}
+
+// How many more trees the run has digits for.
+pub fn Run.room(self) -> Int { 10.pow(@digits) - @serial - @trees }
+
+// Adds the trees that come next in the last run.
+pub fn Names.add_followers(edit self, count: Size) {
+  require @runs.size > 0, count <= @runs[@runs.size - 1].room()
+
+  @runs[@runs.size - 1].trees += u16(count)
+}
+
+// Frees what only adding needs. Owners that are added afterward may be listed twice.
+pub fn Names.finish(edit self) {
+  @owner_numbers = Map()
+  @runs.shrink_to_fit()
+}
+
+// A tag's key is a hash of all but its serial number, plus that number, so a run's keys are a span.
+data Span { first: Int, end: Int }
+
+// Returns true if any tag is used twice. Otherwise it's false, unless two hashes of 62 bits
+// collide.
+pub fn may_repeat(sections: [Names]) -> Bool {
+  var bounds: List<Int> = [0]
+  for i, section in sections { bounds.push(bounds[i] + section.runs.size) }
+  var spans = List.filled(bounds[sections.size], Span { first: 0, end: 0 })
+  parallel.parts(edit spans, bounds, (i, edit part) => sections[i].write_spans(edit part))
+  parallel.sort_by_int(edit spans, span => span.first)
+  for i in 1..spans.size {
+    if spans[i].first < spans[i - 1].end { return true }
+  }
+
+  false
+}
+
+fn Names.write_spans(self, edit spans: [Span]) {
+  for i, run in @runs {
+    prefix = @prefix(i)
+    var hash = mix(u64(4 * prefix.size + run.digits))
+    for word in prefix.bytes.chunks(8) { hash = mix(hash ^ word.load_le64_padded()) }
+    first = Int(hash >> 2) + run.serial
+    spans[i] = Span { first, end: first + run.trees }
+  }
+}
+
+// SplitMix64's step.
+fn mix(word: u64) -> u64 {
+  var bits = word +% 0x9e37_79b9_7f4a_7c15
+  bits = (bits ^ (bits >> 30)) *% 0xbf58_476d_1ce4_e5b9
+  bits = (bits ^ (bits >> 27)) *% 0x94d0_49bb_1331_11eb
+  bits ^ (bits >> 31)
+}
