@@ -70,6 +70,9 @@ pub inline fn Gauge.read(self, scale: F64, inverse_height: F64, at_cm: F64, is_c
 // The diameter rounded down, unless the reading is in doubt.
 pub inline fn whole_mm(reading: i32) -> i32 { reading >> fraction_bits }
 
+// Divides by 10, for anything from 0 to 16,388.
+pub inline fn whole_cm(mm: i32) -> i32 { (mm *% 6554) >> 16 }
+
 pub inline fn is_in_doubt(reading: i32) -> Bool { (reading & 0xfffe) == 0 }
 
 // How much thicker any of these trunks could be, anywhere above a diameter that was rounded down. A

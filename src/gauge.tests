@@ -33,3 +33,7 @@ test "a bow is the exact one" (bend_mm: trees.BendMm, length_cm: LengthCm) {
     expect bow_mm(F64(bend_mm), bow_factor(length)) == cutting.bow_mm(bend_mm, length)
   }
 }
+
+test "millimeters are rounded down to centimeters" {
+  for mm in 0..=16_388 { expect whole_cm(i32(mm)) == mm / 10 }
+}

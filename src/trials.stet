@@ -308,10 +308,9 @@ inline fn Length.price_row(self, thin: Spread, bow: Spread) -> Row {
     var window = [i32(0); window_cm]
     for k in 0..window_cm { window[k] = @prices[first_cm + k] }
 
-    // This divides by 10, for anything up to 16,388.
     var places: Row = [0; lanes]
     for k in 0..lanes {
-      places[k] = (max(thin.mm[k] -% bow.mm[k] -% first_mm, 0) *% 6554) >> 16
+      places[k] = gauge.whole_cm(max(thin.mm[k] -% bow.mm[k] -% first_mm, 0))
     }
 
     for k in 0..lanes { found[k] = window[Int(places[k] & (window_cm - 1))] }
