@@ -37,6 +37,10 @@ pub inline fn stem(diameter_mm: u32, height_cm: u32, bend_mm: u32) -> Stem {
   (height_cm << 14) | (bend_mm << 4) | (diameter_mm % 10)
 }
 
+pub inline fn diameter_of(stem: Stem, diameter_cm: Size) -> Int {
+  10 * diameter_cm + Int(stem & 15)
+}
+
 pub inline fn height_of(stem: Stem) -> u32 { (stem >> 14) & 0x3fff }
 pub inline fn bend_of(stem: Stem) -> u32 { (stem >> 4) & 0x3ff }
 
@@ -226,7 +230,7 @@ simd fn Trials.measure(
   for k in 0..lanes { heights[k] = i32(height_of(row[k])) }
   for k in 0..lanes { inverses[k] = 1.0 / F64(heights[k]) }
   for k, stem in row {
-    scales[k] = @gauge.scale(10 * diameter_cm + Int(stem & 15), Int(height_of(stem)))
+    scales[k] = @gauge.scale(diameter_of(stem, diameter_cm), Int(height_of(stem)))
   }
 
   var thinnest_mm = ample_mm
@@ -284,7 +288,7 @@ fn Trials.settle(
     k = left.trailing_zeros()
     stem = stems[min(k, stems.size - 1)]
     trunk = Trunk {
-      diameter_mm: 10 * diameter_cm + Int(stem & 15),
+      diameter_mm: diameter_of(stem, diameter_cm),
       height_cm: Int(height_of(stem)),
       bend_mm: Int(bend_of(stem)),
     }
