@@ -1,20 +1,30 @@
 // Values a whole stand: tries the patterns, chooses a plan, and cuts every tree by it.
 import parallel
 import ./cutting { Conditions, Cutting }
+import ./heights
 import ./input { Mistake }
+import ./measurements { Measurements, Packed }
+import ./names { Names }
 import ./patterns { Pattern }
 import ./plan { Plan, RuleLimit, SizeClass }
 import ./prices { Money, PriceList, min_length_cm }
 import ./proceeds { Credit, Proceeds, Share }
-import ./stand { Tree }
-import ./trees { breast_height_cm, max_diameter_cm, max_height_cm }
-import ./trials { Batch, Stem, Trials }
+import ./saw { Saw }
+import ./sizes { Grid, Sizes }
+import ./stand { Stand, Tree }
+import ./trees { max_height_cm }
+import ./trials { Trials }
 
-pub data Survey { trees: List<Tree>, patterns: List<Pattern>, conditions: Conditions }
+pub data Survey { stand: Stand, patterns: List<Pattern>, conditions: Conditions }
+
+// The trees that one rule covers.
+pub data Band { trees: Int = 0, value: Money = 0 }
 
 pub data Appraisal {
+  estimates_cm: List<u16>,  // heights, by diameter in millimeters
   plan: Plan,
-  values: List<Money>,  // of each tree, in the survey's order
+  saw: Saw,
+  bands: List<Band>,  // by rule
   proceeds: Proceeds,
   best_of_each: Money,  // the stand's value if each tree were cut by its own best pattern
 }
@@ -28,36 +38,48 @@ pub fn Survey.cut(self, tree: Tree, chosen: Plan) -> Cutting {
 }
 
 pub fn Survey.appraise(self, max_rules: RuleLimit) -> Appraisal {
-  require @trees.size > 0, @patterns.size > 0
-  claim fails == could_overflow(@trees.size, @conditions.price_list)
-  claim if succeeds { result.plan.rules.size <= max_rules }
-  claim if succeeds {
-    result.values.size == @trees.size
-      and every i, tree in @trees { result.values[i] == @cut(tree, result.plan).value() }
+  require @patterns.size > 0
+  tested claim fails == could_overflow(@stand.size(), @conditions.price_list)
+  tested claim if succeeds { result.plan.rules.size <= max_rules }
+  tested claim if succeeds {
+    result.proceeds.by_owner.values().sum(share => share.value) == result.proceeds.stand.value
   }
 
-  claim if succeeds {
-    result.proceeds.by_owner.values().sum(share => share.value) == result.values.sum()
-      and result.proceeds.stand.value == result.values.sum()
+  tested claim if succeeds {
+    result.proceeds.stand.value == @stand.trees().sum(tree => @cut(tree, result.plan).value())
   }
 
-  claim if succeeds {
-    every owner: Text {
-      share = result.proceeds.by_owner.get(owner) else Share {}
-      proceeds.is_owed(share, owner, credits(@trees, result.values))
-    }
+  tested claim if succeeds {
+    result.proceeds.by_owner == proceeds.total(@credits(@stand.trees(), result.plan)).by_owner
   }
 
-  if could_overflow(@trees.size, @conditions.price_list) {
+  if could_overflow(@stand.size(), @conditions.price_list) {
     fail Mistake { message: "at these prices, so many trees could be worth too much to add up" }
   }
 
-  (classes, best_of_each) = @try_patterns()
-  chosen = plan.choose(classes, max_rules)
-  values = parallel.map(@trees, tree => @cut(tree, chosen).value())
-  totals = proceeds.total(credits(@trees, values))
-  if totals.stand.value != chosen.value { panic("the lanes and the exact cuts agree") }
-  Appraisal { plan: chosen, values, proceeds: totals, best_of_each }
+  sections = @stand.measurements
+  extent = measurements.extent_of(sections)
+  (estimates_cm, (bench, by_size)) = parallel.both_complete(
+    () => heights.estimates_cm(sections),
+    () => parallel.both_complete(
+      () => Trials.new(@patterns, @conditions, extent.shortest_cm, extent.tallest_cm),
+      () => Sizes.new(sections),
+    ),
+  )
+
+  tried = try_patterns(bench, by_size, estimates_cm)
+  chosen = plan.choose(tried.classes, max_rules)
+  saw = Saw.new(chosen, @patterns, @conditions, extent.shortest_cm, extent.tallest_cm)
+  totals = total_owners(@stand, saw, estimates_cm)
+  if totals.stand.value != chosen.value { panic("the trials and the saw agree") }
+  Appraisal {
+    estimates_cm,
+    bands: tried.bands(chosen),
+    plan: chosen,
+    saw,
+    proceeds: totals,
+    best_of_each: tried.best_of_each,
+  }
 }
 
 // Even at the highest price allowed, this takes more than 19 million trees.
@@ -66,37 +88,125 @@ fn could_overflow(tree_count: Size, price_list: PriceList) -> Bool {
   most_logs * price_list.highest_price().units > Int.max_value()
 }
 
-// Returns the size classes that have trees, and what the trees would earn by their own best
-// patterns.
-fn Survey.try_patterns(self) -> (List<SizeClass>, Money) {
-  var by_diameter = List.filled(max_diameter_cm + 1, List<Stem>())
-  for tree in @trees {
-    (mm, cm, bend) = (tree.trunk.diameter_mm, tree.trunk.height_cm, tree.trunk.bend_mm)
-    by_diameter[mm / 10].push(trials.stem(u32(mm), u32(cm), u32(bend)))
-  }
+// The size classes that have trees, how many each has, and what the trees would earn by their own
+// best patterns.
+data Tried { classes: List<SizeClass> = [], counts: List<Int> = [], best_of_each: Money = 0 }
 
-  sizes =
-    List<Size>.filled_by(by_diameter.size, cm => cm).filter(cm => not by_diameter[cm].is_empty())
-  bench = Trials.new(@patterns, @conditions, breast_height_cm + 1, max_height_cm)
-  earnings = parallel.map(sizes, cm => bench.run(cm, [Batch { stems: by_diameter[cm].sorted() }]))
-  classes = List.filled_by(sizes.size, i => SizeClass {
-    diameter_cm: sizes[i],
-    earnings: earnings[i].by_pattern,
+fn try_patterns(bench: Trials, take by_size: Sizes, estimates_cm: [u16]) -> Tried {
+  outcomes = parallel.map(by_size.diameters_cm(), diameter_cm => {
+    batches = by_size.batches(diameter_cm, estimates_cm)
+    if batches.is_empty() { return none }
+    count = batches.sum(batch => batch.stems.size << batch.doublings)
+    some((diameter_cm, count, bench.run(diameter_cm, batches)))
   })
 
-  (classes, earnings.sum(earned => earned.best_of_each))
+  var tried = Tried {}
+  for outcome in take outcomes {
+    (diameter_cm, count, earned) = take outcome else continue
+    tried.best_of_each += earned.best_of_each
+    tried.counts.push(count)
+    tried.classes.push(SizeClass { diameter_cm, earnings: earned.by_pattern })
+  }
+
+  tried
 }
 
-fn credits(trees: [Tree], values: [Money]) -> List<Credit> {
-  require values.size == trees.size
-  claim result.size == trees.size and result.map(credit => credit.value) == values
+fn Tried.bands(self, chosen: Plan) -> List<Band> {
+  var bands = List.filled(chosen.rules.size, Band {})
+  for i, class in @classes {
+    rule = chosen.rule_for(max(10 * class.diameter_cm, 1))
+    bands[rule].trees += @counts[i]
+    bands[rule].value += class.earnings[chosen.rules[rule].pattern]
+  }
+
+  bands
+}
+
+fn total_owners(stand: Stand, saw: Saw, estimates_cm: [u16]) -> Proceeds {
+  grid = Grid.new(stand.measurements)
+  var cell_units = List.filled(grid?.size else 0, 0)
+  if grid is some(cells) {
+    cell_units.parallel_chunks(2048, (first, edit units) => {
+      cut_cells(cells, first, saw, estimates_cm, edit units)
+    })
+  }
+
+  shares = parallel.filled_by(stand.names.size, i => {
+    share_out(stand.names[i], stand.measurements[i], saw, estimates_cm, grid, cell_units)
+  })
+
+  var credits = List<Credit>()
+  for i, names in stand.names {
+    for number, owner in names.owners { credits.push(Credit { owner, share: shares[i][number] }) }
+  }
+
+  proceeds.total(credits)
+}
+
+inline fn completed(tree: Packed, estimates_cm: [u16]) -> Packed {
+  measurements.with_height(tree, estimates_cm[measurements.diameter_of(tree)])
+}
+
+simd fn cut_cells(grid: Grid, first: Size, saw: Saw, estimates_cm: [u16], edit units: [Int]) {
+  for i in 0..units.size {
+    units[i] = saw.units(completed(grid.tree(first + i), estimates_cm))
+  }
+}
+
+// Returns a share for each of the section's owners. `cell_units` has a tree's value for each cell
+// of the grid, if there is one.
+simd fn share_out(
+  names: Names,
+  section: Measurements,
+  saw: Saw,
+  estimates_cm: [u16],
+  grid: Grid?,
+  cell_units: [Int],
+) -> List<Share> {
+  var shares = List.filled(names.owners.size, Share {}), tree: Size = 0, measured: Size = 0
+  for run in names.runs {
+    end = tree + run.trees
+    measured_end = measured + section.count_measured(tree, end)
+    var units = 0
+    for i in measured..measured_end { units += saw.units(section.measured(i)) }
+
+    (first, last) = (tree - measured, end - measured_end)
+    if grid is some(cells) {
+      for i in first..last { units += cell_units[cells.cell(section.estimated(i))] }
+    } else {
+      for i in first..last {
+        units += saw.units(completed(section.estimated(i), estimates_cm))
+      }
+    }
+
+    shares[run.owner].add(Share {
+      trees: run.trees,
+      estimated_heights: last - first,
+      value: Money.units(units),
+    })
+
+    (tree, measured) = (end, measured_end)
+  }
+
+  shares
+}
+
+// The plain version of the owners' credits, for claims and tests, has one for each tree.
+fn Survey.credits(self, trees: [Tree], chosen: Plan) -> List<Credit> {
+  claim result.size == trees.size
   claim every i, credit in result {
-    credit.owner == trees[i].owner and credit.is_estimated == (trees[i].height_source is :estimated)
+    credit.owner == trees[i].owner
+      and credit.share.trees == 1
+      and credit.share.estimated_heights == Int(trees[i].height_source is :estimated)
+      and credit.share.value == @cut(trees[i], chosen).value()
   }
 
   List.filled_by(trees.size, i => Credit {
     owner: trees[i].owner,
-    value: values[i],
-    is_estimated: trees[i].height_source is :estimated,
+    share: Share {
+      trees: 1,
+      estimated_heights: Int(trees[i].height_source is :estimated),
+      value: @cut(trees[i], chosen).value(),
+    },
   })
 }

@@ -1,5 +1,6 @@
 // Estimates the heights that nobody measured, from the trees of the same stand that were.
-import ./trees { DiameterMm, HeightCm }
+import ./measurements { Measurements, diameter_of, height_of }
+import ./trees { DiameterMm, HeightCm, max_diameter_cm }
 
 pub data Sample { diameter_mm: DiameterMm, height_cm: HeightCm }
 
@@ -12,7 +13,7 @@ pub type Curve {
   pub readonly tallest_cm: HeightCm,
 } where shortest_cm <= tallest_cm
 
-// Returns none if there are no samples.
+// The plain version of `estimates_cm` uses this. Returns none if there are no samples.
 pub fn Curve.fit(samples: [Sample]) -> Curve? {
   claim (result is none) == samples.is_empty()
   claim if result is some(curve) {
@@ -46,4 +47,47 @@ pub fn Curve.height_cm(self, diameter_mm: DiameterMm) -> HeightCm {
 
   fitted = @mean_height_cm + @slope * (F64(diameter_mm).ln() - @mean_log_diameter)
   fitted.round().to_int_clamped(@shortest_cm, @tallest_cm)
+}
+
+// The estimated height for each diameter in millimeters that the stand spans. Some tree has to be
+// measured. The sums are in the same order as `Curve.fit`'s, so they're the same to the last bit.
+pub fn estimates_cm(sections: [Measurements]) -> List<u16> {
+  extent = measurements.extent_of(sections)
+  var logarithms = List.filled(1 << 14, 0.0)
+  for mm in extent.thinnest_mm..=extent.thickest_mm { logarithms[mm] = F64(mm).ln() }
+
+  var log_sum = 0.0, height_sum = 0, thinnest_mm = Int.max_value(), thickest_mm = 0
+  for section in sections {
+    for i in 0..section.measured_count {
+      tree = section.measured(i)
+      log_sum += logarithms[diameter_of(tree)]
+      height_sum += height_of(tree)
+      thinnest_mm = min(thinnest_mm, diameter_of(tree))
+      thickest_mm = max(thickest_mm, diameter_of(tree))
+    }
+  }
+
+  count = F64(sections.sum(section => section.measured_count))
+  (mean_log_diameter, mean_height_cm) = (log_sum / count, F64(height_sum) / count)
+  var covariance = 0.0, variance = 0.0
+  for section in sections {
+    for i in 0..section.measured_count {
+      tree = section.measured(i)
+      offset = logarithms[diameter_of(tree)] - mean_log_diameter
+      covariance += offset * (F64(height_of(tree)) - mean_height_cm)
+      variance += offset * offset
+    }
+  }
+
+  curve = Curve {
+    mean_log_diameter,
+    mean_height_cm,
+    slope: if thinnest_mm == thickest_mm or covariance < 0.0 { 0.0 } else { covariance / variance },
+    shortest_cm: extent.shortest_cm,
+    tallest_cm: extent.tallest_cm,
+  }
+
+  var estimates = List.filled(10 * max_diameter_cm + 1, u16(0))
+  for mm in extent.thinnest_mm..=extent.thickest_mm { estimates[mm] = u16(curve.height_cm(mm)) }
+  estimates
 }

@@ -36,3 +36,16 @@ test "a thicker tree is never estimated to be shorter" (
   expect curve.slope.is_finite()
   expect curve.height_cm(min(a, b)) <= curve.height_cm(max(a, b))
 }
+
+test "the table has the plain curve's estimates" (first: List<Sample>, second: List<Sample>) {
+  curve = Curve.fit(first + second) else return
+  sections = [first, second].map(
+    samples => Measurements.of(
+      samples.map(sample => measurements.pack(u64(sample.diameter_mm), 0, u64(sample.height_cm)))
+        + [measurements.pack(200, 0, 0), measurements.pack(400, 0, 0)]
+    )
+  )
+
+  estimates = estimates_cm(sections)
+  for mm in 200..=400 { expect estimates[mm] == curve.height_cm(mm) }
+}

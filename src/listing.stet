@@ -53,13 +53,19 @@ pub fn write(listing: Listing, survey: Survey, appraised: Appraisal, add: fn([u8
   match listing {
     :trees => {
       out.write_header<TreeRow>()
-      for tree in survey.trees { write_row(edit out, tree_row(tree, survey, appraised), add) }
+      for stretch in survey.stand.stretches(1000) {
+        for tree in survey.stand.trees_in(stretch, appraised.estimates_cm) {
+          write_row(edit out, tree_row(tree, survey, appraised), add)
+        }
+      }
     }
     :logs => {
       out.write_header<LogRow>()
-      for tree in survey.trees {
-        for row in log_rows(tree, survey.cut(tree, appraised.plan)) {
-          write_row(edit out, row, add)
+      for stretch in survey.stand.stretches(1000) {
+        for tree in survey.stand.trees_in(stretch, appraised.estimates_cm) {
+          for row in log_rows(tree, survey.cut(tree, appraised.plan)) {
+            write_row(edit out, row, add)
+          }
         }
       }
     }

@@ -68,7 +68,7 @@ fn read_survey(options: Options) -> Survey {
   price_list = load(options.prices, text => PriceList.parse(text))
   Survey {
     patterns: load(options.patterns, text => patterns.parse(text, price_list)),
-    trees: load(options.trees, text => stand.parse(text)),
+    stand: load(options.trees, text => stand.parse(text)),
     conditions: Conditions {
       taper: shape,
       price_list,

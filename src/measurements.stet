@@ -150,3 +150,23 @@ pub inline fn Measurements.measured(self, at: Size) -> Packed { @measured_bytes.
 pub inline fn Measurements.estimated(self, at: Size) -> Packed {
   u64(@estimated_bytes.load_le32(3 * at))
 }
+
+// A place among the trees, and how many measured ones come before it.
+pub data Cursor { tree: Size, measured: Size }
+
+pub fn Measurements.cursor_at(self, tree: Size) -> Cursor {
+  Cursor { tree, measured: @count_measured(0, tree) }
+}
+
+// Returns the tree at the cursor and whether it's measured, and moves on. If it isn't, its height
+// comes from `estimates_cm`, by diameter.
+pub inline fn Measurements.next(self, edit cursor: Cursor, estimates_cm: [u16]) -> (Packed, Bool) {
+  is_measured = @is_measured(cursor.tree)
+  (measured, estimated) = (@measured(cursor.measured), @estimated(cursor.tree - cursor.measured))
+  completed = with_height(estimated, estimates_cm[diameter_of(estimated)])
+  cursor = Cursor { tree: cursor.tree + 1, measured: cursor.measured + Int(is_measured) }
+
+  // Both are loaded and one is masked out, since a branch would be a guess.
+  chosen = 0 -% u64(is_measured)
+  ((measured & chosen) | (completed & ~chosen), is_measured)
+}

@@ -1,27 +1,27 @@
 // Totals each owner's trees.
 import ./prices { Money }
 
-// What one tree earns its owner.
-pub data Credit { owner: Str, value: Money, is_estimated: Bool }
-
 pub data Share { trees: Int = 0, estimated_heights: Int = 0, value: Money = 0 }
+
+// What some trees earn their owner.
+pub data Credit { owner: Str, share: Share }
 
 pub type Proceeds { pub readonly by_owner: Map<Text, Share>, pub readonly stand: Share }
   claim @by_owner.values().sum(share => share.value) == @stand.value
   claim @by_owner.values().sum(share => share.trees) == @stand.trees
   claim @by_owner.values().sum(share => share.estimated_heights) == @stand.estimated_heights
 
-fn Share.add(edit self, credit: Credit) {
-  @trees += 1
-  @estimated_heights += Int(credit.is_estimated)
-  @value += credit.value
+pub fn Share.add(edit self, more: Share) {
+  @trees += more.trees
+  @estimated_heights += more.estimated_heights
+  @value += more.value
 }
 
-// The owners are in the order of their first trees.
+// The owners are in the order of their first credits.
 pub fn total(credits: [Credit]) -> Proceeds {
-  claim result.stand.value == credits.sum(credit => credit.value)
-  claim result.stand.trees == credits.size
-  claim result.stand.estimated_heights == credits.count(credit => credit.is_estimated)
+  claim result.stand.value == credits.sum(credit => credit.share.value)
+  claim result.stand.trees == credits.sum(credit => credit.share.trees)
+  claim result.stand.estimated_heights == credits.sum(credit => credit.share.estimated_heights)
   claim every owner: Text {
     is_owed(result.by_owner.get(owner) else Share {}, owner, credits)
   }
@@ -32,8 +32,8 @@ pub fn total(credits: [Credit]) -> Proceeds {
       is_owed(by_owner.get(owner) else Share {}, owner, credits[..at])
     }
 
-    by_owner.get_or_insert(credit.owner, Share {}).add(credit)
-    stand.add(credit)
+    by_owner.get_or_insert(credit.owner, Share {}).add(credit.share)
+    stand.add(credit.share)
   }
 
   Proceeds { by_owner, stand }
@@ -42,17 +42,21 @@ pub fn total(credits: [Credit]) -> Proceeds {
 // Whether the share is made of all of this owner's trees, and nobody else's.
 pub spec fn is_owed(share: Share, owner: Text, credits: [Credit]) -> Bool {
   share.value.units
-      == credits.sum(credit => if credit.owner == owner { credit.value.units } else { 0 })
-    and share.trees == credits.count(credit => credit.owner == owner)
-    and share.estimated_heights
-      == credits.count(credit => credit.owner == owner and credit.is_estimated)
+      == credits.sum(credit => if credit.owner == owner { credit.share.value.units } else { 0 })
+    and share.trees
+      == credits.sum(credit => if credit.owner == owner { credit.share.trees } else { 0 })
+    and share.estimated_heights == credits.sum(credit => if credit.owner == owner {
+      credit.share.estimated_heights
+    } else {
+      0
+    })
 }
 
 test "each owner gets their own trees, wherever they are in the list" {
   proceeds = total([
-    Credit { owner: "Bo", value: 10.01, is_estimated: true },
-    Credit { owner: "Ann", value: 0, is_estimated: false },
-    Credit { owner: "Bo", value: 5.50, is_estimated: false },
+    Credit { owner: "Bo", share: Share { trees: 1, estimated_heights: 1, value: 10.01 } },
+    Credit { owner: "Ann", share: Share { trees: 1 } },
+    Credit { owner: "Bo", share: Share { trees: 1, value: 5.50 } },
   ])
 
   expect proceeds.by_owner.keys() == ["Bo", "Ann"]

@@ -21,17 +21,11 @@ fn amount(money: Money) -> Text { money.text().with_commas() }
 
 fn instructions(survey: Survey, appraised: Appraisal) -> Text {
   rules = appraised.plan.rules
-  var counts = List.filled(rules.size, 0), values = List<Money>.filled(rules.size, 0)
-  for i, tree in survey.trees {
-    rule = appraised.plan.rule_for(tree.trunk.diameter_mm)
-    counts[rule] += 1
-    values[rule] += appraised.values[i]
-  }
-
   var rows: List<List<Text>> = [["Tree diameter", "Logs from the stump up (cm)", "Trees", "Value"]]
   for i, rule in rules {
     pattern = survey.patterns[rule.pattern]
-    rows.push([band(appraised.plan, i), "{pattern}", counts[i].with_commas(), amount(values[i])])
+    (trees, value) = (appraised.bands[i].trees, appraised.bands[i].value)
+    rows.push([band(appraised.plan, i), "{pattern}", trees.with_commas(), amount(value)])
   }
 
   unicode.format_table(rows, [:left, :left, :right, :right])

@@ -1,7 +1,9 @@
-// Reads the cooperative's list of trees.
+// The cooperative's list of trees, and the plain way to read it.
 import csv
 import ./heights { Curve, Sample }
 import ./input { Mistake }
+import ./measurements { Measurements, Packed }
+import ./names { Names }
 import ./trees { BendMm, DiameterMm, HeightCm, Trunk }
 
 pub type HeightSource = measured | estimated
@@ -23,7 +25,102 @@ type Hundredths = Decimal(2)
 data Row { tree: Text, owner: Text, diameter_cm: Tenths, height_m: Hundredths?, bend_cm: Tenths }
 Row is csv.Csv
 
-pub fn parse(text: Str) -> List<Tree> { with_heights(read_entries(text)) }
+// The trees in the order of the file, in sections that can be worked on separately. Section i is
+// `names[i]` and `measurements[i]`. Some tree has a measured height, and no two have the same tag.
+pub type Stand { pub readonly names: List<Names>, pub readonly measurements: List<Measurements> }
+
+pub fn Stand.size(self) -> Size { @measurements.sum(section => section.size()) }
+
+const section_trees = 1 << 15
+
+pub fn parse(text: Str) -> Stand {
+  entries = read_entries(text)
+  if entries.all(entry => entry.height_cm is none) { fail no_height() }
+  Stand.of(entries)
+}
+
+fn no_height() -> Mistake {
+  Mistake { message: "no tree has a height to estimate the others from" }
+}
+
+fn Stand.of(entries: [Entry], per_section: Size = section_trees) -> Stand {
+  require per_section > 0
+  tested claim result.entries() == entries
+
+  var stand = Stand { names: [], measurements: [] }
+  for section in entries.chunks(per_section) {
+    var names = Names.new()
+    for entry in section { names.add(entry.tag, entry.owner) }
+    names.finish()
+    stand.names.push(names)
+    stand.measurements.push(Measurements.of(section.map(entry => entry.packed())))
+  }
+
+  stand
+}
+
+fn Entry.packed(self) -> Packed {
+  measurements.pack(u64(@diameter_mm), u64(@bend_mm), u64(@height_cm else 0))
+}
+
+// Some whole runs of one section, which begin at `first_tree` there.
+pub data Stretch { section: Size, first_run: Size, end_run: Size, first_tree: Size }
+
+// Divides the stand into stretches of about this many trees, or up to a run more.
+pub fn Stand.stretches(self, size: Size) -> List<Stretch> {
+  var stretches = List<Stretch>()
+  for section, names in @names {
+    var first_run = 0, first_tree = 0, end_tree = 0
+    for i, run in names.runs {
+      end_tree += run.trees
+      if end_tree - first_tree >= size or i + 1 == names.runs.size {
+        stretches.push(Stretch { section, first_run, end_run: i + 1, first_tree })
+        (first_run, first_tree) = (i + 1, end_tree)
+      }
+    }
+  }
+
+  stretches
+}
+
+// `estimates_cm` has the heights by diameter.
+pub fn Stand.trees_in(self, stretch: Stretch, estimates_cm: [u16]) -> List<Tree> {
+  (names, section) = (@names[stretch.section], @measurements[stretch.section])
+  var found = List<Tree>(), cursor = section.cursor_at(stretch.first_tree)
+  for run in stretch.first_run..stretch.end_run {
+    for before in 0..Int(names.runs[run].trees) {
+      (tree, is_measured) = section.next(edit cursor, estimates_cm)
+      found.push(tree_of(names, run, before, tree, is_measured))
+    }
+  }
+
+  found
+}
+
+pub fn tree_of(names: Names, run: Size, before: Size, tree: Packed, is_measured: Bool) -> Tree {
+  Tree {
+    tag: names.tag(run, before),
+    owner: names.owner(run),
+    trunk: measurements.trunk_of(tree),
+    height_source: if is_measured { :measured } else { :estimated },
+  }
+}
+
+fn Stand.entries(self) -> List<Entry> {
+  any_heights = List.filled(10 * trees.max_diameter_cm + 1, u16(trees.max_height_cm))
+  @stretches(section_trees).flat_map(stretch => @trees_in(stretch, any_heights)).map(tree => Entry {
+    tag: tree.tag,
+    owner: tree.owner,
+    diameter_mm: tree.trunk.diameter_mm,
+    height_cm: if tree.height_source is :measured { tree.trunk.height_cm } else { none },
+    bend_mm: tree.trunk.bend_mm,
+  })
+}
+
+// The plain version of all the trees, for claims and tests.
+pub fn Stand.trees(self) -> List<Tree> {
+  with_heights(@entries()) catch _ { panic("some tree has a measured height") }
+}
 
 fn read_entries(text: Str) -> List<Entry> {
   var entries = List<Entry>(), line_by_tag = Map<Text, Int>()
@@ -80,8 +177,7 @@ fn with_heights(entries: [Entry]) -> List<Tree> {
     Sample { diameter_mm: entry.diameter_mm, height_cm: try entry.height_cm }
   })
 
-  curve = Curve.fit(samples)
-    else fail Mistake { message: "no tree has a height to estimate the others from" }
+  curve = Curve.fit(samples) else fail no_height()
 
   entries.map(entry => Tree {
     tag: entry.tag,

@@ -1,3 +1,5 @@
+import sim
+
 const header = "tree,owner,diameter_cm,height_m,bend_cm\n"
 
 fn refusal(text: Str) -> Text {
@@ -6,7 +8,7 @@ fn refusal(text: Str) -> Text {
 }
 
 test "a missing height is estimated and marked, and the others are kept" {
-  stand = parse(header + "a,Ann,10,10,0\nb, Bo ,20.0, ,1.5\nc,Ann,80,25.00,0\n")
+  stand = parse(header + "a,Ann,10,10,0\nb, Bo ,20.0, ,1.5\nc,Ann,80,25.00,0\n").trees()
   expect stand.map(tree => (tree.trunk.height_cm, tree.height_source.name))
     == [(1000, "measured"), (1500, "estimated"), (2500, "measured")]
   expect stand[1].tag == "b" and stand[1].owner == "Bo"
@@ -14,7 +16,7 @@ test "a missing height is estimated and marked, and the others are kept" {
 }
 
 test "the ends of each range are accepted" {
-  expect parse(header + "a,Ann,0.1,1.31,0\nb,Ann,1000,120,100\n").size == 2
+  expect parse(header + "a,Ann,0.1,1.31,0\nb,Ann,1000,120,100\n").size() == 2
 }
 
 test "a measurement out of its range is refused" {
@@ -43,4 +45,21 @@ test "a stand needs a tree, and a height" {
   expect refusal(header + "a,Ann,30,,0") == "0: no tree has a height to estimate the others from"
   expect refusal("tree,owner,diameter_cm,hieght_m,bend_cm\na,Ann,30,20,0")
     == "2: height_m: there's no column with this name"
+}
+
+test "the stretches have the plain version's trees, however the stand is divided" (
+  kinds: [Entry; 4],
+  count: u8,
+) {
+  entries = List.filled_by(1 + Int(count) % 40, i => Entry {
+    ..kinds[Sim.below(4)],
+    tag: "P{i / 13}-{i}",
+    owner: "owner {i / 7 % 3}",
+  })
+
+  if entries.all(entry => entry.height_cm is none) { return }
+  stand = Stand.of(entries, per_section: 1 + Sim.below(20))
+  estimates_cm = heights.estimates_cm(stand.measurements)
+  expect stand.stretches(Sim.below(9)).flat_map(stretch => stand.trees_in(stretch, estimates_cm))
+    == with_heights(entries)
 }
