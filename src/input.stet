@@ -4,11 +4,13 @@ import csv
 // A mistake in the input, with its line if it's on one.
 pub data Mistake { line: Int? = none, message: Text }
 
+pub fn column_name(heading: Str) -> Text { heading.trim().lower_ascii() }
+
 // Passes each row of a CSV table to `handle`, with its line. Columns are found by their names.
 pub fn each_row<Row: csv.Csv + Owned>(text: Str, handle: fn(Row, Int) fails Mistake) {
   {
     var reader = csv.named_reader(text, ',')
-    reader.rename_columns(name => name.trim().lower_ascii())
+    reader.rename_columns(name => column_name(name))
     while reader.next() {
       // A spreadsheet saves an empty row as a line of commas.
       if reader.row.all(cell => cell.is_blank()) { continue }

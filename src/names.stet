@@ -7,6 +7,10 @@ import parallel
 pub const max_digits = 3
 pub type Digits = u8 where it <= max_digits
 
+// The three digits of each serial number, with the first in the lowest byte.
+pub const serial_digits =
+  List.filled_by(1000, n => u32.wrap(n.zero_pad(3).bytes.load_le64_padded()))
+
 // Trees of one owner whose tags are a prefix and then `digits` digits, which count up from
 // `serial`.
 pub data Run {
@@ -72,6 +76,20 @@ pub fn Names.add_followers(edit self, count: Size) {
   require @runs.size > 0, count <= @runs[@runs.size - 1].room()
 
   @runs[@runs.size - 1].trees += u16(count)
+}
+
+// How far the names had got, for going back to.
+pub type Mark { runs: Size, last_run: Run?, owners: Size }
+
+pub fn Names.mark(self) -> Mark {
+  Mark { runs: @runs.size, last_run: @runs.last(), owners: @owners.size }
+}
+
+pub fn Names.go_back(edit self, mark: Mark) {
+  @runs.truncate(mark.runs)
+  if mark.last_run is some(run) { @runs[mark.runs - 1] = run }
+  @prefixes.truncate(mark.last_run?.prefix_end else 0)
+  for owner in @owners.split_off(mark.owners) { _ = @owner_numbers.swap_remove(owner) }
 }
 
 // Frees what only adding needs. Owners that are added afterward may be listed twice.
