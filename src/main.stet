@@ -9,8 +9,8 @@ import ./listing { Listing }
 import ./patterns
 import ./plan { RuleLimit }
 import ./prices { PriceList }
+import ./reading
 import ./report
-import ./stand
 import ./taper { Taper }
 
 type BarkPercent = Decimal(1) where 0 <= it <= 50, "has to be from 0 to 50"
@@ -68,7 +68,8 @@ fn read_survey(options: Options) -> Survey {
   price_list = load(options.prices, text => PriceList.parse(text))
   Survey {
     patterns: load(options.patterns, text => patterns.parse(text, price_list)),
-    stand: load(options.trees, text => stand.parse(text)),
+    stand: reading.from_file(options.trees.path())
+      else load(options.trees, text => reading.parse(text)),
     conditions: Conditions {
       taper: shape,
       price_list,

@@ -6,6 +6,7 @@ import masks
 import ./input
 import ./measurements { Packed }
 import ./names { Names, Run }
+import ./stand { Draft }
 import ./trees { breast_height_cm, max_diameter_cm, max_height_cm }
 
 // A buffer's text is between these margins, which loads may stray into. The byte before the text
@@ -56,9 +57,6 @@ pub fn Layout.of(header: Str) -> Layout? {
     bend: try names.find("bend_cm"),
   }
 }
-
-// The trees that have been read into a section.
-pub data Draft { names: Names = Names.new(), trees: List<Packed> = [] }
 
 pub type Scanner {
   layout: Layout,

@@ -11,7 +11,7 @@ pub type HeightSource = measured | estimated
 pub data Tree { tag: Text, owner: Text, trunk: Trunk, height_source: HeightSource }
 
 // A tree as it was written down.
-data Entry {
+pub data Entry {
   tag: Text,
   owner: Text,
   diameter_mm: DiameterMm,
@@ -31,6 +31,22 @@ pub type Stand { pub readonly names: List<Names>, pub readonly measurements: Lis
 
 pub fn Stand.size(self) -> Size { @measurements.sum(section => section.size()) }
 
+fn Stand.add(edit self, take section: Section) {
+  @names.push(take section.names)
+  @measurements.push(take section.measurements)
+}
+
+pub data Section { names: Names, measurements: Measurements }
+
+// A section that's being read.
+pub data Draft { names: Names = Names.new(), trees: List<Packed> = [] }
+
+pub fn Draft.finish(take self) -> Section {
+  var names = take @names
+  names.finish()
+  Section { names, measurements: Measurements.of(@trees) }
+}
+
 const section_trees = 1 << 15
 
 pub fn parse(text: Str) -> Stand {
@@ -48,15 +64,32 @@ fn Stand.of(entries: [Entry], per_section: Size = section_trees) -> Stand {
   tested claim result.entries() == entries
 
   var stand = Stand { names: [], measurements: [] }
-  for section in entries.chunks(per_section) {
-    var names = Names.new()
-    for entry in section { names.add(entry.tag, entry.owner) }
-    names.finish()
-    stand.names.push(names)
-    stand.measurements.push(Measurements.of(section.map(entry => entry.packed())))
+  for part in entries.chunks(per_section) {
+    var draft = Draft {}
+    for entry in part { draft.add(entry) }
+    stand.add(draft.finish())
   }
 
   stand
+}
+
+// Returns none if the plain reader might refuse these sections, as a whole.
+pub fn Stand.of_sections(take sections: List<Section>) -> Stand? {
+  var stand = Stand { names: [], measurements: [] }
+  for section in take sections { stand.add(section) }
+  if stand.measurements.all(section => section.measured_count == 0) { return none }
+  if names.may_repeat(stand.names) { return none }
+  stand
+}
+
+// Adds the rows of a table to a draft. It doesn't look for tags that are repeated.
+pub fn read_rows(text: Str, edit draft: Draft) {
+  input.each_row<Row>(text, (row, _) => draft.add(row.entry()))
+}
+
+fn Draft.add(edit self, entry: Entry) {
+  @names.add(entry.tag, entry.owner)
+  @trees.push(entry.packed())
 }
 
 fn Entry.packed(self) -> Packed {
@@ -106,7 +139,7 @@ pub fn tree_of(names: Names, run: Size, before: Size, tree: Packed, is_measured:
   }
 }
 
-fn Stand.entries(self) -> List<Entry> {
+pub fn Stand.entries(self) -> List<Entry> {
   any_heights = List.filled(10 * trees.max_diameter_cm + 1, u16(trees.max_height_cm))
   @stretches(section_trees).flat_map(stretch => @trees_in(stretch, any_heights)).map(tree => Entry {
     tag: tree.tag,

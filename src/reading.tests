@@ -1,0 +1,93 @@
+import sim
+
+const header = "tree,owner,diameter_cm,height_m,bend_cm\n"
+
+// What the plain reader makes of the text, or none if it refuses it.
+fn plain_entries(text: Str) -> List<stand.Entry>? {
+  (stand.parse(text) catch _ { return none }).entries()
+}
+
+test "a file is read in sections, wherever they're cut and however it ends" {
+  text =
+    header + "a8,Ann,30,20,0\na9,Ann,31,,1.5\n\nb,\"Bo, Jr\",32,21.25,2" + each("", "\n", "\n\n")
+  expect plain_entries(text)?.size == 3
+  expect from_text(text, each(1..=56))?.entries() == plain_entries(text)
+}
+
+test "a section may take several reads" {
+  set_time_limit(120s)
+  var text: Text = header
+  for i in 0..700 {
+    text.add("{"tag".repeat(i % 70)}{i},owner {i / 100},{1 + i % 90},{2 + i % 30},{i % 7}\n")
+  }
+
+  expect text.size > buffer_bytes
+  expect from_text(text, 1 << 20)?.entries() == plain_entries(text)
+}
+
+test "the plain reader gets what sections can't settle" {
+  text = each(
+    header + "a,\"Ann\nb,Bo,30,20,0\n\",30,20,0\n",
+    "\n" + header + "a,Ann,30,20,0",
+    header + "a,{"n".repeat(buffer_bytes)},30,20,0",
+  )
+
+  expect from_text(text, 10) is none
+  expect parse(text, 10).entries() == plain_entries(text)
+}
+
+test "a CR that ends the file is a mistake, and not half of a line's ending" {
+  text = header.replace("\n", "\r\n") + "a,Ann,30,20,0\r"
+  expect from_text(text, 100)?.entries() == plain_entries(text)
+}
+
+fn any_cell(column: Str, serial: Int) -> Text {
+  if Sim.below(60) == 0 {
+    return sim.one_of([
+      "",
+      " ",
+      "0",
+      "1.",
+      ".5",
+      "1e1",
+      "+7",
+      "1000",
+      "7.125",
+      " 7",
+      "7\t",
+      "\"7\"",
+      "\"",
+      "\r",
+      "\n",
+      "P1-9",
+      "\u{a0}",
+      "\u{feff}7",
+      "\u{c}7",
+    ])
+  }
+
+  match column {
+    "tree" => "P{serial / 50}-{serial}"
+    "owner" => sim.one_of(["Ann", "Ann", "Ann", "Ann", "Ann", "Anne", "森", "Co."])
+    "height_m" => sim.one_of(["", "", "9", "20.5", "31.07", "119.99"])
+    "note" => sim.one_of(["", "1.", "2.5", "rot"])
+    else => "{1 + Sim.below(99)}{sim.one_of(["", ".0", ".7", ".30"])}"
+  }
+}
+
+test "sections have what the plain reader finds, and are given up if it refuses" (bytes_each: u8) {
+  var columns: List<Str> = ["tree", "owner", "diameter_cm", "height_m", "bend_cm"]
+  if Sim.below(3) == 0 { columns.push("note") }
+  for i in 0..Sim.below(2) * columns.size { columns.swap(i, Sim.below(i + 1)) }
+
+  (ending, first) = (sim.one_of(["\n", "\r\n"]), sim.one_of([1, 45, 95, 995]))
+  var text = columns.join(",")
+  for serial in first..first + Sim.below(14) {
+    text.add(ending + columns.map(column => any_cell(column, serial)).join(","))
+  }
+
+  text.add(sim.one_of(["", ending]))
+  trace(text)
+  found = from_text(text, 40 + 2 * Int(bytes_each))?.entries()
+  expect found == plain_entries(text) or found is none and text.has('"')
+}
