@@ -1,10 +1,13 @@
 // Lists the trees, the logs or the owners as CSV.
+import cores
 import csv
 import io
 import ./appraisal { Appraisal, Survey }
 import ./cutting { Cutting }
+import ./log_lines { Lines, Snippets }
+import ./names { Names }
 import ./prices { Money }
-import ./stand { HeightSource, Tree }
+import ./stand { HeightSource, Stretch, Tree }
 
 pub type Listing = trees | logs | owners
 
@@ -42,53 +45,137 @@ data LogRow {
 
 data OwnerRow { owner: Text, trees: Int, estimated_heights: Int, proceeds: Money }
 
+// A row that begins as a LogRow does.
+data NameRow { tree: Text, owner: Text, log: Int }
+
 TreeRow is csv.Csv
 LogRow is csv.Csv
 OwnerRow is csv.Csv
+NameRow is csv.Csv
 
-pub fn write(listing: Listing, survey: Survey, appraised: Appraisal, add: fn([u8]) fails io.Error) {
+// Enough trees to be worth a core's while, and few enough for their text to stay in its cache.
+const stretch_trees = 800
+
+pub fn print(listing: Listing, survey: Survey, appraised: Appraisal) {
+  match listing {
+    :trees => print_by_stretch(header<TreeRow>(), survey, stretch => {
+      trees = survey.stand.trees_in(stretch, appraised.estimates_cm)
+      text_of(trees.map(tree => tree_row(tree, survey, appraised))).into_bytes()
+    })
+    :logs => {
+      snippets = Snippets.new(appraised.saw)
+      print_by_stretch(header<LogRow>(), survey, stretch => {
+        logs_in(stretch, survey, appraised, snippets)
+      })
+    }
+    :owners => {
+      rows = appraised.proceeds.by_owner.map((owner, share) => OwnerRow {
+        owner,
+        trees: share.trees,
+        estimated_heights: share.estimated_heights,
+        proceeds: share.value,
+      })
+
+      io.write_stdout(header<OwnerRow>() + text_of(rows))
+    }
+  }
+}
+
+// All cores make the text, and take turns to write it.
+inline fn print_by_stretch(first_line: Str, survey: Survey, text: pure fn(Stretch) -> List<u8>) {
+  io.write_stdout(first_line)
+  stretches = survey.stand.stretches(stretch_trees)
+  cores.fold(
+    stretches,
+    :in_order,
+    (),
+    stretch => text(stretch),
+    (edit _, take lines) => io.write_stdout(lines),
+  )
+}
+
+fn header<Row: csv.Csv>() -> Text { csv.column_names<Row>().join(",") + "\n" }
+
+fn text_of<Row: csv.Csv>(rows: [Row]) -> Text {
   // Only a cell that could run as a formula is escaped, so that tags still match the input's.
   formats = List<csv.ColumnFormat>.filled(most_columns, :general)
   var out = csv.Writer.for_people(',', formats, line_ending: :lf)
-  match listing {
-    :trees => {
-      out.write_header<TreeRow>()
-      for stretch in survey.stand.stretches(1000) {
-        for tree in survey.stand.trees_in(stretch, appraised.estimates_cm) {
-          write_row(edit out, tree_row(tree, survey, appraised), add)
-        }
-      }
-    }
-    :logs => {
-      out.write_header<LogRow>()
-      for stretch in survey.stand.stretches(1000) {
-        for tree in survey.stand.trees_in(stretch, appraised.estimates_cm) {
-          for row in log_rows(tree, survey.cut(tree, appraised.plan)) {
-            write_row(edit out, row, add)
-          }
-        }
-      }
-    }
-    :owners => {
-      out.write_header<OwnerRow>()
-      for owner, share in appraised.proceeds.by_owner {
-        (trees, estimated_heights) = (share.trees, share.estimated_heights)
-        write_row(
-          edit out,
-          OwnerRow { owner, trees, estimated_heights, proceeds: share.value },
-          add,
-        )
-      }
-    }
+
+  // A writer treats the start of a file specially, and these rows aren't that.
+  out.write_header<Row>()
+  _ = out.take_text()
+  for row in rows {
+    out.write_record(row) catch _ { panic("a row has the columns of its own header") }
   }
 
-  // A stand may have no logs, which leaves the header here.
-  add(out.take_text())
+  out.take_text()
 }
 
-fn write_row<Row: csv.Csv>(edit out: csv.Writer, row: Row, add: fn([u8]) fails io.Error) {
-  out.write_record(row) catch _ { panic("a row has the columns of its own header") }
-  if out.pending_bytes() >= 1 << 16 { add(out.take_text()) }
+// The plain version of `logs_in`, which it also falls back on.
+fn plain_logs(trees: [Tree], survey: Survey, appraised: Appraisal) -> Text {
+  text_of(trees.flat_map(tree => log_rows(tree, survey.cut(tree, appraised.plan))))
+}
+
+simd fn logs_in(
+  stretch: Stretch,
+  survey: Survey,
+  appraised: Appraisal,
+  snippets: Snippets,
+) -> List<u8> {
+  (names, section) =
+    (survey.stand.names[stretch.section], survey.stand.measurements[stretch.section])
+  var lines = Lines.new(expected_bytes: 1 << 19), cursor = section.cursor_at(stretch.first_tree)
+  var waiting = List<Tree>()
+  for run in stretch.first_run..stretch.end_run {
+    if not is_written_bare(names, run) {
+      for before in 0..Int(names.runs[run].trees) {
+        (tree, is_measured) = section.next(edit cursor, appraised.estimates_cm)
+        waiting.push(stand.tree_of(names, run, before, tree, is_measured))
+      }
+
+      continue
+    }
+
+    if not waiting.is_empty() {
+      lines.add_text(plain_logs(waiting.take(), survey, appraised))
+    }
+
+    lines.add_run(
+      snippets,
+      appraised.saw,
+      names,
+      run,
+      next: () => section.next(edit cursor, appraised.estimates_cm),
+      exact: (before, tree, is_measured) => {
+        plain_logs([stand.tree_of(names, run, before, tree, is_measured)], survey, appraised)
+      },
+    )
+  }
+
+  if not waiting.is_empty() { lines.add_text(plain_logs(waiting, survey, appraised)) }
+  lines.finish()
+}
+
+// Whether a name, or the start of one, is letters and digits with single marks between them.
+fn is_harmless(name: [u8]) -> Bool {
+  var may_be_mark = false
+  for byte in name {
+    is_mark = byte is ' ' | '-' | '_' | '.'
+    if not (if is_mark { may_be_mark } else { byte.is_letter() or byte.is_digit() }) {
+      return false
+    }
+
+    may_be_mark = not is_mark
+  }
+
+  true
+}
+
+// Whether the run's rows get no quotes and no marks. Where that isn't obvious, the writer is asked.
+fn is_written_bare(names: Names, run: Size) -> Bool {
+  if is_harmless(names.prefix(run)) and is_harmless(names.owner(run)) { return true }
+  row = NameRow { tree: names.tag(run, 0), owner: names.owner(run), log: 1 }
+  text_of([row]) == "{row.tree},{row.owner},1\n"
 }
 
 fn tree_row(tree: Tree, survey: Survey, appraised: Appraisal) -> TreeRow {

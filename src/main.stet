@@ -45,6 +45,7 @@ table Trouble | exit_code: u8 {
   bad_input   | 1
   bad_usage   | 2
   lost_output | 3
+  no_reader   | 141
 }
 
 data Failure { trouble: Trouble, message: Text }
@@ -85,17 +86,22 @@ fn run(options: Options) {
     fail Failure { trouble: :bad_input, message: mistake.message }
   }
 
-  io.with_stdout(add => match options.list {
-    some(wanted) => listing.write(wanted, survey, appraised, add)
-    none => add(report.text(survey, appraised))
-  }) catch e {
-    fail Failure { trouble: :lost_output, message: "the output is incomplete: {e.text()}" }
+  {
+    match options.list {
+      some(wanted) => listing.print(wanted, survey, appraised)
+      none => io.write_stdout(report.text(survey, appraised))
+    }
+  } catch e {
+    trouble: Trouble = if e.reason is :closed { :no_reader } else { :lost_output }
+    fail Failure { trouble, message: "the output is incomplete: {e.text()}" }
   }
 }
 
 fn main() -> u8 {
   options = cli.read<Options>("cedars") catch e { return cli.report(e) }
   run(options) catch failure {
+    // Like any other tool, it ends quietly after `| head`.
+    if failure.trouble is :no_reader { return failure.trouble.exit_code }
     return io.report(failure.trouble.exit_code, "cedars: {system.unquoted_line(failure.message)}")
   }
 

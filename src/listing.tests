@@ -1,0 +1,102 @@
+import sim
+import ./appraisal { Survey }
+import ./cutting { Conditions }
+import ./samples { any_pattern, price_list, tapers }
+import ./patterns
+
+// The whole list through one writer, a row at a time.
+fn plain_list(survey: Survey, appraised: Appraisal) -> Text {
+  formats = List<csv.ColumnFormat>.filled(most_columns, :general)
+  var out = csv.Writer.for_people(',', formats, line_ending: :lf)
+  out.write_header<LogRow>()
+  for tree in survey.stand.trees() {
+    for row in log_rows(tree, survey.cut(tree, appraised.plan)) { out.write_record(row) }
+  }
+
+  out.take_text()
+}
+
+fn expect_plain_list(rows: Str, patterns: [patterns.Pattern], conditions: Conditions) {
+  trees = stand.parse("tree,owner,diameter_cm,height_m,bend_cm\n{rows}")
+  survey = Survey { stand: trees, patterns, conditions }
+  appraised = survey.appraise(2)
+  snippets = Snippets.new(appraised.saw)
+  var list = header<LogRow>()
+  for stretch in trees.stretches(7) {
+    list.add(logs_in(stretch, survey, appraised, snippets).utf8_lossy())
+  }
+
+  expect list == plain_list(survey, appraised)
+}
+
+const name_parts: List<Str> = [
+  "a",
+  "a",
+  "P",
+  "7",
+  "0",
+  "-",
+  "-",
+  " ",
+  ".",
+  "_",
+  "+",
+  "=",
+  "@",
+  ",",
+  ";",
+  "\t",
+  "\"\"",
+  "'",
+  "森",
+  "＝",
+  "\u{feff}",
+  "sep=",
+  "a name that takes up much more room than most do",
+]
+
+fn any_name() -> Text {
+  List.filled_by(Sim.below(4), _ => sim.one_of(name_parts)).join("")
+}
+
+test "the list of logs is the plain writer's, whatever the names" (
+  stump_cm: cutting.StumpCm,
+  kerf_cm: cutting.KerfCm,
+) {
+  var rows = ""
+  for plot in 0..1 + Sim.below(3) {
+    (prefix, owner) = (any_name(), any_name() + "n" + any_name())
+    first = 200 * plot + sim.one_of([0, 8, 98, 998])
+    for serial in first..first + 1 + Sim.below(4) {
+      height = if rows == "" or Sim.below(2) == 0 { "{200 + Sim.below(2500)}e-2" } else { "" }
+      rows.add("\"{prefix}{plot}x{serial}\",\"{owner}\",{50 + Sim.below(600)}e-1,{height},")
+      rows.add("{Sim.below(60)}e-1\n")
+    }
+  }
+
+  conditions = Conditions { taper: sim.one_of(tapers), price_list, stump_cm, kerf_cm }
+  expect_plain_list(rows, [any_pattern(), any_pattern()], conditions)
+}
+
+test "the longest cells fit, and so do tags with no digits or nothing else" {
+  dearest =
+    prices.PriceList.parse("length_cm,diameter_cm,price\n50,1,1\n50,1000,20000000\n10000,1,3")
+  conditions = Conditions {
+    taper: tapers[each(0, 2, 3)],
+    price_list: dearest,
+    stump_cm: 120,
+    kerf_cm: 10,
+  }
+
+  pattern = patterns.parse(each("50 ...", "10000 50 ..."), dearest)
+  expect_plain_list("a,A,1000,120,0\n5,A,1000,,100\n6,A,999.9,3,0\n", pattern, conditions)
+}
+
+test "the writer leaves every harmless name alone" {
+  parts: List<Str> = ["", "a", "1", "-", " ", "_", "."]
+  for n in 0..parts.size.pow(4) {
+    name = List.filled_by(4, i => parts[n / parts.size.pow(i) % parts.size]).join("").trim_end()
+    if name == "" or not is_harmless(name) { continue }
+    expect text_of([NameRow { tree: name, owner: name, log: 1 }]) == "{name},{name},1\n"
+  }
+}
