@@ -73,7 +73,10 @@ pub inline fn whole_mm(reading: i32) -> i32 { reading >> fraction_bits }
 // Divides by 10, for anything from 0 to 16,388.
 pub inline fn whole_cm(mm: i32) -> i32 { (mm *% 6554) >> 16 }
 
-pub inline fn is_in_doubt(reading: i32) -> Bool { (reading & 0xfffe) == 0 }
+// This is 0 if the reading is in doubt, and otherwise positive.
+pub inline fn certainty(reading: i32) -> i32 { reading & 0xfffe }
+
+pub inline fn is_in_doubt(reading: i32) -> Bool { certainty(reading) == 0 }
 
 // How much thicker any of these trunks could be, anywhere above a diameter that was rounded down. A
 // formula is only known to narrow from each of 12,000 points to the next, so it could swell between

@@ -1,4 +1,4 @@
-// Tries every pattern on every tree, with 64 trees side by side in vector lanes.
+// Tries every pattern on every tree, with 96 trees side by side in vector lanes.
 //
 // The patterns are merged into a graph, and each of its steps is priced once for a row of trees.
 // Going down from the top, that gives each tree's best value from every fork, and so from the
@@ -17,17 +17,24 @@ import ./routes { Routes, Step }
 import ./taper { Taper }
 import ./trees { BendMm, DiameterMm, HeightCm, Trunk, max_diameter_cm }
 
-pub const lanes = 64
+pub const lanes = 96
+const vectors = lanes / 16
 type Row = [i32; lanes]
 
-// Stands for the price of a log that can't be cut and sold.
-const unsold: i32 = -1
+// Stands for the price of a log that can't be cut and sold. It stays negative when a tree's value
+// is added to it.
+const unsold = i32.min_value()
 
 // A thin end this thick is in the highest class even after the greatest bow is taken off.
 const ample_mm = 1 << 20
 
 // One shuffle can look up a price for each lane among this many.
 const window_cm = 16
+
+// A tenth of 2^28, rounded up, which divides anything within a window by 10.
+const tenth = u32((1 << 28).ceil_div(10))
+
+const levels_at_once = 6
 
 // A trunk whose diameter in whole centimeters is known: 14 bits for its height, 10 for its bend and
 // 4 for the odd millimeters.
@@ -44,40 +51,49 @@ pub inline fn diameter_of(stem: Stem, diameter_cm: Size) -> Int {
 pub inline fn height_of(stem: Stem) -> u32 { (stem >> 14) & 0x3fff }
 pub inline fn bend_of(stem: Stem) -> u32 { (stem >> 4) & 0x3ff }
 
-// A length's prices in hundredths, by the usable diameter in whole centimeters.
-data Length { cm: LengthCm, thinnest_cm: Int, prices: [i32; max_diameter_cm + 1] }
+// The diameters that a window can hold, which begin below 0 since a bow can exceed a thin end.
+const least_cm = -window_cm
+const table_size = max_diameter_cm + 1 - least_cm
+
+// A length's prices in hundredths, by the usable diameter in whole centimeters from `least_cm`.
+data Length { cm: LengthCm, thinnest_mm: Int, prices: [i32; table_size] }
 
 fn Length.new(cm: LengthCm, classes: [PriceClass]) -> Length {
-  var table = [unsold; max_diameter_cm + 1], thinnest_cm = max_diameter_cm
+  var table = [unsold; table_size], thinnest_cm = max_diameter_cm
   for class in classes.sorted_by(class => class.diameter_cm) {
-    table[class.diameter_cm..].fill(i32(class.price.units))
+    table[class.diameter_cm - least_cm..].fill(i32(class.price.units))
     thinnest_cm = min(thinnest_cm, class.diameter_cm)
   }
 
-  Length { cm, thinnest_cm, prices: table }
+  Length { cm, thinnest_mm: 10 * thinnest_cm, prices: table }
 }
 
-// A height at which some steps end. They're `first_step..end_step`, and they and all the steps
-// below them lead to the first `forks` forks.
-data Level { end_cm: Int, first_step: Size, end_step: Size, forks: Size }
+// A height at which some steps end. They and all the steps below them are the first `steps` steps,
+// and lead to the first `forks` forks.
+data Level { end_cm: i32, steps: Size, forks: Size }
 
 fn levels_of(steps: [Step]) -> List<Level> {
-  var end_step = 0, forks = 1
+  var count = 0, forks = 1
   steps.chunks_by(step => step.end_cm).map(level => {
     for step in level { forks = max(forks, step.to + 1) }
-    end_step += level.size
-    Level { end_cm: level[0].end_cm, first_step: end_step - level.size, end_step, forks }
+    count += level.size
+    Level { end_cm: i32(level[0].end_cm), steps: count, forks }
   })
 }
+
+// A step as the inner loops need it. Each fork's are together, in the order of its choices.
+data Choice { step: Size, level: Size, length: Size, to: Size }
 
 pub type Trials {
   taper: Taper,
   gauge: Gauge,
-  kerf_cm: Int,
+  kerf_cm: i32,
   routes: Routes,
   levels: List<Level>,
+  choices: List<List<Choice>>,
   lengths: List<Length>,
-  is_cheap: Bool,  // whether 32 bits hold the value of any tree, and of any four logs
+  is_cheap: Bool,      // whether 32 bits hold the value of any tree, and of a log from each vector
+  rows_per_sum: Size,  // how many rows a lane can add up, at a log from each vector
 }
 
 // What some trees would earn by each pattern, and if each were cut by its own best one.
@@ -92,13 +108,26 @@ pub fn Trials.new(
 ) -> Trials {
   routes = Routes.new(patterns, conditions, tallest_cm)
   most_logs = routes.by_pattern.map(route => route.size).max() else 0
+  levels = levels_of(routes.steps)
+  highest = max(conditions.price_list.highest_price().units, 1)
+  is_cheap = max(most_logs, vectors) * highest <= i32.max_value()
   Trials {
     taper: conditions.taper,
     gauge: Gauge.new(conditions.taper, shortest_cm, tallest_cm),
-    kerf_cm: conditions.kerf_cm,
-    levels: levels_of(routes.steps),
+    kerf_cm: i32(conditions.kerf_cm),
+    choices: routes.choices.map(steps => steps.map(step => Choice {
+      step,
+      level: levels.partition_point(level => level.steps <= step),
+      length: routes.steps[step].length,
+      to: routes.steps[step].to,
+    })),
+    levels,
     lengths: routes.lengths_cm.map(cm => Length.new(cm, conditions.price_list.classes(cm))),
-    is_cheap: max(most_logs, 4) * conditions.price_list.highest_price().units <= i32.max_value(),
+    is_cheap,
+    rows_per_sum: min(
+      (if is_cheap { Int(i32.max_value()) } else { Int.max_value() }) / (vectors * highest),
+      1 << 20,
+    ),
     routes,
   }
 }
@@ -107,29 +136,37 @@ pub fn Trials.new(
 trait Purse: Plain + Ordered {
   of_price(price: i32) -> Self
   plus(self, other: Self) -> Self
+  minus(self, other: Self) -> Self
   units(self) -> Int
 }
 
 i32 is Purse {
   inline fn of_price(price: i32) -> i32 { price }
   inline fn plus(self, other: i32) -> i32 { self +% other }
+  inline fn minus(self, other: i32) -> i32 { self -% other }
   inline fn units(self) -> Int { Int(self) }
 }
 
 Int is Purse {
-  inline fn of_price(price: i32) -> Int { Int(price) }
+  inline fn of_price(price: i32) -> Int {
+    if price < 0 { Int.min_value() } else { Int(price) }
+  }
+
   inline fn plus(self, other: Int) -> Int { self +% other }
+  inline fn minus(self, other: Int) -> Int { self -% other }
   inline fn units(self) -> Int { self }
 }
 
 // A number of millimeters for each lane, and bounds on them all.
-data Spread { mm: Row = [0; lanes], least: i32 = 0, most: i32 = 0 }
+data Spread { mm: Row = [0; lanes], least: Int = 0, most: Int = 0 }
 
-inline fn Spread.of(mm: Row) -> Spread {
+inline fn Spread.set(edit self, mm: Row) {
   var least = i32.max_value(), most: i32 = 0
   for k in 0..lanes { least = min(least, mm[k]) }
   for k in 0..lanes { most = max(most, mm[k]) }
-  Spread { mm, least, most }
+  for k in 0..lanes { @mm[k] = mm[k] }
+  @least = least
+  @most = most
 }
 
 // What some logs that would sell were worth, where they follow an unsold step by certain others.
@@ -138,18 +175,18 @@ data Loss { units: Int = 0, further: Size = 0 }
 
 // The work on one size class.
 type Tally<P> {
-  earned: List<[Int; 8]>,  // by each step, in eight parts
-  losses: List<Loss>,      // beginning with one for each step, which leads to its accounts
+  sums: List<[P; 16]>,  // what each step has earned from the last few rows
+  losses: List<Loss>,   // beginning with one for each step, which leads to its accounts
   best_of_each: Int = 0,
 
   // The rest is about the row in hand.
   doublings: Doublings = 0,
-  filled: u64 = 0,          // the lanes that have a tree
+  filled: i32 = 0,          // how many lanes have a tree
   bows: List<Spread>,       // by length
-  thin_ends: List<Spread>,  // by level
-  level_by_step: List<Size>,
-  live_steps: Size = 0,    // no later step sells
+  thin_ends: List<Spread>,  // by level, as far up as any log could sell
+  live_levels: Size = 0,
   best: List<[P; lanes]>,  // from each fork
+  missed: List<Size>,      // steps that some tree can't sell, though it could sell one that follows
 }
 
 pub type Doublings = Int where 0 <= it < 63
@@ -164,27 +201,34 @@ pub fn Trials.run(self, diameter_cm: Size, batches: [Batch]) -> Earnings {
 
 fn Trials.run_in<P: Purse>(self, diameter_cm: Size, batches: [Batch]) -> Earnings {
   steps = @routes.steps
-  var level_by_step = List<Size>()
-  for i, level in @levels { level_by_step.grow_to(level.end_step, i) }
+  nothing = P.of_price(0)
   var tally = Tally<P> {
-    earned: List.filled(steps.size, [0; 8]),
+    sums: List.filled(steps.size, [nothing; 16]),
     losses: List.filled(steps.size, Loss {}),
     bows: List.filled(@lengths.size, Spread {}),
     thin_ends: List.filled(@levels.size, Spread {}),
-    level_by_step,
-    best: List.filled(@routes.choices.size, [P.of_price(0); lanes]),
+    best: List.filled(@choices.size, [nothing; lanes]),
+    missed: List.filled(steps.size, 0),
   }
 
+  var earned = List.filled(steps.size, 0)
   for batch in batches {
     tally.doublings = batch.doublings
-    for stems in batch.stems.chunks(lanes) {
-      live_levels = @measure(diameter_cm, stems, edit tally.bows, edit tally.thin_ends)
-      tally.filled = u64.max_value() >> (lanes - stems.size)
-      if live_levels > 0 { @price_steps(live_levels, edit tally) }
+    for rows in batch.stems.chunks(lanes * @rows_per_sum) {
+      for stems in rows.chunks(lanes) {
+        tally.live_levels = @measure(diameter_cm, stems, edit tally.bows, edit tally.thin_ends)
+        tally.filled = i32(stems.size)
+        if tally.live_levels == 0 { continue }
+        for i in 0..@price_steps(edit tally) { @charge_unsold(tally.missed[i], edit tally) }
+      }
+
+      for step, edit sums in tally.sums {
+        earned[step] += sums.sum(sum => sum.units()) << batch.doublings
+        sums = [nothing; 16]
+      }
     }
   }
 
-  earned = tally.earned.map(parts => parts.sum())
   Earnings {
     by_pattern: @routes.by_pattern.map(route => {
       Money.units(route_value(route, steps, earned, tally.losses))
@@ -233,91 +277,112 @@ simd fn Trials.measure(
     scales[k] = @gauge.scale(diameter_of(stem, diameter_cm), Int(height_of(stem)))
   }
 
-  var thinnest_mm = ample_mm
+  var thinnest_mm = ample_mm, shortest_cm = i32.max_value()
+  for k in 0..lanes { shortest_cm = min(shortest_cm, heights[k]) }
   for i, length in @lengths {
     var bow: Row = [0; lanes]
     factor = gauge.bow_factor(length.cm)
     for k in 0..lanes { bow[k] = gauge.bow_mm(F64(i32(bend_of(row[k]))), factor) }
-    bows[i] = Spread.of(bow)
-    thinnest_mm = min(thinnest_mm, bows[i].least + 10 * length.thinnest_cm)
+    bows[i].set(bow)
+    thinnest_mm = min(thinnest_mm, bows[i].least + length.thinnest_mm)
   }
 
-  thinnest_mm -= @gauge.most_swelling_mm(scales)
-  for i, level in @levels {
-    var readings: Row = [0; lanes]
-    (at_cm, needed_cm) = (F64(level.end_cm), i32(level.end_cm + @kerf_cm))
-    if @gauge.is_cubic {
-      for k in 0..lanes {
-        readings[k] = @gauge.read(scales[k], inverses[k], at_cm, true)
+  // No log sells that ends where its tree is this thin, or anywhere above. Raising thinner ends to
+  // this keeps the lanes within a window.
+  floor_mm = i32(max(thinnest_mm - 1 - @gauge.most_swelling_mm(scales), -1))
+
+  // The floats take a long time to come through, so a few levels are read before any is looked at.
+  var readings: [Row; levels_at_once] = [[0; lanes]; levels_at_once]
+  for first in 0..@levels.size by levels_at_once {
+    group = @levels[first..].first_items(levels_at_once)
+    for i, level in group {
+      at_cm = F64(level.end_cm)
+      if @gauge.is_cubic {
+        for k in 0..lanes {
+          readings[i][k] = @gauge.read(scales[k], inverses[k], at_cm, true)
+        }
+      } else {
+        for k in 0..lanes {
+          readings[i][k] = @gauge.read(scales[k], inverses[k], at_cm, false)
+        }
       }
-    } else {
-      for k in 0..lanes {
-        readings[k] = @gauge.read(scales[k], inverses[k], at_cm, false)
+    }
+
+    for i, level in group {
+      var found = copy readings[i], mm: Row = [0; lanes]
+      needed_cm = level.end_cm +% @kerf_cm
+      if needed_cm > shortest_cm {
+        for k in 0..lanes {
+          found[k] = if needed_cm <= heights[k] { found[k] } else { gauge.no_wood }
+        }
       }
-    }
 
-    var mm: Row = [0; lanes]
-    for k in 0..lanes {
-      readings[k] = if needed_cm <= heights[k] { readings[k] } else { gauge.no_wood }
-    }
+      edit thin = thin_ends[first + i]
+      for k in 0..lanes { mm[k] = max(gauge.whole_mm(found[k]), floor_mm) }
+      thin.set(mm)
+      if any_lane(k => gauge.certainty(found[k]), least => least == 0) {
+        @settle(diameter_cm, row, level.end_cm, floor_mm, edit thin)
+      }
 
-    for k in 0..lanes { mm[k] = gauge.whole_mm(readings[k]) }
-    thin_ends[i] = Spread.of(mm)
-    doubts = masks.bitmask_x64(k => gauge.is_in_doubt(readings[k]))
-    if doubts != 0 {
-      @settle(doubts, diameter_cm, stems, level.end_cm, edit thin_ends[i])
+      if thin.most <= floor_mm { return first + i }
     }
-
-    if thin_ends[i].most < thinnest_mm { return i }
   }
 
   @levels.size
 }
 
-// Works out the doubtful lanes in exact arithmetic.
+// Folds the lanes down to one vector by their least values, and tests those.
+inline fn any_lane<T: Ordered + Plain>(value: fn(Int) -> T, test: fn(T) -> Bool) -> Bool {
+  var least = [value(0); 16]
+  for k in 0..16 { least[k] = value(k) }
+  for part in 1..vectors {
+    for k in 0..16 { least[k] = min(least[k], value(16 * part + k)) }
+  }
+
+  masks.bitmask_x16(k => test(least[k])) != 0
+}
+
+// Works out the thin ends again, with exact arithmetic for those in doubt.
 fn Trials.settle(
   self,
-  doubts: u64,
   diameter_cm: Size,
   stems: [Stem],
   at_cm: Int,
+  floor_mm: i32,
   edit thin: Spread,
 ) {
-  var left = doubts
-  while left != 0 {
-    k = left.trailing_zeros()
-    stem = stems[min(k, stems.size - 1)]
+  for k, stem in stems {
     trunk = Trunk {
       diameter_mm: diameter_of(stem, diameter_cm),
       height_cm: Int(height_of(stem)),
       bend_mm: Int(bend_of(stem)),
     }
 
-    thin.mm[k] = i32(@taper.diameter_mm(trunk, at_cm).clamp(0, ample_mm))
-    left &= left - 1
+    scale = @gauge.scale(trunk.diameter_mm, trunk.height_cm)
+    reading = @gauge.read(scale, 1.0 / F64(trunk.height_cm), F64(at_cm), false)
+    if at_cm + @kerf_cm <= trunk.height_cm and gauge.is_in_doubt(reading) {
+      thin.mm[k] = i32(@taper.diameter_mm(trunk, at_cm).clamp(floor_mm, ample_mm))
+    }
   }
 
-  thin = Spread.of(thin.mm)
+  thin.set(thin.mm)
 }
 
-// Anything too thin lands on 0 cm, which is no class, and anything thicker than the table lands in
-// its highest class.
 inline fn Length.price_row(self, thin: Spread, bow: Spread) -> Row {
   var found: Row = [0; lanes]
-  top_cm = Int(u32.wrap(max(thin.most -% bow.least, 10 * (window_cm - 1))) / 10)
-  first_cm = top_cm - (window_cm - 1)
-  first_mm = i32.wrap(10 * first_cm)
-  if top_cm <= max_diameter_cm
-      and (first_cm < @thinnest_cm) | (thin.least -% bow.most >= first_mm) {
+  (least_mm, most_mm) =
+    (thin.least -% bow.most -% 10 * least_cm, thin.most -% bow.least -% 10 * least_cm)
+  first = Int(u64.wrap(least_mm) / 10)
+  if first <= table_size - window_cm and most_mm < 10 * (first + window_cm) {
     var window = [i32(0); window_cm]
-    for k in 0..window_cm { window[k] = @prices[first_cm + k] }
-
-    var places: Row = [0; lanes]
+    for k in 0..window_cm { window[k] = @prices[first + k] }
+    first_mm = i32.wrap(10 * (first + least_cm))
+    var places = [u32(0); lanes]
     for k in 0..lanes {
-      places[k] = gauge.whole_cm(max(thin.mm[k] -% bow.mm[k] -% first_mm, 0))
+      places[k] = (u32.wrap(thin.mm[k] -% bow.mm[k] -% first_mm) *% tenth) >> 28
     }
 
-    for k in 0..lanes { found[k] = window[Int(places[k] & (window_cm - 1))] }
+    for k in 0..lanes { found[k] = window[Int(places[k])] }
   } else {
     found = @price_each(thin.mm, bow.mm)
   }
@@ -325,75 +390,93 @@ inline fn Length.price_row(self, thin: Spread, bow: Spread) -> Row {
   found
 }
 
-fn Length.price_each(self, thin_mm: Row, bow_mm: Row) -> Row {
+// Anything too thin lands on 0 cm, which is no class, and anything thicker than the table lands in
+// its highest class.
+simd fn Length.price_each(self, thin_mm: Row, bow_mm: Row) -> Row {
   var found: Row = [0; lanes]
   for k in 0..lanes {
-    found[k] = @prices[(thin_mm[k] - bow_mm[k]).clamp(0, 10 * max_diameter_cm) / 10]
+    found[k] = gauge.whole_cm((thin_mm[k] -% bow_mm[k]).clamp(0, 10 * max_diameter_cm))
   }
 
+  for edit item in found[..] { item = @prices[item - least_cm] }
   found
 }
 
-simd fn Trials.price_steps<P: Purse>(self, live_levels: Size, edit tally: Tally<P>) {
-  require live_levels > 0
-
+// Returns how many steps it has put in `tally.missed`.
+simd fn Trials.price_steps<P: Purse>(self, edit tally: Tally<P>) -> Size {
   nothing = P.of_price(0)
-  top = @levels[live_levels - 1]
-  tally.live_steps = top.end_step
-  for edit best in tally.best[..top.forks] { best = [nothing; lanes] }
+  (live_levels, filled) = (tally.live_levels, tally.filled)
 
-  for at in reverse 0..top.end_step {
-    step = @routes.steps[at]
-    prices = @lengths[step.length].price_row(
-      tally.thin_ends[tally.level_by_step[at]],
-      tally.bows[step.length],
-    )
+  var missed: Size = 0
 
-    above = tally.best[step.to]
-    var best = tally.best[step.from], sold = [nothing; lanes], missed = [nothing; lanes]
-    for k in 0..lanes { sold[k] = P.of_price(max(prices[k], 0)) }
-    for k in 0..lanes {
-      missed[k] = if prices[k] < 0 { above[k] } else { nothing }
+  // A step leads to a later fork, or to the one with no choices, whose values are always 0.
+  for fork in reverse 0..@levels[live_levels - 1].forks {
+    var best = [nothing; lanes]
+    for choice in @choices[fork] {
+      if choice.level >= live_levels { break }
+      (length, thin, bow) =
+        (@lengths[choice.length], tally.thin_ends[choice.level], tally.bows[choice.length])
+      found = length.price_row(thin, bow)
+      above = tally.best[choice.to]
+      var prices = [nothing; lanes]
+      for k in 0..lanes { prices[k] = P.of_price(found[k]) }
+      for k in 0..lanes { best[k] = max(best[k], prices[k].plus(above[k])) }
+
+      var is_missing_any = false
+      if thin.least -% bow.most < length.thinnest_mm {
+        // A lane's worst is negative if its log doesn't sell, but some above it would.
+        is_missing_any =
+          any_lane(k => max(prices[k], nothing.minus(above[k])), worst => worst < nothing)
+        for k in 0..lanes { prices[k] = max(prices[k], nothing) }
+      }
+
+      if filled < lanes { prices = only_first(filled, prices) }
+      var sums = tally.sums[choice.step]
+      for part in 0..vectors {
+        for k in 0..16 { sums[k] = sums[k].plus(prices[16 * part + k]) }
+      }
+
+      tally.sums[choice.step] = sums
+      tally.missed[missed] = choice.step
+      missed += Int(is_missing_any)
     }
 
-    for k in 0..lanes {
-      best[k] = max(best[k], if prices[k] < 0 { nothing } else { sold[k].plus(above[k]) })
-    }
-
-    tally.best[step.from] = best
-    add_lanes(edit tally.earned[at], sold, tally.filled, tally.doublings)
-    losers = masks.bitmask_x64(k => missed[k] != nothing) & tally.filled
-    if losers != 0 { @charge(at, step.to, losers, edit tally) }
+    for k in 0..lanes { tally.best[fork][k] = best[k] }
   }
 
-  for k, best in tally.best[routes.stump] {
-    if (tally.filled >> k) & 1 == 1 { tally.best_of_each += best.units() << tally.doublings }
-  }
+  tally.best_of_each += total(only_first(filled, tally.best[routes.stump])) << tally.doublings
+  missed
 }
 
-// Adds the chosen lanes' prices to a total that's kept in eight parts.
-inline fn add_lanes<P: Purse>(
-  edit parts: [Int; 8],
-  prices: [P; lanes],
-  chosen: u64,
-  doublings: Doublings,
-) {
-  var row = prices, folded = [P.of_price(0); 16], sums = parts
-  if chosen != u64.max_value() {
-    for k in 0..lanes {
-      row[k] = if (chosen >> k) & 1 == 1 { row[k] } else { P.of_price(0) }
-    }
+inline fn only_first<P: Purse>(count: i32, values: [P; lanes]) -> [P; lanes] {
+  var row = values
+  for k in 0..lanes {
+    row[k] = if i32(k) < count { row[k] } else { P.of_price(0) }
   }
 
-  for k in 0..16 {
-    folded[k] = row[k].plus(row[k + 16]).plus(row[k + 32].plus(row[k + 48]))
+  row
+}
+
+// A tree has at most 240 logs, each under 2^31, so this can't wrap.
+inline fn total<P: Purse>(row: [P; lanes]) -> Int {
+  var sum = 0
+  for k in 0..lanes { sum = sum +% row[k].units() }
+  sum
+}
+
+inline fn Trials.prices_of<P: Purse>(self, choice: Choice, tally: Tally<P>) -> Row {
+  @lengths[choice.length].price_row(tally.thin_ends[choice.level], tally.bows[choice.length])
+}
+
+simd fn Trials.charge_unsold<P: Purse>(self, step: Size, edit tally: Tally<P>) {
+  choice = @choices[@routes.steps[step].from][@routes.steps[step].choice]
+  prices = @prices_of(choice, tally)
+  var losers: Row = [0; lanes]
+  for k in 0..lanes {
+    losers[k] = if i32(k) < tally.filled { prices[k] >> 31 } else { 0 }
   }
 
-  for k in 0..8 {
-    sums[k] = sums[k] +% ((folded[k].units() +% folded[k + 8].units()) <<% doublings)
-  }
-
-  parts = sums
+  @charge(choice.step, choice.to, losers, edit tally)
 }
 
 // Charges the logs from this fork up, in the lanes of `losers`, to the accounts after `account`.
@@ -401,33 +484,31 @@ simd fn Trials.charge<P: Purse>(
   self,
   account: Size,
   fork: Size,
-  losers: u64,
+  losers: Row,
   edit tally: Tally<P>,
 ) {
-  choices = @routes.choices[fork]
   if tally.losses[account].further == 0 {
     tally.losses[account].further = tally.losses.size
-    tally.losses.grow_by(choices.size, Loss {})
+    tally.losses.grow_by(@choices[fork].size, Loss {})
   }
 
-  for choice, at in choices {
-    if at >= tally.live_steps { break }
-    step = @routes.steps[at]
-    prices = @lengths[step.length].price_row(
-      tally.thin_ends[tally.level_by_step[at]],
-      tally.bows[step.length],
-    )
+  for i, choice in @choices[fork] {
+    if choice.level >= tally.live_levels { break }
+    prices = @prices_of(choice, tally)
+    var sellers: Row = [0; lanes], lost: Row = [0; lanes]
+    for k in 0..lanes { sellers[k] = losers[k] & ~(prices[k] >> 31) }
+    if not any_lane(k => sellers[k], least => least < 0) { continue }
+    for k in 0..lanes { lost[k] = prices[k] & sellers[k] }
+    next = tally.losses[account].further + i
+    tally.losses[next].units += total(lost) << tally.doublings
 
-    sellers = losers & masks.bitmask_x64(k => prices[k] >= 0)
-    if sellers == 0 { continue }
-    var lost = [0; 8], row = [P.of_price(0); lanes]
-    for k in 0..lanes { row[k] = P.of_price(prices[k]) }
-    add_lanes(edit lost, row, sellers, tally.doublings)
-    next = tally.losses[account].further + choice
-    for k in 0..8 { tally.losses[next].units += lost[k] }
+    above = tally.best[choice.to]
+    for k in 0..lanes {
+      sellers[k] = if above[k] == P.of_price(0) { 0 } else { sellers[k] }
+    }
 
-    above = tally.best[step.to]
-    further = sellers & masks.bitmask_x64(k => above[k] != P.of_price(0))
-    if further != 0 { @charge(next, step.to, further, edit tally) }
+    if any_lane(k => sellers[k], least => least < 0) {
+      @charge(next, choice.to, sellers, edit tally)
+    }
   }
 }

@@ -102,7 +102,7 @@ test "the lanes agree on full rows of similar trees, which may stand for several
 ) {
   (diameter_cm, height_cm) = (5 + Sim.below(60), 500 + Sim.below(2000))
   spread_cm = sim.one_of([1, 100, 1500])
-  trunks = List.filled_by(60 + Sim.below(10), _ => Trunk {
+  trunks = List.filled_by(lanes - 3 + Sim.below(7), _ => Trunk {
     diameter_mm: 10 * diameter_cm + Sim.below(10),
     height_cm: height_cm + Sim.below(spread_cm),
     bend_mm: Sim.below(60),
