@@ -127,7 +127,7 @@ fn total_owners(stand: Stand, saw: Saw, estimates_cm: [u16]) -> Proceeds {
   var cell_units = List.filled(grid?.size else 0, 0)
   if grid is some(cells) {
     cell_units.parallel_chunks(2048, (first, edit units) => {
-      cut_cells(cells, first, saw, estimates_cm, edit units)
+      units.copy_from(saw.values(units.size, i => completed(cells.tree(first + i), estimates_cm)))
     })
   }
 
@@ -147,15 +147,9 @@ inline fn completed(tree: Packed, estimates_cm: [u16]) -> Packed {
   measurements.with_height(tree, estimates_cm[measurements.diameter_of(tree)])
 }
 
-simd fn cut_cells(grid: Grid, first: Size, saw: Saw, estimates_cm: [u16], edit units: [Int]) {
-  for i in 0..units.size {
-    units[i] = saw.units(completed(grid.tree(first + i), estimates_cm))
-  }
-}
-
 // Returns a share for each of the section's owners. `cell_units` has a tree's value for each cell
 // of the grid, if there is one.
-simd fn share_out(
+fn share_out(
   names: Names,
   section: Measurements,
   saw: Saw,
@@ -163,20 +157,20 @@ simd fn share_out(
   grid: Grid?,
   cell_units: [Int],
 ) -> List<Share> {
+  measured_units = saw.values(section.measured_count, i => section.measured(i))
+  single_count = if grid is none { section.estimated_count } else { 0 }
+  estimated_units = saw.values(single_count, i => completed(section.estimated(i), estimates_cm))
+
   var shares = List.filled(names.owners.size, Share {}), tree: Size = 0, measured: Size = 0
   for run in names.runs {
     end = tree + run.trees
     measured_end = measured + section.count_measured(tree, end)
-    var units = 0
-    for i in measured..measured_end { units += saw.units(section.measured(i)) }
-
+    var units = measured_units[measured..measured_end].sum()
     (first, last) = (tree - measured, end - measured_end)
     if grid is some(cells) {
       for i in first..last { units += cell_units[cells.cell(section.estimated(i))] }
     } else {
-      for i in first..last {
-        units += saw.units(completed(section.estimated(i), estimates_cm))
-      }
+      units += estimated_units[first..last].sum()
     }
 
     shares[run.owner].add(Share {

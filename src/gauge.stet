@@ -92,12 +92,12 @@ pub inline fn Gauge.most_swelling_mm<n>(self, scales: [F64; n]) -> Int {
   Int(most) + 2
 }
 
-pub inline fn bow_factor(length_cm: LengthCm) -> F64 {
-  F64(length_cm * length_cm) / F64(straight_edge_cm * straight_edge_cm)
-}
-
 // Equals `cutting.bow_mm`. The exact bow is a whole number of 160,000ths and the float is out by
 // far less than half of one, so adding all but that half rounds it up.
-pub inline fn bow_mm(bend_mm: F64, factor: F64) -> i32 {
-  i32(bend_mm.mul_add(factor, 1.0 - 0.5 / 160_000.0).to_int_clamped(0, max_reading))
+pub inline fn bow_mm(bend_mm: F64, squared_length: F64) -> i32 {
+  per_square = 1.0 / F64(straight_edge_cm * straight_edge_cm)
+  i32(
+    (bend_mm * per_square).mul_add(squared_length, 1.0 - 0.5 * per_square)
+      .to_int_clamped(0, max_reading)
+  )
 }

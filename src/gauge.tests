@@ -30,7 +30,7 @@ test "an ordinary reading isn't in doubt, unless the gauge wasn't made for its h
 
 test "a bow is the exact one" (bend_mm: trees.BendMm, length_cm: LengthCm) {
   for length in [length_cm, 200, 400, 12_000] {
-    expect bow_mm(F64(bend_mm), bow_factor(length)) == cutting.bow_mm(bend_mm, length)
+    expect bow_mm(F64(bend_mm), F64(length * length)) == cutting.bow_mm(bend_mm, length)
   }
 }
 

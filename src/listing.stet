@@ -7,6 +7,7 @@ import ./cutting { Cutting }
 import ./log_lines { Lines, Snippets }
 import ./names { Names }
 import ./prices { Money }
+import ./saw
 import ./stand { HeightSource, Stretch, Tree }
 
 pub type Listing = trees | logs | owners
@@ -116,40 +117,51 @@ fn plain_logs(trees: [Tree], survey: Survey, appraised: Appraisal) -> Text {
   text_of(trees.flat_map(tree => log_rows(tree, survey.cut(tree, appraised.plan))))
 }
 
-simd fn logs_in(
-  stretch: Stretch,
-  survey: Survey,
-  appraised: Appraisal,
-  snippets: Snippets,
-) -> List<u8> {
+fn logs_in(stretch: Stretch, survey: Survey, appraised: Appraisal, snippets: Snippets) -> List<u8> {
   (names, section) =
     (survey.stand.names[stretch.section], survey.stand.measurements[stretch.section])
   var lines = Lines.new(expected_bytes: 1 << 19), cursor = section.cursor_at(stretch.first_tree)
-  var waiting = List<Tree>()
+  var marks: u32 = 0, felled = appraised.saw.felled()
+  var lane = saw.lanes, waiting = List<Tree>()
   for run in stretch.first_run..stretch.end_run {
-    if not is_written_bare(names, run) {
-      for before in 0..Int(names.runs[run].trees) {
-        (tree, is_measured) = section.next(edit cursor, appraised.estimates_cm)
-        waiting.push(stand.tree_of(names, run, before, tree, is_measured))
+    is_bare = is_written_bare(names, run)
+    if is_bare { lines.begin_run(names, run) }
+    var before: Size = 0
+    while before < names.runs[run].trees {
+      if lane == saw.lanes {
+        marks = section.next_row(
+          edit cursor,
+          appraised.estimates_cm,
+          (tree, k) => appraised.saw.load(tree, k, edit felled),
+        )
+        appraised.saw.cut(edit felled)
+        lane = 0
       }
 
-      continue
-    }
+      // A tree that the lanes can't write waits, in case the next one can share its writer.
+      sure = if is_bare { (felled.doubts >> lane).trailing_zeros() } else { 0 }
+      count = min(sure, min(saw.lanes - lane, names.runs[run].trees - before))
+      if count == 0 {
+        waiting.push(
+          stand.tree_of(names, run, before, felled.trees[lane], (marks >> lane) & 1 == 1)
+        )
+      } else {
+        if not waiting.is_empty() {
+          lines.add_text(plain_logs(waiting.take(), survey, appraised))
+        }
 
-    if not waiting.is_empty() {
-      lines.add_text(plain_logs(waiting.take(), survey, appraised))
-    }
+        lines.add_trees(
+          snippets,
+          felled,
+          marks,
+          lane,
+          lane + count,
+          names.runs[run].serial + before,
+        )
+      }
 
-    lines.add_run(
-      snippets,
-      appraised.saw,
-      names,
-      run,
-      next: () => section.next(edit cursor, appraised.estimates_cm),
-      exact: (before, tree, is_measured) => {
-        plain_logs([stand.tree_of(names, run, before, tree, is_measured)], survey, appraised)
-      },
-    )
+      (lane, before) = (lane + max(count, 1), before + max(count, 1))
+    }
   }
 
   if not waiting.is_empty() { lines.add_text(plain_logs(waiting, survey, appraised)) }

@@ -17,6 +17,9 @@ pub inline fn diameter_of(tree: Packed) -> Int { Int(tree & 0x3fff) }
 pub inline fn bend_of(tree: Packed) -> Int { Int((tree >> 14) & 0x3ff) }
 pub inline fn height_of(tree: Packed) -> Int { Int((tree >> 24) & 0x3fff) }
 
+// The bend in the lowest 10 bits, and the height above them.
+pub inline fn shape_of(tree: Packed) -> Int { Int((tree >> 14) & 0xff_ffff) }
+
 pub inline fn with_height(tree: Packed, height_cm: u16) -> Packed {
   (tree & 0xff_ffff) | (u64(height_cm) << 24)
 }
@@ -169,4 +172,23 @@ pub inline fn Measurements.next(self, edit cursor: Cursor, estimates_cm: [u16]) 
   // Both are loaded and one is masked out, since a branch would be a guess.
   chosen = 0 -% u64(is_measured)
   ((measured & chosen) | (completed & ~chosen), is_measured)
+}
+
+// Passes up to 32 of the next trees to `handle`, with their places among those. Returns a bit for
+// each that's measured.
+pub inline fn Measurements.next_row(
+  self,
+  edit cursor: Cursor,
+  estimates_cm: [u16],
+  handle: fn(Packed, Size),
+) -> u32 {
+  var marks: u32 = 0, at = cursor
+  for k in 0..min(32, @size() - cursor.tree) {
+    (tree, is_measured) = @next(edit at, estimates_cm)
+    handle(tree, k)
+    marks |= u32(is_measured) << k
+  }
+
+  cursor = at
+  marks
 }

@@ -1,37 +1,47 @@
 import sim
 import ./plan { SizeClass }
+import ./prices { Money }
 import ./samples { any_pattern, ordinary_trunk, price_list, tapers }
 import ./trees { Trunk }
 
-// Trees under 30 cm get the first pattern, and the rest the second.
-const two_rules = plan.choose(
-  [SizeClass { diameter_cm: 1, earnings: [1, 0] }, SizeClass { diameter_cm: 30, earnings: [0, 1] }],
-  2,
-)
-
-// Returns whether the lanes could cut the tree.
-fn expect_same(saw: Saw, trunk: Trunk) -> Bool {
-  tree = measurements.pack(u64(trunk.diameter_mm), u64(trunk.bend_mm), u64(trunk.height_cm))
-  exact = cutting.cut(trunk, saw.patterns[Int(trunk.diameter_mm >= 300)], saw.conditions)
-  expect saw.units(tree) == exact.value().units
-
-  var found = List<cutting.Piece>()
-  is_cut = saw.cut(tree, logs => {
-    for k in 0..logs.count {
-      (position, grade) = (saw.positions[logs.first_position + k], saw.grades[logs.grade[k]])
-      expect position.number == found.size + 1
-      found.push(cutting.Piece {
-        start_cm: position.start_cm,
-        length_cm: position.length_cm,
-        thin_end_mm: logs.thin_end_mm[k],
-        bow_mm: logs.bow_mm[k],
-        class: PriceClass { diameter_cm: grade.class_cm, price: Money.units(grade.price_units) },
-      })
-    }
+// Rule i is for trees from 3i cm, and has pattern i.
+fn plan_of(rules: Size) -> Plan {
+  classes = List.filled_by(rules, i => SizeClass {
+    diameter_cm: 3 * i,
+    earnings: List.filled_by(rules, pattern => Money.units(Int(pattern == i))),
   })
 
-  if is_cut { expect found == exact.logs }
-  is_cut
+  plan.choose(classes, rules)
+}
+
+// Returns the lanes that were in doubt.
+fn expect_same(saw: Saw, trunks: [Trunk]) -> u32 {
+  var trees = [u64(0); lanes], felled = saw.felled()
+  for k, trunk in trunks {
+    trees[k] = measurements.pack(u64(trunk.diameter_mm), u64(trunk.bend_mm), u64(trunk.height_cm))
+  }
+
+  for k in 0..trunks.size { saw.load(trees[k], k, edit felled) }
+  saw.cut(edit felled)
+  values = saw.values(trunks.size, k => trees[k])
+  for k, trunk in trunks {
+    rule = min(trunk.diameter_mm / 30, saw.patterns.size - 1)
+    exact = cutting.cut(trunk, saw.patterns[rule], saw.conditions)
+    expect values[k] == exact.value().units
+    if (felled.doubts >> k) & 1 == 1 { continue }
+
+    expect felled.counts[k] == exact.logs.size
+    for below, log in exact.logs {
+      layer = felled.layers[below]
+      expect saw.positions[below * saw.stride + felled.rules[k]]
+        == Position { number: below + 1, start_cm: log.start_cm, length_cm: log.length_cm }
+      expect layer.thin_end_mm[k] == log.thin_end_mm and layer.bow_mm[k] == log.bow_mm
+      expect saw.grades[layer.grade[k]]
+        == Grade { class_cm: i32(log.class.diameter_cm), price_units: i32(log.class.price.units) }
+    }
+  }
+
+  felled.doubts
 }
 
 test "the lanes cut the logs that exact arithmetic does" (
@@ -42,19 +52,16 @@ test "the lanes cut the logs that exact arithmetic does" (
   conditions = Conditions { taper: sim.one_of(tapers), price_list, stump_cm, kerf_cm }
   trunks = List.filled_by(20, _ => ordinary_trunk()) + copy odd_trunks[..]
   tallest_cm = trunks.map(trunk => trunk.height_cm).max() else 131
-  saw = Saw.new(two_rules, [any_pattern(), any_pattern()], conditions, 131, tallest_cm)
-  for trunk in trunks { _ = expect_same(saw, trunk) }
+  rules = sim.one_of([1, 9, 16, 17, 22])
+  listed = List.filled_by(rules, _ => any_pattern())
+  _ = expect_same(Saw.new(plan_of(rules), listed, conditions, 131, tallest_cm), trunks)
 }
 
-test "a pattern may end at any lane, and a thin end on a class's edge is cut exactly" {
+test "a pattern may end at any log, and a thin end on a class's edge is cut exactly" {
   pattern = Pattern { lengths_cm: List.filled(each(1, 7, 8, 9, 16), 50) }
-  conditions = Conditions { taper: tapers[0], price_list, stump_cm: 30, kerf_cm: 0 }
-  saw = Saw.new(two_rules, [pattern, pattern], conditions, 131, 2000)
-  expect expect_same(saw, Trunk { diameter_mm: 301, height_cm: 1931, bend_mm: 0 })
-    == (pattern.lengths_cm.size == 1)
-  expect not expect_same(saw, Trunk { diameter_mm: 360, height_cm: 1930, bend_mm: 0 })
-
-  higher =
-    Saw.new(two_rules, [pattern, pattern], Conditions { ..conditions, stump_cm: 31 }, 131, 2000)
-  expect expect_same(higher, Trunk { diameter_mm: 301, height_cm: 1931, bend_mm: 0 })
+  conditions = Conditions { taper: tapers[0], price_list, stump_cm: 31, kerf_cm: 0 }
+  saw = Saw.new(plan_of(1), [pattern], conditions, 131, 2000)
+  ordinary = Trunk { diameter_mm: 301, height_cm: 1931, bend_mm: 0 }
+  on_the_edge = Trunk { diameter_mm: 1800, height_cm: 1930, bend_mm: 0 }
+  expect expect_same(saw, [ordinary, on_the_edge, ordinary]) == 0b010
 }

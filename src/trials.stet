@@ -281,8 +281,8 @@ simd fn Trials.measure(
   for k in 0..lanes { shortest_cm = min(shortest_cm, heights[k]) }
   for i, length in @lengths {
     var bow: Row = [0; lanes]
-    factor = gauge.bow_factor(length.cm)
-    for k in 0..lanes { bow[k] = gauge.bow_mm(F64(i32(bend_of(row[k]))), factor) }
+    squared = F64(length.cm * length.cm)
+    for k in 0..lanes { bow[k] = gauge.bow_mm(F64(i32(bend_of(row[k]))), squared) }
     bows[i].set(bow)
     thinnest_mm = min(thinnest_mm, bows[i].least + length.thinnest_mm)
   }
