@@ -3,7 +3,7 @@ import parallel
 import ./cutting { Conditions, Cutting }
 import ./heights
 import ./input { Mistake }
-import ./measurements { Measurements, Packed }
+import ./measurements { Measurements, with_estimate }
 import ./names { Names }
 import ./patterns { Pattern }
 import ./plan { Plan, RuleLimit, SizeClass }
@@ -127,7 +127,9 @@ fn total_owners(stand: Stand, saw: Saw, estimates_cm: [u16]) -> Proceeds {
   var cell_units = List.filled(grid?.size else 0, 0)
   if grid is some(cells) {
     cell_units.parallel_chunks(2048, (first, edit units) => {
-      units.copy_from(saw.values(units.size, i => completed(cells.tree(first + i), estimates_cm)))
+      units.copy_from(
+        saw.values(units.size, i => with_estimate(cells.tree(first + i), estimates_cm))
+      )
     })
   }
 
@@ -143,10 +145,6 @@ fn total_owners(stand: Stand, saw: Saw, estimates_cm: [u16]) -> Proceeds {
   proceeds.total(credits)
 }
 
-inline fn completed(tree: Packed, estimates_cm: [u16]) -> Packed {
-  measurements.with_height(tree, estimates_cm[measurements.diameter_of(tree)])
-}
-
 // Returns a share for each of the section's owners. `cell_units` has a tree's value for each cell
 // of the grid, if there is one.
 fn share_out(
@@ -159,7 +157,7 @@ fn share_out(
 ) -> List<Share> {
   measured_units = saw.values(section.measured_count, i => section.measured(i))
   single_count = if grid is none { section.estimated_count } else { 0 }
-  estimated_units = saw.values(single_count, i => completed(section.estimated(i), estimates_cm))
+  estimated_units = saw.values(single_count, i => with_estimate(section.estimated(i), estimates_cm))
 
   var shares = List.filled(names.owners.size, Share {}), tree: Size = 0, measured: Size = 0
   for run in names.runs {

@@ -101,3 +101,9 @@ pub inline fn bow_mm(bend_mm: F64, squared_length: F64) -> i32 {
       .to_int_clamped(0, max_reading)
   )
 }
+
+// Converts a number that isn't negative, by way of 2^52 + n. The compiler does a plain conversion
+// of such a number one lane at a time.
+pub inline fn float_of(n: i32) -> F64 {
+  F64.from_bits(0x4330_0000_0000_0000 | u64(u32.wrap(n))) - 4_503_599_627_370_496.0
+}

@@ -2,12 +2,14 @@
 import cores
 import csv
 import io
+import parallel
 import ./appraisal { Appraisal, Survey }
 import ./cutting { Cutting }
-import ./log_lines { Lines, Snippets }
+import ./log_lines { Lines, Snippets, Tails }
+import ./measurements { Packed, with_estimate }
 import ./names { Names }
 import ./prices { Money }
-import ./saw
+import ./sizes { Grid }
 import ./stand { HeightSource, Stretch, Tree }
 
 pub type Listing = trees | logs | owners
@@ -64,9 +66,9 @@ pub fn print(listing: Listing, survey: Survey, appraised: Appraisal) {
       text_of(trees.map(tree => tree_row(tree, survey, appraised))).into_bytes()
     })
     :logs => {
-      snippets = Snippets.new(appraised.saw)
+      stock = Stock.new(survey, appraised)
       print_by_stretch(header<LogRow>(), survey, stretch => {
-        logs_in(stretch, survey, appraised, snippets)
+        logs_in(stretch, survey, appraised, stock)
       })
     }
     :owners => {
@@ -113,58 +115,104 @@ fn text_of<Row: csv.Csv>(rows: [Row]) -> Text {
 }
 
 // The plain version of `logs_in`, which it also falls back on.
-fn plain_logs(trees: [Tree], survey: Survey, appraised: Appraisal) -> Text {
+fn plain_logs(stretch: Stretch, survey: Survey, appraised: Appraisal) -> Text {
+  trees = survey.stand.trees_in(stretch, appraised.estimates_cm)
   text_of(trees.flat_map(tree => log_rows(tree, survey.cut(tree, appraised.plan))))
 }
 
-fn logs_in(stretch: Stretch, survey: Survey, appraised: Appraisal, snippets: Snippets) -> List<u8> {
+// What all the stretches of a list of logs use.
+data Stock { snippets: Snippets, alike: Alike? }
+
+// The tails for each kind of estimated tree, in parts that are made on all cores.
+data Alike { grid: Grid, parts: List<Tails> }
+
+const part_cells = 1024
+
+// Keeping a kind's tails pays only if several trees use them.
+const min_trees_per_kind = 8
+
+fn Stock.new(
+  survey: Survey,
+  appraised: Appraisal,
+  trees_per_kind: Size = min_trees_per_kind,
+) -> Stock {
+  snippets = Snippets.new(appraised.saw)
+  grid = Grid.new(survey.stand.measurements, trees_per_kind)
+    else return Stock { snippets, alike: none }
+  parts = parallel.filled_by(grid.size.ceil_div(part_cells), part => {
+    first = part_cells * part
+    var tails = Tails.of(appraised.saw, snippets, min(part_cells, grid.size - first), i => {
+      with_estimate(grid.tree(first + i), appraised.estimates_cm)
+    })
+
+    tails.shrink_to_fit()
+    tails
+  })
+
+  Stock { snippets, alike: Alike { grid, parts } }
+}
+
+inline fn Alike.tails_of(self, tree: Packed) -> [u8] {
+  cell = u64(@grid.cell(tree))
+  @parts[Int(cell / part_cells)].of_tree(Int(cell % part_cells))
+}
+
+fn logs_in(stretch: Stretch, survey: Survey, appraised: Appraisal, stock: Stock) -> List<u8> {
   (names, section) =
     (survey.stand.names[stretch.section], survey.stand.measurements[stretch.section])
-  var lines = Lines.new(expected_bytes: 1 << 19), cursor = section.cursor_at(stretch.first_tree)
-  var marks: u32 = 0, felled = appraised.saw.felled()
-  var lane = saw.lanes, waiting = List<Tree>()
-  for run in stretch.first_run..stretch.end_run {
-    is_bare = is_written_bare(names, run)
-    if is_bare { lines.begin_run(names, run) }
-    var before: Size = 0
-    while before < names.runs[run].trees {
-      if lane == saw.lanes {
-        marks = section.next_row(
-          edit cursor,
-          appraised.estimates_cm,
-          (tree, k) => appraised.saw.load(tree, k, edit felled),
-        )
-        appraised.saw.cut(edit felled)
-        lane = 0
-      }
+  first_measured = section.count_measured(0, stretch.first_tree)
+  first_estimated = stretch.first_tree - first_measured
+  measured_count = section.count_measured(stretch.first_tree, stretch.end_tree)
+  estimated_count = stretch.end_tree - stretch.first_tree - measured_count
 
-      // A tree that the lanes can't write waits, in case the next one can share its writer.
-      sure = if is_bare { (felled.doubts >> lane).trailing_zeros() } else { 0 }
-      count = min(sure, min(saw.lanes - lane, names.runs[run].trees - before))
-      if count == 0 {
-        waiting.push(
-          stand.tree_of(names, run, before, felled.trees[lane], (marks >> lane) & 1 == 1)
-        )
-      } else {
-        if not waiting.is_empty() {
-          lines.add_text(plain_logs(waiting.take(), survey, appraised))
-        }
+  measured = Tails.of(
+    appraised.saw,
+    stock.snippets,
+    measured_count,
+    i => section.measured(first_measured + i),
+  )
+  estimated = Tails.of(
+    appraised.saw,
+    stock.snippets,
+    if stock.alike is none { estimated_count } else { 0 },
+    i => {
+      with_estimate(section.estimated(first_estimated + i), appraised.estimates_cm)
+    },
+  )
 
-        lines.add_trees(
-          snippets,
-          felled,
-          marks,
-          lane,
-          lane + count,
-          names.runs[run].serial + before,
-        )
-      }
+  // Each kind is put in its places separately, since which comes next can't be predicted.
+  size = stretch.end_tree - stretch.first_tree
+  var logs = List<[u8]>.filled(size, []), marks = List.filled(size, false)
+  section.each_place(stretch.first_tree, stretch.end_tree, true, (i, place) => {
+    (logs[place], marks[place]) = (measured.of_tree(i), true)
+  })
 
-      (lane, before) = (lane + max(count, 1), before + max(count, 1))
+  section.each_place(stretch.first_tree, stretch.end_tree, false, (i, place) => {
+    logs[place] = if stock.alike is some(alike) {
+      alike.tails_of(section.estimated(first_estimated + i))
+    } else {
+      estimated.of_tree(i)
     }
+  })
+
+  // Runs that need the writer wait, so that they can share one.
+  var lines = Lines.new(expected_bytes: 1 << 19), at: Size = 0
+  var waiting = Stretch { ..stretch, end_run: stretch.first_run, end_tree: stretch.first_tree }
+  for run in stretch.first_run..stretch.end_run {
+    end = at + names.runs[run].trees
+    if is_written_bare(names, run) {
+      if waiting.first_run < waiting.end_run {
+        lines.add_text(plain_logs(waiting, survey, appraised))
+      }
+
+      lines.add_run(names, run, logs[at..end], marks[at..end])
+      (waiting.first_run, waiting.first_tree) = (run + 1, stretch.first_tree + end)
+    }
+
+    (waiting.end_run, waiting.end_tree, at) = (run + 1, stretch.first_tree + end, end)
   }
 
-  if not waiting.is_empty() { lines.add_text(plain_logs(waiting, survey, appraised)) }
+  if waiting.first_run < waiting.end_run { lines.add_text(plain_logs(waiting, survey, appraised)) }
   lines.finish()
 }
 

@@ -20,10 +20,10 @@ fn expect_plain_list(rows: Str, patterns: [patterns.Pattern], conditions: Condit
   trees = stand.parse("tree,owner,diameter_cm,height_m,bend_cm\n{rows}")
   survey = Survey { stand: trees, patterns, conditions }
   appraised = survey.appraise(2)
-  snippets = Snippets.new(appraised.saw)
+  stock = Stock.new(survey, appraised, trees_per_kind: 1)
   var list = header<LogRow>()
   for stretch in trees.stretches(7) {
-    list.add(logs_in(stretch, survey, appraised, snippets).utf8_lossy())
+    list.add(logs_in(stretch, survey, appraised, stock).utf8_lossy())
   }
 
   expect list == plain_list(survey, appraised)
@@ -99,4 +99,20 @@ test "the writer leaves every harmless name alone" {
     if name == "" or not is_harmless(name) { continue }
     expect text_of([NameRow { tree: name, owner: name, log: 1 }]) == "{name},{name},1\n"
   }
+}
+
+test "estimated trees that are alike share their tails" (kerf_cm: cutting.KerfCm) {
+  var rows = "a,Ann,30,19.3,0\n"
+  for i in 0..70 {
+    (owner, height) =
+      (if i % 23 < 3 { "=Bo" } else { "Ann" }, if Sim.below(4) == 0 { "21.5" } else { "" })
+    rows.add("{i},{owner},30.{Sim.below(4)},{height},0.{Sim.below(3)}\n")
+  }
+
+  conditions = Conditions { taper: sim.one_of(tapers), price_list, stump_cm: 20, kerf_cm }
+  expect_plain_list(
+    rows,
+    [patterns.Pattern { lengths_cm: [601, 400], repeats_last: true }],
+    conditions,
+  )
 }

@@ -154,41 +154,28 @@ pub inline fn Measurements.estimated(self, at: Size) -> Packed {
   u64(@estimated_bytes.load_le32(3 * at))
 }
 
-// A place among the trees, and how many measured ones come before it.
-pub data Cursor { tree: Size, measured: Size }
-
-pub fn Measurements.cursor_at(self, tree: Size) -> Cursor {
-  Cursor { tree, measured: @count_measured(0, tree) }
+// `estimates_cm` has the heights by diameter.
+pub inline fn with_estimate(tree: Packed, estimates_cm: [u16]) -> Packed {
+  with_height(tree, estimates_cm[diameter_of(tree)])
 }
 
-// Returns the tree at the cursor and whether it's measured, and moves on. If it isn't, its height
-// comes from `estimates_cm`, by diameter.
-pub inline fn Measurements.next(self, edit cursor: Cursor, estimates_cm: [u16]) -> (Packed, Bool) {
-  is_measured = @is_measured(cursor.tree)
-  (measured, estimated) = (@measured(cursor.measured), @estimated(cursor.tree - cursor.measured))
-  completed = with_height(estimated, estimates_cm[diameter_of(estimated)])
-  cursor = Cursor { tree: cursor.tree + 1, measured: cursor.measured + Int(is_measured) }
-
-  // Both are loaded and one is masked out, since a branch would be a guess.
-  chosen = 0 -% u64(is_measured)
-  ((measured & chosen) | (completed & ~chosen), is_measured)
-}
-
-// Passes up to 32 of the next trees to `handle`, with their places among those. Returns a bit for
-// each that's measured.
-pub inline fn Measurements.next_row(
+// Visits the measured trees in `from..to`, or else the estimated ones. `handle` gets each one's
+// number among those that it visits, and its distance from `from`.
+pub inline fn Measurements.each_place(
   self,
-  edit cursor: Cursor,
-  estimates_cm: [u16],
-  handle: fn(Packed, Size),
-) -> u32 {
-  var marks: u32 = 0, at = cursor
-  for k in 0..min(32, @size() - cursor.tree) {
-    (tree, is_measured) = @next(edit at, estimates_cm)
-    handle(tree, k)
-    marks |= u32(is_measured) << k
+  from: Size,
+  to: Size,
+  are_measured: Bool,
+  handle: fn(Size, Size),
+) {
+  var count: Size = 0
+  for start in from.round_down(64)..to by 64 {
+    var left = if are_measured { @marks[start / 64] } else { ~@marks[start / 64] }
+    left &= u64.max_value() <<% max(from - start, 0)
+    left &= u64.max_value() >> max(start + 64 - to, 0)
+    while left != 0 {
+      handle(count, start + left.trailing_zeros() - from)
+      (count, left) = (count + 1, left & (left - 1))
+    }
   }
-
-  cursor = at
-  marks
 }

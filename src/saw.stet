@@ -1,7 +1,7 @@
 // Cuts trees by the chosen plan, with 32 trees side by side in vector lanes. Each lane follows its
 // own rule, and all of them cut their first log, then their second, and so on.
 import masks
-import ./cutting { Conditions }
+import ./cutting { Conditions, Cutting }
 import ./gauge { Gauge }
 import ./measurements { Packed, bend_of, diameter_of, height_of }
 import ./patterns { Pattern }
@@ -139,26 +139,26 @@ pub data Felled {
 }
 
 // Its lanes have trees of no height, which yield nothing.
-pub fn Saw.felled(self) -> Felled {
+fn Saw.felled(self) -> Felled {
   Felled { layers: List.filled(@positions.size / @stride, Layer {}) }
 }
 
 // Puts a tree in a lane.
-pub inline fn Saw.load(self, tree: Packed, lane: Size, edit felled: Felled) {
+inline fn Saw.load(self, tree: Packed, lane: Size, edit felled: Felled) {
   felled.trees[lane] = tree
   felled.scales[lane] = @gauge.scale(diameter_of(tree), height_of(tree))
   felled.shapes[lane] = i32(measurements.shape_of(tree))
   felled.rules[lane] = i32(@rule_by_mm[diameter_of(tree)])
 }
 
-pub simd fn Saw.cut(self, edit felled: Felled) {
+simd fn Saw.cut(self, edit felled: Felled) {
   var rules: Row = [0; lanes], heights: Row = [0; lanes]
   var scales = [0.0; lanes], inverses = [0.0; lanes], bends = [0.0; lanes]
   for k in 0..lanes { rules[k] = felled.rules[k] }
   for k in 0..lanes { scales[k] = felled.scales[k] }
   for k in 0..lanes { heights[k] = felled.shapes[k] >> 10 }
-  for k in 0..lanes { inverses[k] = 1.0 / F64(heights[k]) }
-  for k in 0..lanes { bends[k] = F64(felled.shapes[k] & 0x3ff) }
+  for k in 0..lanes { inverses[k] = 1.0 / gauge.float_of(heights[k]) }
+  for k in 0..lanes { bends[k] = gauge.float_of(felled.shapes[k] & 0x3ff) }
 
   // A lane's top is 0 once its tree has stopped.
   kerf_cm = i32(@conditions.kerf_cm)
@@ -232,14 +232,36 @@ inline fn Saw.look_up(self, by_rule: [i32], rules: Row) -> Row {
   found
 }
 
+// Cuts the trees that `tree_at` gives for `0..count`. `handle` gets each row, and how many of its
+// lanes have one of them.
+pub inline fn Saw.cut_rows(
+  self,
+  count: Size,
+  tree_at: fn(Size) -> Packed,
+  handle: fn(Felled, Size),
+) {
+  if count == 0 { return }
+  var felled = @felled()
+  for first in 0..count by lanes {
+    filled = min(lanes, count - first)
+    for k in 0..filled { @load(tree_at(first + k), k, edit felled) }
+    @cut(edit felled)
+    handle(felled, filled)
+  }
+}
+
+pub fn Saw.exact_cut(self, tree: Packed) -> Cutting {
+  trunk = measurements.trunk_of(tree)
+  cutting.cut(trunk, @patterns[@plan.rule_for(trunk.diameter_mm)], @conditions)
+}
+
 // The values in hundredths of the trees that `tree_at` gives for `0..count`.
 pub inline fn Saw.values(self, count: Size, tree_at: fn(Size) -> Packed) -> List<Int> {
-  var values = List.filled(count.round_up(lanes), 0), felled = @felled()
-  for first in 0..count by lanes {
-    for k in 0..min(lanes, count - first) { @load(tree_at(first + k), k, edit felled) }
-    @cut(edit felled)
-    @add_up(felled, edit values[first..first + lanes])
-  }
+  var values = List.filled(count.round_up(lanes), 0), done: Size = 0
+  @cut_rows(count, tree_at, (felled, filled) => {
+    @add_up(felled, edit values[done..done + lanes])
+    done += filled
+  })
 
   values.truncate(count)
   values
@@ -264,9 +286,7 @@ fn Saw.add_up(self, felled: Felled, edit values: [Int]) {
   var doubts = felled.doubts
   while doubts != 0 {
     k = doubts.trailing_zeros()
-    trunk = measurements.trunk_of(felled.trees[k])
-    values[k] =
-      cutting.cut(trunk, @patterns[@plan.rule_for(trunk.diameter_mm)], @conditions).value().units
+    values[k] = @exact_cut(felled.trees[k]).value().units
     doubts &= doubts - 1
   }
 }

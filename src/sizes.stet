@@ -10,12 +10,12 @@ import ./trials { Batch, Stem }
 // Numbers every pair of a diameter and a bend within a stand's extent.
 pub type Grid { thinnest_mm: Int, bends: Int, pub readonly size: Size }
 
-// Returns none if there would be more cells than trees to put in them.
-pub fn Grid.new(sections: [Measurements]) -> Grid? {
+// Returns none unless there are this many estimated trees for each cell.
+pub fn Grid.new(sections: [Measurements], trees_per_cell: Size = 1) -> Grid? {
   extent = measurements.extent_of(sections)
   bends = extent.most_bend_mm + 1
   size = (extent.thickest_mm - extent.thinnest_mm + 1) * bends
-  if size > sections.sum(section => section.estimated_count) { return none }
+  if size * trees_per_cell > sections.sum(section => section.estimated_count) { return none }
   Grid { thinnest_mm: extent.thinnest_mm, bends, size }
 }
 
@@ -102,7 +102,7 @@ pub fn Sizes.batches(self, diameter_cm: Size, estimates_cm: [u16]) -> List<Batch
     batches[0].stems = in_order(@parts.map(part => part.class(diameter_cm)), @extent)
     for cell in grid.first_cell(diameter_cm)..grid.first_cell(diameter_cm + 1) {
       tree = grid.tree(cell)
-      stem = stem_of(measurements.with_height(tree, estimates_cm[diameter_of(tree)]))
+      stem = stem_of(measurements.with_estimate(tree, estimates_cm))
 
       // A kind of tree joins one batch for each bit of its count.
       var count = @parts.sum(part => part.counts[cell])

@@ -96,8 +96,8 @@ fn Entry.packed(self) -> Packed {
   measurements.pack(u64(@diameter_mm), u64(@bend_mm), u64(@height_cm else 0))
 }
 
-// Some whole runs of one section, which begin at `first_tree` there.
-pub data Stretch { section: Size, first_run: Size, end_run: Size, first_tree: Size }
+// Some whole runs of one section, which are its trees `first_tree..end_tree`.
+pub data Stretch { section: Size, first_run: Size, end_run: Size, first_tree: Size, end_tree: Size }
 
 // Divides the stand into stretches of about this many trees, or up to a run more.
 pub fn Stand.stretches(self, size: Size) -> List<Stretch> {
@@ -107,7 +107,7 @@ pub fn Stand.stretches(self, size: Size) -> List<Stretch> {
     for i, run in names.runs {
       end_tree += run.trees
       if end_tree - first_tree >= size or i + 1 == names.runs.size {
-        stretches.push(Stretch { section, first_run, end_run: i + 1, first_tree })
+        stretches.push(Stretch { section, first_run, end_run: i + 1, first_tree, end_tree })
         (first_run, first_tree) = (i + 1, end_tree)
       }
     }
@@ -119,24 +119,28 @@ pub fn Stand.stretches(self, size: Size) -> List<Stretch> {
 // `estimates_cm` has the heights by diameter.
 pub fn Stand.trees_in(self, stretch: Stretch, estimates_cm: [u16]) -> List<Tree> {
   (names, section) = (@names[stretch.section], @measurements[stretch.section])
-  var found = List<Tree>(), cursor = section.cursor_at(stretch.first_tree)
+  var found = List<Tree>(), measured = section.count_measured(0, stretch.first_tree)
   for run in stretch.first_run..stretch.end_run {
     for before in 0..Int(names.runs[run].trees) {
-      (tree, is_measured) = section.next(edit cursor, estimates_cm)
-      found.push(tree_of(names, run, before, tree, is_measured))
+      at = stretch.first_tree + found.size
+      is_measured = section.is_measured(at)
+      tree = if is_measured {
+        section.measured(measured)
+      } else {
+        measurements.with_estimate(section.estimated(at - measured), estimates_cm)
+      }
+
+      measured += Int(is_measured)
+      found.push(Tree {
+        tag: names.tag(run, before),
+        owner: names.owner(run),
+        trunk: measurements.trunk_of(tree),
+        height_source: if is_measured { :measured } else { :estimated },
+      })
     }
   }
 
   found
-}
-
-pub fn tree_of(names: Names, run: Size, before: Size, tree: Packed, is_measured: Bool) -> Tree {
-  Tree {
-    tag: names.tag(run, before),
-    owner: names.owner(run),
-    trunk: measurements.trunk_of(tree),
-    height_source: if is_measured { :measured } else { :estimated },
-  }
 }
 
 pub fn Stand.entries(self) -> List<Entry> {

@@ -272,7 +272,7 @@ simd fn Trials.measure(
 
   var heights: Row = [0; lanes], inverses = [0.0; lanes], scales = [0.0; lanes]
   for k in 0..lanes { heights[k] = i32(height_of(row[k])) }
-  for k in 0..lanes { inverses[k] = 1.0 / F64(heights[k]) }
+  for k in 0..lanes { inverses[k] = 1.0 / gauge.float_of(heights[k]) }
   for k, stem in row {
     scales[k] = @gauge.scale(diameter_of(stem, diameter_cm), Int(height_of(stem)))
   }
@@ -282,7 +282,10 @@ simd fn Trials.measure(
   for i, length in @lengths {
     var bow: Row = [0; lanes]
     squared = F64(length.cm * length.cm)
-    for k in 0..lanes { bow[k] = gauge.bow_mm(F64(i32(bend_of(row[k]))), squared) }
+    for k in 0..lanes {
+      bow[k] = gauge.bow_mm(gauge.float_of(i32(bend_of(row[k]))), squared)
+    }
+
     bows[i].set(bow)
     thinnest_mm = min(thinnest_mm, bows[i].least + length.thinnest_mm)
   }
