@@ -1,6 +1,8 @@
 // Reads rows of trees in vector lanes, if they're written in the usual way: with no quotes, no
 // spaces around a cell, and numbers such as 30, 30.5 or 20.75. It leaves all else to the plain
 // reader, including every mistake.
+part standard_rows
+
 import csv
 import masks
 import ./input
@@ -58,27 +60,21 @@ pub fn Layout.of(header: Str) -> Layout? {
   }
 }
 
-pub type Scanner {
-  layout: Layout,
-
-  // Where each cell ends, after one for the line feed before the text.
-  ends: List<u16>,
-
-  // The last eight bytes of each row's numbers.
-  diameters: List<u64>,
-  heights: List<u64>,
-  bends: List<u64>,
+// Whether it has just the five columns, in the order that the README gives.
+fn Layout.is_standard(self) -> Bool {
+  (@tree, @owner, @diameter, @height, @bend, @columns - Int(@has_cr)) == (0, 1, 2, 3, 4, 5)
 }
 
+// The last eight bytes of each row's numbers.
+data Words { diameters: List<u64>, heights: List<u64>, bends: List<u64> }
+
+// `ends` has where each cell ends, or each line, after the line feed before the text.
+pub type Scanner { layout: Layout, ends: List<u16>, words: Words }
+
 pub fn Scanner.new(layout: Layout) -> Scanner {
-  words = List.filled(max_rows + lanes, u64(0))
-  Scanner {
-    layout,
-    ends: List.filled(batch_bytes + 128, 0),
-    diameters: words,
-    heights: words,
-    bends: words,
-  }
+  zeros = List.filled(max_rows + lanes, u64(0))
+  words = Words { diameters: zeros, heights: zeros, bends: zeros }
+  Scanner { layout, ends: List.filled(batch_bytes + 128, 0), words }
 }
 
 // Adds the rows in `buffer[from..to]`, which ends with a line feed. Returns false, and adds none of
@@ -87,33 +83,48 @@ pub fn Scanner.scan(edit self, buffer: [u8], from: Size, to: Size, edit draft: D
   require buffer.size == buffer_bytes, margin <= from < to <= max_text_end
 
   if to - from > batch_bytes { return false }
+  mark = draft.names.mark()
+  found = if @layout.is_standard() {
+    @split_by_lines(buffer, from, to, edit draft.names)
+  } else {
+    @split_by_cells(buffer, from, to, edit draft.names)
+  }
+
+  // The trees replace the diameters.
+  if found is some(rows) and convert(rows, edit @words.diameters, @words.heights, @words.bends) {
+    draft.trees.extend(@words.diameters[..rows])
+    return true
+  }
+
+  draft.names.go_back(mark)
+  false
+}
+
+// Adds the names and collects the numbers' words, in any layout. Returns the number of rows.
+fn Scanner.split_by_cells(
+  edit self,
+  buffer: [u8],
+  from: Size,
+  to: Size,
+  edit names: Names,
+) -> Size? {
   found = find_ends(buffer, from, to, edit @ends)
   rows = found.line_feeds
-  if found.has_quote or rows > max_rows or found.cells != rows * @layout.columns { return false }
-  if found.returns != if @layout.has_cr { rows } else { 0 } { return false }
-  if not found.is_ascii and buffer[from..to].utf8() is none { return false }
-
+  if found.has_quote or rows > max_rows or found.cells != rows * @layout.columns { return none }
+  if found.returns != if @layout.has_cr { rows } else { 0 } { return none }
+  if not found.is_ascii and buffer[from..to].utf8() is none { return none }
   if not gather(
     @layout,
     buffer,
     @ends,
-    edit @diameters[..rows],
-    edit @heights[..rows],
-    edit @bends[..rows],
+    edit @words.diameters[..rows],
+    edit @words.heights[..rows],
+    edit @words.bends[..rows],
   ) {
-    return false
+    return none
   }
 
-  // The trees replace the diameters.
-  if not convert(rows, edit @diameters, @heights, @bends) { return false }
-  mark = draft.names.mark()
-  if not add_names(@layout, buffer, @ends, rows, edit draft.names) {
-    draft.names.go_back(mark)
-    return false
-  }
-
-  draft.trees.extend(@diameters[..rows])
-  true
+  if add_names(@layout, buffer, @ends, rows, edit names) { rows } else { none }
 }
 
 data Found { cells: Int, line_feeds: Int, returns: Int, has_quote: Bool, is_ascii: Bool }

@@ -1,5 +1,13 @@
 const header = "tree,owner,diameter_cm,height_m,bend_cm\n"
 
+// The same rows, in a layout that isn't the standard one.
+fn scanned_with_note(rows: Str) -> List<Text>? {
+  scanned(
+    "note,{header}",
+    rows.split('\n').list().map(row => if row == "" { "" } else { "n,{row}" }).join("\n"),
+  )
+}
+
 // Returns each tree as text, or none if the scanner leaves the rows to the plain reader.
 fn scanned(first_line: Str, rows: [u8]) -> List<Text>? {
   var buffer = List.filled(buffer_bytes, u8('\n')), draft = Draft {}
@@ -50,6 +58,7 @@ test "a run ends at the first tree that doesn't follow on" {
   )
   rows = "P1-10,Ann,1,,0\nP1-11,Ann,1,,0\nP1-12,Ann,1,,0\n{tag},{owner},1,,0\n"
   expect scanned(header, rows)?.last() == "{tag}/{owner}/10/0/0"
+  expect scanned_with_note(rows) == scanned(header, rows)
 }
 
 test "anything else is left to the plain reader" {
@@ -85,8 +94,19 @@ test "anything else is left to the plain reader" {
   )
 
   expect scanned(header, "a,Ann,30,20,0\n{row}\n") is none
+  expect scanned(header, "a1,Ann,30,20,0\na2,Ann,30,20,0\n{row.replace("b,Bo", "a3,Ann")}\n")
+    is none
+  expect scanned_with_note("a,Ann,30,20,0\n{row}\n") is none
 }
 
 expect scanned(header, concat(["a,Ann", [u8(255)], ",30,20,0\n"])) is none
 expect Layout.of("tree,owner,diameter_cm,height_m\n") is none
 expect Layout.of("tree,owner,diameter_cm,height_m,bend_cm,Tree\n") is none
+
+test "standard rows may end in CR LF, and have long names" {
+  owner = "n".repeat(each(1, 28, 59, 60, 61, 200))
+  rows = "a1,{owner},1,,0\r\na2,{owner},2,3,4\r\na3,{owner}s,5,,6\r\n"
+  expect scanned(header.replace("\n", "\r\n"), rows)
+    == ["a1/{owner}/10/0/0", "a2/{owner}/20/300/40", "a3/{owner}s/50/0/60"]
+  expect scanned(header.replace("\n", "\r\n"), rows.replace("4\r", "44")) is none
+}

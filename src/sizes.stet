@@ -8,7 +8,7 @@ import ./trees { max_diameter_cm }
 import ./trials { Batch, Stem }
 
 // Numbers every pair of a diameter and a bend within a stand's extent.
-pub type Grid { thinnest_mm: Int, bends: Int, pub readonly size: Size }
+pub type Grid { thinnest_mm: u16, bends: u16, pub readonly size: Size }
 
 // Returns none unless there are this many estimated trees for each cell.
 pub fn Grid.new(sections: [Measurements], trees_per_cell: Size = 1) -> Grid? {
@@ -16,7 +16,7 @@ pub fn Grid.new(sections: [Measurements], trees_per_cell: Size = 1) -> Grid? {
   bends = extent.most_bend_mm + 1
   size = (extent.thickest_mm - extent.thinnest_mm + 1) * bends
   if size * trees_per_cell > sections.sum(section => section.estimated_count) { return none }
-  Grid { thinnest_mm: extent.thinnest_mm, bends, size }
+  Grid { thinnest_mm: u16(extent.thinnest_mm), bends: u16(bends), size }
 }
 
 pub inline fn Grid.cell(self, tree: Packed) -> Int {
