@@ -71,7 +71,7 @@ pub inline fn Gauge.read(self, scale: F64, inverse_height: F64, at_cm: F64, is_c
 pub inline fn whole_mm(reading: i32) -> i32 { reading >> fraction_bits }
 
 // Divides by 10, for anything from 0 to 16,388.
-pub inline fn whole_cm(mm: i32) -> i32 { (mm *% 6554) >> 16 }
+pub inline fn whole_cm(mm: i32) -> i32 { (mm * 6554) >> 16 }
 
 // This is 0 if the reading is in doubt, and otherwise positive.
 pub inline fn certainty(reading: i32) -> i32 { reading & 0xfffe }

@@ -166,7 +166,7 @@ simd fn Saw.cut(self, edit felled: Felled) {
   var counts: Row = [0; lanes]
   var certainties: Row = [1; lanes]
   var depth: Size = 0
-  for k in 0..lanes { tops[k] = heights[k] -% kerf_cm }
+  for k in 0..lanes { tops[k] = heights[k] - kerf_cm }
   for edit layer in felled.layers {
     at = depth * @stride
     (ends, squares) = (@look_up(@ends_cm[at..], rules), @look_up(@squared_lengths[at..], rules))
@@ -195,16 +195,16 @@ simd fn Saw.cut(self, edit felled: Felled) {
         certainties[k]
       }
 
-      usable[k] = gauge.whole_mm(readings[k]) -% bows[k]
+      usable[k] = gauge.whole_mm(readings[k]) - bows[k]
       tops[k] = if has_room & (usable[k] >= thinnest[k]) { tops[k] } else { 0 }
     }
 
     if masks.bitmask_x16(k => (tops[k] | tops[k + 16]) != 0) == 0 { break }
-    for k in 0..lanes { counts[k] = counts[k] +% min(tops[k], 1) }
+    for k in 0..lanes { counts[k] += min(tops[k], 1) }
     for k in 0..lanes { layer.thin_end_mm[k] = gauge.whole_mm(readings[k]) }
     for k in 0..lanes { layer.bow_mm[k] = bows[k] }
     for k in 0..lanes {
-      grade = min(first_grades[k] +% gauge.whole_cm(usable[k]), last_grades[k])
+      grade = min(first_grades[k] + gauge.whole_cm(max(usable[k], 0)), last_grades[k])
       layer.grade[k] = if tops[k] != 0 { grade } else { 0 }
     }
 
@@ -225,7 +225,7 @@ inline fn Saw.look_up(self, by_rule: [i32], rules: Row) -> Row {
     for k in 0..window_rules { window[k] = by_rule[first + k] }
     for k in 0..lanes { later[k] = window[Int(rules[k] & (window_rules - 1))] }
     for k in 0..lanes {
-      found[k] = if rules[k] >= i32.wrap(first) { later[k] } else { found[k] }
+      found[k] = if rules[k] >= i32(first) { later[k] } else { found[k] }
     }
   }
 
@@ -270,14 +270,13 @@ pub inline fn Saw.values(self, count: Size, tree_at: fn(Size) -> Packed) -> List
 fn Saw.add_up(self, felled: Felled, edit values: [Int]) {
   require values.size == lanes
 
-  // A tree has at most 240 logs, each under 2^31, so these can't wrap.
   for k in 0..lanes by 4 {
     var a = 0, b = 0, c = 0, d = 0
     for layer in felled.layers[..felled.depth] {
-      a = a +% Int(@grades[Int(layer.grade[k])].price_units)
-      b = b +% Int(@grades[Int(layer.grade[k + 1])].price_units)
-      c = c +% Int(@grades[Int(layer.grade[k + 2])].price_units)
-      d = d +% Int(@grades[Int(layer.grade[k + 3])].price_units)
+      a += Int(@grades[Int(layer.grade[k])].price_units)
+      b += Int(@grades[Int(layer.grade[k + 1])].price_units)
+      c += Int(@grades[Int(layer.grade[k + 2])].price_units)
+      d += Int(@grades[Int(layer.grade[k + 3])].price_units)
     }
 
     (values[k], values[k + 1], values[k + 2], values[k + 3]) = (a, b, c, d)

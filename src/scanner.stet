@@ -142,8 +142,8 @@ simd fn find_ends(buffer: [u8], from: Size, to: Size, edit ends: [u16]) -> Found
     crs = masks.bitmask_x64(k => block[k] == '\r') & inside
     quotes |= masks.bitmask_x64(k => block[k] == '"') & inside
     high |= masks.bitmask_x64(k => block[k] >= 128)
-    line_feeds = line_feeds +% feeds.count_ones()
-    returns = returns +% crs.count_ones()
+    line_feeds += feeds.count_ones()
+    returns += crs.count_ones()
 
     // Writing a fixed number of ends, of which some mean nothing, saves a guess at how many.
     var left = (masks.bitmask_x64(k => block[k] == ',') & inside) | feeds | crs
@@ -247,7 +247,7 @@ simd fn convert(rows: Size, edit diameters: [u64], heights: [u64], bends: [u64])
       (height_dm, height_rest) = number(heights[at + k])
       last = u32.wrap(heights[at + k] >> 56)
       is_empty = (last == ',') | (last == '\n')
-      height_cm = if is_empty { 0 } else { 10 *% height_dm +% height_rest }
+      height_cm = if is_empty { 0 } else { 10 * height_dm + height_rest }
       is_good = (diameter_mm -% 1 < 10 * max_diameter_cm)
         & (bend_mm <= 1000)
         & (is_empty | (height_cm -% (breast_height_cm + 1) < max_height_cm - breast_height_cm))

@@ -132,7 +132,8 @@ pub fn Trials.new(
   }
 }
 
-// A lane for the value of a few logs. `Trials.is_cheap` says which is wide enough not to wrap.
+// A lane for the value of a few logs. None can wrap: `Trials.is_cheap` says which is wide enough,
+// and `Trials.rows_per_sum` how soon a sum is emptied.
 trait Purse: Plain + Ordered {
   of_price(price: i32) -> Self
   plus(self, other: Self) -> Self
@@ -158,7 +159,7 @@ Int is Purse {
 }
 
 // A number of millimeters for each lane, and bounds on them all.
-data Spread { mm: Row = [0; lanes], least: Int = 0, most: Int = 0 }
+data Spread { mm: Row = [0; lanes], least: i32 = 0, most: i32 = 0 }
 
 inline fn Spread.set(edit self, mm: Row) {
   var least = i32.max_value(), most: i32 = 0
@@ -287,7 +288,7 @@ simd fn Trials.measure(
     }
 
     bows[i].set(bow)
-    thinnest_mm = min(thinnest_mm, bows[i].least + length.thinnest_mm)
+    thinnest_mm = min(thinnest_mm, Int(bows[i].least) + length.thinnest_mm)
   }
 
   // No log sells that ends where its tree is this thin, or anywhere above. Raising thinner ends to
@@ -313,7 +314,7 @@ simd fn Trials.measure(
 
     for i, level in group {
       var found = copy readings[i], mm: Row = [0; lanes]
-      needed_cm = level.end_cm +% @kerf_cm
+      needed_cm = level.end_cm + @kerf_cm
       if needed_cm > shortest_cm {
         for k in 0..lanes {
           found[k] = if needed_cm <= heights[k] { found[k] } else { gauge.no_wood }
@@ -374,12 +375,14 @@ fn Trials.settle(
 inline fn Length.price_row(self, thin: Spread, bow: Spread) -> Row {
   var found: Row = [0; lanes]
   (least_mm, most_mm) =
-    (thin.least -% bow.most -% 10 * least_cm, thin.most -% bow.least -% 10 * least_cm)
-  first = Int(u64.wrap(least_mm) / 10)
-  if first <= table_size - window_cm and most_mm < 10 * (first + window_cm) {
+    (Int(thin.least) - bow.most - 10 * least_cm, Int(thin.most) - bow.least - 10 * least_cm)
+  first = least_mm / 10
+  if least_mm >= 0 and first <= table_size - window_cm and most_mm < 10 * (first + window_cm) {
     var window = [i32(0); window_cm]
     for k in 0..window_cm { window[k] = @prices[first + k] }
-    first_mm = i32.wrap(10 * (first + least_cm))
+    first_mm = i32(10 * (first + least_cm))
+
+    // The test above puts each difference in 0..160, so nothing here can wrap.
     var places = [u32(0); lanes]
     for k in 0..lanes {
       places[k] = (u32.wrap(thin.mm[k] -% bow.mm[k] -% first_mm) *% tenth) >> 28
@@ -398,7 +401,7 @@ inline fn Length.price_row(self, thin: Spread, bow: Spread) -> Row {
 simd fn Length.price_each(self, thin_mm: Row, bow_mm: Row) -> Row {
   var found: Row = [0; lanes]
   for k in 0..lanes {
-    found[k] = gauge.whole_cm((thin_mm[k] -% bow_mm[k]).clamp(0, 10 * max_diameter_cm))
+    found[k] = gauge.whole_cm((thin_mm[k] - bow_mm[k]).clamp(0, 10 * max_diameter_cm))
   }
 
   for edit item in found[..] { item = @prices[item - least_cm] }
@@ -426,7 +429,7 @@ simd fn Trials.price_steps<P: Purse>(self, edit tally: Tally<P>) -> Size {
       for k in 0..lanes { best[k] = max(best[k], prices[k].plus(above[k])) }
 
       var is_missing_any = false
-      if thin.least -% bow.most < length.thinnest_mm {
+      if Int(thin.least) - bow.most < length.thinnest_mm {
         // A lane's worst is negative if its log doesn't sell, but some above it would.
         is_missing_any =
           any_lane(k => max(prices[k], nothing.minus(above[k])), worst => worst < nothing)
@@ -460,10 +463,9 @@ inline fn only_first<P: Purse>(count: i32, values: [P; lanes]) -> [P; lanes] {
   row
 }
 
-// A tree has at most 240 logs, each under 2^31, so this can't wrap.
 inline fn total<P: Purse>(row: [P; lanes]) -> Int {
   var sum = 0
-  for k in 0..lanes { sum = sum +% row[k].units() }
+  for k in 0..lanes { sum += row[k].units() }
   sum
 }
 
