@@ -39,9 +39,9 @@ pub fn Survey.cut(self, tree: Tree, chosen: Plan) -> Cutting {
 
 pub fn Survey.appraise(self, max_rules: RuleLimit) -> Appraisal {
   require @patterns.size > 0
-  tested claim fails == could_overflow(@stand.size(), @conditions.price_list)
-  tested claim if succeeds { result.plan.rules.size <= max_rules }
-  tested claim if succeeds {
+  claim fails == could_overflow(@stand.size(), @conditions.price_list)
+  claim if succeeds { result.plan.rules.size <= max_rules }
+  claim if succeeds {
     result.proceeds.by_owner.values().sum(share => share.value) == result.proceeds.stand.value
   }
 
