@@ -1,6 +1,6 @@
 #!/bin/sh
 # Runs the built program on a very large stand with 256 patterns, and adds up what it lists. The
-# program itself checks that its vector loops and its exact cuts come to the same value.
+# list of trees is cut in exact arithmetic, so its total checks the vector loops.
 set -eu
 
 count=${TREES:-200000}
@@ -52,3 +52,18 @@ expect_equal 'trees whose height is marked correctly' \
   "$count"
 expect_equal 'logs in too high a class' \
   "$(awk -F, 'NR > 1 && $9 > $7 - $8 + 0.01 { n++ } END { print n + 0 }' logs.csv)" 0
+
+# The file is read in sections, and these two rows are in different ones.
+cp trees whole
+echo '7,owner 7,30,,0' >> trees
+code=0
+cedars > out 2> err || code=$?
+expect_equal 'the exit code for a repeated tag' $code 1
+expect_equal 'the message for a repeated tag' "$(cat err)" \
+  "cedars: trees:$((count + 2)): tree 7 is already on line 8"
+mv whole trees
+
+# Several cores are writing when the reader goes away.
+{ code=0; cedars --list logs 2> err || code=$?; echo $code > code; } | head -n 1 > out
+expect_equal 'the exit code after head' "$(cat code)" 141
+expect_equal 'the message after head' "$(cat err)" ''
