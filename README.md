@@ -77,27 +77,37 @@ text, and 3 if its output was lost.
 - An instruction gives one pattern to a band of whole centimeters of diameter. The bands and
   patterns are those that earn the most from the whole stand.
 
-On four cores, a million trees and 256 patterns take about a second and 250 MB.
+On four idle cores, three million trees and 1,024 patterns take about 0.03 s and 25 MB. Listing
+their logs takes 0.06 s and 35 MB, apart from storing the text. `slow/district.sh tmp/cedars` times
+that. It's quickest when each plot's tags count up and no cell needs quotes. A file of trees that
+has a mistake, or a line break in a cell, may be read again on one core.
 
 ## How sure it is
 
+Trees are cut in two ways. Exact cutting takes one log at a time, and gives the rows of the list of
+trees. Vector loops work in floats, and turn to exact arithmetic for a thin end that's in doubt.
+They give the report and the lists of logs and owners.
+
 Proved, for every input:
 
-- A tree's logs, saw cuts, stump and top add up exactly to its height, and no logs overlap. The logs
-  follow the pattern, which stops early only at a log that doesn't fit or wouldn't sell.
-- Each log gets the highest class of its length that its thin end, less its bow, reaches. The thin
-  end is the formula's exact value, rounded down.
-- A measured height is kept, and any other is marked as estimated. The rows of the lists of trees
-  and logs carry that mark.
-- Each tree's value is that of its logs, cut by the pattern for its band. An owner's total is the
-  sum of that owner's trees, and the owners' totals add up to the stand's value.
+- In exact cutting, a tree's logs, saw cuts, stump and top add up exactly to its height, and no logs
+  overlap. The logs follow the pattern, which stops early only at a log that doesn't fit or wouldn't
+  sell.
+- In exact cutting, each log gets the highest class of its length that its thin end, less its bow,
+  reaches. The thin end is the formula's exact value, rounded down.
+- The owners' totals add up to the stand's value.
 - There are no more instructions than were asked for.
 
-Checked on every run: the bands are in order and cover every diameter, and the vector loops' value
-for the chosen plan equals the value of cutting each tree exactly.
+Checked on every run: the bands are in order and cover every diameter, and the stand's value comes
+out the same from trying the patterns as from cutting the trees by the chosen plan. Both of those
+are vector loops, and they share their arithmetic for a thin end.
 
 Only tested:
 
 - The vector loops agree with exact cutting for every pattern, even on the edge of a class.
+- Each tree's value is that of its logs, cut by the pattern for its band, and an owner's total is
+  the sum of that owner's trees.
+- A measured height is kept, and any other is marked as estimated in the lists. That's proved of a
+  plain version, which tests compare with the one that runs.
 - No other plan earns more. That's compared with trying every plan on small stands.
 - The estimates of height, reading the files, and writing the report and the lists as text.
