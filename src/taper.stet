@@ -72,7 +72,7 @@ fn Taper.check_shape(self) {
 }
 
 // The formula at x = from_tip / height, multiplied by height^5 to make it a whole number.
-spec fn Taper.exact_width(self, from_tip: Int, height: Int) -> Int {
+pub spec fn Taper.exact_width(self, from_tip: Int, height: Int) -> Int {
   (a, k, h) = (@coefficients, from_tip, height)
   a[0] * h * h * h * h * h
     + a[1] * k * h * h * h * h
@@ -97,10 +97,38 @@ pub spec fn Taper.reaches(self, trunk: Trunk, at_cm: Int, mm: Int) -> Bool {
   at_breast > 0 and mm * (1000 * at_breast) <= trunk.diameter_mm * (1000 - @bark_permille) * there
 }
 
+// The thickest whole number of millimeters that the wood reaches there.
+pub spec fn Taper.exact_mm(self, trunk: Trunk, at_cm: Int) -> Int {
+  opaque
+
+  claim every mm: Int {
+    if @has_breast(trunk) { @reaches(trunk, at_cm, mm) == (mm <= result) }
+  }
+
+  there = @exact_width(trunk.height_cm - at_cm, trunk.height_cm)
+  at_breast = @exact_width(trunk.height_cm - breast_height_cm, trunk.height_cm)
+  if at_breast <= 0 { return 0 }
+  rounded_down(trunk.diameter_mm * (1000 - @bark_permille) * there, 1000 * at_breast)
+}
+
+pub spec fn Taper.has_breast(self, trunk: Trunk) -> Bool {
+  @exact_width(trunk.height_cm - breast_height_cm, trunk.height_cm) > 0
+}
+
+spec fn rounded_down(top: Int, bottom: Int) -> Int {
+  opaque
+
+  require bottom > 0
+  claim every n: Int { (n * bottom <= top) == (n <= result) }
+
+  if top >= 0 { top / bottom } else { -((bottom - 1 - top) / bottom) }
+}
+
 // The diameter under the bark at `at_cm` above the ground, rounded down.
 pub fn Taper.diameter_mm(self, trunk: Trunk, at_cm: Int) -> Int {
   require 0 <= at_cm <= trunk.height_cm
   claim @reaches(trunk, at_cm, result) and not @reaches(trunk, at_cm, result + 1)
+  claim result == @exact_mm(trunk, at_cm)
 
   there = @width(trunk.height_cm - at_cm, trunk.height_cm)
   at_breast = @width(trunk.height_cm - breast_height_cm, trunk.height_cm)
