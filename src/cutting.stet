@@ -75,7 +75,63 @@ spec fn would_sell(
     }
 }
 
+// The rest of the program is proved against this model of `cut`, which is in exact arithmetic.
+
+// The class of a log, or none if it doesn't fit or is too thin to sell.
+pub spec fn class_at(
+  trunk: Trunk,
+  start_cm: Int,
+  length_cm: LengthCm,
+  conditions: Conditions,
+) -> PriceClass? {
+  end_cm = start_cm + length_cm
+  if end_cm + conditions.kerf_cm > trunk.height_cm { return none }
+  usable_mm = conditions.taper.exact_mm(trunk, end_cm) - bow_mm(trunk.bend_mm, length_cm)
+  prices.class_for(conditions.price_list.classes(length_cm), usable_mm / 10)
+}
+
+// Where the pattern's log that has `below` others below it would start.
+pub spec fn start_of(pattern: Pattern, below: Int, conditions: Conditions) -> Int {
+  claim result >= 0
+
+  if below <= 0 { return conditions.stump_cm + conditions.kerf_cm }
+  start_of(pattern, below - 1, conditions)
+    + (pattern.length_at(below - 1) else 0)
+    + conditions.kerf_cm
+}
+
+// The class of that log, if cutting gets that far.
+pub spec fn sale(
+  trunk: Trunk,
+  pattern: Pattern,
+  below: Int,
+  conditions: Conditions,
+) -> PriceClass? {
+  length_cm = pattern.length_at(below) else return none
+  class_at(trunk, start_of(pattern, below, conditions), length_cm, conditions)
+}
+
+// In hundredths, the value of that log and those above it.
+pub spec fn worth_from(trunk: Trunk, pattern: Pattern, below: Int, conditions: Conditions) -> Int {
+  opaque
+
+  decreases trunk.height_cm - start_of(pattern, below, conditions)
+  claim result >= 0
+
+  class = sale(trunk, pattern, below, conditions) else return 0
+  class.price.units + worth_from(trunk, pattern, below + 1, conditions)
+}
+
+pub spec fn worth(trunk: Trunk, pattern: Pattern, conditions: Conditions) -> Int {
+  worth_from(trunk, pattern, 0, conditions)
+}
+
 fn log_at(trunk: Trunk, start_cm: Size, length_cm: LengthCm, conditions: Conditions) -> Piece? {
+  claim result?.class == class_at(trunk, start_cm, length_cm, conditions)
+  claim if result is some(log) {
+    log.thin_end_mm == conditions.taper.exact_mm(trunk, start_cm + length_cm)
+  }
+
   claim if result is none { not would_sell(trunk, start_cm, length_cm, conditions) }
   claim if result is some(log) {
     log.start_cm == start_cm
@@ -116,6 +172,15 @@ pub fn cut(trunk: Trunk, pattern: Pattern, conditions: Conditions) -> Cutting {
         }
   }
 
+  // It follows the model.
+  claim result.value().units == worth(trunk, pattern, conditions)
+  claim sale(trunk, pattern, result.logs.size, conditions) is none
+  claim every i, log in result.logs {
+    log.class == sale(trunk, pattern, i, conditions)
+      and log.start_cm == start_of(pattern, i, conditions)
+      and log.thin_end_mm == conditions.taper.exact_mm(trunk, log.start_cm + log.length_cm)
+  }
+
   kerf_cm = conditions.kerf_cm
   var logs = List<Piece>(), used_cm = conditions.stump_cm + kerf_cm
   loop {
@@ -125,7 +190,11 @@ pub fn cut(trunk: Trunk, pattern: Pattern, conditions: Conditions) -> Cutting {
     invariant used_cm
       == kerf_cm
         + if logs.last() is some(log) { log.start_cm + log.length_cm } else { conditions.stump_cm }
+    invariant used_cm == start_of(pattern, logs.size, conditions)
+    invariant worth(trunk, pattern, conditions)
+      == logs.sum(log => log.class.price.units) + worth_from(trunk, pattern, logs.size, conditions)
 
+    proof unfold worth_from(trunk, pattern, logs.size, conditions)
     length_cm = pattern.length_cm(logs.size) else break
     logs.push(log_at(trunk, used_cm, length_cm, conditions) else break)
     used_cm += length_cm + kerf_cm

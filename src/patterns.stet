@@ -12,7 +12,15 @@ Pattern is Shown {
 }
 
 // The length of the log that has `below` others below it, or none if the pattern ends sooner.
+pub spec fn Pattern.length_at(self, below: Int) -> LengthCm? {
+  if 0 <= below < @lengths_cm.size { return @lengths_cm[below] }
+  if below < 0 or @lengths_cm.size == 0 or not @repeats_last { return none }
+  @lengths_cm[@lengths_cm.size - 1]
+}
+
 pub fn Pattern.length_cm(self, below: Size) -> LengthCm? {
+  claim result == @length_at(below)
+
   if below >= @lengths_cm.size and @repeats_last {
     @lengths_cm.last()
   } else {

@@ -51,6 +51,30 @@ pub fn PriceList.highest_price(self) -> Price {
   highest
 }
 
+// The highest class that a diameter in whole centimeters reaches.
+pub spec fn class_for(classes: [PriceClass], diameter_cm: Int) -> PriceClass? {
+  opaque
+
+  claim (result is none) == every class in classes { diameter_cm < class.diameter_cm }
+  claim if result is some(found) { classes.has(found) and found.diameter_cm <= diameter_cm }
+
+  last = classes.last() else return none
+  before = class_for(classes[..classes.size - 1], diameter_cm)
+  if (before?.diameter_cm else 0) < last.diameter_cm <= diameter_cm { last } else { before }
+}
+
+// The highest class has no upper end.
+pub proof fn same_above_the_highest(classes: [PriceClass], highest_cm: Int, diameter_cm: Int) {
+  require highest_cm <= diameter_cm, every class in classes { class.diameter_cm <= highest_cm }
+  claim class_for(classes, diameter_cm) == class_for(classes, highest_cm)
+
+  unfold class_for(classes, diameter_cm)
+  unfold class_for(classes, highest_cm)
+  if classes.size > 0 {
+    same_above_the_highest(classes[..classes.size - 1], highest_cm, diameter_cm)
+  }
+}
+
 // Rounds a diameter down into its class. Returns none if it's below them all.
 pub fn class_of(classes: [PriceClass], diameter_mm: Int) -> PriceClass? {
   claim (result is none) == every class in classes { diameter_mm < 10 * class.diameter_cm }
@@ -60,8 +84,13 @@ pub fn class_of(classes: [PriceClass], diameter_mm: Int) -> PriceClass? {
     }
   }
 
+  claim result == class_for(classes, diameter_mm / 10)
+
   var highest: PriceClass? = none
-  for class in classes {
+  for i, class in classes {
+    invariant highest == class_for(classes[..i], diameter_mm / 10)
+
+    proof unfold class_for(classes[..i + 1], diameter_mm / 10)
     if 10 * class.diameter_cm <= diameter_mm and class.diameter_cm > (highest?.diameter_cm else 0) {
       highest = class
     }
