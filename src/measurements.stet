@@ -24,7 +24,33 @@ pub inline fn with_height(tree: Packed, height_cm: u16) -> Packed {
   (tree & 0xff_ffff) | (u64(height_cm) << 24)
 }
 
+// Whether its measurements are in their ranges, and it's no taller than this.
+pub spec fn is_tree(tree: Packed, tallest_cm: Int) -> Bool {
+  1 <= diameter_of(tree) <= 10_000
+    and bend_of(tree) <= 1000
+    and 130 < height_of(tree) <= min(tallest_cm, 12_000)
+}
+
+// What `trunk_of` gives, where that returns.
+pub spec fn as_trunk(tree: Packed) -> Trunk {
+  opaque
+
+  claim if is_tree(tree, 12_000) {
+    result.diameter_mm == diameter_of(tree)
+      and result.height_cm == height_of(tree)
+      and result.bend_mm == bend_of(tree)
+  }
+
+  if is_tree(tree, 12_000) {
+    Trunk { diameter_mm: diameter_of(tree), height_cm: height_of(tree), bend_mm: bend_of(tree) }
+  } else {
+    Trunk { diameter_mm: 1, height_cm: 131, bend_mm: 0 }
+  }
+}
+
 pub fn trunk_of(tree: Packed) -> Trunk {
+  claim result == as_trunk(tree)
+
   Trunk { diameter_mm: diameter_of(tree), height_cm: height_of(tree), bend_mm: bend_of(tree) }
 }
 

@@ -17,6 +17,7 @@ pub type Plan { pub readonly rules: List<Rule>, pub readonly value: Money }
 
 // The index of the rule whose band holds this diameter.
 pub fn Plan.rule_for(self, diameter_mm: DiameterMm) -> Size {
+  claim never panics
   claim result < @rules.size and 10 * @rules[result].from_cm <= diameter_mm
   claim every i in result + 1..@rules.size { diameter_mm < 10 * @rules[i].from_cm }
 

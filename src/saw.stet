@@ -1,13 +1,15 @@
 // Cuts trees by the chosen plan, with 32 trees side by side in vector lanes. Each lane follows its
 // own rule, and all of them cut their first log, then their second, and so on.
+part proofs/saw
+
 import masks
-import ./cutting { Conditions, Cutting }
+import ./cutting { Conditions, Cutting, sale, start_of }
 import ./gauge { Gauge }
-import ./measurements { Packed, bend_of, diameter_of, height_of }
+import ./measurements { Packed, as_trunk, diameter_of, height_of, is_tree }
 import ./patterns { Pattern }
 import ./plan { Plan }
-import ./prices { PriceClass }
-import ./trees { HeightCm, max_diameter_cm }
+import ./prices { PriceClass, PriceList }
+import ./trees { HeightCm, Trunk, max_diameter_cm }
 
 pub const lanes = 32
 type Row = [i32; lanes]
@@ -22,25 +24,60 @@ pub data Position { number: Int, start_cm: Int, length_cm: Int }
 // include grade 0, have a class and a price of 0.
 pub data Grade { class_cm: i32, price_units: i32 }
 
+// Stands for a log that a pattern doesn't have, or that no tree has room for.
+const spare = Position { number: 0, start_cm: 0, length_cm: 0 }
+
 // No tree has room for a log that ends here.
 const past_the_pattern: i32 = 1 << 20
 
+// A length's grades are `first..=last`, by diameter from 0 cm.
+data Grading { thinnest_mm: i32 = 0, first: i32 = 0, last: i32 = 0 }
+
 pub type Saw {
   gauge: Gauge,
-  conditions: Conditions,
-  plan: Plan,
-  patterns: List<Pattern>,  // by rule
+  pub readonly conditions: Conditions,
+  pub readonly plan: Plan,
+  pub readonly patterns: List<Pattern>,  // by rule
+  pub readonly tallest_cm: HeightCm,
   rule_by_mm: List<u16>,
   pub readonly grades: List<Grade>,
 
   // These have an item for each rule's first log, then for each rule's second, and so on.
-  pub readonly positions: List<Position> = [],
-  ends_cm: List<i32> = [],
-  squared_lengths: List<i32> = [],
-  thinnest_mm: List<i32> = [],
-  first_grades: List<i32> = [],
-  last_grades: List<i32> = [],
+  pub readonly positions: List<Position>,
+  ends_cm: List<i32>,
+  squared_lengths: List<i32>,
+  thinnest_mm: List<i32>,
+  first_grades: List<i32>,
+  last_grades: List<i32>,
   pub readonly stride: Size,  // how many items each log has, of which some may be spare
+  most_logs: Size,
+}
+  claim @gauge.taper == @conditions.taper
+  claim @patterns.size == @plan.rules.size, @patterns.size <= @stride, @stride % window_rules == 0
+  claim @rule_by_mm.size == 10_001, every mm in 1..=10_000 { @rule_by_mm[mm] == @plan.rule_for(mm) }
+  claim @grades.size > 0, @grades[0].price_units == 0
+  claim are_positions(@positions, @stride, @most_logs, @patterns, @conditions, @tallest_cm)
+  claim @ends_cm.size == @positions.size, @squared_lengths.size == @positions.size
+  claim @thinnest_mm.size == @positions.size, @first_grades.size == @positions.size
+  claim @last_grades.size == @positions.size
+  claim every at, position in @positions {
+    is_column(
+      position,
+      @ends_cm[at],
+      @squared_lengths[at],
+      Grading { thinnest_mm: @thinnest_mm[at], first: @first_grades[at], last: @last_grades[at] },
+      @grades,
+      @conditions.price_list,
+    )
+  }
+
+pub spec fn Saw.pattern_for(self, trunk: Trunk) -> Pattern {
+  @patterns[@plan.rule_for(trunk.diameter_mm)]
+}
+
+// In hundredths, what the tree is worth when it's cut exactly, by the pattern for its band.
+pub spec fn Saw.worth(self, tree: Packed) -> Int {
+  cutting.worth(as_trunk(tree), @pattern_for(as_trunk(tree)), @conditions)
 }
 
 // No tree that's cut may be taller than `tallest_cm`.
@@ -51,76 +88,133 @@ pub fn Saw.new(
   shortest_cm: HeightCm,
   tallest_cm: HeightCm,
 ) -> Saw {
-  var saw = Saw {
+  claim result.plan == plan and result.tallest_cm == tallest_cm
+  claim identical(result.conditions, conditions)
+  claim every i, rule in plan.rules {
+    rule.pattern < patterns.size and result.patterns[i] == patterns[rule.pattern]
+  }
+
+  chosen = plan.rules.map(rule => patterns[rule.pattern])
+  stride = chosen.size.round_up(window_rules)
+  (positions, most_logs) = lay_out(chosen, stride, conditions, tallest_cm)
+  (grades, gradings) = grade(positions, conditions.price_list)
+  Saw {
     gauge: Gauge.new(conditions.taper, shortest_cm, tallest_cm),
     conditions,
     plan,
-    patterns: plan.rules.map(rule => patterns[rule.pattern]),
-    rule_by_mm: List.filled(10 * max_diameter_cm + 1, 0),
-    grades: [Grade { class_cm: 0, price_units: 0 }],
-    stride: plan.rules.size.round_up(window_rules),
+    patterns: chosen,
+    tallest_cm,
+    rule_by_mm: List.filled_by(10 * max_diameter_cm + 1, mm => u16(plan.rule_for(max(mm, 1)))),
+    grades,
+    ends_cm: positions.map(at => {
+      if at.number == 0 { past_the_pattern } else { i32(at.start_cm + at.length_cm) }
+    }),
+    squared_lengths: positions.map(at => i32(at.length_cm * at.length_cm)),
+    thinnest_mm: gradings.map(grading => grading.thinnest_mm),
+    first_grades: gradings.map(grading => grading.first),
+    last_grades: gradings.map(grading => grading.last),
+    positions,
+    stride,
+    most_logs,
   }
-
-  var grades_by_length = Map<Int, Size>()
-  for i, rule in plan.rules {
-    saw.rule_by_mm[10 * rule.from_cm..].fill(u16(i))
-    saw.add_rule(i, patterns[rule.pattern], tallest_cm, edit grades_by_length)
-  }
-
-  saw
 }
 
-fn Saw.add_rule(
-  edit self,
-  rule: Size,
-  pattern: Pattern,
-  tallest_cm: Int,
-  edit grades_by_length: Map<Int, Size>,
-) {
-  kerf_cm = @conditions.kerf_cm
-  var below = 0, start_cm = @conditions.stump_cm + kerf_cm
-  while pattern.length_cm(below) is some(length_cm) {
+// Returns the positions, and how many logs they have room for.
+fn lay_out(
+  patterns: [Pattern],
+  stride: Size,
+  conditions: Conditions,
+  tallest_cm: HeightCm,
+) -> (List<Position>, Size) {
+  require patterns.size <= stride
+  claim are_positions(result.0, stride, result.1, patterns, conditions, tallest_cm)
+
+  routes = patterns.map(pattern => positions_of(pattern, conditions, tallest_cm))
+  most_logs = routes.map(route => route.size).max() else 0
+  var positions = List<Position>()
+  for below in 0..most_logs {
+    invariant positions.size == below * stride
+    invariant every lower in 0..below {
+      every rule, route in routes {
+        positions[lower * stride + rule] == (route.get(lower) else spare)
+      }
+    }
+
+    positions.append(List.filled_by(stride, rule => routes.get(rule)?.get(below) else spare))
+  }
+
+  proof unfold are_positions(positions, stride, most_logs, patterns, conditions, tallest_cm)
+  (positions, most_logs)
+}
+
+// The pattern's logs that the tallest tree has room for.
+fn positions_of(pattern: Pattern, conditions: Conditions, tallest_cm: HeightCm) -> List<Position> {
+  claim every below in 0..1000 {
+    is_position(result.get(below) else spare, pattern, below, conditions, tallest_cm)
+  }
+
+  claim result.size < 1000
+
+  var found = List<Position>(), start_cm = conditions.stump_cm + conditions.kerf_cm
+  while pattern.length_cm(found.size) is some(length_cm) {
+    invariant start_cm == start_of(pattern, found.size, conditions)
+    invariant 50 * found.size <= start_cm <= tallest_cm
+    invariant every below, position in found {
+      is_position(position, pattern, below, conditions, tallest_cm)
+    }
+
     end_cm = start_cm + length_cm
-    if end_cm + kerf_cm > tallest_cm { break }
-
-    classes = @conditions.price_list.classes(length_cm)
-    first_grade = grades_by_length.get_or_insert(length_cm, @grades.size)
-    if first_grade == @grades.size { @grades.append(grades_of(classes)) }
-    (thinnest_cm, thickest_cm) = class_range(classes)
-
-    size = (below + 1) * @stride
-    @positions.grow_to(size, Position { number: 0, start_cm: 0, length_cm: 0 })
-    @ends_cm.grow_to(size, past_the_pattern)
-    @squared_lengths.grow_to(size, 0)
-    @thinnest_mm.grow_to(size, 0)
-    @first_grades.grow_to(size, 0)
-    @last_grades.grow_to(size, 0)
-
-    at = below * @stride + rule
-    @positions[at] = Position { number: below + 1, start_cm, length_cm }
-    @ends_cm[at] = i32(end_cm)
-    @squared_lengths[at] = i32(length_cm * length_cm)
-    @thinnest_mm[at] = i32(10 * thinnest_cm)
-    @first_grades[at] = i32(first_grade)
-    @last_grades[at] = i32(first_grade + thickest_cm)
-    (below, start_cm) = (below + 1, end_cm + kerf_cm)
-  }
-}
-
-fn class_range(classes: [PriceClass]) -> (Int, Int) {
-  diameters = classes.map(class => Int(class.diameter_cm))
-  (diameters.min() else panic("a pattern's lengths are in the price list"), diameters.max() else 0)
-}
-
-// One for each diameter up to the highest class.
-fn grades_of(classes: [PriceClass]) -> List<Grade> {
-  var grades = List.filled(class_range(classes).1 + 1, Grade { class_cm: 0, price_units: 0 })
-  for class in classes.sorted_by(class => class.diameter_cm) {
-    grade = Grade { class_cm: i32(class.diameter_cm), price_units: i32(class.price.units) }
-    grades[class.diameter_cm..].fill(grade)
+    if end_cm + conditions.kerf_cm > tallest_cm { break }
+    found.push(Position { number: found.size + 1, start_cm, length_cm })
+    start_cm = end_cm + conditions.kerf_cm
   }
 
-  grades
+  prove every below in found.size..1000 { not has_room(pattern, below, conditions, tallest_cm) }
+  found
+}
+
+// Returns the grades of all the lengths, and where each position's are.
+fn grade(positions: [Position], price_list: PriceList) -> (List<Grade>, List<Grading>) {
+  claim result.0.size > 0, result.0[0].price_units == 0, result.1.size == positions.size
+  claim every at, position in positions {
+    position.number == 0
+      or is_grading(result.1[at], result.0, price_list.classes(position.length_cm))
+  }
+
+  var grades: List<Grade> = [Grade { class_cm: 0, price_units: 0 }], by_length = Map<Int, Grading>()
+  for at, position in positions {
+    invariant grades.size > 0, grades[0].price_units == 0
+    invariant every length_cm, grading in by_length {
+      is_grading(grading, grades, price_list.classes(length_cm))
+    }
+
+    invariant every done in positions[..at] { done.number == 0 or by_length.has(done.length_cm) }
+
+    if position.number == 0 or by_length.has(position.length_cm) { continue }
+    by_length[position.length_cm] = add_grades(price_list.classes(position.length_cm), edit grades)
+  }
+
+  (grades, positions.map(position => by_length.get(position.length_cm) else Grading {}))
+}
+
+// Adds one for each diameter up to the highest class.
+fn add_grades(classes: [PriceClass], edit grades: List<Grade>) -> Grading {
+  claim (old grades).is_prefix_of(grades), is_grading(result, grades, classes)
+
+  thinnest = classes.min_by(class => class.diameter_cm)
+    else panic("a pattern's lengths are in the price list")
+  thickest = classes.max_by(class => class.diameter_cm) else thinnest
+  first = grades.size
+  grades.append(List.filled_by(thickest.diameter_cm + 1, cm => {
+    class = prices.class_of(classes, 10 * cm) else return Grade { class_cm: 0, price_units: 0 }
+    Grade { class_cm: i32(class.diameter_cm), price_units: i32(class.price.units) }
+  }))
+
+  Grading {
+    thinnest_mm: i32(10 * thinnest.diameter_cm),
+    first: i32(first),
+    last: i32(grades.size - 1),
+  }
 }
 
 // A log from each lane's tree. Where a tree has no more, the grade is 0.
@@ -139,9 +233,7 @@ pub data Felled {
 }
 
 // Its lanes have trees of no height, which yield nothing.
-fn Saw.felled(self) -> Felled {
-  Felled { layers: List.filled(@positions.size / @stride, Layer {}) }
-}
+fn Saw.felled(self) -> Felled { Felled { layers: List.filled(@most_logs, Layer {}) } }
 
 // Puts a tree in a lane.
 inline fn Saw.load(self, tree: Packed, lane: Size, edit felled: Felled) {
