@@ -71,9 +71,14 @@ pub inline fn Tails.of(
 ) -> Tails {
   var tails = Tails {}, size: Size = 0
   tails.starts.reserve_exact(count)
-  saw.cut_rows(count, tree_at, (felled, filled) => {
-    size = tails.add_row(saw, snippets, felled, filled, size)
-  })
+  if count > 0 {
+    var felled = saw.felled()
+    for first in 0..count by lanes {
+      filled = min(lanes, count - first)
+      saw.cut_row(first, filled, tree_at, edit felled)
+      size = tails.add_row(saw, snippets, felled, filled, size)
+    }
+  }
 
   tails.bytes.truncate(size)
   tails.bytes.grow_by(max_tail_bytes, 0)

@@ -13,6 +13,7 @@ import ./trees { HeightCm, Trunk, max_diameter_cm }
 
 pub const lanes = 32
 type Row = [i32; lanes]
+type Lane = Int where 0 <= it < lanes
 
 // One shuffle looks up something for each lane among this many rules.
 const window_rules = 16
@@ -50,7 +51,7 @@ pub type Saw {
   first_grades: List<i32>,
   last_grades: List<i32>,
   pub readonly stride: Size,  // how many items each log has, of which some may be spare
-  most_logs: Size,
+  pub readonly most_logs: Size,
 }
   claim @gauge.taper == @conditions.taper
   claim @patterns.size == @plan.rules.size, @patterns.size <= @stride, @stride % window_rules == 0
@@ -232,11 +233,87 @@ pub data Felled {
   doubts: u32 = 0,  // the lanes that mean nothing, since they need `cutting.cut`'s exact arithmetic
 }
 
+// Whether lane k has just the logs that the model cuts from its tree, with their thin ends, bows,
+// classes and prices.
+pub spec fn Saw.has_cut(self, felled: Felled, k: Lane) -> Bool {
+  trunk = as_trunk(felled.trees[k])
+  felled.depth <= felled.layers.size <= @most_logs
+    and trunk.height_cm <= @tallest_cm
+    and felled.rules[k] == @plan.rule_for(trunk.diameter_mm)
+    and @has_logs(felled.layers[..felled.depth], k, trunk, felled.counts[k])
+    and sale(trunk, @pattern_for(trunk), felled.counts[k], @conditions) is none
+}
+
+spec fn Saw.has_logs(self, layers: [Layer], k: Lane, trunk: Trunk, count: Int) -> Bool {
+  0 <= count <= layers.size and every below, layer in layers {
+    if below < count {
+      @is_log(trunk, below, layer.thin_end_mm[k], layer.bow_mm[k], layer.grade[k])
+    } else {
+      layer.grade[k] == 0
+    }
+  }
+}
+
+spec fn Saw.is_log(
+  self,
+  trunk: Trunk,
+  below: Int,
+  thin_end_mm: Int,
+  bow_mm: Int,
+  grade: Int,
+) -> Bool {
+  opaque
+  pattern = @pattern_for(trunk)
+  length_cm = pattern.length_at(below) else return false
+  class = sale(trunk, pattern, below, @conditions) else return false
+  thin_end_mm
+      == @conditions.taper.exact_mm(trunk, start_of(pattern, below, @conditions) + length_cm)
+    and bow_mm == cutting.bow_mm(trunk.bend_mm, length_cm)
+    and 0 <= grade < @grades.size
+    and is_grade(@grades[grade], class)
+}
+
+// So a lane has the logs of exact cutting, which are rounded down into their classes, and add up
+// to the tree's height with its stump, saw cuts and top.
+pub proof fn has_exact_logs(saw: Saw, felled: Felled, k: Lane) {
+  spec trunk = as_trunk(felled.trees[k])
+
+  require saw.has_cut(felled, k)
+
+  claim if cutting.cut(trunk, saw.pattern_for(trunk), saw.conditions) returns exact {
+    felled.counts[k] == exact.logs.size and every below, log in exact.logs {
+      layer = felled.layers[below]
+      position = saw.positions[below * saw.stride + felled.rules[k]]
+      position.number == below + 1
+        and position.start_cm == log.start_cm
+        and position.length_cm == log.length_cm
+        and layer.thin_end_mm[k] == log.thin_end_mm
+        and layer.bow_mm[k] == log.bow_mm
+        and saw.grades[layer.grade[k]].class_cm == log.class.diameter_cm
+        and saw.grades[layer.grade[k]].price_units == log.class.price.units
+    }
+  }
+
+  prove every below in 0..Int(felled.counts[k]) {
+    saw.is_exact_log(trunk, below, felled.layers[below], k, felled.rules[k])
+  } by {
+    is_exact(saw, trunk, below, felled.layers[below], k, felled.rules[k])
+  }
+}
+
 // Its lanes have trees of no height, which yield nothing.
-fn Saw.felled(self) -> Felled { Felled { layers: List.filled(@most_logs, Layer {}) } }
+pub fn Saw.felled(self) -> Felled { Felled { layers: List.filled(@most_logs, Layer {}) } }
 
 // Puts a tree in a lane.
 inline fn Saw.load(self, tree: Packed, lane: Size, edit felled: Felled) {
+  claim lane < lanes, felled.trees[lane] == tree, felled.layers.size == (old felled).layers.size
+  claim if is_tree(tree, @tallest_cm) { @is_loaded(felled, lane) }
+  claim every k in 0..lanes {
+    k == lane
+      or felled.trees[k] == (old felled).trees[k]
+        and @is_loaded(felled, k) == @is_loaded(old felled, k)
+  }
+
   felled.trees[lane] = tree
   felled.scales[lane] = @gauge.scale(diameter_of(tree), height_of(tree))
   felled.shapes[lane] = i32(measurements.shape_of(tree))
@@ -244,6 +321,12 @@ inline fn Saw.load(self, tree: Packed, lane: Size, edit felled: Felled) {
 }
 
 simd fn Saw.cut(self, edit felled: Felled) {
+  proved require felled.layers.size == @most_logs
+  claim felled.layers.size == @most_logs and felled.trees == old felled.trees
+  claim every k in 0..lanes {
+    if @is_loaded(old felled, k) and (felled.doubts >> k) & 1 == 0 { @has_cut(felled, k) }
+  }
+
   var rules: Row = [0; lanes], heights: Row = [0; lanes]
   var scales = [0.0; lanes], inverses = [0.0; lanes], bends = [0.0; lanes]
   for k in 0..lanes { rules[k] = felled.rules[k] }
@@ -259,101 +342,297 @@ simd fn Saw.cut(self, edit felled: Felled) {
   var certainties: Row = [1; lanes]
   var depth: Size = 0
   for k in 0..lanes { tops[k] = heights[k] - kerf_cm }
-  for edit layer in felled.layers {
-    at = depth * @stride
-    (ends, squares) = (@look_up(@ends_cm[at..], rules), @look_up(@squared_lengths[at..], rules))
-    (thinnest, first_grades) =
-      (@look_up(@thinnest_mm[at..], rules), @look_up(@first_grades[at..], rules))
 
-    last_grades = @look_up(@last_grades[at..], rules)
+  spec loaded = felled
+  prove every k in 0..lanes {
+    if @is_loaded(loaded, k) {
+      @is_ready(as_trunk(loaded.trees[k]), rules[k], scales[k], inverses[k], bends[k])
+        and tops[k] == as_trunk(loaded.trees[k]).height_cm - kerf_cm
+    }
+  } by {
+    gets_ready(self, loaded, k)
+  }
 
-    var readings: Row = [0; lanes], bows: Row = [0; lanes], usable: Row = [0; lanes]
-    if @gauge.is_cubic {
-      for k in 0..lanes {
-        readings[k] = @gauge.read(scales[k], inverses[k], F64(ends[k]), true)
-      }
-    } else {
-      for k in 0..lanes {
-        readings[k] = @gauge.read(scales[k], inverses[k], F64(ends[k]), false)
+  while depth < felled.layers.size {
+    invariant depth <= felled.layers.size == @most_logs
+    invariant every k in 0..lanes { certainties[k] >= 0 }
+    invariant every k in 0..lanes {
+      if @is_loaded(loaded, k) and certainties[k] != 0 {
+        @has_logs(felled.layers[..depth], k, as_trunk(loaded.trees[k]), counts[k])
+          and @is_at(as_trunk(loaded.trees[k]), depth, counts[k], tops[k])
       }
     }
 
-    for k in 0..lanes { bows[k] = gauge.bow_mm(bends[k], F64(squares[k])) }
-    for k in 0..lanes {
-      has_room = ends[k] <= tops[k]
-      certainties[k] = if has_room {
-        min(certainties[k], gauge.certainty(readings[k]))
-      } else {
-        certainties[k]
-      }
-
-      usable[k] = gauge.whole_mm(readings[k]) - bows[k]
-      tops[k] = if has_room & (usable[k] >= thinnest[k]) { tops[k] } else { 0 }
-    }
-
-    if masks.bitmask_x16(k => (tops[k] | tops[k + 16]) != 0) == 0 { break }
+    layer = @cut_layer(
+      depth,
+      rules,
+      scales,
+      inverses,
+      bends,
+      edit tops,
+      edit certainties,
+      proof_only(loaded),
+    )
+    if have_stopped(tops) { break }
     for k in 0..lanes { counts[k] += min(tops[k], 1) }
-    for k in 0..lanes { layer.thin_end_mm[k] = gauge.whole_mm(readings[k]) }
-    for k in 0..lanes { layer.bow_mm[k] = bows[k] }
-    for k in 0..lanes {
-      grade = min(first_grades[k] + gauge.whole_cm(max(usable[k], 0)), last_grades[k])
-      layer.grade[k] = if tops[k] != 0 { grade } else { 0 }
-    }
-
+    felled.layers[depth] = layer
     depth += 1
   }
 
+  proof ends_at_the_tallest(self)
   felled.depth = depth
   felled.counts = counts
   felled.doubts = masks.bitmask_x32(k => certainties[k] == 0)
 }
 
-inline fn Saw.look_up(self, by_rule: [i32], rules: Row) -> Row {
-  var found: Row = [0; lanes], window = [i32(0); window_rules]
-  for k in 0..window_rules { window[k] = by_rule[k] }
-  for k in 0..lanes { found[k] = window[Int(rules[k] & (window_rules - 1))] }
-  for first in window_rules..@stride by window_rules {
-    var later: Row = [0; lanes]
-    for k in 0..window_rules { window[k] = by_rule[first + k] }
-    for k in 0..lanes { later[k] = window[Int(rules[k] & (window_rules - 1))] }
+inline fn have_stopped(tops: Row) -> Bool {
+  claim if result {
+    every k in 0..lanes { tops[k] == 0 }
+  }
+
+  going = masks.bitmask_x16(k => (tops[k] | tops[k + 16]) != 0)
+  prove if going == 0 {
+    every k in 0..16 { tops[k] == 0 and tops[k + 16] == 0 }
+  }
+
+  prove every k in 16..lanes { going != 0 or tops[(k - 16) + 16] == 0 } by {
+    prove going != 0 or tops[k - 16] == 0
+  }
+
+  going == 0
+}
+
+// Cuts the log that has `below` others below it from each lane's tree, or else stops that lane.
+inline fn Saw.cut_layer(
+  self,
+  below: Size,
+  rules: Row,
+  scales: [F64; lanes],
+  inverses: [F64; lanes],
+  bends: [F64; lanes],
+  edit tops: Row,
+  edit certainties: Row,
+  loaded: ProofOnly<Felled>,
+) -> Layer {
+  proved require below < @most_logs, every k in 0..lanes { certainties[k] >= 0 }
+  proved require every k in 0..lanes {
+    if @is_loaded(loaded, k) {
+      @is_ready(as_trunk(loaded.trees[k]), rules[k], scales[k], inverses[k], bends[k])
+    }
+  }
+
+  claim every k in 0..lanes { 0 <= certainties[k] <= (old certainties)[k] }
+  claim every k in 0..lanes {
+    if @is_loaded(loaded, k) and certainties[k] != 0 {
+      @is_step(
+        as_trunk(loaded.trees[k]),
+        below,
+        (old tops)[k],
+        tops[k],
+        result.thin_end_mm[k],
+        result.bow_mm[k],
+        result.grade[k],
+      )
+    }
+  }
+
+  at = below * @stride
+  (ends, squares) = (@look_up(@ends_cm[at..], rules), @look_up(@squared_lengths[at..], rules))
+  (thinnest, first_grades) =
+    (@look_up(@thinnest_mm[at..], rules), @look_up(@first_grades[at..], rules))
+
+  last_grades = @look_up(@last_grades[at..], rules)
+  readings = @read_row(scales, inverses, ends)
+  var bows: Row = [0; lanes], thin_ends: Row = [0; lanes], grades: Row = [0; lanes]
+  for k in 0..lanes { bows[k] = gauge.bow_mm(bends[k], F64(squares[k])) }
+  for k in 0..lanes { thin_ends[k] = gauge.whole_mm(readings[k]) }
+  for k in 0..lanes {
+    certainties[k] = next_certainty(certainties[k], readings[k], ends[k], tops[k])
+  }
+
+  for k in 0..lanes {
+    tops[k] = next_top(tops[k], ends[k], thin_ends[k] - bows[k], thinnest[k])
+  }
+
+  for k in 0..lanes {
+    invariant every j in 0..k {
+      is_grade_of(grades[j], tops[j], thin_ends[j] - bows[j], first_grades[j], last_grades[j])
+    }
+
+    grades[k] = grade_of(tops[k], thin_ends[k] - bows[k], first_grades[k], last_grades[k])
+  }
+
+  prove every k in 0..lanes {
+    if @is_loaded(loaded, k) and certainties[k] != 0 {
+      @is_step(
+        as_trunk(loaded.trees[k]),
+        below,
+        (old tops)[k],
+        tops[k],
+        thin_ends[k],
+        bows[k],
+        grades[k],
+      )
+    }
+  } by {
+    position_at(self, below, rules[k])
+    prove ends[k] == @ends_cm[at + rules[k]] and squares[k] == @squared_lengths[at + rules[k]]
+    prove thinnest[k] == @thinnest_mm[at + rules[k]]
+    prove first_grades[k] == @first_grades[at + rules[k]]
+      and last_grades[k] == @last_grades[at + rules[k]]
+    prove bows[k] == gauge.bow_mm(bends[k], F64(squares[k]))
+    prove ends[k] > (old tops)[k] or not gauge.is_in_doubt(readings[k])
+    prove tops[k] == next_top((old tops)[k], ends[k], thin_ends[k] - bows[k], thinnest[k])
+    takes_a_step(
+      self,
+      as_trunk(loaded.trees[k]),
+      below,
+      rules[k],
+      scales[k],
+      inverses[k],
+      bends[k],
+      readings[k],
+      bows[k],
+      (old tops)[k],
+      grades[k],
+    )
+  }
+
+  Layer { thin_end_mm: thin_ends, bow_mm: bows, grade: grades }
+}
+
+inline fn Saw.read_row(self, scales: [F64; lanes], inverses: [F64; lanes], ends: Row) -> Row {
+  claim every k in 0..lanes {
+    result[k] == @gauge.read(scales[k], inverses[k], F64(ends[k]), @gauge.is_cubic)
+  }
+
+  var readings: Row = [0; lanes]
+  if @gauge.is_cubic {
     for k in 0..lanes {
-      found[k] = if rules[k] >= i32(first) { later[k] } else { found[k] }
+      readings[k] = @gauge.read(scales[k], inverses[k], F64(ends[k]), true)
+    }
+  } else {
+    for k in 0..lanes {
+      readings[k] = @gauge.read(scales[k], inverses[k], F64(ends[k]), false)
+    }
+  }
+
+  readings
+}
+
+inline fn next_certainty(certainty: i32, reading: i32, end_cm: i32, top_cm: i32) -> i32 {
+  if end_cm <= top_cm { min(certainty, gauge.certainty(reading)) } else { certainty }
+}
+
+inline fn next_top(top_cm: i32, end_cm: i32, usable_mm: i32, thinnest_mm: i32) -> i32 {
+  if (end_cm <= top_cm) & (usable_mm >= thinnest_mm) { top_cm } else { 0 }
+}
+
+inline fn grade_of(top_cm: i32, usable_mm: i32, first: i32, last: i32) -> i32 {
+  claim is_grade_of(result, top_cm, usable_mm, first, last)
+
+  grade = min(first + gauge.whole_cm(max(usable_mm, 0)), last)
+  if top_cm != 0 { grade } else { 0 }
+}
+
+inline fn Saw.look_up(self, by_rule: [i32], rules: Row) -> Row {
+  claim every k in 0..lanes {
+    if 0 <= rules[k] < @stride { rules[k] < by_rule.size and result[k] == by_rule[rules[k]] }
+  }
+
+  var found = look_in_window(by_rule, 0, rules)
+  for window in 1..@stride / window_rules {
+    invariant every k in 0..lanes {
+      if 0 <= rules[k] < window_rules * window {
+        rules[k] < by_rule.size and found[k] == by_rule[rules[k]]
+      }
+    }
+
+    later = look_in_window(by_rule, window_rules * window, rules)
+    for k in 0..lanes {
+      found[k] = if rules[k] >= i32(window_rules * window) { later[k] } else { found[k] }
     }
   }
 
   found
 }
 
-// Cuts the trees that `tree_at` gives for `0..count`. `handle` gets each row, and how many of its
-// lanes have one of them.
-pub inline fn Saw.cut_rows(
-  self,
-  count: Size,
-  tree_at: fn(Size) -> Packed,
-  handle: fn(Felled, Size),
-) {
-  if count == 0 { return }
-  var felled = @felled()
-  for first in 0..count by lanes {
-    filled = min(lanes, count - first)
-    for k in 0..filled { @load(tree_at(first + k), k, edit felled) }
-    @cut(edit felled)
-    handle(felled, filled)
+inline fn look_in_window(by_rule: [i32], first: Size, rules: Row) -> Row {
+  proved require first % window_rules == 0
+  claim first + window_rules <= by_rule.size
+  claim every k in 0..lanes {
+    if first <= rules[k] < first + window_rules { result[k] == by_rule[rules[k]] }
   }
+
+  var found: Row = [0; lanes], window = [i32(0); window_rules]
+  for k in 0..window_rules { window[k] = by_rule[first + k] }
+  for k in 0..lanes { found[k] = window[Int(rules[k] & (window_rules - 1))] }
+  found
+}
+
+// Cuts the trees that `tree_at` gives for `first..first + filled`, in the first lanes.
+pub inline fn Saw.cut_row(
+  self,
+  first: Size,
+  filled: Size,
+  tree_at: fn(Size) -> Packed,
+  edit felled: Felled,
+) {
+  proved require felled.layers.size == @most_logs
+  claim felled.layers.size == @most_logs, filled <= lanes
+  claim every k in 0..filled { felled.trees[k] == tree_at(first + k) }
+  claim every k in 0..filled {
+    if is_tree(felled.trees[k], @tallest_cm) and (felled.doubts >> k) & 1 == 0 {
+      @has_cut(felled, k)
+    }
+  }
+
+  for k in 0..filled {
+    invariant k <= lanes, felled.layers.size == @most_logs
+    invariant every j in 0..k { felled.trees[j] == tree_at(first + j) }
+    invariant every j in 0..k {
+      if is_tree(felled.trees[j], @tallest_cm) { @is_loaded(felled, j) }
+    }
+
+    @load(tree_at(first + k), k, edit felled)
+  }
+
+  @cut(edit felled)
 }
 
 pub fn Saw.exact_cut(self, tree: Packed) -> Cutting {
+  claim result.value().units == @worth(tree)
+
   trunk = measurements.trunk_of(tree)
   cutting.cut(trunk, @patterns[@plan.rule_for(trunk.diameter_mm)], @conditions)
 }
 
 // The values in hundredths of the trees that `tree_at` gives for `0..count`.
 pub inline fn Saw.values(self, count: Size, tree_at: fn(Size) -> Packed) -> List<Int> {
-  var values = List.filled(count.round_up(lanes), 0), done: Size = 0
-  @cut_rows(count, tree_at, (felled, filled) => {
-    @add_up(felled, edit values[done..done + lanes])
-    done += filled
-  })
+  claim result.size == count
+  claim every i in 0..count {
+    if is_tree(tree_at(i), @tallest_cm) { result[i] == @worth(tree_at(i)) }
+  }
+
+  if count == 0 { return [] }
+  var values = List.filled(count.round_up(lanes), 0), felled = @felled(), first: Size = 0
+  while first < count {
+    invariant felled.layers.size == @most_logs, values.size >= count
+    invariant every i in 0..min(first, count) {
+      if is_tree(tree_at(i), @tallest_cm) { values[i] == @worth(tree_at(i)) }
+    }
+
+    filled = min(lanes, count - first)
+    @cut_row(first, filled, tree_at, edit felled)
+    @add_up(felled, edit values[first..first + lanes])
+    prove every i in first..first + filled {
+      if is_tree(tree_at(i), @tallest_cm) { values[i] == @worth(tree_at(i)) }
+    } by {
+      prove felled.trees[i - first] == tree_at(i)
+    }
+
+    first += lanes
+  }
 
   values.truncate(count)
   values
@@ -361,10 +640,20 @@ pub inline fn Saw.values(self, count: Size, tree_at: fn(Size) -> Packed) -> List
 
 fn Saw.add_up(self, felled: Felled, edit values: [Int]) {
   require values.size == lanes
+  claim every k in 0..lanes {
+    if (felled.doubts >> k) & 1 == 1 or @has_cut(felled, k) { values[k] == @worth(felled.trees[k]) }
+  }
 
-  for k in 0..lanes by 4 {
+  layers = felled.layers[..felled.depth]
+  for group in 0..lanes / 4 {
+    invariant every j in 0..4 * group { values[j] == @total(layers, j) }
+
+    k = 4 * group
     var a = 0, b = 0, c = 0, d = 0
-    for layer in felled.layers[..felled.depth] {
+    for i, layer in layers {
+      invariant a == @total(layers[..i], k), b == @total(layers[..i], k + 1)
+      invariant c == @total(layers[..i], k + 2), d == @total(layers[..i], k + 3)
+
       a += Int(@grades[Int(layer.grade[k])].price_units)
       b += Int(@grades[Int(layer.grade[k + 1])].price_units)
       c += Int(@grades[Int(layer.grade[k + 2])].price_units)
@@ -374,10 +663,26 @@ fn Saw.add_up(self, felled: Felled, edit values: [Int]) {
     (values[k], values[k + 1], values[k + 2], values[k + 3]) = (a, b, c, d)
   }
 
+  prove every k in 0..lanes {
+    if @has_cut(felled, k) { values[k] == @worth(felled.trees[k]) }
+  } by {
+    adds_up(self, layers, k, as_trunk(felled.trees[k]), felled.counts[k], layers.size)
+  }
+
   var doubts = felled.doubts
   while doubts != 0 {
+    invariant every k in 0..lanes {
+      if (felled.doubts >> k) & 1 == 1 or @has_cut(felled, k) {
+        (doubts >> k) & 1 == 1 or values[k] == @worth(felled.trees[k])
+      }
+    }
+
     k = doubts.trailing_zeros()
     values[k] = @exact_cut(felled.trees[k]).value().units
+    prove every j in 0..32 {
+      j == k or ((doubts & (doubts - 1)) >> j) & 1 == (doubts >> j) & 1
+    } by bits
+
     doubts &= doubts - 1
   }
 }

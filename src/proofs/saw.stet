@@ -70,3 +70,267 @@ spec fn is_column(
     and squared_length == position.length_cm * position.length_cm
     and is_grading(grading, grades, price_list.classes(position.length_cm))
 }
+
+// Whether lane k is as `Saw.load` leaves it.
+spec fn Saw.is_loaded(self, felled: Felled, k: Lane) -> Bool {
+  @is_load(felled.trees[k], felled.scales[k], felled.shapes[k], felled.rules[k])
+}
+
+spec fn Saw.is_load(self, tree: Packed, scale: F64, shape: i32, rule: i32) -> Bool {
+  opaque
+  is_tree(tree, @tallest_cm)
+    and identical(scale, @gauge.scale(diameter_of(tree), height_of(tree)))
+    and shape == measurements.shape_of(tree)
+    and rule == @plan.rule_for(diameter_of(tree))
+}
+
+// Whether a lane's numbers are those of this trunk.
+spec fn Saw.is_ready(self, trunk: Trunk, rule: i32, scale: F64, inverse: F64, bend: F64) -> Bool {
+  opaque
+
+  claim if result {
+    rule == @plan.rule_for(trunk.diameter_mm) and trunk.height_cm <= @tallest_cm
+  }
+
+  trunk.height_cm <= @tallest_cm
+    and rule == @plan.rule_for(trunk.diameter_mm)
+    and identical(scale, @gauge.scale(trunk.diameter_mm, trunk.height_cm))
+    and identical(inverse, 1.0 / F64(trunk.height_cm))
+    and identical(bend, gauge.float_of(i32(trunk.bend_mm)))
+}
+
+proof fn gets_ready(saw: Saw, felled: Felled, k: Lane) {
+  spec (trunk, shape) = (as_trunk(felled.trees[k]), felled.shapes[k])
+  claim if saw.is_loaded(felled, k) {
+    shape >> 10 == trunk.height_cm
+      and saw.is_ready(
+        trunk,
+        felled.rules[k],
+        felled.scales[k],
+        1.0 / gauge.float_of(shape >> 10),
+        gauge.float_of(shape & 0x3ff),
+      )
+  }
+
+  if not saw.is_loaded(felled, k) { return }
+  unfold saw.is_load(felled.trees[k], felled.scales[k], shape, felled.rules[k])
+  prove shape >> 10 == trunk.height_cm and shape & 0x3ff == trunk.bend_mm
+  unfold saw.is_ready(
+    trunk,
+    felled.rules[k],
+    felled.scales[k],
+    1.0 / gauge.float_of(shape >> 10),
+    gauge.float_of(shape & 0x3ff),
+  )
+}
+
+// Whether a lane has a log in each of `depth` layers, or else stopped where the model does.
+spec fn Saw.is_at(self, trunk: Trunk, depth: Int, count: Int, top_cm: Int) -> Bool {
+  if top_cm == 0 {
+    return sale(trunk, @pattern_for(trunk), count, @conditions) is none
+  }
+
+  count == depth and top_cm == trunk.height_cm - @conditions.kerf_cm
+}
+
+proof fn ends_at_the_tallest(saw: Saw) {
+  claim every pattern in saw.patterns {
+    not has_room(pattern, saw.most_logs, saw.conditions, saw.tallest_cm)
+  }
+
+  unfold are_positions(
+    saw.positions, saw.stride, saw.most_logs, saw.patterns, saw.conditions, saw.tallest_cm,
+  )
+}
+
+proof fn position_at(saw: Saw, below: Int, rule: Int) {
+  require 0 <= below < saw.most_logs, 0 <= rule < saw.patterns.size
+  claim 0 <= below * saw.stride + rule < saw.positions.size
+  claim is_position(
+    saw.positions[below * saw.stride + rule],
+    saw.patterns[rule],
+    below,
+    saw.conditions,
+    saw.tallest_cm,
+  )
+
+  unfold are_positions(
+    saw.positions, saw.stride, saw.most_logs, saw.patterns, saw.conditions, saw.tallest_cm,
+  )
+  scaling_keeps_order(below, saw.most_logs, saw.stride)
+}
+
+// What one lane does with one log.
+proof fn cuts_a_log(
+  saw: Saw,
+  trunk: Trunk,
+  below: Int,
+  rule: i32,
+  scale: F64,
+  inverse: F64,
+  bend: F64,
+  reading: i32,
+  bow_mm: i32,
+) {
+  spec at = below * saw.stride + rule
+
+  require saw.is_ready(trunk, rule, scale, inverse, bend), 0 <= below < saw.most_logs
+  require 0 <= at < saw.positions.size
+  require reading == saw.gauge.read(scale, inverse, F64(saw.ends_cm[at]), saw.gauge.is_cubic)
+  require bow_mm == gauge.bow_mm(bend, F64(saw.squared_lengths[at]))
+
+  spec has_room = saw.ends_cm[at] <= trunk.height_cm - saw.conditions.kerf_cm
+  spec usable_mm = gauge.whole_mm(reading) - bow_mm
+
+  require not has_room or not gauge.is_in_doubt(reading)
+
+  claim if has_room and usable_mm >= saw.thinnest_mm[at] {
+    0 <= usable_mm <= 16_384
+      and saw.is_log(
+        trunk,
+        below,
+        gauge.whole_mm(reading),
+        bow_mm,
+        min(saw.first_grades[at] + usable_mm / 10, saw.last_grades[at]),
+      )
+  } else {
+    sale(trunk, saw.pattern_for(trunk), below, saw.conditions) is none
+  }
+
+  position_at(saw, below, rule)
+  if not has_room { return }
+  position = saw.positions[at]
+  end_cm = saw.ends_cm[at]
+  classes = saw.conditions.price_list.classes(position.length_cm)
+  unfold saw.is_ready(trunk, rule, scale, inverse, bend)
+  unfold saw.gauge.reading(trunk, end_cm)
+  prove position.number != 0 and 0 <= end_cm <= trunk.height_cm
+  prove reading == saw.gauge.reading(trunk, end_cm)
+  gauge.bow_is_exact(trunk.bend_mm, position.length_cm, saw.squared_lengths[at])
+  prove sale(trunk, saw.pattern_for(trunk), below, saw.conditions)
+    == prices.class_for(classes, usable_mm / 10)
+  highest_cm = saw.last_grades[at] - saw.first_grades[at]
+  if usable_mm / 10 >= highest_cm {
+    prices.same_above_the_highest(classes, highest_cm, usable_mm / 10)
+  }
+
+  unfold saw.is_log(
+    trunk,
+    below,
+    gauge.whole_mm(reading),
+    bow_mm,
+    min(saw.first_grades[at] + usable_mm / 10, saw.last_grades[at]),
+  )
+}
+
+// Whether a lane that was going has cut the model's log, or stopped where the model does.
+spec fn Saw.is_step(
+  self,
+  trunk: Trunk,
+  below: Int,
+  top_cm: Int,
+  next_top_cm: Int,
+  thin_end_mm: Int,
+  bow_mm: Int,
+  grade: Int,
+) -> Bool {
+  if top_cm == 0 { return next_top_cm == 0 and grade == 0 }
+  if top_cm != trunk.height_cm - @conditions.kerf_cm { return true }
+  if next_top_cm == 0 {
+    return grade == 0 and sale(trunk, @pattern_for(trunk), below, @conditions) is none
+  }
+
+  next_top_cm == top_cm and @is_log(trunk, below, thin_end_mm, bow_mm, grade)
+}
+
+spec fn is_grade_of(grade: Int, top_cm: Int, usable_mm: Int, first: Int, last: Int) -> Bool {
+  if top_cm == 0 { return grade == 0 }
+  not (0 <= usable_mm <= 16_384) or grade == min(first + usable_mm / 10, last)
+}
+
+proof fn takes_a_step(
+  saw: Saw,
+  trunk: Trunk,
+  below: Int,
+  rule: i32,
+  scale: F64,
+  inverse: F64,
+  bend: F64,
+  reading: i32,
+  bow_mm: i32,
+  top_cm: i32,
+  grade: i32,
+) {
+  spec at = below * saw.stride + rule
+
+  require saw.is_ready(trunk, rule, scale, inverse, bend), 0 <= below < saw.most_logs
+  require 0 <= at < saw.positions.size
+  require reading == saw.gauge.read(scale, inverse, F64(saw.ends_cm[at]), saw.gauge.is_cubic)
+  require bow_mm == gauge.bow_mm(bend, F64(saw.squared_lengths[at]))
+  require saw.ends_cm[at] > top_cm or not gauge.is_in_doubt(reading)
+
+  spec usable_mm = gauge.whole_mm(reading) - bow_mm
+  spec next_cm = next_top(top_cm, saw.ends_cm[at], usable_mm, saw.thinnest_mm[at])
+
+  require is_grade_of(grade, next_cm, usable_mm, saw.first_grades[at], saw.last_grades[at])
+
+  claim saw.is_step(trunk, below, top_cm, next_cm, gauge.whole_mm(reading), bow_mm, grade)
+
+  position_at(saw, below, rule)
+  if top_cm == trunk.height_cm - saw.conditions.kerf_cm {
+    cuts_a_log(saw, trunk, below, rule, scale, inverse, bend, reading, bow_mm)
+  }
+}
+
+spec fn Saw.total(self, layers: [Layer], k: Lane) -> Int {
+  layers.sum(layer => if 0 <= layer.grade[k] < @grades.size {
+    Int(@grades[layer.grade[k]].price_units)
+  } else {
+    0
+  })
+}
+
+// The prices in the first `depth` layers, and the value of what's above them, make a tree's worth.
+proof fn adds_up(saw: Saw, layers: [Layer], k: Lane, trunk: Trunk, count: Int, depth: Int) {
+  spec pattern = saw.pattern_for(trunk)
+
+  require saw.has_logs(layers, k, trunk, count), 0 <= depth <= layers.size
+  require sale(trunk, pattern, count, saw.conditions) is none
+
+  claim cutting.worth(trunk, pattern, saw.conditions)
+    == saw.total(layers[..depth], k)
+      + cutting.worth_from(trunk, pattern, min(depth, count), saw.conditions)
+  claim cutting.worth_from(trunk, pattern, count, saw.conditions) == 0
+
+  unfold cutting.worth_from(trunk, pattern, count, saw.conditions)
+  if depth == 0 { return }
+  adds_up(saw, layers, k, trunk, count, depth - 1)
+  layer = layers[depth - 1]
+  unfold saw.is_log(trunk, depth - 1, layer.thin_end_mm[k], layer.bow_mm[k], layer.grade[k])
+  unfold cutting.worth_from(trunk, pattern, depth - 1, saw.conditions)
+}
+
+spec fn Saw.is_exact_log(self, trunk: Trunk, below: Int, layer: Layer, k: Lane, rule: Int) -> Bool {
+  (pattern, at) = (@pattern_for(trunk), below * @stride + rule)
+  length_cm = pattern.length_at(below) else return false
+  class = sale(trunk, pattern, below, @conditions) else return false
+  start_cm = start_of(pattern, below, @conditions)
+  0 <= at < @positions.size
+    and @positions[at].number == below + 1
+    and @positions[at].start_cm == start_cm
+    and @positions[at].length_cm == length_cm
+    and layer.thin_end_mm[k] == @conditions.taper.exact_mm(trunk, start_cm + length_cm)
+    and layer.bow_mm[k] == cutting.bow_mm(trunk.bend_mm, length_cm)
+    and 0 <= layer.grade[k] < @grades.size
+    and is_grade(@grades[layer.grade[k]], class)
+}
+
+proof fn is_exact(saw: Saw, trunk: Trunk, below: Int, layer: Layer, k: Lane, rule: Int) {
+  require 0 <= below < saw.most_logs, trunk.height_cm <= saw.tallest_cm
+  require rule == saw.plan.rule_for(trunk.diameter_mm)
+  require saw.is_log(trunk, below, layer.thin_end_mm[k], layer.bow_mm[k], layer.grade[k])
+  claim saw.is_exact_log(trunk, below, layer, k, rule)
+
+  position_at(saw, below, rule)
+  unfold saw.is_log(trunk, below, layer.thin_end_mm[k], layer.bow_mm[k], layer.grade[k])
+}
