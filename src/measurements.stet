@@ -2,6 +2,8 @@
 //
 // The trees that have a height are kept apart from the others, since every loop treats the two
 // differently and couldn't predict which comes next.
+part proofs/measurements
+
 import masks
 import ./trees { BendMm, DiameterMm, HeightCm, Trunk }
 
@@ -10,6 +12,12 @@ import ./trees { BendMm, DiameterMm, HeightCm, Trunk }
 pub type Packed = u64
 
 pub inline fn pack(diameter_mm: u64, bend_mm: u64, height_cm: u64) -> Packed {
+  claim if diameter_mm < 1 << 14 and bend_mm < 1 << 10 and height_cm < 1 << 14 {
+    diameter_of(result) == diameter_mm
+      and bend_of(result) == bend_mm
+      and height_of(result) == height_cm
+  }
+
   diameter_mm | (bend_mm <<% 14) | (height_cm <<% 24)
 }
 
@@ -21,6 +29,8 @@ pub inline fn height_of(tree: Packed) -> Int { Int((tree >> 24) & 0x3fff) }
 pub inline fn shape_of(tree: Packed) -> Int { Int((tree >> 14) & 0xff_ffff) }
 
 pub inline fn with_height(tree: Packed, height_cm: u16) -> Packed {
+  claim is_same_but_height(result, tree), height_cm >= 1 << 14 or height_of(result) == height_cm
+
   (tree & 0xff_ffff) | (u64(height_cm) << 24)
 }
 
@@ -62,10 +72,29 @@ pub data Extent {
   tallest_cm: Int = 0,
   most_bend_mm: Int = 0,
 }
+  where thinnest_mm >= 1,
+    thickest_mm <= 10_000,
+    shortest_cm > 130,
+    tallest_cm <= 12_000,
+    most_bend_mm <= 1000
+
+pub spec fn Extent.has(self, tree: Packed) -> Bool {
+  @thinnest_mm <= diameter_of(tree) <= @thickest_mm
+    and bend_of(tree) <= @most_bend_mm
+    and (height_of(tree) == 0 or @shortest_cm <= height_of(tree) <= @tallest_cm)
+}
 
 pub fn extent_of(sections: [Measurements]) -> Extent {
+  claim every section in sections {
+    every tree in section.trees { result.has(tree) }
+  }
+
   var all = Extent {}
-  for section in sections {
+  for i, section in sections {
+    invariant every done in sections[..i] {
+      every tree in done.trees { all.has(tree) }
+    }
+
     all = Extent {
       thinnest_mm: min(all.thinnest_mm, section.extent.thinnest_mm),
       thickest_mm: max(all.thickest_mm, section.extent.thickest_mm),
@@ -88,26 +117,43 @@ pub type Measurements {
   // Each of these has 8 spare bytes, so that any tree can be loaded or stored as a word.
   measured_bytes: List<u8>,
   estimated_bytes: List<u8>,
+  pub readonly trees: ProofOnly<List<Packed>>,  // as they were given
+}
+  claim @measured_count == of_kind(@trees, true).size
+  claim @estimated_count == of_kind(@trees, false).size
+  claim @measured_count + @estimated_count == @trees.size
+  claim every tree in @trees { @extent.has(tree) }
+  claim are_marks(@marks, @trees)
+  claim holds(@measured_bytes, 5, of_kind(@trees, true))
+  claim holds(@estimated_bytes, 3, of_kind(@trees, false))
+
+// The trees that are measured, or else those that aren't.
+pub spec fn of_kind(trees: [Packed], are_measured: Bool) -> [Packed] {
+  trees.filter(tree => (height_of(tree) != 0) == are_measured)
+}
+
+pub spec fn is_same_but_height(a: Packed, b: Packed) -> Bool {
+  diameter_of(a) == diameter_of(b) and bend_of(a) == bend_of(b)
+}
+
+pub spec fn is_same(a: Packed, b: Packed) -> Bool {
+  is_same_but_height(a, b) and height_of(a) == height_of(b)
 }
 
 pub fn Measurements.size(self) -> Size { @measured_count + @estimated_count }
 
 pub simd fn Measurements.of(trees: [Packed]) -> Measurements {
-  var marks = List.filled(trees.size / 64 + 1, u64(0)), measured_count = 0
-  for i in 0..trees.size / 64 {
-    row = trees[64 * i..64 * i + 64]
-    marks[i] = masks.bitmask_x64(k => u32.wrap(row[k] >> 24) & 0x3fff != 0)
-  }
+  claim result.trees == trees
 
-  for i in trees.size.round_down(64)..trees.size {
-    marks[i / 64] |= u64(height_of(trees[i]) != 0) << (i % 64)
-  }
-
-  for word in marks { measured_count += word.count_ones() }
+  marks = marks_of(trees)
+  measured_count = count_in_words(marks, 0, trees.size / 64, proof_only(trees))
+    + count_in_word_before(marks, trees.size, proof_only(trees))
   estimated_count = trees.size - measured_count
   var measured_bytes = List.filled(5 * measured_count + 8, u8(0))
   var estimated_bytes = List.filled(3 * estimated_count + 8, u8(0))
   divide(trees, marks, edit measured_bytes, edit estimated_bytes)
+  proof kinds_add_up(trees)
+  proof joins(trees, 0, trees.size / 64 * 64, trees.size, true)
   Measurements {
     measured_count,
     estimated_count,
@@ -115,32 +161,122 @@ pub simd fn Measurements.of(trees: [Packed]) -> Measurements {
     marks,
     measured_bytes,
     estimated_bytes,
+    trees: proof_only(trees),
   }
+}
+
+inline fn marks_of(trees: [Packed]) -> List<u64> {
+  claim are_marks(result, trees)
+
+  var marks = List.filled(trees.size / 64 + 1, u64(0))
+  for i in 0..trees.size / 64 {
+    invariant every j in 0..i { is_word(marks[j], row_of(trees, j), true) }
+
+    row = trees[64 * i..64 * i + 64]
+    marks[i] = masks.bitmask_x64(k => u32.wrap(row[k] >> 24) & 0x3fff != 0)
+    prove every k in 0..64 {
+      (u32.wrap(row[k] >> 24) & 0x3fff != 0) == (height_of(row[k]) != 0)
+    }
+
+    prove is_word(marks[i], row, true)
+  }
+
+  rest = trees[trees.size / 64 * 64..]
+  var last: u64 = 0
+  for k, tree in rest {
+    invariant is_word(last, rest[..k], true)
+
+    proof sets_one_bit(last, k, height_of(tree) != 0)
+    last |= u64(height_of(tree) != 0) << k
+  }
+
+  marks[trees.size / 64] = last
+  marks
 }
 
 inline fn divide(trees: [Packed], marks: [u64], edit measured: [u8], edit estimated: [u8]) {
+  proved require are_marks(marks, trees), measured.size >= 8, estimated.size >= 8
+  claim holds(measured, 5, of_kind(trees, true)), holds(estimated, 3, of_kind(trees, false))
+
   var measured_at: Size = 0, estimated_at: Size = 0
   for i, word in marks {
-    row = trees[64 * i..].first_items(64)
-    var left = word
-    while left != 0 {
-      measured.store_le64(measured_at, row[left.trailing_zeros()])
-      (measured_at, left) = (measured_at + 5, left & (left - 1))
-    }
+    invariant measured_at == 5 * of_kind(trees[..min(64 * i, trees.size)], true).size
+    invariant estimated_at == 3 * of_kind(trees[..min(64 * i, trees.size)], false).size
+    invariant holds(measured, 5, of_kind(trees[..min(64 * i, trees.size)], true))
+    invariant holds(estimated, 3, of_kind(trees[..min(64 * i, trees.size)], false))
 
-    left = ~word & if row.size == 64 { u64.max_value() } else { (u64(1) << row.size) - 1 }
-    while left != 0 {
-      estimated.store_le32(estimated_at, u32.wrap(row[left.trailing_zeros()]))
-      (estimated_at, left) = (estimated_at + 3, left & (left - 1))
-    }
+    row = trees[64 * i..].first_items(64)
+    others = ~word & if row.size == 64 { u64.max_value() } else { (u64(1) << row.size) - 1 }
+    prove row == row_of(trees, i)
+    proof flips(word, others, row)
+    proof joins(trees, 0, 64 * i, 64 * i + row.size, true)
+    proof joins(trees, 0, 64 * i, 64 * i + row.size, false)
+    measured_at =
+      store(row, word, true, edit measured, measured_at, proof_only(of_kind(trees[..64 * i], true)))
+    estimated_at = store(
+      row,
+      others,
+      false,
+      edit estimated,
+      estimated_at,
+      proof_only(of_kind(trees[..64 * i], false)),
+    )
   }
 }
 
+// Stores the row's trees of one kind, which `chosen` marks, after those that are `done`. Returns
+// where they end.
+inline fn store(
+  row: [Packed],
+  chosen: u64,
+  are_measured: Bool,
+  edit bytes: [u8],
+  start: Size,
+  done: ProofOnly<List<Packed>>,
+) -> Size {
+  spec size = if are_measured { 5 } else { 3 }
+  proved require is_word(chosen, row, are_measured),
+    holds(bytes, size, done),
+    start == size * done.size
+  claim holds(bytes, size, done + of_kind(row, are_measured))
+  claim result == size * (done.size + of_kind(row, are_measured).size)
+
+  var at = start, left = chosen
+  spec var from = 0
+  while left != 0 {
+    invariant 0 <= from <= row.size, is_left(left, chosen, from)
+    invariant holds(bytes, size, done + of_kind(row[..from], are_measured))
+    invariant at == size * (done.size + of_kind(row[..from], are_measured).size)
+
+    k = left.trailing_zeros()
+    proof visits_next(row, chosen, are_measured, left, from)
+    spec before = bytes
+    bytes.store_le64(at, row[k])
+    proof holds_one_more(before, bytes, size, done + of_kind(row[..from], are_measured), row[k])
+    (at, left) = (at + if are_measured { 5 } else { 3 }, left & (left - 1))
+    spec from = k + 1
+  }
+
+  proof visits_all(row, chosen, are_measured, from)
+  at
+}
+
 inline fn find_extent(trees: [Packed]) -> Extent {
+  claim every tree in trees { result.has(tree) }
+
   var thinnest: u32 = 0x3fff, thickest: u32 = 0, most_bend: u32 = 0
   var below_shortest: u32 = 0x3ffe, tallest: u32 = 0
-  for tree in trees {
+  for i, tree in trees {
+    invariant every done in trees[..i] {
+      thinnest <= diameter_of(done) <= thickest
+        and bend_of(done) <= most_bend
+        and (height_of(done) == 0 or below_shortest < height_of(done) <= tallest)
+    }
+
     (low, height) = (u32.wrap(tree), u32.wrap(tree >> 24) & 0x3fff)
+    prove low & 0x3fff == diameter_of(tree),
+      (low >> 14) & 0x3ff == bend_of(tree),
+      height == height_of(tree) by bits
     thinnest = min(thinnest, low & 0x3fff)
     thickest = max(thickest, low & 0x3fff)
     most_bend = max(most_bend, (low >> 14) & 0x3ff)
@@ -158,25 +294,70 @@ inline fn find_extent(trees: [Packed]) -> Extent {
 }
 
 pub inline fn Measurements.is_measured(self, tree: Size) -> Bool {
-  (@marks[tree >> 6] >> (tree & 63)) & 1 == 1
+  claim result == (tree < @trees.size and height_of(@trees[tree]) != 0)
+
+  prove tree / 64 >= @marks.size or is_word(@marks[tree / 64], row_of(@trees, tree / 64), true)
+  (@marks[tree / 64] >> (tree % 64)) & 1 == 1
 }
 
 // How many of the trees in `from..to` are measured.
 pub fn Measurements.count_measured(self, from: Size, to: Size) -> Size {
-  var count = 0
-  for word in @marks[from / 64..to / 64] { count += word.count_ones() }
-  count + @count_in_word_before(to) - @count_in_word_before(from)
+  require from <= to <= @size()
+  claim result == of_kind(@trees[from..to], true).size
+
+  proof joins(@trees, from / 64 * 64, from, to, true)
+  proof joins(@trees, from / 64 * 64, to / 64 * 64, to, true)
+  count_in_words(@marks, from / 64, to / 64, @trees)
+    + count_in_word_before(@marks, to, @trees)
+    - count_in_word_before(@marks, from, @trees)
 }
 
-fn Measurements.count_in_word_before(self, tree: Size) -> Int {
-  (@marks[tree / 64] & ((u64(1) << (tree % 64)) - 1)).count_ones()
+inline fn count_in_words(
+  marks: [u64],
+  from: Size,
+  to: Size,
+  trees: ProofOnly<List<Packed>>,
+) -> Int {
+  proved require are_marks(marks, trees), from <= to <= trees.size / 64
+  claim result == of_kind(trees[64 * from..64 * to], true).size
+
+  var count = 0
+  for i, word in marks[from..to] {
+    invariant count == of_kind(trees[64 * from..64 * (from + i)], true).size
+
+    proof counts_word(word, row_of(trees, from + i))
+    proof joins(trees, 64 * from, 64 * (from + i), 64 * (from + i + 1), true)
+    count += word.count_ones()
+  }
+
+  count
+}
+
+inline fn count_in_word_before(marks: [u64], tree: Size, trees: ProofOnly<List<Packed>>) -> Int {
+  proved require are_marks(marks, trees), tree <= trees.size
+  claim result == of_kind(trees[tree / 64 * 64..tree], true).size
+
+  proof counts_bits(marks[tree / 64], row_of(trees, tree / 64), tree % 64)
+  prove row_of(trees, tree / 64)[..tree % 64] == trees[tree / 64 * 64..tree]
+  (marks[tree / 64] & ((u64(1) << (tree % 64)) - 1)).count_ones()
 }
 
 // `at` counts only the measured trees.
-pub inline fn Measurements.measured(self, at: Size) -> Packed { @measured_bytes.load_le64(5 * at) }
+pub inline fn Measurements.measured(self, at: Size) -> Packed {
+  claim if at < @measured_count { is_same(result, of_kind(@trees, true)[at]) }
+
+  proof if at < @measured_count { loads_measured(@measured_bytes, of_kind(@trees, true), at) }
+  @measured_bytes.load_le64(5 * at)
+}
 
 // `at` counts only the estimated trees. The result's height means nothing.
 pub inline fn Measurements.estimated(self, at: Size) -> Packed {
+  claim if at < @estimated_count { is_same_but_height(result, of_kind(@trees, false)[at]) }
+
+  proof if at < @estimated_count {
+    loads_estimated(@estimated_bytes, of_kind(@trees, false), at)
+  }
+
   u64(@estimated_bytes.load_le32(3 * at))
 }
 

@@ -1,0 +1,185 @@
+// What the marks and the packed bytes hold.
+part of measurements
+
+// The trees that word i of the marks is for.
+spec fn row_of(trees: [Packed], i: Int) -> [Packed] {
+  require 0 <= 64 * i <= trees.size
+
+  trees[64 * i..min(64 * i + 64, trees.size)]
+}
+
+// Whether the word's bits mark the row's trees of one kind.
+spec fn is_word(word: u64, row: [Packed], are_measured: Bool) -> Bool {
+  row.size <= 64 and every k in 0..64 {
+    has_bit(word, k) == (k < row.size and (height_of(row[k]) != 0) == are_measured)
+  }
+}
+
+spec fn are_marks(marks: [u64], trees: [Packed]) -> Bool {
+  marks.size == trees.size / 64 + 1
+    and every i, word in marks { is_word(word, row_of(trees, i), true) }
+}
+
+// Whether the bytes begin with the lowest `size` bytes of each tree, and have room to load them.
+spec fn holds(bytes: [u8], size: Int, trees: [Packed]) -> Bool {
+  opaque
+
+  claim if trees.size == 0 { result }
+
+  every i, tree in trees { has_tree(bytes, size * i, size, tree) }
+}
+
+spec fn has_tree(bytes: [u8], at: Int, size: Int, tree: Packed) -> Bool {
+  0 <= at <= bytes.size - 8
+    and bytes[at] == byte_of(tree, 0)
+    and bytes[at + 1] == byte_of(tree, 1)
+    and bytes[at + 2] == byte_of(tree, 2)
+    and (size == 3 or bytes[at + 3] == byte_of(tree, 3) and bytes[at + 4] == byte_of(tree, 4))
+}
+
+pub proof fn kinds_add_up(trees: [Packed]) {
+  claim of_kind(trees, true).size + of_kind(trees, false).size == trees.size
+}
+
+pub proof fn joins(trees: [Packed], from: Int, middle: Int, to: Int, are_measured: Bool) {
+  require 0 <= from <= middle <= to <= trees.size
+  claim of_kind(trees[from..to], are_measured)
+    == of_kind(trees[from..middle], are_measured) + of_kind(trees[middle..to], are_measured)
+
+  prove trees[from..to] == trees[from..middle] + trees[middle..to]
+}
+
+proof fn sets_one_bit(word: u64, at: Int, is_set: Bool) {
+  require 0 <= at < 64
+  claim every k in 0..64 {
+    has_bit(word | (u64(is_set) << at), k) == (has_bit(word, k) or is_set and k == at)
+  }
+}
+
+proof fn flips(word: u64, others: u64, row: [Packed]) {
+  require is_word(word, row, true)
+  require others == ~word & if row.size == 64 { u64.max_value() } else { (u64(1) << row.size) - 1 }
+  claim is_word(others, row, false)
+
+  prove every k in 0..64 {
+    has_bit(others, k) == (k < row.size and not has_bit(word, k))
+  }
+}
+
+// Whether `left` has the chosen bits from this one on.
+spec fn is_left(left: u64, chosen: u64, from: Int) -> Bool {
+  every k in 0..64 { has_bit(left, k) == (k >= from and has_bit(chosen, k)) }
+}
+
+proof fn visits_next(row: [Packed], chosen: u64, are_measured: Bool, left: u64, from: Int) {
+  spec k = left.trailing_zeros()
+
+  require is_word(chosen, row, are_measured), is_left(left, chosen, from), left != 0, from >= 0
+
+  claim from <= k < row.size, is_left(left & (left - 1), chosen, k + 1)
+  claim (height_of(row[k]) != 0) == are_measured
+  claim of_kind(row[..k], are_measured) == of_kind(row[..from], are_measured)
+  claim of_kind(row[..k + 1], are_measured) == of_kind(row[..from], are_measured) + [row[k]]
+
+  lowest_bit(left)
+  prove every j in from..k { (height_of(row[j]) != 0) != are_measured }
+  joins(row, 0, from, k, are_measured)
+  prove of_kind(row[from..k], are_measured).size == 0
+}
+
+proof fn lowest_bit(word: u64) {
+  spec lowest = word.trailing_zeros()
+
+  require word != 0
+
+  claim lowest < 64 and has_bit(word, lowest)
+  claim every k in 0..64 { k >= lowest or not has_bit(word, k) }
+  claim every k in 0..64 {
+    has_bit(word & (word - 1), k) == (k > lowest and has_bit(word, k))
+  }
+}
+
+proof fn visits_all(row: [Packed], chosen: u64, are_measured: Bool, from: Int) {
+  require is_word(chosen, row, are_measured), is_left(0, chosen, from), 0 <= from <= row.size
+  claim of_kind(row, are_measured) == of_kind(row[..from], are_measured)
+
+  zero_has_no_bits()
+  prove every j in from..row.size { (height_of(row[j]) != 0) != are_measured }
+  joins(row, 0, from, row.size, are_measured)
+  prove of_kind(row[from..], are_measured).size == 0
+}
+
+proof fn holds_one_more(before: [u8], after: [u8], size: Int, done: [Packed], tree: Packed) {
+  spec at = size * done.size
+
+  require size == 3 or size == 5, holds(before, size, done)
+  require at + 8 <= after.size == before.size, every i in 0..at { after[i] == before[i] }
+  require after.load_le64(at) == tree
+
+  claim holds(after, size, done + [tree])
+
+  unfold holds(before, size, done)
+  unfold holds(after, size, done + [tree])
+  loaded_word_has_bytes(after, at)
+  prove has_tree(after, at, size, tree)
+  prove every i, each in done { has_tree(after, size * i, size, each) } by { cases size == 3 }
+}
+
+proof fn loads_measured(bytes: [u8], trees: [Packed], at: Int) {
+  require holds(bytes, 5, trees), 0 <= at < trees.size
+  claim 5 * at + 8 <= bytes.size and is_same(bytes.load_le64(5 * at), trees[at])
+
+  unfold holds(bytes, 5, trees)
+  loaded_word_has_bytes(bytes, 5 * at)
+  same_bytes(bytes.load_le64(5 * at), trees[at])
+}
+
+proof fn loads_estimated(bytes: [u8], trees: [Packed], at: Int) {
+  require holds(bytes, 3, trees), 0 <= at < trees.size
+  claim 3 * at + 8 <= bytes.size and is_same_but_height(u64(bytes.load_le32(3 * at)), trees[at])
+
+  unfold holds(bytes, 3, trees)
+  same_bytes(u64(bytes.load_le32(3 * at)), trees[at])
+}
+
+proof fn same_bytes(a: Packed, b: Packed) {
+  claim if byte_of(a, 0) == byte_of(b, 0)
+      and byte_of(a, 1) == byte_of(b, 1)
+      and byte_of(a, 2) == byte_of(b, 2) {
+    is_same_but_height(a, b)
+  }
+
+  claim if byte_of(a, 3) == byte_of(b, 3) and byte_of(a, 4) == byte_of(b, 4) {
+    height_of(a) == height_of(b)
+  }
+}
+
+proof fn counts_bits(word: u64, row: [Packed], n: Int) {
+  require is_word(word, row, true), 0 <= n <= row.size, n < 64
+  claim (word & ((u64(1) << n) - 1)).count_ones() == of_kind(row[..n], true).size
+
+  if n == 0 { return }
+  counts_bits(word, row, n - 1)
+  counts_one_bit(word, n - 1)
+}
+
+proof fn counts_word(word: u64, row: [Packed]) {
+  require is_word(word, row, true), row.size == 64
+  claim word.count_ones() == of_kind(row, true).size
+
+  counts_bits(word, row, 63)
+  counts_top_bit(word)
+  prove row == row[..63] + [row[63]]
+}
+
+proof fn counts_one_bit(word: u64, n: Int) {
+  require 0 <= n < 63
+  claim (word & ((u64(1) << (n + 1)) - 1)).count_ones()
+      == (word & ((u64(1) << n) - 1)).count_ones() + Int(has_bit(word, n)) by {
+    cases n
+  }
+}
+
+proof fn counts_top_bit(word: u64) {
+  claim word.count_ones() == (word & ((u64(1) << 63) - 1)).count_ones() + Int(has_bit(word, 63))
+}
