@@ -2,6 +2,8 @@
 //
 // Trees are mostly tagged in order, as P412-87, P412-88 and so on, so they're kept as runs. A tree
 // that doesn't follow on from the last is a run of one.
+part proofs/names
+
 import parallel
 
 pub const max_digits = 3
@@ -28,7 +30,29 @@ pub type Names {
   owner_numbers: Map<Text, u32> = Map(),
 }
 
-pub fn Names.new() -> Names { Names {} }
+pub spec data Name { tag: List<u8>, owner: List<u8> }
+
+// Each tree's tag and owner, which the runs stand for.
+pub spec fn Names.listed(self) -> [Name] { list_runs(@runs, @prefixes.bytes, @owners) }
+
+// How many trees come before this run.
+pub spec fn Names.first_tree(self, run: Int) -> Int {
+  require 0 <= run <= @runs.size
+
+  @runs[..run].sum(each => Int(each.trees))
+}
+
+pub fn Names.size(self) -> Size {
+  claim result == @listed().size
+
+  @runs.sum(run => Int(run.trees))
+}
+
+pub fn Names.new() -> Names {
+  claim result.is_sound() and result.listed().size == 0
+
+  Names {}
+}
 
 pub fn Names.prefix(self, run: Size) -> Str {
   start = if run == 0 { 0 } else { @runs[run - 1].prefix_end }
@@ -37,19 +61,24 @@ pub fn Names.prefix(self, run: Size) -> Str {
 
 // The tag of the tree that has `before` others before it in the run.
 pub fn Names.tag(self, run: Size, before: Size) -> Text {
+  claim result == name_in(@runs, run, before, @prefixes.bytes, @owners).tag
+
   (serial, digits) = (@runs[run].serial + before, @runs[run].digits)
-  if digits == 0 { @prefix(run) } else { @prefix(run) + serial.zero_pad(digits) }
+  var tag: Text = @prefix(run)
+  if digits >= 3 { tag.push('0' + u8(serial / 100 % 10)) }
+  if digits >= 2 { tag.push('0' + u8(serial / 10 % 10)) }
+  if digits >= 1 { tag.push('0' + u8(serial % 10)) }
+  tag
 }
 
 pub fn Names.owner(self, run: Size) -> Str { @owners[@runs[run].owner] }
 
 pub fn Names.add(edit self, tag: Str, owner: Str) {
-  var digits: Digits = 0, serial: u16 = 0, unit: u16 = 1
-  while digits < min(tag.size, max_digits) and tag[tag.size - 1 - digits].is_digit() {
-    serial += unit * u16(tag[tag.size - 1 - digits] - '0')
-    (digits, unit) = (digits + 1, unit * 10)
+  claim if (old self).is_sound() {
+    @is_sound() and @listed() == (old self).listed() + [Name { tag: tag.bytes, owner: owner.bytes }]
   }
 
+  (serial, digits) = serial_of(tag)
   prefix = tag[..tag.size - digits]
   var number: u32? = none
   if @runs.last() is some(last) and @owners[last.owner] == owner {
@@ -58,6 +87,7 @@ pub fn Names.add(edit self, tag: Str, owner: Str) {
         and last.serial + last.trees == serial
         and @prefix(@runs.size - 1) == prefix {
       @add_followers(1)
+      proof if (old self).is_sound() { follows_on(old self, self, tag.bytes, owner.bytes) }
       return
     }
   }
@@ -66,6 +96,23 @@ pub fn Names.add(edit self, tag: Str, owner: Str) {
   if known == @owners.size { @owners.push(owner) }
   @prefixes.add(prefix)
   @runs.push(Run { prefix_end: @prefixes.size, owner: known, serial, trees: 1, digits })
+  proof if (old self).is_sound() { starts_a_run(old self, self, tag.bytes, owner.bytes) }
+}
+
+// The number that the tag ends with, and how many digits of it count.
+inline fn serial_of(tag: [u8]) -> (u16, Digits) {
+  claim result.1 <= tag.size and tag[tag.size - result.1..] == serial_text(result.0, result.1)
+
+  var digits: Digits = 0, serial: u16 = 0, unit: u16 = 1
+  while digits < min(tag.size, max_digits) and tag[tag.size - 1 - digits].is_digit() {
+    invariant digits <= tag.size, serial < unit, unit == [1, 10, 100, 1000][digits]
+    invariant tag[tag.size - digits..] == serial_text(serial, digits)
+
+    serial += unit * u16(tag[tag.size - 1 - digits] - '0')
+    (digits, unit) = (digits + 1, unit * 10)
+  }
+
+  (serial, digits)
 }
 
 // How many more trees the run has digits for.
@@ -94,6 +141,8 @@ pub fn Names.go_back(edit self, mark: Mark) {
 
 // Frees what only adding needs. Owners that are added afterward may be listed twice.
 pub fn Names.finish(edit self) {
+  claim @listed() == (old self).listed()
+
   @owner_numbers = Map()
   @runs.shrink_to_fit()
 }
