@@ -29,7 +29,7 @@ pub inline fn height_of(tree: Packed) -> Int { Int((tree >> 24) & 0x3fff) }
 pub inline fn shape_of(tree: Packed) -> Int { Int((tree >> 14) & 0xff_ffff) }
 
 pub inline fn with_height(tree: Packed, height_cm: u16) -> Packed {
-  claim is_same_but_height(result, tree), height_cm >= 1 << 14 or height_of(result) == height_cm
+  claim is_same_but_height(result, tree) and height_of(result) == height_cm % (1 << 14)
 
   (tree & 0xff_ffff) | (u64(height_cm) << 24)
 }
@@ -59,7 +59,7 @@ pub spec fn as_trunk(tree: Packed) -> Trunk {
 }
 
 pub fn trunk_of(tree: Packed) -> Trunk {
-  claim result == as_trunk(tree)
+  claim is_tree(tree, 12_000) and result == as_trunk(tree)
 
   Trunk { diameter_mm: diameter_of(tree), height_cm: height_of(tree), bend_mm: bend_of(tree) }
 }

@@ -1,9 +1,11 @@
 // The cooperative's list of trees, and the plain way to read it.
+part proofs/stand
+
 import csv
 import ./heights { Curve, Sample }
 import ./input { Mistake }
-import ./measurements { Measurements, Packed }
-import ./names { Names }
+import ./measurements { Measurements, Packed, bend_of, diameter_of, height_of, of_kind }
+import ./names as naming { Name, Names }
 import ./trees { BendMm, DiameterMm, HeightCm, Trunk }
 
 pub type HeightSource = measured | estimated
@@ -28,20 +30,59 @@ Row is csv.Csv
 // The trees in the order of the file, in sections that can be worked on separately. Section i is
 // `names[i]` and `measurements[i]`. Some tree has a measured height, and no two have the same tag.
 pub type Stand { pub readonly names: List<Names>, pub readonly measurements: List<Measurements> }
+  claim @names.size == @measurements.size
+  claim every i, names in @names { names.listed().size == @measurements[i].trees.size }
 
-pub fn Stand.size(self) -> Size { @measurements.sum(section => section.size()) }
+// A tree as a section keeps it. Its height is 0 if none was measured.
+pub spec data Noted { name: Name, tree: Packed }
 
-fn Stand.add(edit self, take section: Section) {
-  @names.push(take section.names)
-  @measurements.push(take section.measurements)
+pub spec fn noted_in(names: Names, section: Measurements) -> [Noted] {
+  opaque
+
+  require names.listed().size == section.trees.size
+  claim result.size == section.trees.size
+  claim every i, noted in result {
+    noted.name == names.listed()[i] and noted.tree == section.trees[i]
+  }
+
+  range_list(0, section.trees.size)
+    .map(i => Noted { name: names.listed()[i], tree: section.trees[i] })
 }
 
-pub data Section { names: Names, measurements: Measurements }
+// All the trees, in the order of the file.
+pub spec fn Stand.noted(self) -> [Noted] { @noted_before(@names.size) }
+
+pub spec fn Stand.noted_before(self, section: Int) -> [Noted] {
+  list_sections(@names, @measurements, section)
+}
+
+pub fn Stand.size(self) -> Size {
+  claim result == @noted().size
+
+  proof counts_sections(self, @names.size)
+  @measurements.sum(section => section.size())
+}
+
+fn Stand.add(edit self, take section: Section) {
+  claim @noted() == (old self).noted() + noted_in(section.names, section.measurements)
+
+  spec was = self
+  Section { names, measurements } = take section
+  @names.push(names)
+  @measurements.push(measurements)
+  proof lists_the_same(was.names, was.measurements, @names, @measurements, was.names.size)
+}
+
+pub type Section { names: Names, measurements: Measurements }
+  claim @names.listed().size == @measurements.trees.size
 
 // A section that's being read.
 pub data Draft { names: Names = Names.new(), trees: List<Packed> = [] }
 
 pub fn Draft.finish(take self) -> Section {
+  require @names.size() == @trees.size
+  claim result.names.listed() == @names.listed() and result.measurements.trees == @trees
+
   var names = take @names
   names.finish()
   Section { names, measurements: Measurements.of(@trees) }
@@ -61,24 +102,66 @@ fn no_height() -> Mistake {
 
 fn Stand.of(entries: [Entry], per_section: Size = section_trees) -> Stand {
   require per_section > 0
-  tested claim result.entries() == entries
+  claim result.noted().size == entries.size
+  claim every i, entry in entries { is_noted(result.noted()[i], entry) }
 
-  var stand = Stand { names: [], measurements: [] }
-  for part in entries.chunks(per_section) {
-    var draft = Draft {}
-    for entry in part { draft.add(entry) }
-    stand.add(draft.finish())
+  var stand = Stand { names: [], measurements: [] }, done: Size = 0
+  while done < entries.size {
+    invariant done <= entries.size, stand.noted().size == done
+    invariant every i in 0..done { is_noted(stand.noted()[i], entries[i]) }
+
+    part = entries[done..].first_items(per_section)
+    stand.add(Section.of(part))
+    done += part.size
   }
 
   stand
 }
 
+fn Section.of(entries: [Entry]) -> Section {
+  claim result.measurements.trees.size == entries.size
+  claim every i, noted in noted_in(result.names, result.measurements) {
+    is_noted(noted, entries[i])
+  }
+
+  var draft = Draft {}
+  for done, entry in entries {
+    invariant draft.names.is_sound(), draft.names.listed().size == done, draft.trees.size == done
+    invariant every i in 0..done {
+      is_noted(Noted { name: draft.names.listed()[i], tree: draft.trees[i] }, entries[i])
+    }
+
+    draft.add(entry)
+  }
+
+  draft.finish()
+}
+
+// Whether it's just what was written down.
+spec fn is_noted(noted: Noted, entry: Entry) -> Bool {
+  noted.name.tag == entry.tag.bytes
+    and noted.name.owner == entry.owner.bytes
+    and diameter_of(noted.tree) == entry.diameter_mm
+    and bend_of(noted.tree) == entry.bend_mm
+    and height_of(noted.tree) == (entry.height_cm else 0)
+}
+
 // Returns none if the plain reader might refuse these sections, as a whole.
 pub fn Stand.of_sections(take sections: List<Section>) -> Stand? {
+  claim if result is some(stand) {
+    stand.noted() == sections.flat_map(section => noted_in(section.names, section.measurements))
+  }
+
   var stand = Stand { names: [], measurements: [] }
-  for section in take sections { stand.add(section) }
+  for i, section in take sections {
+    invariant stand.noted()
+      == (old sections)[..i].flat_map(each => noted_in(each.names, each.measurements))
+
+    stand.add(section)
+  }
+
   if stand.measurements.all(section => section.measured_count == 0) { return none }
-  if names.may_repeat(stand.names) { return none }
+  if naming.may_repeat(stand.names) { return none }
   stand
 }
 
@@ -99,14 +182,48 @@ fn Entry.packed(self) -> Packed {
 // Some whole runs of one section, which are its trees `first_tree..end_tree`.
 pub data Stretch { section: Size, first_run: Size, end_run: Size, first_tree: Size, end_tree: Size }
 
+pub spec fn Stand.has(self, stretch: Stretch) -> Bool {
+  names = @names.get(stretch.section) else return false
+  stretch.first_run <= stretch.end_run <= names.runs.size
+    and stretch.first_tree == names.first_tree(stretch.first_run)
+    and stretch.end_tree == names.first_tree(stretch.end_run)
+}
+
+pub spec fn Stand.noted_in(self, stretch: Stretch) -> [Noted] {
+  if stretch.section >= @names.size { return [] }
+  all = noted_in(@names[stretch.section], @measurements[stretch.section])
+  if stretch.first_tree <= stretch.end_tree <= all.size {
+    all[stretch.first_tree..stretch.end_tree]
+  } else {
+    []
+  }
+}
+
 // Divides the stand into stretches of about this many trees, or up to a run more.
 pub fn Stand.stretches(self, size: Size) -> List<Stretch> {
+  claim every stretch in result { @has(stretch) }
+
+  // Every tree is in one of them, and in its place.
+  claim result.flat_map(stretch => @noted_in(stretch)) == @noted()
+
   var stretches = List<Stretch>()
   for section, names in @names {
+    invariant every stretch in stretches { @has(stretch) }
+    invariant stretches.flat_map(stretch => @noted_in(stretch)) == @noted_before(section)
+
+    spec all = noted_in(names, @measurements[section])
     var first_run = 0, first_tree = 0, end_tree = 0
     for i, run in names.runs {
+      invariant 0 <= first_run <= i, i < names.runs.size or first_run == i
+      invariant first_tree == names.first_tree(first_run), end_tree == names.first_tree(i)
+      invariant 0 <= first_tree <= end_tree <= all.size
+      invariant every stretch in stretches { @has(stretch) }
+      invariant stretches.flat_map(stretch => @noted_in(stretch))
+        == @noted_before(section) + all[..first_tree]
+
       end_tree += run.trees
       if end_tree - first_tree >= size or i + 1 == names.runs.size {
+        prove all[..end_tree] == all[..first_tree] + all[first_tree..end_tree]
         stretches.push(Stretch { section, first_run, end_run: i + 1, first_tree, end_tree })
         (first_run, first_tree) = (i + 1, end_tree)
       }
@@ -116,31 +233,85 @@ pub fn Stand.stretches(self, size: Size) -> List<Stretch> {
   stretches
 }
 
+// The tree's measurements, with the estimate for its diameter if it has no height.
+pub spec fn completed(tree: Packed, estimates_cm: [u16]) -> Trunk {
+  if height_of(tree) != 0 { return measurements.as_trunk(tree) }
+  measurements.as_trunk(measurements.with_height(tree, estimates_cm.get(diameter_of(tree)) else 0))
+}
+
+// Whether the tree is the one that was noted, and says truly where its height came from.
+pub spec fn is_as_noted(tree: Tree, noted: Noted, estimates_cm: [u16]) -> Bool {
+  tree.tag.bytes == noted.name.tag
+    and tree.owner.bytes == noted.name.owner
+    and tree.trunk == completed(noted.tree, estimates_cm)
+    and tree.trunk.diameter_mm == diameter_of(noted.tree)
+    and tree.trunk.bend_mm == bend_of(noted.tree)
+    and (tree.height_source is :estimated) == (height_of(noted.tree) == 0)
+    and (tree.height_source is :estimated or tree.trunk.height_cm == height_of(noted.tree))
+}
+
 // `estimates_cm` has the heights by diameter.
 pub fn Stand.trees_in(self, stretch: Stretch, estimates_cm: [u16]) -> List<Tree> {
+  claim if @has(stretch) {
+    result.size == @noted_in(stretch).size
+      and every i, tree in result { is_as_noted(tree, @noted_in(stretch)[i], estimates_cm) }
+  }
+
   (names, section) = (@names[stretch.section], @measurements[stretch.section])
+  spec all = noted_in(names, section)
   var found = List<Tree>(), measured = section.count_measured(0, stretch.first_tree)
   for run in stretch.first_run..stretch.end_run {
+    invariant if @has(stretch) {
+      stretch.first_tree + found.size == names.first_tree(run)
+        and stretch.first_tree + found.size <= all.size
+        and measured == of_kind(section.trees[..stretch.first_tree + found.size], true).size
+        and every i, tree in found { is_as_noted(tree, all[stretch.first_tree + i], estimates_cm) }
+    }
+
     for before in 0..Int(names.runs[run].trees) {
-      at = stretch.first_tree + found.size
-      is_measured = section.is_measured(at)
-      tree = if is_measured {
-        section.measured(measured)
-      } else {
-        measurements.with_estimate(section.estimated(at - measured), estimates_cm)
+      invariant if @has(stretch) {
+        stretch.first_tree + found.size == names.first_tree(run) + before
+          and stretch.first_tree + found.size <= all.size
+          and measured == of_kind(section.trees[..stretch.first_tree + found.size], true).size
+          and every i, tree in found {
+            is_as_noted(tree, all[stretch.first_tree + i], estimates_cm)
+          }
       }
 
-      measured += Int(is_measured)
+      proof if @has(stretch) { naming.finds_tree(names, run, before) }
+      at = stretch.first_tree + found.size
       found.push(Tree {
         tag: names.tag(run, before),
         owner: names.owner(run),
-        trunk: measurements.trunk_of(tree),
-        height_source: if is_measured { :measured } else { :estimated },
+        trunk: trunk_at(section, at, measured, estimates_cm),
+        height_source: if section.is_measured(at) { :measured } else { :estimated },
       })
+
+      measured += Int(section.is_measured(at))
     }
   }
 
   found
+}
+
+// `measured` is how many of the trees before this one are.
+inline fn trunk_at(section: Measurements, at: Size, measured: Int, estimates_cm: [u16]) -> Trunk {
+  claim if at < section.trees.size and measured == of_kind(section.trees[..at], true).size {
+    tree = section.trees[at]
+    result == completed(tree, estimates_cm)
+      and result.diameter_mm == diameter_of(tree)
+      and result.bend_mm == bend_of(tree)
+      and (height_of(tree) == 0 or result.height_cm == height_of(tree))
+  }
+
+  proof if at < section.trees.size { measurements.finds_in_kind(section.trees, at) }
+  measurements.trunk_of(
+    if section.is_measured(at) {
+      section.measured(measured)
+    } else {
+      measurements.with_estimate(section.estimated(at - measured), estimates_cm)
+    }
+  )
 }
 
 pub fn Stand.entries(self) -> List<Entry> {

@@ -57,8 +57,9 @@ test "the stretches have the plain version's trees, however the stand is divided
     owner: "owner {i / 7 % 3}",
   })
 
-  if entries.all(entry => entry.height_cm is none) { return }
   stand = Stand.of(entries, per_section: 1 + Sim.below(20))
+  expect stand.entries() == entries
+  if entries.all(entry => entry.height_cm is none) { return }
   estimates_cm = heights.estimates_cm(stand.measurements)
   expect stand.stretches(Sim.below(9)).flat_map(stretch => stand.trees_in(stretch, estimates_cm))
     == with_heights(entries)

@@ -183,3 +183,17 @@ proof fn counts_one_bit(word: u64, n: Int) {
 proof fn counts_top_bit(word: u64) {
   claim word.count_ones() == (word & ((u64(1) << 63) - 1)).count_ones() + Int(has_bit(word, 63))
 }
+
+// A tree's place among its own kind is the number of those before it.
+pub proof fn finds_in_kind(trees: [Packed], at: Int) {
+  require 0 <= at < trees.size
+
+  spec are_measured = height_of(trees[at]) != 0
+  spec before = of_kind(trees[..at], are_measured).size
+  claim before < of_kind(trees, are_measured).size
+    and of_kind(trees, are_measured)[before] == trees[at]
+  claim of_kind(trees[..at], true).size + of_kind(trees[..at], false).size == at
+
+  kinds_add_up(trees[..at])
+  joins(trees, 0, at + 1, trees.size, are_measured)
+}
