@@ -3,14 +3,14 @@ import parallel
 import ./cutting { Conditions, Cutting }
 import ./heights
 import ./input { Mistake }
-import ./measurements { Measurements, with_estimate }
-import ./names { Names }
+import ./measurements { Packed, height_of }
 import ./patterns { Pattern }
 import ./plan { Plan, RuleLimit, SizeClass }
 import ./prices { Money, PriceList, min_length_cm }
-import ./proceeds { Credit, Proceeds, Share }
+import ./proceeds { Measure, Proceeds, Share }
 import ./saw { Saw }
-import ./sizes { Grid, Sizes }
+import ./shares
+import ./sizes { Sizes }
 import ./stand { Stand, Tree }
 import ./trees { max_height_cm }
 import ./trials { Trials }
@@ -37,20 +37,53 @@ pub fn Survey.cut(self, tree: Tree, chosen: Plan) -> Cutting {
   cutting.cut(tree.trunk, @pattern_for(tree, chosen), @conditions)
 }
 
+// What one tree adds to a share. Its value is that of exact cutting, by the pattern for its band.
+spec fn Survey.amount(
+  self,
+  tree: Packed,
+  measure: Measure,
+  chosen: Plan,
+  estimates_cm: [u16],
+) -> Int {
+  trunk = stand.completed(tree, estimates_cm)
+  match measure {
+    :trees => 1
+    :estimated_heights => Int(height_of(tree) == 0)
+    :hundredths => {
+      pattern =
+        @patterns.get(chosen.rules[chosen.rule_for(trunk.diameter_mm)].pattern) else return 0
+      cutting.worth(trunk, pattern, @conditions)
+    }
+  }
+}
+
 pub fn Survey.appraise(self, max_rules: RuleLimit) -> Appraisal {
   require @patterns.size > 0
   claim fails == could_overflow(@stand.size(), @conditions.price_list)
   claim if succeeds { result.plan.rules.size <= max_rules }
+
+  // The stand has every tree once, and each owner has their own trees and nobody else's.
   claim if succeeds {
-    result.proceeds.by_owner.values().sum(share => share.value) == result.proceeds.stand.value
+    every measure: Measure {
+      result.proceeds.stand.amount(measure) == @stand.noted().sum(noted => {
+        @amount(noted.tree, measure, result.plan, result.estimates_cm)
+      })
+    }
   }
 
-  tested claim if succeeds {
-    result.proceeds.stand.value == @stand.trees().sum(tree => @cut(tree, result.plan).value())
-  }
-
-  tested claim if succeeds {
-    result.proceeds.by_owner == proceeds.total(@credits(@stand.trees(), result.plan)).by_owner
+  claim if succeeds {
+    every owner: Text {
+      every measure: Measure {
+        (result.proceeds.by_owner.get(owner) else Share {}).amount(measure)
+          == @stand.noted().sum(noted => {
+            if noted.name.owner == owner.bytes {
+              @amount(noted.tree, measure, result.plan, result.estimates_cm)
+            } else {
+              0
+            }
+          })
+      }
+    }
   }
 
   if could_overflow(@stand.size(), @conditions.price_list) {
@@ -60,7 +93,7 @@ pub fn Survey.appraise(self, max_rules: RuleLimit) -> Appraisal {
   sections = @stand.measurements
   extent = measurements.extent_of(sections)
   (estimates_cm, (bench, by_size)) = parallel.both_complete(
-    () => heights.estimates_cm(sections),
+    () => heights.estimates_cm(sections, extent),
     () => parallel.both_complete(
       () => Trials.new(@patterns, @conditions, extent.shortest_cm, extent.tallest_cm),
       () => Sizes.new(sections),
@@ -70,7 +103,8 @@ pub fn Survey.appraise(self, max_rules: RuleLimit) -> Appraisal {
   tried = try_patterns(bench, by_size, estimates_cm)
   chosen = plan.choose(tried.classes, max_rules)
   saw = Saw.new(chosen, @patterns, @conditions, extent.shortest_cm, extent.tallest_cm)
-  totals = total_owners(@stand, saw, estimates_cm)
+  totals = shares.total(@stand, saw, estimates_cm)
+  proof same_amounts(self, saw, estimates_cm)
   if totals.stand.value != chosen.value { panic("the trials and the saw agree") }
   Appraisal {
     estimates_cm,
@@ -122,83 +156,18 @@ fn Tried.bands(self, chosen: Plan) -> List<Band> {
   bands
 }
 
-fn total_owners(stand: Stand, saw: Saw, estimates_cm: [u16]) -> Proceeds {
-  grid = Grid.new(stand.measurements)
-  var cell_units = List.filled(grid?.size else 0, 0)
-  if grid is some(cells) {
-    cell_units.parallel_chunks(2048, (first, edit units) => {
-      units.copy_from(
-        saw.values(units.size, i => with_estimate(cells.tree(first + i), estimates_cm))
-      )
-    })
-  }
-
-  shares = parallel.filled_by(stand.names.size, i => {
-    share_out(stand.names[i], stand.measurements[i], saw, estimates_cm, grid, cell_units)
-  })
-
-  var credits = List<Credit>()
-  for i, names in stand.names {
-    for number, owner in names.owners { credits.push(Credit { owner, share: shares[i][number] }) }
-  }
-
-  proceeds.total(credits)
-}
-
-// Returns a share for each of the section's owners. `cell_units` has a tree's value for each cell
-// of the grid, if there is one.
-fn share_out(
-  names: Names,
-  section: Measurements,
-  saw: Saw,
-  estimates_cm: [u16],
-  grid: Grid?,
-  cell_units: [Int],
-) -> List<Share> {
-  measured_units = saw.values(section.measured_count, i => section.measured(i))
-  single_count = if grid is none { section.estimated_count } else { 0 }
-  estimated_units = saw.values(single_count, i => with_estimate(section.estimated(i), estimates_cm))
-
-  var shares = List.filled(names.owners.size, Share {}), tree: Size = 0, measured: Size = 0
-  for run in names.runs {
-    end = tree + run.trees
-    measured_end = measured + section.count_measured(tree, end)
-    var units = measured_units[measured..measured_end].sum()
-    (first, last) = (tree - measured, end - measured_end)
-    if grid is some(cells) {
-      for i in first..last { units += cell_units[cells.cell(section.estimated(i))] }
-    } else {
-      units += estimated_units[first..last].sum()
+proof fn same_amounts(survey: Survey, saw: Saw, estimates_cm: [u16]) {
+  require identical(saw.conditions, survey.conditions),
+    every i, rule in saw.plan.rules {
+      rule.pattern < survey.patterns.size and saw.patterns[i] == survey.patterns[rule.pattern]
     }
 
-    shares[run.owner].add(Share {
-      trees: run.trees,
-      estimated_heights: last - first,
-      value: Money.units(units),
-    })
-
-    (tree, measured) = (end, measured_end)
+  claim every tree: Packed {
+    every measure: Measure {
+      shares.amount(tree, measure, saw, estimates_cm)
+        == survey.amount(tree, measure, saw.plan, estimates_cm)
+    }
+  } by {
+    unfold shares.amount(tree, measure, saw, estimates_cm)
   }
-
-  shares
-}
-
-// The plain version of the owners' credits, for claims and tests, has one for each tree.
-fn Survey.credits(self, trees: [Tree], chosen: Plan) -> List<Credit> {
-  claim result.size == trees.size
-  claim every i, credit in result {
-    credit.owner == trees[i].owner
-      and credit.share.trees == 1
-      and credit.share.estimated_heights == Int(trees[i].height_source is :estimated)
-      and credit.share.value == @cut(trees[i], chosen).value()
-  }
-
-  List.filled_by(trees.size, i => Credit {
-    owner: trees[i].owner,
-    share: Share {
-      trees: 1,
-      estimated_heights: Int(trees[i].height_source is :estimated),
-      value: @cut(trees[i], chosen).value(),
-    },
-  })
 }

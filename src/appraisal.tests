@@ -1,4 +1,5 @@
 import sim
+import ./proceeds { Credit }
 import ./samples { any_pattern, tapers }
 import ./taper { Taper }
 
@@ -37,6 +38,18 @@ test "a single rule goes to the pattern that earns the most from the whole stand
 test "a stand is refused only if its value might not fit" {
   dearest = PriceList.parse("length_cm,diameter_cm,price\n50,1,20000000\n50,2,1\n60,1,1")
   expect not could_overflow(19_215_358, dearest) and could_overflow(19_215_359, dearest)
+}
+
+// The plain version of the owners' credits has one for each tree.
+fn Survey.credits(self, trees: [Tree], chosen: Plan) -> List<Credit> {
+  List.filled_by(trees.size, i => Credit {
+    owner: trees[i].owner,
+    share: Share {
+      trees: 1,
+      estimated_heights: Int(trees[i].height_source is :estimated),
+      value: @cut(trees[i], chosen).value(),
+    },
+  })
 }
 
 // The plain version cuts each tree by each pattern, in exact arithmetic.

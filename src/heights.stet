@@ -1,5 +1,5 @@
 // Estimates the heights that nobody measured, from the trees of the same stand that were.
-import ./measurements { Measurements, diameter_of, height_of }
+import ./measurements { Extent, Measurements, diameter_of, height_of }
 import ./trees { DiameterMm, HeightCm, max_diameter_cm }
 
 pub data Sample { diameter_mm: DiameterMm, height_cm: HeightCm }
@@ -51,8 +51,11 @@ pub fn Curve.height_cm(self, diameter_mm: DiameterMm) -> HeightCm {
 
 // The estimated height for each diameter in millimeters that the stand spans. Some tree has to be
 // measured. The sums are in the same order as `Curve.fit`'s, so they're the same to the last bit.
-pub fn estimates_cm(sections: [Measurements]) -> List<u16> {
-  extent = measurements.extent_of(sections)
+pub fn estimates_cm(sections: [Measurements], extent: Extent) -> List<u16> {
+  claim result.size == 10_001 and every mm in extent.thinnest_mm..extent.thickest_mm + 1 {
+    extent.shortest_cm <= result[mm] <= extent.tallest_cm
+  }
+
   var logarithms = List.filled(1 << 14, 0.0)
   for mm in extent.thinnest_mm..=extent.thickest_mm { logarithms[mm] = F64(mm).ln() }
 
@@ -88,6 +91,6 @@ pub fn estimates_cm(sections: [Measurements]) -> List<u16> {
   }
 
   var estimates = List.filled(10 * max_diameter_cm + 1, u16(0))
-  for mm in extent.thinnest_mm..=extent.thickest_mm { estimates[mm] = u16(curve.height_cm(mm)) }
+  for mm in extent.thinnest_mm..extent.thickest_mm + 1 { estimates[mm] = u16(curve.height_cm(mm)) }
   estimates
 }

@@ -46,6 +46,6 @@ test "the table has the plain curve's estimates" (first: List<Sample>, second: L
     )
   )
 
-  estimates = estimates_cm(sections)
+  estimates = estimates_cm(sections, measurements.extent_of(sections))
   for mm in 200..=400 { expect estimates[mm] == curve.height_cm(mm) }
 }

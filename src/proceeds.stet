@@ -3,6 +3,16 @@ import ./prices { Money }
 
 pub data Share { trees: Int = 0, estimated_heights: Int = 0, value: Money = 0 }
 
+pub type Measure = trees | estimated_heights | hundredths
+
+pub spec fn Share.amount(self, measure: Measure) -> Int {
+  match measure {
+    :trees => @trees
+    :estimated_heights => @estimated_heights
+    :hundredths => @value.units
+  }
+}
+
 // What some trees earn their owner.
 pub data Credit { owner: Str, share: Share }
 

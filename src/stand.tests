@@ -60,7 +60,8 @@ test "the stretches have the plain version's trees, however the stand is divided
   stand = Stand.of(entries, per_section: 1 + Sim.below(20))
   expect stand.entries() == entries
   if entries.all(entry => entry.height_cm is none) { return }
-  estimates_cm = heights.estimates_cm(stand.measurements)
+  estimates_cm =
+    heights.estimates_cm(stand.measurements, measurements.extent_of(stand.measurements))
   expect stand.stretches(Sim.below(9)).flat_map(stretch => stand.trees_in(stretch, estimates_cm))
     == with_heights(entries)
 }

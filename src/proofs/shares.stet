@@ -1,0 +1,309 @@
+// Why the credits are each owner's trees.
+part of shares
+
+spec fn credited(credits: [Credit], whose: Text?, measure: Measure) -> Int {
+  credits.sum(credit => if is_among(credit.owner.bytes, whose) {
+    credit.share.amount(measure)
+  } else {
+    0
+  })
+}
+
+spec fn are_credits(credits: [Credit], trees: [Noted], saw: Saw, estimates_cm: [u16]) -> Bool {
+  opaque
+  every whose: Text? {
+    every measure: Measure {
+      credited(credits, whose, measure) == owed(trees, whose, measure, saw, estimates_cm)
+    }
+  }
+}
+
+spec fn are_values(values: [Int], trees: [Packed], saw: Saw, estimates_cm: [u16]) -> Bool {
+  values.size == trees.size
+    and every i, tree in trees { values[i] == amount(tree, :hundredths, saw, estimates_cm) }
+}
+
+spec fn is_cell_value(units: Int, cell: Int, grid: Grid, saw: Saw, estimates_cm: [u16]) -> Bool {
+  opaque
+  every tree: Packed {
+    if height_of(tree) == 0
+        and grid.has(tree)
+        and grid.cell(tree) == cell
+        and can_cut(tree, saw, estimates_cm) {
+      units == amount(tree, :hundredths, saw, estimates_cm)
+    }
+  }
+}
+
+spec fn are_cell_values(values: [Int], grid: Grid, saw: Saw, estimates_cm: [u16]) -> Bool {
+  values.size == grid.size
+    and every cell, units in values { is_cell_value(units, cell, grid, saw, estimates_cm) }
+}
+
+proof fn values_measured(found: Packed, tree: Packed, saw: Saw, estimates_cm: [u16]) {
+  require height_of(tree) != 0, can_cut(tree, saw, estimates_cm), measurements.is_same(found, tree)
+  claim is_tree(found, saw.tallest_cm),
+    saw.worth(found) == amount(tree, :hundredths, saw, estimates_cm)
+
+  prove measurements.as_trunk(found) == measurements.as_trunk(tree)
+
+  unfold amount(tree, :hundredths, saw, estimates_cm)
+}
+
+proof fn values_estimated(found: Packed, tree: Packed, saw: Saw, estimates_cm: [u16]) {
+  require height_of(tree) == 0,
+    can_cut(tree, saw, estimates_cm),
+    measurements.is_same_but_height(found, tree)
+  claim diameter_of(found) < estimates_cm.size,
+    is_tree(with_estimate(found, estimates_cm), saw.tallest_cm)
+  claim saw.worth(with_estimate(found, estimates_cm))
+    == amount(tree, :hundredths, saw, estimates_cm)
+
+  prove measurements.as_trunk(with_estimate(found, estimates_cm))
+    == stand.completed(tree, estimates_cm)
+
+  unfold amount(tree, :hundredths, saw, estimates_cm)
+}
+
+proof fn values_a_cell(units: Int, cell: Size, grid: Grid, saw: Saw, estimates_cm: [u16]) {
+  require if with_estimate(grid.tree(cell), estimates_cm) returns found {
+    not is_tree(found, saw.tallest_cm) or units == saw.worth(found)
+  }
+
+  claim is_cell_value(units, cell, grid, saw, estimates_cm)
+
+  prove every tree: Packed {
+    if height_of(tree) == 0
+        and grid.has(tree)
+        and grid.cell(tree) == cell
+        and can_cut(tree, saw, estimates_cm) {
+      units == amount(tree, :hundredths, saw, estimates_cm)
+    }
+  } by {
+    sizes.finds_cell(grid, tree)
+    values_estimated(grid.tree(cell), tree, saw, estimates_cm)
+  }
+
+  unfold is_cell_value(units, cell, grid, saw, estimates_cm)
+}
+
+// A run's measured trees are together among the section's, and so are its estimated ones.
+proof fn adds_up_kind(
+  trees: [Packed],
+  from: Int,
+  to: Int,
+  are_measured: Bool,
+  values: [Int],
+  saw: Saw,
+  estimates_cm: [u16],
+) {
+  require 0 <= from <= to <= trees.size,
+    are_values(values, of_kind(trees, are_measured), saw, estimates_cm)
+
+  spec first = of_kind(trees[..from], are_measured).size
+  spec last = of_kind(trees[..to], are_measured).size
+  spec run = of_kind(trees[from..to], are_measured)
+  claim first + run.size == last, last <= values.size
+  claim values[first..last].sum() == run.sum(tree => amount(tree, :hundredths, saw, estimates_cm))
+
+  measurements.joins(trees, 0, from, to, are_measured)
+  measurements.joins(trees, 0, to, trees.size, are_measured)
+  prove of_kind(trees, are_measured)[first..last] == run
+  prove values[first..last] == run.map(tree => amount(tree, :hundredths, saw, estimates_cm))
+}
+
+proof fn splits_by_kind(trees: [Packed], saw: Saw, estimates_cm: [u16]) {
+  claim trees.sum(tree => amount(tree, :trees, saw, estimates_cm)) == trees.size
+  claim trees.sum(tree => amount(tree, :estimated_heights, saw, estimates_cm))
+    == of_kind(trees, false).size
+  claim trees.sum(tree => amount(tree, :hundredths, saw, estimates_cm))
+    == of_kind(trees, true).sum(tree => amount(tree, :hundredths, saw, estimates_cm))
+      + of_kind(trees, false).sum(tree => amount(tree, :hundredths, saw, estimates_cm))
+
+  if trees.last() is some(last) {
+    splits_by_kind(trees[..trees.size - 1], saw, estimates_cm)
+    unfold amount(last, :trees, saw, estimates_cm)
+    unfold amount(last, :estimated_heights, saw, estimates_cm)
+  }
+}
+
+proof fn adds_up_run(
+  share: Share,
+  trees: [Packed],
+  from: Int,
+  to: Int,
+  measured_units: [Int],
+  estimated_units: [Int],
+  saw: Saw,
+  estimates_cm: [u16],
+) {
+  require 0 <= from <= to <= trees.size
+  require are_values(measured_units, of_kind(trees, true), saw, estimates_cm)
+  require are_values(estimated_units, of_kind(trees, false), saw, estimates_cm)
+
+  spec (start, end) = (of_kind(trees[..from], true).size, of_kind(trees[..to], true).size)
+
+  require start <= end <= measured_units.size, 0 <= from - start <= to - end <= estimated_units.size
+  require share.trees == to - from, share.estimated_heights == (to - end) - (from - start)
+  require share.value.units
+    == measured_units[start..end].sum() + estimated_units[from - start..to - end].sum()
+
+  claim every measure: Measure {
+    share.amount(measure) == trees[from..to].sum(tree => amount(tree, measure, saw, estimates_cm))
+  } by {
+    cases measure
+  }
+
+  measurements.kinds_add_up(trees[..from])
+  measurements.kinds_add_up(trees[..to])
+  adds_up_kind(trees, from, to, true, measured_units, saw, estimates_cm)
+  adds_up_kind(trees, from, to, false, estimated_units, saw, estimates_cm)
+  splits_by_kind(trees[from..to], saw, estimates_cm)
+}
+
+proof fn has_one_owner(names: Names, section: Measurements, run: Int) {
+  require 0 <= run < names.runs.size, names.runs[run].owner < names.owners.size
+  require names.listed().size == section.trees.size
+
+  spec first = names.first_tree(run)
+  claim every at in first..first + names.runs[run].trees {
+    0 <= at < section.trees.size
+      and noted_in(names, section)[at].name.owner == names.owners[names.runs[run].owner].bytes
+  } by {
+    naming.finds_tree(names, run, at - first)
+  }
+}
+
+proof fn starts_empty(credits: [Credit], saw: Saw, estimates_cm: [u16]) {
+  require every credit in credits { credit.share == Share {} }
+  claim are_credits(credits, [], saw, estimates_cm)
+
+  unfold are_credits(credits, [], saw, estimates_cm)
+}
+
+proof fn credits_a_run(
+  before: [Credit],
+  after: [Credit],
+  number: Int,
+  share: Share,
+  all: [Noted],
+  trees: [Packed],
+  from: Int,
+  to: Int,
+  saw: Saw,
+  estimates_cm: [u16],
+) {
+  require 0 <= from <= to <= all.size == trees.size,
+    are_credits(before, all[..from], saw, estimates_cm)
+  require 0 <= number < before.size == after.size,
+    after == before.with_item_at(number, after[number])
+  require after[number].owner == before[number].owner
+  require every at in from..to {
+    all[at].tree == trees[at] and all[at].name.owner == before[number].owner.bytes
+  }
+
+  require every measure: Measure {
+    after[number].share.amount(measure)
+        == before[number].share.amount(measure) + share.amount(measure)
+      and share.amount(measure)
+        == trees[from..to].sum(tree => amount(tree, measure, saw, estimates_cm))
+  }
+
+  claim are_credits(after, all[..to], saw, estimates_cm)
+
+  unfold are_credits(before, all[..from], saw, estimates_cm)
+  unfold are_credits(after, all[..to], saw, estimates_cm)
+  prove every whose: Text? {
+    every measure: Measure {
+      credited(after, whose, measure) == owed(all[..to], whose, measure, saw, estimates_cm)
+    }
+  } by {
+    owes_a_run(all, trees, from, to, before[number].owner.bytes, whose, measure, saw, estimates_cm)
+  }
+}
+
+proof fn owes_a_run(
+  all: [Noted],
+  trees: [Packed],
+  from: Int,
+  to: Int,
+  owner: [u8],
+  whose: Text?,
+  measure: Measure,
+  saw: Saw,
+  estimates_cm: [u16],
+) {
+  decreases to - from
+  require 0 <= from <= to <= all.size == trees.size
+  require every at in from..to { all[at].tree == trees[at] and all[at].name.owner == owner }
+  claim owed(all[..to], whose, measure, saw, estimates_cm)
+    == owed(all[..from], whose, measure, saw, estimates_cm)
+      + if is_among(owner, whose) {
+        trees[from..to].sum(tree => amount(tree, measure, saw, estimates_cm))
+      } else {
+        0
+      }
+
+  if from < to {
+    owes_a_run(all, trees, from, to - 1, owner, whose, measure, saw, estimates_cm)
+  }
+}
+
+proof fn joins_credits(
+  a: [Credit],
+  b: [Credit],
+  of_a: [Noted],
+  of_b: [Noted],
+  saw: Saw,
+  estimates_cm: [u16],
+) {
+  require are_credits(a, of_a, saw, estimates_cm), are_credits(b, of_b, saw, estimates_cm)
+  claim are_credits(a + b, of_a + of_b, saw, estimates_cm)
+
+  unfold are_credits(a, of_a, saw, estimates_cm)
+  unfold are_credits(b, of_b, saw, estimates_cm)
+  unfold are_credits(a + b, of_a + of_b, saw, estimates_cm)
+}
+
+proof fn totals_credits(
+  totals: Proceeds,
+  credits: [Credit],
+  trees: [Noted],
+  saw: Saw,
+  estimates_cm: [u16],
+) {
+  require are_credits(credits, trees, saw, estimates_cm)
+  require totals.stand.value == credits.sum(credit => credit.share.value)
+  require totals.stand.trees == credits.sum(credit => credit.share.trees)
+  require totals.stand.estimated_heights == credits.sum(credit => credit.share.estimated_heights)
+  require every owner: Text {
+    proceeds.is_owed(totals.by_owner.get(owner) else Share {}, owner, credits)
+  }
+
+  claim every measure: Measure {
+    totals.stand.amount(measure) == owed(trees, none, measure, saw, estimates_cm)
+  }
+
+  claim every owner: Text {
+    every measure: Measure {
+      (totals.by_owner.get(owner) else Share {}).amount(measure)
+        == owed(trees, owner, measure, saw, estimates_cm)
+    }
+  }
+
+  unfold are_credits(credits, trees, saw, estimates_cm)
+  prove every measure: Measure {
+    totals.stand.amount(measure) == credited(credits, none, measure)
+  } by {
+    cases measure
+  }
+
+  prove every owner: Text {
+    every measure: Measure {
+      (totals.by_owner.get(owner) else Share {}).amount(measure)
+        == credited(credits, owner, measure)
+    }
+  } by {
+    cases measure
+  }
+}

@@ -1,0 +1,249 @@
+// Cuts every tree with the saw, and credits it to its owner.
+part proofs/shares
+
+import parallel
+import ./cutting
+import ./measurements {
+  Measurements, Packed, diameter_of, height_of, is_tree, of_kind, with_estimate,
+}
+import ./names as naming { Names }
+import ./prices { Money }
+import ./proceeds { Credit, Measure, Proceeds, Share }
+import ./saw { Saw }
+import ./sizes { Grid }
+import ./stand { Noted, Stand, noted_in }
+
+// What one tree adds to a share. `estimates_cm` has the heights by diameter.
+pub spec fn amount(tree: Packed, measure: Measure, saw: Saw, estimates_cm: [u16]) -> Int {
+  opaque
+  trunk = stand.completed(tree, estimates_cm)
+  match measure {
+    :trees => 1
+    :estimated_heights => Int(height_of(tree) == 0)
+    :hundredths => cutting.worth(trunk, saw.pattern_for(trunk), saw.conditions)
+  }
+}
+
+// What the trees of one owner add up to, or with none, those of everyone.
+pub spec fn owed(
+  trees: [Noted],
+  whose: Text?,
+  measure: Measure,
+  saw: Saw,
+  estimates_cm: [u16],
+) -> Int {
+  trees.sum(noted => {
+    if is_among(noted.name.owner, whose) {
+      amount(noted.tree, measure, saw, estimates_cm)
+    } else {
+      0
+    }
+  })
+}
+
+pub spec fn is_among(owner: [u8], whose: Text?) -> Bool {
+  if whose is some(name) { owner == name.bytes } else { true }
+}
+
+// Whether the saw was made for the tree's height, or for its estimate.
+pub spec fn can_cut(tree: Packed, saw: Saw, estimates_cm: [u16]) -> Bool {
+  if height_of(tree) != 0 { return is_tree(tree, saw.tallest_cm) }
+  estimates_cm.get(diameter_of(tree)) is some(height_cm)
+    and is_tree(measurements.with_height(tree, height_cm), saw.tallest_cm)
+}
+
+pub fn total(stand: Stand, saw: Saw, estimates_cm: [u16]) -> Proceeds {
+  proved require every section in stand.measurements {
+    every tree in section.trees { can_cut(tree, saw, estimates_cm) }
+  }
+
+  claim every measure: Measure {
+    result.stand.amount(measure) == owed(stand.noted(), none, measure, saw, estimates_cm)
+  }
+
+  claim every owner: Text {
+    every measure: Measure {
+      (result.by_owner.get(owner) else Share {}).amount(measure)
+        == owed(stand.noted(), owner, measure, saw, estimates_cm)
+    }
+  }
+
+  grid = Grid.new(stand.measurements)
+  cell_units = if grid is some(cells) { value_cells(cells, saw, estimates_cm) } else { List<Int>() }
+  by_section = parallel.filled_by(stand.names.size, i => {
+    share_out(stand.names[i], stand.measurements[i], saw, estimates_cm, grid, cell_units)
+  })
+
+  var credits = List<Credit>()
+  for i, more in by_section {
+    invariant are_credits(credits, stand.noted_before(i), saw, estimates_cm)
+
+    proof joins_credits(
+      credits,
+      more,
+      stand.noted_before(i),
+      noted_in(stand.names[i], stand.measurements[i]),
+      saw,
+      estimates_cm,
+    )
+    credits.extend(more)
+  }
+
+  totals = proceeds.total(credits)
+  proof totals_credits(totals, credits, stand.noted(), saw, estimates_cm)
+  totals
+}
+
+// The value of an estimated tree in each cell.
+fn value_cells(grid: Grid, saw: Saw, estimates_cm: [u16]) -> List<Int> {
+  claim are_cell_values(result, grid, saw, estimates_cm)
+
+  var cell_units = List.filled(grid.size, 0)
+  cell_units.parallel_chunks(2048, (first, edit units) => {
+    invariant every cell in 0..min(first, grid.size) {
+      is_cell_value(cell_units[cell], cell, grid, saw, estimates_cm)
+    }
+
+    units.copy_from(value_some_cells(grid, first, units.size, saw, estimates_cm))
+  })
+
+  cell_units
+}
+
+fn value_some_cells(
+  grid: Grid,
+  first: Size,
+  count: Size,
+  saw: Saw,
+  estimates_cm: [u16],
+) -> List<Int> {
+  claim result.size == count
+  claim every cell in first..first + count {
+    is_cell_value(result[cell - first], cell, grid, saw, estimates_cm)
+  }
+
+  values = saw.values(count, i => with_estimate(grid.tree(first + i), estimates_cm))
+  prove every cell in first..first + count {
+    is_cell_value(values[cell - first], cell, grid, saw, estimates_cm)
+  } by {
+    values_a_cell(values[cell - first], cell, grid, saw, estimates_cm)
+  }
+
+  values
+}
+
+// Returns a credit for each of the section's owners. `cell_units` has a tree's value for each cell
+// of the grid, if there is one.
+fn share_out(
+  names: Names,
+  section: Measurements,
+  saw: Saw,
+  estimates_cm: [u16],
+  grid: Grid?,
+  cell_units: [Int],
+) -> List<Credit> {
+  proved require names.listed().size == section.trees.size
+  proved require every tree in section.trees { can_cut(tree, saw, estimates_cm) }
+  proved require if grid is some(cells) {
+    are_cell_values(cell_units, cells, saw, estimates_cm)
+      and every tree in section.trees { cells.has(tree) }
+  }
+
+  claim are_credits(result, noted_in(names, section), saw, estimates_cm)
+
+  measured_units = value_measured(section, saw, estimates_cm)
+  estimated_units = if grid is some(cells) {
+    look_up_estimated(section, cells, cell_units, proof_only(saw), proof_only(estimates_cm))
+  } else {
+    value_estimated(section, saw, estimates_cm)
+  }
+
+  spec all = noted_in(names, section)
+  var credits =
+    List.filled_by(names.owners.size, i => Credit { owner: names.owners[i], share: Share {} })
+  var tree: Size = 0, measured: Size = 0
+  proof starts_empty(credits, saw, estimates_cm)
+  for i, run in names.runs {
+    invariant tree == names.first_tree(i),
+      tree <= all.size,
+      measured == of_kind(section.trees[..tree], true).size
+    invariant credits.size == names.owners.size,
+      every number, credit in credits { credit.owner == names.owners[number] }
+    invariant are_credits(credits, all[..tree], saw, estimates_cm)
+
+    end = tree + run.trees
+    measured_end = measured + section.count_measured(tree, end)
+    (first, last) = (tree - measured, end - measured_end)
+    units = measured_units[measured..measured_end].sum() + estimated_units[first..last].sum()
+    share = Share { trees: run.trees, estimated_heights: last - first, value: Money.units(units) }
+
+    spec before = credits
+    credits[run.owner].share.add(share)
+    proof {
+      measurements.joins(section.trees, 0, tree, end, true)
+      adds_up_run(
+        share, section.trees, tree, end, measured_units, estimated_units, saw, estimates_cm,
+      )
+      has_one_owner(names, section, i)
+      credits_a_run(
+        before, credits, run.owner, share, all, section.trees, tree, end, saw, estimates_cm,
+      )
+    }
+
+    (tree, measured) = (end, measured_end)
+  }
+
+  credits
+}
+
+fn value_measured(section: Measurements, saw: Saw, estimates_cm: [u16]) -> List<Int> {
+  proved require every tree in section.trees { can_cut(tree, saw, estimates_cm) }
+  claim are_values(result, of_kind(section.trees, true), saw, estimates_cm)
+
+  values = saw.values(section.measured_count, i => section.measured(i))
+  prove every i, tree in of_kind(section.trees, true) {
+    values[i] == amount(tree, :hundredths, saw, estimates_cm)
+  } by {
+    values_measured(section.measured(i), tree, saw, estimates_cm)
+  }
+
+  values
+}
+
+fn value_estimated(section: Measurements, saw: Saw, estimates_cm: [u16]) -> List<Int> {
+  proved require every tree in section.trees { can_cut(tree, saw, estimates_cm) }
+  claim are_values(result, of_kind(section.trees, false), saw, estimates_cm)
+
+  values =
+    saw.values(section.estimated_count, i => with_estimate(section.estimated(i), estimates_cm))
+  prove every i, tree in of_kind(section.trees, false) {
+    values[i] == amount(tree, :hundredths, saw, estimates_cm)
+  } by {
+    values_estimated(section.estimated(i), tree, saw, estimates_cm)
+  }
+
+  values
+}
+
+fn look_up_estimated(
+  section: Measurements,
+  grid: Grid,
+  cell_units: [Int],
+  saw: ProofOnly<Saw>,
+  estimates_cm: ProofOnly<List<u16>>,
+) -> List<Int> {
+  proved require are_cell_values(cell_units, grid, saw, estimates_cm)
+  proved require every tree in section.trees { can_cut(tree, saw, estimates_cm) and grid.has(tree) }
+  claim are_values(result, of_kind(section.trees, false), saw, estimates_cm)
+
+  values = List.filled_by(section.estimated_count, i => cell_units[grid.cell(section.estimated(i))])
+  prove every i, tree in of_kind(section.trees, false) {
+    values[i] == amount(tree, :hundredths, saw, estimates_cm)
+  } by {
+    prove grid.cell(section.estimated(i)) == grid.cell(tree)
+    sizes.finds_cell(grid, tree)
+    unfold is_cell_value(values[i], grid.cell(tree), grid, saw, estimates_cm)
+  }
+
+  values
+}
