@@ -30,7 +30,6 @@ pub type Gauge {
   pub readonly taper: Taper,
   formula: Formula,
   pub readonly is_cubic: Bool,  // or simpler
-  steepness: F64,               // no slope of the formula is greater
 
   // By height, what turns the formula's value into a reading for a tree of 1 mm. It's 0 where the
   // floats can't be trusted, which puts every reading in doubt.
@@ -46,9 +45,6 @@ pub fn Gauge.new(taper: Taper, shortest_cm: HeightCm, tallest_cm: HeightCm) -> G
   claim result.taper == taper
 
   formula = formula_of(taper)
-  var steepness = 0.0
-  for power, coefficient in formula { steepness += F64(power) * coefficient.abs() }
-
   var scales = List.filled(max_height_cm + 1, 0.0)
   for height_cm in shortest_cm..tallest_cm + 1 {
     invariant every cm, scale in scales { is_scale_for(scale, formula, taper, cm) }
@@ -57,7 +53,7 @@ pub fn Gauge.new(taper: Taper, shortest_cm: HeightCm, tallest_cm: HeightCm) -> G
   }
 
   is_cubic = taper.coefficients[4] == 0 and taper.coefficients[5] == 0
-  Gauge { taper, formula, is_cubic, steepness, scales }
+  Gauge { taper, formula, is_cubic, scales }
 }
 
 fn formula_of(taper: Taper) -> Formula {
@@ -136,20 +132,6 @@ pub inline fn whole_cm(mm: i32) -> i32 {
 pub inline fn certainty(reading: i32) -> i32 { reading & 0xfffe }
 
 pub inline fn is_in_doubt(reading: i32) -> Bool { certainty(reading) == 0 }
-
-// How much thicker any of these trunks could be, anywhere above a diameter that was rounded down. A
-// formula is only known to narrow from each of 12,000 points to the next, so it could swell between
-// them.
-pub inline fn Gauge.most_swelling_mm<n>(self, scales: [F64; n]) -> Int {
-  factor = 2.0 * @steepness / (per_mm * F64(max_height_cm))
-  var most: i32 = 0
-  for k in 0..n {
-    swelling = if scales[k] == 0.0 { F64.infinity() } else { scales[k] * factor }
-    most = max(most, i32(swelling.to_int_clamped(0, max_reading)))
-  }
-
-  Int(most) + 2
-}
 
 // Equals `cutting.bow_mm`. The exact bow is a whole number of 160,000ths and the float is out by
 // far less than half of one, so adding all but that half rounds it up.

@@ -1,7 +1,9 @@
 // How trunks narrow. A diameter here is an exact fraction until it's rounded down to a millimeter,
 // so rounding error can't move a log across the edge of a price class.
+part proofs/taper
+
 import ./input { Mistake }
-import ./trees { Trunk, breast_height_cm, max_height_cm }
+import ./trees { HeightCm, Trunk, breast_height_cm, max_height_cm }
 
 pub const max_power = 5
 
@@ -10,18 +12,17 @@ pub type Millionths = Int where -1_000_000_000 <= it <= 1_000_000_000
 // The share of a diameter that's bark.
 pub type BarkPermille = Int where 0 <= it <= 500
 
+type Formula = [Millionths; 6]  // by power
 type Coefficient = Decimal(6)
 type TrunkCm = Int where 0 <= it <= max_height_cm
 
 // A trunk's width is proportional to a polynomial in x, which is 0 at the tip and 1 at the ground.
-pub type Taper {
-  pub readonly coefficients: [Millionths; 6],  // by power
-  pub readonly bark_permille: BarkPermille,
-}
+pub type Taper { pub readonly coefficients: Formula, pub readonly bark_permille: BarkPermille }
+  claim narrows(@coefficients)
 
 // Reads a formula such as "2.1x - 2.2x^2 + 1.25x^3".
 pub fn Taper.parse(formula: Str, bark_permille: BarkPermille) -> Taper {
-  var coefficients: [Millionths; 6] = [0; 6], powers = Set<Int>()
+  var coefficients: Formula = [0; 6], powers = Set<Int>()
   for term in formula.replace("-", "+-").trim().trim_prefix("+").split('+') {
     (coefficient, power) = parse_term(term.trim()) else fail Mistake {
       message: "\"{term.trim()}\" isn't a term such as -2.5x^2, with a power up to {max_power} "
@@ -33,9 +34,8 @@ pub fn Taper.parse(formula: Str, bark_permille: BarkPermille) -> Taper {
     coefficients[power] = coefficient
   }
 
-  taper = Taper { coefficients, bark_permille }
-  taper.check_shape()
-  taper
+  check_shape(coefficients)
+  Taper { coefficients, bark_permille }
 }
 
 fn parse_term(term: Str) -> (Millionths, Int)? {
@@ -58,13 +58,19 @@ fn parse_term(term: Str) -> (Millionths, Int)? {
 }
 
 // Tries the formula at each centimeter of the tallest tree.
-fn Taper.check_shape(self) {
-  if @coefficients[0] < 0 {
+fn check_shape(coefficients: Formula) {
+  claim if succeeds { narrows(coefficients) }
+
+  if coefficients[0] < 0 {
     fail Mistake { message: "the trunk is thinner than nothing at its tip" }
   }
 
   for from_tip in 0..max_height_cm {
-    if @width(from_tip + 1, max_height_cm) <= @width(from_tip, max_height_cm) {
+    invariant every k in 0..from_tip { narrows_at(coefficients, k) }
+
+    proof unfold narrows_at(coefficients, from_tip)
+    if width(coefficients, from_tip + 1, max_height_cm)
+        <= width(coefficients, from_tip, max_height_cm) {
       x = F64(from_tip) / F64(max_height_cm)
       fail Mistake { message: "the trunk doesn't narrow toward its tip near x = {x.to_fixed(2)}" }
     }
@@ -73,7 +79,10 @@ fn Taper.check_shape(self) {
 
 // The formula at x = from_tip / height, multiplied by height^5 to make it a whole number.
 pub spec fn Taper.exact_width(self, from_tip: Int, height: Int) -> Int {
-  (a, k, h) = (@coefficients, from_tip, height)
+  polynomial(@coefficients, from_tip, height)
+}
+
+spec fn polynomial(a: Formula, k: Int, h: Int) -> Int {
   a[0] * h * h * h * h * h
     + a[1] * k * h * h * h * h
     + a[2] * k * k * h * h * h
@@ -82,10 +91,10 @@ pub spec fn Taper.exact_width(self, from_tip: Int, height: Int) -> Int {
     + a[5] * k * k * k * k * k
 }
 
-pub fn Taper.width(self, from_tip: TrunkCm, height: TrunkCm) -> i128 {
-  claim result == @exact_width(from_tip, height)
+fn width(a: Formula, from_tip: TrunkCm, height: TrunkCm) -> i128 {
+  claim result == polynomial(a, from_tip, height)
 
-  (a, k, h) = (@coefficients, i128(from_tip), i128(height))
+  (k, h) = (i128(from_tip), i128(height))
   quadratic = (a[5] * k + a[4] * h) * k + a[3] * h * h
   ((quadratic * k + a[2] * h * h * h) * k + a[1] * h * h * h * h) * k + a[0] * h * h * h * h * h
 }
@@ -130,12 +139,79 @@ pub fn Taper.diameter_mm(self, trunk: Trunk, at_cm: Int) -> Int {
   claim @reaches(trunk, at_cm, result) and not @reaches(trunk, at_cm, result + 1)
   claim result == @exact_mm(trunk, at_cm)
 
-  there = @width(trunk.height_cm - at_cm, trunk.height_cm)
-  at_breast = @width(trunk.height_cm - breast_height_cm, trunk.height_cm)
+  there = width(@coefficients, trunk.height_cm - at_cm, trunk.height_cm)
+  at_breast = width(@coefficients, trunk.height_cm - breast_height_cm, trunk.height_cm)
   if at_breast <= 0 {
     panic("a trunk that narrows all the way up has wood at breast height")
   }
 
   wood = trunk.diameter_mm * (1000 - @bark_permille)
   Int((wood * there).floor_div(1000 * at_breast))
+}
+
+// A formula is only known to narrow from each of 12,000 points to the next, so a trunk could swell
+// between them. This is a limit on that, in 65,536ths of its diameter at breast height.
+pub type Swelling = Int where 0 <= it <= unlimited
+
+pub const unlimited = 1 << 40
+
+pub spec fn Taper.swells_within(self, height_cm: Int, swelling: Int) -> Bool {
+  opaque
+
+  claim if swelling >= unlimited { result }
+
+  at_breast = @exact_width(height_cm - breast_height_cm, height_cm)
+  swelling >= unlimited
+    or at_breast > 0
+      and 131_072 * steepness(@coefficients) * fifth_power(height_cm)
+        <= swelling * (max_height_cm * at_breast)
+}
+
+pub fn Taper.most_swelling(self, height_cm: HeightCm) -> Swelling {
+  claim every more in result..unlimited + 1 { @swells_within(height_cm, more) }
+
+  at_breast = width(@coefficients, height_cm - breast_height_cm, height_cm)
+  if at_breast <= 0 { return unlimited }
+  h = i128(height_cm)
+  rise = 131_072 * i128(steepness(@coefficients)) * h * h * h * h * h
+  swelling = Int(min(rise / (max_height_cm * at_breast) + 1, unlimited))
+  prove every more in swelling..unlimited + 1 { @swells_within(height_cm, more) } by {
+    unfold @swells_within(height_cm, more)
+    mul_monotonic(swelling, more, max_height_cm * at_breast)
+  }
+
+  swelling
+}
+
+// No slope of the formula is greater.
+fn steepness(a: Formula) -> Int {
+  a[1].abs() + 2 * a[2].abs() + 3 * a[3].abs() + 4 * a[4].abs() + 5 * a[5].abs()
+}
+
+// Higher up, a trunk is never thicker by more than its swelling allows.
+pub proof fn swells_no_more(
+  taper: Taper,
+  trunk: Trunk,
+  low_cm: Int,
+  high_cm: Int,
+  swelling: Swelling,
+) {
+  require 0 <= low_cm <= high_cm <= trunk.height_cm
+  require swelling < unlimited, taper.swells_within(trunk.height_cm, swelling)
+  claim taper.exact_mm(trunk, high_cm)
+    <= taper.exact_mm(trunk, low_cm) + trunk.diameter_mm * swelling / 65_536 + 1
+
+  (a, h) = (taper.coefficients, trunk.height_cm)
+  unfold taper.swells_within(h, swelling)
+  unfold taper.exact_mm(trunk, low_cm)
+  unfold taper.exact_mm(trunk, high_cm)
+  nearly_narrows(a, h - high_cm, h - low_cm, h)
+  in_millimeters(
+    taper.exact_width(h - high_cm, h),
+    taper.exact_width(h - low_cm, h),
+    taper.exact_width(h - breast_height_cm, h),
+    trunk.diameter_mm,
+    1000 - taper.bark_permille,
+    swelling,
+  )
 }

@@ -50,3 +50,8 @@ test "the largest numbers fit" {
   squat = Trunk { diameter_mm: 10_000, height_cm: 131, bend_mm: 0 }
   expect Taper.parse("x^5", 0).diameter_mm(squat, 0) == 10_000 * 131.pow(5)
 }
+
+test "a cone can swell by next to nothing, and a formula that nearly cancels by any amount" {
+  expect Taper.parse("x", 0).most_swelling(1930) == 12
+  expect Taper.parse("x^5", 0).most_swelling(131) == unlimited
+}

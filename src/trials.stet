@@ -14,8 +14,8 @@ import ./gauge { Gauge }
 import ./patterns { Pattern }
 import ./prices { LengthCm, Money, PriceClass }
 import ./routes { Routes, Step }
-import ./taper { Taper }
-import ./trees { BendMm, DiameterMm, HeightCm, Trunk, max_diameter_cm }
+import ./taper { Swelling, Taper, unlimited }
+import ./trees { BendMm, DiameterMm, HeightCm, Trunk, max_diameter_cm, max_height_cm }
 
 pub const lanes = 96
 const vectors = lanes / 16
@@ -87,6 +87,7 @@ data Choice { step: Size, level: Size, length: Size, to: Size }
 pub type Trials {
   taper: Taper,
   gauge: Gauge,
+  swellings: List<Swelling>,  // by height, for trees that are at least that tall
   kerf_cm: i32,
   routes: Routes,
   levels: List<Level>,
@@ -114,6 +115,7 @@ pub fn Trials.new(
   Trials {
     taper: conditions.taper,
     gauge: Gauge.new(conditions.taper, shortest_cm, tallest_cm),
+    swellings: swellings_of(conditions.taper, shortest_cm, tallest_cm),
     kerf_cm: i32(conditions.kerf_cm),
     choices: routes.choices.map(steps => steps.map(step => Choice {
       step,
@@ -129,6 +131,29 @@ pub fn Trials.new(
       1 << 20,
     ),
     routes,
+  }
+}
+
+fn swellings_of(taper: Taper, shortest_cm: HeightCm, tallest_cm: HeightCm) -> List<Swelling> {
+  claim are_swellings(result, taper, tallest_cm)
+
+  var swellings = List<Swelling>.filled(max_height_cm + 1, unlimited), most: Swelling = 0
+  for height_cm in reverse shortest_cm..tallest_cm + 1 {
+    invariant are_swellings(swellings, taper, tallest_cm)
+    invariant every cm in height_cm..tallest_cm + 1 {
+      every more in most..unlimited + 1 { taper.swells_within(cm, more) }
+    }
+
+    most = max(most, taper.most_swelling(height_cm))
+    swellings[height_cm] = most
+  }
+
+  swellings
+}
+
+spec fn are_swellings(swellings: [Swelling], taper: Taper, tallest_cm: Int) -> Bool {
+  swellings.size == max_height_cm + 1 and every shortest_cm, swelling in swellings {
+    every height_cm in shortest_cm..tallest_cm + 1 { taper.swells_within(height_cm, swelling) }
   }
 }
 
@@ -293,7 +318,8 @@ simd fn Trials.measure(
 
   // No log sells that ends where its tree is this thin, or anywhere above. Raising thinner ends to
   // this keeps the lanes within a window.
-  floor_mm = i32(max(thinnest_mm - 1 - @gauge.most_swelling_mm(scales), -1))
+  swelling_mm = (10 * diameter_cm + 15) * @swellings[shortest_cm] / 65_536 + 1
+  floor_mm = i32(max(thinnest_mm - 1 - swelling_mm, -1))
 
   // The floats take a long time to come through, so a few levels are read before any is looked at.
   var readings: [Row; levels_at_once] = [[0; lanes]; levels_at_once]
