@@ -118,6 +118,14 @@ pub spec fn Gauge.reading(self, trunk: Trunk, at_cm: Int) -> i32 {
   reading
 }
 
+pub inline fn Gauge.is_in_doubt_at(self, trunk: Trunk, at_cm: Int) -> Bool {
+  claim if 0 <= at_cm <= trunk.height_cm { result == is_in_doubt(@reading(trunk, at_cm)) }
+
+  proof unfold @reading(trunk, at_cm)
+  scale = @scale(trunk.diameter_mm, trunk.height_cm)
+  is_in_doubt(@read(scale, 1.0 / F64(trunk.height_cm), F64(at_cm), @is_cubic))
+}
+
 // The diameter rounded down, unless the reading is in doubt.
 pub inline fn whole_mm(reading: i32) -> i32 { reading >> fraction_bits }
 

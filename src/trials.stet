@@ -8,11 +8,13 @@
 // one below them wouldn't. Each of those is charged to the last such log below it. That depends
 // only on the steps between the two, so all the patterns that have those steps share the one
 // account.
+part proofs/trials
+
 import masks
-import ./cutting { Conditions }
+import ./cutting { Conditions, class_at }
 import ./gauge { Gauge }
 import ./patterns { Pattern }
-import ./prices { LengthCm, Money, PriceClass }
+import ./prices as pricing { LengthCm, Money, PriceClass }
 import ./routes { Routes, Step }
 import ./taper { Swelling, Taper, unlimited }
 import ./trees { BendMm, DiameterMm, HeightCm, Trunk, max_diameter_cm, max_height_cm }
@@ -51,21 +53,54 @@ pub inline fn diameter_of(stem: Stem, diameter_cm: Size) -> Int {
 pub inline fn height_of(stem: Stem) -> u32 { (stem >> 14) & 0x3fff }
 pub inline fn bend_of(stem: Stem) -> u32 { (stem >> 4) & 0x3ff }
 
+pub fn trunk_of(stem: Stem, diameter_cm: Size) -> Trunk {
+  claim result == trunk_in(stem, diameter_cm)
+
+  Trunk {
+    diameter_mm: diameter_of(stem, diameter_cm),
+    height_cm: Int(height_of(stem)),
+    bend_mm: Int(bend_of(stem)),
+  }
+}
+
 // The diameters that a window can hold, which begin below 0 since a bow can exceed a thin end.
 const least_cm = -window_cm
 const table_size = max_diameter_cm + 1 - least_cm
 
 // A length's prices in hundredths, by the usable diameter in whole centimeters from `least_cm`.
-data Length { cm: LengthCm, thinnest_mm: Int, prices: [i32; table_size] }
-
-fn Length.new(cm: LengthCm, classes: [PriceClass]) -> Length {
-  var table = [unsold; table_size], thinnest_cm = max_diameter_cm
-  for class in classes.sorted_by(class => class.diameter_cm) {
-    table[class.diameter_cm - least_cm..].fill(i32(class.price.units))
-    thinnest_cm = min(thinnest_cm, class.diameter_cm)
+type Length { cm: LengthCm, thinnest_mm: Int, highest: i32, prices: [i32; table_size] }
+  claim @thinnest_mm >= 10, @thinnest_mm % 10 == 0
+  claim every i, price in @prices {
+    if 10 * (i + least_cm) < @thinnest_mm { price == unsold } else { 0 <= price <= @highest }
   }
 
-  Length { cm, thinnest_mm: 10 * thinnest_cm, prices: table }
+fn Length.new(cm: LengthCm, classes: [PriceClass]) -> Length {
+  claim result.cm == cm and result.has(classes)
+
+  thinnest = classes.min_by(class => class.diameter_cm)
+    else panic("a pattern's lengths are in the price list")
+  dearest = classes.max_by(class => class.price) else thinnest
+  var table = [unsold; table_size]
+  for i in 0..table_size {
+    invariant every j in 0..i {
+      table[j] == price_of(pricing.class_for(classes, j + least_cm))
+    }
+
+    class = pricing.class_of(classes, 10 * (i + least_cm))
+    table[i] = if class is some(found) { i32(found.price.units) } else { unsold }
+  }
+
+  Length {
+    cm,
+    thinnest_mm: 10 * thinnest.diameter_cm,
+    highest: i32(dearest.price.units),
+    prices: table,
+  }
+}
+
+// The price of a log whose thin end is this thick once its bow is taken off.
+spec fn Length.price(self, usable_mm: Int) -> Int {
+  @prices[max(0, min(usable_mm / 10, max_diameter_cm)) - least_cm]
 }
 
 // A height at which some steps end. They and all the steps below them are the first `steps` steps,
@@ -85,7 +120,8 @@ fn levels_of(steps: [Step]) -> List<Level> {
 data Choice { step: Size, level: Size, length: Size, to: Size }
 
 pub type Trials {
-  taper: Taper,
+  conditions: Conditions,
+  tallest_cm: HeightCm,
   gauge: Gauge,
   swellings: List<Swelling>,  // by height, for trees that are at least that tall
   kerf_cm: i32,
@@ -96,6 +132,12 @@ pub type Trials {
   is_cheap: Bool,      // whether 32 bits hold the value of any tree, and of a log from each vector
   rows_per_sum: Size,  // how many rows a lane can add up, at a log from each vector
 }
+  where every i in 0..levels.size {
+    levels[i].end_cm > 0 and (i == 0 or levels[i].end_cm > levels[i - 1].end_cm)
+  }
+  claim @gauge.taper == @conditions.taper, @kerf_cm == @conditions.kerf_cm
+  claim are_swellings(@swellings, @conditions.taper, @tallest_cm)
+  claim every length in @lengths { length.has(@conditions.price_list.classes(length.cm)) }
 
 // What some trees would earn by each pattern, and if each were cut by its own best one.
 pub data Earnings { by_pattern: List<Money>, best_of_each: Money }
@@ -113,7 +155,8 @@ pub fn Trials.new(
   highest = max(conditions.price_list.highest_price().units, 1)
   is_cheap = max(most_logs, vectors) * highest <= i32.max_value()
   Trials {
-    taper: conditions.taper,
+    conditions,
+    tallest_cm,
     gauge: Gauge.new(conditions.taper, shortest_cm, tallest_cm),
     swellings: swellings_of(conditions.taper, shortest_cm, tallest_cm),
     kerf_cm: i32(conditions.kerf_cm),
@@ -184,9 +227,12 @@ Int is Purse {
 }
 
 // A number of millimeters for each lane, and bounds on them all.
-data Spread { mm: Row = [0; lanes], least: i32 = 0, most: i32 = 0 }
+type Spread { mm: Row = [0; lanes], least: i32 = 0, most: i32 = 0 }
+  claim every k in 0..lanes { @least <= @mm[k] <= @most }
 
 inline fn Spread.set(edit self, mm: Row) {
+  claim @mm == mm
+
   var least = i32.max_value(), most: i32 = 0
   for k in 0..lanes { least = min(least, mm[k]) }
   for k in 0..lanes { most = max(most, mm[k]) }
@@ -289,12 +335,106 @@ simd fn Trials.measure(
 ) -> Size {
   require 0 < stems.size <= lanes
 
+  // Each tree's log gets the price that exact cutting gives it, and none above those levels sells.
+  claim if @can_try(stems, diameter_cm) {
+    every k, stem in stems {
+      every i, length in @lengths {
+        every n, level in @levels {
+          price_of(
+            class_at(trunk_in(stem, diameter_cm), level.end_cm - length.cm, length.cm, @conditions)
+          ) == if n < result { length.price(thin_ends[n].mm[k] - bows[i].mm[k]) } else { unsold }
+        }
+      }
+    }
+  }
+
   var row = [stems[stems.size - 1]; lanes]
   if stems.size == lanes {
     for k in 0..lanes { row[k] = stems[k] }
   } else {
     row[..stems.size].copy_from(stems)
   }
+
+  prove every k in 0..lanes { row[k] == stems[min(k, stems.size - 1)] }
+  thinnest_mm = @measure_bows(row, edit bows)
+  live_levels = @measure_thin_ends(diameter_cm, row, thinnest_mm, edit thin_ends)
+  prove if @can_try(stems, diameter_cm) {
+    every k, stem in stems {
+      every i, length in @lengths {
+        every n, level in @levels {
+          price_of(
+            class_at(trunk_in(stem, diameter_cm), level.end_cm - length.cm, length.cm, @conditions)
+          )
+            == if n < live_levels {
+              length.price(thin_ends[n].mm[k] - bows[i].mm[k])
+            } else {
+              unsold
+            }
+        }
+      }
+    }
+  } by {
+    prove @can_try(row, diameter_cm)
+    prices_exactly(self, row, diameter_cm, thinnest_mm, bows, thin_ends, live_levels)
+  }
+
+  live_levels
+}
+
+// Returns the thinnest that any log's thin end could be, and still sell.
+inline fn Trials.measure_bows(self, row: [Stem; lanes], edit bows: [Spread]) -> Int {
+  claim result <= ample_mm, bows.size >= @lengths.size
+  claim every i, length in @lengths { are_bows(bows[i].mm, row, length, result) }
+
+  var thinnest_mm = ample_mm
+  for i, length in @lengths {
+    invariant thinnest_mm <= ample_mm, i <= bows.size
+    invariant every j in 0..i { are_bows(bows[j].mm, row, @lengths[j], thinnest_mm) }
+
+    bows[i].set(bows_of(row, length.cm))
+    thinnest_mm = min(thinnest_mm, Int(bows[i].least) + length.thinnest_mm)
+  }
+
+  thinnest_mm
+}
+
+inline fn bows_of(row: [Stem; lanes], length_cm: LengthCm) -> Row {
+  claim every k in 0..lanes {
+    if bend_of(row[k]) <= 1000 { result[k] == cutting.bow_mm(Int(bend_of(row[k])), length_cm) }
+  }
+
+  var bows: Row = [0; lanes]
+  squared = F64(i32(length_cm * length_cm))
+  for k in 0..lanes {
+    invariant every j in 0..k {
+      if bend_of(row[j]) <= 1000 { bows[j] == cutting.bow_mm(Int(bend_of(row[j])), length_cm) }
+    }
+
+    proof if bend_of(row[k]) <= 1000 {
+      gauge.bow_is_exact(Int(bend_of(row[k])), length_cm, i32(length_cm * length_cm))
+    }
+
+    bows[k] = gauge.bow_mm(gauge.float_of(i32(bend_of(row[k]))), squared)
+  }
+
+  bows
+}
+
+// Returns how many levels it has measured. Above those, every tree is under `thinnest_mm`.
+inline fn Trials.measure_thin_ends(
+  self,
+  diameter_cm: Size,
+  row: [Stem; lanes],
+  thinnest_mm: Int,
+  edit thin_ends: [Spread],
+) -> Size {
+  proved require thinnest_mm <= ample_mm
+  claim result <= @levels.size, result <= thin_ends.size
+  claim if @can_try(row, diameter_cm) {
+    @has_thin_ends(thin_ends, result, row, diameter_cm, thinnest_mm)
+  }
+
+  claim if @can_try(row, diameter_cm) { @are_too_thin(result, row, diameter_cm, thinnest_mm) }
 
   var heights: Row = [0; lanes], inverses = [0.0; lanes], scales = [0.0; lanes]
   for k in 0..lanes { heights[k] = i32(height_of(row[k])) }
@@ -303,62 +443,170 @@ simd fn Trials.measure(
     scales[k] = @gauge.scale(diameter_of(stem, diameter_cm), Int(height_of(stem)))
   }
 
-  var thinnest_mm = ample_mm, shortest_cm = i32.max_value()
+  var shortest_cm = i32.max_value()
   for k in 0..lanes { shortest_cm = min(shortest_cm, heights[k]) }
-  for i, length in @lengths {
-    var bow: Row = [0; lanes]
-    squared = F64(length.cm * length.cm)
-    for k in 0..lanes {
-      bow[k] = gauge.bow_mm(gauge.float_of(i32(bend_of(row[k]))), squared)
-    }
-
-    bows[i].set(bow)
-    thinnest_mm = min(thinnest_mm, Int(bows[i].least) + length.thinnest_mm)
+  prove every k in 0..lanes { shortest_cm <= heights[k] == height_of(row[k]) }
+  prove if @can_try(row, diameter_cm) { @are_ready(row, diameter_cm, scales, inverses) } by {
+    unfold @are_ready(row, diameter_cm, scales, inverses)
   }
 
   // No log sells that ends where its tree is this thin, or anywhere above. Raising thinner ends to
   // this keeps the lanes within a window.
-  swelling_mm = (10 * diameter_cm + 15) * @swellings[shortest_cm] / 65_536 + 1
-  floor_mm = i32(max(thinnest_mm - 1 - swelling_mm, -1))
+  hopeless_mm = thinnest_mm - 2 - (10 * diameter_cm + 15) * @swellings[shortest_cm] / 65_536
+  floor_mm = i32(max(hopeless_mm, 0))
+  proof mul_nonnegative(10 * diameter_cm + 15, @swellings[shortest_cm])
+  prove floor_mm < max(thinnest_mm, 1)
 
   // The floats take a long time to come through, so a few levels are read before any is looked at.
-  var readings: [Row; levels_at_once] = [[0; lanes]; levels_at_once]
-  for first in 0..@levels.size by levels_at_once {
+  var readings: [Row; levels_at_once] = [[0; lanes]; levels_at_once], first: Size = 0
+  while first < @levels.size {
+    invariant first <= @levels.size, first <= thin_ends.size
+    invariant if @can_try(row, diameter_cm) {
+      @has_thin_ends(thin_ends, first, row, diameter_cm, thinnest_mm)
+    }
+
     group = @levels[first..].first_items(levels_at_once)
     for i, level in group {
-      at_cm = F64(level.end_cm)
-      if @gauge.is_cubic {
-        for k in 0..lanes {
-          readings[i][k] = @gauge.read(scales[k], inverses[k], at_cm, true)
+      invariant if @can_try(row, diameter_cm) {
+        every j in 0..i {
+          @are_readings(readings[j], row, diameter_cm, group[j].end_cm)
         }
-      } else {
-        for k in 0..lanes {
-          readings[i][k] = @gauge.read(scales[k], inverses[k], at_cm, false)
-        }
+      }
+
+      readings[i] = @read_row(scales, inverses, level.end_cm)
+      proof if @can_try(row, diameter_cm) {
+        reads_row(self, readings[i], row, diameter_cm, scales, inverses, level.end_cm)
       }
     }
 
     for i, level in group {
-      var found = copy readings[i], mm: Row = [0; lanes]
-      needed_cm = level.end_cm + @kerf_cm
-      if needed_cm > shortest_cm {
-        for k in 0..lanes {
-          found[k] = if needed_cm <= heights[k] { found[k] } else { gauge.no_wood }
-        }
+      invariant first + i <= thin_ends.size
+      invariant if @can_try(row, diameter_cm) {
+        @has_thin_ends(thin_ends, first + i, row, diameter_cm, thinnest_mm)
       }
 
       edit thin = thin_ends[first + i]
-      for k in 0..lanes { mm[k] = max(gauge.whole_mm(found[k]), floor_mm) }
-      thin.set(mm)
-      if any_lane(k => gauge.certainty(found[k]), least => least == 0) {
-        @settle(diameter_cm, row, level.end_cm, floor_mm, edit thin)
+      @round_down(
+        diameter_cm,
+        row,
+        heights,
+        shortest_cm,
+        readings[i],
+        level.end_cm,
+        floor_mm,
+        edit thin,
+      )
+      prove if @can_try(row, diameter_cm) {
+        every k in 0..lanes {
+          @is_as_good(thin.mm[k], trunk_in(row[k], diameter_cm), level.end_cm, thinnest_mm)
+        }
       }
 
-      if thin.most <= floor_mm { return first + i }
+      if thin.most <= hopeless_mm {
+        proof if @can_try(row, diameter_cm) {
+          stops_safely(
+            self,
+            first + i,
+            row,
+            diameter_cm,
+            thinnest_mm,
+            shortest_cm,
+            floor_mm,
+            thin.mm,
+          )
+        }
+
+        return first + i
+      }
     }
+
+    first += group.size
   }
 
   @levels.size
+}
+
+inline fn Trials.read_row(self, scales: [F64; lanes], inverses: [F64; lanes], end_cm: i32) -> Row {
+  claim every k in 0..lanes {
+    result[k] == @gauge.read(scales[k], inverses[k], F64(end_cm), @gauge.is_cubic)
+  }
+
+  var readings: Row = [0; lanes]
+  if @gauge.is_cubic {
+    for k in 0..lanes {
+      readings[k] = @gauge.read(scales[k], inverses[k], F64(end_cm), true)
+    }
+  } else {
+    for k in 0..lanes {
+      readings[k] = @gauge.read(scales[k], inverses[k], F64(end_cm), false)
+    }
+  }
+
+  readings
+}
+
+// Turns a level's readings into whole millimeters.
+inline fn Trials.round_down(
+  self,
+  diameter_cm: Size,
+  row: [Stem; lanes],
+  heights: Row,
+  shortest_cm: i32,
+  readings: Row,
+  end_cm: i32,
+  floor_mm: i32,
+  edit thin: Spread,
+) {
+  proved require floor_mm >= 0,
+    end_cm >= 0,
+    every k in 0..lanes { shortest_cm <= heights[k] == height_of(row[k]) }
+  claim if @can_try(row, diameter_cm) and @are_readings(readings, row, diameter_cm, end_cm) {
+    every k in 0..lanes {
+      thin.mm[k] == @thin_end(trunk_in(row[k], diameter_cm), end_cm, floor_mm)
+    }
+  }
+
+  var found = readings, mm: Row = [0; lanes]
+  needed_cm = end_cm + @kerf_cm
+  if needed_cm > shortest_cm {
+    for k in 0..lanes {
+      found[k] = if needed_cm <= heights[k] { found[k] } else { gauge.no_wood }
+    }
+  }
+
+  prove every k in 0..lanes {
+    found[k] == if needed_cm <= heights[k] { readings[k] } else { gauge.no_wood }
+  }
+
+  for k in 0..lanes { mm[k] = max(gauge.whole_mm(found[k]), floor_mm) }
+  prove if @can_try(row, diameter_cm) and @are_readings(readings, row, diameter_cm, end_cm) {
+    every k in 0..lanes {
+      gauge.is_in_doubt(found[k])
+        or mm[k] == @thin_end(trunk_in(row[k], diameter_cm), end_cm, floor_mm)
+    }
+  }
+
+  thin.set(mm)
+  if has_doubt(found) { @settle(diameter_cm, row, end_cm, floor_mm, edit thin) }
+}
+
+inline fn has_doubt(readings: Row) -> Bool {
+  claim result or every k in 0..lanes { not gauge.is_in_doubt(readings[k]) }
+
+  var least = [i32(0); 16]
+  for k in 0..16 { least[k] = gauge.certainty(readings[k]) }
+  for part in 1..vectors {
+    invariant every k in 0..16 { least[k] >= 0 }
+    invariant every j in 0..16 * part { least[j % 16] <= gauge.certainty(readings[j]) }
+
+    for k in 0..16 {
+      least[k] = min(least[k], gauge.certainty(readings[16 * part + k]))
+    }
+  }
+
+  doubts = masks.bitmask_x16(k => least[k] == 0)
+  prove doubts != 0 or every k in 0..16 { least[k] > 0 }
+  doubts != 0
 }
 
 // Folds the lanes down to one vector by their least values, and tests those.
@@ -376,29 +624,51 @@ inline fn any_lane<T: Ordered + Plain>(value: fn(Int) -> T, test: fn(T) -> Bool)
 fn Trials.settle(
   self,
   diameter_cm: Size,
-  stems: [Stem],
+  row: [Stem; lanes],
   at_cm: Int,
   floor_mm: i32,
   edit thin: Spread,
 ) {
-  for k, stem in stems {
-    trunk = Trunk {
-      diameter_mm: diameter_of(stem, diameter_cm),
-      height_cm: Int(height_of(stem)),
-      bend_mm: Int(bend_of(stem)),
-    }
-
-    scale = @gauge.scale(trunk.diameter_mm, trunk.height_cm)
-    reading = @gauge.read(scale, 1.0 / F64(trunk.height_cm), F64(at_cm), false)
-    if at_cm + @kerf_cm <= trunk.height_cm and gauge.is_in_doubt(reading) {
-      thin.mm[k] = i32(@taper.diameter_mm(trunk, at_cm).clamp(floor_mm, ample_mm))
+  proved require at_cm >= 0
+  claim if @can_try(row, diameter_cm) {
+    every k in 0..lanes {
+      trunk = trunk_in(row[k], diameter_cm)
+      thin.mm[k]
+        == if @needs_settling(trunk, at_cm) {
+          @thin_end(trunk, at_cm, floor_mm)
+        } else {
+          Int((old thin).mm[k])
+        }
     }
   }
 
-  thin.set(thin.mm)
+  var mm = copy thin.mm
+  for k, stem in row {
+    invariant every j in k..lanes { mm[j] == thin.mm[j] }
+    invariant if @can_try(row, diameter_cm) {
+      every j in 0..k {
+        each = trunk_in(row[j], diameter_cm)
+        mm[j]
+          == if @needs_settling(each, at_cm) {
+            @thin_end(each, at_cm, floor_mm)
+          } else {
+            Int(thin.mm[j])
+          }
+      }
+    }
+
+    trunk = trunk_of(stem, diameter_cm)
+    if at_cm + @kerf_cm <= trunk.height_cm and @gauge.is_in_doubt_at(trunk, at_cm) {
+      mm[k] = i32(max(min(@conditions.taper.diameter_mm(trunk, at_cm), ample_mm), floor_mm))
+    }
+  }
+
+  thin.set(mm)
 }
 
 inline fn Length.price_row(self, thin: Spread, bow: Spread) -> Row {
+  claim every k in 0..lanes { result[k] == @price(thin.mm[k] - bow.mm[k]) }
+
   var found: Row = [0; lanes]
   (least_mm, most_mm) =
     (Int(thin.least) - bow.most - 10 * least_cm, Int(thin.most) - bow.least - 10 * least_cm)
@@ -408,12 +678,9 @@ inline fn Length.price_row(self, thin: Spread, bow: Spread) -> Row {
     for k in 0..window_cm { window[k] = @prices[first + k] }
     first_mm = i32(10 * (first + least_cm))
 
-    // The test above puts each difference in 0..160, so nothing here can wrap.
     var places = [u32(0); lanes]
-    for k in 0..lanes {
-      places[k] = (u32.wrap(thin.mm[k] -% bow.mm[k] -% first_mm) *% tenth) >> 28
-    }
-
+    for k in 0..lanes { places[k] = place_of(thin.mm[k], bow.mm[k], first_mm) }
+    prove every k in 0..lanes { places[k] == (thin.mm[k] - bow.mm[k] - first_mm) / 10 }
     for k in 0..lanes { found[k] = window[Int(places[k])] }
   } else {
     found = @price_each(thin.mm, bow.mm)
@@ -422,9 +689,19 @@ inline fn Length.price_row(self, thin: Spread, bow: Spread) -> Row {
   found
 }
 
+// Where a log's price is, in a window that begins at `first_mm`.
+inline fn place_of(thin_mm: i32, bow_mm: i32, first_mm: i32) -> u32 {
+  spec past_mm = thin_mm - bow_mm - first_mm
+  claim if 0 <= past_mm < 10 * window_cm { result == past_mm / 10 }
+
+  (u32.wrap(thin_mm -% bow_mm -% first_mm) *% tenth) >> 28
+}
+
 // Anything too thin lands on 0 cm, which is no class, and anything thicker than the table lands in
 // its highest class.
 simd fn Length.price_each(self, thin_mm: Row, bow_mm: Row) -> Row {
+  claim every k in 0..lanes { result[k] == @price(thin_mm[k] - bow_mm[k]) }
+
   var found: Row = [0; lanes]
   for k in 0..lanes {
     found[k] = gauge.whole_cm((thin_mm[k] - bow_mm[k]).clamp(0, 10 * max_diameter_cm))
