@@ -15,7 +15,7 @@ import ./cutting { Conditions, class_at }
 import ./gauge { Gauge }
 import ./patterns { Pattern }
 import ./prices as pricing { LengthCm, Money, PriceClass }
-import ./routes { Routes, Step }
+import ./routes { Routes, Step, stump }
 import ./taper { Swelling, Taper, unlimited }
 import ./trees { BendMm, DiameterMm, HeightCm, Trunk, max_diameter_cm, max_height_cm }
 
@@ -69,7 +69,7 @@ const table_size = max_diameter_cm + 1 - least_cm
 
 // A length's prices in hundredths, by the usable diameter in whole centimeters from `least_cm`.
 type Length { cm: LengthCm, thinnest_mm: Int, highest: i32, prices: [i32; table_size] }
-  claim @thinnest_mm >= 10, @thinnest_mm % 10 == 0
+  claim 10 <= @thinnest_mm <= 10 * max_diameter_cm, @thinnest_mm % 10 == 0
   claim every i, price in @prices {
     if 10 * (i + least_cm) < @thinnest_mm { price == unsold } else { 0 <= price <= @highest }
   }
@@ -119,6 +119,12 @@ fn levels_of(steps: [Step]) -> List<Level> {
 // A step as the inner loops need it. Each fork's are together, in the order of its choices.
 data Choice { step: Size, level: Size, length: Size, to: Size }
 
+type HighestPrice = Int where 1 <= it <= i32.max_value()
+
+fn capacity(is_cheap: Bool) -> Int {
+  if is_cheap { Int(i32.max_value()) } else { Int.max_value() }
+}
+
 pub type Trials {
   conditions: Conditions,
   tallest_cm: HeightCm,
@@ -129,12 +135,27 @@ pub type Trials {
   levels: List<Level>,
   choices: List<List<Choice>>,
   lengths: List<Length>,
-  is_cheap: Bool,      // whether 32 bits hold the value of any tree, and of a log from each vector
-  rows_per_sum: Size,  // how many rows a lane can add up, at a log from each vector
+  highest: HighestPrice,
+  ceilings: List<Int>,  // by fork, the most that a tree could earn from there up
+  is_cheap: Bool,       // whether 32 bits hold the value of any tree, and of a log from each vector
+  rows_per_sum: Size,   // how many rows a lane can add up, at a log from each vector
 }
   where every i in 0..levels.size {
     levels[i].end_cm > 0 and (i == 0 or levels[i].end_cm > levels[i - 1].end_cm)
-  }
+  },
+    every _, length in lengths { length.highest <= highest },
+    ceilings.size == choices.size,
+    every _, ceiling in ceilings { 0 <= ceiling <= capacity(is_cheap) },
+    rows_per_sum * vectors * highest <= capacity(is_cheap),
+    every fork, at_fork in choices {
+      every i, choice in at_fork {
+        choice.to < ceilings.size
+          and highest + ceilings[choice.to] <= ceilings[fork]
+          and choice.step < routes.steps.size
+          and routes.steps[choice.step].from == fork
+          and routes.steps[choice.step].choice == i
+      }
+    }
   claim @gauge.taper == @conditions.taper, @kerf_cm == @conditions.kerf_cm
   claim are_swellings(@swellings, @conditions.taper, @tallest_cm)
   claim every length in @lengths { length.has(@conditions.price_list.classes(length.cm)) }
@@ -150,10 +171,14 @@ pub fn Trials.new(
   tallest_cm: HeightCm,
 ) -> Trials {
   routes = Routes.new(patterns, conditions, tallest_cm)
-  most_logs = routes.by_pattern.map(route => route.size).max() else 0
   levels = levels_of(routes.steps)
   highest = max(conditions.price_list.highest_price().units, 1)
-  is_cheap = max(most_logs, vectors) * highest <= i32.max_value()
+  var ceilings = List.filled(routes.choices.size, 0)
+  for step in reverse routes.steps {
+    ceilings[step.from] = max(ceilings[step.from], highest + ceilings[step.to])
+  }
+
+  is_cheap = max(ceilings[stump], vectors * highest) <= i32.max_value()
   Trials {
     conditions,
     tallest_cm,
@@ -168,11 +193,10 @@ pub fn Trials.new(
     })),
     levels,
     lengths: routes.lengths_cm.map(cm => Length.new(cm, conditions.price_list.classes(cm))),
+    highest,
+    ceilings,
     is_cheap,
-    rows_per_sum: min(
-      (if is_cheap { Int(i32.max_value()) } else { Int.max_value() }) / (vectors * highest),
-      1 << 20,
-    ),
+    rows_per_sum: min(capacity(is_cheap) / (vectors * highest), 1 << 20),
     routes,
   }
 }
@@ -200,16 +224,24 @@ spec fn are_swellings(swellings: [Swelling], taper: Taper, tallest_cm: Int) -> B
   }
 }
 
-// A lane for the value of a few logs. None can wrap: `Trials.is_cheap` says which is wide enough,
-// and `Trials.rows_per_sum` how soon a sum is emptied.
+// A lane for the value of a few logs. It has no guards, since each sum is proved not to wrap.
 trait Purse: Plain + Ordered {
+  most() -> Int
   of_price(price: i32) -> Self
+
   plus(self, other: Self) -> Self
+    proved require -Self.most() - 1 <= @units() + other.units() <= Self.most()
+    claim result.units() == @units() + other.units()
+
   minus(self, other: Self) -> Self
+    proved require -Self.most() - 1 <= @units() - other.units() <= Self.most()
+    claim result.units() == @units() - other.units()
+
   units(self) -> Int
 }
 
 i32 is Purse {
+  inline fn most() -> Int { Int(i32.max_value()) }
   inline fn of_price(price: i32) -> i32 { price }
   inline fn plus(self, other: i32) -> i32 { self +% other }
   inline fn minus(self, other: i32) -> i32 { self -% other }
@@ -217,6 +249,8 @@ i32 is Purse {
 }
 
 Int is Purse {
+  inline fn most() -> Int { Int.max_value() }
+
   inline fn of_price(price: i32) -> Int {
     if price < 0 { Int.min_value() } else { Int(price) }
   }
@@ -272,6 +306,8 @@ pub fn Trials.run(self, diameter_cm: Size, batches: [Batch]) -> Earnings {
 }
 
 fn Trials.run_in<P: Purse>(self, diameter_cm: Size, batches: [Batch]) -> Earnings {
+  proved require P.most() == capacity(@is_cheap)
+
   steps = @routes.steps
   nothing = P.of_price(0)
   var tally = Tally<P> {
@@ -285,19 +321,30 @@ fn Trials.run_in<P: Purse>(self, diameter_cm: Size, batches: [Batch]) -> Earning
 
   var earned = List.filled(steps.size, 0)
   for batch in batches {
+    invariant @are_within_ceilings(tally.best), are_at_most(tally.sums, 0)
+
     tally.doublings = batch.doublings
     for rows in batch.stems.chunks(lanes * @rows_per_sum) {
-      for stems in rows.chunks(lanes) {
+      invariant @are_within_ceilings(tally.best), are_at_most(tally.sums, 0)
+
+      for row in 0..rows.size.ceil_div(lanes) {
+        invariant @are_within_ceilings(tally.best),
+          are_at_most(tally.sums, row * vectors * @highest)
+
+        proof mul_monotonic(row + 1, @rows_per_sum, @highest)
+        stems = rows[lanes * row..].first_items(lanes)
         tally.live_levels = @measure(diameter_cm, stems, edit tally.bows, edit tally.thin_ends)
         tally.filled = i32(stems.size)
         if tally.live_levels == 0 { continue }
-        for i in 0..@price_steps(edit tally) { @charge_unsold(tally.missed[i], edit tally) }
+        missed = @price_steps(edit tally, proof_only(row * vectors * @highest))
+        for i in 0..missed { @charge_unsold(tally.missed[i], edit tally) }
       }
 
-      for step, edit sums in tally.sums {
+      for step, sums in tally.sums {
         earned[step] += sums.sum(sum => sum.units()) << batch.doublings
-        sums = [nothing; 16]
       }
+
+      tally.sums.fill([nothing; 16])
     }
   }
 
@@ -711,8 +758,13 @@ simd fn Length.price_each(self, thin_mm: Row, bow_mm: Row) -> Row {
   found
 }
 
-// Returns how many steps it has put in `tally.missed`.
-simd fn Trials.price_steps<P: Purse>(self, edit tally: Tally<P>) -> Size {
+// Returns how many steps it has put in `tally.missed`. No sum so far is more than `so_far`.
+simd fn Trials.price_steps<P: Purse>(self, edit tally: Tally<P>, so_far: ProofOnly<Int>) -> Size {
+  spec next = so_far + vectors * @highest
+  proved require P.most() == capacity(@is_cheap), next <= P.most()
+  proved require @are_within_ceilings(tally.best), are_at_most(tally.sums, so_far)
+  claim @are_within_ceilings(tally.best), are_at_most(tally.sums, next)
+
   nothing = P.of_price(0)
   (live_levels, filled) = (tally.live_levels, tally.filled)
 
@@ -720,32 +772,30 @@ simd fn Trials.price_steps<P: Purse>(self, edit tally: Tally<P>) -> Size {
 
   // A step leads to a later fork, or to the one with no choices, whose values are always 0.
   for fork in reverse 0..@levels[live_levels - 1].forks {
+    invariant @are_within_ceilings(tally.best), @are_summed(tally.sums, fork - 1, 0, so_far)
+
     var best = [nothing; lanes]
-    for choice in @choices[fork] {
+    for i, choice in @choices[fork] {
+      invariant @are_within_ceilings(tally.best), @are_summed(tally.sums, fork, i, so_far)
+      invariant is_within(best, @ceilings[fork])
+
       if choice.level >= live_levels { break }
       (length, thin, bow) =
         (@lengths[choice.length], tally.thin_ends[choice.level], tally.bows[choice.length])
-      found = length.price_row(thin, bow)
+      var prices = length.prices_in<P>(thin, bow)
       above = tally.best[choice.to]
-      var prices = [nothing; lanes]
-      for k in 0..lanes { prices[k] = P.of_price(found[k]) }
-      for k in 0..lanes { best[k] = max(best[k], prices[k].plus(above[k])) }
+      best = better(best, prices, above, proof_only(@highest), proof_only(@ceilings[fork]))
 
       var is_missing_any = false
       if Int(thin.least) - bow.most < length.thinnest_mm {
-        // A lane's worst is negative if its log doesn't sell, but some above it would.
-        is_missing_any =
-          any_lane(k => max(prices[k], nothing.minus(above[k])), worst => worst < nothing)
-        for k in 0..lanes { prices[k] = max(prices[k], nothing) }
+        is_missing_any = is_missing(prices, above)
+        prices = only_sold(prices, proof_only(@highest))
       }
 
+      prove is_within(prices, @highest)
       if filled < lanes { prices = only_first(filled, prices) }
-      var sums = tally.sums[choice.step]
-      for part in 0..vectors {
-        for k in 0..16 { sums[k] = sums[k].plus(prices[16 * part + k]) }
-      }
-
-      tally.sums[choice.step] = sums
+      tally.sums[choice.step] =
+        with_row(tally.sums[choice.step], prices, so_far, proof_only(@highest))
       tally.missed[missed] = choice.step
       missed += Int(is_missing_any)
     }
@@ -753,11 +803,96 @@ simd fn Trials.price_steps<P: Purse>(self, edit tally: Tally<P>) -> Size {
     for k in 0..lanes { tally.best[fork][k] = best[k] }
   }
 
-  tally.best_of_each += total(only_first(filled, tally.best[routes.stump])) << tally.doublings
+  tally.best_of_each += total(only_first(filled, tally.best[stump])) << tally.doublings
   missed
 }
 
+inline fn Length.prices_in<P: Purse>(self, thin: Spread, bow: Spread) -> [P; lanes] {
+  claim every k in 0..lanes { result[k].units() <= max(@highest, -1) }
+  claim if thin.least - bow.most >= @thinnest_mm {
+    every k in 0..lanes { result[k].units() >= 0 }
+  }
+
+  found = @price_row(thin, bow)
+  var prices = [P.of_price(0); lanes]
+  for k in 0..lanes { prices[k] = P.of_price(found[k]) }
+  prices
+}
+
+// Each tree's best value so far, or else that of this log and the best above it.
+inline fn better<P: Purse>(
+  best: [P; lanes],
+  prices: [P; lanes],
+  above: [P; lanes],
+  highest: ProofOnly<Int>,
+  ceiling: ProofOnly<Int>,
+) -> [P; lanes] {
+  proved require ceiling <= P.most(), is_within(best, ceiling), is_within(above, ceiling - highest)
+  proved require every k in 0..lanes { prices[k].units() <= highest }
+  claim is_within(result, ceiling)
+
+  var found = best
+  for k in 0..lanes {
+    invariant is_within(found, ceiling)
+
+    found[k] = max(found[k], prices[k].plus(above[k]))
+  }
+
+  found
+}
+
+// Whether some tree's log doesn't sell, though one above it would.
+inline fn is_missing<P: Purse>(prices: [P; lanes], above: [P; lanes]) -> Bool {
+  proved require is_within(above, P.most())
+
+  nothing = P.of_price(0)
+  var worst = [nothing; lanes]
+  for k in 0..lanes { worst[k] = max(prices[k], nothing.minus(above[k])) }
+  any_lane(k => worst[k], least => least < nothing)
+}
+
+inline fn only_sold<P: Purse>(prices: [P; lanes], highest: ProofOnly<Int>) -> [P; lanes] {
+  proved require highest >= 0, every k in 0..lanes { prices[k].units() <= highest }
+  claim is_within(result, highest)
+
+  var sold = prices
+  for k in 0..lanes { sold[k] = max(prices[k], P.of_price(0)) }
+  sold
+}
+
+inline fn with_row<P: Purse>(
+  sums: [P; 16],
+  prices: [P; lanes],
+  so_far: ProofOnly<Int>,
+  highest: ProofOnly<Int>,
+) -> [P; 16] {
+  proved require is_within(sums, so_far),
+    is_within(prices, highest),
+    so_far + vectors * highest <= P.most()
+  claim is_within(result, so_far + vectors * highest)
+
+  var found = sums
+  for part in 0..vectors {
+    invariant is_within(found, so_far + part * highest)
+
+    proof mul_monotonic(part + 1, vectors, highest)
+    for k in 0..16 {
+      invariant every j in 0..16 {
+        0 <= found[j].units() <= so_far + part * highest + if j < k { highest } else { 0 }
+      }
+
+      found[k] = found[k].plus(prices[16 * part + k])
+    }
+  }
+
+  found
+}
+
 inline fn only_first<P: Purse>(count: i32, values: [P; lanes]) -> [P; lanes] {
+  claim every k in 0..lanes {
+    result[k].units() == if k < count { values[k].units() } else { 0 }
+  }
+
   var row = values
   for k in 0..lanes {
     row[k] = if i32(k) < count { row[k] } else { P.of_price(0) }
@@ -777,6 +912,8 @@ inline fn Trials.prices_of<P: Purse>(self, choice: Choice, tally: Tally<P>) -> R
 }
 
 simd fn Trials.charge_unsold<P: Purse>(self, step: Size, edit tally: Tally<P>) {
+  claim tally.best == (old tally).best and tally.sums == (old tally).sums
+
   choice = @choices[@routes.steps[step].from][@routes.steps[step].choice]
   prices = @prices_of(choice, tally)
   var losers: Row = [0; lanes]
@@ -795,6 +932,8 @@ simd fn Trials.charge<P: Purse>(
   losers: Row,
   edit tally: Tally<P>,
 ) {
+  claim tally.best == (old tally).best and tally.sums == (old tally).sums
+
   if tally.losses[account].further == 0 {
     tally.losses[account].further = tally.losses.size
     tally.losses.grow_by(@choices[fork].size, Loss {})

@@ -1,4 +1,4 @@
-// Why each log in the trials gets the price that exact cutting gives it.
+// Why each log in the trials gets the price that exact cutting gives it, and why no sum wraps.
 part of trials
 
 spec fn price_of(class: PriceClass?) -> Int { class?.price.units else unsold }
@@ -256,5 +256,32 @@ proof fn prices_exactly(
   } by {
     mm = if n < live_levels { Int(thin_ends[n].mm[k]) } else { 0 }
     prices_a_log(trials, length, trunk_in(row[k], diameter_cm), level.end_cm, mm, thinnest_mm)
+  }
+}
+
+spec fn is_within<P: Purse>(values: [P], most: Int) -> Bool {
+  every value in values { 0 <= value.units() <= most }
+}
+
+spec fn are_at_most<P: Purse>(sums: [[P; 16]], most: Int) -> Bool {
+  every row in sums { is_within(row, most) }
+}
+
+spec fn Trials.are_within_ceilings<P: Purse>(self, best: [[P; lanes]]) -> Bool {
+  best.size == @ceilings.size and every fork, row in best { is_within(row, @ceilings[fork]) }
+}
+
+// Whether only the later forks' steps, and this fork's first few, have had another row added.
+spec fn Trials.are_summed<P: Purse>(
+  self,
+  sums: [[P; 16]],
+  fork: Int,
+  choices: Int,
+  so_far: Int,
+) -> Bool {
+  every i, row in sums {
+    is_done = @routes.steps.get(i) is some(step)
+      and (step.from > fork or step.from == fork and step.choice < choices)
+    is_within(row, if is_done { so_far + vectors * @highest } else { so_far })
   }
 }
