@@ -86,6 +86,13 @@ pub fn Survey.appraise(self, max_rules: RuleLimit) -> Appraisal {
     }
   }
 
+  // The report's bands add up to the stand. This is checked on every call.
+  claim if succeeds {
+    result.bands.size == result.plan.rules.size
+      and result.bands.sum(band => band.value.units) == result.proceeds.stand.value.units
+      and result.bands.sum(band => band.trees) == result.proceeds.stand.trees
+  }
+
   if could_overflow(@stand.size(), @conditions.price_list) {
     fail Mistake { message: "at these prices, so many trees could be worth too much to add up" }
   }
@@ -105,7 +112,10 @@ pub fn Survey.appraise(self, max_rules: RuleLimit) -> Appraisal {
   saw = Saw.new(chosen, @patterns, @conditions, extent.shortest_cm, extent.tallest_cm)
   totals = shares.total(@stand, saw, estimates_cm)
   proof same_amounts(self, saw, estimates_cm)
-  if totals.stand.value != chosen.value { panic("the trials and the saw agree") }
+  if totals.stand.value != chosen.value or totals.stand.trees != tried.counts.sum() {
+    panic("the trials and the saw agree")
+  }
+
   Appraisal {
     estimates_cm,
     bands: tried.bands(chosen),
@@ -146,8 +156,38 @@ fn try_patterns(bench: Trials, take by_size: Sizes, estimates_cm: [u16]) -> Trie
 }
 
 fn Tried.bands(self, chosen: Plan) -> List<Band> {
+  require @counts.size == @classes.size
+  claim result.size == chosen.rules.size
+  claim result.sum(band => band.trees) == @counts.sum()
+  claim result.sum(band => band.value.units)
+    == @classes.sum(class => plan.earned(chosen.rules, class))
+
+  // A band has the classes whose diameters are in it.
+  claim every rule, band in result {
+    band.value.units == @classes.sum(class => {
+      if plan.band_in(chosen.rules, class.diameter_cm) == rule {
+        plan.earned(chosen.rules, class)
+      } else {
+        0
+      }
+    })
+  }
+
   var bands = List.filled(chosen.rules.size, Band {})
   for i, class in @classes {
+    invariant bands.size == chosen.rules.size, bands.sum(band => band.trees) == @counts[..i].sum()
+    invariant bands.sum(band => band.value.units)
+      == @classes[..i].sum(each => plan.earned(chosen.rules, each))
+    invariant every index, band in bands {
+      band.value.units == @classes[..i].sum(each => {
+        if plan.band_in(chosen.rules, each.diameter_cm) == index {
+          plan.earned(chosen.rules, each)
+        } else {
+          0
+        }
+      })
+    }
+
     rule = chosen.rule_for(max(10 * class.diameter_cm, 1))
     bands[rule].trees += @counts[i]
     bands[rule].value += class.earnings[chosen.rules[rule].pattern]
