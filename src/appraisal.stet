@@ -107,7 +107,7 @@ pub fn Survey.appraise(self, max_rules: RuleLimit) -> Appraisal {
     ),
   )
 
-  tried = try_patterns(bench, by_size, estimates_cm)
+  tried = try_patterns(bench, @patterns, by_size, estimates_cm)
   chosen = plan.choose(tried.classes, max_rules)
   saw = Saw.new(chosen, @patterns, @conditions, extent.shortest_cm, extent.tallest_cm)
   totals = shares.total(@stand, saw, estimates_cm)
@@ -136,10 +136,28 @@ fn could_overflow(tree_count: Size, price_list: PriceList) -> Bool {
 // best patterns.
 data Tried { classes: List<SizeClass> = [], counts: List<Int> = [], best_of_each: Money = 0 }
 
-fn try_patterns(bench: Trials, take by_size: Sizes, estimates_cm: [u16]) -> Tried {
-  outcomes = parallel.map(by_size.diameters_cm(), diameter_cm => {
+// The saw only checks the patterns that are chosen. So a tree from each of a few classes is also
+// cut exactly by all of them.
+const audited_classes = 4
+
+fn try_patterns(
+  bench: Trials,
+  patterns: [Pattern],
+  take by_size: Sizes,
+  estimates_cm: [u16],
+) -> Tried {
+  diameters_cm = by_size.diameters_cm()
+  (thickest_cm, audit_gap_cm) =
+    (diameters_cm[diameters_cm.size - 1], diameters_cm.size.ceil_div(audited_classes))
+  outcomes = parallel.map(diameters_cm, diameter_cm => {
     batches = by_size.batches(diameter_cm, estimates_cm)
     if batches.is_empty() { return none }
+    stems = batches[0].stems
+    if (thickest_cm - diameter_cm) % audit_gap_cm == 0
+        and not bench.agrees_on(stems[stems.size / 2], diameter_cm, patterns) {
+      panic("the trials agree with exact cutting")
+    }
+
     count = batches.sum(batch => batch.stems.size << batch.doublings)
     some((diameter_cm, count, bench.run(diameter_cm, batches)))
   })

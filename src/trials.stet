@@ -305,6 +305,14 @@ pub fn Trials.run(self, diameter_cm: Size, batches: [Batch]) -> Earnings {
   if @is_cheap { @run_in<i32>(diameter_cm, batches) } else { @run_in<Int>(diameter_cm, batches) }
 }
 
+// Whether trying this one tree gives what exact cutting does, by each of the trials' patterns.
+pub fn Trials.agrees_on(self, stem: Stem, diameter_cm: Size, patterns: [Pattern]) -> Bool {
+  trunk = trunk_of(stem, diameter_cm)
+  exact = patterns.map(pattern => cutting.cut(trunk, pattern, @conditions).value())
+  @run(diameter_cm, [Batch { stems: [stem] }])
+    == Earnings { by_pattern: exact, best_of_each: exact.max() else 0 }
+}
+
 fn Trials.run_in<P: Purse>(self, diameter_cm: Size, batches: [Batch]) -> Earnings {
   proved require P.most() == capacity(@is_cheap)
 

@@ -118,3 +118,52 @@ test "the lanes agree on full rows of similar trees, which may stand for several
     best_of_each: once.best_of_each * (1 << batch.doublings),
   }
 }
+
+test "the audit notices a pattern that's undervalued, even if it isn't the best" {
+  conditions = Conditions { taper: tapers[0], price_list, stump_cm: 20, kerf_cm: 1 }
+  (best, worse) = (Pattern { lengths_cm: [200], repeats_last: true }, Pattern { lengths_cm: [400] })
+  bench = Trials.new([best, worse], conditions, 1930, 1930)
+  expect bench.agrees_on(stem(300, 1930, 5), 30, [best, worse])
+  expect not bench.agrees_on(stem(300, 1930, 5), 30, [best, Pattern { lengths_cm: [400, 200] }])
+}
+
+test "sums are emptied in time, on both sides of the dearest price that 32 bits allow" {
+  // Two rows of the first price fill a lane, and one row of the second does.
+  (price, is_cheap) = each(("1789569.70", true), ("3579139.41", true), ("3579139.42", false))
+  dear = PriceList.parse("length_cm,diameter_cm,price\n400,1,{price}")
+  conditions = Conditions { taper: tapers[0], price_list: dear, stump_cm: 20, kerf_cm: 1 }
+  bench = Trials.new([Pattern { lengths_cm: [400], repeats_last: true }], conditions, 1930, 1930)
+  expect bench.is_cheap == is_cheap
+
+  count = 5 * lanes + 1
+  total = dear.highest_price() * (4 * count)
+  expect bench.run(30, [Batch { stems: List.filled(count, stem(300, 1930, 0)) }])
+    == Earnings { by_pattern: [total], best_of_each: total }
+}
+
+test "the logs above one that doesn't sell are never counted, whichever patterns share them" (
+  kerf_cm: cutting.KerfCm,
+) {
+  // These are all the patterns of three lengths, less a few, so they part and meet again.
+  lengths: List<LengthCm> = [200, 400, 601]
+  var patterns: List<Pattern> = [Pattern { lengths_cm: [300, 200, 50] }]
+  for n in 0..27 {
+    if Sim.below(4) == 0 { continue }
+    lengths_cm = [lengths[n % 3], lengths[n / 3 % 3], lengths[n / 9]].list()
+    patterns.push(Pattern { lengths_cm, repeats_last: n % 5 != 0 })
+  }
+
+  diameter_cm = 8 + Sim.below(25)
+  trunks = List.filled_by(12, _ => Trunk {
+    diameter_mm: 10 * diameter_cm + Sim.below(10),
+    height_cm: 900 + Sim.below(2000),
+    bend_mm: Sim.below(90),
+  })
+
+  expect_same(trunks, patterns, Conditions {
+    taper: tapers[1],
+    price_list: choosy,
+    stump_cm: 20,
+    kerf_cm,
+  })
+}
