@@ -9,6 +9,7 @@ import ./log_lines { Lines, Snippets, Tails }
 import ./measurements { Packed, with_estimate }
 import ./names { Names }
 import ./prices { Money }
+import ./proceeds { Proceeds }
 import ./sizes { Grid }
 import ./stand { HeightSource, Stretch, Tree }
 
@@ -71,17 +72,25 @@ pub fn print(listing: Listing, survey: Survey, appraised: Appraisal) {
         logs_in(stretch, survey, appraised, stock)
       })
     }
-    :owners => {
-      rows = appraised.proceeds.by_owner.map((owner, share) => OwnerRow {
-        owner,
-        trees: share.trees,
-        estimated_heights: share.estimated_heights,
-        proceeds: share.value,
-      })
-
-      io.write_stdout(header<OwnerRow>() + text_of(rows))
-    }
+    :owners => io.write_stdout(header<OwnerRow>() + text_of(owner_rows(appraised.proceeds)))
   }
+}
+
+fn owner_rows(totals: Proceeds) -> List<OwnerRow> {
+  claim result.size == totals.by_owner.size
+  claim every i, entry in totals.by_owner.entry_list() {
+    result[i].owner == entry.key
+      and result[i].trees == entry.value.trees
+      and result[i].estimated_heights == entry.value.estimated_heights
+      and result[i].proceeds == entry.value.value
+  }
+
+  totals.by_owner.map((owner, share) => OwnerRow {
+    owner,
+    trees: share.trees,
+    estimated_heights: share.estimated_heights,
+    proceeds: share.value,
+  })
 }
 
 // All cores make the text, and take turns to write it.
@@ -240,6 +249,10 @@ fn is_written_bare(names: Names, run: Size) -> Bool {
 
 fn tree_row(tree: Tree, survey: Survey, appraised: Appraisal) -> TreeRow {
   claim result.height_cm == tree.trunk.height_cm and result.height_source == tree.height_source
+  claim result.tree == tree.tag and result.owner == tree.owner
+  claim result.diameter_cm.units == tree.trunk.diameter_mm
+  claim result.value.units
+    == cutting.worth(tree.trunk, survey.pattern_for(tree, appraised.plan), survey.conditions)
   claim result.logs_cm + result.saw_cuts_cm + result.stump_cm + result.top_cm == result.height_cm
 
   felled = survey.cut(tree, appraised.plan)
@@ -260,7 +273,17 @@ fn tree_row(tree: Tree, survey: Survey, appraised: Appraisal) -> TreeRow {
 }
 
 fn log_rows(tree: Tree, felled: Cutting) -> List<LogRow> {
-  claim every row in result { row.height_source == tree.height_source }
+  claim result.size == felled.logs.size
+  claim every row in result {
+    row.tree == tree.tag and row.owner == tree.owner and row.height_source == tree.height_source
+  }
+
+  claim every i, row in result {
+    log = felled.logs[i]
+    (row.log, row.start_cm, row.length_cm) == (i + 1, log.start_cm, log.length_cm)
+      and (row.thin_end_cm.units, row.bow_cm.units) == (log.thin_end_mm, log.bow_mm)
+      and (row.class_cm, row.price) == (log.class.diameter_cm, log.class.price)
+  }
 
   List.filled_by(felled.logs.size, i => {
     log = felled.logs[i]
