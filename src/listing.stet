@@ -145,6 +145,8 @@ fn Stock.new(
   appraised: Appraisal,
   trees_per_kind: Size = min_trees_per_kind,
 ) -> Stock {
+  claim result.snippets.are_for(appraised.saw)
+
   snippets = Snippets.new(appraised.saw)
   grid = Grid.new(survey.stand.measurements, trees_per_kind)
     else return Stock { snippets, alike: none }
@@ -167,6 +169,8 @@ inline fn Alike.tails_of(self, tree: Packed) -> [u8] {
 }
 
 fn logs_in(stretch: Stretch, survey: Survey, appraised: Appraisal, stock: Stock) -> List<u8> {
+  proved require stock.snippets.are_for(appraised.saw)
+
   (names, section) =
     (survey.stand.names[stretch.section], survey.stand.measurements[stretch.section])
   first_measured = section.count_measured(0, stretch.first_tree)

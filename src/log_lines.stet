@@ -3,52 +3,121 @@
 // A line is a head, which is its tree's name, and a tail, which depends only on the measurements.
 // So trees that are alike can share their tails. Each piece is copied at a fixed size, and the next
 // one overwrites what it didn't need.
-import ./cutting { Piece }
-import ./measurements { Packed }
+part proofs/tails
+
+import parallel
+import ./cutting { Conditions, sale, start_of }
+import ./measurements { Packed, as_trunk, is_tree }
 import ./names { Names }
+import ./patterns { Pattern }
 import ./prices { Money }
-import ./saw { Felled, Position, Saw, lanes }
+import ./saw as sawing { Felled, Lane, Position, Saw, lanes }
+import ./trees { Trunk }
+
+// The tail of the line for each log that exact cutting gets from the tree.
+pub spec fn tails_for(trunk: Trunk, saw: Saw) -> [List<u8>] {
+  opaque
+  pattern = saw.pattern_for(trunk)
+  range_list(0, count_from(trunk, pattern, 0, saw.conditions))
+    .map(below => tail_for(trunk, pattern, below, saw.conditions))
+}
+
+spec fn tail_for(trunk: Trunk, pattern: Pattern, below: Int, conditions: Conditions) -> [u8] {
+  opaque
+  length_cm = pattern.length_at(below) else return []
+  class = sale(trunk, pattern, below, conditions) else return []
+  start_cm = start_of(pattern, below, conditions)
+  position_text(below + 1, start_cm, length_cm)
+    + centimeters_text(conditions.taper.exact_mm(trunk, start_cm + length_cm))
+    + centimeters_text(cutting.bow_mm(trunk.bend_mm, length_cm))
+    + class_text(class.diameter_cm, class.price.units)
+}
 
 // Up to 31 bytes of text.
-data Snippet { bytes: [u8; 32], size: u8 }
+type Snippet { bytes: [u8; 32], size: u8 } where size < 32
+
+spec fn Snippet.text(self) -> [u8] { @bytes[..@size] }
 
 fn Snippet.of(text: Str) -> Snippet {
+  claim result.text() == text.bytes
+
   var bytes = [u8(0); 32]
-  bytes[..31][..text.size].copy_from(text)
+  bytes[..text.size].copy_from(text)
   Snippet { bytes, size: u8(text.size) }
 }
 
 // Returns where the text ends.
 inline fn Snippet.write(self, edit out: [u8], at: Size) -> Size {
+  claim result <= out.size, out[..result] == (old out)[..at] + @text()
+
   for i in 0..32 { out[at + i] = @bytes[i] }
-  at + Int(@size & 31)
+  at + Int(@size)
 }
 
-fn position_cells(at: Position) -> Text { "{at.number},{at.start_cm},{at.length_cm}," }
-fn centimeters_cell(mm: Int) -> Text { "{mm / 10}.{mm % 10}," }
-fn class_cells(class_cm: Int, price: Money) -> Text { "{class_cm},{price}\n" }
+fn position_cells(at: Position) -> Text {
+  claim result.bytes == position_text(at.number, at.start_cm, at.length_cm)
 
-// The cell for each number of millimeters, with its size in the last byte. The lanes leave anything
-// thicker to exact arithmetic.
-const centimeters = List.filled_by(1 << 14, mm => {
-  text = centimeters_cell(mm)
-  text.bytes.load_le64_padded() | (u64(text.size) << 56)
-})
-
-inline fn write_centimeters(mm: i32, edit out: [u8], at: Size) -> Size {
-  cell = centimeters[mm]
-  out.store_le64(at, cell)
-  at + Int((cell >> 56) & 7)
+  "{at.number},{at.start_cm},{at.length_cm},"
 }
 
-pub type Snippets { positions: List<Snippet>, grades: List<Snippet> }
+fn centimeters_cell(mm: Int) -> Text {
+  claim result.bytes == centimeters_text(mm)
+
+  "{mm / 10}.{mm % 10},"
+}
+
+fn class_cells(class_cm: Int, units: Int) -> Text {
+  claim result.bytes == class_text(class_cm, units)
+
+  "{class_cm},{Money.units(units)}\n"
+}
+
+// Up to 7 bytes of text, with their number in the last byte.
+type Cell = [u8; 8]
+
+spec fn text_in(cell: Cell) -> [u8] { cell[..Int(cell[7] & 7)] }
+
+fn cell_of(text: Str) -> Cell {
+  require text.size < 8
+  claim text_in(result) == text.bytes
+
+  var cell = [u8(0); 8]
+  cell[..text.size].copy_from(text)
+  cell[7] = u8(text.size)
+  cell
+}
+
+inline fn write_cell(cell: Cell, edit out: [u8], at: Size) -> Size {
+  claim result <= out.size, out[..result] == (old out)[..at] + text_in(cell)
+
+  for i in 0..8 { out[at + i] = cell[i] }
+  at + Int(cell[7] & 7)
+}
+
+// The lanes leave anything thicker than this to exact arithmetic.
+const cell_count = 1 << 14
+
+pub type Snippets { positions: List<Snippet>, grades: List<Snippet>, centimeters: List<Cell> }
+  claim every mm, cell in @centimeters { text_in(cell) == centimeters_text(mm) }
+
+pub spec fn Snippets.are_for(self, saw: Saw) -> Bool {
+  @positions.size == saw.positions.size
+    and @grades.size == saw.grades.size
+    and (every i, at in saw.positions {
+      @positions[i].text() == position_text(at.number, at.start_cm, at.length_cm)
+    })
+    and every i, grade in saw.grades {
+      @grades[i].text() == class_text(grade.class_cm, grade.price_units)
+    }
+}
 
 pub fn Snippets.new(saw: Saw) -> Snippets {
+  claim result.are_for(saw)
+
   Snippets {
     positions: saw.positions.map(at => Snippet.of(position_cells(at))),
-    grades: saw.grades.map(
-      grade => Snippet.of(class_cells(grade.class_cm, Money.units(grade.price_units)))
-    ),
+    grades: saw.grades.map(grade => Snippet.of(class_cells(grade.class_cm, grade.price_units))),
+    centimeters: parallel.filled_by(cell_count, mm => cell_of(centimeters_cell(mm))),
   }
 }
 
@@ -62,6 +131,16 @@ const tail_room = 80
 // tail a byte for its size.
 pub type Tails { bytes: List<u8> = [], starts: List<u32> = [] }
 
+// Whether the bytes begin with the tree's tails.
+pub spec fn are_tails(bytes: [u8], trunk: Trunk, saw: Saw) -> Bool {
+  fits(tails_for(trunk, saw)) and packed(tails_for(trunk, saw)).is_prefix_of(bytes)
+}
+
+pub spec fn Tails.has(self, at: Int, trunk: Trunk, saw: Saw) -> Bool {
+  start = @starts.get(at) else return false
+  start <= @bytes.size and are_tails(@bytes[start..], trunk, saw)
+}
+
 // Cuts the trees that `tree_at` gives for `0..count`.
 pub inline fn Tails.of(
   saw: Saw,
@@ -69,23 +148,36 @@ pub inline fn Tails.of(
   count: Size,
   tree_at: fn(Size) -> Packed,
 ) -> Tails {
-  var tails = Tails {}, size: Size = 0
-  tails.starts.reserve_exact(count)
-  if count > 0 {
-    var felled = saw.felled()
-    for first in 0..count by lanes {
-      filled = min(lanes, count - first)
-      saw.cut_row(first, filled, tree_at, edit felled)
-      size = tails.add_row(saw, snippets, felled, filled, size)
-    }
+  proved require snippets.are_for(saw)
+  claim every i in 0..count {
+    if is_tree(tree_at(i), saw.tallest_cm) { result.has(i, as_trunk(tree_at(i)), saw) }
   }
 
+  if count == 0 { return Tails {} }
+  var tails = Tails {}, size: Size = 0, felled = saw.felled(), first: Size = 0
+  spec var done: [Packed] = []
+  tails.starts.reserve_exact(count)
+  while first < count {
+    invariant felled.layers.size == saw.most_logs, done.size == first <= count
+    invariant every i, tree in done { tree == tree_at(i) }
+    invariant size <= tails.bytes.size, holds(tails.bytes[..size], tails.starts, done, saw)
+
+    filled = min(lanes, count - first)
+    saw.cut_row(first, filled, tree_at, edit felled)
+    size = tails.add_row(saw, snippets, felled, filled, size, proof_only(done))
+    prove every i in first..first + filled { felled.trees[i - first] == tree_at(i) }
+    spec done = done + felled.trees[..filled]
+    first += filled
+  }
+
+  spec written = tails.bytes[..size]
   tails.bytes.truncate(size)
   tails.bytes.grow_by(max_tail_bytes, 0)
+  proof has_each(tails, written, done, saw)
   tails
 }
 
-// Writes from `start`, and returns where it ends.
+// Writes from `start`, after the trees that are `done`, and returns where it ends.
 simd fn Tails.add_row(
   edit self,
   saw: Saw,
@@ -93,43 +185,140 @@ simd fn Tails.add_row(
   felled: Felled,
   filled: Size,
   start: Size,
+  done: ProofOnly<List<Packed>>,
 ) -> Size {
   require filled <= lanes
+  proved require snippets.are_for(saw),
+    start <= @bytes.size,
+    holds(@bytes[..start], @starts, done, saw)
+  proved require every k in 0..filled {
+    if is_tree(felled.trees[k], saw.tallest_cm) and (felled.doubts >> k) & 1 == 0 {
+      saw.has_cut(felled, k)
+    }
+  }
+
+  claim result <= @bytes.size, holds(@bytes[..result], @starts, done + felled.trees[..filled], saw)
 
   var at = start
   for k in 0..filled {
-    if (felled.doubts >> k) & 1 == 1 {
-      at = @add_exact(saw.exact_cut(felled.trees[k]).logs, at)
-      continue
-    }
+    invariant at <= @bytes.size, holds(@bytes[..at], @starts, done + felled.trees[..k], saw)
 
-    layers = felled.layers[..felled.counts[k]]
-    needed = at + 1 + layers.size * tail_room
-    if needed > @bytes.size { @bytes.grow_to(needed + 2048, 0) }
+    spec (before, starts_before) = (@bytes[..at], @starts)
     @starts.push(u32(at))
-    @bytes[at] = u8(layers.size)
-    at += 1
-
-    var position = Int(felled.rules[k])
-    for layer in layers {
-      edit tail = @bytes[at..at + tail_room]
-      var end = snippets.positions[position].write(edit tail, 1)
-      end = write_centimeters(layer.thin_end_mm[k], edit tail, end)
-      end = write_centimeters(layer.bow_mm[k], edit tail, end)
-      end = snippets.grades[layer.grade[k]].write(edit tail, end)
-      tail[0] = u8(end - 1)
-      (at, position) = (at + end, position + saw.stride)
+    at = if (felled.doubts >> k) & 1 == 1 {
+      add_exact(saw, felled.trees[k], edit @bytes, at)
+    } else {
+      add_lane(saw, snippets, felled, k, edit @bytes, at)
     }
+
+    proof holds_one_more(
+      before,
+      @bytes[..at],
+      starts_before,
+      done + felled.trees[..k],
+      felled.trees[k],
+      saw,
+    )
+    prove done + felled.trees[..k + 1] == done + felled.trees[..k] + [felled.trees[k]]
   }
 
   at
 }
 
-fn Tails.add_exact(edit self, logs: [Piece], start: Size) -> Size {
-  @starts.push(u32(start))
-  @bytes.truncate(start)
-  @bytes.push(u8(logs.size))
+inline fn add_lane(
+  saw: Saw,
+  snippets: Snippets,
+  felled: Felled,
+  k: Lane,
+  edit bytes: List<u8>,
+  start: Size,
+) -> Size {
+  proved require snippets.are_for(saw), start <= bytes.size
+  claim start <= result <= bytes.size, bytes[..start] == (old bytes)[..start]
+  claim if saw.has_cut(felled, k) {
+    are_tails(bytes[start..result], as_trunk(felled.trees[k]), saw)
+  }
+
+  layers = felled.layers[..felled.counts[k]]
+  needed = start + 1 + layers.size * tail_room
+  if needed > bytes.size { bytes.grow_to(needed + 2048, 0) }
+  bytes[start] = u8(layers.size)
+
+  var at = start + 1, position = Int(felled.rules[k])
+  spec var texts: [List<u8>] = []
+  for below, layer in layers {
+    invariant position == below * saw.stride + felled.rules[k], texts.size == below, fits(texts)
+    invariant start < at <= bytes.size,
+      bytes[..at] == (old bytes)[..start] + [u8(layers.size)] + framed(texts)
+    invariant every i, text in texts { text == lane_text(saw, felled, k, i) }
+
+    spec text = lane_text(saw, felled, k, below)
+    spec before = bytes[..at]
+    size = write_tail(
+      snippets,
+      position,
+      layer.thin_end_mm[k],
+      layer.bow_mm[k],
+      layer.grade[k],
+      edit bytes[at..at + tail_room],
+    )
+    proof unfold lane_text(saw, felled, k, below)
+    prove text.size < 256 and bytes[at..at + size] == frame(text)
+    prove bytes[..at + size] == before + frame(text)
+    (at, position) = (at + size, position + saw.stride)
+    spec texts = texts + [text]
+  }
+
+  proof if saw.has_cut(felled, k) { are_lane_tails(saw, felled, k, texts) }
+  prove bytes[start..at] == packed(texts)
+  at
+}
+
+// Returns how much it wrote.
+inline fn write_tail(
+  snippets: Snippets,
+  position: Int,
+  thin_end_mm: i32,
+  bow_mm: i32,
+  grade: i32,
+  edit tail: [u8],
+) -> Size {
+  claim 0 <= position < snippets.positions.size,
+    0 <= grade < snippets.grades.size,
+    0 < result <= min(tail.size, 256)
+  claim tail[..result] == frame(
+    snippets.positions[position].text()
+      + centimeters_text(thin_end_mm)
+      + centimeters_text(bow_mm)
+      + snippets.grades[grade].text()
+  )
+
+  var end = snippets.positions[position].write(edit tail, 1)
+  end = write_cell(snippets.centimeters[thin_end_mm], edit tail, end)
+  end = write_cell(snippets.centimeters[bow_mm], edit tail, end)
+  end = snippets.grades[grade].write(edit tail, end)
+  tail[0] = u8(end - 1)
+  end
+}
+
+fn add_exact(saw: Saw, tree: Packed, edit bytes: List<u8>, start: Size) -> Size {
+  proved require start <= bytes.size
+  claim start <= result <= bytes.size, bytes[..start] == (old bytes)[..start]
+  claim are_tails(bytes[start..result], as_trunk(tree), saw)
+
+  spec trunk = as_trunk(tree)
+  logs = saw.exact_cut(tree).logs
+  bytes.truncate(start)
+  bytes.push(u8(logs.size))
+  spec var texts: [List<u8>] = []
   for i, log in logs {
+    invariant texts.size == i,
+      fits(texts),
+      bytes == (old bytes)[..start] + [u8(logs.size)] + framed(texts)
+    invariant every below, text in texts {
+      text == tail_for(trunk, saw.pattern_for(trunk), below, saw.conditions)
+    }
+
     tail = position_cells(Position {
       number: i + 1,
       start_cm: log.start_cm,
@@ -137,12 +326,16 @@ fn Tails.add_exact(edit self, logs: [Piece], start: Size) -> Size {
     })
       + centimeters_cell(log.thin_end_mm)
       + centimeters_cell(log.bow_mm)
-      + class_cells(log.class.diameter_cm, log.class.price)
-    @bytes.push(u8(tail.size))
-    @bytes.extend(tail)
+      + class_cells(log.class.diameter_cm, log.class.price.units)
+    bytes.push(u8(tail.size))
+    bytes.extend(tail)
+    proof unfold tail_for(trunk, saw.pattern_for(trunk), i, saw.conditions)
+    spec texts = texts + [tail.bytes]
   }
 
-  @bytes.size
+  proof are_all_tails(saw, tree, texts)
+  prove bytes[start..] == packed(texts)
+  bytes.size
 }
 
 pub fn Tails.shrink_to_fit(edit self) { @bytes.shrink_to_fit() }

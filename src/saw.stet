@@ -13,7 +13,7 @@ import ./trees { HeightCm, Trunk, max_diameter_cm }
 
 pub const lanes = 32
 type Row = [i32; lanes]
-type Lane = Int where 0 <= it < lanes
+pub type Lane = Int where 0 <= it < lanes
 
 // One shuffle looks up something for each lane among this many rules.
 const window_rules = 16
@@ -601,7 +601,17 @@ pub inline fn Saw.cut_row(
 }
 
 pub fn Saw.exact_cut(self, tree: Packed) -> Cutting {
+  spec standing = as_trunk(tree)
+  spec pattern = @pattern_for(standing)
   claim result.value().units == @worth(tree)
+  claim sale(standing, pattern, result.logs.size, @conditions) is none
+  claim every i, log in result.logs {
+    log.class == sale(standing, pattern, i, @conditions)
+      and log.start_cm == start_of(pattern, i, @conditions)
+      and log.length_cm == pattern.length_at(i)
+      and log.thin_end_mm == @conditions.taper.exact_mm(standing, log.start_cm + log.length_cm)
+      and log.bow_mm == cutting.bow_mm(standing.bend_mm, log.length_cm)
+  }
 
   trunk = measurements.trunk_of(tree)
   cutting.cut(trunk, @patterns[@plan.rule_for(trunk.diameter_mm)], @conditions)

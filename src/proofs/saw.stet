@@ -310,7 +310,14 @@ proof fn adds_up(saw: Saw, layers: [Layer], k: Lane, trunk: Trunk, count: Int, d
   unfold cutting.worth_from(trunk, pattern, depth - 1, saw.conditions)
 }
 
-spec fn Saw.is_exact_log(self, trunk: Trunk, below: Int, layer: Layer, k: Lane, rule: Int) -> Bool {
+pub spec fn Saw.is_exact_log(
+  self,
+  trunk: Trunk,
+  below: Int,
+  layer: Layer,
+  k: Lane,
+  rule: Int,
+) -> Bool {
   (pattern, at) = (@pattern_for(trunk), below * @stride + rule)
   length_cm = pattern.length_at(below) else return false
   class = sale(trunk, pattern, below, @conditions) else return false
@@ -325,7 +332,7 @@ spec fn Saw.is_exact_log(self, trunk: Trunk, below: Int, layer: Layer, k: Lane, 
     and is_grade(@grades[layer.grade[k]], class)
 }
 
-proof fn is_exact(saw: Saw, trunk: Trunk, below: Int, layer: Layer, k: Lane, rule: Int) {
+pub proof fn is_exact(saw: Saw, trunk: Trunk, below: Int, layer: Layer, k: Lane, rule: Int) {
   require 0 <= below < saw.most_logs, trunk.height_cm <= saw.tallest_cm
   require rule == saw.plan.rule_for(trunk.diameter_mm)
   require saw.is_log(trunk, below, layer.thin_end_mm[k], layer.bow_mm[k], layer.grade[k])
