@@ -86,6 +86,16 @@ pub fn Survey.appraise(self, max_rules: RuleLimit) -> Appraisal {
     }
   }
 
+  // The saw is the one for this stand and this plan, so the lists can use it.
+  claim if succeeds {
+    shares.can_cut_all(@stand, result.saw, result.estimates_cm)
+      and result.saw.plan == result.plan
+      and identical(result.saw.conditions, @conditions)
+      and every i, rule in result.plan.rules {
+        @patterns.get(rule.pattern) == result.saw.patterns[i]
+      }
+  }
+
   // The report's bands add up to the stand. This is checked on every call.
   claim if succeeds {
     result.bands.size == result.plan.rules.size

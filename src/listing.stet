@@ -2,16 +2,17 @@
 import cores
 import csv
 import io
-import parallel
 import ./appraisal { Appraisal, Survey }
 import ./cutting { Cutting }
-import ./log_lines { Lines, Snippets, Tails }
-import ./measurements { Packed, with_estimate }
+import ./log_lines { Lines }
+import ./measurements { height_of }
 import ./names { Names }
 import ./prices { Money }
 import ./proceeds { Proceeds }
-import ./sizes { Grid }
-import ./stand { HeightSource, Stretch, Tree }
+import ./shares
+import ./stand { HeightSource, Noted, Stretch, Tree }
+import ./stock { Stock }
+import ./trees { Trunk }
 
 pub type Listing = trees | logs | owners
 
@@ -61,13 +62,15 @@ NameRow is csv.Csv
 const stretch_trees = 800
 
 pub fn print(listing: Listing, survey: Survey, appraised: Appraisal) {
+  proved require shares.can_cut_all(survey.stand, appraised.saw, appraised.estimates_cm)
+
   match listing {
     :trees => print_by_stretch(header<TreeRow>(), survey, stretch => {
       trees = survey.stand.trees_in(stretch, appraised.estimates_cm)
       text_of(trees.map(tree => tree_row(tree, survey, appraised))).into_bytes()
     })
     :logs => {
-      stock = Stock.new(survey, appraised)
+      stock = Stock.new(survey.stand, appraised.saw, appraised.estimates_cm)
       print_by_stretch(header<LogRow>(), survey, stretch => {
         logs_in(stretch, survey, appraised, stock)
       })
@@ -129,104 +132,113 @@ fn plain_logs(stretch: Stretch, survey: Survey, appraised: Appraisal) -> Text {
   text_of(trees.flat_map(tree => log_rows(tree, survey.cut(tree, appraised.plan))))
 }
 
-// What all the stretches of a list of logs use.
-data Stock { snippets: Snippets, alike: Alike? }
-
-// The tails for each kind of estimated tree, in parts that are made on all cores.
-data Alike { grid: Grid, parts: List<Tails> }
-
-const part_cells = 1024
-
-// Keeping a kind's tails pays only if several trees use them.
-const min_trees_per_kind = 8
-
-fn Stock.new(
-  survey: Survey,
-  appraised: Appraisal,
-  trees_per_kind: Size = min_trees_per_kind,
-) -> Stock {
-  claim result.snippets.are_for(appraised.saw)
-
-  snippets = Snippets.new(appraised.saw)
-  grid = Grid.new(survey.stand.measurements, trees_per_kind)
-    else return Stock { snippets, alike: none }
-  parts = parallel.filled_by(grid.size.ceil_div(part_cells), part => {
-    first = part_cells * part
-    var tails = Tails.of(appraised.saw, snippets, min(part_cells, grid.size - first), i => {
-      with_estimate(grid.tree(first + i), appraised.estimates_cm)
-    })
-
-    tails.shrink_to_fit()
-    tails
+// The lines for these trees, from exact cutting.
+spec fn exact_lines(trees: [Noted], appraised: Appraisal) -> [u8] {
+  trees.flat_map(noted => {
+    trunk = stand.completed(noted.tree, appraised.estimates_cm)
+    log_lines.lines_for(noted.name, height_of(noted.tree) != 0, trunk, appraised.saw)
   })
-
-  Stock { snippets, alike: Alike { grid, parts } }
-}
-
-inline fn Alike.tails_of(self, tree: Packed) -> [u8] {
-  cell = u64(@grid.cell(tree))
-  @parts[Int(cell / part_cells)].of_tree(Int(cell % part_cells))
 }
 
 fn logs_in(stretch: Stretch, survey: Survey, appraised: Appraisal, stock: Stock) -> List<u8> {
-  proved require stock.snippets.are_for(appraised.saw)
+  proved require survey.stand.has(stretch),
+    stock.is_for(survey.stand, appraised.saw, appraised.estimates_cm)
+  spec are_bare = every run in stretch.first_run..stretch.end_run {
+    is_written_bare(survey.stand.names[stretch.section], run)
+  }
+
+  claim if are_bare {
+    result == exact_lines(survey.stand.noted_in(stretch), appraised)
+  }
 
   (names, section) =
     (survey.stand.names[stretch.section], survey.stand.measurements[stretch.section])
-  first_measured = section.count_measured(0, stretch.first_tree)
-  first_estimated = stretch.first_tree - first_measured
-  measured_count = section.count_measured(stretch.first_tree, stretch.end_tree)
-  estimated_count = stretch.end_tree - stretch.first_tree - measured_count
-
-  measured = Tails.of(
-    appraised.saw,
-    stock.snippets,
-    measured_count,
-    i => section.measured(first_measured + i),
+  (first, size) = (stretch.first_tree, stretch.end_tree - stretch.first_tree)
+  cut = stock.cut(section, first, stretch.end_tree, appraised.saw, appraised.estimates_cm)
+  logs = stock.in_order(
+    cut,
+    section,
+    first,
+    stretch.end_tree,
+    proof_only(appraised.saw),
+    proof_only(appraised.estimates_cm),
   )
-  estimated = Tails.of(
-    appraised.saw,
-    stock.snippets,
-    if stock.alike is none { estimated_count } else { 0 },
-    i => {
-      with_estimate(section.estimated(first_estimated + i), appraised.estimates_cm)
-    },
-  )
-
-  // Each kind is put in its places separately, since which comes next can't be predicted.
-  size = stretch.end_tree - stretch.first_tree
-  var logs = List<[u8]>.filled(size, []), marks = List.filled(size, false)
-  section.each_place(stretch.first_tree, stretch.end_tree, true, (i, place) => {
-    (logs[place], marks[place]) = (measured.of_tree(i), true)
-  })
-
-  section.each_place(stretch.first_tree, stretch.end_tree, false, (i, place) => {
-    logs[place] = if stock.alike is some(alike) {
-      alike.tails_of(section.estimated(first_estimated + i))
-    } else {
-      estimated.of_tree(i)
+  marks = List.filled_by(size, i => section.is_measured(first + i))
+  spec all = survey.stand.noted_in(stretch)
+  spec trunks = all.map(noted => stand.completed(noted.tree, appraised.estimates_cm))
+  prove all.size == size,
+    every i in 0..size {
+      all[i].name == names.listed()[first + i]
+        and marks[i] == (height_of(all[i].tree) != 0)
+        and log_lines.are_tails(logs[i], trunks[i], appraised.saw)
     }
-  })
 
   // Runs that need the writer wait, so that they can share one.
   var lines = Lines.new(expected_bytes: 1 << 19), at: Size = 0
-  var waiting = Stretch { ..stretch, end_run: stretch.first_run, end_tree: stretch.first_tree }
+  var waiting = Stretch { ..stretch, end_run: stretch.first_run, end_tree: first }
   for run in stretch.first_run..stretch.end_run {
+    invariant first + at == names.first_tree(run)
+    invariant if are_bare {
+      waiting.first_run == waiting.end_run
+        and at <= size
+        and lines.text() == exact_lines(all[..at], appraised)
+    }
+
     end = at + names.runs[run].trees
     if is_written_bare(names, run) {
       if waiting.first_run < waiting.end_run {
         lines.add_text(plain_logs(waiting, survey, appraised))
       }
 
-      lines.add_run(names, run, logs[at..end], marks[at..end])
-      (waiting.first_run, waiting.first_tree) = (run + 1, stretch.first_tree + end)
+      (run_logs, run_marks) = (logs[at..end], marks[at..end])
+      lines.add_run(
+        stock.snippets,
+        names,
+        run,
+        run_logs,
+        run_marks,
+        proof_only(trunks[at..end]),
+        proof_only(appraised.saw),
+      )
+      proof lists_run(names, run, all, at, run_marks, trunks[at..end], appraised, end - at)
+      (waiting.first_run, waiting.first_tree) = (run + 1, first + end)
     }
 
-    (waiting.end_run, waiting.end_tree, at) = (run + 1, stretch.first_tree + end, end)
+    (waiting.end_run, waiting.end_tree, at) = (run + 1, first + end, end)
   }
 
   if waiting.first_run < waiting.end_run { lines.add_text(plain_logs(waiting, survey, appraised)) }
   lines.finish()
+}
+
+proof fn lists_run(
+  names: Names,
+  run: Size,
+  all: [Noted],
+  at: Int,
+  marks: [Bool],
+  trunks: [Trunk],
+  appraised: Appraisal,
+  count: Int,
+) {
+  decreases count
+  require run < names.runs.size,
+    0 <= at,
+    0 <= count <= min(marks.size, trunks.size),
+    at + count <= all.size
+  require every i in 0..count {
+    names.listed().get(names.first_tree(run) + i) == all[at + i].name
+      and marks[i] == (height_of(all[at + i].tree) != 0)
+      and trunks[i] == stand.completed(all[at + i].tree, appraised.estimates_cm)
+  }
+
+  claim exact_lines(all[..at + count], appraised)
+    == exact_lines(all[..at], appraised)
+      + log_lines.run_lines(names, run, marks, trunks, appraised.saw, count)
+
+  if count > 0 {
+    lists_run(names, run, all, at, marks, trunks, appraised, count - 1)
+  }
 }
 
 // Whether a name, or the start of one, is letters and digits with single marks between them.

@@ -3,12 +3,12 @@
 // A line is a head, which is its tree's name, and a tail, which depends only on the measurements.
 // So trees that are alike can share their tails. Each piece is copied at a fixed size, and the next
 // one overwrites what it didn't need.
-part proofs/tails
+part proofs/tails, proofs/lines
 
 import parallel
 import ./cutting { Conditions, sale, start_of }
 import ./measurements { Packed, as_trunk, is_tree }
-import ./names { Names }
+import ./names as naming { Name, Names, serial_text }
 import ./patterns { Pattern }
 import ./prices { Money }
 import ./saw as sawing { Felled, Lane, Position, Saw, lanes }
@@ -97,8 +97,14 @@ inline fn write_cell(cell: Cell, edit out: [u8], at: Size) -> Size {
 // The lanes leave anything thicker than this to exact arithmetic.
 const cell_count = 1 << 14
 
-pub type Snippets { positions: List<Snippet>, grades: List<Snippet>, centimeters: List<Cell> }
+pub type Snippets {
+  positions: List<Snippet>,
+  grades: List<Snippet>,
+  centimeters: List<Cell>,
+  serials: List<u32>,
+}
   claim every mm, cell in @centimeters { text_in(cell) == centimeters_text(mm) }
+  claim every serial, digits in @serials { are_digits(digits, serial) }
 
 pub spec fn Snippets.are_for(self, saw: Saw) -> Bool {
   @positions.size == saw.positions.size
@@ -118,7 +124,15 @@ pub fn Snippets.new(saw: Saw) -> Snippets {
     positions: saw.positions.map(at => Snippet.of(position_cells(at))),
     grades: saw.grades.map(grade => Snippet.of(class_cells(grade.class_cm, grade.price_units))),
     centimeters: parallel.filled_by(cell_count, mm => cell_of(centimeters_cell(mm))),
+    serials: List.filled_by(1000, serial => digits_of(serial)),
   }
+}
+
+// The three digits of a serial number, with the first in the lowest byte.
+fn digits_of(serial: Size) -> u32 {
+  claim are_digits(result, serial)
+
+  0x30_3030 + u32(serial / 100 % 10) + 256 * u32(serial / 10 % 10) + 65_536 * u32(serial % 10)
 }
 
 // No tail is longer than this, even with a thin end of 19 digits.
@@ -343,22 +357,43 @@ pub fn Tails.shrink_to_fit(edit self) { @bytes.shrink_to_fit() }
 // One tree's tails, followed by spare bytes.
 pub inline fn Tails.of_tree(self, tree: Size) -> [u8] { @bytes[@starts[tree]..] }
 
+// A line for each log that exact cutting gets from the tree, with its name and its height's source.
+pub spec fn lines_for(name: Name, is_measured: Bool, trunk: Trunk, saw: Saw) -> [u8] {
+  opaque
+  with_head(name.tag + after_tag(name.owner, is_measured), tails_for(trunk, saw))
+}
+
+spec fn after_tag(owner: [u8], is_measured: Bool) -> [u8] {
+  [','] + owner + if is_measured { ",measured,".bytes } else { ",estimated,".bytes }
+}
+
+spec fn with_head(head: [u8], tails: [List<u8>]) -> [u8] { tails.flat_map(tail => head + tail) }
+
 // A list that's being written. The bytes past `size` are room for more.
 pub type Lines { bytes: List<u8>, size: Size = 0, heads: List<u8> = [] }
+  claim @size <= @bytes.size
+
+pub spec fn Lines.text(self) -> [u8] { @bytes[..@size] }
 
 pub fn Lines.new(expected_bytes: Size) -> Lines {
+  claim result.text().size == 0
+
   var bytes = List<u8>()
   bytes.reserve_exact(expected_bytes)
   Lines { bytes }
 }
 
 pub fn Lines.finish(take self) -> List<u8> {
+  claim result == @text()
+
   var bytes = take @bytes
   bytes.truncate(@size)
   bytes
 }
 
 pub fn Lines.add_text(edit self, text: [u8]) {
+  claim @text() == (old self).text() + text
+
   @bytes.truncate(@size)
   @bytes.extend(text)
   @size = @bytes.size
@@ -366,31 +401,91 @@ pub fn Lines.add_text(edit self, text: [u8]) {
 
 // Adds a run whose tag and owner need no quotes. `logs` has its trees' tails, and `is_measured`
 // their marks.
-pub simd fn Lines.add_run(edit self, section: Names, run: Size, logs: [[u8]], is_measured: [Bool]) {
-  require logs.size == is_measured.size
+pub simd fn Lines.add_run(
+  edit self,
+  snippets: Snippets,
+  section: Names,
+  run: Size,
+  logs: [[u8]],
+  is_measured: [Bool],
+  trunks: ProofOnly<List<Trunk>>,
+  saw: ProofOnly<Saw>,
+) {
+  require run < section.runs.size,
+    logs.size == section.runs[run].trees,
+    logs.size == is_measured.size
+  proved require trunks.size == logs.size,
+    every i, tails in logs { are_tails(tails, trunks[i], saw) }
+  claim @text() == (old self).text() + run_lines(section, run, is_measured, trunks, saw, logs.size)
 
   // There's a head for an estimated tree, and then one for a measured tree, a letter shorter.
   (prefix, owner, digits) = (section.prefix(run), section.owner(run), Int(section.runs[run].digits))
   long_size = prefix.size + digits + owner.size + ",,estimated,".size
   @heads.grow_to(2 * (long_size + 64), 0)
-  write_head(prefix, digits, owner, ",estimated,", edit @heads[..long_size])
-  write_head(prefix, digits, owner, ",measured,", edit @heads[long_size + 64..])
+  write_head(prefix, digits, owner, false, edit @heads[..long_size + 64])
+  write_head(prefix, digits, owner, true, edit @heads[long_size + 64..][..long_size + 64])
+  prove is_head(@heads[..long_size + 64], prefix.bytes, digits, after_tag(owner.bytes, false))
+  prove is_head(
+    @heads[long_size + 64..][..long_size + 64],
+    prefix.bytes,
+    digits,
+    after_tag(owner.bytes, true),
+  )
 
-  (kept, unused_bits) = (u32.max_value() <<% (8 * digits), 24 - 8 * digits)
-  serials = names.serial_digits[Int(section.runs[run].serial)..][..logs.size]
+  first_serial = Int(section.runs[run].serial)
+  serials = snippets.serials[first_serial..][..logs.size]
   for tails in logs.first_items(trees_ahead) { prefetch(tails) }
   var at = @size
   for i, tails in logs {
+    invariant @size <= at <= @bytes.size
+    invariant @bytes[..at]
+      == (old self).text() + run_lines(section, run, is_measured, trunks, saw, i)
+
     if i + trees_ahead < logs.size { prefetch(logs[i + trees_ahead]) }
 
     // Growing a little at a time brings the bytes into the cache just before they're written.
+    spec before = @bytes[..at]
     needed = at + Int(tails[0]) * (long_size + max_tail_bytes) + 64
     if needed > @bytes.size { @bytes.grow_to(needed + 8192, 0) }
 
     head = @heads[(long_size + 64) * Int(is_measured[i])..][..long_size + 64]
-    serial = (head.load_le32(prefix.size) & kept) | (serials[i] >> unused_bits)
+    serial = with_digits(head.load_le32(prefix.size), serials[i], digits)
     head_size = long_size - Int(is_measured[i])
-    at += write_lines(head, head_size, prefix.size, serial, tails, edit @bytes[at..])
+    spec name = Name {
+      tag: prefix.bytes + serial_text(first_serial + i, digits),
+      owner: owner.bytes,
+    }
+
+    proof {
+      prove is_head(head, prefix.bytes, digits, after_tag(owner.bytes, is_measured[i])) by {
+        cases is_measured[i]
+      }
+
+      fills_gap(
+        head,
+        prefix.bytes,
+        digits,
+        after_tag(owner.bytes, is_measured[i]),
+        first_serial + i,
+        serials[i],
+        serial,
+      )
+      naming.finds_tree(section, run, i)
+      prove section.listed()[section.first_tree(run) + i] == name
+      unfold lines_for(name, is_measured[i], trunks[i], saw)
+    }
+
+    size = write_lines(
+      head,
+      head_size,
+      prefix.size,
+      serial,
+      tails,
+      edit @bytes[at..],
+      proof_only(tails_for(trunks[i], saw)),
+    )
+    prove @bytes[..at + size] == before + lines_for(name, is_measured[i], trunks[i], saw)
+    at += size
   }
 
   @size = at
@@ -403,12 +498,20 @@ inline fn prefetch(tails: [u8]) {
 }
 
 // Leaves a gap for the serial number.
-fn write_head(prefix: Str, digits: Size, owner: Str, source: Str, edit head: [u8]) {
+fn write_head(prefix: Str, digits: Size, owner: Str, is_measured: Bool, edit head: [u8]) {
+  claim is_head(head, prefix.bytes, digits, after_tag(owner.bytes, is_measured))
+
+  source = if is_measured { ",measured," } else { ",estimated," }
   head[..prefix.size].copy_from(prefix)
   head[prefix.size + digits] = ','
   edit rest = head[prefix.size + digits + 1..]
   rest[..owner.size].copy_from(owner)
   rest[owner.size..][..source.size].copy_from(source)
+}
+
+// Puts the last `count` of a serial number's three digits at the start of four bytes.
+inline fn with_digits(word: u32, digits: u32, count: Int) -> u32 {
+  (word & (u32.max_value() <<% (8 * count))) | (digits >> (24 - 8 * count))
 }
 
 // Returns how much it wrote. Nearly every line can be copied in two pieces of a fixed size.
@@ -419,43 +522,87 @@ inline fn write_lines(
   serial: u32,
   tails: [u8],
   edit out: [u8],
+  texts: ProofOnly<List<List<u8>>>,
 ) -> Size {
-  require serial_at < head_size, head_size + 64 <= head.size
+  require serial_at + 4 <= head_size, head_size + 64 <= head.size
+  spec whole = patched(head[..head_size], serial_at, serial)
+  proved require fits(texts), packed(texts).is_prefix_of(tails)
+  claim result <= out.size, out[..result] == with_head(whole, texts)
 
   var at: Size = 0, from: Size = 1, left = Int(tails[0])
   if head_size <= 64 {
     var start = [u8(0); 64]
     for i in 0..64 { start[i] = head[i] }
+    prove start[..head_size] == head[..head_size]
     while left > 0 {
+      invariant 0 <= left <= texts.size, from == 1 + framed(texts[..texts.size - left]).size
+      invariant at <= out.size, out[..at] == with_head(whole, texts[..texts.size - left])
+
       tail = tails[from..from + 33]
       if tail[0] > 32 { break }
-      edit line = out[at..at + 96]
-      for i in 0..64 { line[i] = start[i] }
-      line.store_le32(serial_at, serial)
-      for i in 0..32 { line[head_size + i] = tail[1 + i] }
+      proof finds_frame(tails, texts, texts.size - left)
+      spec before = out[..at]
+      write_short_line(start, head_size, serial_at, serial, tail, edit out[at..at + 96])
+      prove out[..at + head_size + tail[0]] == before + (whole + texts[texts.size - left])
       (at, from, left) = (at + head_size + tail[0], from + 1 + tail[0], left - 1)
     }
   }
 
   if left == 0 { return at }
-  at + write_long_lines(head[..head_size], serial_at, serial, tails[from..], left, edit out[at..])
+  write_long_lines(head[..head_size], serial_at, serial, tails, from, left, edit out, at, texts)
 }
 
+inline fn write_short_line(
+  head: [u8; 64],
+  head_size: Size,
+  serial_at: Size,
+  serial: u32,
+  tail: [u8],
+  edit line: [u8],
+) {
+  proved require serial_at + 4 <= head_size <= 64, tail.size == 33, tail[0] <= 32, line.size == 96
+  claim line[..head_size + tail[0]]
+    == patched(head[..head_size], serial_at, serial) + tail[1..1 + Int(tail[0])]
+
+  for i in 0..64 { line[i] = head[i] }
+  line.store_le32(serial_at, serial)
+  prove line[..head_size] == patched(head[..head_size], serial_at, serial)
+  for i in 0..32 { line[head_size + i] = tail[1 + i] }
+}
+
+// Writes the last `count` lines, whose tails begin at `first`, and returns where they end.
 fn write_long_lines(
   head: [u8],
   serial_at: Size,
   serial: u32,
   tails: [u8],
+  first: Size,
   count: Int,
   edit out: [u8],
+  start: Size,
+  texts: ProofOnly<List<List<u8>>>,
 ) -> Size {
-  var at: Size = 0, rest = tails
-  for _ in 0..count {
-    tail = rest[1..][..rest[0]]
+  require serial_at + 4 <= head.size
+  spec whole = patched(head, serial_at, serial)
+  proved require fits(texts), packed(texts).is_prefix_of(tails), 0 <= count <= texts.size
+  proved require first == 1 + framed(texts[..texts.size - count]).size
+  proved require start <= out.size, out[..start] == with_head(whole, texts[..texts.size - count])
+  claim result <= out.size, out[..result] == with_head(whole, texts)
+
+  var at = start, from = first
+  for i in 0..count {
+    invariant from == 1 + framed(texts[..texts.size - count + i]).size
+    invariant at <= out.size, out[..at] == with_head(whole, texts[..texts.size - count + i])
+
+    proof finds_frame(tails, texts, texts.size - count + i)
+    spec before = out[..at]
+    tail = tails[from + 1..][..tails[from]]
     out[at..][..head.size].copy_from(head)
     out.store_le32(at + serial_at, serial)
+    prove out[at..at + head.size] == whole
     out[at + head.size..][..tail.size].copy_from(tail)
-    (at, rest) = (at + head.size + tail.size, rest[1 + tail.size..])
+    prove out[..at + head.size + tail.size] == before + (whole + tail)
+    (at, from) = (at + head.size + tail.size, from + 1 + tail.size)
   }
 
   at

@@ -366,23 +366,60 @@ pub inline fn with_estimate(tree: Packed, estimates_cm: [u16]) -> Packed {
   with_height(tree, estimates_cm[diameter_of(tree)])
 }
 
-// Visits the measured trees in `from..to`, or else the estimated ones. `handle` gets each one's
-// number among those that it visits, and its distance from `from`.
-pub inline fn Measurements.each_place(
-  self,
-  from: Size,
-  to: Size,
-  are_measured: Bool,
-  handle: fn(Size, Size),
-) {
-  var count: Size = 0
-  for start in from.round_down(64)..to by 64 {
-    var left = if are_measured { @marks[start / 64] } else { ~@marks[start / 64] }
-    left &= u64.max_value() <<% max(from - start, 0)
-    left &= u64.max_value() >> max(start + 64 - to, 0)
+// How far from `from` the measured trees in `from..to` are, or else the estimated ones.
+pub fn Measurements.places(self, from: Size, to: Size, are_measured: Bool) -> List<Size> {
+  require from <= to <= @size()
+  claim are_places(result, @trees[from..to], are_measured)
+
+  spec stretch = @trees[from..to]
+  var places = List<Size>(), start = from
+  places.reserve_exact(to - from)
+  while start < to {
+    invariant from <= start <= to, are_places(places, stretch[..start - from], are_measured)
+
+    size = min(64 - start % 64, to - start)
+    spec row = @trees[start..start + size]
+    word = if are_measured { @marks[start / 64] } else { ~@marks[start / 64] }
+    chosen = (word >> (start % 64)) & (u64.max_value() >> (64 - size))
+    proof shifts(
+      @marks[start / 64],
+      row_of(@trees, start / 64),
+      start % 64,
+      size,
+      are_measured,
+      chosen,
+    )
+    prove row_of(@trees, start / 64)[start % 64..start % 64 + size] == row
+
+    var left = chosen
+    spec var next = 0
     while left != 0 {
-      handle(count, start + left.trailing_zeros() - from)
-      (count, left) = (count + 1, left & (left - 1))
+      invariant 0 <= next <= size, is_left(left, chosen, next)
+      invariant are_places(places, stretch[..start - from + next], are_measured)
+
+      k = left.trailing_zeros()
+      proof visits_next(row, chosen, are_measured, left, next)
+      proof passes_over(places, stretch, start - from + next, start - from + k, are_measured)
+      proof places_next(places, stretch, start - from + k, are_measured)
+      places.push(start - from + k)
+      left &= left - 1
+      spec next = k + 1
     }
+
+    proof visits_all(row, chosen, are_measured, next)
+    proof passes_over(places, stretch, start - from + next, start - from + size, are_measured)
+    start += size
   }
+
+  places
+}
+
+// Whether they're the places of all the trees of one kind, in order.
+pub spec fn are_places(places: [Size], trees: [Packed], are_measured: Bool) -> Bool {
+  kind = of_kind(trees, are_measured)
+  places.size == kind.size
+    and (every i, place in places { place < trees.size and trees[place] == kind[i] })
+    and every place, tree in trees {
+      (height_of(tree) != 0) != are_measured or any found in places { found == place }
+    }
 }

@@ -52,11 +52,14 @@ pub spec fn can_cut(tree: Packed, saw: Saw, estimates_cm: [u16]) -> Bool {
     and is_tree(measurements.with_height(tree, height_cm), saw.tallest_cm)
 }
 
-pub fn total(stand: Stand, saw: Saw, estimates_cm: [u16]) -> Proceeds {
-  proved require every section in stand.measurements {
+pub spec fn can_cut_all(stand: Stand, saw: Saw, estimates_cm: [u16]) -> Bool {
+  every section in stand.measurements {
     every tree in section.trees { can_cut(tree, saw, estimates_cm) }
   }
+}
 
+pub fn total(stand: Stand, saw: Saw, estimates_cm: [u16]) -> Proceeds {
+  proved require can_cut_all(stand, saw, estimates_cm)
   claim every measure: Measure {
     result.stand.amount(measure) == owed(stand.noted(), none, measure, saw, estimates_cm)
   }

@@ -78,6 +78,7 @@ proof fn visits_next(row: [Packed], chosen: u64, are_measured: Bool, left: u64, 
 
   claim from <= k < row.size, is_left(left & (left - 1), chosen, k + 1)
   claim (height_of(row[k]) != 0) == are_measured
+  claim every j in from..k { (height_of(row[j]) != 0) != are_measured }
   claim of_kind(row[..k], are_measured) == of_kind(row[..from], are_measured)
   claim of_kind(row[..k + 1], are_measured) == of_kind(row[..from], are_measured) + [row[k]]
 
@@ -102,6 +103,7 @@ proof fn lowest_bit(word: u64) {
 proof fn visits_all(row: [Packed], chosen: u64, are_measured: Bool, from: Int) {
   require is_word(chosen, row, are_measured), is_left(0, chosen, from), 0 <= from <= row.size
   claim of_kind(row, are_measured) == of_kind(row[..from], are_measured)
+  claim every j in from..row.size { (height_of(row[j]) != 0) != are_measured }
 
   zero_has_no_bits()
   prove every j in from..row.size { (height_of(row[j]) != 0) != are_measured }
@@ -196,4 +198,43 @@ pub proof fn finds_in_kind(trees: [Packed], at: Int) {
 
   kinds_add_up(trees[..at])
   joins(trees, 0, at + 1, trees.size, are_measured)
+}
+
+proof fn shifts(word: u64, row: [Packed], first: Int, size: Int, are_measured: Bool, chosen: u64) {
+  require is_word(word, row, true), 0 <= first, 0 < size, first + size <= row.size
+  require chosen
+    == ((if are_measured { word } else { ~word }) >> first) & (u64.max_value() >> (64 - size))
+  claim is_word(chosen, row[first..first + size], are_measured)
+
+  prove every k in 0..64 {
+    has_bit(chosen, k) == (k < size and has_bit(word, first + k) == are_measured)
+  }
+}
+
+proof fn passes_over(places: [Size], trees: [Packed], from: Int, to: Int, are_measured: Bool) {
+  require 0 <= from <= to <= trees.size, are_places(places, trees[..from], are_measured)
+  require every i in from..to { (height_of(trees[i]) != 0) != are_measured }
+  claim are_places(places, trees[..to], are_measured)
+
+  joins(trees, 0, from, to, are_measured)
+  prove of_kind(trees[from..to], are_measured).size == 0
+}
+
+proof fn places_next(places: [Size], trees: [Packed], at: Size, are_measured: Bool) {
+  require at < trees.size, are_places(places, trees[..at], are_measured)
+  require (height_of(trees[at]) != 0) == are_measured
+  claim are_places(places + [at], trees[..at + 1], are_measured)
+}
+
+// Some trees of one kind are together among all of that kind.
+pub proof fn are_together(trees: [Packed], from: Int, to: Int, are_measured: Bool) {
+  require 0 <= from <= to <= trees.size
+
+  spec first = of_kind(trees[..from], are_measured).size
+  spec part = of_kind(trees[from..to], are_measured)
+  claim first + part.size <= of_kind(trees, are_measured).size
+  claim of_kind(trees, are_measured)[first..first + part.size] == part
+
+  joins(trees, 0, from, to, are_measured)
+  joins(trees, 0, to, trees.size, are_measured)
 }

@@ -1,7 +1,7 @@
 // What the runs stand for.
 part of names
 
-spec fn serial_text(serial: Int, digits: Int) -> [u8] {
+pub spec fn serial_text(serial: Int, digits: Int) -> [u8] {
   if serial < 0 or digits <= 0 { return [] }
   (hundreds, tens, ones) =
     (u8(48 + serial / 100 % 10), u8(48 + serial / 10 % 10), u8(48 + serial % 10))

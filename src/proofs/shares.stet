@@ -40,17 +40,16 @@ spec fn are_cell_values(values: [Int], grid: Grid, saw: Saw, estimates_cm: [u16]
     and every cell, units in values { is_cell_value(units, cell, grid, saw, estimates_cm) }
 }
 
-proof fn values_measured(found: Packed, tree: Packed, saw: Saw, estimates_cm: [u16]) {
+pub proof fn values_measured(found: Packed, tree: Packed, saw: Saw, estimates_cm: [u16]) {
   require height_of(tree) != 0, can_cut(tree, saw, estimates_cm), measurements.is_same(found, tree)
+  claim measurements.as_trunk(found) == stand.completed(tree, estimates_cm)
   claim is_tree(found, saw.tallest_cm),
     saw.worth(found) == amount(tree, :hundredths, saw, estimates_cm)
-
-  prove measurements.as_trunk(found) == measurements.as_trunk(tree)
 
   unfold amount(tree, :hundredths, saw, estimates_cm)
 }
 
-proof fn values_estimated(found: Packed, tree: Packed, saw: Saw, estimates_cm: [u16]) {
+pub proof fn values_estimated(found: Packed, tree: Packed, saw: Saw, estimates_cm: [u16]) {
   require height_of(tree) == 0,
     can_cut(tree, saw, estimates_cm),
     measurements.is_same_but_height(found, tree)
@@ -58,8 +57,7 @@ proof fn values_estimated(found: Packed, tree: Packed, saw: Saw, estimates_cm: [
     is_tree(with_estimate(found, estimates_cm), saw.tallest_cm)
   claim saw.worth(with_estimate(found, estimates_cm))
     == amount(tree, :hundredths, saw, estimates_cm)
-
-  prove measurements.as_trunk(with_estimate(found, estimates_cm))
+  claim measurements.as_trunk(with_estimate(found, estimates_cm))
     == stand.completed(tree, estimates_cm)
 
   unfold amount(tree, :hundredths, saw, estimates_cm)

@@ -1,0 +1,212 @@
+// Gets the tails of the lines for some trees, from what all the stretches of a list of logs share.
+import parallel
+import ./log_lines { Snippets, Tails, are_tails }
+import ./measurements { Measurements, Packed, height_of, of_kind, with_estimate }
+import ./saw { Saw }
+import ./shares { can_cut }
+import ./sizes { Grid }
+import ./stand { Stand, completed }
+
+pub type Stock { pub readonly snippets: Snippets, alike: Alike? }
+
+// The tails for each kind of estimated tree, in parts that are made on all cores.
+data Alike { grid: Grid, parts: List<Tails> }
+
+const part_cells = 1024
+
+// Keeping a kind's tails pays only if several trees use them.
+const min_trees_per_kind = 8
+
+pub spec fn Stock.is_for(self, stand: Stand, saw: Saw, estimates_cm: [u16]) -> Bool {
+  every section in stand.measurements { @suits(section, saw, estimates_cm) }
+}
+
+spec fn Stock.suits(self, section: Measurements, saw: Saw, estimates_cm: [u16]) -> Bool {
+  @snippets.are_for(saw) and every tree in section.trees {
+    can_cut(tree, saw, estimates_cm)
+      and if @alike is some(alike) and height_of(tree) == 0 {
+        alike.has(tree, saw, estimates_cm)
+      } else {
+        true
+      }
+  }
+}
+
+spec fn Alike.has(self, tree: Packed, saw: Saw, estimates_cm: [u16]) -> Bool {
+  cell = @grid.cell(tree)
+  0 <= cell < part_cells * @parts.size
+    and @parts[cell / part_cells].has(cell % part_cells, completed(tree, estimates_cm), saw)
+}
+
+pub fn Stock.new(
+  stand: Stand,
+  saw: Saw,
+  estimates_cm: [u16],
+  trees_per_kind: Size = min_trees_per_kind,
+) -> Stock {
+  proved require shares.can_cut_all(stand, saw, estimates_cm)
+  claim result.is_for(stand, saw, estimates_cm)
+
+  snippets = Snippets.new(saw)
+  grid = Grid.new(stand.measurements, trees_per_kind) else return Stock { snippets, alike: none }
+  parts = parallel.filled_by(
+    grid.size.ceil_div(part_cells),
+    part => cut_part(grid, part, snippets, saw, estimates_cm),
+  )
+  alike = Alike { grid, parts }
+  prove every tree: Packed {
+    if height_of(tree) == 0 and grid.has(tree) and can_cut(tree, saw, estimates_cm) {
+      alike.has(tree, saw, estimates_cm)
+    }
+  } by {
+    sizes.finds_cell(grid, tree)
+  }
+
+  Stock { snippets, alike }
+}
+
+fn cut_part(grid: Grid, part: Size, snippets: Snippets, saw: Saw, estimates_cm: [u16]) -> Tails {
+  proved require snippets.are_for(saw)
+  claim every tree: Packed {
+    if height_of(tree) == 0
+        and grid.has(tree)
+        and can_cut(tree, saw, estimates_cm)
+        and grid.cell(tree) / part_cells == part {
+      result.has(grid.cell(tree) % part_cells, completed(tree, estimates_cm), saw)
+    }
+  }
+
+  first = part_cells * part
+  var tails = Tails.of(saw, snippets, min(part_cells, grid.size - first), i => {
+    with_estimate(grid.tree(first + i), estimates_cm)
+  })
+
+  prove every tree: Packed {
+    if height_of(tree) == 0
+        and grid.has(tree)
+        and can_cut(tree, saw, estimates_cm)
+        and grid.cell(tree) / part_cells == part {
+      tails.has(grid.cell(tree) % part_cells, completed(tree, estimates_cm), saw)
+    }
+  } by {
+    sizes.finds_cell(grid, tree)
+    shares.values_estimated(
+      grid.tree(first + grid.cell(tree) % part_cells),
+      tree,
+      saw,
+      estimates_cm,
+    )
+  }
+
+  tails.shrink_to_fit()
+  tails
+}
+
+// The tails of some trees, apart from those that the stock already has.
+pub type Cut { measured: Tails, estimated: Tails }
+
+spec fn Stock.has_cut(self, cut: Cut, trees: [Packed], saw: Saw, estimates_cm: [u16]) -> Bool {
+  are_all(cut.measured, of_kind(trees, true), saw, estimates_cm)
+    and (@alike is not none or are_all(cut.estimated, of_kind(trees, false), saw, estimates_cm))
+}
+
+spec fn are_all(tails: Tails, trees: [Packed], saw: Saw, estimates_cm: [u16]) -> Bool {
+  every i, tree in trees { tails.has(i, completed(tree, estimates_cm), saw) }
+}
+
+pub fn Stock.cut(
+  self,
+  section: Measurements,
+  from: Size,
+  to: Size,
+  saw: Saw,
+  estimates_cm: [u16],
+) -> Cut {
+  require from <= to <= section.size()
+  proved require @suits(section, saw, estimates_cm)
+  claim @has_cut(result, section.trees[from..to], saw, estimates_cm)
+
+  (first, count) = (section.count_measured(0, from), section.count_measured(from, to))
+  measured = Tails.of(saw, @snippets, count, i => section.measured(first + i))
+  single_count = if @alike is none { to - from - count } else { 0 }
+  estimated = Tails.of(saw, @snippets, single_count, i => {
+    with_estimate(section.estimated(from - first + i), estimates_cm)
+  })
+
+  proof {
+    measurements.kinds_add_up(section.trees[..from])
+    measurements.kinds_add_up(section.trees[from..to])
+    measurements.are_together(section.trees, from, to, true)
+    measurements.are_together(section.trees, from, to, false)
+    prove every i, tree in of_kind(section.trees[from..to], true) {
+      measured.has(i, completed(tree, estimates_cm), saw)
+    } by {
+      prove tree == of_kind(section.trees, true)[first + i]
+      shares.values_measured(section.measured(first + i), tree, saw, estimates_cm)
+    }
+
+    prove every i, tree in of_kind(section.trees[from..to], false) {
+      if @alike is none { estimated.has(i, completed(tree, estimates_cm), saw) }
+    } by {
+      prove tree == of_kind(section.trees, false)[from - first + i]
+      shares.values_estimated(section.estimated(from - first + i), tree, saw, estimates_cm)
+    }
+  }
+
+  Cut { measured, estimated }
+}
+
+// Each tree's tails. Each kind is put in its places separately, since which comes next can't be
+// predicted.
+pub fn Stock.in_order(
+  self,
+  cut: Cut,
+  section: Measurements,
+  from: Size,
+  to: Size,
+  saw: ProofOnly<Saw>,
+  estimates_cm: ProofOnly<List<u16>>,
+) -> List<[u8]> {
+  require from <= to <= section.size()
+  spec trees = section.trees[from..to]
+  proved require @suits(section, saw, estimates_cm), @has_cut(cut, trees, saw, estimates_cm)
+  claim result.size == trees.size
+  claim every i, tree in trees { are_tails(result[i], completed(tree, estimates_cm), saw) }
+
+  (measured, estimated) = (section.places(from, to, true), section.places(from, to, false))
+  var logs = List<[u8]>.filled(to - from, [])
+  for i, place in measured {
+    invariant every done in measured[..i] {
+      are_tails(logs[done], completed(trees[done], estimates_cm), saw)
+    }
+
+    logs[place] = cut.measured.of_tree(i)
+  }
+
+  first = from - section.count_measured(0, from)
+  proof measurements.kinds_add_up(section.trees[..from])
+  proof measurements.are_together(section.trees, from, to, false)
+  for i, place in estimated {
+    invariant every done in measured {
+      are_tails(logs[done], completed(trees[done], estimates_cm), saw)
+    }
+
+    invariant every done in estimated[..i] {
+      are_tails(logs[done], completed(trees[done], estimates_cm), saw)
+    }
+
+    prove trees[place] == of_kind(section.trees, false)[first + i]
+    tails = if @alike is some(alike) {
+      cell = u64(alike.grid.cell(section.estimated(first + i)))
+      prove cell == alike.grid.cell(trees[place])
+      alike.parts[Int(cell / part_cells)].of_tree(Int(cell % part_cells))
+    } else {
+      cut.estimated.of_tree(i)
+    }
+
+    prove are_tails(tails, completed(trees[place], estimates_cm), saw)
+    logs[place] = tails
+  }
+
+  logs
+}
