@@ -203,18 +203,8 @@ fn Tried.bands(self, chosen: Plan) -> List<Band> {
 
   var bands = List.filled(chosen.rules.size, Band {})
   for i, class in @classes {
-    invariant bands.size == chosen.rules.size, bands.sum(band => band.trees) == @counts[..i].sum()
     invariant bands.sum(band => band.value.units)
       == @classes[..i].sum(each => plan.earned(chosen.rules, each))
-    invariant every index, band in bands {
-      band.value.units == @classes[..i].sum(each => {
-        if plan.band_in(chosen.rules, each.diameter_cm) == index {
-          plan.earned(chosen.rules, each)
-        } else {
-          0
-        }
-      })
-    }
 
     rule = chosen.rule_for(max(10 * class.diameter_cm, 1))
     bands[rule].trees += @counts[i]
@@ -235,7 +225,5 @@ proof fn same_amounts(survey: Survey, saw: Saw, estimates_cm: [u16]) {
       shares.amount(tree, measure, saw, estimates_cm)
         == survey.amount(tree, measure, saw.plan, estimates_cm)
     }
-  } by {
-    unfold shares.amount(tree, measure, saw, estimates_cm)
   }
 }

@@ -194,7 +194,6 @@ pub fn cut(trunk: Trunk, pattern: Pattern, conditions: Conditions) -> Cutting {
     invariant worth(trunk, pattern, conditions)
       == logs.sum(log => log.class.price.units) + worth_from(trunk, pattern, logs.size, conditions)
 
-    proof unfold worth_from(trunk, pattern, logs.size, conditions)
     length_cm = pattern.length_cm(logs.size) else break
     logs.push(log_at(trunk, used_cm, length_cm, conditions) else break)
     used_cm += length_cm + kerf_cm

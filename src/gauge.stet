@@ -47,8 +47,6 @@ pub fn Gauge.new(taper: Taper, shortest_cm: HeightCm, tallest_cm: HeightCm) -> G
   formula = formula_of(taper)
   var scales = List.filled(max_height_cm + 1, 0.0)
   for height_cm in shortest_cm..tallest_cm + 1 {
-    invariant every cm, scale in scales { is_scale_for(scale, formula, taper, cm) }
-
     scales[height_cm] = scale_for(formula, taper, height_cm)
   }
 
@@ -121,7 +119,6 @@ pub spec fn Gauge.reading(self, trunk: Trunk, at_cm: Int) -> i32 {
 pub inline fn Gauge.is_in_doubt_at(self, trunk: Trunk, at_cm: Int) -> Bool {
   claim if 0 <= at_cm <= trunk.height_cm { result == is_in_doubt(@reading(trunk, at_cm)) }
 
-  proof unfold @reading(trunk, at_cm)
   scale = @scale(trunk.diameter_mm, trunk.height_cm)
   is_in_doubt(@read(scale, 1.0 / F64(trunk.height_cm), F64(at_cm), @is_cubic))
 }

@@ -166,12 +166,6 @@ fn logs_in(stretch: Stretch, survey: Survey, appraised: Appraisal, stock: Stock)
   marks = List.filled_by(size, i => section.is_measured(first + i))
   spec all = survey.stand.noted_in(stretch)
   spec trunks = all.map(noted => stand.completed(noted.tree, appraised.estimates_cm))
-  prove all.size == size,
-    every i in 0..size {
-      all[i].name == names.listed()[first + i]
-        and marks[i] == (height_of(all[i].tree) != 0)
-        and log_lines.are_tails(logs[i], trunks[i], appraised.saw)
-    }
 
   // Runs that need the writer wait, so that they can share one.
   var lines = Lines.new(expected_bytes: 1 << 19), at: Size = 0

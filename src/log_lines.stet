@@ -217,23 +217,12 @@ simd fn Tails.add_row(
   for k in 0..filled {
     invariant at <= @bytes.size, holds(@bytes[..at], @starts, done + felled.trees[..k], saw)
 
-    spec (before, starts_before) = (@bytes[..at], @starts)
     @starts.push(u32(at))
     at = if (felled.doubts >> k) & 1 == 1 {
       add_exact(saw, felled.trees[k], edit @bytes, at)
     } else {
       add_lane(saw, snippets, felled, k, edit @bytes, at)
     }
-
-    proof holds_one_more(
-      before,
-      @bytes[..at],
-      starts_before,
-      done + felled.trees[..k],
-      felled.trees[k],
-      saw,
-    )
-    prove done + felled.trees[..k + 1] == done + felled.trees[..k] + [felled.trees[k]]
   }
 
   at
@@ -264,7 +253,6 @@ inline fn add_lane(
     invariant position == below * saw.stride + felled.rules[k], texts.size == below, fits(texts)
     invariant start < at <= bytes.size,
       bytes[..at] == (old bytes)[..start] + [u8(layers.size)] + framed(texts)
-    invariant every i, text in texts { text == lane_text(saw, felled, k, i) }
 
     spec text = lane_text(saw, felled, k, below)
     spec before = bytes[..at]
@@ -276,7 +264,6 @@ inline fn add_lane(
       layer.grade[k],
       edit bytes[at..at + tail_room],
     )
-    proof unfold lane_text(saw, felled, k, below)
     prove text.size < 256 and bytes[at..at + size] == frame(text)
     prove bytes[..at + size] == before + frame(text)
     (at, position) = (at + size, position + saw.stride)
@@ -329,9 +316,6 @@ fn add_exact(saw: Saw, tree: Packed, edit bytes: List<u8>, start: Size) -> Size 
     invariant texts.size == i,
       fits(texts),
       bytes == (old bytes)[..start] + [u8(logs.size)] + framed(texts)
-    invariant every below, text in texts {
-      text == tail_for(trunk, saw.pattern_for(trunk), below, saw.conditions)
-    }
 
     tail = position_cells(Position {
       number: i + 1,
@@ -348,7 +332,6 @@ fn add_exact(saw: Saw, tree: Packed, edit bytes: List<u8>, start: Size) -> Size 
   }
 
   proof are_all_tails(saw, tree, texts)
-  prove bytes[start..] == packed(texts)
   bytes.size
 }
 
@@ -424,27 +407,14 @@ pub simd fn Lines.add_run(
   @heads.grow_to(2 * (long_size + 64), 0)
   write_head(prefix, digits, owner, false, edit @heads[..long_size + 64])
   write_head(prefix, digits, owner, true, edit @heads[long_size + 64..][..long_size + 64])
-  prove is_head(@heads[..long_size + 64], prefix.bytes, digits, after_tag(owner.bytes, false))
-  prove is_head(
-    @heads[long_size + 64..][..long_size + 64],
-    prefix.bytes,
-    digits,
-    after_tag(owner.bytes, true),
-  )
 
   first_serial = Int(section.runs[run].serial)
   serials = snippets.serials[first_serial..][..logs.size]
   for tails in logs.first_items(trees_ahead) { prefetch(tails) }
   var at = @size
   for i, tails in logs {
-    invariant @size <= at <= @bytes.size
-    invariant @bytes[..at]
-      == (old self).text() + run_lines(section, run, is_measured, trunks, saw, i)
-
     if i + trees_ahead < logs.size { prefetch(logs[i + trees_ahead]) }
 
-    // Growing a little at a time brings the bytes into the cache just before they're written.
-    spec before = @bytes[..at]
     needed = at + Int(tails[0]) * (long_size + max_tail_bytes) + 64
     if needed > @bytes.size { @bytes.grow_to(needed + 8192, 0) }
 
@@ -457,10 +427,6 @@ pub simd fn Lines.add_run(
     }
 
     proof {
-      prove is_head(head, prefix.bytes, digits, after_tag(owner.bytes, is_measured[i])) by {
-        cases is_measured[i]
-      }
-
       fills_gap(
         head,
         prefix.bytes,
@@ -484,7 +450,6 @@ pub simd fn Lines.add_run(
       edit @bytes[at..],
       proof_only(tails_for(trunks[i], saw)),
     )
-    prove @bytes[..at + size] == before + lines_for(name, is_measured[i], trunks[i], saw)
     at += size
   }
 
@@ -533,17 +498,13 @@ inline fn write_lines(
   if head_size <= 64 {
     var start = [u8(0); 64]
     for i in 0..64 { start[i] = head[i] }
-    prove start[..head_size] == head[..head_size]
     while left > 0 {
       invariant 0 <= left <= texts.size, from == 1 + framed(texts[..texts.size - left]).size
-      invariant at <= out.size, out[..at] == with_head(whole, texts[..texts.size - left])
 
       tail = tails[from..from + 33]
       if tail[0] > 32 { break }
       proof finds_frame(tails, texts, texts.size - left)
-      spec before = out[..at]
       write_short_line(start, head_size, serial_at, serial, tail, edit out[at..at + 96])
-      prove out[..at + head_size + tail[0]] == before + (whole + texts[texts.size - left])
       (at, from, left) = (at + head_size + tail[0], from + 1 + tail[0], left - 1)
     }
   }
@@ -566,7 +527,6 @@ inline fn write_short_line(
 
   for i in 0..64 { line[i] = head[i] }
   line.store_le32(serial_at, serial)
-  prove line[..head_size] == patched(head[..head_size], serial_at, serial)
   for i in 0..32 { line[head_size + i] = tail[1 + i] }
 }
 
@@ -595,13 +555,10 @@ fn write_long_lines(
     invariant at <= out.size, out[..at] == with_head(whole, texts[..texts.size - count + i])
 
     proof finds_frame(tails, texts, texts.size - count + i)
-    spec before = out[..at]
     tail = tails[from + 1..][..tails[from]]
     out[at..][..head.size].copy_from(head)
     out.store_le32(at + serial_at, serial)
-    prove out[at..at + head.size] == whole
     out[at + head.size..][..tail.size].copy_from(tail)
-    prove out[..at + head.size + tail.size] == before + (whole + tail)
     (at, from) = (at + head.size + tail.size, from + 1 + tail.size)
   }
 

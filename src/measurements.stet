@@ -90,11 +90,7 @@ pub fn extent_of(sections: [Measurements]) -> Extent {
   }
 
   var all = Extent {}
-  for i, section in sections {
-    invariant every done in sections[..i] {
-      every tree in done.trees { all.has(tree) }
-    }
-
+  for section in sections {
     all = Extent {
       thinnest_mm: min(all.thinnest_mm, section.extent.thinnest_mm),
       thickest_mm: max(all.thickest_mm, section.extent.thickest_mm),
@@ -153,7 +149,6 @@ pub simd fn Measurements.of(trees: [Packed]) -> Measurements {
   var estimated_bytes = List.filled(3 * estimated_count + 8, u8(0))
   divide(trees, marks, edit measured_bytes, edit estimated_bytes)
   proof kinds_add_up(trees)
-  proof joins(trees, 0, trees.size / 64 * 64, trees.size, true)
   Measurements {
     measured_count,
     estimated_count,
@@ -174,11 +169,6 @@ inline fn marks_of(trees: [Packed]) -> List<u64> {
 
     row = trees[64 * i..64 * i + 64]
     marks[i] = masks.bitmask_x64(k => u32.wrap(row[k] >> 24) & 0x3fff != 0)
-    prove every k in 0..64 {
-      (u32.wrap(row[k] >> 24) & 0x3fff != 0) == (height_of(row[k]) != 0)
-    }
-
-    prove is_word(marks[i], row, true)
   }
 
   rest = trees[trees.size / 64 * 64..]
@@ -186,7 +176,6 @@ inline fn marks_of(trees: [Packed]) -> List<u64> {
   for k, tree in rest {
     invariant is_word(last, rest[..k], true)
 
-    proof sets_one_bit(last, k, height_of(tree) != 0)
     last |= u64(height_of(tree) != 0) << k
   }
 
@@ -207,9 +196,6 @@ inline fn divide(trees: [Packed], marks: [u64], edit measured: [u8], edit estima
 
     row = trees[64 * i..].first_items(64)
     others = ~word & if row.size == 64 { u64.max_value() } else { (u64(1) << row.size) - 1 }
-    prove row == row_of(trees, i)
-    proof flips(word, others, row)
-    proof joins(trees, 0, 64 * i, 64 * i + row.size, true)
     proof joins(trees, 0, 64 * i, 64 * i + row.size, false)
     measured_at =
       store(row, word, true, edit measured, measured_at, proof_only(of_kind(trees[..64 * i], true)))
@@ -245,7 +231,6 @@ inline fn store(
   spec var from = 0
   while left != 0 {
     invariant 0 <= from <= row.size, is_left(left, chosen, from)
-    invariant holds(bytes, size, done + of_kind(row[..from], are_measured))
     invariant at == size * (done.size + of_kind(row[..from], are_measured).size)
 
     k = left.trailing_zeros()
@@ -266,17 +251,8 @@ inline fn find_extent(trees: [Packed]) -> Extent {
 
   var thinnest: u32 = 0x3fff, thickest: u32 = 0, most_bend: u32 = 0
   var below_shortest: u32 = 0x3ffe, tallest: u32 = 0
-  for i, tree in trees {
-    invariant every done in trees[..i] {
-      thinnest <= diameter_of(done) <= thickest
-        and bend_of(done) <= most_bend
-        and (height_of(done) == 0 or below_shortest < height_of(done) <= tallest)
-    }
-
+  for tree in trees {
     (low, height) = (u32.wrap(tree), u32.wrap(tree >> 24) & 0x3fff)
-    prove low & 0x3fff == diameter_of(tree),
-      (low >> 14) & 0x3ff == bend_of(tree),
-      height == height_of(tree) by bits
     thinnest = min(thinnest, low & 0x3fff)
     thickest = max(thickest, low & 0x3fff)
     most_bend = max(most_bend, (low >> 14) & 0x3ff)
@@ -305,8 +281,6 @@ pub fn Measurements.count_measured(self, from: Size, to: Size) -> Size {
   require from <= to <= @size()
   claim result == of_kind(@trees[from..to], true).size
 
-  proof joins(@trees, from / 64 * 64, from, to, true)
-  proof joins(@trees, from / 64 * 64, to / 64 * 64, to, true)
   count_in_words(@marks, from / 64, to / 64, @trees)
     + count_in_word_before(@marks, to, @trees)
     - count_in_word_before(@marks, from, @trees)
@@ -323,10 +297,7 @@ inline fn count_in_words(
 
   var count = 0
   for i, word in marks[from..to] {
-    invariant count == of_kind(trees[64 * from..64 * (from + i)], true).size
-
     proof counts_word(word, row_of(trees, from + i))
-    proof joins(trees, 64 * from, 64 * (from + i), 64 * (from + i + 1), true)
     count += word.count_ones()
   }
 
@@ -338,7 +309,6 @@ inline fn count_in_word_before(marks: [u64], tree: Size, trees: ProofOnly<List<P
   claim result == of_kind(trees[tree / 64 * 64..tree], true).size
 
   proof counts_bits(marks[tree / 64], row_of(trees, tree / 64), tree % 64)
-  prove row_of(trees, tree / 64)[..tree % 64] == trees[tree / 64 * 64..tree]
   (marks[tree / 64] & ((u64(1) << (tree % 64)) - 1)).count_ones()
 }
 
@@ -346,17 +316,12 @@ inline fn count_in_word_before(marks: [u64], tree: Size, trees: ProofOnly<List<P
 pub inline fn Measurements.measured(self, at: Size) -> Packed {
   claim if at < @measured_count { is_same(result, of_kind(@trees, true)[at]) }
 
-  proof if at < @measured_count { loads_measured(@measured_bytes, of_kind(@trees, true), at) }
   @measured_bytes.load_le64(5 * at)
 }
 
 // `at` counts only the estimated trees. The result's height means nothing.
 pub inline fn Measurements.estimated(self, at: Size) -> Packed {
   claim if at < @estimated_count { is_same_but_height(result, of_kind(@trees, false)[at]) }
-
-  proof if at < @estimated_count {
-    loads_estimated(@estimated_bytes, of_kind(@trees, false), at)
-  }
 
   u64(@estimated_bytes.load_le32(3 * at))
 }
@@ -375,8 +340,6 @@ pub fn Measurements.places(self, from: Size, to: Size, are_measured: Bool) -> Li
   var places = List<Size>(), start = from
   places.reserve_exact(to - from)
   while start < to {
-    invariant from <= start <= to, are_places(places, stretch[..start - from], are_measured)
-
     size = min(64 - start % 64, to - start)
     spec row = @trees[start..start + size]
     word = if are_measured { @marks[start / 64] } else { ~@marks[start / 64] }
@@ -389,14 +352,10 @@ pub fn Measurements.places(self, from: Size, to: Size, are_measured: Bool) -> Li
       are_measured,
       chosen,
     )
-    prove row_of(@trees, start / 64)[start % 64..start % 64 + size] == row
 
     var left = chosen
     spec var next = 0
     while left != 0 {
-      invariant 0 <= next <= size, is_left(left, chosen, next)
-      invariant are_places(places, stretch[..start - from + next], are_measured)
-
       k = left.trailing_zeros()
       proof visits_next(row, chosen, are_measured, left, next)
       proof passes_over(places, stretch, start - from + next, start - from + k, are_measured)

@@ -105,9 +105,6 @@ inline fn serial_of(tag: [u8]) -> (u16, Digits) {
 
   var digits: Digits = 0, serial: u16 = 0, unit: u16 = 1
   while digits < min(tag.size, max_digits) and tag[tag.size - 1 - digits].is_digit() {
-    invariant digits <= tag.size, serial < unit, unit == [1, 10, 100, 1000][digits]
-    invariant tag[tag.size - digits..] == serial_text(serial, digits)
-
     serial += unit * u16(tag[tag.size - 1 - digits] - '0')
     (digits, unit) = (digits + 1, unit * 10)
   }

@@ -24,7 +24,6 @@ pub fn Plan.rule_for(self, diameter_mm: DiameterMm) -> Size {
   claim every i in result + 1..@rules.size { diameter_mm < 10 * @rules[i].from_cm }
   claim result == band_in(@rules, diameter_mm / 10)
 
-  proof is_only_band(@rules, diameter_mm / 10)
   @rules.find_last_where(rule => 10 * rule.from_cm <= diameter_mm)
     else panic("the first rule starts at 0")
 }
@@ -106,7 +105,6 @@ fn rules_in(rounds: [List<Best>], count: Size, classes: [SizeClass]) -> List<Rul
   var rules = List<Rule>(), end = classes.size
   for done in 0..count {
     invariant rules.size == done, end <= classes.size, done < count or end == 0
-    invariant if done == 0 { end == classes.size } else { starts_at(rules[0], classes, end) }
     invariant rounds[count][classes.size].value.units
       == rounds[count - done][end].value.units + classes[end..].sum(class => earned(rules, class))
 
@@ -144,12 +142,9 @@ fn with_another_band(previous: [Best], classes: [SizeClass]) -> List<Best> {
     invariant every n in 0..i + 1 { is_best(round[n], previous, classes, n) }
 
     bands = bands.map(band => carried(band, previous[i].value, i, class))
-    prove every pattern, band in bands { is_carried(band, pattern, previous, classes, i + 1) }
     round.push(bands.max_by(band => band.value) else panic("there's at least one pattern"))
-    prove is_best(round[i + 1], previous, classes, i + 1)
   }
 
-  proof unfold is_round(round, previous, classes)
   round
 }
 

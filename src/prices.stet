@@ -68,8 +68,6 @@ pub proof fn same_above_the_highest(classes: [PriceClass], highest_cm: Int, diam
   require highest_cm <= diameter_cm, every class in classes { class.diameter_cm <= highest_cm }
   claim class_for(classes, diameter_cm) == class_for(classes, highest_cm)
 
-  unfold class_for(classes, diameter_cm)
-  unfold class_for(classes, highest_cm)
   if classes.size > 0 {
     same_above_the_highest(classes[..classes.size - 1], highest_cm, diameter_cm)
   }
@@ -90,7 +88,6 @@ pub fn class_of(classes: [PriceClass], diameter_mm: Int) -> PriceClass? {
   for i, class in classes {
     invariant highest == class_for(classes[..i], diameter_mm / 10)
 
-    proof unfold class_for(classes[..i + 1], diameter_mm / 10)
     if 10 * class.diameter_cm <= diameter_mm and class.diameter_cm > (highest?.diameter_cm else 0) {
       highest = class
     }

@@ -144,7 +144,6 @@ fn lay_out(
     positions.append(List.filled_by(stride, rule => routes.get(rule)?.get(below) else spare))
   }
 
-  proof unfold are_positions(positions, stride, most_logs, patterns, conditions, tallest_cm)
   (positions, most_logs)
 }
 
@@ -160,9 +159,6 @@ fn positions_of(pattern: Pattern, conditions: Conditions, tallest_cm: HeightCm) 
   while pattern.length_cm(found.size) is some(length_cm) {
     invariant start_cm == start_of(pattern, found.size, conditions)
     invariant 50 * found.size <= start_cm <= tallest_cm
-    invariant every below, position in found {
-      is_position(position, pattern, below, conditions, tallest_cm)
-    }
 
     end_cm = start_cm + length_cm
     if end_cm + conditions.kerf_cm > tallest_cm { break }
@@ -170,7 +166,6 @@ fn positions_of(pattern: Pattern, conditions: Conditions, tallest_cm: HeightCm) 
     start_cm = end_cm + conditions.kerf_cm
   }
 
-  prove every below in found.size..1000 { not has_room(pattern, below, conditions, tallest_cm) }
   found
 }
 
@@ -184,7 +179,6 @@ fn grade(positions: [Position], price_list: PriceList) -> (List<Grade>, List<Gra
 
   var grades: List<Grade> = [Grade { class_cm: 0, price_units: 0 }], by_length = Map<Int, Grading>()
   for at, position in positions {
-    invariant grades.size > 0, grades[0].price_units == 0
     invariant every length_cm, grading in by_length {
       is_grading(grading, grades, price_list.classes(length_cm))
     }
@@ -354,8 +348,6 @@ simd fn Saw.cut(self, edit felled: Felled) {
   }
 
   while depth < felled.layers.size {
-    invariant depth <= felled.layers.size == @most_logs
-    invariant every k in 0..lanes { certainties[k] >= 0 }
     invariant every k in 0..lanes {
       if @is_loaded(loaded, k) and certainties[k] != 0 {
         @has_logs(felled.layers[..depth], k, as_trunk(loaded.trees[k]), counts[k])
@@ -391,13 +383,6 @@ inline fn have_stopped(tops: Row) -> Bool {
   }
 
   going = masks.bitmask_x16(k => (tops[k] | tops[k + 16]) != 0)
-  prove if going == 0 {
-    every k in 0..16 { tops[k] == 0 and tops[k + 16] == 0 }
-  }
-
-  prove every k in 16..lanes { going != 0 or tops[(k - 16) + 16] == 0 } by {
-    prove going != 0 or tops[k - 16] == 0
-  }
 
   going == 0
 }
@@ -478,11 +463,6 @@ inline fn Saw.cut_layer(
     position_at(self, below, rules[k])
     prove ends[k] == @ends_cm[at + rules[k]] and squares[k] == @squared_lengths[at + rules[k]]
     prove thinnest[k] == @thinnest_mm[at + rules[k]]
-    prove first_grades[k] == @first_grades[at + rules[k]]
-      and last_grades[k] == @last_grades[at + rules[k]]
-    prove bows[k] == gauge.bow_mm(bends[k], F64(squares[k]))
-    prove ends[k] > (old tops)[k] or not gauge.is_in_doubt(readings[k])
-    prove tops[k] == next_top((old tops)[k], ends[k], thin_ends[k] - bows[k], thinnest[k])
     takes_a_step(
       self,
       as_trunk(loaded.trees[k]),

@@ -79,8 +79,6 @@ pub fn total(stand: Stand, saw: Saw, estimates_cm: [u16]) -> Proceeds {
 
   var credits = List<Credit>()
   for i, more in by_section {
-    invariant are_credits(credits, stand.noted_before(i), saw, estimates_cm)
-
     proof joins_credits(
       credits,
       more,
@@ -103,10 +101,6 @@ fn value_cells(grid: Grid, saw: Saw, estimates_cm: [u16]) -> List<Int> {
 
   var cell_units = List.filled(grid.size, 0)
   cell_units.parallel_chunks(2048, (first, edit units) => {
-    invariant every cell in 0..min(first, grid.size) {
-      is_cell_value(cell_units[cell], cell, grid, saw, estimates_cm)
-    }
-
     units.copy_from(value_some_cells(grid, first, units.size, saw, estimates_cm))
   })
 
@@ -170,9 +164,6 @@ fn share_out(
     invariant tree == names.first_tree(i),
       tree <= all.size,
       measured == of_kind(section.trees[..tree], true).size
-    invariant credits.size == names.owners.size,
-      every number, credit in credits { credit.owner == names.owners[number] }
-    invariant are_credits(credits, all[..tree], saw, estimates_cm)
 
     end = tree + run.trees
     measured_end = measured + section.count_measured(tree, end)
@@ -183,7 +174,6 @@ fn share_out(
     spec before = credits
     credits[run.owner].share.add(share)
     proof {
-      measurements.joins(section.trees, 0, tree, end, true)
       adds_up_run(
         share, section.trees, tree, end, measured_units, estimated_units, saw, estimates_cm,
       )
@@ -243,8 +233,6 @@ fn look_up_estimated(
   prove every i, tree in of_kind(section.trees, false) {
     values[i] == amount(tree, :hundredths, saw, estimates_cm)
   } by {
-    prove grid.cell(section.estimated(i)) == grid.cell(tree)
-    sizes.finds_cell(grid, tree)
     unfold is_cell_value(values[i], grid.cell(tree), grid, saw, estimates_cm)
   }
 

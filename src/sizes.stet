@@ -22,18 +22,7 @@ pub fn Grid.new(sections: [Measurements], trees_per_cell: Size = 1) -> Grid? {
   bends = extent.most_bend_mm + 1
   size = (extent.thickest_mm - extent.thinnest_mm + 1) * bends
   if size * trees_per_cell > sections.sum(section => section.estimated_count) { return none }
-  grid = Grid { thinnest_mm: u16(extent.thinnest_mm), bends: u16(bends), size }
-  prove every tree: Packed {
-    if extent.has(tree) { grid.has(tree) }
-  } by {
-    scaling_keeps_order(
-      diameter_of(tree) - extent.thinnest_mm,
-      extent.thickest_mm - extent.thinnest_mm + 1,
-      bends,
-    )
-  }
-
-  grid
+  Grid { thinnest_mm: u16(extent.thinnest_mm), bends: u16(bends), size }
 }
 
 // Whether there's a cell for the tree's diameter and bend.
@@ -46,8 +35,6 @@ pub proof fn finds_cell(grid: Grid, tree: Packed) {
   require grid.has(tree)
   claim 0 <= grid.cell(tree) < grid.size
   claim measurements.is_same_but_height(grid.tree(grid.cell(tree)), tree)
-
-  prove grid.cell(tree) / grid.bends == diameter_of(tree) - grid.thinnest_mm
 }
 
 pub inline fn Grid.cell(self, tree: Packed) -> Int {

@@ -66,11 +66,9 @@ pub fn Stand.size(self) -> Size {
 fn Stand.add(edit self, take section: Section) {
   claim @noted() == (old self).noted() + noted_in(section.names, section.measurements)
 
-  spec was = self
   Section { names, measurements } = take section
   @names.push(names)
   @measurements.push(measurements)
-  proof lists_the_same(was.names, was.measurements, @names, @measurements, was.names.size)
 }
 
 pub type Section { names: Names, measurements: Measurements }
@@ -108,7 +106,6 @@ fn Stand.of(entries: [Entry], per_section: Size = section_trees) -> Stand {
   var stand = Stand { names: [], measurements: [] }, done: Size = 0
   while done < entries.size {
     invariant done <= entries.size, stand.noted().size == done
-    invariant every i in 0..done { is_noted(stand.noted()[i], entries[i]) }
 
     part = entries[done..].first_items(per_section)
     stand.add(Section.of(part))
@@ -208,7 +205,6 @@ pub fn Stand.stretches(self, size: Size) -> List<Stretch> {
 
   var stretches = List<Stretch>()
   for section, names in @names {
-    invariant every stretch in stretches { @has(stretch) }
     invariant stretches.flat_map(stretch => @noted_in(stretch)) == @noted_before(section)
 
     spec all = noted_in(names, @measurements[section])

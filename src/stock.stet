@@ -81,23 +81,6 @@ fn cut_part(grid: Grid, part: Size, snippets: Snippets, saw: Saw, estimates_cm: 
     with_estimate(grid.tree(first + i), estimates_cm)
   })
 
-  prove every tree: Packed {
-    if height_of(tree) == 0
-        and grid.has(tree)
-        and can_cut(tree, saw, estimates_cm)
-        and grid.cell(tree) / part_cells == part {
-      tails.has(grid.cell(tree) % part_cells, completed(tree, estimates_cm), saw)
-    }
-  } by {
-    sizes.finds_cell(grid, tree)
-    shares.values_estimated(
-      grid.tree(first + grid.cell(tree) % part_cells),
-      tree,
-      saw,
-      estimates_cm,
-    )
-  }
-
   tails.shrink_to_fit()
   tails
 }
@@ -135,20 +118,16 @@ pub fn Stock.cut(
 
   proof {
     measurements.kinds_add_up(section.trees[..from])
-    measurements.kinds_add_up(section.trees[from..to])
     measurements.are_together(section.trees, from, to, true)
-    measurements.are_together(section.trees, from, to, false)
     prove every i, tree in of_kind(section.trees[from..to], true) {
       measured.has(i, completed(tree, estimates_cm), saw)
     } by {
-      prove tree == of_kind(section.trees, true)[first + i]
       shares.values_measured(section.measured(first + i), tree, saw, estimates_cm)
     }
 
     prove every i, tree in of_kind(section.trees[from..to], false) {
       if @alike is none { estimated.has(i, completed(tree, estimates_cm), saw) }
     } by {
-      prove tree == of_kind(section.trees, false)[from - first + i]
       shares.values_estimated(section.estimated(from - first + i), tree, saw, estimates_cm)
     }
   }
@@ -195,16 +174,13 @@ pub fn Stock.in_order(
       are_tails(logs[done], completed(trees[done], estimates_cm), saw)
     }
 
-    prove trees[place] == of_kind(section.trees, false)[first + i]
     tails = if @alike is some(alike) {
       cell = u64(alike.grid.cell(section.estimated(first + i)))
-      prove cell == alike.grid.cell(trees[place])
       alike.parts[Int(cell / part_cells)].of_tree(Int(cell % part_cells))
     } else {
       cut.estimated.of_tree(i)
     }
 
-    prove are_tails(tails, completed(trees[place], estimates_cm), saw)
     logs[place] = tails
   }
 

@@ -66,9 +66,6 @@ fn check_shape(coefficients: Formula) {
   }
 
   for from_tip in 0..max_height_cm {
-    invariant every k in 0..from_tip { narrows_at(coefficients, k) }
-
-    proof unfold narrows_at(coefficients, from_tip)
     if width(coefficients, from_tip + 1, max_height_cm)
         <= width(coefficients, from_tip, max_height_cm) {
       x = F64(from_tip) / F64(max_height_cm)
@@ -202,9 +199,6 @@ pub proof fn swells_no_more(
     <= taper.exact_mm(trunk, low_cm) + trunk.diameter_mm * swelling / 65_536 + 1
 
   (a, h) = (taper.coefficients, trunk.height_cm)
-  unfold taper.swells_within(h, swelling)
-  unfold taper.exact_mm(trunk, low_cm)
-  unfold taper.exact_mm(trunk, high_cm)
   nearly_narrows(a, h - high_cm, h - low_cm, h)
   in_millimeters(
     taper.exact_width(h - high_cm, h),

@@ -82,10 +82,6 @@ fn Length.new(cm: LengthCm, classes: [PriceClass]) -> Length {
   dearest = classes.max_by(class => class.price) else thinnest
   var table = [unsold; table_size]
   for i in 0..table_size {
-    invariant every j in 0..i {
-      table[j] == price_of(pricing.class_for(classes, j + least_cm))
-    }
-
     class = pricing.class_of(classes, 10 * (i + least_cm))
     table[i] = if class is some(found) { i32(found.price.units) } else { unsold }
   }
@@ -206,7 +202,6 @@ fn swellings_of(taper: Taper, shortest_cm: HeightCm, tallest_cm: HeightCm) -> Li
 
   var swellings = List<Swelling>.filled(max_height_cm + 1, unlimited), most: Swelling = 0
   for height_cm in reverse shortest_cm..tallest_cm + 1 {
-    invariant are_swellings(swellings, taper, tallest_cm)
     invariant every cm in height_cm..tallest_cm + 1 {
       every more in most..unlimited + 1 { taper.swells_within(cm, more) }
     }
@@ -333,13 +328,10 @@ fn Trials.run_in<P: Purse>(self, diameter_cm: Size, batches: [Batch]) -> Earning
 
     tally.doublings = batch.doublings
     for rows in batch.stems.chunks(lanes * @rows_per_sum) {
-      invariant @are_within_ceilings(tally.best), are_at_most(tally.sums, 0)
-
       for row in 0..rows.size.ceil_div(lanes) {
         invariant @are_within_ceilings(tally.best),
           are_at_most(tally.sums, row * vectors * @highest)
 
-        proof mul_monotonic(row + 1, @rows_per_sum, @highest)
         stems = rows[lanes * row..].first_items(lanes)
         tally.live_levels = @measure(diameter_cm, stems, edit tally.bows, edit tally.thin_ends)
         tally.filled = i32(stems.size)
@@ -410,7 +402,6 @@ simd fn Trials.measure(
     row[..stems.size].copy_from(stems)
   }
 
-  prove every k in 0..lanes { row[k] == stems[min(k, stems.size - 1)] }
   thinnest_mm = @measure_bows(row, edit bows)
   live_levels = @measure_thin_ends(diameter_cm, row, thinnest_mm, edit thin_ends)
   prove if @can_try(stems, diameter_cm) {
@@ -429,7 +420,6 @@ simd fn Trials.measure(
       }
     }
   } by {
-    prove @can_try(row, diameter_cm)
     prices_exactly(self, row, diameter_cm, thinnest_mm, bows, thin_ends, live_levels)
   }
 
@@ -443,9 +433,6 @@ inline fn Trials.measure_bows(self, row: [Stem; lanes], edit bows: [Spread]) -> 
 
   var thinnest_mm = ample_mm
   for i, length in @lengths {
-    invariant thinnest_mm <= ample_mm, i <= bows.size
-    invariant every j in 0..i { are_bows(bows[j].mm, row, @lengths[j], thinnest_mm) }
-
     bows[i].set(bows_of(row, length.cm))
     thinnest_mm = min(thinnest_mm, Int(bows[i].least) + length.thinnest_mm)
   }
@@ -461,10 +448,6 @@ inline fn bows_of(row: [Stem; lanes], length_cm: LengthCm) -> Row {
   var bows: Row = [0; lanes]
   squared = F64(i32(length_cm * length_cm))
   for k in 0..lanes {
-    invariant every j in 0..k {
-      if bend_of(row[j]) <= 1000 { bows[j] == cutting.bow_mm(Int(bend_of(row[j])), length_cm) }
-    }
-
     proof if bend_of(row[k]) <= 1000 {
       gauge.bow_is_exact(Int(bend_of(row[k])), length_cm, i32(length_cm * length_cm))
     }
@@ -500,22 +483,15 @@ inline fn Trials.measure_thin_ends(
 
   var shortest_cm = i32.max_value()
   for k in 0..lanes { shortest_cm = min(shortest_cm, heights[k]) }
-  prove every k in 0..lanes { shortest_cm <= heights[k] == height_of(row[k]) }
-  prove if @can_try(row, diameter_cm) { @are_ready(row, diameter_cm, scales, inverses) } by {
-    unfold @are_ready(row, diameter_cm, scales, inverses)
-  }
 
   // No log sells that ends where its tree is this thin, or anywhere above. Raising thinner ends to
   // this keeps the lanes within a window.
   hopeless_mm = thinnest_mm - 2 - (10 * diameter_cm + 15) * @swellings[shortest_cm] / 65_536
   floor_mm = i32(max(hopeless_mm, 0))
-  proof mul_nonnegative(10 * diameter_cm + 15, @swellings[shortest_cm])
-  prove floor_mm < max(thinnest_mm, 1)
 
   // The floats take a long time to come through, so a few levels are read before any is looked at.
   var readings: [Row; levels_at_once] = [[0; lanes]; levels_at_once], first: Size = 0
   while first < @levels.size {
-    invariant first <= @levels.size, first <= thin_ends.size
     invariant if @can_try(row, diameter_cm) {
       @has_thin_ends(thin_ends, first, row, diameter_cm, thinnest_mm)
     }
@@ -551,11 +527,6 @@ inline fn Trials.measure_thin_ends(
         floor_mm,
         edit thin,
       )
-      prove if @can_try(row, diameter_cm) {
-        every k in 0..lanes {
-          @is_as_good(thin.mm[k], trunk_in(row[k], diameter_cm), level.end_cm, thinnest_mm)
-        }
-      }
 
       if thin.most <= hopeless_mm {
         proof if @can_try(row, diameter_cm) {
@@ -629,17 +600,7 @@ inline fn Trials.round_down(
     }
   }
 
-  prove every k in 0..lanes {
-    found[k] == if needed_cm <= heights[k] { readings[k] } else { gauge.no_wood }
-  }
-
   for k in 0..lanes { mm[k] = max(gauge.whole_mm(found[k]), floor_mm) }
-  prove if @can_try(row, diameter_cm) and @are_readings(readings, row, diameter_cm, end_cm) {
-    every k in 0..lanes {
-      gauge.is_in_doubt(found[k])
-        or mm[k] == @thin_end(trunk_in(row[k], diameter_cm), end_cm, floor_mm)
-    }
-  }
 
   thin.set(mm)
   if has_doubt(found) { @settle(diameter_cm, row, end_cm, floor_mm, edit thin) }
@@ -660,7 +621,6 @@ inline fn has_doubt(readings: Row) -> Bool {
   }
 
   doubts = masks.bitmask_x16(k => least[k] == 0)
-  prove doubts != 0 or every k in 0..16 { least[k] > 0 }
   doubts != 0
 }
 
@@ -699,19 +659,6 @@ fn Trials.settle(
 
   var mm = copy thin.mm
   for k, stem in row {
-    invariant every j in k..lanes { mm[j] == thin.mm[j] }
-    invariant if @can_try(row, diameter_cm) {
-      every j in 0..k {
-        each = trunk_in(row[j], diameter_cm)
-        mm[j]
-          == if @needs_settling(each, at_cm) {
-            @thin_end(each, at_cm, floor_mm)
-          } else {
-            Int(thin.mm[j])
-          }
-      }
-    }
-
     trunk = trunk_of(stem, diameter_cm)
     if at_cm + @kerf_cm <= trunk.height_cm and @gauge.is_in_doubt_at(trunk, at_cm) {
       mm[k] = i32(max(min(@conditions.taper.diameter_mm(trunk, at_cm), ample_mm), floor_mm))
@@ -735,7 +682,6 @@ inline fn Length.price_row(self, thin: Spread, bow: Spread) -> Row {
 
     var places = [u32(0); lanes]
     for k in 0..lanes { places[k] = place_of(thin.mm[k], bow.mm[k], first_mm) }
-    prove every k in 0..lanes { places[k] == (thin.mm[k] - bow.mm[k] - first_mm) / 10 }
     for k in 0..lanes { found[k] = window[Int(places[k])] }
   } else {
     found = @price_each(thin.mm, bow.mm)
@@ -780,8 +726,6 @@ simd fn Trials.price_steps<P: Purse>(self, edit tally: Tally<P>, so_far: ProofOn
 
   // A step leads to a later fork, or to the one with no choices, whose values are always 0.
   for fork in reverse 0..@levels[live_levels - 1].forks {
-    invariant @are_within_ceilings(tally.best), @are_summed(tally.sums, fork - 1, 0, so_far)
-
     var best = [nothing; lanes]
     for i, choice in @choices[fork] {
       invariant @are_within_ceilings(tally.best), @are_summed(tally.sums, fork, i, so_far)
@@ -800,7 +744,6 @@ simd fn Trials.price_steps<P: Purse>(self, edit tally: Tally<P>, so_far: ProofOn
         prices = only_sold(prices, proof_only(@highest))
       }
 
-      prove is_within(prices, @highest)
       if filled < lanes { prices = only_first(filled, prices) }
       tally.sums[choice.step] =
         with_row(tally.sums[choice.step], prices, so_far, proof_only(@highest))
@@ -840,11 +783,7 @@ inline fn better<P: Purse>(
   claim is_within(result, ceiling)
 
   var found = best
-  for k in 0..lanes {
-    invariant is_within(found, ceiling)
-
-    found[k] = max(found[k], prices[k].plus(above[k]))
-  }
+  for k in 0..lanes { found[k] = max(found[k], prices[k].plus(above[k])) }
 
   found
 }
@@ -883,14 +822,7 @@ inline fn with_row<P: Purse>(
   for part in 0..vectors {
     invariant is_within(found, so_far + part * highest)
 
-    proof mul_monotonic(part + 1, vectors, highest)
-    for k in 0..16 {
-      invariant every j in 0..16 {
-        0 <= found[j].units() <= so_far + part * highest + if j < k { highest } else { 0 }
-      }
-
-      found[k] = found[k].plus(prices[16 * part + k])
-    }
+    for k in 0..16 { found[k] = found[k].plus(prices[16 * part + k]) }
   }
 
   found

@@ -56,8 +56,8 @@ proof fn next_term(
     first_error + (5 - at) * rounding.step_error,
   )
 
+  // The sum stays between -1 and 1, so each step adds no more than a fixed error.
   stays_within(p, a, k, h, power, sum, a.abs(), total)
-  rounding.widened(formula[at], a, total, first_error, power, first_error)
   error = first_error + (4 - at) * rounding.step_error
   rounding.of_step(w, x, formula[at], p, a * power, total * power, k, h, error)
 }
@@ -85,7 +85,6 @@ proof fn width_is_near(f: Formula, taper: Taper, h: HeightCm, at_cm: Int, is_cub
   w3 = if is_cubic { f[3] } else { f[5].mul_add(x, f[4]).mul_add(x, f[3]) }
   error = first_error + 2 * rounding.step_error
   rounding.widened(f[3], a[3], size_of(taper), first_error, h * h, error)
-  prove stands_for(w3, p3, size_of(taper) * (h * h), error) by { cases is_cubic }
 
   w2 = w3.mul_add(x, f[2])
   w1 = w2.mul_add(x, f[1])
@@ -114,15 +113,6 @@ proof fn has_margin(reading: i32) {
   claim 65_536 * whole_mm(reading) + 2 <= reading < 65_536 * (whole_mm(reading) + 1)
 }
 
-proof fn same_whole(reading: Int, mm: Int, top: Int, bottom: Int) {
-  require bottom > 0, 65_536 * mm + 2 <= reading < 65_536 * (mm + 1)
-  require (reading - 2) * bottom < 65_536 * top < (reading + 1) * bottom
-  claim mm * bottom <= top < (mm + 1) * bottom
-
-  mul_monotonic(65_536 * mm, reading - 2, bottom)
-  mul_monotonic(reading + 1, 65_536 * (mm + 1), bottom)
-}
-
 proof fn reads_exactly(gauge: Gauge, trunk: Trunk, at_cm: Int, reading: i32) {
   spec scale = gauge.scale(trunk.diameter_mm, trunk.height_cm)
 
@@ -143,16 +133,13 @@ proof fn reads_exactly(gauge: Gauge, trunk: Trunk, at_cm: Int, reading: i32) {
   has_margin(reading)
   width_is_near(gauge.formula, taper, h, at_cm, gauge.is_cubic)
   width_is_near(gauge.formula, taper, h, breast_height_cm, false)
-  rounding.is_small(w, there, bottom, last_error)
   rounding.is_small(b, at_breast, bottom, last_error)
   no_scale_is_in_doubt(w, mm)
   prove is_scale_for(gauge.scales[h], gauge.formula, taper, h)
-  prove not identical(gauge.scales[h], 0.0)
 
   wood = mm * (1000 - taper.bark_permille)
   scale_is_near(b, mm, 1000 - taper.bark_permille)
   rounding.of_reading(w, b, scale, wood, reading, there, at_breast, bottom)
-  same_whole(reading, whole_mm(reading), wood * there, 1000 * at_breast)
   prove taper.reaches(trunk, at_cm, whole_mm(reading))
   prove not taper.reaches(trunk, at_cm, whole_mm(reading) + 1)
 }

@@ -69,7 +69,6 @@ proof fn fills_gap(
   at = prefix.size
   prove bytes_in(head.load_le32(at)) == head[at..at + 4]
   places_digits(head.load_le32(at), digits, count)
-  prove bytes_in(word) == serial_text(serial, count) + rest[..4 - count] by { cases count }
 }
 
 proof fn finds_frame(tails: [u8], texts: [List<u8>], n: Int) {
@@ -79,7 +78,4 @@ proof fn finds_frame(tails: [u8], texts: [List<u8>], n: Int) {
   claim from + 1 + texts[n].size <= tails.size, tails[from] == texts[n].size
   claim tails[from + 1..from + 1 + texts[n].size] == texts[n]
   claim framed(texts[..n + 1]).size == from + texts[n].size
-
-  prove texts == texts[..n] + [texts[n]] + texts[n + 1..]
-  prove framed(texts) == framed(texts[..n]) + frame(texts[n]) + framed(texts[n + 1..])
 }

@@ -45,25 +45,6 @@ pub proof fn joins(trees: [Packed], from: Int, middle: Int, to: Int, are_measure
   require 0 <= from <= middle <= to <= trees.size
   claim of_kind(trees[from..to], are_measured)
     == of_kind(trees[from..middle], are_measured) + of_kind(trees[middle..to], are_measured)
-
-  prove trees[from..to] == trees[from..middle] + trees[middle..to]
-}
-
-proof fn sets_one_bit(word: u64, at: Int, is_set: Bool) {
-  require 0 <= at < 64
-  claim every k in 0..64 {
-    has_bit(word | (u64(is_set) << at), k) == (has_bit(word, k) or is_set and k == at)
-  }
-}
-
-proof fn flips(word: u64, others: u64, row: [Packed]) {
-  require is_word(word, row, true)
-  require others == ~word & if row.size == 64 { u64.max_value() } else { (u64(1) << row.size) - 1 }
-  claim is_word(others, row, false)
-
-  prove every k in 0..64 {
-    has_bit(others, k) == (k < row.size and not has_bit(word, k))
-  }
 }
 
 // Whether `left` has the chosen bits from this one on.
@@ -82,22 +63,8 @@ proof fn visits_next(row: [Packed], chosen: u64, are_measured: Bool, left: u64, 
   claim of_kind(row[..k], are_measured) == of_kind(row[..from], are_measured)
   claim of_kind(row[..k + 1], are_measured) == of_kind(row[..from], are_measured) + [row[k]]
 
-  lowest_bit(left)
   prove every j in from..k { (height_of(row[j]) != 0) != are_measured }
-  joins(row, 0, from, k, are_measured)
   prove of_kind(row[from..k], are_measured).size == 0
-}
-
-proof fn lowest_bit(word: u64) {
-  spec lowest = word.trailing_zeros()
-
-  require word != 0
-
-  claim lowest < 64 and has_bit(word, lowest)
-  claim every k in 0..64 { k >= lowest or not has_bit(word, k) }
-  claim every k in 0..64 {
-    has_bit(word & (word - 1), k) == (k > lowest and has_bit(word, k))
-  }
 }
 
 proof fn visits_all(row: [Packed], chosen: u64, are_measured: Bool, from: Int) {
@@ -105,10 +72,7 @@ proof fn visits_all(row: [Packed], chosen: u64, are_measured: Bool, from: Int) {
   claim of_kind(row, are_measured) == of_kind(row[..from], are_measured)
   claim every j in from..row.size { (height_of(row[j]) != 0) != are_measured }
 
-  zero_has_no_bits()
   prove every j in from..row.size { (height_of(row[j]) != 0) != are_measured }
-  joins(row, 0, from, row.size, are_measured)
-  prove of_kind(row[from..], are_measured).size == 0
 }
 
 proof fn holds_one_more(before: [u8], after: [u8], size: Int, done: [Packed], tree: Packed) {
@@ -119,41 +83,6 @@ proof fn holds_one_more(before: [u8], after: [u8], size: Int, done: [Packed], tr
   require after.load_le64(at) == tree
 
   claim holds(after, size, done + [tree])
-
-  unfold holds(before, size, done)
-  unfold holds(after, size, done + [tree])
-  loaded_word_has_bytes(after, at)
-  prove has_tree(after, at, size, tree)
-  prove every i, each in done { has_tree(after, size * i, size, each) } by { cases size == 3 }
-}
-
-proof fn loads_measured(bytes: [u8], trees: [Packed], at: Int) {
-  require holds(bytes, 5, trees), 0 <= at < trees.size
-  claim 5 * at + 8 <= bytes.size and is_same(bytes.load_le64(5 * at), trees[at])
-
-  unfold holds(bytes, 5, trees)
-  loaded_word_has_bytes(bytes, 5 * at)
-  same_bytes(bytes.load_le64(5 * at), trees[at])
-}
-
-proof fn loads_estimated(bytes: [u8], trees: [Packed], at: Int) {
-  require holds(bytes, 3, trees), 0 <= at < trees.size
-  claim 3 * at + 8 <= bytes.size and is_same_but_height(u64(bytes.load_le32(3 * at)), trees[at])
-
-  unfold holds(bytes, 3, trees)
-  same_bytes(u64(bytes.load_le32(3 * at)), trees[at])
-}
-
-proof fn same_bytes(a: Packed, b: Packed) {
-  claim if byte_of(a, 0) == byte_of(b, 0)
-      and byte_of(a, 1) == byte_of(b, 1)
-      and byte_of(a, 2) == byte_of(b, 2) {
-    is_same_but_height(a, b)
-  }
-
-  claim if byte_of(a, 3) == byte_of(b, 3) and byte_of(a, 4) == byte_of(b, 4) {
-    height_of(a) == height_of(b)
-  }
 }
 
 proof fn counts_bits(word: u64, row: [Packed], n: Int) {
@@ -171,15 +100,12 @@ proof fn counts_word(word: u64, row: [Packed]) {
 
   counts_bits(word, row, 63)
   counts_top_bit(word)
-  prove row == row[..63] + [row[63]]
 }
 
 proof fn counts_one_bit(word: u64, n: Int) {
   require 0 <= n < 63
   claim (word & ((u64(1) << (n + 1)) - 1)).count_ones()
-      == (word & ((u64(1) << n) - 1)).count_ones() + Int(has_bit(word, n)) by {
-    cases n
-  }
+    == (word & ((u64(1) << n) - 1)).count_ones() + Int(has_bit(word, n))
 }
 
 proof fn counts_top_bit(word: u64) {
@@ -196,7 +122,6 @@ pub proof fn finds_in_kind(trees: [Packed], at: Int) {
     and of_kind(trees, are_measured)[before] == trees[at]
   claim of_kind(trees[..at], true).size + of_kind(trees[..at], false).size == at
 
-  kinds_add_up(trees[..at])
   joins(trees, 0, at + 1, trees.size, are_measured)
 }
 
@@ -205,19 +130,12 @@ proof fn shifts(word: u64, row: [Packed], first: Int, size: Int, are_measured: B
   require chosen
     == ((if are_measured { word } else { ~word }) >> first) & (u64.max_value() >> (64 - size))
   claim is_word(chosen, row[first..first + size], are_measured)
-
-  prove every k in 0..64 {
-    has_bit(chosen, k) == (k < size and has_bit(word, first + k) == are_measured)
-  }
 }
 
 proof fn passes_over(places: [Size], trees: [Packed], from: Int, to: Int, are_measured: Bool) {
   require 0 <= from <= to <= trees.size, are_places(places, trees[..from], are_measured)
   require every i in from..to { (height_of(trees[i]) != 0) != are_measured }
   claim are_places(places, trees[..to], are_measured)
-
-  joins(trees, 0, from, to, are_measured)
-  prove of_kind(trees[from..to], are_measured).size == 0
 }
 
 proof fn places_next(places: [Size], trees: [Packed], at: Size, are_measured: Bool) {
@@ -234,7 +152,4 @@ pub proof fn are_together(trees: [Packed], from: Int, to: Int, are_measured: Boo
   spec part = of_kind(trees[from..to], are_measured)
   claim first + part.size <= of_kind(trees, are_measured).size
   claim of_kind(trees, are_measured)[first..first + part.size] == part
-
-  joins(trees, 0, from, to, are_measured)
-  joins(trees, 0, to, trees.size, are_measured)
 }

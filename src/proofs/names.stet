@@ -49,10 +49,8 @@ proof fn lists_run(runs: [Run], prefixes: [u8], owners: [Text], run: Int, before
   claim 0 <= at < list_runs(runs, prefixes, owners).size
   claim list_runs(runs, prefixes, owners)[at] == name_in(runs, run, before, prefixes, owners)
 
-  unfold list_runs(runs, prefixes, owners)
   if run < runs.size - 1 {
     lists_run(runs[..runs.size - 1], prefixes, owners, run, before)
-    prove runs[..runs.size - 1][..run] == runs[..run]
   }
 }
 
@@ -82,7 +80,6 @@ proof fn lists_the_same(
   unfold list_runs(runs, more_prefixes, more_owners)
   if runs.size == 0 { return }
   lists_the_same(runs[..runs.size - 1], prefixes, owners, more_prefixes, more_owners)
-  prove prefix_in(runs, runs.size - 1, prefixes) == prefix_in(runs, runs.size - 1, more_prefixes)
 }
 
 proof fn starts_a_run(was: Names, now: Names, tag: [u8], owner: [u8]) {
@@ -97,7 +94,6 @@ proof fn starts_a_run(was: Names, now: Names, tag: [u8], owner: [u8]) {
 
   claim now.listed() == was.listed() + [Name { tag, owner }]
 
-  unfold list_runs(now.runs, now.prefixes.bytes, now.owners)
   lists_the_same(was.runs, was.prefixes.bytes, was.owners, now.prefixes.bytes, now.owners)
 }
 
@@ -115,5 +111,4 @@ proof fn follows_on(was: Names, now: Names, tag: [u8], owner: [u8]) {
 
   unfold list_runs(was.runs, was.prefixes.bytes, was.owners)
   unfold list_runs(now.runs, now.prefixes.bytes, now.owners)
-  prove prefix_in(now.runs, run, now.prefixes.bytes) == prefix_in(was.runs, run, was.prefixes.bytes)
 }

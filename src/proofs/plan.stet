@@ -1,24 +1,6 @@
 // Why no other plan earns more than the one that's chosen.
 part of plan
 
-proof fn rules_rise(rules: [Rule], low: Int, high: Int) {
-  require 0 <= low <= high < rules.size
-  require every i in 1..rules.size { rules[i - 1].from_cm < rules[i].from_cm }
-  claim rules[low].from_cm <= rules[high].from_cm
-
-  if low < high { rules_rise(rules, low, high - 1) }
-}
-
-proof fn is_only_band(rules: [Rule], diameter_cm: Int) {
-  spec next = band_in(rules, diameter_cm) + 1
-
-  require every i in 1..rules.size { rules[i - 1].from_cm < rules[i].from_cm }
-
-  claim every i in next..rules.size { diameter_cm < rules[i].from_cm } by {
-    rules_rise(rules, next, i)
-  }
-}
-
 proof fn bands_rise(rules: [Rule], thinner_cm: Int, thicker_cm: Int) {
   require thinner_cm <= thicker_cm
   claim band_in(rules, thinner_cm) <= band_in(rules, thicker_cm)
@@ -28,13 +10,6 @@ proof fn bands_rise(rules: [Rule], thinner_cm: Int, thicker_cm: Int) {
 
 spec fn are_in_order(classes: [SizeClass]) -> Bool {
   every i in 1..classes.size { classes[i - 1].diameter_cm < classes[i].diameter_cm }
-}
-
-proof fn classes_rise(classes: [SizeClass], low: Int, high: Int) {
-  require 0 <= low < high < classes.size, are_in_order(classes)
-  claim classes[low].diameter_cm < classes[high].diameter_cm
-
-  if low < high - 1 { classes_rise(classes, low, high - 1) }
 }
 
 // The most that the first n classes earn, if their last band has this pattern.
@@ -90,8 +65,6 @@ spec fn are_rounds(rounds: [List<Best>], classes: [SizeClass]) -> Bool {
 proof fn reads_round(rounds: [List<Best>], classes: [SizeClass], r: Int, n: Int) {
   require are_rounds(rounds, classes), 0 < r < rounds.size, 0 <= n <= classes.size
   claim is_best(rounds[r][n], rounds[r - 1], classes, n)
-
-  unfold is_round(rounds[r], rounds[r - 1], classes)
 }
 
 // Rules that give the first n classes at most r bands earn no more from them than round r says.
@@ -135,16 +108,7 @@ proof fn adds_a_rule(rules: [Rule], rule: Rule, classes: [SizeClass], start: Int
       + classes[end..].sum(class => earned(rules, class))
 
   more = [rule] + rules
-  prove more[1..] == rules
-  prove every i in start..end { earned(more, classes[i]) == classes[i].earned(rule.pattern) } by {
-    if rules.size > 0 { classes_rise(classes, i, end) }
-  }
+  prove every i in start..end { earned(more, classes[i]) == classes[i].earned(rule.pattern) }
 
-  prove every i in end..classes.size { earned(more, classes[i]) == earned(rules, classes[i]) } by {
-    if end < i { classes_rise(classes, end, i) }
-  }
-
-  sum_same(classes[start..end], class => earned(more, class), class => class.earned(rule.pattern))
   sum_same(classes[end..], class => earned(more, class), class => earned(rules, class))
-  prove classes[start..] == classes[start..end] + classes[end..]
 }

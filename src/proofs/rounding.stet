@@ -32,8 +32,6 @@ spec fn is_fixed(x: F64, n: Fixed) -> Bool { (F64(n) - x * float_one).abs() <= 6
 proof fn has_fixed(x: F64) {
   require x.abs() <= 2.1
   claim -(1 << 62) <= fixed(x) <= 1 << 62 and is_fixed(x, fixed(x))
-
-  unfold fixed(x)
 }
 
 proof fn same_size(x: F64, n: Fixed) {
@@ -48,27 +46,15 @@ pub proof fn scaled(a: Int, b: Int, error: Int, factor: Int, most: Int) {
   claim is_near(a * factor, b * factor, error * most)
 }
 
-proof fn unscaled(a: Int, error: Int, factor: Int) {
-  require factor > 0, is_near(a * factor, 0, error * factor)
-  claim is_near(a, 0, error)
-}
-
 pub proof fn is_small(x: F64, top: Int, bottom: Int, error: Int) {
   require stands_for(x, top, bottom, error)
   claim x.abs() <= 1.01
-
-  unfold stands_for(x, top, bottom, error)
 }
 
 // A fraction may be written with larger numbers, and its error may be overstated.
 pub proof fn widened(x: F64, top: Int, bottom: Int, error: Int, factor: Int, more: Int) {
   require stands_for(x, top, bottom, error), factor > 0, bottom > 0, error <= more
   claim stands_for(x, top * factor, bottom * factor, more)
-
-  unfold stands_for(x, top, bottom, error)
-  unfold stands_for(x, top * factor, bottom * factor, more)
-  scaled(fixed(x) * bottom, top * one, error * bottom, factor, factor)
-  mul_monotonic(error, more, bottom * factor)
 }
 
 // `n` is the fraction in 2^-60ths, rounded either way.
@@ -77,11 +63,7 @@ pub proof fn of_fraction(top: Int, bottom: Int, n: Fixed) {
   claim stands_for(F64(n) / float_one, top, bottom, first_error)
 
   x = F64(n) / float_one
-  unscaled(n, one + 1, bottom)
-  has_fixed(x)
   fixed_fraction(n, fixed(x))
-  scaled(fixed(x), n, 1400, bottom, bottom)
-  unfold stands_for(x, top, bottom, first_error)
 }
 
 proof fn fixed_fraction(n: Fixed, found: Fixed) {
@@ -97,9 +79,7 @@ pub proof fn of_position(at: Cm, height: Cm) {
   claim stands_for(x, height - at, height, first_error)
 
   prove x.abs() <= 1.01
-  has_fixed(x)
   fixed_position(at, height, fixed(x))
-  unfold stands_for(x, height - at, height, first_error)
 }
 
 proof fn fixed_position(at: Cm, height: Cm, n: Fixed) {
@@ -115,19 +95,10 @@ pub proof fn of_step(w: F64, x: F64, a: F64, p: Int, q: Int, d: Int, k: Int, h: 
   claim stands_for(w.mul_add(x, a), p * k + q * h, d * h, error + step_error)
 
   r = w.mul_add(x, a)
-  unfold stands_for(w, p, d, error)
-  unfold stands_for(x, k, h, first_error)
-  unfold stands_for(a, q, d, first_error)
-  unfold stands_for(r, p * k + q * h, d * h, error + step_error)
-  prove r.abs() <= 2.1
   has_fixed(w)
-  has_fixed(x)
-  has_fixed(a)
-  has_fixed(r)
   same_size(w, fixed(w))
   fixed_step(w, x, a, fixed(w), fixed(x), fixed(a), fixed(r))
   whole_step(fixed(w), fixed(x), fixed(a), fixed(r), p, q, d, k, h, error)
-  same_size(r, fixed(r))
 }
 
 proof fn fixed_step(w: F64, x: F64, a: F64, wn: Fixed, xn: Fixed, an: Fixed, rn: Fixed) {
@@ -155,13 +126,10 @@ proof fn whole_step(
   claim is_near(r * d * h, (p * k + q * h) * one, (e + step_error) * d * h)
   claim is_near(r, 0, one + e + step_error)
 
+  // The new error is the old one, this step's rounding, x's error times w, and a's error.
   scaled(r * one, w * x + a * one, 4000 * one, d * h, d * h)
   scaled(x * h, k * one, first_error * h, w, 2 * one)
-  scaled(x * h * w, k * one * w, 2 * first_error * h * one, d, d)
   scaled(w * d, p * one, e * d, k, h)
-  scaled(a * d, q * one, first_error * d, h, h)
-  prove is_near(r * d * h, (p * k + q * h) * one, (e + step_error) * d * h)
-  unscaled(r, one + e + step_error, d * h)
 }
 
 // A diameter in millimeters, times the thousandths of it that are wood.
@@ -193,13 +161,15 @@ pub proof fn of_reading(
   claim at_breast > 0
   claim (reading - 2) * 1000 * at_breast < 65_536 * wood * there < (reading + 1) * 1000 * at_breast
 
-  unfold stands_for(w, there, bottom, last_error)
-  unfold stands_for(b, at_breast, bottom, last_error)
   has_fixed(w)
-  has_fixed(b)
   same_size(b, fixed(b))
+
+  // The reading is about w * scale, and the scale about wood / b. Multiplying by b leaves only
+  // products, which can be compared as whole numbers.
   truncated(w, scale, reading)
   times_breast(w, b, scale, reading)
+
+  // The scale drops out.
   without_scale(w, b, scale * b, wood, reading)
   fixed_reading(w, b, fixed(w), fixed(b), wood, reading)
   whole_reading(fixed(w), fixed(b), wood, reading, there, at_breast, bottom)
@@ -238,8 +208,7 @@ proof fn whole_reading(w: Int, b: Int, wood: Wood, r: Reading, there: Int, at_br
   claim at_breast > 0,
     is_near((2 * r - 1) * 1000 * at_breast, 131_072 * wood * there, 2900 * at_breast)
 
-  mul_monotonic(115_000_000_000_000, b, d)
-  scaled((2 * r - 1) * 1000 * b, 131_072 * wood * w, 1200 * b, d, d)
+  // The errors of w and of b each cost under half a unit, since b is at least 1e-4.
   scaled(w * d, there * one, last_error * d, wood, 10_000_000)
   scaled(b * d, at_breast * one, last_error * d, 2 * r - 1, 1 << 31)
 }

@@ -113,15 +113,6 @@ proof fn gets_ready(saw: Saw, felled: Felled, k: Lane) {
   }
 
   if not saw.is_loaded(felled, k) { return }
-  unfold saw.is_load(felled.trees[k], felled.scales[k], shape, felled.rules[k])
-  prove shape >> 10 == trunk.height_cm and shape & 0x3ff == trunk.bend_mm
-  unfold saw.is_ready(
-    trunk,
-    felled.rules[k],
-    felled.scales[k],
-    1.0 / gauge.float_of(shape >> 10),
-    gauge.float_of(shape & 0x3ff),
-  )
 }
 
 // Whether a lane has a log in each of `depth` layers, or else stopped where the model does.
@@ -137,10 +128,6 @@ proof fn ends_at_the_tallest(saw: Saw) {
   claim every pattern in saw.patterns {
     not has_room(pattern, saw.most_logs, saw.conditions, saw.tallest_cm)
   }
-
-  unfold are_positions(
-    saw.positions, saw.stride, saw.most_logs, saw.patterns, saw.conditions, saw.tallest_cm,
-  )
 }
 
 proof fn position_at(saw: Saw, below: Int, rule: Int) {
@@ -157,7 +144,6 @@ proof fn position_at(saw: Saw, below: Int, rule: Int) {
   unfold are_positions(
     saw.positions, saw.stride, saw.most_logs, saw.patterns, saw.conditions, saw.tallest_cm,
   )
-  scaling_keeps_order(below, saw.most_logs, saw.stride)
 }
 
 // What one lane does with one log.
@@ -202,8 +188,6 @@ proof fn cuts_a_log(
   position = saw.positions[at]
   end_cm = saw.ends_cm[at]
   classes = saw.conditions.price_list.classes(position.length_cm)
-  unfold saw.is_ready(trunk, rule, scale, inverse, bend)
-  unfold saw.gauge.reading(trunk, end_cm)
   prove position.number != 0 and 0 <= end_cm <= trunk.height_cm
   prove reading == saw.gauge.reading(trunk, end_cm)
   gauge.bow_is_exact(trunk.bend_mm, position.length_cm, saw.squared_lengths[at])
@@ -213,14 +197,6 @@ proof fn cuts_a_log(
   if usable_mm / 10 >= highest_cm {
     prices.same_above_the_highest(classes, highest_cm, usable_mm / 10)
   }
-
-  unfold saw.is_log(
-    trunk,
-    below,
-    gauge.whole_mm(reading),
-    bow_mm,
-    min(saw.first_grades[at] + usable_mm / 10, saw.last_grades[at]),
-  )
 }
 
 // Whether a lane that was going has cut the model's log, or stopped where the model does.
@@ -276,7 +252,6 @@ proof fn takes_a_step(
 
   claim saw.is_step(trunk, below, top_cm, next_cm, gauge.whole_mm(reading), bow_mm, grade)
 
-  position_at(saw, below, rule)
   if top_cm == trunk.height_cm - saw.conditions.kerf_cm {
     cuts_a_log(saw, trunk, below, rule, scale, inverse, bend, reading, bow_mm)
   }
@@ -302,12 +277,10 @@ proof fn adds_up(saw: Saw, layers: [Layer], k: Lane, trunk: Trunk, count: Int, d
       + cutting.worth_from(trunk, pattern, min(depth, count), saw.conditions)
   claim cutting.worth_from(trunk, pattern, count, saw.conditions) == 0
 
-  unfold cutting.worth_from(trunk, pattern, count, saw.conditions)
   if depth == 0 { return }
   adds_up(saw, layers, k, trunk, count, depth - 1)
   layer = layers[depth - 1]
   unfold saw.is_log(trunk, depth - 1, layer.thin_end_mm[k], layer.bow_mm[k], layer.grade[k])
-  unfold cutting.worth_from(trunk, pattern, depth - 1, saw.conditions)
 }
 
 pub spec fn Saw.is_exact_log(
@@ -339,5 +312,4 @@ pub proof fn is_exact(saw: Saw, trunk: Trunk, below: Int, layer: Layer, k: Lane,
   claim saw.is_exact_log(trunk, below, layer, k, rule)
 
   position_at(saw, below, rule)
-  unfold saw.is_log(trunk, below, layer.thin_end_mm[k], layer.bow_mm[k], layer.grade[k])
 }

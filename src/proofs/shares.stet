@@ -45,8 +45,6 @@ pub proof fn values_measured(found: Packed, tree: Packed, saw: Saw, estimates_cm
   claim measurements.as_trunk(found) == stand.completed(tree, estimates_cm)
   claim is_tree(found, saw.tallest_cm),
     saw.worth(found) == amount(tree, :hundredths, saw, estimates_cm)
-
-  unfold amount(tree, :hundredths, saw, estimates_cm)
 }
 
 pub proof fn values_estimated(found: Packed, tree: Packed, saw: Saw, estimates_cm: [u16]) {
@@ -59,8 +57,6 @@ pub proof fn values_estimated(found: Packed, tree: Packed, saw: Saw, estimates_c
     == amount(tree, :hundredths, saw, estimates_cm)
   claim measurements.as_trunk(with_estimate(found, estimates_cm))
     == stand.completed(tree, estimates_cm)
-
-  unfold amount(tree, :hundredths, saw, estimates_cm)
 }
 
 proof fn values_a_cell(units: Int, cell: Size, grid: Grid, saw: Saw, estimates_cm: [u16]) {
@@ -69,20 +65,6 @@ proof fn values_a_cell(units: Int, cell: Size, grid: Grid, saw: Saw, estimates_c
   }
 
   claim is_cell_value(units, cell, grid, saw, estimates_cm)
-
-  prove every tree: Packed {
-    if height_of(tree) == 0
-        and grid.has(tree)
-        and grid.cell(tree) == cell
-        and can_cut(tree, saw, estimates_cm) {
-      units == amount(tree, :hundredths, saw, estimates_cm)
-    }
-  } by {
-    sizes.finds_cell(grid, tree)
-    values_estimated(grid.tree(cell), tree, saw, estimates_cm)
-  }
-
-  unfold is_cell_value(units, cell, grid, saw, estimates_cm)
 }
 
 // A run's measured trees are together among the section's, and so are its estimated ones.
@@ -103,11 +85,6 @@ proof fn adds_up_kind(
   spec run = of_kind(trees[from..to], are_measured)
   claim first + run.size == last, last <= values.size
   claim values[first..last].sum() == run.sum(tree => amount(tree, :hundredths, saw, estimates_cm))
-
-  measurements.joins(trees, 0, from, to, are_measured)
-  measurements.joins(trees, 0, to, trees.size, are_measured)
-  prove of_kind(trees, are_measured)[first..last] == run
-  prove values[first..last] == run.map(tree => amount(tree, :hundredths, saw, estimates_cm))
 }
 
 proof fn splits_by_kind(trees: [Packed], saw: Saw, estimates_cm: [u16]) {
@@ -148,12 +125,9 @@ proof fn adds_up_run(
 
   claim every measure: Measure {
     share.amount(measure) == trees[from..to].sum(tree => amount(tree, measure, saw, estimates_cm))
-  } by {
-    cases measure
   }
 
   measurements.kinds_add_up(trees[..from])
-  measurements.kinds_add_up(trees[..to])
   adds_up_kind(trees, from, to, true, measured_units, saw, estimates_cm)
   adds_up_kind(trees, from, to, false, estimated_units, saw, estimates_cm)
   splits_by_kind(trees[from..to], saw, estimates_cm)
@@ -175,8 +149,6 @@ proof fn has_one_owner(names: Names, section: Measurements, run: Int) {
 proof fn starts_empty(credits: [Credit], saw: Saw, estimates_cm: [u16]) {
   require every credit in credits { credit.share == Share {} }
   claim are_credits(credits, [], saw, estimates_cm)
-
-  unfold are_credits(credits, [], saw, estimates_cm)
 }
 
 proof fn credits_a_run(
@@ -209,8 +181,6 @@ proof fn credits_a_run(
 
   claim are_credits(after, all[..to], saw, estimates_cm)
 
-  unfold are_credits(before, all[..from], saw, estimates_cm)
-  unfold are_credits(after, all[..to], saw, estimates_cm)
   prove every whose: Text? {
     every measure: Measure {
       credited(after, whose, measure) == owed(all[..to], whose, measure, saw, estimates_cm)
@@ -257,10 +227,6 @@ proof fn joins_credits(
 ) {
   require are_credits(a, of_a, saw, estimates_cm), are_credits(b, of_b, saw, estimates_cm)
   claim are_credits(a + b, of_a + of_b, saw, estimates_cm)
-
-  unfold are_credits(a, of_a, saw, estimates_cm)
-  unfold are_credits(b, of_b, saw, estimates_cm)
-  unfold are_credits(a + b, of_a + of_b, saw, estimates_cm)
 }
 
 proof fn totals_credits(

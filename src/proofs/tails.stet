@@ -42,7 +42,6 @@ proof fn counts_logs(
   require every i in below..count { sale(trunk, pattern, i, conditions) is not none }
   claim count_from(trunk, pattern, below, conditions) == count
 
-  unfold count_from(trunk, pattern, below, conditions)
   if below < count { counts_logs(trunk, pattern, below + 1, count, conditions) }
 }
 
@@ -65,31 +64,11 @@ spec fn holds(bytes: [u8], starts: [u32], trees: [Packed], saw: Saw) -> Bool {
   }
 }
 
-proof fn holds_one_more(
-  before: [u8],
-  after: [u8],
-  starts: [u32],
-  trees: [Packed],
-  tree: Packed,
-  saw: Saw,
-) {
-  require holds(before, starts, trees, saw),
-    before.is_prefix_of(after),
-    before.size <= u32.max_value()
-  require not is_tree(tree, saw.tallest_cm) or are_tails(after[before.size..], as_trunk(tree), saw)
-  claim holds(after, starts + [u32(before.size)], trees + [tree], saw)
-
-  unfold holds(before, starts, trees, saw)
-  unfold holds(after, starts + [u32(before.size)], trees + [tree], saw)
-}
-
 proof fn has_each(tails: Tails, written: [u8], trees: [Packed], saw: Saw) {
   require holds(written, tails.starts, trees, saw), written.is_prefix_of(tails.bytes)
   claim every i, tree in trees {
     if is_tree(tree, saw.tallest_cm) { tails.has(i, as_trunk(tree), saw) }
   }
-
-  unfold holds(written, tails.starts, trees, saw)
 }
 
 // The tail that's copied together for a lane's log.
@@ -117,7 +96,6 @@ proof fn are_all_tails(saw: Saw, tree: Packed, texts: [List<u8>]) {
   claim tails_for(as_trunk(tree), saw) == texts
 
   counts_logs(trunk, pattern, 0, texts.size, saw.conditions)
-  unfold tails_for(as_trunk(tree), saw)
 }
 
 proof fn are_lane_tails(saw: Saw, felled: Felled, k: Lane, texts: [List<u8>]) {
@@ -132,8 +110,6 @@ proof fn are_lane_tails(saw: Saw, felled: Felled, k: Lane, texts: [List<u8>]) {
       and text == tail_for(trunk, pattern, i, saw.conditions)
   } by {
     sawing.is_exact(saw, trunk, i, felled.layers[i], k, felled.rules[k])
-    unfold lane_text(saw, felled, k, i)
-    unfold tail_for(trunk, pattern, i, saw.conditions)
   }
 
   are_all_tails(saw, felled.trees[k], texts)

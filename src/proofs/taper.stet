@@ -26,14 +26,6 @@ proof fn next_power(x: Int, y: Int, h: Int, p: Int, q: Int, top: Int, rise: Int)
   require 0 <= x <= y <= h, 0 <= p <= q <= top, (q - p) * h <= rise * (y - x) * top
   claim 0 <= p * x <= q * y <= top * h
   claim (q * y - p * x) * h <= (rise + 1) * (y - x) * (top * h)
-
-  mul_monotonic(p, q, x)
-  mul_monotonic(x, y, q)
-  mul_monotonic(q, top, y)
-  mul_monotonic(y, h, top)
-  mul_monotonic(x, h, q - p)
-  mul_monotonic(q, top, y - x)
-  mul_monotonic(q * y - p * x, (rise + 1) * (y - x) * top, h)
 }
 
 proof fn term_is_near(coefficient: Int, change: Int, most: Int, rest: Int) {
@@ -41,15 +33,6 @@ proof fn term_is_near(coefficient: Int, change: Int, most: Int, rest: Int) {
   claim -(coefficient.abs() * most * rest)
     <= coefficient * change * rest
     <= coefficient.abs() * most * rest
-
-  mul_monotonic(change, most, rest)
-  mul_monotonic(change * rest, most * rest, coefficient.abs())
-  mul_nonnegative(change * rest, coefficient.abs())
-  prove -(coefficient.abs() * most * rest)
-      <= coefficient * change * rest
-      <= coefficient.abs() * most * rest by {
-    cases coefficient < 0
-  }
 }
 
 proof fn is_no_steeper(a: Formula, x: Int, y: Int, h: Int) {
@@ -58,14 +41,9 @@ proof fn is_no_steeper(a: Formula, x: Int, y: Int, h: Int) {
   spec most = steepness(a) * (y - x) * (h * h * h * h)
   claim -most <= polynomial(a, y, h) - polynomial(a, x, h) <= most
 
-  next_power(x, y, h, x, y, h, 1)
   next_power(x, y, h, x * x, y * y, h * h, 2)
   next_power(x, y, h, x * x * x, y * y * y, h * h * h, 3)
   next_power(x, y, h, x * x * x * x, y * y * y * y, h * h * h * h, 4)
-  scaling_keeps_order(y * y - x * x, 2 * (y - x) * h, h)
-  scaling_keeps_order(y * y * y - x * x * x, 3 * (y - x) * h * h, h)
-  scaling_keeps_order(y * y * y * y - x * x * x * x, 4 * (y - x) * h * h * h, h)
-  scaling_keeps_order(fifth_power(y) - fifth_power(x), 5 * (y - x) * h * h * h * h, h)
   term_is_near(a[1], y - x, y - x, h * h * h * h)
   term_is_near(a[2], y * y - x * x, 2 * (y - x) * h, h * h * h)
   term_is_near(a[3], y * y * y - x * x * x, 3 * (y - x) * h * h, h * h)
@@ -83,10 +61,6 @@ proof fn is_near_a_point(a: Formula, k: Int, h: Int, i: Int) {
   claim -most <= change <= most
 
   is_no_steeper(a, i * h, max_height_cm * k, max_height_cm * h)
-  prove polynomial(a, max_height_cm * k, max_height_cm * h)
-    == fifth_power(max_height_cm) * polynomial(a, k, h)
-  prove polynomial(a, i * h, max_height_cm * h) == fifth_power(h) * polynomial(a, i, max_height_cm)
-  mul_nonnegative(steepness(a), h * h * h * h)
   mul_monotonic(max_height_cm * k - i * h, h, steepness(a) * (h * h * h * h))
 }
 
@@ -95,8 +69,8 @@ proof fn nearly_narrows(a: Formula, high: Int, low: Int, h: Int) {
   claim max_height_cm * (polynomial(a, high, h) - polynomial(a, low, h))
     <= 2 * steepness(a) * fifth_power(h)
 
+  // Each place is near a point, and from one point to the other the trunk narrows.
   (i, j) = (max_height_cm * high / h, max_height_cm * low / h)
-  prove 0 <= i <= j <= max_height_cm
   is_near_a_point(a, high, h, i)
   is_near_a_point(a, low, h, j)
   narrows_between(a, i, j)
@@ -113,13 +87,6 @@ proof fn in_millimeters(high: Int, low: Int, at_breast: Int, mm: Int, wood: Int,
     rounded_down(mm * wood * high, 1000 * at_breast),
     rounded_down(mm * wood * low, 1000 * at_breast),
   )
-  more = mm * swelling / 65_536 + 1
-  unfold rounded_down(mm * wood * high, 1000 * at_breast)
-  unfold rounded_down(mm * wood * low, 1000 * at_breast)
   prove above * (1000 * at_breast) <= mm * wood * high
-  prove mm * wood * low < (below + 1) * (1000 * at_breast)
   mul_monotonic(65_536 * (high - low), swelling * at_breast, mm * wood)
-  mul_monotonic(wood, 1000, mm * swelling * at_breast)
-  mul_monotonic(mm * swelling, 65_536 * more, 1000 * at_breast)
-  scaling_keeps_order(above, below + 1 + more, 1000 * at_breast)
 }

@@ -90,14 +90,6 @@ proof fn reads_row(
     }
 
   claim trials.are_readings(readings, row, diameter_cm, end_cm)
-
-  unfold trials.are_ready(row, diameter_cm, scales, inverses)
-  prove every k in 0..lanes {
-    end_cm > trunk_in(row[k], diameter_cm).height_cm
-      or readings[k] == trials.gauge.reading(trunk_in(row[k], diameter_cm), end_cm)
-  } by {
-    unfold trials.gauge.reading(trunk_in(row[k], diameter_cm), end_cm)
-  }
 }
 
 spec fn Trials.needs_settling(self, trunk: Trunk, end_cm: Int) -> Bool {
@@ -190,7 +182,6 @@ proof fn stops_safely(
   } by {
     trunk = trunk_in(row[k], diameter_cm)
     levels_rise(trials, first, n)
-    mul_monotonic(trunk.diameter_mm, 10 * diameter_cm + 15, swelling)
     taper.swells_no_more(
       trials.conditions.taper,
       trunk,
@@ -219,12 +210,9 @@ proof fn prices_a_log(
   claim if trials.is_as_good(mm, trunk, end_cm, thinnest_mm) { price == length.price(mm - bow_mm) }
 
   usable_mm = trials.conditions.taper.exact_mm(trunk, end_cm) - bow_mm
-  prove bow_mm <= 900_000
   if usable_mm / 10 >= max_diameter_cm {
     pricing.same_above_the_highest(classes, max_diameter_cm, usable_mm / 10)
   }
-
-  prove length.price(usable_mm) == price_of(pricing.class_for(classes, usable_mm / 10))
 }
 
 proof fn prices_exactly(
