@@ -80,9 +80,16 @@ fn Length.new(cm: LengthCm, classes: [PriceClass]) -> Length {
   thinnest = classes.min_by(class => class.diameter_cm)
     else panic("a pattern's lengths are in the price list")
   dearest = classes.max_by(class => class.price) else thinnest
-  var table = [unsold; table_size]
+  thickest_cm = (classes.max_by(class => class.diameter_cm) else thinnest).diameter_cm
+  var table = [unsold; table_size], class: PriceClass? = none
   for i in 0..table_size {
-    class = pricing.class_of(classes, 10 * (i + least_cm))
+    invariant i + least_cm <= thickest_cm or class == pricing.class_for(classes, thickest_cm)
+
+    if i + least_cm <= thickest_cm { class = pricing.class_of(classes, 10 * (i + least_cm)) }
+    proof if i + least_cm > thickest_cm {
+      pricing.same_above_the_highest(classes, thickest_cm, i + least_cm)
+    }
+
     table[i] = if class is some(found) { i32(found.price.units) } else { unsold }
   }
 
