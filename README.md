@@ -85,29 +85,55 @@ has a mistake, or a line break in a cell, may be read again on one core.
 ## How sure it is
 
 Trees are cut in two ways. Exact cutting takes one log at a time, and gives the rows of the list of
-trees. Vector loops work in floats, and turn to exact arithmetic for a thin end that's in doubt.
-They give the report and the lists of logs and owners.
+trees. Vector loops work in floats, and turn to exact arithmetic for a thin end that's in doubt. One
+of those, the trials, tries every pattern so that a plan can be chosen. The other, the saw, cuts the
+trees by that plan for the owners' totals and the list of logs.
 
-Proved, for every input:
+The proofs begin with the trees, prices, patterns and formula as they were read. They cover every
+input on which the program gives an answer, and don't show that it never stops with a panic.
+
+Proved:
 
 - In exact cutting, a tree's logs, saw cuts, stump and top add up exactly to its height, and no logs
   overlap. The logs follow the pattern, which stops early only at a log that doesn't fit or wouldn't
   sell.
 - In exact cutting, each log gets the highest class of its length that its thin end, less its bow,
   reaches. The thin end is the formula's exact value, rounded down.
-- The owners' totals add up to the stand's value.
-- There are no more instructions than were asked for.
+- The floats' error never changes a thin end or a bow. The saw cuts the same logs as exact cutting,
+  with the same classes and prices.
+- The stand's value is the sum of its trees, each cut exactly by the pattern for its band. An
+  owner's value, trees and estimated heights are those of that owner's trees, each counted once. The
+  owners' totals add up to the stand's.
+- Packing the trees keeps every measurement. In the lists of trees and logs, a measured height is
+  kept and any other is marked as estimated. Each row has its own tree's tag and owner, and a log's
+  row has its own class and price. That's proved of the rows before they're written as CSV, and of
+  the very bytes of the list of logs, in any stretch of it whose names need no quotes or `'`.
+- There are no more instructions than were asked for. Given what the trials say that each size of
+  tree earns by each pattern, no other plan within that limit earns more.
+- Given a row of trees, the trials price each log as exact cutting does, and leave out none that
+  would sell, even if the formula swells between the points where it was checked. Their sums can't
+  wrap. Adding those prices up by pattern is only tested.
 
-Checked on every run: the bands are in order and cover every diameter, and the stand's value comes
-out the same from trying the patterns as from cutting the trees by the chosen plan. Both of those
-are vector loops, and they share their arithmetic for a thin end.
+Checked on every run, which stops with a panic if one fails:
+
+- The bands are in order and cover every diameter.
+- The report's bands add up to the stand's trees and value. The bands come from the trials and the
+  stand from the saw, so this compares the chosen plan's total with exact cutting.
+- Up to four trees get the same value from the trials as from exact cutting, by every pattern.
+- The trees' measurements are in their ranges, and the patterns' graph has the shape that the proof
+  about sums relies on.
 
 Only tested:
 
-- The vector loops agree with exact cutting for every pattern, even on the edge of a class.
-- Each tree's value is that of its logs, cut by the pattern for its band, and an owner's total is
-  the sum of that owner's trees.
-- A measured height is kept, and any other is marked as estimated in the lists. That's proved of a
-  plain version, which tests compare with the one that runs.
-- No other plan earns more. That's compared with trying every plan on small stands.
-- The estimates of height, reading the files, and writing the report and the lists as text.
+- What the trials say that each size earns by each pattern, which takes sorting the trees by size,
+  merging the patterns and adding up their logs. That's compared with exact cutting, and the plan
+  with trying every plan on small stands. A slip there could choose a plan that earns less, or
+  misstate a band or what the best pattern for each tree would earn, but couldn't misprice a log or
+  an owner's share of the plan that's printed.
+- Reading the files, and refusing a tag that's repeated. The scanner that reads ordinary rows of
+  trees is compared with the plain reader, and `test/agree.sh` gives it every diameter, height and
+  bend.
+- The estimates of height, and the choice among plans that earn the same.
+- Writing the report and the other CSV as text, and putting a list's stretches together.
+
+Most of the lemmas are in `src/proofs`.

@@ -321,7 +321,7 @@ pub fn Stand.entries(self) -> List<Entry> {
   })
 }
 
-// The plain version of all the trees, for claims and tests.
+// The plain version of all the trees, for tests.
 pub fn Stand.trees(self) -> List<Tree> {
   with_heights(@entries()) catch _ { panic("some tree has a measured height") }
 }
