@@ -255,7 +255,6 @@ inline fn add_lane(
       bytes[..at] == (old bytes)[..start] + [u8(layers.size)] + framed(texts)
 
     spec text = lane_text(saw, felled, k, below)
-    spec before = bytes[..at]
     size = write_tail(
       snippets,
       position,
@@ -264,14 +263,11 @@ inline fn add_lane(
       layer.grade[k],
       edit bytes[at..at + tail_room],
     )
-    prove text.size < 256 and bytes[at..at + size] == frame(text)
-    prove bytes[..at + size] == before + frame(text)
     (at, position) = (at + size, position + saw.stride)
     spec texts = texts + [text]
   }
 
   proof if saw.has_cut(felled, k) { are_lane_tails(saw, felled, k, texts) }
-  prove bytes[start..at] == packed(texts)
   at
 }
 

@@ -192,11 +192,9 @@ inline fn divide(trees: [Packed], marks: [u64], edit measured: [u8], edit estima
     invariant measured_at == 5 * of_kind(trees[..min(64 * i, trees.size)], true).size
     invariant estimated_at == 3 * of_kind(trees[..min(64 * i, trees.size)], false).size
     invariant holds(measured, 5, of_kind(trees[..min(64 * i, trees.size)], true))
-    invariant holds(estimated, 3, of_kind(trees[..min(64 * i, trees.size)], false))
 
     row = trees[64 * i..].first_items(64)
     others = ~word & if row.size == 64 { u64.max_value() } else { (u64(1) << row.size) - 1 }
-    proof joins(trees, 0, 64 * i, 64 * i + row.size, false)
     measured_at =
       store(row, word, true, edit measured, measured_at, proof_only(of_kind(trees[..64 * i], true)))
     estimated_at = store(

@@ -159,7 +159,6 @@ fn share_out(
   var credits =
     List.filled_by(names.owners.size, i => Credit { owner: names.owners[i], share: Share {} })
   var tree: Size = 0, measured: Size = 0
-  proof starts_empty(credits, saw, estimates_cm)
   for i, run in names.runs {
     invariant tree == names.first_tree(i),
       tree <= all.size,

@@ -20,10 +20,6 @@ proof fn stays_within(p: Int, a: Int, k: Int, h: Int, power: Int, sum: Int, size
   require rounding.is_near(a, 0, size), sum + size <= total
   claim rounding.is_near(p * k + a * power * h, 0, (sum + size) * (power * h))
   claim rounding.is_near(p * k + a * power * h, 0, total * power * h)
-
-  rounding.scaled(p, 0, sum * power, k, h)
-  rounding.scaled(a, 0, size, power * h, power * h)
-  mul_monotonic(sum + size, total, power * h)
 }
 
 // `w` stands for the terms above `at`, which come to `p / (size_of(taper) * power)`.
@@ -135,7 +131,6 @@ proof fn reads_exactly(gauge: Gauge, trunk: Trunk, at_cm: Int, reading: i32) {
   width_is_near(gauge.formula, taper, h, breast_height_cm, false)
   rounding.is_small(b, at_breast, bottom, last_error)
   no_scale_is_in_doubt(w, mm)
-  prove is_scale_for(gauge.scales[h], gauge.formula, taper, h)
 
   wood = mm * (1000 - taper.bark_permille)
   scale_is_near(b, mm, 1000 - taper.bark_permille)

@@ -63,7 +63,6 @@ proof fn visits_next(row: [Packed], chosen: u64, are_measured: Bool, left: u64, 
   claim of_kind(row[..k], are_measured) == of_kind(row[..from], are_measured)
   claim of_kind(row[..k + 1], are_measured) == of_kind(row[..from], are_measured) + [row[k]]
 
-  prove every j in from..k { (height_of(row[j]) != 0) != are_measured }
   prove of_kind(row[from..k], are_measured).size == 0
 }
 
@@ -71,8 +70,6 @@ proof fn visits_all(row: [Packed], chosen: u64, are_measured: Bool, from: Int) {
   require is_word(chosen, row, are_measured), is_left(0, chosen, from), 0 <= from <= row.size
   claim of_kind(row, are_measured) == of_kind(row[..from], are_measured)
   claim every j in from..row.size { (height_of(row[j]) != 0) != are_measured }
-
-  prove every j in from..row.size { (height_of(row[j]) != 0) != are_measured }
 }
 
 proof fn holds_one_more(before: [u8], after: [u8], size: Int, done: [Packed], tree: Packed) {

@@ -164,9 +164,10 @@ pub proof fn of_reading(
   has_fixed(w)
   same_size(b, fixed(b))
 
-  // The reading is about w * scale, and the scale about wood / b. Multiplying by b leaves only
-  // products, which can be compared as whole numbers.
+  // The reading is about w * scale, and the scale is about wood / b.
   truncated(w, scale, reading)
+
+  // Multiplying by b leaves only products, which can be compared as whole numbers.
   times_breast(w, b, scale, reading)
 
   // The scale drops out.

@@ -146,11 +146,6 @@ proof fn has_one_owner(names: Names, section: Measurements, run: Int) {
   }
 }
 
-proof fn starts_empty(credits: [Credit], saw: Saw, estimates_cm: [u16]) {
-  require every credit in credits { credit.share == Share {} }
-  claim are_credits(credits, [], saw, estimates_cm)
-}
-
 proof fn credits_a_run(
   before: [Credit],
   after: [Credit],

@@ -174,7 +174,6 @@ proof fn stops_safely(
   claim trials.are_too_thin(first, row, diameter_cm, thinnest_mm)
 
   mul_nonnegative(diameter_cm, swelling)
-  prove mm[0] >= 0 and swelling < unlimited
   prove every n in first..trials.levels.size {
     every k in 0..lanes {
       trials.is_too_thin(trunk_in(row[k], diameter_cm), trials.levels[n].end_cm, thinnest_mm)
