@@ -4,7 +4,6 @@
 // those, so only a reading that's next to a whole millimeter needs exact arithmetic.
 part proofs/gauge
 
-import arrays
 import ./cutting { straight_edge_cm }
 import ./prices { LengthCm }
 import ./proofs/rounding { first_error, last_error, stands_for }
@@ -57,7 +56,12 @@ pub fn Gauge.new(taper: Taper, shortest_cm: HeightCm, tallest_cm: HeightCm) -> G
 fn formula_of(taper: Taper) -> Formula {
   claim is_formula(result, taper)
 
-  arrays.map(taper.coefficients, coefficient => fraction(coefficient, size_of(taper)))
+  var formula: Formula = [0.0; 6]
+  for power, coefficient in taper.coefficients {
+    formula[power] = fraction(coefficient, size_of(taper))
+  }
+
+  formula
 }
 
 fn size_of(taper: Taper) -> Int {
