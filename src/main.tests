@@ -109,6 +109,16 @@ test "an owner's name can't run in a spreadsheet or a terminal" with scenarios {
   })
 }
 
+test "a wide space after a name makes neither a new owner nor a new tree" with scenarios {
+  with_tool(() => {
+    owners = run_command("{usual} --list owners")
+    write_file("trees", tree_file.replace("3,Bo,", "3,Bo\u{3000},"))
+    expect run_command("{usual} --list owners") == owners
+    write_file("trees", "{tree_file}\n2\u{a0},Bo,20,19.3,0")
+    expect run_command(usual) == refused(1, "trees:8: tree 2 is already on line 3")
+  })
+}
+
 test "a mistake in a file exits with 1, and says where it is" with scenarios {
   with_tool(() => {
     write_file("trees", "{tree_file}\n2,Cy,20,,0")
