@@ -91,3 +91,44 @@ test "sections have what the plain reader finds, and are given up if it refuses"
   found = from_text(text, 40 + 2 * Int(bytes_each))?.entries()
   expect found == plain_entries(text) or found is none and text.has('"')
 }
+
+// Unicode's White_Space characters.
+const spaces = (
+  "\t\n\u{b}\u{c}\r \u{85}\u{a0}\u{1680}\u{2000}\u{2001}\u{2002}\u{2003}\u{2004}\u{2005}\u{2006}"
+    + "\u{2007}\u{2008}\u{2009}\u{200a}\u{2028}\u{2029}\u{202f}\u{205f}\u{3000}"
+).char_list()
+
+fn padded(name: Str) -> Text {
+  space = sim.one_of(spaces)
+  cell = sim.one_of(["{name}", "{name}", "{space}{name}", "{name}{space}"])
+  if cell.has('\n') or cell.has('\r') { "\"{cell}\"" } else { cell }
+}
+
+test "spaces of any kind around a name change nothing, for either reader" (
+  has_note: Bool,
+  pads_header: Bool,
+) {
+  var rows: List<List<Str>> = [header.trim().split(',').list()]
+  for _ in 0..1 + Sim.below(3) {
+    tag = sim.one_of(["1", "2", "3", "木 4", "木\u{3000}4", ""])
+    rows.push([tag, sim.one_of(["Ann", "Ann", "森", "森\u{3000}林", ""]), "30", "20", "0"])
+  }
+
+  var bare = "", text = ""
+  for i, row in rows {
+    (start, rest) = (if has_note { "note," } else { "" }, row[2..].join(","))
+    bare.add("{start}{row[0]},{row[1]},{rest}\n")
+    names = row[..2].map(name => if i > 0 or pads_header { padded(name) } else { "{name}" })
+    text.add("{start}{names.join(",")},{rest}\n")
+  }
+
+  expected = plain_entries(bare)
+  if expected is some(entries) {
+    expect entries.map(entry => [entry.tag[..], entry.owner[..]].join(","))
+      == rows[1..].map(row => row[..2].join(","))
+  }
+
+  expect plain_entries(text) == expected
+  found = from_text(text, 100)?.entries()
+  expect found == expected or found is none and text.has('"')
+}
