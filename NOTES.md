@@ -31,8 +31,8 @@ SPEC.md is a brief, so each of these was decided here. The cooperative should co
 - A band begins at the smallest measured diameter in it, so sizes that no tree has fall in the band
   below.
 - A tree that yields no log is still listed and counted as felled, with a value of 0.
-- Owners are told apart by their exact spelling, apart from spaces around it, and are listed in the
-  order of their first trees.
+- Tags and owners are told apart by their exact spelling, apart from spaces around it, including
+  full-width and no-break ones. Owners are listed in the order of their first trees.
 - If the measured trees all have one diameter, or the thicker ones are shorter, every estimated
   height is their mean. If no height was measured, the stand is refused.
 - A number with too many decimals is refused, and never rounded.

@@ -1,10 +1,11 @@
 // What the readers of the user's input have in common.
 import csv
+import unicode
 
 // A mistake in the input, with its line if it's on one.
 pub data Mistake { line: Int? = none, message: Text }
 
-pub fn column_name(heading: Str) -> Text { heading.trim().lower_ascii() }
+pub fn column_name(heading: Str) -> Text { unicode.trim(heading).lower_ascii() }
 
 // Passes each row of a CSV table to `handle`, with its line. Columns are found by their names.
 pub fn each_row<Row: csv.Csv + Owned>(text: Str, handle: fn(Row, Int) fails Mistake) {

@@ -5,6 +5,7 @@ part standard_rows
 
 import csv
 import masks
+import unicode
 import ./input
 import ./measurements { Packed }
 import ./names { Names, Run }
@@ -266,10 +267,10 @@ inline fn cell(buffer: [u8], ends: [u16], at: Size) -> [u8] {
   buffer[Int(ends[at]) + 1..Int(ends[at + 1])]
 }
 
-// Returns none if the cell is empty, or may have something to trim.
+// Returns none if the cell is empty, or has something to trim.
 fn name_in(cell: [u8]) -> Str? {
-  if cell.is_empty() or cell[0] <= ' ' or cell[cell.size - 1] <= ' ' { return none }
-  cell.utf8()
+  name = try cell.utf8()
+  if name.is_empty() or unicode.trim(name).size < name.size { none } else { name }
 }
 
 fn add_names(layout: Layout, buffer: [u8], ends: [u16], rows: Size, edit names: Names) -> Bool {

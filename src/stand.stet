@@ -2,6 +2,7 @@
 part proofs/stand
 
 import csv
+import unicode
 import ./heights { Curve, Sample }
 import ./input { Mistake }
 import ./measurements { Measurements, Packed, bend_of, diameter_of, height_of, of_kind }
@@ -343,8 +344,9 @@ fn read_entries(text: Str) -> List<Entry> {
 }
 
 fn Row.entry(self) -> Entry {
-  if @tree == "" { fail Mistake { message: "tree: is empty" } }
-  if @owner == "" { fail Mistake { message: "owner: is empty" } }
+  (tag, owner) = (unicode.trim(@tree), unicode.trim(@owner))
+  if tag == "" { fail Mistake { message: "tree: is empty" } }
+  if owner == "" { fail Mistake { message: "owner: is empty" } }
   diameter_mm = DiameterMm.of(@diameter_cm.units)
     else fail Mistake { message: "diameter_cm: has to be from 0.1 to 1000" }
   bend_mm = BendMm.of(@bend_cm.units)
@@ -356,7 +358,7 @@ fn Row.entry(self) -> Entry {
       else fail Mistake { message: "height_m: has to be from 1.31 to 120, or empty" }
   }
 
-  Entry { tag: @tree, owner: @owner, diameter_mm, height_cm, bend_mm }
+  Entry { tag, owner, diameter_mm, height_cm, bend_mm }
 }
 
 // Whether the tree is the one that was written down, and says truly where its height came from.
