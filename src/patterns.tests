@@ -12,6 +12,11 @@ test "a pattern is read from each line" {
     == "300 ...; 400 300; 400 300 ..."
 }
 
+test "lines that end in a lone CR are separate patterns" {
+  expect read_all("300\r400\r") == "300; 400"
+  expect read_all("400 # beams\r300 ...\r") == "400; 300 ..."
+}
+
 test "only a pattern with dots goes on" {
   once = Pattern { lengths_cm: [400, 300] }
   expect once.length_cm(0) == 400 and once.length_cm(1) == 300 and once.length_cm(2) is none
