@@ -1,3 +1,5 @@
+import sim
+
 fn read_all(text: Str) -> Text {
   price_list = PriceList.parse("length_cm,diameter_cm,price\n300,14,8\n400,14,12\n")
   patterns = parse(text, price_list) catch mistake {
@@ -15,6 +17,18 @@ test "a pattern is read from each line" {
 test "lines that end in a lone CR are separate patterns" {
   expect read_all("300\r400\r") == "300; 400"
   expect read_all("400 # beams\r300 ...\r") == "400; 300 ..."
+}
+
+test "the patterns are those that a reader sees, however each line ends" {
+  endings: List<Str> = ["\n", "\r\n", "\r", "\u{b}", "\u{c}", "\u{85}", "\u{2028}", "\u{2029}"]
+  lines = List.filled_by(1 + Sim.below(5), _ => sim.one_of(["300", "400 300", "400 ..."]))
+  var text = ""
+  for line in lines {
+    text.add(line + sim.one_of(["", " ", " # 400"]) + sim.one_of(endings))
+  }
+
+  expect read_all(text) == lines.join("; ")
+  expect read_all(text + "500") == "{lines.size + 1}: the price list has no logs of 500 cm"
 }
 
 test "only a pattern with dots goes on" {
