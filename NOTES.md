@@ -38,5 +38,7 @@ SPEC.md is a brief, so each of these was decided here. The cooperative should co
 - A number with too many decimals is refused, and never rounded.
 - In the CSV inputs, columns may come in any order and any case. Other columns and empty rows are
   ignored.
+- A pattern's line may end with any of Unicode's line breaks. In the CSV inputs, a row ends with LF
+  or CR LF, and a lone CR outside quotes is refused.
 - In a list, a name or a tag that a spreadsheet would run as a formula gets a `'` before it.
 - A stand is refused if its value might not fit in 64 bits, which takes over 19 million trees.

@@ -1,4 +1,5 @@
 // Cutting patterns, which list the lengths to cut from the stump upward.
+import unicode
 import ./input { Mistake }
 import ./prices { LengthCm, PriceList }
 
@@ -31,7 +32,8 @@ pub fn Pattern.length_cm(self, below: Size) -> LengthCm? {
 // Reads a pattern from each line, such as "600 400 ...". A # starts a comment.
 pub fn parse(text: Str, price_list: PriceList) -> List<Pattern> {
   var patterns = List<Pattern>()
-  for index, line in text.trim_prefix("\u{feff}").lines() {
+  plain = text.trim_prefix("\u{feff}").replace("\r\n", "\n")
+  for index, line in unicode.split_where(plain, char => ends_line(char)) {
     content = line.cut('#').0.trim()
     if content == "" { continue }
     pattern = parse_line(content, price_list) catch mistake {
@@ -43,6 +45,11 @@ pub fn parse(text: Str, price_list: PriceList) -> List<Pattern> {
 
   if patterns.is_empty() { fail Mistake { message: "there are no patterns" } }
   patterns
+}
+
+// Any other reading of these would join two patterns, or hide one in a comment.
+fn ends_line(char: Char) -> Bool {
+  char is '\n' | '\u{b}' | '\u{c}' | '\r' | '\u{85}' | '\u{2028}' | '\u{2029}'
 }
 
 fn parse_line(line: Str, price_list: PriceList) -> Pattern {
