@@ -119,6 +119,16 @@ test "a wide space after a name makes neither a new owner nor a new tree" with s
   })
 }
 
+test "an empty row is ignored, even above the header or with too few cells" with scenarios {
+  with_tool(() => {
+    expected = run_command(usual)
+    write_file("trees", ",,,,\n{tree_file}")
+    expect run_command(usual) == expected
+    write_file("prices", "{price_file} \n")
+    expect run_command(usual) == expected
+  })
+}
+
 test "a mistake in a file exits with 1, and says where it is" with scenarios {
   with_tool(() => {
     write_file("trees", "{tree_file}\n2,Cy,20,,0")
