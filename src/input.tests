@@ -1,0 +1,50 @@
+import sim
+
+data Pair { a: Text, b: Int }
+Pair is csv.Csv
+
+// Each row with its line, and then the mistake if there is one.
+fn read_all(text: Str) -> List<Text> {
+  var found = List<Text>()
+  each_row<Pair>(text, (row, line) => found.push("{line}: {row.a}/{row.b}")) catch mistake {
+    found.push("{mistake.line else 0}: {mistake.message}")
+  }
+
+  found
+}
+
+fn any_empty_rows(ending: Str) -> Text {
+  var text = ""
+  for _ in 0..Sim.below(3) {
+    cells = List.filled_by(Sim.below(5), _ => sim.one_of(["", "", " ", "\t", "\"\"", "\u{3000}"]))
+    text.add(cells.join(",") + ending)
+  }
+
+  text
+}
+
+test "empty rows of any width change only the line numbers, wherever they are" {
+  ending = sim.one_of(["\n", "\r\n"])
+  var text = sim.one_of(["", "\u{feff}"]) + any_empty_rows(ending) + "a,b{ending}"
+  var expected = List<Text>()
+  for i in 0..Sim.below(3) {
+    text.add(any_empty_rows(ending))
+    expected.push("{text.count("\n") + 1}: x{ending},{ending}/{i}")
+    text.add("\"x{ending},{ending}\",{i}{ending}")
+  }
+
+  text.add(any_empty_rows(ending))
+  expect read_all(text) == expected
+
+  // A row that has anything in it is never taken for an empty one.
+  (row, message) = sim.one_of([
+    ("x", "a row has a different number of cells than the header"),
+    (",,1", "a row has a different number of cells than the header"),
+    ("x,1,", "a row has a different number of cells than the header"),
+    ("\",\"", "a row has a different number of cells than the header"),
+    (",\"", "a quote isn't closed"),
+    (" \"\"", "an unquoted cell contains a quote"),
+    (",\r,", "a CR isn't followed by an LF"),
+  ])
+  expect read_all(text + row + ending) == expected + ["{text.count("\n") + 1}: {message}"]
+}
