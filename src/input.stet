@@ -1,5 +1,6 @@
 // What the readers of the user's input have in common.
 import csv
+import system
 import unicode
 
 // A mistake in the input, with its line if it's on one.
@@ -9,19 +10,57 @@ pub fn column_name(heading: Str) -> Text { unicode.trim(heading).lower_ascii() }
 
 // Passes each row of a CSV table to `handle`, with its line. Columns are found by their names.
 pub fn each_row<Row: csv.Csv + Owned>(text: Str, handle: fn(Row, Int) fails Mistake) {
-  {
-    var reader = csv.named_reader(text, ',')
-    reader.rename_columns(name => column_name(name))
-    while reader.next() {
-      // A spreadsheet saves an empty row as a line of commas.
-      if reader.row.all(cell => cell.is_blank()) { continue }
-      handle(reader.decode<Row>(csv.RecordOptions { trim_cells: true }), reader.line)
-    }
-  } catch failure {
-    fail match failure {
-      Mistake(mistake) => mistake
-      csv.ParseError(e) => Mistake { line: e.line, message: "{e.kind.message()}" }
-      csv.RecordError(e) => Mistake { line: e.line, message: "{e.column}: {e.message}" }
+  header = Header.find(text) else return
+
+  // Unlike a `csv.Reader`, this can go on after an empty row that has the wrong number of cells.
+  var reader = csv.named_line_reader_with(csv.Options { max_row_bytes: system.no_limit })
+  var names = ""
+  csv.add_exact_row(edit names, header.cells.map(cell => column_name(cell)), ',')
+  for line in names.split_inclusive('\n') {
+    if reader.add_line(line) is :invalid(kind) { fail malformed(kind, header.first_line) }
+  }
+
+  skipped = header.last_line - names.count("\n")
+  for line in text.split_inclusive('\n')[header.last_line..] {
+    match reader.add_line(line) {
+      :need_input => {}
+      :invalid(:wrong_cell_count) if is_empty_line(reader.raw_lines()) => {}
+      :invalid(kind) => fail malformed(kind, skipped + reader.error_line())
+      :row => if not is_empty_row(reader.row) {
+        row = reader.decode<Row>(csv.RecordOptions { trim_cells: true }) catch e {
+          fail Mistake { line: skipped + e.line, message: "{e.column}: {e.message}" }
+        }
+
+        handle(row, skipped + reader.line)
+      }
     }
   }
+
+  if reader.end() is :invalid(kind) { fail malformed(kind, skipped + reader.error_line()) }
+}
+
+// A table's first row that isn't empty.
+data Header { cells: List<Text>, first_line: Size, last_line: Size }
+
+fn Header.find(text: Str) -> Header? {
+  var reader = csv.reader(text, ',')
+  while (reader.next() catch e { fail malformed(e.kind, e.line) }) {
+    if is_empty_row(reader.row) { continue }
+    last_line = reader.line + reader.row.sum(cell => cell.count("\n"))
+    return Header { cells: reader.row, first_line: reader.line, last_line }
+  }
+
+  none
+}
+
+// A spreadsheet saves an empty row as a line of commas.
+fn is_empty_row(cells: [Text]) -> Bool { cells.all(cell => cell.is_blank()) }
+
+fn is_empty_line(line: [u8]) -> Bool {
+  rows = csv.rows(line.utf8_lossy(), ',') catch _ { return false }
+  rows.all(row => is_empty_row(row))
+}
+
+fn malformed(kind: csv.ErrorKind, line: Int) -> Mistake {
+  Mistake { line, message: "{kind.message()}" }
 }
