@@ -28,6 +28,11 @@ test "a spreadsheet's file is read" {
   expect PriceList.parse(text).classes(300) == [PriceClass { diameter_cm: 14, price: 9.5 }]
 }
 
+test "other columns are ignored, even if two have the same heading" {
+  text = "length_cm,note,diameter_cm,note,price\n300,posts,14,under bark,9.5\n"
+  expect PriceList.parse(text).classes(300) == [PriceClass { diameter_cm: 14, price: 9.5 }]
+}
+
 test "a mistake in the price list is refused, with its line" {
   expect refusal(header + "400,14,12\n400,14,13\n")
     == "3: 400 cm logs of 14 cm already have a price"
