@@ -23,8 +23,8 @@ fn any_empty_rows(ending: Str) -> Text {
   text
 }
 
-test "empty rows of any width change only the line numbers, wherever they are" {
-  ending = sim.one_of(["\n", "\r\n"])
+test "empty rows of any width change only the line numbers, wherever they are" (has_cr: Bool) {
+  ending = if has_cr { "\r\n" } else { "\n" }
   var text = sim.one_of(["", "\u{feff}"]) + any_empty_rows(ending) + "a,b{ending}"
   var expected = List<Text>()
   for i in 0..Sim.below(3) {

@@ -19,9 +19,9 @@ test "lines that end in a lone CR are separate patterns" {
   expect read_all("400 # beams\r300 ...\r") == "400; 300 ..."
 }
 
-test "the patterns are those that a reader sees, however each line ends" {
+test "the patterns are those that a reader sees, however each line ends" (count: u8) {
   endings: List<Str> = ["\n", "\r\n", "\r", "\u{b}", "\u{c}", "\u{85}", "\u{2028}", "\u{2029}"]
-  lines = List.filled_by(1 + Sim.below(5), _ => sim.one_of(["300", "400 300", "400 ..."]))
+  lines = List.filled_by(1 + Int(count) % 5, _ => sim.one_of(["300", "400 300", "400 ..."]))
   var text = ""
   for line in lines {
     text.add(line + sim.one_of(["", " ", " # 400"]) + sim.one_of(endings))
