@@ -132,3 +132,26 @@ test "spaces of any kind around a name change nothing, for either reader" (
   found = from_text(text, 100)?.entries()
   expect found == expected or found is none and text.has('"')
 }
+
+test "other columns change nothing, and a column that's read can't be there twice" (
+  is_ambiguous: Bool,
+) {
+  var columns: List<(Str, Str)> = [
+    ("tree", "7"),
+    ("owner", "Ann"),
+    ("diameter_cm", "30"),
+    ("height_m", "20"),
+    ("bend_cm", "1"),
+  ]
+  if is_ambiguous { columns.push((columns[Sim.below(5)].0, "9")) }
+  for _ in 0..Sim.below(5) {
+    heading = sim.one_of(["note", "Note", "", " ", "price", "\"a,b\""])
+    columns.insert(Sim.below(columns.size + 1), (heading, sim.one_of(["", "9", "rot"])))
+  }
+
+  headings = columns.map(column => sim.one_of(["{column.0}", column.0.upper_ascii()]))
+  text = "{headings.join(",")}\n{columns.map(column => column.1).join(",")}\n"
+  expected = if is_ambiguous { none } else { plain_entries(header + "7,Ann,30,20,1") }
+  expect plain_entries(text) == expected
+  expect from_text(text, 100)?.entries() == expected
+}
