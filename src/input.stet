@@ -14,13 +14,11 @@ pub fn each_row<Row: csv.Csv + Owned>(text: Str, handle: fn(Row, Int) fails Mist
 
   // Unlike a `csv.Reader`, this can go on after an empty row that has the wrong number of cells.
   var reader = csv.named_line_reader_with(csv.Options { max_row_bytes: system.no_limit })
-  var names = ""
-  csv.add_exact_row(edit names, header.cells.map(cell => column_name(cell)), ',')
-  for line in names.split_inclusive('\n') {
-    if reader.add_line(line) is :invalid(kind) { fail malformed(kind, header.first_line) }
+  if reader.add_line(header.line_for<Row>()) is :invalid(kind) {
+    fail malformed(kind, header.first_line)
   }
 
-  skipped = header.last_line - names.count("\n")
+  skipped = header.last_line - 1
   for line in text.split_inclusive('\n')[header.last_line..] {
     match reader.add_line(line) {
       :need_input => {}
@@ -51,6 +49,19 @@ fn Header.find(text: Str) -> Header? {
   }
 
   none
+}
+
+// The header as one line, in which other columns have no names, so that they may share one.
+fn Header.line_for<Row: csv.Csv>(self) -> Text {
+  wanted = csv.column_names<Row>()
+  var names = @cells.map(cell => column_name(cell))
+  for edit name in names {
+    if not wanted.has(name) { name.clear() }
+  }
+
+  var line = ""
+  csv.add_exact_row(edit line, names, ',')
+  line
 }
 
 // A spreadsheet saves an empty row as a line of commas.

@@ -41,24 +41,24 @@ pub type Layout {
 
 // `header` is the first line, with its ending. Returns none if it isn't a good header by itself.
 pub fn Layout.of(header: Str) -> Layout? {
-  names = {
-    var reader = csv.named_reader(header, ',')
-    reader.rename_columns(name => input.column_name(name))
-    reader.names
-  } catch _ {
-    return none
-  }
-
+  [headings] = (csv.rows(header, ',') catch _ { return none }) else return none
+  names = headings.map(heading => input.column_name(heading))
   has_cr = header.ends_with("\r\n")
   Layout {
     columns: try Column.of(names.size + Int(has_cr)),
     has_cr,
-    tree: try names.find("tree"),
-    owner: try names.find("owner"),
-    diameter: try names.find("diameter_cm"),
-    height: try names.find("height_m"),
-    bend: try names.find("bend_cm"),
+    tree: try only_column(names, "tree"),
+    owner: try only_column(names, "owner"),
+    diameter: try only_column(names, "diameter_cm"),
+    height: try only_column(names, "height_m"),
+    bend: try only_column(names, "bend_cm"),
   }
+}
+
+// Returns none unless exactly one column has this name.
+fn only_column(names: [Text], wanted: Str) -> Column? {
+  if names.count(name => name == wanted) > 1 { return none }
+  Column.of(try names.find(wanted))
 }
 
 // Whether it has just the five columns, in the order that the README gives.
