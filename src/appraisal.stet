@@ -62,6 +62,9 @@ pub fn Survey.appraise(self, max_rules: RuleLimit) -> Appraisal {
   claim fails == could_overflow(@stand.size(), @conditions.price_list)
   claim if succeeds { result.plan.rules.size <= max_rules }
 
+  // The plan is the best within the limit that was asked for, and not within a lower one.
+  claim before plan.choose(_, limit) { limit == max_rules }
+
   // The stand has every tree once, and each owner has their own trees and nobody else's.
   claim if succeeds {
     every measure: Measure {

@@ -59,6 +59,26 @@ test "one rule covers trees of any size" with scenarios {
   })
 }
 
+test "the crew gets as many rules as pay, up to the number asked for" with scenarios {
+  // Each tree's first log is one class above the last tree's, and the two lengths pay in turn.
+  var trees = "{tree_file.lines()[0]}\n", price_rows = "{price_file.lines()[0]}\n"
+  for cm in 10..50 {
+    trees.add("{cm},Ann,{cm}.9,100,0\n")
+    price_rows.add("120,{cm},{cm % 2}\n121,{cm},{1 - cm % 2}\n")
+  }
+
+  with_tool(() => {
+    write_file("trees", trees)
+    write_file("prices", price_rows)
+    write_file("patterns", "120\n121\n")
+    for (limit, rules, forgone) in [(18, 18, 11), (40, 40, 0), (99, 40, 0)] {
+      printed = run_command("{usual} --rules {limit}").stdout
+      expect printed.lines().find("") == 1 + rules
+      expect printed.ends_with("would earn {forgone}.00 more.\n")
+    }
+  })
+}
+
 test "the lists of trees, logs and owners" with scenarios {
   tree_list = """
     tree,owner,diameter_cm,height_cm,height_source,pattern,logs,logs_cm,saw_cuts_cm,stump_cm,top_cm,value
