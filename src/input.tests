@@ -48,3 +48,9 @@ test "empty rows of any width change only the line numbers, wherever they are" (
   ])
   expect read_all(text + row + ending) == expected + ["{text.count("\n") + 1}: {message}"]
 }
+
+test "lines are counted from the top of the file, even if a heading has a line break" {
+  expect read_all("\n,\na,\"two\nlines\",b\nx,,1\ny,,z\n").map(line => line.cut(':').0)
+    == ["5", "6"]
+  expect read_all(" \na,b,A\n") == ["2: two columns have the same name"]
+}
