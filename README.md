@@ -80,7 +80,7 @@ text, and 3 if its output was lost.
 On four idle cores, three million trees and 1,024 patterns take about 0.03 s and 25 MB. Listing
 their logs takes 0.06 s and 35 MB, apart from storing the text. `slow/district.sh tmp/cedars` times
 that. It's quickest when each plot's tags count up and no cell needs quotes. A file of trees that
-has a mistake, or a line break in a cell, may be read again on one core.
+has a mistake, a line break in a cell or an empty row above its header may be read on one core.
 
 ## How sure it is
 
@@ -89,8 +89,8 @@ trees. Vector loops work in floats, and turn to exact arithmetic for a thin end 
 of those, the trials, tries every pattern so that a plan can be chosen. The other, the saw, cuts the
 trees by that plan for the owners' totals and the list of logs.
 
-The proofs begin with the trees, prices, patterns and formula as they were read. They cover every
-input on which the program gives an answer, and don't show that it never stops with a panic.
+The proofs begin with the trees, prices, patterns, formula and options as they were read. They cover
+every input on which the program gives an answer, and don't show that it never stops with a panic.
 
 Proved:
 
@@ -104,15 +104,17 @@ Proved:
 - The stand's value is the sum of its trees, each cut exactly by the pattern for its band. An
   owner's value, trees and estimated heights are those of that owner's trees, each counted once. The
   owners' totals add up to the stand's.
-- Packing the trees keeps every measurement. In the lists of trees and logs, a measured height is
-  kept and any other is marked as estimated. Each row has its own tree's tag and owner, and a log's
-  row has its own class and price. That's proved of the rows before they're written as CSV, and of
-  the very bytes of the list of logs, in any stretch of it whose names need no quotes or `'`.
+- A measured height is kept, along with every other measurement, and any other height is marked as
+  estimated. A row that's made for a tree has that tree's tag, owner and mark, and a log's row has
+  its own class and price. Handing each tree to the code that makes its rows is only tested.
+- Where the list of logs is written without quotes, its very bytes spell out exact cutting, a
+  stretch of about 800 trees at a time. Deciding which names need quotes or a `'` is only tested, as
+  is any stretch that has such a name.
 - There are no more instructions than were asked for. Given what the trials say that each size of
   tree earns by each pattern, no other plan within that limit earns more.
-- Given a row of trees, the trials price each log as exact cutting does, and leave out none that
-  would sell, even if the formula swells between the points where it was checked. Their sums can't
-  wrap. Adding those prices up by pattern is only tested.
+- The thin ends, bows and price tables that the trials work from give each log its exact price, and
+  leave out none that would sell. The trials' sums can't wrap. Looking up the right ones for each
+  pattern's logs, and adding up their prices, is only tested.
 
 Checked on every run, which stops with a panic if one fails:
 
@@ -126,10 +128,10 @@ Checked on every run, which stops with a panic if one fails:
 Only tested:
 
 - What the trials say that each size earns by each pattern, which takes sorting the trees by size,
-  merging the patterns and adding up their logs. That's compared with exact cutting, and the plan
-  with trying every plan on small stands. A slip there could choose a plan that earns less, or
-  misstate a band or what the best pattern for each tree would earn, but couldn't misprice a log or
-  an owner's share of the plan that's printed.
+  merging the patterns, and looking up and adding their logs. That's compared with exact cutting,
+  and the plan with trying every plan on small stands. A slip there could choose a plan that earns
+  less, or misstate a band or what the best pattern for each tree would earn, but couldn't misprice
+  a log or an owner's share of the plan that's printed.
 - Reading the files, and refusing a tag that's repeated. The scanner that reads ordinary rows of
   trees is compared with the plain reader, and `test/agree.sh` gives it every diameter, height and
   bend.
