@@ -13,6 +13,21 @@ SPEC.md is a brief, so each of these was decided here. The cooperative should co
 - **What does "by tree size" mean?** By diameter at breast height alone, in whole centimeters,
   since a crew can measure that at the tree.
 - **Are proceeds net of costs?** No. The brief gives no costs for felling or hauling.
+- **Should a cell be allowed to span lines?** It is, as CSV allows. So in a file typed by hand, a
+  bare `"` as a ditto mark on two rows makes one cell of all that's between them, and those trees
+  are left out without a warning. Refusing line breaks would catch that, but would also refuse a
+  spreadsheet's notes of several lines.
+- **Should a height be estimated far from the trees that were measured?** It is, and is marked like
+  any other estimate. If only a 60 cm tree was measured, at 32 m, a 14 cm tree gets 32 m too, which
+  at the example's prices is 1,020 where 11 m would give 360. The stand could be refused, or the
+  report could warn.
+- **Should an unlikely measurement be questioned?** Anything in range is accepted. A diameter typed
+  as 305 for 30.5 earns 37,300 in place of 7,930 on a 20 m tree at the example's prices. And on a
+  tree barely over 1.3 m, the formula makes the wood near the ground many times its diameter, which
+  matters only if the mill buys logs of about a meter or less.
+- **Are names that look alike the same?** No. `Aoki` and `aoki` are two owners, and `7`, `07` and a
+  full-width `７` are three trees. So are names that differ by a zero-width character, or in how an
+  accent was typed. Merging them would catch more slips, but could join two people.
 
 ## Rules that must always hold
 1. My tree's logs, saw cuts, stump and leftover top add up exactly to its height in centimeters.
@@ -37,7 +52,7 @@ SPEC.md is a brief, so each of these was decided here. The cooperative should co
   height is their mean. If no height was measured, the stand is refused.
 - A number with too many decimals is refused, and never rounded.
 - In the CSV inputs, columns may come in any order and any case. Other columns and empty rows are
-  ignored.
+  ignored. A column that's read can't be there twice.
 - A pattern's line may end with any of Unicode's line breaks. In the CSV inputs, a row ends with LF
   or CR LF, and a lone CR outside quotes is refused.
 - In a list, a name or a tag that a spreadsheet would run as a formula gets a `'` before it.
