@@ -149,6 +149,60 @@ test "an empty row is ignored, even above the header or with too few cells" with
   })
 }
 
+const field_header = "tree,owner,diameter_cm,height_m,bend_cm"
+
+const field_prices =
+  "length_cm,diameter_cm,price\n400,10,360\n400,14,860\n400,18,1680\n400,24,3690\n"
+
+// Lists the owners of these trees, which are all cut into logs of 4 m.
+fn list_owners(trees: Str, price_rows: Str = field_prices) -> CommandResult {
+  write_file("trees", trees)
+  write_file("prices", price_rows)
+  write_file("patterns", "400 ...\n")
+  run_command("{usual} --list owners")
+}
+
+fn spans_lines(place: Str) -> CommandResult {
+  refused(
+    1,
+    "{place}: a quote isn't closed on its line. A cell can't span lines, and a ditto mark may be the cause",
+  )
+}
+
+test "ditto marks are refused, where they would hide trees or prices" with scenarios {
+  in_notes = """
+    {field_header},note
+    1,Aoki,30,20,0,deer damage
+    2,Aoki,31,21,0,"
+    3,Aoki,32,22,0,
+    4,Mori,32,22,0,"
+    5,Mori,33,22,0,
+
+    """
+  in_owners =
+    "{field_header}\r\n1,Aoki,30,20,0\r\n\r\n2,\",31,21,0\r\n3,\",32,22,0\r\n4,Mori,33,22,0\r\n"
+  in_prices = """
+    length_cm,diameter_cm,price,note
+    400,10,360,posts
+    400,14,860,"
+    400,18,1680,
+    400,24,3690,"
+
+    """
+  with_tool(() => {
+    expect list_owners(in_notes) == spans_lines("trees:3")
+    expect list_owners(in_owners) == spans_lines("trees:4")
+    expect list_owners("{field_header}\n1,Aoki,30,20,0\n", in_prices) == spans_lines("prices:3")
+  })
+}
+
+test "a heading can't span lines either" with scenarios {
+  with_tool(() => {
+    expect list_owners("{field_header},\"surveyor's\nnote\"\n1,Aoki,30,20,0,\n")
+      == spans_lines("trees:1")
+  })
+}
+
 test "a mistake in a file exits with 1, and says where it is" with scenarios {
   with_tool(() => {
     write_file("trees", "{tree_file}\n2,Cy,20,,0")
