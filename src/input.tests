@@ -54,3 +54,18 @@ test "lines are counted from the top of the file, even if a heading has a line b
     == ["5", "6"]
   expect read_all(" \na,b,A\n") == ["2: two columns have the same name"]
 }
+
+test "in a table that's accepted, each line that isn't empty is one row" (has_cr: Bool) {
+  ending = if has_cr { "\r\n" } else { "\n" }
+  cells = ["x", "x", "", "\"", "\"", "\"x", "x\"", "\"x,y\"", "\"\"\"\""]
+  var text = "a,b,{sim.one_of(["note", "note", "\""])}{ending}", lines = List<Int>()
+  for i in 0..1 + Sim.below(4) {
+    text.add(any_empty_rows(ending))
+    lines.push(text.count("\n") + 1)
+    text.add("{sim.one_of(["x", "x", "\""])},{i},{sim.one_of(cells)}{ending}")
+  }
+
+  var found = List<Int>()
+  each_row<Pair>(text, (_, line) => found.push(line)) catch _ { return }
+  expect found == lines
+}

@@ -155,3 +155,29 @@ test "other columns change nothing, and a column that's read can't be there twic
   expect plain_entries(text) == expected
   expect from_text(text, 100)?.entries() == expected
 }
+
+test "a line break in any cell gets the file refused at that cell's line, by either reader" (
+  bytes_each: u8,
+) {
+  var rows: List<List<Text>> = [["tree", "owner", "diameter_cm", "height_m", "bend_cm", "note"]]
+  for tag in 0..1 + Sim.below(4) { rows.push(["{tag}", "Ann", "30", "20", "0", ""]) }
+  for _ in 0..Sim.below(3) {
+    rows.insert(Sim.below(rows.size + 1), List.filled(1 + Sim.below(7), ""))
+  }
+
+  ending = sim.one_of(["\n", "\r\n"])
+  expect plain_entries(rows.map(row => row.join(",")).join(ending)) is not none
+
+  broken = Sim.below(rows.size)
+  edit cell = rows[broken][Sim.below(rows[broken].size)]
+  line_break = sim.one_of(["\n", "\r", "\r\n"])
+  cell = sim.one_of(["\"{cell}{line_break}\"", "\"{line_break}{cell}\""])
+  text = rows.map(row => row.join(",")).join(ending) + sim.one_of(["", ending])
+
+  _ = parse(text, 1 + Int(bytes_each)) catch mistake {
+    expect mistake.line == broken + 1 and mistake.message.contains("cell can't span lines")
+    return
+  }
+
+  panic("the file is refused")
+}
