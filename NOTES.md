@@ -13,10 +13,6 @@ SPEC.md is a brief, so each of these was decided here. The cooperative should co
 - **What does "by tree size" mean?** By diameter at breast height alone, in whole centimeters,
   since a crew can measure that at the tree.
 - **Are proceeds net of costs?** No. The brief gives no costs for felling or hauling.
-- **Should a cell be allowed to span lines?** It is, as CSV allows. So in a file typed by hand, a
-  bare `"` as a ditto mark on two rows makes one cell of all that's between them, and those trees
-  are left out without a warning. Refusing line breaks would catch that, but would also refuse a
-  spreadsheet's notes of several lines.
 - **Should a height be estimated far from the trees that were measured?** It is, and is marked like
   any other estimate. If only a 60 cm tree was measured, at 32 m, a 14 cm tree gets 32 m too, which
   at the example's prices is 1,020 where 11 m would give 360. The stand could be refused, or the
@@ -39,6 +35,8 @@ SPEC.md is a brief, so each of these was decided here. The cooperative should co
 5. The crew gets no more instructions than were asked for, exactly one of them fits each tree, and
    no other set of that many would earn more.
 6. The fast loops price every tree exactly as cutting it log by log does.
+7. In a file that's accepted, every line below the header that isn't an empty row is one tree, or
+   one price. None is lost.
 
 ## Other rules
 - Of plans that earn the same, the one with the fewest instructions is chosen, and of patterns that
@@ -54,6 +52,8 @@ SPEC.md is a brief, so each of these was decided here. The cooperative should co
 - In the CSV inputs, columns may come in any order and any case. Other columns and empty rows are
   ignored. A column that's read can't be there twice.
 - A pattern's line may end with any of Unicode's line breaks. In the CSV inputs, a row ends with LF
-  or CR LF, and a lone CR outside quotes is refused.
+  or CR LF, and a lone CR is refused.
+- A cell that spans lines is refused at the line where it begins. A quote that's never closed gets
+  the same message, since it may be a single ditto mark.
 - In a list, a name or a tag that a spreadsheet would run as a formula gets a `'` before it.
 - A stand is refused if its value might not fit in 64 bits, which takes over 19 million trees.

@@ -49,6 +49,10 @@ in place of the report.
 log (up to 20,000,000, in hundredths). A class runs from its diameter up to the next class of that
 length, and the highest has no upper end. If the mill won't pay for oversize logs, price them at 0.
 
+In both files, a row is one line. A file is refused if any cell holds a line feed or a carriage
+return, even in a column that isn't read. That catches a `"` typed as a ditto mark, but it also
+refuses a spreadsheet's notes of several lines.
+
 **Patterns** has one line for each pattern, with its log lengths in centimeters from the stump up.
 Dots at the end repeat the last length, and `#` starts a comment.
 
@@ -80,7 +84,7 @@ text, and 3 if its output was lost.
 On four idle cores, three million trees and 1,024 patterns take about 0.03 s and 25 MB. Listing
 their logs takes 0.06 s and 35 MB, apart from storing the text. `slow/district.sh tmp/cedars` times
 that. It's quickest when each plot's tags count up and no cell needs quotes. A file of trees that
-has a mistake, a line break in a cell or an empty row above its header may be read on one core.
+has a mistake or an empty row above its header may be read on one core.
 
 ## How sure it is
 
@@ -132,9 +136,9 @@ Only tested:
   and the plan with trying every plan on small stands. A slip there could choose a plan that earns
   less, or misstate a band or what the best pattern for each tree would earn, but couldn't misprice
   a log or an owner's share of the plan that's printed.
-- Reading the files, and refusing a tag that's repeated. The scanner that reads ordinary rows of
-  trees is compared with the plain reader, and `test/agree.sh` gives it every diameter, height and
-  bend.
+- Reading the files, so that each line that isn't empty is one tree or one price, and refusing a tag
+  that's repeated. The scanner that reads ordinary rows of trees is compared with the plain reader,
+  and `test/agree.sh` gives it every diameter, height and bend.
 - The estimates of height, and the choice among plans that earn the same.
 - Writing the report and the other CSV as text, and putting a list's stretches together.
 

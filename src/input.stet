@@ -10,42 +10,56 @@ pub fn column_name(heading: Str) -> Text { unicode.trim(heading).lower_ascii() }
 
 // Passes each row of a CSV table to `handle`, with its line. Columns are found by their names.
 pub fn each_row<Row: csv.Csv + Owned>(text: Str, handle: fn(Row, Int) fails Mistake) {
-  header = Header.find(text) else return
+  lines = text.split_inclusive('\n')
+  header = Header.find(lines) else return
 
   // Unlike a `csv.Reader`, this can go on after an empty row that has the wrong number of cells.
   var reader = csv.named_line_reader_with(csv.Options { max_row_bytes: system.no_limit })
-  if reader.add_line(header.line_for<Row>()) is :invalid(kind) {
-    fail malformed(kind, header.first_line)
-  }
+  if reader.add_line(header.line_for<Row>()) is :invalid(kind) { fail malformed(kind, header.line) }
 
-  skipped = header.last_line - 1
-  for line in text.split_inclusive('\n')[header.last_line..] {
-    match reader.add_line(line) {
+  for line in header.line + 1..=lines.size {
+    match read_row(edit reader, lines[line - 1], line) {
       :need_input => {}
-      :invalid(:wrong_cell_count) if is_empty_line(reader.raw_lines()) => {}
-      :invalid(kind) => fail malformed(kind, skipped + reader.error_line())
+      :invalid(:wrong_cell_count) if is_empty_line(lines[line - 1]) => {}
+      :invalid(kind) => fail malformed(kind, line)
       :row => if not is_empty_row(reader.row) {
         row = reader.decode<Row>(csv.RecordOptions { trim_cells: true }) catch e {
-          fail Mistake { line: skipped + e.line, message: "{e.column}: {e.message}" }
+          fail Mistake { line, message: "{e.column}: {e.message}" }
         }
 
-        handle(row, skipped + reader.line)
+        handle(row, line)
       }
     }
   }
+}
 
-  if reader.end() is :invalid(kind) { fail malformed(kind, skipped + reader.error_line()) }
+// Reads one line as a whole row. CSV would let a quoted cell go on to later lines, so two ditto
+// marks would make one cell of all the rows between them.
+fn read_row(edit reader: csv.LineReader, text: Str, line: Int) -> csv.LineResult {
+  outcome = reader.add_line(text)
+  if outcome is :invalid(:bare_cr) { return outcome }
+  if reader.is_mid_row() or text.trim_suffix("\r\n").has('\r') {
+    fail Mistake {
+      line,
+      message: "a quote isn't closed on its line. "
+        + "A cell can't span lines, and a ditto mark may be the cause",
+    }
+  }
+
+  outcome
 }
 
 // A table's first row that isn't empty.
-data Header { cells: List<Text>, first_line: Size, last_line: Size }
+data Header { cells: List<Text>, line: Size }
 
-fn Header.find(text: Str) -> Header? {
-  var reader = csv.reader(text, ',')
-  while (reader.next() catch e { fail malformed(e.kind, e.line) }) {
-    if is_empty_row(reader.row) { continue }
-    last_line = reader.line + reader.row.sum(cell => cell.count("\n"))
-    return Header { cells: reader.row, first_line: reader.line, last_line }
+fn Header.find(lines: [Str]) -> Header? {
+  var reader = csv.line_reader_with(csv.Options { max_row_bytes: system.no_limit })
+  for line in 1..=lines.size {
+    match read_row(edit reader, lines[line - 1], line) {
+      :need_input => {}
+      :invalid(kind) => fail malformed(kind, line)
+      :row => if not is_empty_row(reader.row) { return Header { cells: reader.row, line } }
+    }
   }
 
   none
@@ -67,8 +81,8 @@ fn Header.line_for<Row: csv.Csv>(self) -> Text {
 // A spreadsheet saves an empty row as a line of commas.
 fn is_empty_row(cells: [Text]) -> Bool { cells.all(cell => cell.is_blank()) }
 
-fn is_empty_line(line: [u8]) -> Bool {
-  rows = csv.rows(line.utf8_lossy(), ',') catch _ { return false }
+fn is_empty_line(line: Str) -> Bool {
+  rows = csv.rows(line, ',') catch _ { return false }
   rows.all(row => is_empty_row(row))
 }
 

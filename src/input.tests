@@ -3,6 +3,9 @@ import sim
 data Pair { a: Text, b: Int }
 Pair is csv.Csv
 
+const spans_lines =
+  "a quote isn't closed on its line. A cell can't span lines, and a ditto mark may be the cause"
+
 // Each row with its line, and then the mistake if there is one.
 fn read_all(text: Str) -> List<Text> {
   var found = List<Text>()
@@ -29,8 +32,8 @@ test "empty rows of any width change only the line numbers, wherever they are" (
   var expected = List<Text>()
   for i in 0..Sim.below(3) {
     text.add(any_empty_rows(ending))
-    expected.push("{text.count("\n") + 1}: x{ending},{ending}/{i}")
-    text.add("\"x{ending},{ending}\",{i}{ending}")
+    expected.push("{text.count("\n") + 1}: x,/{i}")
+    text.add("\"x,\",{i}{ending}")
   }
 
   text.add(any_empty_rows(ending))
@@ -42,16 +45,18 @@ test "empty rows of any width change only the line numbers, wherever they are" (
     (",,1", "a row has a different number of cells than the header"),
     ("x,1,", "a row has a different number of cells than the header"),
     ("\",\"", "a row has a different number of cells than the header"),
-    (",\"", "a quote isn't closed"),
+    (",\"", spans_lines),
+    ("\"\r\"", spans_lines),
+    ("x,2\" scar", "an unquoted cell contains a quote"),
     (" \"\"", "an unquoted cell contains a quote"),
     (",\r,", "a CR isn't followed by an LF"),
   ])
   expect read_all(text + row + ending) == expected + ["{text.count("\n") + 1}: {message}"]
 }
 
-test "lines are counted from the top of the file, even if a heading has a line break" {
-  expect read_all("\n,\na,\"two\nlines\",b\nx,,1\ny,,z\n").map(line => line.cut(':').0)
-    == ["5", "6"]
+test "lines are counted from the top of the file" {
+  expect read_all("\n,\na,note,b\nx,,1\ny,,z\n").map(line => line.cut(':').0) == ["4", "5"]
+  expect read_all("\n,\na,\"two\nlines\",b\nx,,1\ny,,z\n") == ["3: {spans_lines}"]
   expect read_all(" \na,b,A\n") == ["2: two columns have the same name"]
 }
 

@@ -1,8 +1,7 @@
 // Reads the trees on all cores, a piece of the file at a time.
 //
-// The file is divided at line feeds. If one of those is inside quotes, the piece before it has a
-// quote that isn't closed. After that or any other trouble, the plain reader starts again from the
-// top, so it alone says what's wrong with a file.
+// A row is one line, so the file is divided at line feeds. After any trouble, the plain reader
+// starts again from the top, so it alone says what's wrong with a file.
 import cores
 import io
 import parallel

@@ -1,4 +1,5 @@
 import sim
+import ./input
 
 const header = "tree,owner,diameter_cm,height_m,bend_cm\n"
 
@@ -26,14 +27,15 @@ test "a section may take several reads" {
 }
 
 test "the plain reader gets what sections can't settle" {
-  text = each(
-    header + "a,\"Ann\nb,Bo,30,20,0\n\",30,20,0\n",
-    "\n" + header + "a,Ann,30,20,0",
-    header + "a,{"n".repeat(buffer_bytes)},30,20,0",
-  )
+  text = each("\n" + header + "a,Ann,30,20,0", header + "a,{"n".repeat(buffer_bytes)},30,20,0")
 
   expect from_text(text, 10) is none
   expect parse(text, 10).entries() == plain_entries(text)
+}
+
+test "a cell isn't taken for rows when sections are cut inside it" {
+  text = header + "a,\"Ann\nb,Bo,30,20,0\n\",30,20,0\n"
+  expect parse(text, each(1..=32)) fails input.Mistake { line: some(2), .. }
 }
 
 test "a CR that ends the file is a mistake, and not half of a line's ending" {
@@ -89,7 +91,7 @@ test "sections have what the plain reader finds, and are given up if it refuses"
   text.add(sim.one_of(["", ending]))
   trace(text)
   found = from_text(text, 40 + 2 * Int(bytes_each))?.entries()
-  expect found == plain_entries(text) or found is none and text.has('"')
+  expect found == plain_entries(text)
 }
 
 // Unicode's White_Space characters.
@@ -104,7 +106,7 @@ fn padded(name: Str) -> Text {
   if cell.has('\n') or cell.has('\r') { "\"{cell}\"" } else { cell }
 }
 
-test "spaces of any kind around a name change nothing, for either reader" (
+test "spaces around a name change nothing, for either reader, unless they break the line" (
   has_note: Bool,
   pads_header: Bool,
 ) {
@@ -128,9 +130,10 @@ test "spaces of any kind around a name change nothing, for either reader" (
       == rows[1..].map(row => row[..2].join(","))
   }
 
-  expect plain_entries(text) == expected
-  found = from_text(text, 100)?.entries()
-  expect found == expected or found is none and text.has('"')
+  // Only a name with a line break is in quotes.
+  wanted = if text.has('"') { none } else { expected }
+  expect plain_entries(text) == wanted
+  expect from_text(text, 100)?.entries() == wanted
 }
 
 test "other columns change nothing, and a column that's read can't be there twice" (

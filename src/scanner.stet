@@ -42,6 +42,7 @@ pub type Layout {
 // `header` is the first line, with its ending. Returns none if it isn't a good header by itself.
 pub fn Layout.of(header: Str) -> Layout? {
   [headings] = (csv.rows(header, ',') catch _ { return none }) else return none
+  if headings.any(heading => heading.has('\r')) { return none }
   names = headings.map(heading => input.column_name(heading))
   has_cr = header.ends_with("\r\n")
   Layout {
