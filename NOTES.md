@@ -1,29 +1,7 @@
 # Notes
 
 ## Open questions
-SPEC.md is a brief, so each of these was decided here. The cooperative should confirm them.
-
-- **What does a bend cost?** Prices go only by length and thin-end diameter, so a bend has to act
-  through one of those. A log's bow is taken off its thin end before it's classed. A mill that pays
-  by straightness grades would need another column in the price list.
-- **What kind of formula?** A polynomial in the relative distance from the tip, up to the fifth
-  power, which is the usual form of a relative taper curve. One formula serves the whole stand.
-- **Are prices for a log or for a cubic meter?** For a log. Mills work out volume by different
-  rules, and a list by volume converts once, row by row.
-- **What does "by tree size" mean?** By diameter at breast height alone, in whole centimeters,
-  since a crew can measure that at the tree.
-- **Are proceeds net of costs?** No. The brief gives no costs for felling or hauling.
-- **Should a height be estimated far from the trees that were measured?** It is, and is marked like
-  any other estimate. If only a 60 cm tree was measured, at 32 m, a 14 cm tree gets 32 m too, which
-  at the example's prices is 1,020 where 11 m would give 360. The stand could be refused, or the
-  report could warn.
-- **Should an unlikely measurement be questioned?** Anything in range is accepted. A diameter typed
-  as 305 for 30.5 earns 37,300 in place of 7,930 on a 20 m tree at the example's prices. And on a
-  tree barely over 1.3 m, the formula makes the wood near the ground many times its diameter, which
-  matters only if the mill buys logs of about a meter or less.
-- **Are names that look alike the same?** No. `Aoki` and `aoki` are two owners, and `7`, `07` and a
-  full-width `７` are three trees. So are names that differ by a zero-width character, or in how an
-  accent was typed. Merging them would catch more slips, but could join two people.
+None.
 
 ## Rules that must always hold
 1. My tree's logs, saw cuts, stump and leftover top add up exactly to its height in centimeters.
@@ -37,15 +15,29 @@ SPEC.md is a brief, so each of these was decided here. The cooperative should co
 6. The fast loops price every tree exactly as cutting it log by log does.
 7. In a file that's accepted, every line below the header that isn't an empty row is one tree, or
    one price. None is lost.
+8. Every doubtful tree is named or counted, once, and no other tree is.
 
 ## Other rules
+- A bend acts only through a log's bow, which comes off its thin end before it's classed.
+- One polynomial serves the whole stand.
+- A price is for one log, and not for a cubic meter.
+- A tree's size is its diameter at breast height alone.
+- Nothing is taken off proceeds for costs that the program wasn't given, such as felling or hauling.
+- A tree is doubtful if its measured height is under 20 or over 200 times its diameter. One with an
+  estimated height is doubtful if its diameter is under 3/4 of the thinnest, or over 4/3 of the
+  thickest, of all the trees with measured heights, doubtful or not. A tree right on a limit isn't.
+- A doubtful tree is priced like any other. The first 20 are named on standard error, in the file's
+  order, and the rest are counted. A run that's refused gives no warnings.
+- Warnings come before the report or the list, so they're given even if that is cut short or lost.
+  A control character in a tag is escaped, so that each warning is one line.
 - Of plans that earn the same, the one with the fewest instructions is chosen, and of patterns that
   earn the same in a band, the one that's listed first.
 - A band begins at the smallest measured diameter in it, so sizes that no tree has fall in the band
   below.
 - A tree that yields no log is still listed and counted as felled, with a value of 0.
 - Tags and owners are told apart by their exact spelling, apart from spaces around it, including
-  full-width and no-break ones. Owners are listed in the order of their first trees.
+  full-width and no-break ones. So names that only look alike are different, such as `Aoki` and
+  `aoki`, or `7` and `07`. Owners are listed in the order of their first trees.
 - If the measured trees all have one diameter, or the thicker ones are shorter, every estimated
   height is their mean. If no height was measured, the stand is refused.
 - A number with too many decimals is refused, and never rounded.
