@@ -67,6 +67,20 @@ Dots at the end repeat the last length, and `#` starts a comment.
 It exits with 1 for a mistake in a file, 2 for a wrong option or a file that can't be read as UTF-8
 text, and 3 if its output was lost.
 
+## Trees to check
+
+A doubtful tree is priced like any other, but gets a line on standard error:
+
+```text
+cedars: check tree B17: 305.0 cm thick and 20.00 m tall
+cedars: check tree C4: 14.0 cm thick, but heights were measured only from 48.5 to 60.0 cm
+```
+
+A measured tree is doubtful if it's under 20 or over 200 times as tall as it's thick. One whose
+height is estimated is doubtful if its diameter is under three quarters of the thinnest measured
+tree's, or over four thirds of the thickest's. The first 20 are named, and any others are counted.
+Warnings change neither the output nor the exit code.
+
 ## How it works out a value
 
 - A missing height comes from a least-squares fit of the measured heights to the logarithm of

@@ -4,6 +4,9 @@ import ./measurements { Measurements, Packed, diameter_of, height_of, of_kind }
 import ./stand { Noted, Stand, Stretch, Tree }
 import ./trees { max_diameter_cm }
 
+type Tenths = Decimal(1)
+type Hundredths = Decimal(2)
+
 const max_named = 20
 
 // A stretch's trees get their tags only if one of them is to be named, so stretches are short.
@@ -16,6 +19,23 @@ pub data Doubts {
   named: List<Tree>,  // the first few, in the order of the file
   others: Int,
   sampled: Sampled,
+}
+
+pub fn Doubts.warnings(self) -> List<Text> {
+  var lines = @named.map(tree => @warning(tree))
+  if @others > 0 { lines.push("and {@others.with_commas()} more to check") }
+  lines
+}
+
+fn Doubts.warning(self, tree: Tree) -> Text {
+  start = "check tree {tree.tag}: {Tenths.units(tree.trunk.diameter_mm)} cm thick"
+  match tree.height_source {
+    :measured => "{start} and {Hundredths.units(tree.trunk.height_cm)} m tall"
+    :estimated => {
+      (from, to) = (Tenths.units(@sampled.thinnest_mm), Tenths.units(@sampled.thickest_mm))
+      "{start}, but heights were measured only from {from} to {to} cm"
+    }
+  }
 }
 
 inline fn is_out_of_proportion(diameter_mm: Int, height_cm: Int) -> Bool {

@@ -4,6 +4,7 @@ import io
 import system
 import ./appraisal { Survey }
 import ./cutting { Conditions, KerfCm, StumpCm }
+import ./doubts
 import ./input { Mistake }
 import ./listing { Listing }
 import ./patterns
@@ -84,6 +85,11 @@ fn run(options: Options) {
   survey = read_survey(options)
   appraised = survey.appraise(options.rules) catch mistake {
     fail Failure { trouble: :bad_input, message: mistake.message }
+  }
+
+  // Nothing can be refused from here on. These come first, so that `| head` doesn't lose them.
+  for warning in doubts.find(survey.stand, appraised.estimates_cm).warnings() {
+    Log.line("cedars: {system.unquoted_line(warning)}")
   }
 
   {

@@ -1,4 +1,5 @@
 // These tests run the real main on a simulated machine.
+import csv
 import server/scenarios { CommandResult, run_command, start_command, write_file }
 
 // With the taper "x", each of these loses a tenth of its diameter in every 180 cm.
@@ -14,6 +15,7 @@ const tree_file = """
 const price_file = "length_cm,diameter_cm,price\n300,14,600\n400,19,1400\n600,20,2500.50\n"
 const pattern_file = "300 ...\n400\n600\n"
 const usual = "trees prices patterns --taper x"
+const usual_warning = "cedars: check tree 5: 8.0 cm thick and 19.30 m tall\n"
 
 fn with_tool(scene: fn()) {
   files = [("trees", tree_file), ("prices", price_file), ("patterns", pattern_file)]
@@ -48,7 +50,7 @@ test "the report on a stand that was worked out by hand" with scenarios {
 
     """
   with_tool(() => {
-    expect run_command(usual) == CommandResult { stdout: expected }
+    expect run_command(usual) == CommandResult { stdout: expected, stderr: usual_warning }
   })
 }
 
@@ -107,9 +109,9 @@ test "the lists of trees, logs and owners" with scenarios {
 
     """
   with_tool(() => {
-    expect run_command("{usual} --list trees") == CommandResult { stdout: tree_list }
-    expect run_command("{usual} --list logs") == CommandResult { stdout: log_list }
-    expect run_command("{usual} --list owners") == CommandResult { stdout: owner_list }
+    for (list, stdout) in [("trees", tree_list), ("logs", log_list), ("owners", owner_list)] {
+      expect run_command("{usual} --list {list}") == CommandResult { stdout, stderr: usual_warning }
+    }
   })
 }
 
@@ -203,6 +205,59 @@ test "a heading can't span lines either" with scenarios {
   })
 }
 
+fn owners_listed(rows: Str, warnings: [Text]) -> CommandResult {
+  CommandResult {
+    stdout: "owner,trees,estimated_heights,proceeds\n{rows}",
+    stderr: warnings.map(warning => "cedars: {warning}\n").join(""),
+  }
+}
+
+test "quotes within a line are read, and trees right on a limit aren't doubted" with scenarios {
+  trees = "{field_header},note\n1,\"Aoki\",30,60,0,\"tall, with a 2\"\" scar\"\n"
+    + "2,Aoki,60,12,0,\"\"\"\"\n3,Mori,22.5,,0,\"\"\n4,Mori,80,,0,\n"
+  with_tool(() => {
+    expect list_owners(trees) == owners_listed("Aoki,2,0,23920.00\nMori,2,2,27940.00\n", [])
+  })
+}
+
+test "a doubtful tree is priced, and named in the form for its case" with scenarios {
+  mistyped = "{field_header}\nB16,Aoki,31,21,0\nB17,Aoki,305,20,0\nB18,Mori,28,19,0\n"
+  far_off = "{field_header}\nC2,Aoki,60,32,0\nC3,Aoki,48.5,29,0\nC4,Mori,14,,0\nC5,Mori,50,,0\n"
+  with_tool(() => {
+    expect list_owners(mistyped) == owners_listed("Aoki,2,0,20490.00\nMori,1,0,2900.00\n", [
+      "check tree B17: 305.0 cm thick and 20.00 m tall",
+    ])
+    expect list_owners(far_off) == owners_listed("Aoki,2,0,30910.00\nMori,2,2,14330.00\n", [
+      "check tree C4: 14.0 cm thick, but heights were measured only from 48.5 to 60.0 cm",
+    ])
+  })
+}
+
+test "after 20 doubtful trees, the others are counted" with scenarios {
+  (count, proceeds, ending) = each<(Int, Str, List<Text>)>(
+    (20, "164800.00", []),
+    (21, "173040.00", ["and 1 more to check"]),
+    (1225, "10094000.00", ["and 1,205 more to check"]),
+  )
+  rows = List.filled_by(count, i => "{i + 2},Mori,40.1,,0\n").join("")
+  named = List.filled_by(20, i => {
+    "check tree {i + 2}: 40.1 cm thick, but heights were measured only from 30.0 to 30.0 cm"
+  })
+
+  with_tool(() => {
+    expect list_owners("{field_header}\n1,Aoki,30,20,0\n{rows}")
+      == owners_listed("Aoki,1,0,5730.00\nMori,{count},{count},{proceeds}\n", named + ending)
+  })
+}
+
+test "a warning has the whole tag, which can't act on a terminal" with scenarios {
+  long = "n".repeat(2000)
+  with_tool(() => {
+    expect list_owners("{field_header}\n\"木 7,\u{1b}[1m{long}\",Aoki,305,20,0").stderr
+      == "cedars: check tree 木 7,\\x1b[1m{long}: 305.0 cm thick and 20.00 m tall\n"
+  })
+}
+
 test "a mistake in a file exits with 1, and says where it is" with scenarios {
   with_tool(() => {
     write_file("trees", "{tree_file}\n2,Cy,20,,0")
@@ -233,6 +288,29 @@ table Input   | file: Str  | text: Str {
   of_patterns | "patterns" | pattern_file
 }
 
+// How each warning should end, going by a short list of trees.
+fn warning_endings(tree_list: Str) -> List<Text> {
+  trees = csv.rows(tree_list, ',')[1..].map(cells => {
+    mm = cells[2].replace(".", "").to_int() else panic("a diameter")
+    (mm, cells[3].to_int() else panic("a height"), cells[4] == "measured")
+  })
+
+  sampled = trees.filter(tree => tree.2).map(tree => tree.0).sorted()
+  (from, to) = (sampled[0], sampled[sampled.size - 1])
+  trees.filter_map(((mm, cm, is_measured)) => {
+    start = ": {in_cm(mm)} cm thick"
+    if is_measured and (cm < 2 * mm or cm > 20 * mm) {
+      some("{start} and {cm / 100}.{(cm % 100).zero_pad(2)} m tall")
+    } else if not is_measured and (4 * mm < 3 * from or 3 * mm > 4 * to) {
+      some("{start}, but heights were measured only from {in_cm(from)} to {in_cm(to)} cm")
+    } else {
+      none
+    }
+  })
+}
+
+fn in_cm(mm: Int) -> Text { "{mm / 10}.{mm % 10}" }
+
 test "a damaged file is read or refused, without a panic" (
   damaged: Input,
   position: u16,
@@ -249,7 +327,11 @@ test "a damaged file is read or refused, without a panic" (
     } else if result.stdout == "" {
       expect result.exit_code == 1 and result.stderr.starts_with("cedars: ")
     } else {
-      expect result.exit_code == 0 and result.stderr == ""
+      endings = warning_endings(run_command("{usual} --list trees").stdout)
+      expect result.exit_code == 0 and result.stderr.lines().size == endings.size
+      for i, line in result.stderr.lines() {
+        expect line.starts_with("cedars: check tree ") and line.ends_with(endings[i])
+      }
     }
   })
 }
