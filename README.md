@@ -133,6 +133,9 @@ Proved:
 - The thin ends, bows and price tables that the trials work from give each log its exact price, and
   leave out none that would sell. The trials' sums can't wrap. Looking up the right ones for each
   pattern's logs, and adding up their prices, is only tested.
+- Every doubtful tree is among those to be named or is counted, once, and no other tree is. Those to
+  be named are the first 20, each with its own tag and measurements, and the range of diameters is
+  that of the measured trees. Wording and printing the warnings is only tested.
 
 Checked on every run, which stops with a panic if one fails:
 

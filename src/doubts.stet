@@ -1,8 +1,10 @@
 // Finds the trees whose field notes should be looked at again. They're priced like any others.
+part proofs/doubts
+
 import parallel
 import ./measurements { Measurements, Packed, diameter_of, height_of, of_kind }
-import ./stand { Noted, Stand, Stretch, Tree }
-import ./trees { max_diameter_cm }
+import ./stand as stands { Noted, Stand, Stretch, Tree, is_as_noted }
+import ./trees { DiameterMm, HeightCm, max_diameter_cm }
 
 type Tenths = Decimal(1)
 type Hundredths = Decimal(2)
@@ -55,54 +57,136 @@ fn Sampled.doubts(self, tree: Tree) -> Bool {
 
 // `estimates_cm` has the heights by diameter.
 pub fn find(stand: Stand, estimates_cm: [u16]) -> Doubts {
+  claim result.sampled.is_of(measured_in(stand.noted()))
+
+  // Every doubtful tree is named or counted, once, and no other tree is.
+  claim result.named.size + result.others == doubtful(stand.noted(), result.sampled).size
+  claim are_as_noted(
+    result.named,
+    doubtful(stand.noted(), result.sampled).first_items(20),
+    estimates_cm,
+  )
+
   sampled = Sampled.of(stand)
   stretches = stand.stretches(stretch_trees)
   counts = parallel.map(stretches, stretch => count_in(stand, stretch, sampled))
 
-  var named = List<Tree>()
+  var named = List<Tree>(), count = 0
   for i, stretch in stretches {
+    invariant count == doubtful(stretches[..i].flat_map(each => stand.noted_in(each)), sampled).size
+    invariant are_as_noted(
+      named,
+      doubtful(stretches[..i].flat_map(each => stand.noted_in(each)), sampled).first_items(20),
+      estimates_cm,
+    )
+
+    count += counts[i]
     if counts[i] > 0 and named.size < max_named {
-      named.append(stand.trees_in(stretch, estimates_cm).filter(tree => sampled.doubts(tree)))
+      named.extend(
+        trees_in(stand, stretch, sampled, estimates_cm).first_items(max_named - named.size)
+      )
     }
   }
 
-  named.truncate(max_named)
-  Doubts { others: counts.sum() - named.size, named, sampled }
+  Doubts { others: count - named.size, named, sampled }
 }
 
 fn Sampled.of(stand: Stand) -> Sampled {
+  claim result.is_of(measured_in(stand.noted()))
+
   var all = Sampled {}
-  for part in parallel.map(stand.measurements, section => Sampled.of_section(section)) {
-    all.thinnest_mm = min(all.thinnest_mm, part.thinnest_mm)
-    all.thickest_mm = max(all.thickest_mm, part.thickest_mm)
+  for i, part in parallel.map(stand.measurements, section => Sampled.of_section(section)) {
+    invariant all.is_of(measured_in(stand.noted_before(i)))
+
+    proof joins_section(stand, i, all, part)
+    all = all.joined(part)
   }
 
   all
 }
 
 fn Sampled.of_section(section: Measurements) -> Sampled {
+  claim result.is_of(of_kind(section.trees, true))
+
   var found = Sampled {}
   for i in 0..section.measured_count {
+    invariant found.is_of(of_kind(section.trees, true)[..i])
+
     diameter_mm = diameter_of(section.measured(i))
-    found.thinnest_mm = min(found.thinnest_mm, diameter_mm)
-    found.thickest_mm = max(found.thickest_mm, diameter_mm)
+    found = found.joined(Sampled { thinnest_mm: diameter_mm, thickest_mm: diameter_mm })
+  }
+
+  found
+}
+
+inline fn Sampled.joined(self, other: Sampled) -> Sampled {
+  Sampled {
+    thinnest_mm: min(@thinnest_mm, other.thinnest_mm),
+    thickest_mm: max(@thickest_mm, other.thickest_mm),
+  }
+}
+
+fn trees_in(stand: Stand, stretch: Stretch, sampled: Sampled, estimates_cm: [u16]) -> List<Tree> {
+  claim if stand.has(stretch) {
+    are_as_noted(result, doubtful(stand.noted_in(stretch), sampled), estimates_cm)
+  }
+
+  var found = List<Tree>()
+  for i, tree in stand.trees_in(stretch, estimates_cm) {
+    invariant if stand.has(stretch) {
+      are_as_noted(found, doubtful(stand.noted_in(stretch)[..i], sampled), estimates_cm)
+    }
+
+    if sampled.doubts(tree) { found.push(tree) }
   }
 
   found
 }
 
 fn count_in(stand: Stand, stretch: Stretch, sampled: Sampled) -> Int {
+  claim if stand.has(stretch) { result == doubtful(stand.noted_in(stretch), sampled).size }
+
   section = stand.measurements[stretch.section]
-  first = section.count_measured(0, stretch.first_tree)
-  end = first + section.count_measured(stretch.first_tree, stretch.end_tree)
+  proof if stand.has(stretch) {
+    counts_by_kind(
+      stand.noted_in(stretch),
+      section.trees[stretch.first_tree..stretch.end_tree],
+      sampled,
+    )
+  }
+
+  count_between(section, stretch.first_tree, stretch.end_tree, sampled)
+}
+
+fn count_between(section: Measurements, from: Size, to: Size, sampled: Sampled) -> Int {
+  require from <= to <= section.size()
+
+  spec measured = of_kind(section.trees[from..to], true)
+  spec estimated = of_kind(section.trees[from..to], false)
+  claim result == count_doubtful(measured, sampled) + count_doubtful(estimated, sampled)
+
+  first = section.count_measured(0, from)
+  end = first + section.count_measured(from, to)
+  proof {
+    measurements.are_together(section.trees, from, to, true)
+    measurements.are_together(section.trees, from, to, false)
+    measurements.kinds_add_up(section.trees[..from])
+    measurements.kinds_add_up(section.trees[from..to])
+  }
 
   var count = 0
   for i in first..end {
+    invariant count == count_doubtful(measured[..i - first], sampled)
+
     tree = section.measured(i)
     count += Int(is_out_of_proportion(diameter_of(tree), height_of(tree)))
   }
 
-  for i in stretch.first_tree - first..stretch.end_tree - end {
+  for i in from - first..to - end {
+    invariant count
+      == count_doubtful(measured, sampled)
+        + count_doubtful(estimated[..i - (from - first)], sampled)
+
     count += Int(sampled.is_far_from(diameter_of(section.estimated(i))))
   }
 

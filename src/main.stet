@@ -82,12 +82,15 @@ fn read_survey(options: Options) -> Survey {
 }
 
 fn run(options: Options) {
+  // A run that's refused gives no warnings.
+  claim before Log.line(_) { Survey.appraise returned _ }
+
   survey = read_survey(options)
   appraised = survey.appraise(options.rules) catch mistake {
     fail Failure { trouble: :bad_input, message: mistake.message }
   }
 
-  // Nothing can be refused from here on. These come first, so that `| head` doesn't lose them.
+  // These come first, so that `| head` doesn't lose them.
   for warning in doubts.find(survey.stand, appraised.estimates_cm).warnings() {
     Log.line("cedars: {system.unquoted_line(warning)}")
   }
