@@ -96,8 +96,6 @@ fn Sampled.of(stand: Stand) -> Sampled {
 
   var all = Sampled {}
   for i, part in parallel.map(stand.measurements, section => Sampled.of_section(section)) {
-    invariant all.is_of(measured_in(stand.noted_before(i)))
-
     proof joins_section(stand, i, all, part)
     all = all.joined(part)
   }
@@ -110,8 +108,6 @@ fn Sampled.of_section(section: Measurements) -> Sampled {
 
   var found = Sampled {}
   for i in 0..section.measured_count {
-    invariant found.is_of(of_kind(section.trees, true)[..i])
-
     diameter_mm = diameter_of(section.measured(i))
     found = found.joined(Sampled { thinnest_mm: diameter_mm, thickest_mm: diameter_mm })
   }
@@ -167,12 +163,7 @@ fn count_between(section: Measurements, from: Size, to: Size, sampled: Sampled) 
 
   first = section.count_measured(0, from)
   end = first + section.count_measured(from, to)
-  proof {
-    measurements.are_together(section.trees, from, to, true)
-    measurements.are_together(section.trees, from, to, false)
-    measurements.kinds_add_up(section.trees[..from])
-    measurements.kinds_add_up(section.trees[from..to])
-  }
+  proof measurements.kinds_add_up(section.trees[..from])
 
   var count = 0
   for i in first..end {

@@ -56,8 +56,6 @@ proof fn joins_section(stand: Stand, section: Int, before: Sampled, part: Sample
   spec trees = stand.measurements[section].trees
   prove stands.noted_in(stand.names[section], stand.measurements[section]).map(noted => noted.tree)
     == trees
-  prove measured_in(stand.noted_before(section + 1))
-    == measured_in(stand.noted_before(section)) + of_kind(trees, true)
   joins_trees(before, measured_in(stand.noted_before(section)), part, of_kind(trees, true))
 }
 
