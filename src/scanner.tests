@@ -102,6 +102,7 @@ test "anything else is left to the plain reader" {
 expect scanned(header, concat(["a,Ann", [u8(255)], ",30,20,0\n"])) is none
 expect Layout.of("tree,owner,diameter_cm,height_m\n") is none
 expect Layout.of("tree,owner,diameter_cm,height_m,bend_cm,Tree\n") is none
+expect Layout.of("tree,owner,diameter_cm,height_m,bend_cm,\"a\rb\"\n") is none
 
 test "standard rows may end in CR LF, and have long names" {
   owner = "n".repeat(each(1, 28, 59, 60, 61, 200))
