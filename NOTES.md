@@ -11,18 +11,27 @@ None.
 4. I'm credited with my own trees, each of them once, and the owners' totals add up to the stand's
    value.
 5. The crew gets no more instructions than were asked for, exactly one of them fits each tree, and
-   no other set of that many would earn more.
+   no other set of that many would leave the stand more after costs.
 6. The fast loops price every tree exactly as cutting it log by log does.
 7. In a file that's accepted, every line below the header that isn't an empty row is one tree, or
    one price. None is lost.
 8. Every doubtful tree is named or counted, once, and no other tree is.
+9. For each tree, each owner and the stand, sales less costs is exactly what's kept, and every tree
+   and log is charged once.
+10. The mill's list counts every log once, so it adds up to the stand's volume and sales.
 
 ## Other rules
 - A bend acts only through a log's bow, which comes off its thin end before it's classed.
 - One polynomial serves the whole stand.
-- A price is for one log, and not for a cubic meter.
+- A class has either a price for one log or a rate for a cubic meter, and one list may have both
+  kinds. A rate and the hauling go by the log's own volume, after that is rounded down.
 - A tree's size is its diameter at breast height alone.
-- Nothing is taken off proceeds for costs that the program wasn't given, such as felling or hauling.
+- A class pays if a log of just its diameter fetches at least its hauling, both as rounded. Cutting
+  stops before a log that's under its length's thinnest class that pays. Any other log is cut and
+  hauled, even at a loss, and every tree is felled, even if the stand then loses money.
+- A run is refused if any listed pattern, chosen or not, would cut a log whose price or hauling is
+  over 20,000,000. A log above the place where cutting stops doesn't count. The tree that's named is
+  one of the thickest that have such a log.
 - A tree is doubtful if its measured height is under 20 or over 200 times its diameter. One with an
   estimated height is doubtful if its diameter is under 3/4 of the thinnest, or over 4/3 of the
   thickest, of all the trees with measured heights, doubtful or not. A tree right on a limit isn't.
@@ -34,7 +43,7 @@ None.
   earn the same in a band, the one that's listed first.
 - A band begins at the smallest measured diameter in it, so sizes that no tree has fall in the band
   below.
-- A tree that yields no log is still listed and counted as felled, with a value of 0.
+- A tree that yields no log is still listed and counted as felled, and is charged for that.
 - Tags and owners are told apart by their exact spelling, apart from spaces around it, including
   full-width and no-break ones. So names that only look alike are different, such as `Aoki` and
   `aoki`, or `7` and `07`. Owners are listed in the order of their first trees.
@@ -48,4 +57,5 @@ None.
 - A cell that spans lines is refused at the line where it begins. A quote that's never closed gets
   the same message, since it may be a single ditto mark.
 - In a list, a name or a tag that a spreadsheet would run as a formula gets a `'` before it.
-- A stand is refused if its value might not fit in 64 bits, which takes over 19 million trees.
+- A stand is refused if its value might not fit in 64 bits, which takes over 19 million trees, or
+  over 9 million with costs.
