@@ -56,10 +56,7 @@ data Best { value: Money, band_start: Size, pattern: Size }
 pub fn choose(classes: [SizeClass], max_rules: RuleLimit) -> Plan {
   require classes.size > 0
   require every i in 1..classes.size { classes[i - 1].diameter_cm < classes[i].diameter_cm }
-  require every _, class in classes {
-    class.earnings.size == classes[0].earnings.size
-      and every _, value in class.earnings { value >= 0 }
-  }
+  require every _, class in classes { class.earnings.size == classes[0].earnings.size }
 
   claim result.rules.size <= max_rules
   claim result.value.units == classes.sum(class => earned(result.rules, class))
@@ -70,10 +67,9 @@ pub fn choose(classes: [SizeClass], max_rules: RuleLimit) -> Plan {
     }
   }
 
-  // rounds[r][n] is the best way to cut the first n classes with at most r rules.
-  var rounds: List<List<Best>> = [
-    List.filled(classes.size + 1, Best { value: 0, band_start: 0, pattern: 0 }),
-  ]
+  // rounds[r][n] is the best way to cut the first n classes with at most r rules. With no rules,
+  // there's no way to cut any.
+  var rounds: List<List<Best>> = [[Best { value: 0, band_start: 0, pattern: 0 }]]
   for r in 0..min(max_rules, classes.size) {
     invariant rounds.size == r + 1, are_rounds(rounds, classes)
 
@@ -123,14 +119,9 @@ fn rules_in(rounds: [List<Best>], count: Size, classes: [SizeClass]) -> List<Rul
 }
 
 // For each pattern, carries a band up through the classes, and starts it again wherever the
-// previous round earns more from the classes below. Earnings aren't negative, so after a round of
-// zeros every band starts at the first class.
+// previous round earns more from the classes below.
 fn with_another_band(previous: [Best], classes: [SizeClass]) -> List<Best> {
-  proved require classes.size > 0, previous.size == classes.size + 1, previous[0].value == 0
-  proved require every class in classes {
-    every value in class.earnings { value >= 0 }
-  }
-
+  proved require classes.size > 0, previous.size > 0, previous[0].value == 0
   claim is_round(result, previous, classes), result.size == classes.size + 1, result[0].value == 0
 
   var bands =
@@ -141,14 +132,19 @@ fn with_another_band(previous: [Best], classes: [SizeClass]) -> List<Best> {
     invariant every pattern, band in bands { is_carried(band, pattern, previous, classes, i) }
     invariant every n in 0..i + 1 { is_best(round[n], previous, classes, n) }
 
-    bands = bands.map(band => carried(band, previous[i].value, i, class))
+    bands = bands.map(band => carried(band, previous.get(i)?.value, i, class))
     round.push(bands.max_by(band => band.value) else panic("there's at least one pattern"))
   }
 
   round
 }
 
-inline fn carried(band: Best, below: Money, i: Size, class: SizeClass) -> Best {
-  start = if below > band.value { Best { ..band, value: below, band_start: i } } else { band }
+inline fn carried(band: Best, below: Money?, i: Size, class: SizeClass) -> Best {
+  start = if below is some(value) and value > band.value {
+    Best { ..band, value, band_start: i }
+  } else {
+    band
+  }
+
   Best { ..start, value: start.value + class.earnings[band.pattern] }
 }

@@ -23,6 +23,12 @@ test "a third rule can pay where a second doesn't" {
   expect rules_of(earnings, 3) == [(0, 0), (12, 1), (14, 0)]
 }
 
+test "a class that loses by every pattern still has to be cut" {
+  earnings = [[-5, -7, -9], [-9, 1, -3], [2, -4, 0]]
+  expect rules_of(earnings, 1) == [(0, 1)] and choose(classes_of(earnings), 1).value == -0.10
+  expect rules_of(earnings, 2) == [(0, 1), (14, 0)]
+}
+
 test "a tie goes to the pattern that's listed first" {
   expect rules_of([[0, 0, 0], [0, 0, 0]], 3) == [(0, 0)]
   expect rules_of([[1, 4, 4], [0, 2, 2]], 3) == [(0, 1)]
@@ -34,7 +40,7 @@ test "a diameter is rounded down into its band" {
 }
 
 // Small amounts make for many ties.
-type Amount = Int where 0 <= it <= 4
+type Amount = Int where -4 <= it <= 4
 type Count = Int where 1 <= it <= 6
 
 test "no other plan earns more, or as much with fewer rules" (

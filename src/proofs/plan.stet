@@ -14,17 +14,16 @@ spec fn are_in_order(classes: [SizeClass]) -> Bool {
 
 // The most that the first n classes earn, if their last band has this pattern.
 spec fn most(previous: [Best], classes: [SizeClass], n: Int, pattern: Int) -> Int {
-  if not (0 < n <= min(previous.size, classes.size)) { return 0 }
-  max(most(previous, classes, n - 1, pattern), previous[n - 1].value.units)
-    + classes[n - 1].earned(pattern)
+  if not (0 < n <= classes.size) { return 0 }
+  carried = most(previous, classes, n - 1, pattern)
+  below = if n <= previous.size { max(carried, previous[n - 1].value.units) } else { carried }
+  below + classes[n - 1].earned(pattern)
 }
 
 // Whether its value is that of its last band, and of the previous round's way to cut the rest.
 spec fn is_real(best: Best, previous: [Best], classes: [SizeClass], n: Int) -> Bool {
-  0 <= n <= classes.size < previous.size
-    and best.band_start < max(n, 1)
-    and (best.band_start == 0 or previous[best.band_start].value > 0)
-    and best.value >= 0
+  0 <= n <= classes.size
+    and best.band_start < min(max(n, 1), previous.size)
     and best.value.units
       == previous[best.band_start].value.units
         + classes[best.band_start..n].sum(class => class.earned(best.pattern))
@@ -57,8 +56,9 @@ spec fn is_round(round: [Best], previous: [Best], classes: [SizeClass]) -> Bool 
 
 spec fn are_rounds(rounds: [List<Best>], classes: [SizeClass]) -> Bool {
   rounds.size > 0
-    and (every best in rounds[0] { best.value == 0 })
-    and (every round in rounds { round.size == classes.size + 1 and round[0].value == 0 })
+    and (every r, round in rounds {
+      round.size == (if r == 0 { 1 } else { classes.size + 1 }) and round[0].value == 0
+    })
     and every r in 1..rounds.size { is_round(rounds[r], rounds[r - 1], classes) }
 }
 
