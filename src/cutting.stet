@@ -1,6 +1,7 @@
 // Cuts one tree by one pattern, a log at a time.
 import ./patterns { Pattern }
 import ./prices { LengthCm, Money, PriceClass, PriceList }
+import ./sales { Sale, ScaledCm }
 import ./taper { Taper }
 import ./trees { BendMm, Trunk }
 
@@ -11,12 +12,35 @@ pub type KerfCm = Int where 0 <= it <= 10, "has to be from 0 to 10"
 // All that's the same for every tree in the stand. The kerf is the width of one saw cut.
 pub data Conditions { taper: Taper, price_list: PriceList, stump_cm: StumpCm, kerf_cm: KerfCm }
 
+pub spec fn Conditions.sale_for(self, length_cm: LengthCm, diameter_cm: ScaledCm) -> Sale? {
+  opaque
+  sales.sale_for(@price_list.classes(length_cm), length_cm, diameter_cm)
+}
+
+// The thinnest scaled diameter at which a log of this length is cut.
+pub fn Conditions.limit_cm(self, length_cm: LengthCm) -> Int? {
+  claim if result is some(limit_cm) { 1 <= limit_cm <= 1000 }
+  claim every cm: ScaledCm {
+    (@sale_for(length_cm, cm) is not none) == (result is some(limit_cm) and limit_cm <= cm)
+  }
+
+  sales.limit_cm(@price_list.classes(length_cm))
+}
+
+// The sale of a log of this length, for each scaled diameter.
+pub fn Conditions.sales_by_diameter(self, length_cm: LengthCm) -> List<Sale?> {
+  claim result.size == 1001, every cm, sale in result { sale == @sale_for(length_cm, cm) }
+
+  sales.by_diameter(@price_list.classes(length_cm), length_cm)
+}
+
 pub data Piece {
   start_cm: Int,  // above the ground
   length_cm: LengthCm,
   thin_end_mm: Int,
   bow_mm: Int,
   class: PriceClass,
+  sale: Sale,
 }
 
 // What becomes of a tree.
@@ -30,7 +54,7 @@ pub type Cutting {
   claim @stump_cm + @logs.sum(log => log.length_cm) + @saw_cuts_cm + @top_cm == @height_cm
   claim @stump_cm >= 0 and @saw_cuts_cm >= 0 and @top_cm >= 0
 
-pub fn Cutting.value(self) -> Money { @logs.sum(log => log.class.price) }
+pub fn Cutting.value(self) -> Money { @logs.sum(log => log.sale.price) }
 
 // The length of the straight edge that a bend is measured against.
 pub const straight_edge_cm = 400
@@ -45,7 +69,7 @@ pub fn bow_mm(bend_mm: BendMm, length_cm: LengthCm) -> Int {
 }
 
 // Whether the log's class is one that the mill lists for its length, and the highest that its thin
-// end reaches once the bow is taken off.
+// end reaches once the bow is taken off, and it's sold in that class.
 spec fn is_rounded_down(log: Piece, trunk: Trunk, conditions: Conditions) -> Bool {
   classes = conditions.price_list.classes(log.length_cm)
   end_cm = log.start_cm + log.length_cm
@@ -53,6 +77,7 @@ spec fn is_rounded_down(log: Piece, trunk: Trunk, conditions: Conditions) -> Boo
   conditions.taper.reaches(trunk, end_cm, log.thin_end_mm)
     and not conditions.taper.reaches(trunk, end_cm, log.thin_end_mm + 1)
     and log.bow_mm == bow_mm(trunk.bend_mm, log.length_cm)
+    and log.sale == Sale.of(log.class, log.length_cm, sales.scaled_for(usable_mm))
     and classes.has(log.class)
     and 10 * log.class.diameter_cm <= usable_mm
     and every class in classes {
@@ -77,17 +102,17 @@ spec fn would_sell(
 
 // The rest of the program is proved against this model of `cut`, which is in exact arithmetic.
 
-// The class of a log, or none if it doesn't fit or is too thin to sell.
-pub spec fn class_at(
+// The sale of a log, or none if it doesn't fit or is too thin to sell.
+pub spec fn sale_at(
   trunk: Trunk,
   start_cm: Int,
   length_cm: LengthCm,
   conditions: Conditions,
-) -> PriceClass? {
+) -> Sale? {
   end_cm = start_cm + length_cm
   if end_cm + conditions.kerf_cm > trunk.height_cm { return none }
   usable_mm = conditions.taper.exact_mm(trunk, end_cm) - bow_mm(trunk.bend_mm, length_cm)
-  prices.class_for(conditions.price_list.classes(length_cm), usable_mm / 10)
+  conditions.sale_for(length_cm, sales.scaled_for(usable_mm))
 }
 
 // Where the pattern's log that has `below` others below it would start.
@@ -100,34 +125,36 @@ pub spec fn start_of(pattern: Pattern, below: Int, conditions: Conditions) -> In
     + conditions.kerf_cm
 }
 
-// The class of that log, if cutting gets that far.
-pub spec fn sale(
-  trunk: Trunk,
-  pattern: Pattern,
-  below: Int,
-  conditions: Conditions,
-) -> PriceClass? {
+// The sale of that log, if cutting gets that far.
+pub spec fn sale(trunk: Trunk, pattern: Pattern, below: Int, conditions: Conditions) -> Sale? {
   length_cm = pattern.length_at(below) else return none
-  class_at(trunk, start_of(pattern, below, conditions), length_cm, conditions)
+  sale_at(trunk, start_of(pattern, below, conditions), length_cm, conditions)
 }
 
-// In hundredths, the value of that log and those above it.
-pub spec fn worth_from(trunk: Trunk, pattern: Pattern, below: Int, conditions: Conditions) -> Int {
+// The sales of that log and those above it.
+spec fn sales_from(trunk: Trunk, pattern: Pattern, below: Int, conditions: Conditions) -> [Sale] {
   opaque
 
   decreases trunk.height_cm - start_of(pattern, below, conditions)
-  claim result >= 0
+  claim every i, each in result { each == sale(trunk, pattern, below + i, conditions) }
+  claim sale(trunk, pattern, below + result.size, conditions) is none
 
-  class = sale(trunk, pattern, below, conditions) else return 0
-  class.price.units + worth_from(trunk, pattern, below + 1, conditions)
+  first = sale(trunk, pattern, below, conditions) else return []
+  [first] + sales_from(trunk, pattern, below + 1, conditions)
 }
 
+// The sales of all the logs, from the stump up.
+pub spec fn sales_of(trunk: Trunk, pattern: Pattern, conditions: Conditions) -> [Sale] {
+  sales_from(trunk, pattern, 0, conditions)
+}
+
+// In hundredths.
 pub spec fn worth(trunk: Trunk, pattern: Pattern, conditions: Conditions) -> Int {
-  worth_from(trunk, pattern, 0, conditions)
+  sales_of(trunk, pattern, conditions).sum(each => each.price.units)
 }
 
 fn log_at(trunk: Trunk, start_cm: Size, length_cm: LengthCm, conditions: Conditions) -> Piece? {
-  claim result?.class == class_at(trunk, start_cm, length_cm, conditions)
+  claim result?.sale == sale_at(trunk, start_cm, length_cm, conditions)
   claim if result is some(log) {
     log.thin_end_mm == conditions.taper.exact_mm(trunk, start_cm + length_cm)
   }
@@ -145,7 +172,8 @@ fn log_at(trunk: Trunk, start_cm: Size, length_cm: LengthCm, conditions: Conditi
   thin_end_mm = conditions.taper.diameter_mm(trunk, end_cm)
   bow = bow_mm(trunk.bend_mm, length_cm)
   class = try prices.class_of(conditions.price_list.classes(length_cm), thin_end_mm - bow)
-  Piece { start_cm, length_cm, thin_end_mm, bow_mm: bow, class }
+  sold = Sale.of(class, length_cm, sales.scaled_cm(thin_end_mm - bow))
+  Piece { start_cm, length_cm, thin_end_mm, bow_mm: bow, class, sale: sold }
 }
 
 // Follows the pattern up from the stump, and stops at the first log that can't be cut and sold.
@@ -173,10 +201,11 @@ pub fn cut(trunk: Trunk, pattern: Pattern, conditions: Conditions) -> Cutting {
   }
 
   // It follows the model.
+  claim result.logs.map(log => log.sale) == sales_of(trunk, pattern, conditions)
   claim result.value().units == worth(trunk, pattern, conditions)
   claim sale(trunk, pattern, result.logs.size, conditions) is none
   claim every i, log in result.logs {
-    log.class == sale(trunk, pattern, i, conditions)
+    log.sale == sale(trunk, pattern, i, conditions)
       and log.start_cm == start_of(pattern, i, conditions)
       and log.thin_end_mm == conditions.taper.exact_mm(trunk, log.start_cm + log.length_cm)
   }
@@ -191,8 +220,8 @@ pub fn cut(trunk: Trunk, pattern: Pattern, conditions: Conditions) -> Cutting {
       == kerf_cm
         + if logs.last() is some(log) { log.start_cm + log.length_cm } else { conditions.stump_cm }
     invariant used_cm == start_of(pattern, logs.size, conditions)
-    invariant worth(trunk, pattern, conditions)
-      == logs.sum(log => log.class.price.units) + worth_from(trunk, pattern, logs.size, conditions)
+    invariant sales_of(trunk, pattern, conditions)
+      == logs.map(log => log.sale) + sales_from(trunk, pattern, logs.size, conditions)
 
     length_cm = pattern.length_cm(logs.size) else break
     logs.push(log_at(trunk, used_cm, length_cm, conditions) else break)

@@ -292,7 +292,7 @@ fn log_rows(tree: Tree, felled: Cutting) -> List<LogRow> {
     log = felled.logs[i]
     (row.log, row.start_cm, row.length_cm) == (i + 1, log.start_cm, log.length_cm)
       and (row.thin_end_cm.units, row.bow_cm.units) == (log.thin_end_mm, log.bow_mm)
-      and (row.class_cm, row.price) == (log.class.diameter_cm, log.class.price)
+      and (row.class_cm, row.price) == (log.class.diameter_cm, log.sale.price)
   }
 
   List.filled_by(felled.logs.size, i => {
@@ -307,7 +307,7 @@ fn log_rows(tree: Tree, felled: Cutting) -> List<LogRow> {
       thin_end_cm: Tenths.units(log.thin_end_mm),
       bow_cm: Tenths.units(log.bow_mm),
       class_cm: log.class.diameter_cm,
-      price: log.class.price,
+      price: log.sale.price,
     }
   })
 }

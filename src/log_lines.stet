@@ -10,7 +10,7 @@ import ./cutting { Conditions, sale, start_of }
 import ./measurements { Packed, as_trunk, is_tree }
 import ./names as naming { Name, Names, serial_text }
 import ./patterns { Pattern }
-import ./prices { Money }
+import ./sales { Sale }
 import ./saw as sawing { Felled, Lane, Position, Saw, lanes }
 import ./trees { Trunk }
 
@@ -25,12 +25,12 @@ pub spec fn tails_for(trunk: Trunk, saw: Saw) -> [List<u8>] {
 spec fn tail_for(trunk: Trunk, pattern: Pattern, below: Int, conditions: Conditions) -> [u8] {
   opaque
   length_cm = pattern.length_at(below) else return []
-  class = sale(trunk, pattern, below, conditions) else return []
+  sold = sale(trunk, pattern, below, conditions) else return []
   start_cm = start_of(pattern, below, conditions)
   position_text(below + 1, start_cm, length_cm)
     + centimeters_text(conditions.taper.exact_mm(trunk, start_cm + length_cm))
     + centimeters_text(cutting.bow_mm(trunk.bend_mm, length_cm))
-    + class_text(class.diameter_cm, class.price.units)
+    + sale_text(sold)
 }
 
 // Up to 31 bytes of text.
@@ -66,10 +66,10 @@ fn centimeters_cell(mm: Int) -> Text {
   "{mm / 10}.{mm % 10},"
 }
 
-fn class_cells(class_cm: Int, units: Int) -> Text {
-  claim result.bytes == class_text(class_cm, units)
+fn sale_cells(sold: Sale) -> Text {
+  claim result.bytes == sale_text(sold)
 
-  "{class_cm},{Money.units(units)}\n"
+  "{sold.class_cm},{sold.price}\n"
 }
 
 // Up to 7 bytes of text, with their number in the last byte.
@@ -112,9 +112,7 @@ pub spec fn Snippets.are_for(self, saw: Saw) -> Bool {
     and (every i, at in saw.positions {
       @positions[i].text() == position_text(at.number, at.start_cm, at.length_cm)
     })
-    and every i, grade in saw.grades {
-      @grades[i].text() == class_text(grade.class_cm, grade.price_units)
-    }
+    and every i, grade in saw.grades { @grades[i].text() == sale_text(grade) }
 }
 
 pub fn Snippets.new(saw: Saw) -> Snippets {
@@ -122,7 +120,7 @@ pub fn Snippets.new(saw: Saw) -> Snippets {
 
   Snippets {
     positions: saw.positions.map(at => Snippet.of(position_cells(at))),
-    grades: saw.grades.map(grade => Snippet.of(class_cells(grade.class_cm, grade.price_units))),
+    grades: saw.grades.map(grade => Snippet.of(sale_cells(grade))),
     centimeters: parallel.filled_by(cell_count, mm => cell_of(centimeters_cell(mm))),
     serials: List.filled_by(1000, serial => digits_of(serial)),
   }
@@ -320,7 +318,7 @@ fn add_exact(saw: Saw, tree: Packed, edit bytes: List<u8>, start: Size) -> Size 
     })
       + centimeters_cell(log.thin_end_mm)
       + centimeters_cell(log.bow_mm)
-      + class_cells(log.class.diameter_cm, log.class.price.units)
+      + sale_cells(log.sale)
     bytes.push(u8(tail.size))
     bytes.extend(tail)
     proof unfold tail_for(trunk, saw.pattern_for(trunk), i, saw.conditions)

@@ -8,7 +8,8 @@ import ./gauge { Gauge }
 import ./measurements { Packed, as_trunk, diameter_of, height_of, is_tree }
 import ./patterns { Pattern }
 import ./plan { Plan }
-import ./prices { PriceClass, PriceList }
+import ./prices { LengthCm }
+import ./sales { Sale }
 import ./trees { HeightCm, Trunk, max_diameter_cm }
 
 pub const lanes = 32
@@ -21,18 +22,14 @@ const window_rules = 16
 // Where a log is in its tree. The first log's number is 1.
 pub data Position { number: Int, start_cm: Int, length_cm: Int }
 
-// A length and a usable diameter in whole centimeters make a grade. Those that don't sell, which
-// include grade 0, have a class and a price of 0.
-pub data Grade { class_cm: i32, price_units: i32 }
-
 // Stands for a log that a pattern doesn't have, or that no tree has room for.
 const spare = Position { number: 0, start_cm: 0, length_cm: 0 }
 
 // No tree has room for a log that ends here.
 const past_the_pattern: i32 = 1 << 20
 
-// A length's grades are `first..=last`, by diameter from 0 cm.
-data Grading { thinnest_mm: i32 = 0, first: i32 = 0, last: i32 = 0 }
+// A length and a scaled diameter make a grade. A length's grades begin at `first`, with 0 cm.
+data Grading { thinnest_mm: i32 = 0, first: i32 = 0 }
 
 pub type Saw {
   gauge: Gauge,
@@ -41,7 +38,8 @@ pub type Saw {
   pub readonly patterns: List<Pattern>,  // by rule
   pub readonly tallest_cm: HeightCm,
   rule_by_mm: List<u16>,
-  pub readonly grades: List<Grade>,
+  // those that don't sell, which include grade 0, have nothing set
+  pub readonly grades: List<Sale>,
 
   // These have an item for each rule's first log, then for each rule's second, and so on.
   pub readonly positions: List<Position>,
@@ -49,26 +47,24 @@ pub type Saw {
   squared_lengths: List<i32>,
   thinnest_mm: List<i32>,
   first_grades: List<i32>,
-  last_grades: List<i32>,
   pub readonly stride: Size,  // how many items each log has, of which some may be spare
   pub readonly most_logs: Size,
 }
   claim @gauge.taper == @conditions.taper
   claim @patterns.size == @plan.rules.size, @patterns.size <= @stride, @stride % window_rules == 0
   claim @rule_by_mm.size == 10_001, every mm in 1..=10_000 { @rule_by_mm[mm] == @plan.rule_for(mm) }
-  claim @grades.size > 0, @grades[0].price_units == 0
+  claim @grades.size > 0, @grades[0] == Sale {}
   claim are_positions(@positions, @stride, @most_logs, @patterns, @conditions, @tallest_cm)
   claim @ends_cm.size == @positions.size, @squared_lengths.size == @positions.size
   claim @thinnest_mm.size == @positions.size, @first_grades.size == @positions.size
-  claim @last_grades.size == @positions.size
   claim every at, position in @positions {
     is_column(
       position,
       @ends_cm[at],
       @squared_lengths[at],
-      Grading { thinnest_mm: @thinnest_mm[at], first: @first_grades[at], last: @last_grades[at] },
+      Grading { thinnest_mm: @thinnest_mm[at], first: @first_grades[at] },
       @grades,
-      @conditions.price_list,
+      @conditions,
     )
   }
 
@@ -98,7 +94,7 @@ pub fn Saw.new(
   chosen = plan.rules.map(rule => patterns[rule.pattern])
   stride = chosen.size.round_up(window_rules)
   (positions, most_logs) = lay_out(chosen, stride, conditions, tallest_cm)
-  (grades, gradings) = grade(positions, conditions.price_list)
+  (grades, gradings) = grade(positions, conditions)
   Saw {
     gauge: Gauge.new(conditions.taper, shortest_cm, tallest_cm),
     conditions,
@@ -113,7 +109,6 @@ pub fn Saw.new(
     squared_lengths: positions.map(at => i32(at.length_cm * at.length_cm)),
     thinnest_mm: gradings.map(grading => grading.thinnest_mm),
     first_grades: gradings.map(grading => grading.first),
-    last_grades: gradings.map(grading => grading.last),
     positions,
     stride,
     most_logs,
@@ -170,46 +165,34 @@ fn positions_of(pattern: Pattern, conditions: Conditions, tallest_cm: HeightCm) 
 }
 
 // Returns the grades of all the lengths, and where each position's are.
-fn grade(positions: [Position], price_list: PriceList) -> (List<Grade>, List<Grading>) {
-  claim result.0.size > 0, result.0[0].price_units == 0, result.1.size == positions.size
+fn grade(positions: [Position], conditions: Conditions) -> (List<Sale>, List<Grading>) {
+  claim result.0.size > 0, result.0[0] == Sale {}, result.1.size == positions.size
   claim every at, position in positions {
-    position.number == 0
-      or is_grading(result.1[at], result.0, price_list.classes(position.length_cm))
+    position.number == 0 or is_grading(result.1[at], result.0, position.length_cm, conditions)
   }
 
-  var grades: List<Grade> = [Grade { class_cm: 0, price_units: 0 }], by_length = Map<Int, Grading>()
+  var grades: List<Sale> = [Sale {}], by_length = Map<Int, Grading>()
   for at, position in positions {
     invariant every length_cm, grading in by_length {
-      is_grading(grading, grades, price_list.classes(length_cm))
+      is_grading(grading, grades, length_cm, conditions)
     }
 
     invariant every done in positions[..at] { done.number == 0 or by_length.has(done.length_cm) }
 
     if position.number == 0 or by_length.has(position.length_cm) { continue }
-    by_length[position.length_cm] = add_grades(price_list.classes(position.length_cm), edit grades)
+    by_length[position.length_cm] = add_grades(position.length_cm, conditions, edit grades)
   }
 
   (grades, positions.map(position => by_length.get(position.length_cm) else Grading {}))
 }
 
-// Adds one for each diameter up to the highest class.
-fn add_grades(classes: [PriceClass], edit grades: List<Grade>) -> Grading {
-  claim (old grades).is_prefix_of(grades), is_grading(result, grades, classes)
+fn add_grades(length_cm: LengthCm, conditions: Conditions, edit grades: List<Sale>) -> Grading {
+  claim (old grades).is_prefix_of(grades), is_grading(result, grades, length_cm, conditions)
 
-  thinnest = classes.min_by(class => class.diameter_cm)
-    else panic("a pattern's lengths are in the price list")
-  thickest = classes.max_by(class => class.diameter_cm) else thinnest
+  limit_cm = conditions.limit_cm(length_cm) else panic("a pattern's lengths are in the price list")
   first = grades.size
-  grades.append(List.filled_by(thickest.diameter_cm + 1, cm => {
-    class = prices.class_of(classes, 10 * cm) else return Grade { class_cm: 0, price_units: 0 }
-    Grade { class_cm: i32(class.diameter_cm), price_units: i32(class.price.units) }
-  }))
-
-  Grading {
-    thinnest_mm: i32(10 * thinnest.diameter_cm),
-    first: i32(first),
-    last: i32(grades.size - 1),
-  }
+  grades.append(conditions.sales_by_diameter(length_cm).map(sold => sold else Sale {}))
+  Grading { thinnest_mm: i32(10 * limit_cm), first: i32(first) }
 }
 
 // A log from each lane's tree. Where a tree has no more, the grade is 0.
@@ -259,12 +242,12 @@ spec fn Saw.is_log(
   opaque
   pattern = @pattern_for(trunk)
   length_cm = pattern.length_at(below) else return false
-  class = sale(trunk, pattern, below, @conditions) else return false
+  sold = sale(trunk, pattern, below, @conditions) else return false
   thin_end_mm
       == @conditions.taper.exact_mm(trunk, start_of(pattern, below, @conditions) + length_cm)
     and bow_mm == cutting.bow_mm(trunk.bend_mm, length_cm)
     and 0 <= grade < @grades.size
-    and is_grade(@grades[grade], class)
+    and @grades[grade] == sold
 }
 
 // So a lane has the logs of exact cutting, which are rounded down into their classes, and add up
@@ -283,8 +266,7 @@ pub proof fn has_exact_logs(saw: Saw, felled: Felled, k: Lane) {
         and position.length_cm == log.length_cm
         and layer.thin_end_mm[k] == log.thin_end_mm
         and layer.bow_mm[k] == log.bow_mm
-        and saw.grades[layer.grade[k]].class_cm == log.class.diameter_cm
-        and saw.grades[layer.grade[k]].price_units == log.class.price.units
+        and saw.grades[layer.grade[k]] == log.sale
     }
   }
 
@@ -426,7 +408,6 @@ inline fn Saw.cut_layer(
   (thinnest, first_grades) =
     (@look_up(@thinnest_mm[at..], rules), @look_up(@first_grades[at..], rules))
 
-  last_grades = @look_up(@last_grades[at..], rules)
   readings = @read_row(scales, inverses, ends)
   var bows: Row = [0; lanes], thin_ends: Row = [0; lanes], grades: Row = [0; lanes]
   for k in 0..lanes { bows[k] = gauge.bow_mm(bends[k], F64(squares[k])) }
@@ -441,10 +422,10 @@ inline fn Saw.cut_layer(
 
   for k in 0..lanes {
     invariant every j in 0..k {
-      is_grade_of(grades[j], tops[j], thin_ends[j] - bows[j], first_grades[j], last_grades[j])
+      is_grade_of(grades[j], tops[j], thin_ends[j] - bows[j], first_grades[j])
     }
 
-    grades[k] = grade_of(tops[k], thin_ends[k] - bows[k], first_grades[k], last_grades[k])
+    grades[k] = grade_of(tops[k], thin_ends[k] - bows[k], first_grades[k])
   }
 
   prove every k in 0..lanes {
@@ -508,10 +489,10 @@ inline fn next_top(top_cm: i32, end_cm: i32, usable_mm: i32, thinnest_mm: i32) -
   if (end_cm <= top_cm) & (usable_mm >= thinnest_mm) { top_cm } else { 0 }
 }
 
-inline fn grade_of(top_cm: i32, usable_mm: i32, first: i32, last: i32) -> i32 {
-  claim is_grade_of(result, top_cm, usable_mm, first, last)
+inline fn grade_of(top_cm: i32, usable_mm: i32, first: i32) -> i32 {
+  claim is_grade_of(result, top_cm, usable_mm, first)
 
-  grade = min(first + gauge.whole_cm(max(usable_mm, 0)), last)
+  grade = first + min(gauge.whole_cm(max(usable_mm, 0)), max_diameter_cm)
   if top_cm != 0 { grade } else { 0 }
 }
 
@@ -586,7 +567,7 @@ pub fn Saw.exact_cut(self, tree: Packed) -> Cutting {
   claim result.value().units == @worth(tree)
   claim sale(standing, pattern, result.logs.size, @conditions) is none
   claim every i, log in result.logs {
-    log.class == sale(standing, pattern, i, @conditions)
+    log.sale == sale(standing, pattern, i, @conditions)
       and log.start_cm == start_of(pattern, i, @conditions)
       and log.length_cm == pattern.length_at(i)
       and log.thin_end_mm == @conditions.taper.exact_mm(standing, log.start_cm + log.length_cm)
@@ -644,10 +625,10 @@ fn Saw.add_up(self, felled: Felled, edit values: [Int]) {
       invariant a == @total(layers[..i], k), b == @total(layers[..i], k + 1)
       invariant c == @total(layers[..i], k + 2), d == @total(layers[..i], k + 3)
 
-      a += Int(@grades[Int(layer.grade[k])].price_units)
-      b += Int(@grades[Int(layer.grade[k + 1])].price_units)
-      c += Int(@grades[Int(layer.grade[k + 2])].price_units)
-      d += Int(@grades[Int(layer.grade[k + 3])].price_units)
+      a += @grades[Int(layer.grade[k])].price.units
+      b += @grades[Int(layer.grade[k + 1])].price.units
+      c += @grades[Int(layer.grade[k + 2])].price.units
+      d += @grades[Int(layer.grade[k + 3])].price.units
     }
 
     (values[k], values[k + 1], values[k + 2], values[k + 3]) = (a, b, c, d)
@@ -656,7 +637,7 @@ fn Saw.add_up(self, felled: Felled, edit values: [Int]) {
   prove every k in 0..lanes {
     if @has_cut(felled, k) { values[k] == @worth(felled.trees[k]) }
   } by {
-    adds_up(self, layers, k, as_trunk(felled.trees[k]), felled.counts[k], layers.size)
+    adds_up(self, layers, k, as_trunk(felled.trees[k]), felled.counts[k])
   }
 
   var doubts = felled.doubts

@@ -36,8 +36,7 @@ fn expect_same(saw: Saw, trunks: [Trunk]) -> u32 {
       expect saw.positions[below * saw.stride + felled.rules[k]]
         == Position { number: below + 1, start_cm: log.start_cm, length_cm: log.length_cm }
       expect layer.thin_end_mm[k] == log.thin_end_mm and layer.bow_mm[k] == log.bow_mm
-      expect saw.grades[layer.grade[k]]
-        == Grade { class_cm: i32(log.class.diameter_cm), price_units: i32(log.class.price.units) }
+      expect saw.grades[layer.grade[k]] == log.sale
     }
   }
 

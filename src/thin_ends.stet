@@ -17,9 +17,9 @@ spec fn Trials.has_exact_prices(
     and every k, stem in stems {
       every i, length in @lengths {
         every n, level in @levels {
-          class =
-            class_at(trunk_in(stem, diameter_cm), level.end_cm - length.cm, length.cm, @conditions)
-          price_of(class)
+          sold =
+            sale_at(trunk_in(stem, diameter_cm), level.end_cm - length.cm, length.cm, @conditions)
+          price_of(sold)
             == if n < live_levels {
               length.price(thin_ends[n].mm[k] - bows[i].mm[k])
             } else {

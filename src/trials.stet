@@ -11,11 +11,12 @@
 part thin_ends, proofs/trials
 
 import masks
-import ./cutting { Conditions, class_at }
+import ./cutting { Conditions, sale_at }
 import ./gauge { Gauge }
 import ./patterns { Pattern }
-import ./prices as pricing { LengthCm, Money, PriceClass }
+import ./prices { LengthCm, Money }
 import ./routes { Routes, Step, stump }
+import ./sales { Sale }
 import ./taper { Swelling, Taper, unlimited }
 import ./trees { BendMm, DiameterMm, HeightCm, Trunk, max_diameter_cm, max_height_cm }
 
@@ -74,31 +75,18 @@ type Length { cm: LengthCm, thinnest_mm: Int, highest: i32, prices: [i32; table_
     if 10 * (i + least_cm) < @thinnest_mm { price == unsold } else { 0 <= price <= @highest }
   }
 
-fn Length.new(cm: LengthCm, classes: [PriceClass]) -> Length {
-  claim result.cm == cm and result.has(classes)
+fn Length.new(cm: LengthCm, conditions: Conditions) -> Length {
+  claim result.cm == cm and result.is_for(conditions)
 
-  thinnest = classes.min_by(class => class.diameter_cm)
-    else panic("a pattern's lengths are in the price list")
-  dearest = classes.max_by(class => class.price) else thinnest
-  thickest_cm = (classes.max_by(class => class.diameter_cm) else thinnest).diameter_cm
-  var table = [unsold; table_size], class: PriceClass? = none
-  for i in 0..table_size {
-    invariant i + least_cm <= thickest_cm or class == pricing.class_for(classes, thickest_cm)
-
-    if i + least_cm <= thickest_cm { class = pricing.class_of(classes, 10 * (i + least_cm)) }
-    proof if i + least_cm > thickest_cm {
-      pricing.same_above_the_highest(classes, thickest_cm, i + least_cm)
-    }
-
-    table[i] = if class is some(found) { i32(found.price.units) } else { unsold }
+  limit_cm = conditions.limit_cm(cm) else panic("a pattern's lengths are in the price list")
+  var table = [unsold; table_size], highest: i32 = 0
+  for diameter_cm, found in conditions.sales_by_diameter(cm) {
+    sold = found else continue
+    table[diameter_cm - least_cm] = i32(sold.price.units)
+    highest = max(highest, i32(sold.price.units))
   }
 
-  Length {
-    cm,
-    thinnest_mm: 10 * thinnest.diameter_cm,
-    highest: i32(dearest.price.units),
-    prices: table,
-  }
+  Length { cm, thinnest_mm: 10 * limit_cm, highest, prices: table }
 }
 
 // The price of a log whose thin end is this thick once its bow is taken off.
@@ -161,7 +149,7 @@ pub type Trials {
     }
   claim @gauge.taper == @conditions.taper, @kerf_cm == @conditions.kerf_cm
   claim are_swellings(@swellings, @conditions.taper, @tallest_cm)
-  claim every length in @lengths { length.has(@conditions.price_list.classes(length.cm)) }
+  claim every length in @lengths { length.is_for(@conditions) }
 
 // What some trees would earn by each pattern, and if each were cut by its own best one.
 pub data Earnings { by_pattern: List<Money>, best_of_each: Money }
@@ -195,7 +183,7 @@ pub fn Trials.new(
       to: routes.steps[step].to,
     })),
     levels,
-    lengths: routes.lengths_cm.map(cm => Length.new(cm, conditions.price_list.classes(cm))),
+    lengths: routes.lengths_cm.map(cm => Length.new(cm, conditions)),
     highest,
     ceilings,
     is_cheap,

@@ -41,19 +41,21 @@ spec fn are_positions(
     }
 }
 
-spec fn is_grade(grade: Grade, class: PriceClass?) -> Bool {
-  grade.class_cm == (class?.diameter_cm else 0) and grade.price_units == (class?.price.units else 0)
-}
-
-spec fn is_grading(grading: Grading, grades: [Grade], classes: [PriceClass]) -> Bool {
-  0 <= grading.first <= grading.last < grades.size
-    and (any class in classes { 10 * class.diameter_cm == grading.thinnest_mm })
-    and (every class in classes {
-      grading.thinnest_mm <= 10 * class.diameter_cm
-        and class.diameter_cm <= grading.last - grading.first
+spec fn is_grading(
+  grading: Grading,
+  grades: [Sale],
+  length_cm: Int,
+  conditions: Conditions,
+) -> Bool {
+  50 <= length_cm <= 12_000
+    and 0 <= grading.first < grades.size - max_diameter_cm
+    and grading.thinnest_mm > 0
+    and (every usable_mm: i32 {
+      (conditions.sale_for(length_cm, sales.scaled_for(usable_mm)) is not none)
+        == (grading.thinnest_mm <= usable_mm)
     })
-    and every at in Int(grading.first)..Int(grading.last) + 1 {
-      is_grade(grades[at], prices.class_for(classes, at - grading.first))
+    and every cm in 0..max_diameter_cm + 1 {
+      grades[grading.first + cm] == (conditions.sale_for(length_cm, cm) else Sale {})
     }
 }
 
@@ -62,13 +64,13 @@ spec fn is_column(
   end_cm: i32,
   squared_length: i32,
   grading: Grading,
-  grades: [Grade],
-  price_list: PriceList,
+  grades: [Sale],
+  conditions: Conditions,
 ) -> Bool {
   if position.number == 0 { return end_cm == past_the_pattern }
   end_cm == position.start_cm + position.length_cm
     and squared_length == position.length_cm * position.length_cm
-    and is_grading(grading, grades, price_list.classes(position.length_cm))
+    and is_grading(grading, grades, position.length_cm, conditions)
 }
 
 // Whether lane k is as `Saw.load` leaves it.
@@ -177,7 +179,7 @@ proof fn cuts_a_log(
         below,
         gauge.whole_mm(reading),
         bow_mm,
-        min(saw.first_grades[at] + usable_mm / 10, saw.last_grades[at]),
+        saw.first_grades[at] + sales.scaled_for(usable_mm),
       )
   } else {
     sale(trunk, saw.pattern_for(trunk), below, saw.conditions) is none
@@ -187,16 +189,11 @@ proof fn cuts_a_log(
   if not has_room { return }
   position = saw.positions[at]
   end_cm = saw.ends_cm[at]
-  classes = saw.conditions.price_list.classes(position.length_cm)
   prove position.number != 0 and 0 <= end_cm <= trunk.height_cm
   prove reading == saw.gauge.reading(trunk, end_cm)
   gauge.bow_is_exact(trunk.bend_mm, position.length_cm, saw.squared_lengths[at])
   prove sale(trunk, saw.pattern_for(trunk), below, saw.conditions)
-    == prices.class_for(classes, usable_mm / 10)
-  highest_cm = saw.last_grades[at] - saw.first_grades[at]
-  if usable_mm / 10 >= highest_cm {
-    prices.same_above_the_highest(classes, highest_cm, usable_mm / 10)
-  }
+    == saw.conditions.sale_for(position.length_cm, sales.scaled_for(usable_mm))
 }
 
 // Whether a lane that was going has cut the model's log, or stopped where the model does.
@@ -219,9 +216,9 @@ spec fn Saw.is_step(
   next_top_cm == top_cm and @is_log(trunk, below, thin_end_mm, bow_mm, grade)
 }
 
-spec fn is_grade_of(grade: Int, top_cm: Int, usable_mm: Int, first: Int, last: Int) -> Bool {
+spec fn is_grade_of(grade: Int, top_cm: Int, usable_mm: Int, first: Int) -> Bool {
   if top_cm == 0 { return grade == 0 }
-  not (0 <= usable_mm <= 16_384) or grade == min(first + usable_mm / 10, last)
+  not (0 <= usable_mm <= 16_384) or grade == first + sales.scaled_for(usable_mm)
 }
 
 proof fn takes_a_step(
@@ -248,7 +245,7 @@ proof fn takes_a_step(
   spec usable_mm = gauge.whole_mm(reading) - bow_mm
   spec next_cm = next_top(top_cm, saw.ends_cm[at], usable_mm, saw.thinnest_mm[at])
 
-  require is_grade_of(grade, next_cm, usable_mm, saw.first_grades[at], saw.last_grades[at])
+  require is_grade_of(grade, next_cm, usable_mm, saw.first_grades[at])
 
   claim saw.is_step(trunk, below, top_cm, next_cm, gauge.whole_mm(reading), bow_mm, grade)
 
@@ -257,30 +254,41 @@ proof fn takes_a_step(
   }
 }
 
-spec fn Saw.total(self, layers: [Layer], k: Lane) -> Int {
-  layers.sum(layer => if 0 <= layer.grade[k] < @grades.size {
-    Int(@grades[layer.grade[k]].price_units)
-  } else {
-    0
-  })
+// What lane k sells in each layer.
+pub spec fn Saw.sales_in(self, layers: [Layer], k: Lane) -> [Sale] {
+  layers.map(layer => @grades.get(layer.grade[k]) else Sale {})
 }
 
-// The prices in the first `depth` layers, and the value of what's above them, make a tree's worth.
-proof fn adds_up(saw: Saw, layers: [Layer], k: Lane, trunk: Trunk, count: Int, depth: Int) {
+spec fn Saw.total(self, layers: [Layer], k: Lane) -> Int {
+  @sales_in(layers, k).sum(sold => sold.price.units)
+}
+
+// A lane's first layers have the model's sales, and the others have none.
+pub proof fn has_sales(saw: Saw, layers: [Layer], k: Lane, trunk: Trunk, count: Int) {
+  spec pattern = saw.pattern_for(trunk)
+  spec exact = cutting.sales_of(trunk, pattern, saw.conditions)
+
+  require saw.has_logs(layers, k, trunk, count), sale(trunk, pattern, count, saw.conditions) is none
+
+  claim exact.size == count, saw.sales_in(layers, k)[..count] == exact
+  claim every sold in saw.sales_in(layers, k)[count..] { sold == Sale {} }
+
+  prove every below in 0..count {
+    saw.sales_in(layers, k)[below] == sale(trunk, pattern, below, saw.conditions)
+  } by {
+    layer = layers[below]
+    unfold saw.is_log(trunk, below, layer.thin_end_mm[k], layer.bow_mm[k], layer.grade[k])
+  }
+}
+
+proof fn adds_up(saw: Saw, layers: [Layer], k: Lane, trunk: Trunk, count: Int) {
   spec pattern = saw.pattern_for(trunk)
 
-  require saw.has_logs(layers, k, trunk, count), 0 <= depth <= layers.size
-  require sale(trunk, pattern, count, saw.conditions) is none
+  require saw.has_logs(layers, k, trunk, count), sale(trunk, pattern, count, saw.conditions) is none
 
-  claim cutting.worth(trunk, pattern, saw.conditions)
-    == saw.total(layers[..depth], k)
-      + cutting.worth_from(trunk, pattern, min(depth, count), saw.conditions)
-  claim cutting.worth_from(trunk, pattern, count, saw.conditions) == 0
+  claim cutting.worth(trunk, pattern, saw.conditions) == saw.total(layers, k)
 
-  if depth == 0 { return }
-  adds_up(saw, layers, k, trunk, count, depth - 1)
-  layer = layers[depth - 1]
-  unfold saw.is_log(trunk, depth - 1, layer.thin_end_mm[k], layer.bow_mm[k], layer.grade[k])
+  has_sales(saw, layers, k, trunk, count)
 }
 
 pub spec fn Saw.is_exact_log(
@@ -293,7 +301,7 @@ pub spec fn Saw.is_exact_log(
 ) -> Bool {
   (pattern, at) = (@pattern_for(trunk), below * @stride + rule)
   length_cm = pattern.length_at(below) else return false
-  class = sale(trunk, pattern, below, @conditions) else return false
+  sold = sale(trunk, pattern, below, @conditions) else return false
   start_cm = start_of(pattern, below, @conditions)
   0 <= at < @positions.size
     and @positions[at].number == below + 1
@@ -302,7 +310,7 @@ pub spec fn Saw.is_exact_log(
     and layer.thin_end_mm[k] == @conditions.taper.exact_mm(trunk, start_cm + length_cm)
     and layer.bow_mm[k] == cutting.bow_mm(trunk.bend_mm, length_cm)
     and 0 <= layer.grade[k] < @grades.size
-    and is_grade(@grades[layer.grade[k]], class)
+    and @grades[layer.grade[k]] == sold
 }
 
 pub proof fn is_exact(saw: Saw, trunk: Trunk, below: Int, layer: Layer, k: Lane, rule: Int) {

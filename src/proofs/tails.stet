@@ -14,9 +14,8 @@ spec fn centimeters_text(mm: Int) -> [u8] {
   signed_decimal(mm / 10) + ['.'] + signed_decimal(mm % 10) + [',']
 }
 
-spec fn class_text(class_cm: Int, units: Int) -> [u8] {
-  if not (Int.min_value() <= units <= Int.max_value()) { return [] }
-  signed_decimal(class_cm) + [','] + "{Money.units(units)}".bytes + ['\n']
+spec fn sale_text(sold: Sale) -> [u8] {
+  signed_decimal(sold.class_cm) + [','] + "{sold.price}".bytes + ['\n']
 }
 
 // How many logs exact cutting gets, if it gets at least `below`.
@@ -81,7 +80,7 @@ spec fn lane_text(saw: Saw, felled: Felled, k: Lane, below: Int) -> [u8] {
   position_text(position.number, position.start_cm, position.length_cm)
     + centimeters_text(layer.thin_end_mm[k])
     + centimeters_text(layer.bow_mm[k])
-    + class_text(grade.class_cm, grade.price_units)
+    + sale_text(grade)
 }
 
 proof fn are_all_tails(saw: Saw, tree: Packed, texts: [List<u8>]) {

@@ -1,10 +1,12 @@
 // Why each log in the trials gets the price that exact cutting gives it, and why no sum wraps.
 part of trials
 
-spec fn price_of(class: PriceClass?) -> Int { class?.price.units else unsold }
+spec fn price_of(sold: Sale?) -> Int { sold?.price.units else unsold }
 
-spec fn Length.has(self, classes: [PriceClass]) -> Bool {
-  every i, price in @prices { price == price_of(pricing.class_for(classes, i + least_cm)) }
+spec fn Length.is_for(self, conditions: Conditions) -> Bool {
+  every cm in 0..max_diameter_cm + 1 {
+    @prices[cm - least_cm] == price_of(conditions.sale_for(@cm, cm))
+  }
 }
 
 // Whether its measurements are in their ranges, and it's no taller than this.
@@ -199,19 +201,13 @@ proof fn prices_a_log(
   mm: Int,
   thinnest_mm: Int,
 ) {
-  spec classes = trials.conditions.price_list.classes(length.cm)
   spec bow_mm = cutting.bow_mm(trunk.bend_mm, length.cm)
-  spec price = price_of(class_at(trunk, end_cm - length.cm, length.cm, trials.conditions))
+  spec price = price_of(sale_at(trunk, end_cm - length.cm, length.cm, trials.conditions))
 
-  require length.has(classes), thinnest_mm <= bow_mm + length.thinnest_mm
+  require length.is_for(trials.conditions), thinnest_mm <= bow_mm + length.thinnest_mm
 
   claim if trials.is_too_thin(trunk, end_cm, thinnest_mm) { price == unsold }
   claim if trials.is_as_good(mm, trunk, end_cm, thinnest_mm) { price == length.price(mm - bow_mm) }
-
-  usable_mm = trials.conditions.taper.exact_mm(trunk, end_cm) - bow_mm
-  if usable_mm / 10 >= max_diameter_cm {
-    pricing.same_above_the_highest(classes, max_diameter_cm, usable_mm / 10)
-  }
 }
 
 proof fn prices_exactly(
@@ -231,7 +227,7 @@ proof fn prices_exactly(
     every i, length in trials.lengths {
       every n, level in trials.levels {
         price_of(
-          class_at(
+          sale_at(
             trunk_in(row[k], diameter_cm),
             level.end_cm - length.cm,
             length.cm,

@@ -1,0 +1,67 @@
+// A log's volume, and what it fetches.
+import ./prices { LengthCm, Money, PriceClass, class_for }
+import ./trees { max_diameter_cm, max_height_cm }
+
+// In cubic meters, so its units are liters.
+pub type Volume = Decimal(3)
+
+// These ranges hold the largest log at the highest rate.
+type LogVolume = Volume where 0 <= it <= 12_000
+type LogMoney = Money where 0 <= it <= 240_000_000_000
+type AnyCm = Int where 0 <= it <= max_height_cm
+
+pub type ScaledCm = Int where 0 <= it <= max_diameter_cm
+
+// The scaled diameter of a log whose thin end is this thick once its bow is taken off.
+pub spec fn scaled_for(usable_mm: Int) -> ScaledCm { max(0, min(usable_mm / 10, 1000)) }
+
+pub fn scaled_cm(usable_mm: Int) -> ScaledCm {
+  claim result == scaled_for(usable_mm)
+
+  (usable_mm / 10).clamp(0, max_diameter_cm)
+}
+
+// One log, as the mill takes it. With nothing set, it stands for no log.
+pub data Sale {
+  length_cm: AnyCm = 0,
+  class_cm: AnyCm = 0,
+  volume: LogVolume = 0,
+  price: LogMoney = 0,
+}
+
+pub fn Sale.of(class: PriceClass, length_cm: LengthCm, diameter_cm: ScaledCm) -> Sale {
+  claim result.length_cm == length_cm and result.class_cm == class.diameter_cm
+  claim is_thousandth(result.volume.units, diameter_cm * diameter_cm * length_cm)
+  claim result.price == class.price
+
+  volume = Volume.units(diameter_cm * diameter_cm * length_cm / 1000)
+  Sale { length_cm, class_cm: class.diameter_cm, volume, price: class.price }
+}
+
+// Whether it's a thousandth of the whole, rounded down.
+spec fn is_thousandth(part: Int, whole: Int) -> Bool { 1000 * part <= whole < 1000 * (part + 1) }
+
+// The sale of a log, or none if it isn't to be cut.
+pub spec fn sale_for(classes: [PriceClass], length_cm: LengthCm, diameter_cm: ScaledCm) -> Sale? {
+  class = class_for(classes, diameter_cm) else return none
+  Sale.of(class, length_cm, diameter_cm)
+}
+
+// The thinnest scaled diameter at which a log is cut, or none if there's no such diameter.
+pub fn limit_cm(classes: [PriceClass]) -> Int? {
+  classes.min_by(class => class.diameter_cm)?.diameter_cm
+}
+
+// The sale of a log of each scaled diameter.
+pub fn by_diameter(classes: [PriceClass], length_cm: LengthCm) -> List<Sale?> {
+  claim result.size == max_diameter_cm + 1
+  claim every cm, sale in result { sale == sale_for(classes, length_cm, cm) }
+
+  thickest_cm = classes.max_by(class => class.diameter_cm)?.diameter_cm else 0
+  highest = prices.class_of(classes, 10 * thickest_cm)
+  List.filled_by(max_diameter_cm + 1, cm => {
+    proof if cm >= thickest_cm { prices.same_above_the_highest(classes, thickest_cm, cm) }
+    class = try if cm < thickest_cm { prices.class_of(classes, 10 * cm) } else { highest }
+    some(Sale.of(class, length_cm, cm))
+  })
+}
