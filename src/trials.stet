@@ -16,7 +16,7 @@ import ./gauge { Gauge }
 import ./patterns { Pattern }
 import ./prices { LengthCm, Money }
 import ./routes { Routes, Step, stump }
-import ./sales { Sale }
+import ./sales { Sale, ScaledCm }
 import ./taper { Swelling, Taper, unlimited }
 import ./trees { BendMm, DiameterMm, HeightCm, Trunk, max_diameter_cm, max_height_cm }
 
@@ -69,29 +69,36 @@ const least_cm = -window_cm
 const table_size = max_diameter_cm + 1 - least_cm
 
 // A length's prices in hundredths, by the usable diameter in whole centimeters from `least_cm`.
-type Length { cm: LengthCm, thinnest_mm: Int, highest: i32, prices: [i32; table_size] }
+type Length { cm: LengthCm, thinnest_mm: Int, prices: [i32; table_size] }
   claim 10 <= @thinnest_mm <= 10 * max_diameter_cm, @thinnest_mm % 10 == 0
   claim every i, price in @prices {
-    if 10 * (i + least_cm) < @thinnest_mm { price == unsold } else { 0 <= price <= @highest }
+    if 10 * (i + least_cm) < @thinnest_mm { price == unsold } else { price >= 0 }
   }
 
 fn Length.new(cm: LengthCm, conditions: Conditions) -> Length {
   claim result.cm == cm and result.is_for(conditions)
 
   limit_cm = conditions.limit_cm(cm) else panic("a pattern's lengths are in the price list")
-  var table = [unsold; table_size], highest: i32 = 0
+  var table = [unsold; table_size]
   for diameter_cm, found in conditions.sales_by_diameter(cm) {
     sold = found else continue
     table[diameter_cm - least_cm] = i32(sold.price.units)
-    highest = max(highest, i32(sold.price.units))
   }
 
-  Length { cm, thinnest_mm: 10 * limit_cm, highest, prices: table }
+  Length { cm, thinnest_mm: 10 * limit_cm, prices: table }
 }
 
 // The price of a log whose thin end is this thick once its bow is taken off.
 spec fn Length.price(self, usable_mm: Int) -> Int {
   @prices[max(0, min(usable_mm / 10, max_diameter_cm)) - least_cm]
+}
+
+fn Length.highest_within(self, reach_cm: ScaledCm) -> HighestPrice {
+  claim @is_within(reach_cm, result)
+
+  var highest: i32 = 1
+  for price in @prices[..reach_cm + 1 - least_cm] { highest = max(highest, price) }
+  Int(highest)
 }
 
 // A height at which some steps end. They and all the steps below them are the first `steps` steps,
@@ -116,6 +123,8 @@ fn capacity(is_cheap: Bool) -> Int {
   if is_cheap { Int(i32.max_value()) } else { Int.max_value() }
 }
 
+type Depth = Int where 0 <= it <= max_height_cm
+
 pub type Trials {
   conditions: Conditions,
   tallest_cm: HeightCm,
@@ -126,22 +135,17 @@ pub type Trials {
   levels: List<Level>,
   choices: List<List<Choice>>,
   lengths: List<Length>,
-  highest: HighestPrice,
-  ceilings: List<Int>,  // by fork, the most that a tree could earn from there up
-  is_cheap: Bool,       // whether 32 bits hold the value of any tree, and of a log from each vector
-  rows_per_sum: Size,   // how many rows a lane can add up, at a log from each vector
+  depths: List<Depth>,  // by fork, the most logs that could be cut from there up
 }
   where every i in 0..levels.size {
     levels[i].end_cm > 0 and (i == 0 or levels[i].end_cm > levels[i - 1].end_cm)
   },
-    every _, length in lengths { length.highest <= highest },
-    ceilings.size == choices.size,
-    every _, ceiling in ceilings { 0 <= ceiling <= capacity(is_cheap) },
-    rows_per_sum * vectors * highest <= capacity(is_cheap),
+    depths.size == choices.size,
+    every _, depth in depths { depth <= depths[stump] },
     every fork, at_fork in choices {
       every i, choice in at_fork {
-        choice.to < ceilings.size
-          and highest + ceilings[choice.to] <= ceilings[fork]
+        choice.to < depths.size
+          and depths[choice.to] < depths[fork]
           and choice.step < routes.steps.size
           and routes.steps[choice.step].from == fork
           and routes.steps[choice.step].choice == i
@@ -150,6 +154,15 @@ pub type Trials {
   claim @gauge.taper == @conditions.taper, @kerf_cm == @conditions.kerf_cm
   claim are_swellings(@swellings, @conditions.taper, @tallest_cm)
   claim every length in @lengths { length.is_for(@conditions) }
+
+// What keeps the sums from wrapping, so long as no log's scaled diameter is over `reach_cm`.
+data Bounds {
+  reach_cm: ScaledCm,
+  highest: HighestPrice,
+  ceilings: List<Int>,  // by fork, the most that a tree could earn from there up
+  is_cheap: Bool,       // whether 32 bits hold the value of any tree, and of a log from each vector
+  rows_per_sum: Size,   // how many rows a lane can add up, at a log from each vector
+}
 
 // What some trees would earn by each pattern, and if each were cut by its own best one.
 pub data Earnings { by_pattern: List<Money>, best_of_each: Money }
@@ -163,13 +176,11 @@ pub fn Trials.new(
 ) -> Trials {
   routes = Routes.new(patterns, conditions, tallest_cm)
   levels = levels_of(routes.steps)
-  highest = max(conditions.price_list.highest_price().units, 1)
-  var ceilings = List.filled(routes.choices.size, 0)
+  var depths = List<Depth>.filled(routes.choices.size, 0)
   for step in reverse routes.steps {
-    ceilings[step.from] = max(ceilings[step.from], highest + ceilings[step.to])
+    depths[step.from] = max(depths[step.from], 1 + depths[step.to])
   }
 
-  is_cheap = max(ceilings[stump], vectors * highest) <= i32.max_value()
   Trials {
     conditions,
     tallest_cm,
@@ -184,12 +195,25 @@ pub fn Trials.new(
     })),
     levels,
     lengths: routes.lengths_cm.map(cm => Length.new(cm, conditions)),
-    highest,
-    ceilings,
-    is_cheap,
-    rows_per_sum: min(capacity(is_cheap) / (vectors * highest), 1 << 20),
+    depths,
     routes,
   }
+}
+
+fn Trials.bounds(self, reach_cm: ScaledCm) -> Bounds {
+  claim @fits(result) and result.reach_cm == reach_cm
+
+  var highest: HighestPrice = 1
+  for i, length in @lengths {
+    invariant every done in @lengths[..i] { done.is_within(reach_cm, highest) }
+
+    highest = max(highest, length.highest_within(reach_cm))
+  }
+
+  ceilings = @depths.map(depth => depth * highest)
+  is_cheap = max(ceilings[stump], vectors * highest) <= i32.max_value()
+  rows_per_sum = min(capacity(is_cheap) / (vectors * highest), 1 << 20)
+  Bounds { reach_cm, highest, ceilings, is_cheap, rows_per_sum }
 }
 
 fn swellings_of(taper: Taper, shortest_cm: HeightCm, tallest_cm: HeightCm) -> List<Swelling> {
@@ -285,6 +309,16 @@ type Tally<P> {
   missed: List<Size>,      // steps that some tree can't sell, though it could sell one that follows
 }
 
+// No log in the row has a greater scaled diameter.
+inline fn Tally.widest_cm(self) -> ScaledCm {
+  claim are_within_reach(@thin_ends[..@live_levels], @bows, result)
+
+  var thickest_mm: i32 = 0, least_bow_mm = i32.max_value()
+  for thin in @thin_ends[..@live_levels] { thickest_mm = max(thickest_mm, thin.most) }
+  for bow in @bows { least_bow_mm = min(least_bow_mm, bow.least) }
+  sales.scaled_cm(Int(thickest_mm) - least_bow_mm)
+}
+
 pub type Doublings = Int where 0 <= it < 63
 
 // Trees that each stand for 2^doublings that are alike. It's quickest if neighbors are similar.
@@ -292,7 +326,22 @@ pub data Batch { stems: List<Stem>, doublings: Doublings = 0 }
 
 // The trees' total value has to fit in an Int.
 pub fn Trials.run(self, diameter_cm: Size, batches: [Batch]) -> Earnings {
-  if @is_cheap { @run_in<i32>(diameter_cm, batches) } else { @run_in<Int>(diameter_cm, batches) }
+  // Narrow lanes are quicker, and may hold the prices of ordinary logs but not of the thickest.
+  // Only a short tree with a great flare has a log that's much thicker than its breast.
+  ordinary_cm = min(diameter_cm + diameter_cm / 2 + 2, max_diameter_cm)
+  @run_within(ordinary_cm, diameter_cm, batches)
+    else @run_within(max_diameter_cm, diameter_cm, batches)
+    else panic("no scaled diameter is over the greatest")
+}
+
+// Returns none if some log may be thicker than `reach_cm`.
+fn Trials.run_within(self, reach_cm: ScaledCm, diameter_cm: Size, batches: [Batch]) -> Earnings? {
+  bounds = @bounds(reach_cm)
+  if bounds.is_cheap {
+    @run_in<i32>(bounds, diameter_cm, batches)
+  } else {
+    @run_in<Int>(bounds, diameter_cm, batches)
+  }
 }
 
 // Whether trying this one tree gives what exact cutting does, by each of the trials' patterns.
@@ -303,8 +352,8 @@ pub fn Trials.agrees_on(self, stem: Stem, diameter_cm: Size, patterns: [Pattern]
     == Earnings { by_pattern: exact, best_of_each: exact.max() else 0 }
 }
 
-fn Trials.run_in<P: Purse>(self, diameter_cm: Size, batches: [Batch]) -> Earnings {
-  proved require P.most() == capacity(@is_cheap)
+fn Trials.run_in<P: Purse>(self, bounds: Bounds, diameter_cm: Size, batches: [Batch]) -> Earnings? {
+  proved require @fits(bounds), P.most() == capacity(bounds.is_cheap)
 
   steps = @routes.steps
   nothing = P.of_price(0)
@@ -319,19 +368,19 @@ fn Trials.run_in<P: Purse>(self, diameter_cm: Size, batches: [Batch]) -> Earning
 
   var earned = List.filled(steps.size, 0)
   for batch in batches {
-    invariant @are_within_ceilings(tally.best), are_at_most(tally.sums, 0)
+    invariant bounds.hold(tally.best), are_at_most(tally.sums, 0)
 
     tally.doublings = batch.doublings
-    for rows in batch.stems.chunks(lanes * @rows_per_sum) {
+    for rows in batch.stems.chunks(lanes * bounds.rows_per_sum) {
       for row in 0..rows.size.ceil_div(lanes) {
-        invariant @are_within_ceilings(tally.best),
-          are_at_most(tally.sums, row * vectors * @highest)
+        invariant bounds.hold(tally.best), are_at_most(tally.sums, row * vectors * bounds.highest)
 
         stems = rows[lanes * row..].first_items(lanes)
         tally.live_levels = @measure(diameter_cm, stems, edit tally.bows, edit tally.thin_ends)
         tally.filled = i32(stems.size)
         if tally.live_levels == 0 { continue }
-        missed = @price_steps(edit tally, proof_only(row * vectors * @highest))
+        if tally.widest_cm() > bounds.reach_cm { return none }
+        missed = @price_steps(bounds, edit tally, proof_only(row * vectors * bounds.highest))
         for i in 0..missed { @charge_unsold(tally.missed[i], edit tally) }
       }
 
@@ -411,11 +460,18 @@ simd fn Length.price_each(self, thin_mm: Row, bow_mm: Row) -> Row {
 }
 
 // Returns how many steps it has put in `tally.missed`. No sum so far is more than `so_far`.
-simd fn Trials.price_steps<P: Purse>(self, edit tally: Tally<P>, so_far: ProofOnly<Int>) -> Size {
-  spec next = so_far + vectors * @highest
-  proved require P.most() == capacity(@is_cheap), next <= P.most()
-  proved require @are_within_ceilings(tally.best), are_at_most(tally.sums, so_far)
-  claim @are_within_ceilings(tally.best), are_at_most(tally.sums, next)
+simd fn Trials.price_steps<P: Purse>(
+  self,
+  bounds: Bounds,
+  edit tally: Tally<P>,
+  so_far: ProofOnly<Int>,
+) -> Size {
+  spec next = so_far + vectors * bounds.highest
+  proved require @fits(bounds), P.most() == capacity(bounds.is_cheap), next <= P.most()
+  proved require tally.live_levels <= tally.thin_ends.size,
+    are_within_reach(tally.thin_ends[..tally.live_levels], tally.bows, bounds.reach_cm)
+  proved require bounds.hold(tally.best), are_at_most(tally.sums, so_far)
+  claim bounds.hold(tally.best), are_at_most(tally.sums, next)
 
   nothing = P.of_price(0)
   (live_levels, filled) = (tally.live_levels, tally.filled)
@@ -426,25 +482,26 @@ simd fn Trials.price_steps<P: Purse>(self, edit tally: Tally<P>, so_far: ProofOn
   for fork in reverse 0..@levels[live_levels - 1].forks {
     var best = [nothing; lanes]
     for i, choice in @choices[fork] {
-      invariant @are_within_ceilings(tally.best), @are_summed(tally.sums, fork, i, so_far)
-      invariant is_within(best, @ceilings[fork])
+      invariant bounds.hold(tally.best), @are_summed(tally.sums, fork, i, so_far, next)
+      invariant is_within(best, bounds.ceilings[fork])
 
       if choice.level >= live_levels { break }
       (length, thin, bow) =
         (@lengths[choice.length], tally.thin_ends[choice.level], tally.bows[choice.length])
       var prices = length.prices_in<P>(thin, bow)
       above = tally.best[choice.to]
-      best = better(best, prices, above, proof_only(@highest), proof_only(@ceilings[fork]))
+      best =
+        better(best, prices, above, proof_only(bounds.highest), proof_only(bounds.ceilings[fork]))
 
       var is_missing_any = false
       if Int(thin.least) - bow.most < length.thinnest_mm {
         is_missing_any = is_missing(prices, above)
-        prices = only_sold(prices, proof_only(@highest))
+        prices = only_sold(prices, proof_only(bounds.highest))
       }
 
       if filled < lanes { prices = only_first(filled, prices) }
       tally.sums[choice.step] =
-        with_row(tally.sums[choice.step], prices, so_far, proof_only(@highest))
+        with_row(tally.sums[choice.step], prices, so_far, proof_only(bounds.highest))
       tally.missed[missed] = choice.step
       missed += Int(is_missing_any)
     }
@@ -457,7 +514,7 @@ simd fn Trials.price_steps<P: Purse>(self, edit tally: Tally<P>, so_far: ProofOn
 }
 
 inline fn Length.prices_in<P: Purse>(self, thin: Spread, bow: Spread) -> [P; lanes] {
-  claim every k in 0..lanes { result[k].units() <= max(@highest, -1) }
+  claim every k in 0..lanes { result[k].units() <= @price(thin.mm[k] - bow.mm[k]) }
   claim if thin.least - bow.most >= @thinnest_mm {
     every k in 0..lanes { result[k].units() >= 0 }
   }

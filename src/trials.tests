@@ -133,12 +133,25 @@ test "sums are emptied in time, on both sides of the dearest price that 32 bits 
   dear = PriceList.parse("length_cm,diameter_cm,price\n400,1,{price}")
   conditions = Conditions { taper: tapers[0], price_list: dear, stump_cm: 20, kerf_cm: 1 }
   bench = Trials.new([Pattern { lengths_cm: [400], repeats_last: true }], conditions, 1930, 1930)
-  expect bench.is_cheap == is_cheap
+  expect bench.bounds(30).is_cheap == is_cheap
 
   count = 5 * lanes + 1
   total = dear.highest_price() * (4 * count)
   expect bench.run(30, [Batch { stems: List.filled(count, stem(300, 1930, 0)) }])
     == Earnings { by_pattern: [total], best_of_each: total }
+}
+
+test "a log far thicker than its tree's breast gets wide lanes, if its price needs them" {
+  dear = PriceList.parse("length_cm,diameter_cm,price\n50,1,1\n50,100,20000000")
+  conditions = Conditions { taper: tapers[0], price_list: dear, stump_cm: 0, kerf_cm: 0 }
+  patterns = [Pattern { lengths_cm: [50], repeats_last: true }]
+  bench = Trials.new(patterns, conditions, 131, 2000)
+  expect bench.bounds(99).is_cheap and not bench.bounds(100).is_cheap
+
+  // The flared trees come after a whole row of ordinary ones.
+  ordinary = List.filled(lanes, Trunk { diameter_mm: 100, height_cm: 400, bend_mm: 0 })
+  flared = List.filled(lanes, Trunk { diameter_mm: 100, height_cm: 131, bend_mm: 0 })
+  expect_same(ordinary + flared, patterns, conditions)
 }
 
 test "the logs above one that doesn't sell are never counted, whichever patterns share them" (

@@ -250,7 +250,28 @@ spec fn are_at_most<P: Purse>(sums: [[P; 16]], most: Int) -> Bool {
   every row in sums { is_within(row, most) }
 }
 
-spec fn Trials.are_within_ceilings<P: Purse>(self, best: [[P; lanes]]) -> Bool {
+spec fn Length.is_within(self, reach_cm: Int, highest: Int) -> Bool {
+  every i, price in @prices { i + least_cm > reach_cm or price <= highest }
+}
+
+spec fn are_within_reach(thin_ends: [Spread], bows: [Spread], reach_cm: Int) -> Bool {
+  every thin in thin_ends {
+    every bow in bows { sales.scaled_for(thin.most - bow.least) <= reach_cm }
+  }
+}
+
+spec fn Trials.fits(self, bounds: Bounds) -> Bool {
+  (highest, ceilings) = (bounds.highest, bounds.ceilings)
+  ceilings.size == @choices.size
+    and bounds.rows_per_sum * vectors * highest <= capacity(bounds.is_cheap)
+    and (every length in @lengths { length.is_within(bounds.reach_cm, highest) })
+    and (every ceiling in ceilings { 0 <= ceiling <= capacity(bounds.is_cheap) })
+    and every fork, at_fork in @choices {
+      every choice in at_fork { highest + ceilings[choice.to] <= ceilings[fork] }
+    }
+}
+
+spec fn Bounds.hold<P: Purse>(self, best: [[P; lanes]]) -> Bool {
   best.size == @ceilings.size and every fork, row in best { is_within(row, @ceilings[fork]) }
 }
 
@@ -261,10 +282,11 @@ spec fn Trials.are_summed<P: Purse>(
   fork: Int,
   choices: Int,
   so_far: Int,
+  next: Int,
 ) -> Bool {
   every i, row in sums {
     is_done = @routes.steps.get(i) is some(step)
       and (step.from > fork or step.from == fork and step.choice < choices)
-    is_within(row, if is_done { so_far + vectors * @highest } else { so_far })
+    is_within(row, if is_done { next } else { so_far })
   }
 }
