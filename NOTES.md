@@ -30,8 +30,8 @@ None.
   stops before a log that's under its length's thinnest class that pays. Any other log is cut and
   hauled, even at a loss, and every tree is felled, even if the stand then loses money.
 - A run is refused if any listed pattern, chosen or not, would cut a log whose price or hauling is
-  over 20,000,000. A log above the place where cutting stops doesn't count. The tree that's named is
-  one of the thickest that have such a log.
+  over 20,000,000. A log above the place where cutting stops doesn't count. Just one tree is named,
+  however many have such a log.
 - A tree is doubtful if its measured height is under 20 or over 200 times its diameter. One with an
   estimated height is doubtful if its diameter is under 3/4 of the thinnest, or over 4/3 of the
   thickest, of all the trees with measured heights, doubtful or not. A tree right on a limit isn't.

@@ -6,14 +6,14 @@ import ./input { Mistake }
 import ./measurements { Packed, height_of }
 import ./patterns { Pattern }
 import ./plan { Plan, RuleLimit, SizeClass }
-import ./prices { Money, PriceList, min_length_cm }
+import ./prices { Money, Price, PriceList, max_price, min_length_cm }
 import ./proceeds { Measure, Proceeds, Share }
 import ./saw { Saw }
 import ./shares
 import ./sizes { Sizes }
 import ./stand { Stand, Tree }
-import ./trees { max_height_cm }
-import ./trials { Trials }
+import ./trees { Trunk, max_diameter_cm, max_height_cm }
+import ./trials { TooDear, Trials }
 
 pub data Survey { stand: Stand, patterns: List<Pattern>, conditions: Conditions }
 
@@ -59,7 +59,11 @@ spec fn Survey.amount(
 
 pub fn Survey.appraise(self, max_rules: RuleLimit) -> Appraisal {
   require @patterns.size > 0
-  claim fails == could_overflow(@stand.size(), @conditions.price_list)
+  claim if could_overflow(@stand.size(), @conditions.price_list) { fails }
+  claim if fails {
+    could_overflow(@stand.size(), @conditions.price_list) or Survey.refusal_of returned _
+  }
+
   claim if succeeds { result.plan.rules.size <= max_rules }
 
   // The plan is the best within the limit that was asked for, and not within a lower one.
@@ -120,7 +124,10 @@ pub fn Survey.appraise(self, max_rules: RuleLimit) -> Appraisal {
     ),
   )
 
-  tried = try_patterns(bench, @patterns, by_size, estimates_cm)
+  tried = try_patterns(bench, @patterns, by_size, estimates_cm) catch too_dear {
+    fail @refusal_of(too_dear.trunk, estimates_cm)
+  }
+
   chosen = plan.choose(tried.classes, max_rules)
   saw = Saw.new(chosen, @patterns, @conditions, extent.shortest_cm, extent.tallest_cm)
   totals = shares.total(@stand, saw, estimates_cm)
@@ -139,10 +146,45 @@ pub fn Survey.appraise(self, max_rules: RuleLimit) -> Appraisal {
   }
 }
 
+// Names the first tree that has this trunk, and a log of it that exact cutting finds too dear.
+fn Survey.refusal_of(self, trunk: Trunk, estimates_cm: [u16]) -> Mistake {
+  claim any pattern in @patterns {
+    any sold in cutting.sales_of(trunk, pattern, @conditions) { sold.is_too_dear() }
+  }
+
+  tag = @tag_of(trunk, estimates_cm) else panic("the trials only try the stand's trees")
+  for pattern in @patterns {
+    logs = cutting.cut(trunk, pattern, @conditions).logs
+    log = logs.first_where(log => log.sale.is_too_dear()) else continue
+    return Mistake {
+      message: "the pattern {pattern} would cut a log of {log.length_cm} cm from tree {tag}, "
+        + "whose price would be over 20,000,000",
+    }
+  }
+
+  panic("the trials agree with exact cutting")
+}
+
+fn Survey.tag_of(self, trunk: Trunk, estimates_cm: [u16]) -> Text? {
+  for stretch in @stand.stretches(1000) {
+    trees = @stand.trees_in(stretch, estimates_cm)
+    if trees.first_where(tree => tree.trunk == trunk) is some(tree) { return tree.tag }
+  }
+
+  none
+}
+
 // Even at the highest price allowed, this takes more than 19 million trees.
 fn could_overflow(tree_count: Size, price_list: PriceList) -> Bool {
-  most_logs = i128(tree_count) * (max_height_cm / min_length_cm)
-  most_logs * price_list.highest_price().units > Int.max_value()
+  sales = most_from_a_tree(price_list.highest_price(), price_list.highest_price(is_per_m3: true))
+  i128(tree_count) * sales > Int.max_value()
+}
+
+// In hundredths, the most that one tree's logs could come to, if none is too dear.
+fn most_from_a_tree(per_log: Price, per_m3: Price) -> Int {
+  most_logs = max_height_cm / min_length_cm
+  most_m3 = max_diameter_cm * max_diameter_cm * max_height_cm / 1_000_000
+  min(most_logs * per_log.units + most_m3 * per_m3.units, most_logs * max_price.units)
 }
 
 // The size classes that have trees, how many each has, and what the trees would earn by their own
@@ -165,6 +207,7 @@ fn try_patterns(
   outcomes = parallel.map(diameters_cm, diameter_cm => {
     batches = by_size.batches(diameter_cm, estimates_cm)
     if batches.is_empty() { return none }
+    earned = bench.run(diameter_cm, batches)
     stems = batches[0].stems
     if (thickest_cm - diameter_cm) % audit_gap_cm == 0
         and not bench.agrees_on(stems[stems.size / 2], diameter_cm, patterns) {
@@ -172,7 +215,7 @@ fn try_patterns(
     }
 
     count = batches.sum(batch => batch.stems.size << batch.doublings)
-    some((diameter_cm, count, bench.run(diameter_cm, batches)))
+    some((diameter_cm, count, earned))
   })
 
   var tried = Tried {}

@@ -38,6 +38,11 @@ test "a single rule goes to the pattern that earns the most from the whole stand
 test "a stand is refused only if its value might not fit" {
   dearest = PriceList.parse("length_cm,diameter_cm,price\n50,1,20000000\n50,2,1\n60,1,1")
   expect not could_overflow(19_215_358, dearest) and could_overflow(19_215_359, dearest)
+
+  rated = PriceList.parse("length_cm,diameter_cm,price_per_m3\n50,1,20000000")
+  expect not could_overflow(19_215_358, rated) and could_overflow(19_215_359, rated)
+  ordinary = PriceList.parse("length_cm,diameter_cm,price_per_m3\n50,1,40000")
+  expect not could_overflow(100_000_000, ordinary)
 }
 
 // The plain version of the owners' credits has one for each tree.

@@ -8,8 +8,18 @@ pub data Mistake { line: Int? = none, message: Text }
 
 pub fn column_name(heading: Str) -> Text { unicode.trim(heading).lower_ascii() }
 
-// Passes each row of a CSV table to `handle`, with its line. Columns are found by their names.
-pub fn each_row<Row: csv.Csv + Owned>(text: Str, handle: fn(Row, Int) fails Mistake) {
+pub fn has_column(text: Str, name: Str) -> Bool {
+  header = Header.find(text.split_inclusive('\n')) else return false
+  header.cells.any(cell => column_name(cell) == name)
+}
+
+// Passes each row of a CSV table to `handle`, with its line. Columns are found by their names,
+// and only the optional ones may be missing.
+pub fn each_row<Row: csv.Csv + Owned>(
+  text: Str,
+  handle: fn(Row, Int) fails Mistake,
+  optional: [Str] = [],
+) {
   lines = text.split_inclusive('\n')
   header = Header.find(lines) else return
 
@@ -23,7 +33,8 @@ pub fn each_row<Row: csv.Csv + Owned>(text: Str, handle: fn(Row, Int) fails Mist
       :invalid(:wrong_cell_count) if is_empty_line(lines[line - 1]) => {}
       :invalid(kind) => fail malformed(kind, line)
       :row => if not is_empty_row(reader.row) {
-        row = reader.decode<Row>(csv.RecordOptions { trim_cells: true }) catch e {
+        options = csv.RecordOptions { trim_cells: true, allow_missing: optional }
+        row = reader.decode<Row>(options) catch e {
           fail Mistake { line, message: "{e.column}: {e.message}" }
         }
 

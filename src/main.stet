@@ -20,7 +20,7 @@ type BarkPercent = Decimal(1) where 0 <= it <= 50, "has to be from 0 to 50"
 // each owner's proceeds.
 data Options {
   trees: cli.File,  // CSV with the columns tree, owner, diameter_cm, height_m and bend_cm
-  prices: cli.File,  // CSV with the columns length_cm, diameter_cm and price, for one log
+  prices: cli.File,  // CSV with the columns length_cm, diameter_cm, and price or price_per_m3
   patterns: cli.File,  // a line of log lengths in cm for each pattern, such as "600 400 ..."
   taper: Text,  // a trunk's width from x = 0 at the tip to 1 at the ground, as "2x - 2x^2 + x^3"
   bark: BarkPercent = 0,  // the share of a diameter that's bark

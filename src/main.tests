@@ -344,6 +344,71 @@ test "a reader that goes away ends the tool with 141" with scenarios {
   })
 }
 
+const rates = """
+  length_cm,diameter_cm,price_per_m3
+  400,8,7000
+  400,14,11000.50
+  400,20,14000
+  300,8,9000
+  300,16,12000
+  """
+
+const five_trees =
+  "1,Aoki,14,14,0\n2,Aoki,24,19,0\n3,Mori,30.5,22,1.5\n4,Mori,37,,0\n5,Ueda,42,26,0\n"
+
+const three_patterns = "400 ...\n300 ...\n400 400 300 ...\n"
+
+fn run_on(tree_rows: Str, price_text: Str, pattern_text: Str, options: Str) -> CommandResult {
+  write_file("trees", "{field_header}\n{tree_rows}")
+  write_file("prices", price_text)
+  write_file("patterns", pattern_text)
+  run_command("{usual} {options}".trim())
+}
+
+test "a log in a class with a rate fetches that for its own volume" with scenarios {
+  stdout = """
+    tree,owner,height_source,log,start_cm,length_cm,thin_end_cm,bow_cm,class_cm,price
+    3,Mori,measured,1,21,400,26.2,1.5,20,3220.00
+    3,Mori,measured,2,422,400,20.3,1.5,14,1419.06
+    3,Mori,measured,3,823,400,14.3,1.5,8,399.00
+
+    """
+  with_tool(() => {
+    expect run_on("3,Mori,30.5,22,1.5\n", rates, "400 ...\n", "--list logs")
+      == CommandResult { stdout }
+  })
+}
+
+test "a row with both a price and a rate is refused at its line" with scenarios {
+  both = "length_cm,diameter_cm,price,price_per_m3\n400,8,150,\n400,14,860,11000\n"
+  with_tool(() => {
+    expect run_on(five_trees, both, "400 ...\n", "")
+      == refused(1, "prices:3: a row needs a price or a price_per_m3, but not both")
+  })
+}
+
+test "a run is refused just if some pattern would cut a log that's too dear" with scenarios {
+  // A log of 400 cm from the stump is scaled at 50 cm from B2 and at 51 cm from B3.
+  (trees, thicker) = ("B1,Aoki,30,19.3,0\nB2,Aoki,60,19.3,0\n", "B3,Mori,61,,0\n")
+  listed = "length_cm,diameter_cm,price,price_per_m3\n400,8,,20000000\n50,8,20000000,\n60,90,1,\n"
+  with_tool(() => {
+    expect run_on(trees, listed, "400", "--list owners")
+      == owners_listed("Aoki,2,0,25000000.00\n", [])
+
+    // The first pattern earns more, so the second would never be chosen.
+    expect run_on(trees + thicker, listed, "50 ...\n400", "") == refused(
+      1,
+      "the pattern 400 would cut a log of 400 cm from tree B3, whose price would be over 20,000,000",
+    )
+
+    // Cutting stops below the dear log, or it's in a class for oversize logs.
+    giant = "B4,Mori,70,19.3,0\n"
+    expect run_on(giant, listed, "60 400", "--list owners") == owners_listed("Mori,1,0,0.00\n", [])
+    expect run_on(giant, "{listed}400,51,7,\n", "400", "--list owners")
+      == owners_listed("Mori,1,0,7.00\n", [])
+  })
+}
+
 // A plain model of the whole command. It calls none of the program's code.
 
 type Small = Int where 0 <= it <= 40

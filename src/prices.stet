@@ -5,36 +5,60 @@ import ./trees { max_diameter_cm, max_height_cm }
 
 pub type Money = Decimal(2)
 
-// The price of one log. In hundredths, it fits a 32-bit lane.
+// The price of one log or one cubic meter. In hundredths, it fits a 32-bit lane.
 pub type Price = Money where 0 <= it <= 20_000_000, "has to be from 0 to 20000000"
 
+pub const max_price: Price = 20_000_000
 pub const min_length_cm = 50
 
 pub type LengthCm = Int where min_length_cm <= it <= max_height_cm, "has to be from 50 to 12000"
 pub type ClassCm = Int where 1 <= it <= max_diameter_cm, "has to be from 1 to 1000"
 
 // A class runs from its own diameter up to the next class of the same length.
-pub data PriceClass { diameter_cm: ClassCm, price: Price }
+pub data PriceClass { diameter_cm: ClassCm, price: Price, is_per_m3: Bool = false }
 
 pub type PriceList { by_length: Map<Int, List<PriceClass>> }
 
 data Row { length_cm: LengthCm, diameter_cm: ClassCm, price: Price }
+data RatedRow { length_cm: LengthCm, diameter_cm: ClassCm, price: Price?, price_per_m3: Price? }
+
 Row is csv.Csv
+RatedRow is csv.Csv
 
 pub fn PriceList.parse(text: Str) -> PriceList {
-  var by_length = Map<Int, List<PriceClass>>()
-  input.each_row<Row>(text, (row, line) => {
-    edit classes = by_length.get_or_insert(row.length_cm, [])
-    if classes.any(class => class.diameter_cm == row.diameter_cm) {
-      message = "{row.length_cm} cm logs of {row.diameter_cm} cm already have a price"
-      fail Mistake { line, message }
-    }
+  var list = PriceList { by_length: Map() }
+  if input.has_column(text, "price_per_m3") {
+    input.each_row<RatedRow>(
+      text,
+      (row, line) => list.add(row.length_cm, row.class(line), line),
+      optional: ["price"],
+    )
+  } else {
+    input.each_row<Row>(text, (row, line) => {
+      list.add(row.length_cm, PriceClass { diameter_cm: row.diameter_cm, price: row.price }, line)
+    })
+  }
 
-    classes.push(PriceClass { diameter_cm: row.diameter_cm, price: row.price })
-  })
+  if list.by_length.is_empty() { fail Mistake { message: "there are no prices" } }
+  list
+}
 
-  if by_length.is_empty() { fail Mistake { message: "there are no prices" } }
-  PriceList { by_length }
+fn RatedRow.class(self, line: Int) -> PriceClass {
+  match (@price, @price_per_m3) {
+    (some(price), none) => PriceClass { diameter_cm: @diameter_cm, price }
+    (none, some(price)) => PriceClass { diameter_cm: @diameter_cm, price, is_per_m3: true }
+    else => fail Mistake { line, message: "a row needs a price or a price_per_m3, but not both" }
+  }
+}
+
+fn PriceList.add(edit self, length_cm: LengthCm, class: PriceClass, line: Int) {
+  edit classes = @by_length.get_or_insert(length_cm, [])
+  if classes.any(listed => listed.diameter_cm == class.diameter_cm) {
+    message = "{length_cm} cm logs of {class.diameter_cm} cm already have a price"
+    fail Mistake { line, message }
+  }
+
+  classes.push(class)
 }
 
 // The classes that the mill buys in this length, in no particular order.
@@ -42,10 +66,13 @@ pub fn PriceList.classes(self, length_cm: Int) -> [PriceClass] {
   if @by_length.get(length_cm) is some(classes) { classes } else { [] }
 }
 
-pub fn PriceList.highest_price(self) -> Price {
+// Of the prices for a cubic meter, or else of those for one log.
+pub fn PriceList.highest_price(self, is_per_m3: Bool = false) -> Price {
   var highest: Price = 0
   for _, classes in @by_length {
-    for class in classes { highest = max(highest, class.price) }
+    for class in classes {
+      if class.is_per_m3 == is_per_m3 { highest = max(highest, class.price) }
+    }
   }
 
   highest

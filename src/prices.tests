@@ -47,3 +47,25 @@ test "a mistake in the price list is refused, with its line" {
   expect refusal("length_cm,diameter_cm\n400,14\n") == "2: price: there's no column with this name"
   expect refusal(each(header, "")) == "0: there are no prices"
 }
+
+const both = "length_cm,diameter_cm,price, Price_per_m3\n"
+
+test "rates may stand beside prices, or in their place" {
+  rated = PriceClass { diameter_cm: 14, price: 11_000.50, is_per_m3: true }
+  expect PriceList.parse("length_cm,diameter_cm,price_per_m3\n400,14,11000.50").classes(400)
+    == [rated]
+  expect PriceList.parse(both + "400,8,0, \n,,,\n400,14,,11000.50").classes(400)
+    == [PriceClass { diameter_cm: 8, price: 0 }, rated]
+}
+
+test "a row needs just one of a price and a rate, which have the same range" {
+  needs_one = "2: a row needs a price or a price_per_m3, but not both"
+  expect refusal(both + each("400,14,860,11000", "400,14,0,0", "400,14,,")) == needs_one
+  expect refusal("length_cm,diameter_cm,price_per_m3\n400,14,") == needs_one
+  expect refusal(both + "400,14,,20000000") == "accepted"
+  expect refusal(both + "400,14,,{each("-1", "20000000.01")}")
+    == "2: price_per_m3: has to be from 0 to 20000000"
+  expect refusal(both + "400,14,,1.005")
+    == "2: price_per_m3: must be a number with at most 2 decimal places"
+  expect refusal(both + "400,14,5,\n400,14,,7") == "3: 400 cm logs of 14 cm already have a price"
+}

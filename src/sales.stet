@@ -1,5 +1,5 @@
 // A log's volume, and what it fetches.
-import ./prices { LengthCm, Money, PriceClass, class_for }
+import ./prices { LengthCm, Money, Price, PriceClass, class_for, max_price }
 import ./trees { max_diameter_cm, max_height_cm }
 
 // In cubic meters, so its units are liters.
@@ -32,11 +32,23 @@ pub data Sale {
 pub fn Sale.of(class: PriceClass, length_cm: LengthCm, diameter_cm: ScaledCm) -> Sale {
   claim result.length_cm == length_cm and result.class_cm == class.diameter_cm
   claim is_thousandth(result.volume.units, diameter_cm * diameter_cm * length_cm)
-  claim result.price == class.price
+  claim if class.is_per_m3 {
+    is_thousandth(result.price.units, class.price.units * result.volume.units)
+  } else {
+    result.price == class.price
+  }
 
   volume = Volume.units(diameter_cm * diameter_cm * length_cm / 1000)
-  Sale { length_cm, class_cm: class.diameter_cm, volume, price: class.price }
+  price: LogMoney = if class.is_per_m3 { at_rate(class.price, volume) } else { class.price }
+  Sale { length_cm, class_cm: class.diameter_cm, volume, price }
 }
+
+fn at_rate(rate: Price, volume: LogVolume) -> LogMoney {
+  Money.units(rate.units * volume.units / 1000)
+}
+
+// A run is refused if it would cut such a log.
+pub fn Sale.is_too_dear(self) -> Bool { @price > max_price }
 
 // Whether it's a thousandth of the whole, rounded down.
 spec fn is_thousandth(part: Int, whole: Int) -> Bool { 1000 * part <= whole < 1000 * (part + 1) }

@@ -32,6 +32,21 @@ pub const tapers = [
 const lengths_cm: List<LengthCm> = [50, 200, 300, 400, 601]
 pub const price_list = fine_prices(lengths_cm.map(length => Int(length)))
 
+// A few classes of each length, with prices and rates up to this many hundredths, in no order.
+pub fn any_prices(most_units: Int) -> PriceList {
+  var text = "length_cm,diameter_cm,price,price_per_m3\n"
+  for length in lengths_cm {
+    for diameter in Set.of(List.filled_by(1 + Sim.below(4), _ => 1 + Sim.below(45))) {
+      units = Sim.below(most_units + 1)
+      text.add(
+        "{length},{diameter},{if Sim.below(3) == 0 { "{units / 5}e-2," } else { ",{units}e-2" }}\n"
+      )
+    }
+  }
+
+  PriceList.parse(text)
+}
+
 pub fn any_pattern() -> Pattern {
   Pattern {
     lengths_cm: List.filled_by(1 + Sim.below(4), _ => sim.one_of(lengths_cm)),

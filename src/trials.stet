@@ -8,7 +8,7 @@
 // one below them wouldn't. Each of those is charged to the last such log below it. That depends
 // only on the steps between the two, so all the patterns that have those steps share the one
 // account.
-part thin_ends, proofs/trials
+part thin_ends, dear_logs, proofs/trials
 
 import masks
 import ./cutting { Conditions, sale_at }
@@ -23,6 +23,16 @@ import ./trees { BendMm, DiameterMm, HeightCm, Trunk, max_diameter_cm, max_heigh
 pub const lanes = 96
 const vectors = lanes / 16
 type Row = [i32; lanes]
+
+// A bit for each lane.
+type Lanes = i128
+
+const no_lanes: Lanes = 0
+const all_lanes: Lanes = (1 << lanes) - 1
+
+inline fn lanes_where(is_set: fn(Int) -> Bool) -> Lanes {
+  i128(masks.bitmask_x64(k => is_set(k))) | (i128(masks.bitmask_x32(k => is_set(64 + k))) << 64)
+}
 
 // Stands for the price of a log that can't be cut and sold. It stays negative when a tree's value
 // is added to it.
@@ -69,7 +79,14 @@ const least_cm = -window_cm
 const table_size = max_diameter_cm + 1 - least_cm
 
 // A length's prices in hundredths, by the usable diameter in whole centimeters from `least_cm`.
-type Length { cm: LengthCm, thinnest_mm: Int, prices: [i32; table_size] }
+// A log that's too dear has a price of 0, since a run that would cut one is refused.
+type Length {
+  cm: LengthCm,
+  thinnest_mm: Int,
+  prices: [i32; table_size],
+  is_too_dear: List<Bool>,  // by scaled diameter
+  dear_from_cm: Size,       // no thinner log is
+}
   claim 10 <= @thinnest_mm <= 10 * max_diameter_cm, @thinnest_mm % 10 == 0
   claim every i, price in @prices {
     if 10 * (i + least_cm) < @thinnest_mm { price == unsold } else { price >= 0 }
@@ -79,13 +96,16 @@ fn Length.new(cm: LengthCm, conditions: Conditions) -> Length {
   claim result.cm == cm and result.is_for(conditions)
 
   limit_cm = conditions.limit_cm(cm) else panic("a pattern's lengths are in the price list")
+  by_diameter = conditions.sales_by_diameter(cm)
   var table = [unsold; table_size]
-  for diameter_cm, found in conditions.sales_by_diameter(cm) {
+  for diameter_cm, found in by_diameter {
     sold = found else continue
-    table[diameter_cm - least_cm] = i32(sold.price.units)
+    table[diameter_cm - least_cm] = if sold.is_too_dear() { 0 } else { i32(sold.price.units) }
   }
 
-  Length { cm, thinnest_mm: 10 * limit_cm, prices: table }
+  is_too_dear = by_diameter.map(found => found is some(sold) and sold.is_too_dear())
+  dear_from_cm = is_too_dear.find(true) else is_too_dear.size
+  Length { cm, thinnest_mm: 10 * limit_cm, prices: table, is_too_dear, dear_from_cm }
 }
 
 // The price of a log whose thin end is this thick once its bow is taken off.
@@ -324,7 +344,8 @@ pub type Doublings = Int where 0 <= it < 63
 // Trees that each stand for 2^doublings that are alike. It's quickest if neighbors are similar.
 pub data Batch { stems: List<Stem>, doublings: Doublings = 0 }
 
-// The trees' total value has to fit in an Int.
+// Fails if some pattern would cut a log that's too dear. The trees' total value has to fit in an
+// Int.
 pub fn Trials.run(self, diameter_cm: Size, batches: [Batch]) -> Earnings {
   // Narrow lanes are quicker, and may hold the prices of ordinary logs but not of the thickest.
   // Only a short tree with a great flare has a log that's much thicker than its breast.
@@ -379,7 +400,13 @@ fn Trials.run_in<P: Purse>(self, bounds: Bounds, diameter_cm: Size, batches: [Ba
         tally.live_levels = @measure(diameter_cm, stems, edit tally.bows, edit tally.thin_ends)
         tally.filled = i32(stems.size)
         if tally.live_levels == 0 { continue }
-        if tally.widest_cm() > bounds.reach_cm { return none }
+        widest_cm = tally.widest_cm()
+        if widest_cm > bounds.reach_cm { return none }
+        if @lengths.any(length => length.dear_from_cm <= widest_cm)
+            and @find_too_dear(tally) is some(k) {
+          fail TooDear { trunk: trunk_of(stems[k], diameter_cm) }
+        }
+
         missed = @price_steps(bounds, edit tally, proof_only(row * vectors * bounds.highest))
         for i in 0..missed { @charge_unsold(tally.missed[i], edit tally) }
       }

@@ -1,7 +1,7 @@
 import sim
 import ./trees { max_height_cm }
 import ./prices { PriceList }
-import ./samples { any_pattern, fine_prices, ordinary_trunk, price_list, tapers }
+import ./samples { any_pattern, any_prices, fine_prices, ordinary_trunk, price_list, tapers }
 
 // The plain version cuts each tree by each pattern, in exact arithmetic.
 fn plain_run(trunks: [Trunk], patterns: [Pattern], conditions: Conditions) -> Earnings {
@@ -23,9 +23,30 @@ fn expect_same(trunks: [Trunk], patterns: [Pattern], conditions: Conditions) {
   heights = trunks.map(trunk => trunk.height_cm)
   bench = Trials.new(patterns, conditions, heights.min() else 131, heights.max() else 131)
   for diameter_cm, class in trunks.group_by(trunk => trunk.diameter_mm / 10) {
-    expect bench.run(diameter_cm, [Batch { stems: stems_of(class) }])
-      == plain_run(class, patterns, conditions)
+    too_dear = class.filter(trunk => patterns.any(pattern => {
+      cutting.cut(trunk, pattern, conditions).logs.any(log => log.sale.price > 20_000_000)
+    }))
+
+    earnings = bench.run(diameter_cm, [Batch { stems: stems_of(class) }]) catch refusal {
+      expect too_dear.has(refusal.trunk)
+      continue
+    }
+
+    expect too_dear.is_empty() and earnings == plain_run(class, patterns, conditions)
   }
+}
+
+test "the lanes agree on rates, and refuse just the logs that are too dear" (is_dear: Bool) {
+  trunks = List.filled_by(8, _ => ordinary_trunk())
+    + List.filled_by(8, _ => Trunk { ..ordinary_trunk(), diameter_mm: 640 + Sim.below(10) })
+  patterns = List.filled_by(1 + Sim.below(5), _ => any_pattern())
+  listed = any_prices(if is_dear { 2_000_000_000 } else { 2_000_000 })
+  expect_same(trunks, patterns, Conditions {
+    taper: sim.one_of(tapers),
+    price_list: listed,
+    stump_cm: 20,
+    kerf_cm: 1,
+  })
 }
 
 test "the lanes agree with cutting log by log" (

@@ -1,7 +1,10 @@
 // Why each log in the trials gets the price that exact cutting gives it, and why no sum wraps.
 part of trials
 
-spec fn price_of(sold: Sale?) -> Int { sold?.price.units else unsold }
+spec fn price_of(found: Sale?) -> Int {
+  sold = found else return unsold
+  if sold.is_too_dear() { 0 } else { sold.price.units }
+}
 
 spec fn Length.is_for(self, conditions: Conditions) -> Bool {
   every cm in 0..max_diameter_cm + 1 {
