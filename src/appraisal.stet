@@ -6,7 +6,7 @@ import ./input { Mistake }
 import ./measurements { Packed, height_of }
 import ./patterns { Pattern }
 import ./plan { Plan, RuleLimit, SizeClass }
-import ./prices { Money, Price, PriceList, max_price, min_length_cm }
+import ./prices { Money, Price, max_price, min_length_cm }
 import ./proceeds { Measure, Proceeds, Share }
 import ./saw { Saw }
 import ./shares
@@ -37,7 +37,7 @@ pub fn Survey.cut(self, tree: Tree, chosen: Plan) -> Cutting {
   cutting.cut(tree.trunk, @pattern_for(tree, chosen), @conditions)
 }
 
-// What one tree adds to a share. Its value is that of exact cutting, by the pattern for its band.
+// What one tree adds to a share. Its account is that of exact cutting, by the pattern for its band.
 spec fn Survey.amount(
   self,
   tree: Packed,
@@ -49,19 +49,19 @@ spec fn Survey.amount(
   match measure {
     :trees => 1
     :estimated_heights => Int(height_of(tree) == 0)
-    :hundredths => {
+    :booked(quantity) => {
       pattern =
         @patterns.get(chosen.rules[chosen.rule_for(trunk.diameter_mm)].pattern) else return 0
-      cutting.worth(trunk, pattern, @conditions)
+      cutting.amount(trunk, pattern, @conditions, quantity)
     }
   }
 }
 
 pub fn Survey.appraise(self, max_rules: RuleLimit) -> Appraisal {
   require @patterns.size > 0
-  claim if could_overflow(@stand.size(), @conditions.price_list) { fails }
+  claim if could_overflow(@stand.size(), @conditions) { fails }
   claim if fails {
-    could_overflow(@stand.size(), @conditions.price_list) or Survey.refusal_of returned _
+    could_overflow(@stand.size(), @conditions) or Survey.refusal_of returned _
   }
 
   claim if succeeds { result.plan.rules.size <= max_rules }
@@ -106,11 +106,12 @@ pub fn Survey.appraise(self, max_rules: RuleLimit) -> Appraisal {
   // The report's bands add up to the stand. This is checked on every call.
   claim if succeeds {
     result.bands.size == result.plan.rules.size
-      and result.bands.sum(band => band.value.units) == result.proceeds.stand.value.units
+      and result.bands.sum(band => band.value.units)
+        == result.proceeds.stand.account.sales.units - result.proceeds.stand.account.costs.units
       and result.bands.sum(band => band.trees) == result.proceeds.stand.trees
   }
 
-  if could_overflow(@stand.size(), @conditions.price_list) {
+  if could_overflow(@stand.size(), @conditions) {
     fail Mistake { message: "at these prices, so many trees could be worth too much to add up" }
   }
 
@@ -132,7 +133,7 @@ pub fn Survey.appraise(self, max_rules: RuleLimit) -> Appraisal {
   saw = Saw.new(chosen, @patterns, @conditions, extent.shortest_cm, extent.tallest_cm)
   totals = shares.total(@stand, saw, estimates_cm)
   proof same_amounts(self, saw, estimates_cm)
-  if totals.stand.value != chosen.value or totals.stand.trees != tried.counts.sum() {
+  if totals.stand.account.value() != chosen.value or totals.stand.trees != tried.counts.sum() {
     panic("the trials and the saw agree")
   }
 
@@ -175,9 +176,10 @@ fn Survey.tag_of(self, trunk: Trunk, estimates_cm: [u16]) -> Text? {
 }
 
 // Even at the highest price allowed, this takes more than 19 million trees.
-fn could_overflow(tree_count: Size, price_list: PriceList) -> Bool {
+fn could_overflow(tree_count: Size, conditions: Conditions) -> Bool {
+  price_list = conditions.price_list
   sales = most_from_a_tree(price_list.highest_price(), price_list.highest_price(is_per_m3: true))
-  i128(tree_count) * sales > Int.max_value()
+  i128(tree_count) * (sales + conditions.felling().units) > Int.max_value()
 }
 
 // In hundredths, the most that one tree's logs could come to, if none is too dear.
@@ -214,7 +216,7 @@ fn try_patterns(
       panic("the trials agree with exact cutting")
     }
 
-    count = batches.sum(batch => batch.stems.size << batch.doublings)
+    count = batches.sum(batch => batch.trees())
     some((diameter_cm, count, earned))
   })
 

@@ -1,6 +1,7 @@
 import sim
+import ./prices { PriceList }
 import ./proceeds { Credit }
-import ./samples { any_pattern, tapers }
+import ./samples { any_costs, any_pattern, any_prices, tapers }
 import ./taper { Taper }
 
 // Each tree is a cone that loses a tenth of its diameter in every 180 cm.
@@ -21,7 +22,7 @@ test "thin trees become posts and thick ones beams" {
   expect appraisal.plan.rules.map(rule => (rule.from_cm, rule.pattern)) == [(0, 0), (30, 1)]
   expect survey.stand.trees().map(tree => survey.cut(tree, appraisal.plan).value())
     == [15, 6, 15, 0, 0]
-  expect appraisal.proceeds.by_owner.map((owner, share) => "{owner} {share.value}")
+  expect appraisal.proceeds.by_owner.map((owner, share) => "{owner} {share.account.value()}")
     == ["Ann 15.00", "Bo 21.00", "Cy 0.00"]
   expect appraisal.proceeds.by_owner["Bo"].estimated_heights == 1
 
@@ -32,16 +33,26 @@ test "thin trees become posts and thick ones beams" {
 test "a single rule goes to the pattern that earns the most from the whole stand" {
   appraisal = survey_of(rows).appraise(1)
   expect appraisal.plan.rules.map(rule => rule.pattern) == [1]
-  expect appraisal.proceeds.stand.value == 30
+  expect appraisal.proceeds.stand.account.value() == 30
+}
+
+fn priced(text: Str, costs: cutting.Costs? = none) -> Conditions {
+  Conditions {
+    taper: tapers[0],
+    price_list: PriceList.parse(text),
+    stump_cm: 20,
+    kerf_cm: 1,
+    costs,
+  }
 }
 
 test "a stand is refused only if its value might not fit" {
-  dearest = PriceList.parse("length_cm,diameter_cm,price\n50,1,20000000\n50,2,1\n60,1,1")
+  dearest = priced("length_cm,diameter_cm,price\n50,1,20000000\n50,2,1\n60,1,1")
   expect not could_overflow(19_215_358, dearest) and could_overflow(19_215_359, dearest)
 
-  rated = PriceList.parse("length_cm,diameter_cm,price_per_m3\n50,1,20000000")
+  rated = priced("length_cm,diameter_cm,price_per_m3\n50,1,20000000")
   expect not could_overflow(19_215_358, rated) and could_overflow(19_215_359, rated)
-  ordinary = PriceList.parse("length_cm,diameter_cm,price_per_m3\n50,1,40000")
+  ordinary = priced("length_cm,diameter_cm,price_per_m3\n50,1,40000")
   expect not could_overflow(100_000_000, ordinary)
 }
 
@@ -52,7 +63,7 @@ fn Survey.credits(self, trees: [Tree], chosen: Plan) -> List<Credit> {
     share: Share {
       trees: 1,
       estimated_heights: Int(trees[i].height_source is :estimated),
-      value: @cut(trees[i], chosen).value(),
+      account: @cut(trees[i], chosen).account(),
     },
   })
 }
@@ -76,7 +87,7 @@ fn expect_plain_appraisal(survey: Survey, max_rules: RuleLimit) {
   var bands = List.filled(chosen.rules.size, Band {})
   for i, tree in trees {
     edit band = bands[chosen.rule_for(tree.trunk.diameter_mm)]
-    band = Band { trees: band.trees + 1, value: band.value + owed[i].share.value }
+    band = Band { trees: band.trees + 1, value: band.value + owed[i].share.account.value() }
   }
 
   appraisal = survey.appraise(max_rules)
@@ -95,10 +106,12 @@ test "the appraisal is the plain version's" (are_alike: Bool, kerf_cm: cutting.K
   }
 
   taper = sim.one_of(tapers)
+  price_list = if Sim.below(2) == 0 { samples.price_list } else { any_prices(300_000) }
+  costs = any_costs(300_000)
   survey = Survey {
     stand: stand.parse(text),
     patterns: List.filled_by(1 + Sim.below(4), _ => any_pattern()),
-    conditions: Conditions { taper, price_list: samples.price_list, stump_cm: 20, kerf_cm },
+    conditions: Conditions { taper, price_list, stump_cm: 20, kerf_cm, costs },
   }
 
   expect_plain_appraisal(survey, 1 + Sim.below(3))

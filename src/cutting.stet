@@ -1,6 +1,7 @@
 // Cuts one tree by one pattern, a log at a time.
+import ./accounts { Account, Quantity }
 import ./patterns { Pattern }
-import ./prices { LengthCm, Money, PriceClass, PriceList }
+import ./prices { LengthCm, Money, Price, PriceClass, PriceList }
 import ./sales { Sale, ScaledCm }
 import ./taper { Taper }
 import ./trees { BendMm, Trunk }
@@ -9,8 +10,18 @@ import ./trees { BendMm, Trunk }
 pub type StumpCm = Int where 0 <= it <= 120, "has to be from 0 to 120"
 pub type KerfCm = Int where 0 <= it <= 10, "has to be from 0 to 10"
 
+pub data Costs { felling: Price = 0 }  // for each tree
+
 // All that's the same for every tree in the stand. The kerf is the width of one saw cut.
-pub data Conditions { taper: Taper, price_list: PriceList, stump_cm: StumpCm, kerf_cm: KerfCm }
+pub data Conditions {
+  taper: Taper,
+  price_list: PriceList,
+  stump_cm: StumpCm,
+  kerf_cm: KerfCm,
+  costs: Costs? = none,
+}
+
+pub inline fn Conditions.felling(self) -> Price { @costs?.felling else 0 }
 
 pub spec fn Conditions.sale_for(self, length_cm: LengthCm, diameter_cm: ScaledCm) -> Sale? {
   opaque
@@ -50,11 +61,22 @@ pub type Cutting {
   pub readonly logs: List<Piece>,
   pub readonly saw_cuts_cm: Int,
   pub readonly top_cm: Int,
+  pub readonly felling: Price,
 }
   claim @stump_cm + @logs.sum(log => log.length_cm) + @saw_cuts_cm + @top_cm == @height_cm
   claim @stump_cm >= 0 and @saw_cuts_cm >= 0 and @top_cm >= 0
 
-pub fn Cutting.value(self) -> Money { @logs.sum(log => log.sale.price) }
+pub fn Cutting.account(self) -> Account {
+  claim every quantity: Quantity {
+    result.amount(quantity) == booked(@logs.map(log => log.sale), @felling, quantity)
+  }
+
+  var account = Account { costs: @felling }
+  for log in @logs { account.add_log(log.sale) }
+  account
+}
+
+pub fn Cutting.value(self) -> Money { @account().value() }
 
 // The length of the straight edge that a bend is measured against.
 pub const straight_edge_cm = 400
@@ -148,9 +170,24 @@ pub spec fn sales_of(trunk: Trunk, pattern: Pattern, conditions: Conditions) -> 
   sales_from(trunk, pattern, 0, conditions)
 }
 
-// In hundredths.
+// A tree's account has each of its logs once, and its felling once.
+pub spec fn booked(logs: [Sale], felling: Price, quantity: Quantity) -> Int {
+  logs.sum(sold => accounts.of_log(sold, quantity))
+    + if quantity is :costs { felling.units } else { 0 }
+}
+
+pub spec fn amount(
+  trunk: Trunk,
+  pattern: Pattern,
+  conditions: Conditions,
+  quantity: Quantity,
+) -> Int {
+  booked(sales_of(trunk, pattern, conditions), conditions.felling(), quantity)
+}
+
+// In hundredths, what's kept.
 pub spec fn worth(trunk: Trunk, pattern: Pattern, conditions: Conditions) -> Int {
-  sales_of(trunk, pattern, conditions).sum(each => each.price.units)
+  amount(trunk, pattern, conditions, :sales) - amount(trunk, pattern, conditions, :costs)
 }
 
 fn log_at(trunk: Trunk, start_cm: Size, length_cm: LengthCm, conditions: Conditions) -> Piece? {
@@ -202,6 +239,7 @@ pub fn cut(trunk: Trunk, pattern: Pattern, conditions: Conditions) -> Cutting {
 
   // It follows the model.
   claim result.logs.map(log => log.sale) == sales_of(trunk, pattern, conditions)
+  claim result.felling == conditions.felling()
   claim result.value().units == worth(trunk, pattern, conditions)
   claim sale(trunk, pattern, result.logs.size, conditions) is none
   claim every i, log in result.logs {
@@ -235,5 +273,6 @@ pub fn cut(trunk: Trunk, pattern: Pattern, conditions: Conditions) -> Cutting {
     logs,
     saw_cuts_cm,
     top_cm: trunk.height_cm - used_cm,
+    felling: conditions.felling(),
   }
 }

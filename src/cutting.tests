@@ -45,3 +45,11 @@ test "the shortest tree has room for the highest stump" {
   cutting = cut(Trunk { ..tree, height_cm: 131 }, fours, cone("400,1,5", 120, 10))
   expect cutting.logs.is_empty() and cutting.top_cm == 1
 }
+
+test "felling is charged once, even for a tree with no log" {
+  conditions = Conditions { ..cone("400,18,12\n400,24,20.50"), costs: Costs { felling: 40 } }
+  cutting = cut(tree, fours, conditions)
+  expect cutting.account() == Account { volume: 0.379, sales: 32.50, costs: 40 }
+  expect cutting.value() == -7.50
+  expect cut(Trunk { ..tree, height_cm: 131 }, fours, conditions).account() == Account { costs: 40 }
+}

@@ -85,14 +85,15 @@ fn owner_rows(totals: Proceeds) -> List<OwnerRow> {
     result[i].owner == entry.key
       and result[i].trees == entry.value.trees
       and result[i].estimated_heights == entry.value.estimated_heights
-      and result[i].proceeds == entry.value.value
+      and result[i].proceeds.units
+        == entry.value.account.sales.units - entry.value.account.costs.units
   }
 
   totals.by_owner.map((owner, share) => OwnerRow {
     owner,
     trees: share.trees,
     estimated_heights: share.estimated_heights,
-    proceeds: share.value,
+    proceeds: share.account.value(),
   })
 }
 

@@ -6,7 +6,7 @@ import ./prices { Money }
 import ./proceeds { Share }
 
 pub fn text(survey: Survey, appraised: Appraisal) -> Text {
-  forgone = appraised.best_of_each - appraised.proceeds.stand.value
+  forgone = appraised.best_of_each - appraised.proceeds.stand.account.value()
   sections = [
     instructions(survey, appraised),
     when_to_stop(survey, appraised.plan),
@@ -72,5 +72,10 @@ fn owners(appraised: Appraisal) -> Text {
 }
 
 fn share_row(name: Str, share: Share) -> List<Text> {
-  [name, share.trees.with_commas(), share.estimated_heights.with_commas(), amount(share.value)]
+  [
+    name,
+    share.trees.with_commas(),
+    share.estimated_heights.with_commas(),
+    amount(share.account.value()),
+  ]
 }

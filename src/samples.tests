@@ -1,7 +1,8 @@
 // Inputs that the tests of several modules share.
 import sim
+import ./cutting { Costs }
 import ./patterns { Pattern }
-import ./prices { LengthCm, PriceList }
+import ./prices { LengthCm, Money, PriceList }
 import ./taper { Taper }
 import ./trees { Trunk }
 
@@ -45,6 +46,12 @@ pub fn any_prices(most_units: Int) -> PriceList {
   }
 
   PriceList.parse(text)
+}
+
+// Often none, and otherwise up to this many hundredths.
+pub fn any_costs(most_units: Int) -> Costs? {
+  if Sim.below(4) == 0 { return none }
+  Costs { felling: Money.units(Sim.below(most_units + 1) / 5) }
 }
 
 pub fn any_pattern() -> Pattern {

@@ -3,6 +3,7 @@
 part proofs/saw
 
 import masks
+import ./accounts { Account, Quantity }
 import ./cutting { Conditions, Cutting, sale, start_of }
 import ./gauge { Gauge }
 import ./measurements { Packed, as_trunk, diameter_of, height_of, is_tree }
@@ -72,9 +73,11 @@ pub spec fn Saw.pattern_for(self, trunk: Trunk) -> Pattern {
   @patterns[@plan.rule_for(trunk.diameter_mm)]
 }
 
-// In hundredths, what the tree is worth when it's cut exactly, by the pattern for its band.
-pub spec fn Saw.worth(self, tree: Packed) -> Int {
-  cutting.worth(as_trunk(tree), @pattern_for(as_trunk(tree)), @conditions)
+// Whether it's the tree's account when that's cut exactly, by the pattern for its band.
+pub spec fn Saw.is_account(self, account: Account, trunk: Trunk) -> Bool {
+  every quantity: Quantity {
+    account.amount(quantity) == cutting.amount(trunk, @pattern_for(trunk), @conditions, quantity)
+  }
 }
 
 // No tree that's cut may be taller than `tallest_cm`.
@@ -564,7 +567,8 @@ pub inline fn Saw.cut_row(
 pub fn Saw.exact_cut(self, tree: Packed) -> Cutting {
   spec standing = as_trunk(tree)
   spec pattern = @pattern_for(standing)
-  claim result.value().units == @worth(tree)
+  claim result.logs.map(log => log.sale) == cutting.sales_of(standing, pattern, @conditions)
+  claim result.felling == @conditions.felling()
   claim sale(standing, pattern, result.logs.size, @conditions) is none
   claim every i, log in result.logs {
     log.sale == sale(standing, pattern, i, @conditions)
@@ -578,26 +582,26 @@ pub fn Saw.exact_cut(self, tree: Packed) -> Cutting {
   cutting.cut(trunk, @patterns[@plan.rule_for(trunk.diameter_mm)], @conditions)
 }
 
-// The values in hundredths of the trees that `tree_at` gives for `0..count`.
-pub inline fn Saw.values(self, count: Size, tree_at: fn(Size) -> Packed) -> List<Int> {
+// The accounts of the trees that `tree_at` gives for `0..count`.
+pub inline fn Saw.accounts(self, count: Size, tree_at: fn(Size) -> Packed) -> List<Account> {
   claim result.size == count
   claim every i in 0..count {
-    if is_tree(tree_at(i), @tallest_cm) { result[i] == @worth(tree_at(i)) }
+    if is_tree(tree_at(i), @tallest_cm) { @is_account(result[i], as_trunk(tree_at(i))) }
   }
 
   if count == 0 { return [] }
-  var values = List.filled(count.round_up(lanes), 0), felled = @felled(), first: Size = 0
+  var found = List.filled(count.round_up(lanes), Account {}), felled = @felled(), first: Size = 0
   while first < count {
-    invariant felled.layers.size == @most_logs, values.size >= count
+    invariant felled.layers.size == @most_logs, found.size >= count
     invariant every i in 0..min(first, count) {
-      if is_tree(tree_at(i), @tallest_cm) { values[i] == @worth(tree_at(i)) }
+      if is_tree(tree_at(i), @tallest_cm) { @is_account(found[i], as_trunk(tree_at(i))) }
     }
 
     filled = min(lanes, count - first)
     @cut_row(first, filled, tree_at, edit felled)
-    @add_up(felled, edit values[first..first + lanes])
+    @add_up(felled, edit found[first..first + lanes])
     prove every i in first..first + filled {
-      if is_tree(tree_at(i), @tallest_cm) { values[i] == @worth(tree_at(i)) }
+      if is_tree(tree_at(i), @tallest_cm) { @is_account(found[i], as_trunk(tree_at(i))) }
     } by {
       prove felled.trees[i - first] == tree_at(i)
     }
@@ -605,51 +609,48 @@ pub inline fn Saw.values(self, count: Size, tree_at: fn(Size) -> Packed) -> List
     first += lanes
   }
 
-  values.truncate(count)
-  values
+  found.truncate(count)
+  found
 }
 
-fn Saw.add_up(self, felled: Felled, edit values: [Int]) {
-  require values.size == lanes
+fn Saw.add_up(self, felled: Felled, edit found: [Account]) {
+  require found.size == lanes
   claim every k in 0..lanes {
-    if (felled.doubts >> k) & 1 == 1 or @has_cut(felled, k) { values[k] == @worth(felled.trees[k]) }
+    if (felled.doubts >> k) & 1 == 1 or @has_cut(felled, k) {
+      @is_account(found[k], as_trunk(felled.trees[k]))
+    }
   }
 
   layers = felled.layers[..felled.depth]
-  for group in 0..lanes / 4 {
-    invariant every j in 0..4 * group { values[j] == @total(layers, j) }
-
-    k = 4 * group
-    var a = 0, b = 0, c = 0, d = 0
-    for i, layer in layers {
-      invariant a == @total(layers[..i], k), b == @total(layers[..i], k + 1)
-      invariant c == @total(layers[..i], k + 2), d == @total(layers[..i], k + 3)
-
-      a += @grades[Int(layer.grade[k])].price.units
-      b += @grades[Int(layer.grade[k + 1])].price.units
-      c += @grades[Int(layer.grade[k + 2])].price.units
-      d += @grades[Int(layer.grade[k + 3])].price.units
+  for k in 0..lanes {
+    invariant every j in 0..k {
+      if @has_cut(felled, j) { @is_account(found[j], as_trunk(felled.trees[j])) }
     }
 
-    (values[k], values[k + 1], values[k + 2], values[k + 3]) = (a, b, c, d)
-  }
+    var account = Account { costs: @conditions.felling() }
+    for i, layer in layers {
+      invariant @is_total(account, layers[..i], k)
 
-  prove every k in 0..lanes {
-    if @has_cut(felled, k) { values[k] == @worth(felled.trees[k]) }
-  } by {
-    adds_up(self, layers, k, as_trunk(felled.trees[k]), felled.counts[k])
+      account.add_log(@grades[Int(layer.grade[k])])
+    }
+
+    proof if @has_cut(felled, k) {
+      adds_up(self, account, layers, k, as_trunk(felled.trees[k]), felled.counts[k])
+    }
+
+    found[k] = account
   }
 
   var doubts = felled.doubts
   while doubts != 0 {
     invariant every k in 0..lanes {
       if (felled.doubts >> k) & 1 == 1 or @has_cut(felled, k) {
-        (doubts >> k) & 1 == 1 or values[k] == @worth(felled.trees[k])
+        (doubts >> k) & 1 == 1 or @is_account(found[k], as_trunk(felled.trees[k]))
       }
     }
 
     k = doubts.trailing_zeros()
-    values[k] = @exact_cut(felled.trees[k]).value().units
+    found[k] = @exact_cut(felled.trees[k]).account()
     prove every j in 0..32 {
       j == k or ((doubts & (doubts - 1)) >> j) & 1 == (doubts >> j) & 1
     } by bits

@@ -23,11 +23,11 @@ fn expect_same(saw: Saw, trunks: [Trunk]) -> u32 {
 
   for k in 0..trunks.size { saw.load(trees[k], k, edit felled) }
   saw.cut(edit felled)
-  values = saw.values(trunks.size, k => trees[k])
+  accounts = saw.accounts(trunks.size, k => trees[k])
   for k, trunk in trunks {
     rule = min(trunk.diameter_mm / 30, saw.patterns.size - 1)
     exact = cutting.cut(trunk, saw.patterns[rule], saw.conditions)
-    expect values[k] == exact.value().units
+    expect accounts[k] == exact.account()
     if (felled.doubts >> k) & 1 == 1 { continue }
 
     expect felled.counts[k] == exact.logs.size

@@ -2,12 +2,12 @@
 part proofs/shares
 
 import parallel
+import ./accounts { Account, Quantity }
 import ./cutting
 import ./measurements {
   Measurements, Packed, diameter_of, height_of, is_tree, of_kind, with_estimate,
 }
 import ./names as naming { Names }
-import ./prices { Money }
 import ./proceeds { Credit, Measure, Proceeds, Share }
 import ./saw { Saw }
 import ./sizes { Grid }
@@ -20,7 +20,7 @@ pub spec fn amount(tree: Packed, measure: Measure, saw: Saw, estimates_cm: [u16]
   match measure {
     :trees => 1
     :estimated_heights => Int(height_of(tree) == 0)
-    :hundredths => cutting.worth(trunk, saw.pattern_for(trunk), saw.conditions)
+    :booked(quantity) => cutting.amount(trunk, saw.pattern_for(trunk), saw.conditions, quantity)
   }
 }
 
@@ -72,9 +72,14 @@ pub fn total(stand: Stand, saw: Saw, estimates_cm: [u16]) -> Proceeds {
   }
 
   grid = Grid.new(stand.measurements)
-  cell_units = if grid is some(cells) { value_cells(cells, saw, estimates_cm) } else { List<Int>() }
+  by_cell = if grid is some(cells) {
+    value_cells(cells, saw, estimates_cm)
+  } else {
+    List<Account>()
+  }
+
   by_section = parallel.filled_by(stand.names.size, i => {
-    share_out(stand.names[i], stand.measurements[i], saw, estimates_cm, grid, cell_units)
+    share_out(stand.names[i], stand.measurements[i], saw, estimates_cm, grid, by_cell)
   })
 
   var credits = List<Credit>()
@@ -95,16 +100,16 @@ pub fn total(stand: Stand, saw: Saw, estimates_cm: [u16]) -> Proceeds {
   totals
 }
 
-// The value of an estimated tree in each cell.
-fn value_cells(grid: Grid, saw: Saw, estimates_cm: [u16]) -> List<Int> {
+// The account of an estimated tree in each cell.
+fn value_cells(grid: Grid, saw: Saw, estimates_cm: [u16]) -> List<Account> {
   claim are_cell_values(result, grid, saw, estimates_cm)
 
-  var cell_units = List.filled(grid.size, 0)
-  cell_units.parallel_chunks(2048, (first, edit units) => {
-    units.copy_from(value_some_cells(grid, first, units.size, saw, estimates_cm))
+  var by_cell = List.filled(grid.size, Account {})
+  by_cell.parallel_chunks(2048, (first, edit part) => {
+    part.copy_from(value_some_cells(grid, first, part.size, saw, estimates_cm))
   })
 
-  cell_units
+  by_cell
 }
 
 fn value_some_cells(
@@ -113,13 +118,13 @@ fn value_some_cells(
   count: Size,
   saw: Saw,
   estimates_cm: [u16],
-) -> List<Int> {
+) -> List<Account> {
   claim result.size == count
   claim every cell in first..first + count {
     is_cell_value(result[cell - first], cell, grid, saw, estimates_cm)
   }
 
-  values = saw.values(count, i => with_estimate(grid.tree(first + i), estimates_cm))
+  values = saw.accounts(count, i => with_estimate(grid.tree(first + i), estimates_cm))
   prove every cell in first..first + count {
     is_cell_value(values[cell - first], cell, grid, saw, estimates_cm)
   } by {
@@ -129,7 +134,7 @@ fn value_some_cells(
   values
 }
 
-// Returns a credit for each of the section's owners. `cell_units` has a tree's value for each cell
+// Returns a credit for each of the section's owners. `by_cell` has a tree's account for each cell
 // of the grid, if there is one.
 fn share_out(
   names: Names,
@@ -137,20 +142,20 @@ fn share_out(
   saw: Saw,
   estimates_cm: [u16],
   grid: Grid?,
-  cell_units: [Int],
+  by_cell: [Account],
 ) -> List<Credit> {
   proved require names.listed().size == section.trees.size
   proved require every tree in section.trees { can_cut(tree, saw, estimates_cm) }
   proved require if grid is some(cells) {
-    are_cell_values(cell_units, cells, saw, estimates_cm)
+    are_cell_values(by_cell, cells, saw, estimates_cm)
       and every tree in section.trees { cells.has(tree) }
   }
 
   claim are_credits(result, noted_in(names, section), saw, estimates_cm)
 
-  measured_units = value_measured(section, saw, estimates_cm)
-  estimated_units = if grid is some(cells) {
-    look_up_estimated(section, cells, cell_units, proof_only(saw), proof_only(estimates_cm))
+  of_measured = value_measured(section, saw, estimates_cm)
+  of_estimated = if grid is some(cells) {
+    look_up_estimated(section, cells, by_cell, proof_only(saw), proof_only(estimates_cm))
   } else {
     value_estimated(section, saw, estimates_cm)
   }
@@ -167,15 +172,14 @@ fn share_out(
     end = tree + run.trees
     measured_end = measured + section.count_measured(tree, end)
     (first, last) = (tree - measured, end - measured_end)
-    units = measured_units[measured..measured_end].sum() + estimated_units[first..last].sum()
-    share = Share { trees: run.trees, estimated_heights: last - first, value: Money.units(units) }
+    var account = accounts.total(of_measured[measured..measured_end])
+    account.add(accounts.total(of_estimated[first..last]))
+    share = Share { trees: run.trees, estimated_heights: last - first, account }
 
     spec before = credits
     credits[run.owner].share.add(share)
     proof {
-      adds_up_run(
-        share, section.trees, tree, end, measured_units, estimated_units, saw, estimates_cm,
-      )
+      adds_up_run(share, section.trees, tree, end, of_measured, of_estimated, saw, estimates_cm)
       has_one_owner(names, section, i)
       credits_a_run(
         before, credits, run.owner, share, all, section.trees, tree, end, saw, estimates_cm,
@@ -188,13 +192,13 @@ fn share_out(
   credits
 }
 
-fn value_measured(section: Measurements, saw: Saw, estimates_cm: [u16]) -> List<Int> {
+fn value_measured(section: Measurements, saw: Saw, estimates_cm: [u16]) -> List<Account> {
   proved require every tree in section.trees { can_cut(tree, saw, estimates_cm) }
   claim are_values(result, of_kind(section.trees, true), saw, estimates_cm)
 
-  values = saw.values(section.measured_count, i => section.measured(i))
+  values = saw.accounts(section.measured_count, i => section.measured(i))
   prove every i, tree in of_kind(section.trees, true) {
-    values[i] == amount(tree, :hundredths, saw, estimates_cm)
+    is_value(values[i], tree, saw, estimates_cm)
   } by {
     values_measured(section.measured(i), tree, saw, estimates_cm)
   }
@@ -202,14 +206,14 @@ fn value_measured(section: Measurements, saw: Saw, estimates_cm: [u16]) -> List<
   values
 }
 
-fn value_estimated(section: Measurements, saw: Saw, estimates_cm: [u16]) -> List<Int> {
+fn value_estimated(section: Measurements, saw: Saw, estimates_cm: [u16]) -> List<Account> {
   proved require every tree in section.trees { can_cut(tree, saw, estimates_cm) }
   claim are_values(result, of_kind(section.trees, false), saw, estimates_cm)
 
   values =
-    saw.values(section.estimated_count, i => with_estimate(section.estimated(i), estimates_cm))
+    saw.accounts(section.estimated_count, i => with_estimate(section.estimated(i), estimates_cm))
   prove every i, tree in of_kind(section.trees, false) {
-    values[i] == amount(tree, :hundredths, saw, estimates_cm)
+    is_value(values[i], tree, saw, estimates_cm)
   } by {
     values_estimated(section.estimated(i), tree, saw, estimates_cm)
   }
@@ -220,17 +224,17 @@ fn value_estimated(section: Measurements, saw: Saw, estimates_cm: [u16]) -> List
 fn look_up_estimated(
   section: Measurements,
   grid: Grid,
-  cell_units: [Int],
+  by_cell: [Account],
   saw: ProofOnly<Saw>,
   estimates_cm: ProofOnly<List<u16>>,
-) -> List<Int> {
-  proved require are_cell_values(cell_units, grid, saw, estimates_cm)
+) -> List<Account> {
+  proved require are_cell_values(by_cell, grid, saw, estimates_cm)
   proved require every tree in section.trees { can_cut(tree, saw, estimates_cm) and grid.has(tree) }
   claim are_values(result, of_kind(section.trees, false), saw, estimates_cm)
 
-  values = List.filled_by(section.estimated_count, i => cell_units[grid.cell(section.estimated(i))])
+  values = List.filled_by(section.estimated_count, i => by_cell[grid.cell(section.estimated(i))])
   prove every i, tree in of_kind(section.trees, false) {
-    values[i] == amount(tree, :hundredths, saw, estimates_cm)
+    is_value(values[i], tree, saw, estimates_cm)
   } by {
     unfold is_cell_value(values[i], grid.cell(tree), grid, saw, estimates_cm)
   }

@@ -184,7 +184,7 @@ data Bounds {
   rows_per_sum: Size,   // how many rows a lane can add up, at a log from each vector
 }
 
-// What some trees would earn by each pattern, and if each were cut by its own best one.
+// What some trees would earn after costs by each pattern, and if each were cut by its own best one.
 pub data Earnings { by_pattern: List<Money>, best_of_each: Money }
 
 // No tree that's tried may be taller than `tallest_cm`.
@@ -344,6 +344,8 @@ pub type Doublings = Int where 0 <= it < 63
 // Trees that each stand for 2^doublings that are alike. It's quickest if neighbors are similar.
 pub data Batch { stems: List<Stem>, doublings: Doublings = 0 }
 
+pub fn Batch.trees(self) -> Int { @stems.size << @doublings }
+
 // Fails if some pattern would cut a log that's too dear. The trees' total value has to fit in an
 // Int.
 pub fn Trials.run(self, diameter_cm: Size, batches: [Batch]) -> Earnings {
@@ -419,11 +421,12 @@ fn Trials.run_in<P: Purse>(self, bounds: Bounds, diameter_cm: Size, batches: [Ba
     }
   }
 
+  felling = @conditions.felling() * batches.sum(batch => batch.trees())
   Earnings {
     by_pattern: @routes.by_pattern.map(route => {
-      Money.units(route_value(route, steps, earned, tally.losses))
+      Money.units(route_value(route, steps, earned, tally.losses)) - felling
     }),
-    best_of_each: Money.units(tally.best_of_each),
+    best_of_each: Money.units(tally.best_of_each) - felling,
   }
 }
 

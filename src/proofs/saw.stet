@@ -259,8 +259,11 @@ pub spec fn Saw.sales_in(self, layers: [Layer], k: Lane) -> [Sale] {
   layers.map(layer => @grades.get(layer.grade[k]) else Sale {})
 }
 
-spec fn Saw.total(self, layers: [Layer], k: Lane) -> Int {
-  @sales_in(layers, k).sum(sold => sold.price.units)
+spec fn Saw.is_total(self, account: Account, layers: [Layer], k: Lane) -> Bool {
+  every quantity: Quantity {
+    account.amount(quantity)
+      == cutting.booked(@sales_in(layers, k), @conditions.felling(), quantity)
+  }
 }
 
 // A lane's first layers have the model's sales, and the others have none.
@@ -281,12 +284,13 @@ pub proof fn has_sales(saw: Saw, layers: [Layer], k: Lane, trunk: Trunk, count: 
   }
 }
 
-proof fn adds_up(saw: Saw, layers: [Layer], k: Lane, trunk: Trunk, count: Int) {
+proof fn adds_up(saw: Saw, account: Account, layers: [Layer], k: Lane, trunk: Trunk, count: Int) {
   spec pattern = saw.pattern_for(trunk)
 
   require saw.has_logs(layers, k, trunk, count), sale(trunk, pattern, count, saw.conditions) is none
+  require saw.is_total(account, layers, k)
 
-  claim cutting.worth(trunk, pattern, saw.conditions) == saw.total(layers, k)
+  claim saw.is_account(account, trunk)
 
   has_sales(saw, layers, k, trunk, count)
 }

@@ -18,33 +18,44 @@ spec fn are_credits(credits: [Credit], trees: [Noted], saw: Saw, estimates_cm: [
   }
 }
 
-spec fn are_values(values: [Int], trees: [Packed], saw: Saw, estimates_cm: [u16]) -> Bool {
-  values.size == trees.size
-    and every i, tree in trees { values[i] == amount(tree, :hundredths, saw, estimates_cm) }
+spec fn is_value(account: Account, tree: Packed, saw: Saw, estimates_cm: [u16]) -> Bool {
+  every quantity: Quantity {
+    account.amount(quantity) == amount(tree, :booked(quantity), saw, estimates_cm)
+  }
 }
 
-spec fn is_cell_value(units: Int, cell: Int, grid: Grid, saw: Saw, estimates_cm: [u16]) -> Bool {
+spec fn are_values(values: [Account], trees: [Packed], saw: Saw, estimates_cm: [u16]) -> Bool {
+  values.size == trees.size
+    and every i, tree in trees { is_value(values[i], tree, saw, estimates_cm) }
+}
+
+spec fn is_cell_value(
+  account: Account,
+  cell: Int,
+  grid: Grid,
+  saw: Saw,
+  estimates_cm: [u16],
+) -> Bool {
   opaque
   every tree: Packed {
     if height_of(tree) == 0
         and grid.has(tree)
         and grid.cell(tree) == cell
         and can_cut(tree, saw, estimates_cm) {
-      units == amount(tree, :hundredths, saw, estimates_cm)
+      is_value(account, tree, saw, estimates_cm)
     }
   }
 }
 
-spec fn are_cell_values(values: [Int], grid: Grid, saw: Saw, estimates_cm: [u16]) -> Bool {
+spec fn are_cell_values(values: [Account], grid: Grid, saw: Saw, estimates_cm: [u16]) -> Bool {
   values.size == grid.size
-    and every cell, units in values { is_cell_value(units, cell, grid, saw, estimates_cm) }
+    and every cell, account in values { is_cell_value(account, cell, grid, saw, estimates_cm) }
 }
 
 pub proof fn values_measured(found: Packed, tree: Packed, saw: Saw, estimates_cm: [u16]) {
   require height_of(tree) != 0, can_cut(tree, saw, estimates_cm), measurements.is_same(found, tree)
   claim measurements.as_trunk(found) == stand.completed(tree, estimates_cm)
-  claim is_tree(found, saw.tallest_cm),
-    saw.worth(found) == amount(tree, :hundredths, saw, estimates_cm)
+  claim is_tree(found, saw.tallest_cm)
 }
 
 pub proof fn values_estimated(found: Packed, tree: Packed, saw: Saw, estimates_cm: [u16]) {
@@ -53,18 +64,16 @@ pub proof fn values_estimated(found: Packed, tree: Packed, saw: Saw, estimates_c
     measurements.is_same_but_height(found, tree)
   claim diameter_of(found) < estimates_cm.size,
     is_tree(with_estimate(found, estimates_cm), saw.tallest_cm)
-  claim saw.worth(with_estimate(found, estimates_cm))
-    == amount(tree, :hundredths, saw, estimates_cm)
   claim measurements.as_trunk(with_estimate(found, estimates_cm))
     == stand.completed(tree, estimates_cm)
 }
 
-proof fn values_a_cell(units: Int, cell: Size, grid: Grid, saw: Saw, estimates_cm: [u16]) {
+proof fn values_a_cell(account: Account, cell: Size, grid: Grid, saw: Saw, estimates_cm: [u16]) {
   require if with_estimate(grid.tree(cell), estimates_cm) returns found {
-    not is_tree(found, saw.tallest_cm) or units == saw.worth(found)
+    not is_tree(found, saw.tallest_cm) or saw.is_account(account, measurements.as_trunk(found))
   }
 
-  claim is_cell_value(units, cell, grid, saw, estimates_cm)
+  claim is_cell_value(account, cell, grid, saw, estimates_cm)
 }
 
 // A run's measured trees are together among the section's, and so are its estimated ones.
@@ -73,7 +82,7 @@ proof fn adds_up_kind(
   from: Int,
   to: Int,
   are_measured: Bool,
-  values: [Int],
+  values: [Account],
   saw: Saw,
   estimates_cm: [u16],
 ) {
@@ -84,16 +93,21 @@ proof fn adds_up_kind(
   spec last = of_kind(trees[..to], are_measured).size
   spec run = of_kind(trees[from..to], are_measured)
   claim first + run.size == last, last <= values.size
-  claim values[first..last].sum() == run.sum(tree => amount(tree, :hundredths, saw, estimates_cm))
+  claim every quantity: Quantity {
+    values[first..last].sum(account => account.amount(quantity))
+      == run.sum(tree => amount(tree, :booked(quantity), saw, estimates_cm))
+  }
 }
 
 proof fn splits_by_kind(trees: [Packed], saw: Saw, estimates_cm: [u16]) {
   claim trees.sum(tree => amount(tree, :trees, saw, estimates_cm)) == trees.size
   claim trees.sum(tree => amount(tree, :estimated_heights, saw, estimates_cm))
     == of_kind(trees, false).size
-  claim trees.sum(tree => amount(tree, :hundredths, saw, estimates_cm))
-    == of_kind(trees, true).sum(tree => amount(tree, :hundredths, saw, estimates_cm))
-      + of_kind(trees, false).sum(tree => amount(tree, :hundredths, saw, estimates_cm))
+  claim every measure: Measure {
+    trees.sum(tree => amount(tree, measure, saw, estimates_cm))
+      == of_kind(trees, true).sum(tree => amount(tree, measure, saw, estimates_cm))
+        + of_kind(trees, false).sum(tree => amount(tree, measure, saw, estimates_cm))
+  }
 
   if trees.last() is some(last) {
     splits_by_kind(trees[..trees.size - 1], saw, estimates_cm)
@@ -107,29 +121,32 @@ proof fn adds_up_run(
   trees: [Packed],
   from: Int,
   to: Int,
-  measured_units: [Int],
-  estimated_units: [Int],
+  of_measured: [Account],
+  of_estimated: [Account],
   saw: Saw,
   estimates_cm: [u16],
 ) {
   require 0 <= from <= to <= trees.size
-  require are_values(measured_units, of_kind(trees, true), saw, estimates_cm)
-  require are_values(estimated_units, of_kind(trees, false), saw, estimates_cm)
+  require are_values(of_measured, of_kind(trees, true), saw, estimates_cm)
+  require are_values(of_estimated, of_kind(trees, false), saw, estimates_cm)
 
   spec (start, end) = (of_kind(trees[..from], true).size, of_kind(trees[..to], true).size)
 
-  require start <= end <= measured_units.size, 0 <= from - start <= to - end <= estimated_units.size
+  require start <= end <= of_measured.size, 0 <= from - start <= to - end <= of_estimated.size
   require share.trees == to - from, share.estimated_heights == (to - end) - (from - start)
-  require share.value.units
-    == measured_units[start..end].sum() + estimated_units[from - start..to - end].sum()
+  require every quantity: Quantity {
+    share.account.amount(quantity)
+      == of_measured[start..end].sum(account => account.amount(quantity))
+        + of_estimated[from - start..to - end].sum(account => account.amount(quantity))
+  }
 
   claim every measure: Measure {
     share.amount(measure) == trees[from..to].sum(tree => amount(tree, measure, saw, estimates_cm))
   }
 
   measurements.kinds_add_up(trees[..from])
-  adds_up_kind(trees, from, to, true, measured_units, saw, estimates_cm)
-  adds_up_kind(trees, from, to, false, estimated_units, saw, estimates_cm)
+  adds_up_kind(trees, from, to, true, of_measured, saw, estimates_cm)
+  adds_up_kind(trees, from, to, false, of_estimated, saw, estimates_cm)
   splits_by_kind(trees[from..to], saw, estimates_cm)
 }
 
@@ -232,9 +249,10 @@ proof fn totals_credits(
   estimates_cm: [u16],
 ) {
   require are_credits(credits, trees, saw, estimates_cm)
-  require totals.stand.value == credits.sum(credit => credit.share.value)
-  require totals.stand.trees == credits.sum(credit => credit.share.trees)
-  require totals.stand.estimated_heights == credits.sum(credit => credit.share.estimated_heights)
+  require every measure: Measure {
+    totals.stand.amount(measure) == credits.sum(credit => credit.share.amount(measure))
+  }
+
   require every owner: Text {
     proceeds.is_owed(totals.by_owner.get(owner) else Share {}, owner, credits)
   }
