@@ -26,7 +26,7 @@ pub spec fn of_log(sold: Sale, quantity: Quantity) -> Int {
   match quantity {
     :liters => sold.volume.units
     :sales => sold.price.units
-    :costs => 0
+    :costs => sold.hauling.units
   }
 }
 
@@ -37,6 +37,7 @@ pub inline fn Account.add_log(edit self, sold: Sale) {
 
   @volume += sold.volume
   @sales += sold.price
+  @costs += sold.hauling
 }
 
 pub inline fn Account.add(edit self, more: Account) {

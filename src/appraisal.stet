@@ -157,9 +157,10 @@ fn Survey.refusal_of(self, trunk: Trunk, estimates_cm: [u16]) -> Mistake {
   for pattern in @patterns {
     logs = cutting.cut(trunk, pattern, @conditions).logs
     log = logs.first_where(log => log.sale.is_too_dear()) else continue
+    what = if log.sale.price > max_price { "price" } else { "hauling" }
     return Mistake {
       message: "the pattern {pattern} would cut a log of {log.length_cm} cm from tree {tag}, "
-        + "whose price would be over 20,000,000",
+        + "whose {what} would be over 20,000,000",
     }
   }
 
@@ -175,11 +176,15 @@ fn Survey.tag_of(self, trunk: Trunk, estimates_cm: [u16]) -> Text? {
   none
 }
 
-// Even at the highest price allowed, this takes more than 19 million trees.
+// Even at the highest price allowed, this takes more than 19 million trees, or 9 million with
+// costs.
 fn could_overflow(tree_count: Size, conditions: Conditions) -> Bool {
   price_list = conditions.price_list
   sales = most_from_a_tree(price_list.highest_price(), price_list.highest_price(is_per_m3: true))
-  i128(tree_count) * (sales + conditions.felling().units) > Int.max_value()
+  costs = most_from_a_tree(0, conditions.hauling()) + conditions.felling().units
+
+  // Two ways to cut the stand could differ by nearly both.
+  i128(tree_count) * (sales + costs) > Int.max_value()
 }
 
 // In hundredths, the most that one tree's logs could come to, if none is too dear.

@@ -54,6 +54,10 @@ test "a stand is refused only if its value might not fit" {
   expect not could_overflow(19_215_358, rated) and could_overflow(19_215_359, rated)
   ordinary = priced("length_cm,diameter_cm,price_per_m3\n50,1,40000")
   expect not could_overflow(100_000_000, ordinary)
+
+  costs = cutting.Costs { felling: 20_000_000, hauling: 20_000_000 }
+  costly = Conditions { ..rated, costs }
+  expect not could_overflow(9_587_704, costly) and could_overflow(9_587_705, costly)
 }
 
 // The plain version of the owners' credits has one for each tree.

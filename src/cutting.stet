@@ -1,7 +1,7 @@
 // Cuts one tree by one pattern, a log at a time.
 import ./accounts { Account, Quantity }
 import ./patterns { Pattern }
-import ./prices { LengthCm, Money, Price, PriceClass, PriceList }
+import ./prices { ClassCm, LengthCm, Money, Price, PriceClass, PriceList }
 import ./sales { Sale, ScaledCm }
 import ./taper { Taper }
 import ./trees { BendMm, Trunk }
@@ -10,7 +10,8 @@ import ./trees { BendMm, Trunk }
 pub type StumpCm = Int where 0 <= it <= 120, "has to be from 0 to 120"
 pub type KerfCm = Int where 0 <= it <= 10, "has to be from 0 to 10"
 
-pub data Costs { felling: Price = 0 }  // for each tree
+// Felling is charged for each tree, and hauling for each cubic meter.
+pub data Costs { felling: Price = 0, hauling: Price = 0 }
 
 // All that's the same for every tree in the stand. The kerf is the width of one saw cut.
 pub data Conditions {
@@ -22,27 +23,27 @@ pub data Conditions {
 }
 
 pub inline fn Conditions.felling(self) -> Price { @costs?.felling else 0 }
+pub inline fn Conditions.hauling(self) -> Price { @costs?.hauling else 0 }
 
 pub spec fn Conditions.sale_for(self, length_cm: LengthCm, diameter_cm: ScaledCm) -> Sale? {
   opaque
-  sales.sale_for(@price_list.classes(length_cm), length_cm, diameter_cm)
+  sales.sale_for(@price_list.classes(length_cm), length_cm, diameter_cm, @hauling())
 }
 
-// The thinnest scaled diameter at which a log of this length is cut.
-pub fn Conditions.limit_cm(self, length_cm: LengthCm) -> Int? {
-  claim if result is some(limit_cm) { 1 <= limit_cm <= 1000 }
+// The thinnest scaled diameter at which a log of this length is cut, if any is.
+pub fn Conditions.limit_cm(self, length_cm: LengthCm) -> ClassCm? {
   claim every cm: ScaledCm {
     (@sale_for(length_cm, cm) is not none) == (result is some(limit_cm) and limit_cm <= cm)
   }
 
-  sales.limit_cm(@price_list.classes(length_cm))
+  sales.limit_cm(@price_list.classes(length_cm), length_cm, @hauling())
 }
 
 // The sale of a log of this length, for each scaled diameter.
 pub fn Conditions.sales_by_diameter(self, length_cm: LengthCm) -> List<Sale?> {
   claim result.size == 1001, every cm, sale in result { sale == @sale_for(length_cm, cm) }
 
-  sales.by_diameter(@price_list.classes(length_cm), length_cm)
+  sales.by_diameter(@price_list.classes(length_cm), length_cm, @hauling())
 }
 
 pub data Piece {
@@ -99,7 +100,8 @@ spec fn is_rounded_down(log: Piece, trunk: Trunk, conditions: Conditions) -> Boo
   conditions.taper.reaches(trunk, end_cm, log.thin_end_mm)
     and not conditions.taper.reaches(trunk, end_cm, log.thin_end_mm + 1)
     and log.bow_mm == bow_mm(trunk.bend_mm, log.length_cm)
-    and log.sale == Sale.of(log.class, log.length_cm, sales.scaled_for(usable_mm))
+    and log.sale
+      == Sale.of(log.class, log.length_cm, sales.scaled_for(usable_mm), conditions.hauling())
     and classes.has(log.class)
     and 10 * log.class.diameter_cm <= usable_mm
     and every class in classes {
@@ -107,7 +109,8 @@ spec fn is_rounded_down(log: Piece, trunk: Trunk, conditions: Conditions) -> Boo
     }
 }
 
-// Whether the trunk has room for this log and the saw cut above it, and the mill would buy it.
+// Whether the trunk has room for this log and the saw cut above it, and it reaches a class that
+// pays.
 spec fn would_sell(
   trunk: Trunk,
   start_cm: Int,
@@ -119,12 +122,13 @@ spec fn would_sell(
   end_cm + conditions.kerf_cm <= trunk.height_cm
     and any class in conditions.price_list.classes(length_cm) {
       conditions.taper.reaches(trunk, end_cm, 10 * class.diameter_cm + bow)
+        and sales.pays(class, length_cm, conditions.hauling())
     }
 }
 
 // The rest of the program is proved against this model of `cut`, which is in exact arithmetic.
 
-// The sale of a log, or none if it doesn't fit or is too thin to sell.
+// The sale of a log, or none if it doesn't fit or is under its length's limit.
 pub spec fn sale_at(
   trunk: Trunk,
   start_cm: Int,
@@ -202,14 +206,20 @@ fn log_at(trunk: Trunk, start_cm: Size, length_cm: LengthCm, conditions: Conditi
       and log.length_cm == length_cm
       and start_cm + length_cm + conditions.kerf_cm <= trunk.height_cm
       and is_rounded_down(log, trunk, conditions)
+      and would_sell(trunk, start_cm, length_cm, conditions)
   }
 
   end_cm = start_cm + length_cm
   if end_cm + conditions.kerf_cm > trunk.height_cm { return none }
   thin_end_mm = conditions.taper.diameter_mm(trunk, end_cm)
   bow = bow_mm(trunk.bend_mm, length_cm)
-  class = try prices.class_of(conditions.price_list.classes(length_cm), thin_end_mm - bow)
-  sold = Sale.of(class, length_cm, sales.scaled_cm(thin_end_mm - bow))
+  (classes, hauling) = (conditions.price_list.classes(length_cm), conditions.hauling())
+  class = try prices.class_of(classes, thin_end_mm - bow)
+  diameter_cm = sales.scaled_cm(thin_end_mm - bow)
+  sold = Sale.of(class, length_cm, diameter_cm, hauling)
+
+  // Without hauling every class pays.
+  if hauling > 0 and diameter_cm < try sales.limit_cm(classes, length_cm, hauling) { return none }
   Piece { start_cm, length_cm, thin_end_mm, bow_mm: bow, class, sale: sold }
 }
 
@@ -220,6 +230,7 @@ pub fn cut(trunk: Trunk, pattern: Pattern, conditions: Conditions) -> Cutting {
   // One cut fells the tree, and one more frees each log.
   claim result.saw_cuts_cm == conditions.kerf_cm * (1 + result.logs.size)
   claim every log in result.logs { is_rounded_down(log, trunk, conditions) }
+  claim every log in result.logs { would_sell(trunk, log.start_cm, log.length_cm, conditions) }
 
   claim every i, log in result.logs { pattern.length_cm(i) == log.length_cm }
   claim if pattern.length_cm(result.logs.size) is some(next_cm) {

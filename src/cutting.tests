@@ -53,3 +53,17 @@ test "felling is charged once, even for a tree with no log" {
   expect cutting.value() == -7.50
   expect cut(Trunk { ..tree, height_cm: 131 }, fours, conditions).account() == Account { costs: 40 }
 }
+
+test "cutting stops under the limit, and a log that reaches it is cut even at a loss" {
+  rows = "400,10,5\n400,18,12.90\n400,24,0"
+  cutting = cut(tree, fours, Conditions { ..cone(rows), costs: Costs { hauling: 100 } })
+  expect cutting.logs.map(log => (log.sale.price, log.sale.hauling))
+    == [(0, 25), (12.90, 12.90), (5, 4.80)]
+
+  // The first class doesn't pay here, and none does at a higher rate.
+  dearer = "400,10,3.99\n400,18,12.90\n400,24,0"
+  expect cut(tree, fours, Conditions { ..cone(dearer), costs: Costs { hauling: 100 } }).value()
+    == -25
+  expect cut(tree, fours, Conditions { ..cone(dearer), costs: Costs { hauling: 101 } }).logs
+    .is_empty()
+}

@@ -55,9 +55,10 @@ fn when_to_stop(survey: Survey, chosen: Plan) -> Text {
 
   note.add("Stop before a log whose thin end, without bark or bow, would be under:\n")
   for length_cm in lengths_cm {
-    thinnest = survey.conditions.price_list.classes(length_cm).min_by(class => class.diameter_cm)
-      else panic("a pattern's lengths are in the price list")
-    note.add("  {thinnest.diameter_cm} cm for a log of {length_cm} cm\n")
+    note.add(match survey.conditions.limit_cm(length_cm) {
+      some(limit_cm) => "  {limit_cm} cm for a log of {length_cm} cm\n"
+      none => "  (no log of {length_cm} cm pays, so stop before it)\n"
+    })
   }
 
   note

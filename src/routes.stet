@@ -13,42 +13,65 @@ pub data Step { end_cm: Int, length: Size, from: Size, to: Size, choice: Size }
 
 pub type Routes {
   pub readonly lengths_cm: List<LengthCm>,
-  pub readonly steps: List<Step>,             // from the lowest end to the highest
-  pub readonly choices: List<List<Size>>,     // each fork's steps, in the same order
+  pub readonly steps: List<Step>,  // from the lowest end to the highest
+  pub readonly choices: List<List<Size>>,  // each fork's steps, in the same order
+  pub readonly may_end: List<Bool>,  // by fork, whether cutting may end there though it could go on
   pub readonly by_pattern: List<List<Size>>,  // each pattern's steps, from the stump up
 }
 
 // A log in a tree of patterns, where those that begin alike share their first logs. Its children
 // are a linked list, in rising order of length. The root is branch 0, so 0 also ends a list.
-data Branch { end_cm: Int, length_cm: Int, child: Size = 0, sibling: Size = 0 }
+data Branch {
+  end_cm: Int,
+  length_cm: Int,
+  child: Size = 0,
+  sibling: Size = 0,
+  may_end: Bool = false,
+}
+
+// Branches that have the same number leave the same choices, of which one may be to end.
+fn Branch.outlook(self, twins: [Size]) -> Size { 2 * twins[@child] + Int(@may_end) }
 
 // Leaves out the logs that end above the tallest tree. Forks are numbered in the order that the
 // steps first reach them.
 pub fn Routes.new(patterns: [Pattern], conditions: Conditions, tallest_cm: Int) -> Routes {
   var branches: List<Branch> = [Branch { end_cm: conditions.stump_cm, length_cm: 0 }]
   paths = patterns.map(pattern => add_path(edit branches, pattern, conditions.kerf_cm, tallest_cm))
+
+  // If no log can lose money, ending early never earns more. Allowing it lets more forks merge.
+  if conditions.hauling() == 0 {
+    for edit branch in branches { branch.may_end = true }
+  }
+
   twins = find_twins(branches)
 
-  // Of the lists of children that are alike, only one becomes a fork.
-  var kept = List<(Size, Size)>(), is_seen = List.filled(branches.size, false)
+  // Of the branches whose outlooks are alike, only one becomes a fork.
+  var kept = List<(Size, Size)>(), is_seen = List.filled(2 * branches.size, false)
   for parent in branches {
-    list = twins[parent.child]
-    if is_seen[list] { continue }
-    is_seen[list] = true
+    outlook = parent.outlook(twins)
+    if is_seen[outlook] { continue }
+    is_seen[outlook] = true
     var child = parent.child
     while child != 0 {
-      kept.push((list, child))
+      kept.push((outlook, child))
       child = branches[child].sibling
     }
   }
 
   kept.sort_by_int(pair => branches[pair.1].end_cm)
-  var routes = Routes { lengths_cm: [], steps: [], choices: [[]], by_pattern: [] }
-  var fork_by_list = Map.of_pairs([(twins[branches[0].child], stump)])
-  for (list, child) in kept {
+  var routes = Routes {
+    lengths_cm: [],
+    steps: [],
+    choices: [[]],
+    may_end: [branches[0].may_end],
+    by_pattern: [],
+  }
+
+  var fork_by_outlook = Map.of_pairs([(branches[0].outlook(twins), stump)])
+  for (outlook, child) in kept {
     branch = branches[child]
-    to = fork_by_list.get_or_insert(twins[branch.child], routes.choices.size)
-    routes.add_step(branch, from: fork_by_list[list], to)
+    to = fork_by_outlook.get_or_insert(branch.outlook(twins), routes.choices.size)
+    routes.add_step(branch, from: fork_by_outlook[outlook], to)
   }
 
   routes.by_pattern = paths.map(path => routes.steps_ending_at(path))
@@ -82,11 +105,12 @@ fn add_path(
     parent = at
   }
 
+  branches[parent].may_end = true
   ends_cm
 }
 
 // Numbers the lists that start at each branch, so that lists have the same number if they allow the
-// same logs all the way up. The empty list is 0.
+// same logs and endings all the way up. The empty list is 0.
 fn find_twins(branches: [Branch]) -> List<Size> {
   var twins = List<Size>.filled(branches.size, 0), numbers = Map<(Int, Int, Size, Size), Size>()
 
@@ -95,7 +119,7 @@ fn find_twins(branches: [Branch]) -> List<Size> {
   order.sort_by_int(at => -branches[at].end_cm)
   for at in order {
     branch = branches[at]
-    key = (branch.end_cm, branch.length_cm, twins[branch.child], twins[branch.sibling])
+    key = (branch.end_cm, branch.length_cm, branch.outlook(twins), twins[branch.sibling])
     twins[at] = numbers.get_or_insert(key, numbers.size + 1)
   }
 
@@ -108,6 +132,7 @@ fn Routes.add_step(edit self, branch: Branch, from: Size, to: Size) {
   length = @lengths_cm.find(length_cm) else panic("it was just added")
   choice = @choices[from].size
   @choices.grow_to(to + 1, [])
+  @may_end.grow_to(to + 1, branch.may_end)
   @choices[from].push(@steps.size)
   @steps.push(Step { end_cm: branch.end_cm, length, from, to, choice })
 }

@@ -25,19 +25,33 @@ test "patterns that meet again share the logs above" {
   expect routes.by_pattern[0][2..] == routes.by_pattern[1][2..]
 }
 
+// The lengths along every path from this fork that may end where it does.
+fn Routes.endings(self, fork: Size) -> List<List<Int>> {
+  further = @choices[fork].flat_map(step => {
+    @endings(@steps[step].to).map(rest => [@length_cm(step)] + rest)
+  })
+
+  if @may_end[fork] { [List<Int>()].list() + further } else { further }
+}
+
 test "a log needs room for the saw cut above it" {
   expect routes_of("400", 422).by_pattern[0].size == 1
   expect routes_of("400", 421).by_pattern[0].is_empty()
 }
 
-test "the paths are the patterns, and nothing else" (tallest: u8, kerf_cm: cutting.KerfCm) {
+test "the paths are the patterns, and nothing else" (
+  tallest: u8,
+  kerf_cm: cutting.KerfCm,
+  is_hauled: Bool,
+) {
   tallest_cm = 10 * Int(tallest)
   listed = List.filled_by(1 + Sim.below(12), _ => Pattern {
     lengths_cm: List<LengthCm>.filled_by(1 + Sim.below(4), _ => sim.one_of([200, 300, 400])),
     repeats_last: Sim.below(2) == 0,
   })
 
-  routes = Routes.new(listed, Conditions { ..cone, kerf_cm }, tallest_cm)
+  costs = cutting.Costs { hauling: if is_hauled { 1 } else { 0 } }
+  routes = Routes.new(listed, Conditions { ..cone, kerf_cm, costs }, tallest_cm)
   cut = routes.by_pattern.map(route => route.map(step => routes.length_cm(step)))
   for i, pattern in listed {
     var end_cm = 20
@@ -53,6 +67,7 @@ test "the paths are the patterns, and nothing else" (tallest: u8, kerf_cm: cutti
   }
 
   expect routes.paths(stump).all(path => cut.has(path))
+  if is_hauled { expect Set.of(routes.endings(stump)) == Set.of(cut) }
   expect routes.steps.is_sorted_by(step => step.end_cm)
   for i, step in routes.steps { expect routes.choices[step.from][step.choice] == i }
 }

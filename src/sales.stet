@@ -1,5 +1,5 @@
-// A log's volume, and what it fetches.
-import ./prices { LengthCm, Money, Price, PriceClass, class_for, max_price }
+// A log's volume, what it fetches, what it costs to haul, and whether it's worth cutting.
+import ./prices { ClassCm, LengthCm, Money, Price, PriceClass, class_for, max_price }
 import ./trees { max_diameter_cm, max_height_cm }
 
 // In cubic meters, so its units are liters.
@@ -27,11 +27,19 @@ pub data Sale {
   class_cm: AnyCm = 0,
   volume: LogVolume = 0,
   price: LogMoney = 0,
+  hauling: LogMoney = 0,
 }
 
-pub fn Sale.of(class: PriceClass, length_cm: LengthCm, diameter_cm: ScaledCm) -> Sale {
+// `hauling` is the charge for a cubic meter, here and below.
+pub fn Sale.of(
+  class: PriceClass,
+  length_cm: LengthCm,
+  diameter_cm: ScaledCm,
+  hauling: Price,
+) -> Sale {
   claim result.length_cm == length_cm and result.class_cm == class.diameter_cm
   claim is_thousandth(result.volume.units, diameter_cm * diameter_cm * length_cm)
+  claim is_thousandth(result.hauling.units, hauling.units * result.volume.units)
   claim if class.is_per_m3 {
     is_thousandth(result.price.units, class.price.units * result.volume.units)
   } else {
@@ -40,7 +48,7 @@ pub fn Sale.of(class: PriceClass, length_cm: LengthCm, diameter_cm: ScaledCm) ->
 
   volume = Volume.units(diameter_cm * diameter_cm * length_cm / 1000)
   price: LogMoney = if class.is_per_m3 { at_rate(class.price, volume) } else { class.price }
-  Sale { length_cm, class_cm: class.diameter_cm, volume, price }
+  Sale { length_cm, class_cm: class.diameter_cm, volume, price, hauling: at_rate(hauling, volume) }
 }
 
 fn at_rate(rate: Price, volume: LogVolume) -> LogMoney {
@@ -48,32 +56,68 @@ fn at_rate(rate: Price, volume: LogVolume) -> LogMoney {
 }
 
 // A run is refused if it would cut such a log.
-pub fn Sale.is_too_dear(self) -> Bool { @price > max_price }
+pub fn Sale.is_too_dear(self) -> Bool { max(@price, @hauling) > max_price }
 
 // Whether it's a thousandth of the whole, rounded down.
 spec fn is_thousandth(part: Int, whole: Int) -> Bool { 1000 * part <= whole < 1000 * (part + 1) }
 
-// The sale of a log, or none if it isn't to be cut.
-pub spec fn sale_for(classes: [PriceClass], length_cm: LengthCm, diameter_cm: ScaledCm) -> Sale? {
-  class = class_for(classes, diameter_cm) else return none
-  Sale.of(class, length_cm, diameter_cm)
+// Whether a log of just the class's diameter fetches at least its hauling.
+pub fn pays(class: PriceClass, length_cm: LengthCm, hauling: Price) -> Bool {
+  thinnest = Sale.of(class, length_cm, class.diameter_cm, hauling)
+  thinnest.price >= thinnest.hauling
 }
 
-// The thinnest scaled diameter at which a log is cut, or none if there's no such diameter.
-pub fn limit_cm(classes: [PriceClass]) -> Int? {
-  classes.min_by(class => class.diameter_cm)?.diameter_cm
+// The sale of a log, or none if it isn't to be cut. Its own class needn't pay, if a thinner one
+// does.
+pub spec fn sale_for(
+  classes: [PriceClass],
+  length_cm: LengthCm,
+  diameter_cm: ScaledCm,
+  hauling: Price,
+) -> Sale? {
+  if not is_cut(classes, length_cm, diameter_cm, hauling) { return none }
+  class = class_for(classes, diameter_cm) else return none
+  Sale.of(class, length_cm, diameter_cm, hauling)
+}
+
+pub spec fn is_cut(
+  classes: [PriceClass],
+  length_cm: LengthCm,
+  diameter_cm: Int,
+  hauling: Price,
+) -> Bool {
+  any class in classes {
+    class.diameter_cm <= diameter_cm and pays(class, length_cm, hauling)
+  }
+}
+
+// The thinnest class that pays, if any does.
+pub fn limit_cm(classes: [PriceClass], length_cm: LengthCm, hauling: Price) -> ClassCm? {
+  claim every cm: Int {
+    is_cut(classes, length_cm, cm, hauling) == (result is some(limit) and limit <= cm)
+  }
+
+  var thinnest: ClassCm? = none
+  for class in classes {
+    if thinnest is some(cm) and cm <= class.diameter_cm { continue }
+    if pays(class, length_cm, hauling) { thinnest = class.diameter_cm }
+  }
+
+  thinnest
 }
 
 // The sale of a log of each scaled diameter.
-pub fn by_diameter(classes: [PriceClass], length_cm: LengthCm) -> List<Sale?> {
+pub fn by_diameter(classes: [PriceClass], length_cm: LengthCm, hauling: Price) -> List<Sale?> {
   claim result.size == max_diameter_cm + 1
-  claim every cm, sale in result { sale == sale_for(classes, length_cm, cm) }
+  claim every cm, sale in result { sale == sale_for(classes, length_cm, cm, hauling) }
 
+  limit = limit_cm(classes, length_cm, hauling)
   thickest_cm = classes.max_by(class => class.diameter_cm)?.diameter_cm else 0
   highest = prices.class_of(classes, 10 * thickest_cm)
   List.filled_by(max_diameter_cm + 1, cm => {
+    if cm < try limit { return none }
     proof if cm >= thickest_cm { prices.same_above_the_highest(classes, thickest_cm, cm) }
     class = try if cm < thickest_cm { prices.class_of(classes, 10 * cm) } else { highest }
-    some(Sale.of(class, length_cm, cm))
+    some(Sale.of(class, length_cm, cm, hauling))
   })
 }

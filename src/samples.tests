@@ -51,7 +51,10 @@ pub fn any_prices(most_units: Int) -> PriceList {
 // Often none, and otherwise up to this many hundredths.
 pub fn any_costs(most_units: Int) -> Costs? {
   if Sim.below(4) == 0 { return none }
-  Costs { felling: Money.units(Sim.below(most_units + 1) / 5) }
+  Costs {
+    felling: Money.units(Sim.below(most_units + 1) / 5),
+    hauling: Money.units(Sim.below(most_units + 1)),
+  }
 }
 
 pub fn any_pattern() -> Pattern {

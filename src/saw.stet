@@ -29,6 +29,9 @@ const spare = Position { number: 0, start_cm: 0, length_cm: 0 }
 // No tree has room for a log that ends here.
 const past_the_pattern: i32 = 1 << 20
 
+// The limit for a length that doesn't pay. No reading is this thick.
+const out_of_reach_mm: i32 = 1 << 20
+
 // A length and a scaled diameter make a grade. A length's grades begin at `first`, with 0 cm.
 data Grading { thinnest_mm: i32 = 0, first: i32 = 0 }
 
@@ -192,10 +195,15 @@ fn grade(positions: [Position], conditions: Conditions) -> (List<Sale>, List<Gra
 fn add_grades(length_cm: LengthCm, conditions: Conditions, edit grades: List<Sale>) -> Grading {
   claim (old grades).is_prefix_of(grades), is_grading(result, grades, length_cm, conditions)
 
-  limit_cm = conditions.limit_cm(length_cm) else panic("a pattern's lengths are in the price list")
   first = grades.size
   grades.append(conditions.sales_by_diameter(length_cm).map(sold => sold else Sale {}))
-  Grading { thinnest_mm: i32(10 * limit_cm), first: i32(first) }
+  thinnest_mm = if conditions.limit_cm(length_cm) is some(cm) {
+    i32(10 * cm)
+  } else {
+    out_of_reach_mm
+  }
+
+  Grading { thinnest_mm, first: i32(first) }
 }
 
 // A log from each lane's tree. Where a tree has no more, the grade is 0.

@@ -1,7 +1,7 @@
 import sim
 import ./plan { SizeClass }
 import ./prices { Money }
-import ./samples { any_pattern, ordinary_trunk, price_list, tapers }
+import ./samples { any_costs, any_pattern, any_prices, ordinary_trunk, price_list, tapers }
 import ./trees { Trunk }
 
 // Rule i is for trees from 3i cm, and has pattern i.
@@ -48,7 +48,15 @@ test "the lanes cut the logs that exact arithmetic does" (
   stump_cm: cutting.StumpCm,
   kerf_cm: cutting.KerfCm,
 ) {
-  conditions = Conditions { taper: sim.one_of(tapers), price_list, stump_cm, kerf_cm }
+  (listed_prices, costs) = (sim.one_of([price_list, any_prices(2_000_000)]), any_costs(2_000_000))
+  conditions = Conditions {
+    taper: sim.one_of(tapers),
+    price_list: listed_prices,
+    stump_cm,
+    kerf_cm,
+    costs,
+  }
+
   trunks = List.filled_by(20, _ => ordinary_trunk()) + copy odd_trunks[..]
   tallest_cm = trunks.map(trunk => trunk.height_cm).max() else 131
   rules = sim.one_of([1, 9, 16, 17, 22])

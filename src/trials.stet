@@ -8,6 +8,8 @@
 // one below them wouldn't. Each of those is charged to the last such log below it. That depends
 // only on the steps between the two, so all the patterns that have those steps share the one
 // account.
+//
+// A log's price here is what it fetches less its hauling, so it may be negative.
 part thin_ends, dear_logs, proofs/trials
 
 import masks
@@ -34,12 +36,14 @@ inline fn lanes_where(is_set: fn(Int) -> Bool) -> Lanes {
   i128(masks.bitmask_x64(k => is_set(k))) | (i128(masks.bitmask_x32(k => is_set(64 + k))) << 64)
 }
 
-// Stands for the price of a log that can't be cut and sold. It stays negative when a tree's value
-// is added to it.
+// Stands for the price of a log that can't be cut and sold.
 const unsold = i32.min_value()
 
 // A thin end this thick is in the highest class even after the greatest bow is taken off.
 const ample_mm = 1 << 20
+
+// The limit for a length that doesn't pay.
+const out_of_reach_mm = 10 << 40
 
 // One shuffle can look up a price for each lane among this many.
 const window_cm = 16
@@ -87,25 +91,33 @@ type Length {
   is_too_dear: List<Bool>,  // by scaled diameter
   dear_from_cm: Size,       // no thinner log is
 }
-  claim 10 <= @thinnest_mm <= 10 * max_diameter_cm, @thinnest_mm % 10 == 0
-  claim every i, price in @prices {
-    if 10 * (i + least_cm) < @thinnest_mm { price == unsold } else { price >= 0 }
-  }
+  claim 10 <= @thinnest_mm <= 10 * max_diameter_cm or @thinnest_mm == out_of_reach_mm
+  claim @thinnest_mm % 10 == 0
+  claim every i, price in @prices { (price == unsold) == (10 * (i + least_cm) < @thinnest_mm) }
 
 fn Length.new(cm: LengthCm, conditions: Conditions) -> Length {
   claim result.cm == cm and result.is_for(conditions)
 
-  limit_cm = conditions.limit_cm(cm) else panic("a pattern's lengths are in the price list")
+  thinnest_mm = if conditions.limit_cm(cm) is some(limit_cm) {
+    10 * limit_cm
+  } else {
+    out_of_reach_mm
+  }
+
   by_diameter = conditions.sales_by_diameter(cm)
   var table = [unsold; table_size]
   for diameter_cm, found in by_diameter {
     sold = found else continue
-    table[diameter_cm - least_cm] = if sold.is_too_dear() { 0 } else { i32(sold.price.units) }
+    table[diameter_cm - least_cm] = if sold.is_too_dear() {
+      0
+    } else {
+      i32((sold.price - sold.hauling).units)
+    }
   }
 
   is_too_dear = by_diameter.map(found => found is some(sold) and sold.is_too_dear())
   dear_from_cm = is_too_dear.find(true) else is_too_dear.size
-  Length { cm, thinnest_mm: 10 * limit_cm, prices: table, is_too_dear, dear_from_cm }
+  Length { cm, thinnest_mm, prices: table, is_too_dear, dear_from_cm }
 }
 
 // The price of a log whose thin end is this thick once its bow is taken off.
@@ -117,7 +129,10 @@ fn Length.highest_within(self, reach_cm: ScaledCm) -> HighestPrice {
   claim @is_within(reach_cm, result)
 
   var highest: i32 = 1
-  for price in @prices[..reach_cm + 1 - least_cm] { highest = max(highest, price) }
+  for price in @prices[..reach_cm + 1 - least_cm] {
+    highest = max(highest, if price == unsold { 0 } else { max(price, -price) })
+  }
+
   Int(highest)
 }
 
@@ -178,10 +193,10 @@ pub type Trials {
 // What keeps the sums from wrapping, so long as no log's scaled diameter is over `reach_cm`.
 data Bounds {
   reach_cm: ScaledCm,
-  highest: HighestPrice,
-  ceilings: List<Int>,  // by fork, the most that a tree could earn from there up
-  is_cheap: Bool,       // whether 32 bits hold the value of any tree, and of a log from each vector
-  rows_per_sum: Size,   // how many rows a lane can add up, at a log from each vector
+  highest: HighestPrice,  // the most that a log could earn or lose
+  ceilings: List<Int>,  // by fork, the same for a tree from there up
+  is_cheap: Bool,  // whether 32 bits hold the value of any tree, and of a log from each vector
+  rows_per_sum: Size,  // how many rows a lane can add up, at a log from each vector
 }
 
 // What some trees would earn after costs by each pattern, and if each were cut by its own best one.
@@ -261,15 +276,17 @@ spec fn are_swellings(swellings: [Swelling], taper: Taper, tallest_cm: Int) -> B
 // A lane for the value of a few logs. It has no guards, since each sum is proved not to wrap.
 trait Purse: Plain + Ordered {
   most() -> Int
+
   of_price(price: i32) -> Self
+    claim result.units() == price
 
   plus(self, other: Self) -> Self
     proved require -Self.most() - 1 <= @units() + other.units() <= Self.most()
     claim result.units() == @units() + other.units()
 
-  minus(self, other: Self) -> Self
-    proved require -Self.most() - 1 <= @units() - other.units() <= Self.most()
-    claim result.units() == @units() - other.units()
+  of_units(units: Int) -> Self
+    proved require -Self.most() <= units <= Self.most()
+    claim result.units() == units
 
   units(self) -> Int
 }
@@ -278,19 +295,15 @@ i32 is Purse {
   inline fn most() -> Int { Int(i32.max_value()) }
   inline fn of_price(price: i32) -> i32 { price }
   inline fn plus(self, other: i32) -> i32 { self +% other }
-  inline fn minus(self, other: i32) -> i32 { self -% other }
+  inline fn of_units(units: Int) -> i32 { i32(units) }
   inline fn units(self) -> Int { Int(self) }
 }
 
 Int is Purse {
   inline fn most() -> Int { Int.max_value() }
-
-  inline fn of_price(price: i32) -> Int {
-    if price < 0 { Int.min_value() } else { Int(price) }
-  }
-
+  inline fn of_price(price: i32) -> Int { Int(price) }
   inline fn plus(self, other: Int) -> Int { self +% other }
-  inline fn minus(self, other: Int) -> Int { self -% other }
+  inline fn of_units(units: Int) -> Int { units }
   inline fn units(self) -> Int { self }
 }
 
@@ -326,6 +339,7 @@ type Tally<P> {
   thin_ends: List<Spread>,  // by level, as far up as any log could sell
   live_levels: Size = 0,
   best: List<[P; lanes]>,  // from each fork
+  sellers: List<Lanes>,    // by fork, the trees that could sell a log from there
   missed: List<Size>,      // steps that some tree can't sell, though it could sell one that follows
 }
 
@@ -386,6 +400,7 @@ fn Trials.run_in<P: Purse>(self, bounds: Bounds, diameter_cm: Size, batches: [Ba
     bows: List.filled(@lengths.size, Spread {}),
     thin_ends: List.filled(@levels.size, Spread {}),
     best: List.filled(@choices.size, [nothing; lanes]),
+    sellers: List.filled(@choices.size, no_lanes),
     missed: List.filled(steps.size, 0),
   }
 
@@ -503,14 +518,16 @@ simd fn Trials.price_steps<P: Purse>(
   proved require bounds.hold(tally.best), are_at_most(tally.sums, so_far)
   claim bounds.hold(tally.best), are_at_most(tally.sums, next)
 
-  nothing = P.of_price(0)
   (live_levels, filled) = (tally.live_levels, tally.filled)
 
   var missed: Size = 0
 
   // A step leads to a later fork, or to the one with no choices, whose values are always 0.
   for fork in reverse 0..@levels[live_levels - 1].forks {
-    var best = [nothing; lanes]
+    // A tree can't avoid a loss by stopping, unless some pattern would stop it here.
+    may_stop = @routes.may_end[fork] or @choices[fork][@choices[fork].size - 1].level >= live_levels
+    var best = [P.of_units(if may_stop { 0 } else { -bounds.ceilings[fork] }); lanes]
+    var sellers = no_lanes
     for i, choice in @choices[fork] {
       invariant bounds.hold(tally.best), @are_summed(tally.sums, fork, i, so_far, next)
       invariant is_within(best, bounds.ceilings[fork])
@@ -518,38 +535,35 @@ simd fn Trials.price_steps<P: Purse>(
       if choice.level >= live_levels { break }
       (length, thin, bow) =
         (@lengths[choice.length], tally.thin_ends[choice.level], tally.bows[choice.length])
-      var prices = length.prices_in<P>(thin, bow)
-      above = tally.best[choice.to]
+      found = length.price_row(thin, bow)
+      var prices = in_purses<P>(found), above = tally.best[choice.to], sold = all_lanes
+      if Int(thin.least) - bow.most < length.thinnest_mm {
+        sold = lanes_where(k => found[k] != unsold)
+        (prices, above) = (only_sold(prices, found), only_sold(above, found))
+      }
+
       best =
         better(best, prices, above, proof_only(bounds.highest), proof_only(bounds.ceilings[fork]))
-
-      var is_missing_any = false
-      if Int(thin.least) - bow.most < length.thinnest_mm {
-        is_missing_any = is_missing(prices, above)
-        prices = only_sold(prices, proof_only(bounds.highest))
-      }
+      sellers |= sold
 
       if filled < lanes { prices = only_first(filled, prices) }
       tally.sums[choice.step] =
         with_row(tally.sums[choice.step], prices, so_far, proof_only(bounds.highest))
       tally.missed[missed] = choice.step
-      missed += Int(is_missing_any)
+      missed += Int(tally.sellers[choice.to] & ~sold != no_lanes)
     }
 
     for k in 0..lanes { tally.best[fork][k] = best[k] }
+    tally.sellers[fork] = sellers
   }
 
   tally.best_of_each += total(only_first(filled, tally.best[stump])) << tally.doublings
   missed
 }
 
-inline fn Length.prices_in<P: Purse>(self, thin: Spread, bow: Spread) -> [P; lanes] {
-  claim every k in 0..lanes { result[k].units() <= @price(thin.mm[k] - bow.mm[k]) }
-  claim if thin.least - bow.most >= @thinnest_mm {
-    every k in 0..lanes { result[k].units() >= 0 }
-  }
+inline fn in_purses<P: Purse>(found: Row) -> [P; lanes] {
+  claim every k in 0..lanes { result[k].units() == found[k] }
 
-  found = @price_row(thin, bow)
   var prices = [P.of_price(0); lanes]
   for k in 0..lanes { prices[k] = P.of_price(found[k]) }
   prices
@@ -564,7 +578,7 @@ inline fn better<P: Purse>(
   ceiling: ProofOnly<Int>,
 ) -> [P; lanes] {
   proved require ceiling <= P.most(), is_within(best, ceiling), is_within(above, ceiling - highest)
-  proved require every k in 0..lanes { prices[k].units() <= highest }
+  proved require is_within(prices, highest)
   claim is_within(result, ceiling)
 
   var found = best
@@ -573,34 +587,18 @@ inline fn better<P: Purse>(
   found
 }
 
-// Whether some tree's log doesn't sell, though one above it would.
-inline fn is_missing<P: Purse>(prices: [P; lanes], above: [P; lanes]) -> Bool {
-  proved require is_within(above, P.most())
-
-  nothing = P.of_price(0)
-  var worst = [nothing; lanes]
-  for k in 0..lanes { worst[k] = max(prices[k], nothing.minus(above[k])) }
-  any_lane(k => worst[k], least => least < nothing)
-}
-
-// Folds the lanes down to one vector by their least values, and tests those.
-inline fn any_lane<T: Ordered + Plain>(value: fn(Int) -> T, test: fn(T) -> Bool) -> Bool {
-  var least = [value(0); 16]
-  for k in 0..16 { least[k] = value(k) }
-  for part in 1..vectors {
-    for k in 0..16 { least[k] = min(least[k], value(16 * part + k)) }
+// Puts 0 in the lanes whose logs don't sell.
+inline fn only_sold<P: Purse>(values: [P; lanes], prices: Row) -> [P; lanes] {
+  claim every k in 0..lanes {
+    result[k].units() == if prices[k] == unsold { 0 } else { values[k].units() }
   }
 
-  masks.bitmask_x16(k => test(least[k])) != 0
-}
+  var row = values
+  for k in 0..lanes {
+    row[k] = if prices[k] == unsold { P.of_price(0) } else { row[k] }
+  }
 
-inline fn only_sold<P: Purse>(prices: [P; lanes], highest: ProofOnly<Int>) -> [P; lanes] {
-  proved require highest >= 0, every k in 0..lanes { prices[k].units() <= highest }
-  claim is_within(result, highest)
-
-  var sold = prices
-  for k in 0..lanes { sold[k] = max(prices[k], P.of_price(0)) }
-  sold
+  row
 }
 
 inline fn with_row<P: Purse>(
@@ -652,11 +650,7 @@ simd fn Trials.charge_unsold<P: Purse>(self, step: Size, edit tally: Tally<P>) {
 
   choice = @choices[@routes.steps[step].from][@routes.steps[step].choice]
   prices = @prices_of(choice, tally)
-  var losers: Row = [0; lanes]
-  for k in 0..lanes {
-    losers[k] = if i32(k) < tally.filled { prices[k] >> 31 } else { 0 }
-  }
-
+  losers = lanes_where(k => prices[k] == unsold) & ((1 << tally.filled) - 1)
   @charge(choice.step, choice.to, losers, edit tally)
 }
 
@@ -665,7 +659,7 @@ simd fn Trials.charge<P: Purse>(
   self,
   account: Size,
   fork: Size,
-  losers: Row,
+  losers: Lanes,
   edit tally: Tally<P>,
 ) {
   claim tally.best == (old tally).best and tally.sums == (old tally).sums
@@ -678,20 +672,24 @@ simd fn Trials.charge<P: Purse>(
   for i, choice in @choices[fork] {
     if choice.level >= tally.live_levels { break }
     prices = @prices_of(choice, tally)
-    var sellers: Row = [0; lanes], lost: Row = [0; lanes]
-    for k in 0..lanes { sellers[k] = losers[k] & ~(prices[k] >> 31) }
-    if not any_lane(k => sellers[k], least => least < 0) { continue }
-    for k in 0..lanes { lost[k] = prices[k] & sellers[k] }
+    sellers = losers & lanes_where(k => prices[k] != unsold)
+    if sellers == no_lanes { continue }
     next = tally.losses[account].further + i
-    tally.losses[next].units += total(lost) << tally.doublings
+    tally.losses[next].units += total(only_in(sellers, prices)) << tally.doublings
 
-    above = tally.best[choice.to]
-    for k in 0..lanes {
-      sellers[k] = if above[k] == P.of_price(0) { 0 } else { sellers[k] }
-    }
+    going_on = sellers & tally.sellers[choice.to]
+    if going_on != no_lanes { @charge(next, choice.to, going_on, edit tally) }
+  }
+}
 
-    if any_lane(k => sellers[k], least => least < 0) {
-      @charge(next, choice.to, sellers, edit tally)
+inline fn only_in(chosen: Lanes, prices: Row) -> Row {
+  var row = prices
+  for part in 0..lanes / 32 {
+    bits = u32.wrap(chosen >> (32 * part))
+    for k in 0..32 {
+      row[32 * part + k] = if (bits >> k) & 1 == 1 { row[32 * part + k] } else { 0 }
     }
   }
+
+  row
 }

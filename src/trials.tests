@@ -1,7 +1,10 @@
 import sim
 import ./trees { max_height_cm }
+import ./patterns
 import ./prices { PriceList }
-import ./samples { any_pattern, any_prices, fine_prices, ordinary_trunk, price_list, tapers }
+import ./samples {
+  any_costs, any_pattern, any_prices, fine_prices, ordinary_trunk, price_list, tapers,
+}
 
 // The plain version cuts each tree by each pattern, in exact arithmetic.
 fn plain_run(trunks: [Trunk], patterns: [Pattern], conditions: Conditions) -> Earnings {
@@ -24,7 +27,8 @@ fn expect_same(trunks: [Trunk], patterns: [Pattern], conditions: Conditions) {
   bench = Trials.new(patterns, conditions, heights.min() else 131, heights.max() else 131)
   for diameter_cm, class in trunks.group_by(trunk => trunk.diameter_mm / 10) {
     too_dear = class.filter(trunk => patterns.any(pattern => {
-      cutting.cut(trunk, pattern, conditions).logs.any(log => log.sale.price > 20_000_000)
+      cutting.cut(trunk, pattern, conditions).logs
+        .any(log => max(log.sale.price, log.sale.hauling) > 20_000_000)
     }))
 
     earnings = bench.run(diameter_cm, [Batch { stems: stems_of(class) }]) catch refusal {
@@ -36,16 +40,19 @@ fn expect_same(trunks: [Trunk], patterns: [Pattern], conditions: Conditions) {
   }
 }
 
-test "the lanes agree on rates, and refuse just the logs that are too dear" (is_dear: Bool) {
+test "the lanes agree on rates and costs, and refuse just the logs that are too dear" (
+  is_dear: Bool,
+) {
   trunks = List.filled_by(8, _ => ordinary_trunk())
     + List.filled_by(8, _ => Trunk { ..ordinary_trunk(), diameter_mm: 640 + Sim.below(10) })
   patterns = List.filled_by(1 + Sim.below(5), _ => any_pattern())
-  listed = any_prices(if is_dear { 2_000_000_000 } else { 2_000_000 })
+  most_units = if is_dear { 2_000_000_000 } else { 2_000_000 }
   expect_same(trunks, patterns, Conditions {
     taper: sim.one_of(tapers),
-    price_list: listed,
+    price_list: any_prices(most_units),
     stump_cm: 20,
     kerf_cm: 1,
+    costs: any_costs(most_units),
   })
 }
 
@@ -131,7 +138,15 @@ test "the lanes agree on full rows of similar trees, which may stand for several
 
   patterns = List.filled_by(1 + Sim.below(5), _ => any_pattern())
   listed = sim.one_of([price_list, choosy])
-  conditions = Conditions { taper: sim.one_of(tapers), price_list: listed, stump_cm: 20, kerf_cm }
+  costs = any_costs(150_000)
+  conditions = Conditions {
+    taper: sim.one_of(tapers),
+    price_list: listed,
+    stump_cm: 20,
+    kerf_cm,
+    costs,
+  }
+
   batch = Batch { stems: stems_of(trunks), doublings: doublings % 20 }
   once = plain_run(trunks, patterns, conditions)
   expect Trials.new(patterns, conditions, 500, 4000).run(diameter_cm, [batch]) == Earnings {
@@ -199,5 +214,36 @@ test "the logs above one that doesn't sell are never counted, whichever patterns
     price_list: choosy,
     stump_cm: 20,
     kerf_cm,
+    costs: any_costs(200_000),
   })
+}
+
+test "a tree's best pattern may lose money, unless one that's listed stops in time" {
+  // This cone's logs of 400 cm earn 25.00, -12.90 and 0.20 after hauling, and it has none of 601.
+  listed = PriceList.parse("length_cm,diameter_cm,price\n400,10,5\n400,18,0\n400,24,50\n601,90,999")
+  costs = cutting.Costs { hauling: 100 }
+  conditions = Conditions { taper: tapers[0], price_list: listed, stump_cm: 20, kerf_cm: 1, costs }
+  (text, best) = each<(Str, Money)>(
+    ("400 400", 12.10),
+    ("400 400\n400 ...", 12.30),
+    ("400 ...\n400", 25),
+    ("400 ...\n400 601 400", 25),
+  )
+  bench = Trials.new(patterns.parse(text, listed), conditions, 1930, 1930)
+  expect bench.run(30, [Batch { stems: [stem(300, 1930, 0)] }]).best_of_each == best
+}
+
+test "sums of the greatest losses are emptied in time too" {
+  // Each tree has one log, of a cubic meter.
+  listed = PriceList.parse("length_cm,diameter_cm,price\n400,1,0")
+  costs = cutting.Costs {
+    hauling: each<prices.Price>(1_789_569.70, 3_579_139.41, 3_579_139.42, 20_000_000),
+  }
+
+  conditions = Conditions { taper: tapers[0], price_list: listed, stump_cm: 20, kerf_cm: 1, costs }
+  bench = Trials.new([Pattern { lengths_cm: [400] }], conditions, 1930, 1930)
+  count = 5 * lanes + 1
+  total = costs.hauling * -count
+  expect bench.run_within(50, 60, [Batch { stems: List.filled(count, stem(600, 1930, 0)) }])
+    == Earnings { by_pattern: [total], best_of_each: total }
 }

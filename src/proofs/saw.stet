@@ -50,7 +50,7 @@ spec fn is_grading(
   50 <= length_cm <= 12_000
     and 0 <= grading.first < grades.size - max_diameter_cm
     and grading.thinnest_mm > 0
-    and (every usable_mm: i32 {
+    and (every usable_mm in Int(i32.min_value())..out_of_reach_mm {
       (conditions.sale_for(length_cm, sales.scaled_for(usable_mm)) is not none)
         == (grading.thinnest_mm <= usable_mm)
     })

@@ -3,7 +3,7 @@ part of trials
 
 spec fn price_of(found: Sale?) -> Int {
   sold = found else return unsold
-  if sold.is_too_dear() { 0 } else { sold.price.units }
+  if sold.is_too_dear() { 0 } else { sold.price.units - sold.hauling.units }
 }
 
 spec fn Length.is_for(self, conditions: Conditions) -> Bool {
@@ -246,7 +246,7 @@ proof fn prices_exactly(
 }
 
 spec fn is_within<P: Purse>(values: [P], most: Int) -> Bool {
-  every value in values { 0 <= value.units() <= most }
+  every value in values { -most <= value.units() <= most }
 }
 
 spec fn are_at_most<P: Purse>(sums: [[P; 16]], most: Int) -> Bool {
@@ -254,7 +254,9 @@ spec fn are_at_most<P: Purse>(sums: [[P; 16]], most: Int) -> Bool {
 }
 
 spec fn Length.is_within(self, reach_cm: Int, highest: Int) -> Bool {
-  every i, price in @prices { i + least_cm > reach_cm or price <= highest }
+  every i, price in @prices {
+    i + least_cm > reach_cm or price == unsold or -highest <= price <= highest
+  }
 }
 
 spec fn are_within_reach(thin_ends: [Spread], bows: [Spread], reach_cm: Int) -> Bool {
