@@ -3,13 +3,13 @@ import cli
 import io
 import system
 import ./appraisal { Survey }
-import ./cutting { Conditions, KerfCm, StumpCm }
+import ./cutting { Conditions, Costs, KerfCm, StumpCm }
 import ./doubts
 import ./input { Mistake }
 import ./listing { Listing }
 import ./patterns
 import ./plan { RuleLimit }
-import ./prices { PriceList }
+import ./prices { Price, PriceList }
 import ./reading
 import ./report
 import ./taper { Taper }
@@ -26,6 +26,8 @@ data Options {
   bark: BarkPercent = 0,  // the share of a diameter that's bark
   stump: StumpCm = 20,  // the height of a stump
   kerf: KerfCm = 1,  // the width of a saw cut
+  felling: Price?,  // the cost of felling a tree, if any
+  hauling: Price?,  // the cost of hauling a cubic meter, if any
   rules: RuleLimit = 3,  // the most instructions to give the crew
   list: Listing?,  // print these as CSV, in place of the report
 }
@@ -38,8 +40,16 @@ Options is cli.Cli {
   bark as "--bark PERCENT",
   stump as "--stump CM",
   kerf as "--kerf CM",
+  felling as "--felling AMOUNT",
+  hauling as "--hauling AMOUNT",
   rules as "--rules N",
   list as "--list"
+}
+
+// The output has columns for costs if either is given, even as 0.
+fn Options.costs(self) -> Costs? {
+  if @felling is none and @hauling is none { return none }
+  Costs { felling: @felling else 0, hauling: @hauling else 0 }
 }
 
 table Trouble | exit_code: u8 {
@@ -77,6 +87,7 @@ fn read_survey(options: Options) -> Survey {
       price_list,
       stump_cm: options.stump,
       kerf_cm: options.kerf,
+      costs: options.costs(),
     },
   }
 }

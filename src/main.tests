@@ -409,6 +409,93 @@ test "a run is refused just if some pattern would cut a log that's too dear" wit
   })
 }
 
+test "with costs, the report gives what's kept, and limits that pay" with scenarios {
+  stdout = """
+    Tree diameter  Logs from the stump up (cm)  Trees     Value
+    under 24 cm    300 ...                          1   -545.00
+    24 to 41.9 cm  400 400 300 ...                  3  6,053.09
+    42 cm and up   400 ...                          1  6,414.05
+
+    Dots mean to repeat the last length.
+    Stop before a log whose thin end, without bark or bow, would be under:
+      8 cm for a log of 300 cm
+      14 cm for a log of 400 cm
+
+    Owner        Trees  Estimated heights  Volume (m3)      Sales      Costs   Proceeds
+    Aoki             2                  0        0.323   3,863.03   3,784.00      79.03
+    Mori             2                  1        1.338  17,333.06  11,904.00   5,429.06
+    Ueda             1                  0        1.220  16,774.05  10,360.00   6,414.05
+
+    Whole stand      5                  1        2.881  37,970.14  26,048.00  11,922.14
+
+    Cutting each tree by its own best pattern would earn 0.00 more.
+
+    """
+  with_tool(() => {
+    expect run_on(five_trees, rates, three_patterns, "--felling 600 --hauling 8000")
+      == CommandResult { stdout }
+  })
+}
+
+test "a length may not pay at all, and a stand may lose money" with scenarios {
+  trees = "1,Aoki,14,14,0\n3,Mori,30.5,22,1.5\n"
+  listed = "length_cm,diameter_cm,price\n400,14,860\n400,20,2240\n200,8,70\n200,14,240\n"
+  stdout = """
+    Tree diameter  Logs from the stump up (cm)  Trees   Value
+    any            400 400 200 ...                  2  -13.19
+
+    Dots mean to repeat the last length.
+    Stop before a log whose thin end, without bark or bow, would be under:
+      (no log of 200 cm pays, so stop before it)
+      14 cm for a log of 400 cm
+
+    Owner        Trees  Estimated heights  Volume (m3)     Sales     Costs  Proceeds
+    Aoki             1                  0        0.000      0.00    300.00   -300.00
+    Mori             1                  0        0.359  3,100.00  2,813.19    286.81
+
+    Whole stand      2                  0        0.359  3,100.00  3,113.19    -13.19
+
+    Cutting each tree by its own best pattern would earn 0.00 more.
+
+    """
+  with_tool(() => {
+    expect run_on(trees, listed, "400 400 200 ...\n", "--felling 300 --hauling 7000.55")
+      == CommandResult { stdout }
+  })
+}
+
+test "large volumes and losses have commas" with scenarios {
+  listed = "length_cm,diameter_cm,price\n6000,1,0\n"
+  with_tool(() => {
+    printed = run_on("1,Aoki,1000,120,0", listed, "6000", "--felling 123456 --hauling 1").stdout
+    expect printed.lines()[7].words().list()[1..]
+      == ["1", "0", "1,518.054", "0.00", "124,974.05", "-124,974.05"]
+  })
+}
+
+test "a cost has a price's range and decimals" with scenarios {
+  with_tool(() => {
+    for option in ["--felling", "--hauling"] {
+      expect run_command("{usual} {option} 20000000").exit_code == 0
+      for wrong in ["-1", "20000000.01", "1.005", "dear"] {
+        result = run_command("{usual} {option} {wrong}")
+        expect result.exit_code == 2 and result.stdout == "" and result.stderr.contains(option)
+      }
+    }
+  })
+}
+
+test "a run is refused for a log's hauling too, but only if that log would be cut" with scenarios {
+  (tree, listed) = ("B3,Mori,61,19.3,0\n", "length_cm,diameter_cm,price\n400,8,")
+  with_tool(() => {
+    expect run_on(tree, "{listed}500000", "400", "--hauling 20000000") == refused(
+      1,
+      "the pattern 400 would cut a log of 400 cm from tree B3, whose hauling would be over 20,000,000",
+    )
+    expect run_on(tree, "{listed}499999.99", "400", "--hauling 20000000").exit_code == 0
+  })
+}
+
 // A plain model of the whole command. It calls none of the program's code.
 
 type Small = Int where 0 <= it <= 40

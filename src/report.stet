@@ -10,7 +10,7 @@ pub fn text(survey: Survey, appraised: Appraisal) -> Text {
   sections = [
     instructions(survey, appraised),
     when_to_stop(survey, appraised.plan),
-    owners(appraised),
+    owners(appraised, has_costs: survey.conditions.costs is not none),
     "Cutting each tree by its own best pattern would earn {amount(forgone)} more.\n",
   ]
 
@@ -64,19 +64,25 @@ fn when_to_stop(survey: Survey, chosen: Plan) -> Text {
   note
 }
 
-fn owners(appraised: Appraisal) -> Text {
-  var rows: List<List<Text>> = [["Owner", "Trees", "Estimated heights", "Proceeds"]]
-  for owner, share in appraised.proceeds.by_owner { rows.push(share_row(owner, share)) }
+fn owners(appraised: Appraisal, has_costs: Bool) -> Text {
+  var headings: List<Text> = ["Owner", "Trees", "Estimated heights"]
+  if has_costs { headings.append(["Volume (m3)", "Sales", "Costs"]) }
+  headings.push("Proceeds")
+
+  var rows: List<List<Text>> = [headings]
+  for owner, share in appraised.proceeds.by_owner { rows.push(share_row(owner, share, has_costs)) }
   rows.push([])
-  rows.push(share_row("Whole stand", appraised.proceeds.stand))
-  unicode.format_table(rows, [:left, :right, :right, :right])
+  rows.push(share_row("Whole stand", appraised.proceeds.stand, has_costs))
+  unicode.format_table(rows, [:left, :right, :right, :right, :right, :right, :right])
 }
 
-fn share_row(name: Str, share: Share) -> List<Text> {
-  [
-    name,
-    share.trees.with_commas(),
-    share.estimated_heights.with_commas(),
-    amount(share.account.value()),
-  ]
+fn share_row(name: Str, share: Share, has_costs: Bool) -> List<Text> {
+  account = share.account
+  var row: List<Text> = [name, share.trees.with_commas(), share.estimated_heights.with_commas()]
+  if has_costs {
+    row.append([account.volume.text().with_commas(), amount(account.sales), amount(account.costs)])
+  }
+
+  row.push(amount(account.value()))
+  row
 }
