@@ -1,7 +1,9 @@
 // Lists the trees, the logs or the owners as CSV.
 import cores
 import csv
+import format { Flat }
 import io
+import ./accounts { Account, Quantity }
 import ./appraisal { Appraisal, Survey }
 import ./cutting { Cutting }
 import ./log_lines { Lines }
@@ -9,6 +11,7 @@ import ./measurements { height_of }
 import ./names { Names }
 import ./prices { Money }
 import ./proceeds { Proceeds }
+import ./sales { Volume }
 import ./shares
 import ./stand { HeightSource, Noted, Stretch, Tree }
 import ./stock { Stock }
@@ -18,7 +21,7 @@ pub type Listing = trees | logs | owners
 
 type Tenths = Decimal(1)
 
-const most_columns = csv.column_names<TreeRow>().size
+const most_columns = csv.column_names<Costed<TreeRow>>().size
 
 data TreeRow {
   tree: Text,
@@ -50,6 +53,9 @@ data LogRow {
 
 data OwnerRow { owner: Text, trees: Int, estimated_heights: Int, proceeds: Money }
 
+// A row that ends with what's kept, and then the columns that it gains when costs are given.
+data Costed<Row> { row: Flat<Row>, volume_m3: Volume, sales: Money, costs: Money }
+
 // A row that begins as a LogRow does.
 data NameRow { tree: Text, owner: Text, log: Int }
 
@@ -57,6 +63,7 @@ TreeRow is csv.Csv
 LogRow is csv.Csv
 OwnerRow is csv.Csv
 NameRow is csv.Csv
+Costed<Row: csv.Csv> is csv.Csv
 
 // Enough trees to be worth a core's while, and few enough for their text to stay in its cache.
 const stretch_trees = 800
@@ -64,10 +71,12 @@ const stretch_trees = 800
 pub fn print(listing: Listing, survey: Survey, appraised: Appraisal) {
   proved require shares.can_cut_all(survey.stand, appraised.saw, appraised.estimates_cm)
 
+  has_costs = survey.conditions.costs is not none
   match listing {
-    :trees => print_by_stretch(header<TreeRow>(), survey, stretch => {
+    :trees => print_by_stretch(kept_header<TreeRow>(has_costs), survey, stretch => {
       trees = survey.stand.trees_in(stretch, appraised.estimates_cm)
-      text_of(trees.map(tree => tree_row(tree, survey, appraised))).into_bytes()
+      rows = trees.map(tree => tree_row(tree, survey, appraised))
+      kept_text(rows, has_costs, (edit row) => { row.value = row.value.abs() }).into_bytes()
     })
     :logs => {
       stock = Stock.new(survey.stand, appraised.saw, appraised.estimates_cm)
@@ -75,25 +84,34 @@ pub fn print(listing: Listing, survey: Survey, appraised: Appraisal) {
         logs_in(stretch, survey, appraised, stock)
       })
     }
-    :owners => io.write_stdout(header<OwnerRow>() + text_of(owner_rows(appraised.proceeds)))
+    :owners => {
+      rows = owner_rows(appraised.proceeds)
+      text = kept_text(rows, has_costs, (edit row) => { row.proceeds = row.proceeds.abs() })
+      io.write_stdout(kept_header<OwnerRow>(has_costs) + text)
+    }
   }
 }
 
-fn owner_rows(totals: Proceeds) -> List<OwnerRow> {
+fn owner_rows(totals: Proceeds) -> List<(OwnerRow, Account)> {
   claim result.size == totals.by_owner.size
   claim every i, entry in totals.by_owner.entry_list() {
-    result[i].owner == entry.key
-      and result[i].trees == entry.value.trees
-      and result[i].estimated_heights == entry.value.estimated_heights
-      and result[i].proceeds.units
-        == entry.value.account.sales.units - entry.value.account.costs.units
+    (row, account) = result[i]
+    row.owner == entry.key
+      and row.trees == entry.value.trees
+      and row.estimated_heights == entry.value.estimated_heights
+      and account == entry.value.account
+      and row.proceeds.units == account.sales.units - account.costs.units
   }
 
-  totals.by_owner.map((owner, share) => OwnerRow {
-    owner,
-    trees: share.trees,
-    estimated_heights: share.estimated_heights,
-    proceeds: share.account.value(),
+  totals.by_owner.map((owner, share) => {
+    row = OwnerRow {
+      owner,
+      trees: share.trees,
+      estimated_heights: share.estimated_heights,
+      proceeds: share.account.value(),
+    }
+
+    (row, share.account)
   })
 }
 
@@ -112,7 +130,7 @@ inline fn print_by_stretch(first_line: Str, survey: Survey, text: pure fn(Stretc
 
 fn header<Row: csv.Csv>() -> Text { csv.column_names<Row>().join(",") + "\n" }
 
-fn text_of<Row: csv.Csv>(rows: [Row]) -> Text {
+fn writer<Row: csv.Csv>() -> csv.Writer {
   // Only a cell that could run as a formula is escaped, so that tags still match the input's.
   formats = List<csv.ColumnFormat>.filled(most_columns, :general)
   var out = csv.Writer.for_people(',', formats, line_ending: :lf)
@@ -120,11 +138,60 @@ fn text_of<Row: csv.Csv>(rows: [Row]) -> Text {
   // A writer treats the start of a file specially, and these rows aren't that.
   out.write_header<Row>()
   _ = out.take_text()
-  for row in rows {
-    out.write_record(row) catch _ { panic("a row has the columns of its own header") }
+  out
+}
+
+fn write<Row: csv.Csv>(edit out: csv.Writer, row: Row) {
+  out.write_record(row) catch _ { panic("a row has the columns of its own header") }
+}
+
+fn text_of<Row: csv.Csv>(rows: [Row]) -> Text {
+  var out = writer<Row>()
+  for row in rows { write(edit out, row) }
+  out.take_text()
+}
+
+fn kept_header<Row: csv.Csv>(has_costs: Bool) -> Text {
+  if has_costs { header<Costed<Row>>() } else { header<Row>() }
+}
+
+// Writes rows that end with what's kept. The writer would put a whole row in quotes for a minus
+// sign, so it gets a loss without one, by `drop_sign`.
+fn kept_text<Row: csv.Csv + Owned>(
+  take rows: List<(Row, Account)>,
+  has_costs: Bool,
+  drop_sign: fn(edit Row),
+) -> Text {
+  if not has_costs {
+    var out = writer<Row>()
+    for (row, _) in rows { write(edit out, row) }
+    return out.take_text()
   }
 
-  out.take_text()
+  var out = writer<Costed<Row>>(), text = ""
+  for (kept, account) in take rows {
+    var row = kept
+    drop_sign(edit row)
+    write(edit out, Costed {
+      row: Flat(row),
+      volume_m3: account.volume,
+      sales: account.sales,
+      costs: account.costs,
+    })
+
+    if account.value() >= 0 { continue }
+
+    // What's kept is in the fourth cell from the end, which has quotes if the others do.
+    text.add(out.take_text())
+    var at = text.size
+    for _ in 0..4 {
+      at = text.bytes[..at].find_last(',') else panic("a name comes first")
+    }
+
+    text.insert(at + if text[at + 1] == '"' { 2 } else { 1 }, "-")
+  }
+
+  text + out.take_text()
 }
 
 // The plain version of `logs_in`, which it also falls back on.
@@ -258,16 +325,22 @@ fn is_written_bare(names: Names, run: Size) -> Bool {
   text_of([row]) == "{row.tree},{row.owner},1\n"
 }
 
-fn tree_row(tree: Tree, survey: Survey, appraised: Appraisal) -> TreeRow {
-  claim result.height_cm == tree.trunk.height_cm and result.height_source == tree.height_source
-  claim result.tree == tree.tag and result.owner == tree.owner
-  claim result.diameter_cm.units == tree.trunk.diameter_mm
-  claim result.value.units
-    == cutting.worth(tree.trunk, survey.pattern_for(tree, appraised.plan), survey.conditions)
-  claim result.logs_cm + result.saw_cuts_cm + result.stump_cm + result.top_cm == result.height_cm
+fn tree_row(tree: Tree, survey: Survey, appraised: Appraisal) -> (TreeRow, Account) {
+  spec pattern = survey.pattern_for(tree, appraised.plan)
+  claim result.0.height_cm == tree.trunk.height_cm and result.0.height_source == tree.height_source
+  claim result.0.tree == tree.tag and result.0.owner == tree.owner
+  claim result.0.diameter_cm.units == tree.trunk.diameter_mm
+  claim result.0.value.units == result.1.sales.units - result.1.costs.units
+  claim every quantity: Quantity {
+    result.1.amount(quantity) == cutting.amount(tree.trunk, pattern, survey.conditions, quantity)
+  }
+
+  claim result.0.logs_cm + result.0.saw_cuts_cm + result.0.stump_cm + result.0.top_cm
+    == result.0.height_cm
 
   felled = survey.cut(tree, appraised.plan)
-  TreeRow {
+  account = felled.account()
+  row = TreeRow {
     tree: tree.tag,
     owner: tree.owner,
     diameter_cm: Tenths.units(tree.trunk.diameter_mm),
@@ -279,8 +352,10 @@ fn tree_row(tree: Tree, survey: Survey, appraised: Appraisal) -> TreeRow {
     saw_cuts_cm: felled.saw_cuts_cm,
     stump_cm: felled.stump_cm,
     top_cm: felled.top_cm,
-    value: felled.value(),
+    value: account.value(),
   }
+
+  (row, account)
 }
 
 fn log_rows(tree: Tree, felled: Cutting) -> List<LogRow> {

@@ -464,6 +464,46 @@ test "a length may not pay at all, and a stand may lose money" with scenarios {
   })
 }
 
+test "with costs, the lists of trees and owners end with their accounts" with scenarios {
+  trees = "1,Aoki,9,10,0\n2,Aoki,24,,0\n3,Mori,30.5,22,1.5\n"
+  tree_list = """
+    tree,owner,diameter_cm,height_cm,height_source,pattern,logs,logs_cm,saw_cuts_cm,stump_cm,top_cm,value,volume_m3,sales,costs
+    1,Aoki,9.0,1000,measured,400 ...,0,0,1,20,979,-450.25,0.000,0.00,450.25
+    2,Aoki,24.0,1964,estimated,400 ...,3,1200,4,20,740,2871.78,0.270,3322.03,450.25
+    3,Mori,30.5,2200,measured,400 ...,3,1200,4,20,976,4587.81,0.416,5038.06,450.25
+
+    """
+  owner_list = """
+    owner,trees,estimated_heights,proceeds,volume_m3,sales,costs
+    Aoki,2,0,3777.00,0.347,3777.00,0.00
+    Mori,2,1,17764.00,1.398,17764.00,0.00
+    Ueda,1,0,16998.05,1.252,16998.05,0.00
+
+    """
+  with_tool(() => {
+    expect run_on(trees, rates, "400 ...\n", "--felling 450.25 --list trees")
+      == CommandResult { stdout: tree_list }
+    expect run_on(five_trees, rates, three_patterns, "--hauling 0 --list owners")
+      == CommandResult { stdout: owner_list }
+  })
+}
+
+test "a loss gets no mark and no quotes of its own, whoever's it is" with scenarios {
+  trees = "1,Aoki,5,3,0\n2,\"Mori, K\",5,3,0\n3,-Ueda,5,3,0\n4,森,20,12,0\n5,-7,5,3,0\n"
+  stdout = """
+    owner,trees,estimated_heights,proceeds,volume_m3,sales,costs
+    Aoki,1,0,-120.00,0.000,0.00,120.00
+    "Mori, K",1,0,-120.00,0.000,0.00,120.00
+    "'-Ueda","1","0","-120.00","0.000","0.00","120.00"
+    森,1,0,738.03,0.078,858.03,120.00
+    "-7","1","0","-120.00","0.000","0.00","120.00"
+
+    """
+  with_tool(() => {
+    expect run_on(trees, rates, "400", "--felling 120 --list owners") == CommandResult { stdout }
+  })
+}
+
 test "large volumes and losses have commas" with scenarios {
   listed = "length_cm,diameter_cm,price\n6000,1,0\n"
   with_tool(() => {
