@@ -22,6 +22,7 @@ pub data Conditions {
   costs: Costs? = none,
 }
 
+pub inline fn Conditions.has_costs(self) -> Bool { @costs is not none }
 pub inline fn Conditions.felling(self) -> Price { @costs?.felling else 0 }
 pub inline fn Conditions.hauling(self) -> Price { @costs?.hauling else 0 }
 

@@ -56,12 +56,15 @@ data OwnerRow { owner: Text, trees: Int, estimated_heights: Int, proceeds: Money
 // A row that ends with what's kept, and then the columns that it gains when costs are given.
 data Costed<Row> { row: Flat<Row>, volume_m3: Volume, sales: Money, costs: Money }
 
+data HauledRow { row: Flat<LogRow>, volume_m3: Volume, hauling: Money }
+
 // A row that begins as a LogRow does.
 data NameRow { tree: Text, owner: Text, log: Int }
 
 TreeRow is csv.Csv
 LogRow is csv.Csv
 OwnerRow is csv.Csv
+HauledRow is csv.Csv
 NameRow is csv.Csv
 Costed<Row: csv.Csv> is csv.Csv
 
@@ -71,7 +74,7 @@ const stretch_trees = 800
 pub fn print(listing: Listing, survey: Survey, appraised: Appraisal) {
   proved require shares.can_cut_all(survey.stand, appraised.saw, appraised.estimates_cm)
 
-  has_costs = survey.conditions.costs is not none
+  has_costs = survey.conditions.has_costs()
   match listing {
     :trees => print_by_stretch(kept_header<TreeRow>(has_costs), survey, stretch => {
       trees = survey.stand.trees_in(stretch, appraised.estimates_cm)
@@ -80,7 +83,7 @@ pub fn print(listing: Listing, survey: Survey, appraised: Appraisal) {
     })
     :logs => {
       stock = Stock.new(survey.stand, appraised.saw, appraised.estimates_cm)
-      print_by_stretch(header<LogRow>(), survey, stretch => {
+      print_by_stretch(log_header(has_costs), survey, stretch => {
         logs_in(stretch, survey, appraised, stock)
       })
     }
@@ -194,10 +197,18 @@ fn kept_text<Row: csv.Csv + Owned>(
   text + out.take_text()
 }
 
+fn log_header(has_costs: Bool) -> Text {
+  if has_costs { header<HauledRow>() } else { header<LogRow>() }
+}
+
 // The plain version of `logs_in`, which it also falls back on.
 fn plain_logs(stretch: Stretch, survey: Survey, appraised: Appraisal) -> Text {
   trees = survey.stand.trees_in(stretch, appraised.estimates_cm)
-  text_of(trees.flat_map(tree => log_rows(tree, survey.cut(tree, appraised.plan))))
+  if survey.conditions.has_costs() {
+    text_of(trees.flat_map(tree => hauled_rows(tree, survey.cut(tree, appraised.plan))))
+  } else {
+    text_of(trees.flat_map(tree => log_rows(tree, survey.cut(tree, appraised.plan))))
+  }
 }
 
 // The lines for these trees, from exact cutting.
@@ -385,5 +396,18 @@ fn log_rows(tree: Tree, felled: Cutting) -> List<LogRow> {
       class_cm: log.class.diameter_cm,
       price: log.sale.price,
     }
+  })
+}
+
+fn hauled_rows(tree: Tree, felled: Cutting) -> List<HauledRow> {
+  claim result.size == felled.logs.size
+  claim every i, row in result {
+    row.volume_m3 == felled.logs[i].sale.volume and row.hauling == felled.logs[i].sale.hauling
+  }
+
+  rows = log_rows(tree, felled)
+  List.filled_by(rows.size, i => {
+    sold = felled.logs[i].sale
+    HauledRow { row: Flat(rows[i]), volume_m3: sold.volume, hauling: sold.hauling }
   })
 }

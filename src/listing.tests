@@ -1,16 +1,22 @@
 import sim
 import ./appraisal { Survey }
 import ./cutting { Conditions }
-import ./samples { any_pattern, price_list, tapers }
+import ./samples { any_costs, any_pattern, any_prices, price_list, tapers }
 import ./patterns
 
 // The whole list through one writer, a row at a time.
 fn plain_list(survey: Survey, appraised: Appraisal) -> Text {
   formats = List<csv.ColumnFormat>.filled(most_columns, :general)
   var out = csv.Writer.for_people(',', formats, line_ending: :lf)
-  out.write_header<LogRow>()
+  has_costs = survey.conditions.has_costs()
+  if has_costs { out.write_header<HauledRow>() } else { out.write_header<LogRow>() }
   for tree in survey.stand.trees() {
-    for row in log_rows(tree, survey.cut(tree, appraised.plan)) { out.write_record(row) }
+    felled = survey.cut(tree, appraised.plan)
+    if has_costs {
+      for row in hauled_rows(tree, felled) { out.write_record(row) }
+    } else {
+      for row in log_rows(tree, felled) { out.write_record(row) }
+    }
   }
 
   out.take_text()
@@ -21,7 +27,7 @@ fn expect_plain_list(rows: Str, patterns: [patterns.Pattern], conditions: Condit
   survey = Survey { stand: trees, patterns, conditions }
   appraised = survey.appraise(2)
   stock = Stock.new(trees, appraised.saw, appraised.estimates_cm, trees_per_kind: 1)
-  var list = header<LogRow>()
+  var list = log_header(conditions.has_costs())
   for stretch in trees.stretches(7) {
     list.add(logs_in(stretch, survey, appraised, stock).utf8_lossy())
   }
@@ -74,7 +80,14 @@ test "the list of logs is the plain writer's, whatever the names" (
     }
   }
 
-  conditions = Conditions { taper: sim.one_of(tapers), price_list, stump_cm, kerf_cm }
+  conditions = Conditions {
+    taper: sim.one_of(tapers),
+    price_list: sim.one_of([price_list, any_prices(300_000)]),
+    stump_cm,
+    kerf_cm,
+    costs: any_costs(300_000),
+  }
+
   expect_plain_list(rows, [any_pattern(), any_pattern()], conditions)
 }
 
@@ -86,6 +99,7 @@ test "the longest cells fit, and so do tags with no digits or nothing else" {
     price_list: dearest,
     stump_cm: 120,
     kerf_cm: 10,
+    costs: each<cutting.Costs?>(none, cutting.Costs { hauling: 2000 }),
   }
 
   pattern = patterns.parse(each("50 ...", "10000 50 ..."), dearest)
@@ -109,7 +123,14 @@ test "estimated trees that are alike share their tails" (kerf_cm: cutting.KerfCm
     rows.add("{i},{owner},30.{Sim.below(4)},{height},0.{Sim.below(3)}\n")
   }
 
-  conditions = Conditions { taper: sim.one_of(tapers), price_list, stump_cm: 20, kerf_cm }
+  conditions = Conditions {
+    taper: sim.one_of(tapers),
+    price_list,
+    stump_cm: 20,
+    kerf_cm,
+    costs: any_costs(300_000),
+  }
+
   expect_plain_list(
     rows,
     [patterns.Pattern { lengths_cm: [601, 400], repeats_last: true }],

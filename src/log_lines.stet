@@ -30,7 +30,7 @@ spec fn tail_for(trunk: Trunk, pattern: Pattern, below: Int, conditions: Conditi
   position_text(below + 1, start_cm, length_cm)
     + centimeters_text(conditions.taper.exact_mm(trunk, start_cm + length_cm))
     + centimeters_text(cutting.bow_mm(trunk.bend_mm, length_cm))
-    + sale_text(sold)
+    + sale_text(sold, conditions.has_costs())
 }
 
 // Up to 31 bytes of text.
@@ -66,10 +66,17 @@ fn centimeters_cell(mm: Int) -> Text {
   "{mm / 10}.{mm % 10},"
 }
 
-fn sale_cells(sold: Sale) -> Text {
-  claim result.bytes == sale_text(sold)
+// These end the line, unless costs are given.
+fn price_cells(sold: Sale, has_costs: Bool) -> Text {
+  claim result.bytes == price_text(sold, has_costs)
 
-  "{sold.class_cm},{sold.price}\n"
+  if has_costs { "{sold.class_cm},{sold.price}," } else { "{sold.class_cm},{sold.price}\n" }
+}
+
+fn hauling_cells(sold: Sale) -> Text {
+  claim result.bytes == hauling_text(sold)
+
+  "{sold.volume},{sold.hauling}\n"
 }
 
 // Up to 7 bytes of text, with their number in the last byte.
@@ -99,28 +106,43 @@ const cell_count = 1 << 14
 
 pub type Snippets {
   positions: List<Snippet>,
-  grades: List<Snippet>,
+  prices: List<Snippet>,    // by grade
+  haulings: List<Snippet>,  // by grade, or empty if no costs are given
   centimeters: List<Cell>,
   serials: List<u32>,
 }
   claim every mm, cell in @centimeters { text_in(cell) == centimeters_text(mm) }
   claim every serial, digits in @serials { are_digits(digits, serial) }
 
+spec fn Snippets.grade_text(self, grade: Int) -> [u8] {
+  price = @prices.get(grade) else return []
+  if @haulings.get(grade) is some(hauling) { price.text() + hauling.text() } else { price.text() }
+}
+
 pub spec fn Snippets.are_for(self, saw: Saw) -> Bool {
   @positions.size == saw.positions.size
-    and @grades.size == saw.grades.size
+    and @prices.size == saw.grades.size
+    and @haulings.size == (if saw.conditions.has_costs() { saw.grades.size } else { 0 })
     and (every i, at in saw.positions {
       @positions[i].text() == position_text(at.number, at.start_cm, at.length_cm)
     })
-    and every i, grade in saw.grades { @grades[i].text() == sale_text(grade) }
+    and every i, grade in saw.grades {
+      @grade_text(i) == sale_text(grade, saw.conditions.has_costs())
+    }
 }
 
 pub fn Snippets.new(saw: Saw) -> Snippets {
   claim result.are_for(saw)
 
+  has_costs = saw.conditions.has_costs()
   Snippets {
     positions: saw.positions.map(at => Snippet.of(position_cells(at))),
-    grades: saw.grades.map(grade => Snippet.of(sale_cells(grade))),
+    prices: parallel.map(saw.grades, grade => Snippet.of(price_cells(grade, has_costs))),
+    haulings: if has_costs {
+      parallel.map(saw.grades, grade => Snippet.of(hauling_cells(grade)))
+    } else {
+      []
+    },
     centimeters: parallel.filled_by(cell_count, mm => cell_of(centimeters_cell(mm))),
     serials: List.filled_by(1000, serial => digits_of(serial)),
   }
@@ -134,10 +156,10 @@ fn digits_of(serial: Size) -> u32 {
 }
 
 // No tail is longer than this, even with a thin end of 19 digits.
-const max_tail_bytes = 64
+const max_tail_bytes = 96
 
 // Room for a tail, and for all that's copied past its end.
-const tail_room = 80
+const tail_room = 96
 
 // The tails of a few thousand trees at most. Each tree has a byte for how many it has, and each
 // tail a byte for its size.
@@ -279,19 +301,20 @@ inline fn write_tail(
   edit tail: [u8],
 ) -> Size {
   claim 0 <= position < snippets.positions.size,
-    0 <= grade < snippets.grades.size,
+    0 <= grade < snippets.prices.size,
     0 < result <= min(tail.size, 256)
   claim tail[..result] == frame(
     snippets.positions[position].text()
       + centimeters_text(thin_end_mm)
       + centimeters_text(bow_mm)
-      + snippets.grades[grade].text()
+      + snippets.grade_text(grade)
   )
 
   var end = snippets.positions[position].write(edit tail, 1)
   end = write_cell(snippets.centimeters[thin_end_mm], edit tail, end)
   end = write_cell(snippets.centimeters[bow_mm], edit tail, end)
-  end = snippets.grades[grade].write(edit tail, end)
+  end = snippets.prices[grade].write(edit tail, end)
+  if snippets.haulings.get(grade) is some(hauling) { end = hauling.write(edit tail, end) }
   tail[0] = u8(end - 1)
   end
 }
@@ -311,14 +334,15 @@ fn add_exact(saw: Saw, tree: Packed, edit bytes: List<u8>, start: Size) -> Size 
       fits(texts),
       bytes == (old bytes)[..start] + [u8(logs.size)] + framed(texts)
 
-    tail = position_cells(Position {
+    var tail = position_cells(Position {
       number: i + 1,
       start_cm: log.start_cm,
       length_cm: log.length_cm,
     })
       + centimeters_cell(log.thin_end_mm)
       + centimeters_cell(log.bow_mm)
-      + sale_cells(log.sale)
+      + price_cells(log.sale, saw.conditions.has_costs())
+    if saw.conditions.has_costs() { tail.add(hauling_cells(log.sale)) }
     bytes.push(u8(tail.size))
     bytes.extend(tail)
     proof unfold tail_for(trunk, saw.pattern_for(trunk), i, saw.conditions)
@@ -473,7 +497,8 @@ inline fn with_digits(word: u32, digits: u32, count: Int) -> u32 {
   (word & (u32.max_value() <<% (8 * count))) | (digits >> (24 - 8 * count))
 }
 
-// Returns how much it wrote. Nearly every line can be copied in two pieces of a fixed size.
+// Returns how much it wrote. Nearly every line can be copied in two or three pieces of a fixed
+// size.
 inline fn write_lines(
   head: [u8],
   head_size: Size,
@@ -495,10 +520,10 @@ inline fn write_lines(
     while left > 0 {
       invariant 0 <= left <= texts.size, from == 1 + framed(texts[..texts.size - left]).size
 
-      tail = tails[from..from + 33]
-      if tail[0] > 32 { break }
+      tail = tails[from..from + 65]
+      if tail[0] > 64 { break }
       proof finds_frame(tails, texts, texts.size - left)
-      write_short_line(start, head_size, serial_at, serial, tail, edit out[at..at + 96])
+      write_short_line(start, head_size, serial_at, serial, tail, edit out[at..at + 128])
       (at, from, left) = (at + head_size + tail[0], from + 1 + tail[0], left - 1)
     }
   }
@@ -515,13 +540,16 @@ inline fn write_short_line(
   tail: [u8],
   edit line: [u8],
 ) {
-  proved require serial_at + 4 <= head_size <= 64, tail.size == 33, tail[0] <= 32, line.size == 96
+  proved require serial_at + 4 <= head_size <= 64, tail.size == 65, tail[0] <= 64, line.size == 128
   claim line[..head_size + tail[0]]
     == patched(head[..head_size], serial_at, serial) + tail[1..1 + Int(tail[0])]
 
   for i in 0..64 { line[i] = head[i] }
   line.store_le32(serial_at, serial)
   for i in 0..32 { line[head_size + i] = tail[1 + i] }
+  if tail[0] > 32 {
+    for i in 32..64 { line[head_size + i] = tail[1 + i] }
+  }
 }
 
 // Writes the last `count` lines, whose tails begin at `first`, and returns where they end.

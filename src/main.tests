@@ -488,6 +488,24 @@ test "with costs, the lists of trees and owners end with their accounts" with sc
   })
 }
 
+test "with costs, the list of logs ends with volume and hauling, even for a log that loses"
+    with scenarios {
+  listed =
+    "length_cm,diameter_cm,price,price_per_m3\n400,8,150,\n400,14,,8000\n400,20,2240,\n400,32,0,\n"
+  stdout = """
+    tree,owner,height_source,log,start_cm,length_cm,thin_end_cm,bow_cm,class_cm,price,volume_m3,hauling
+    5,Ueda,measured,1,21,400,37.0,0.0,32,0.00,0.547,4376.00
+    5,Ueda,measured,2,422,400,30.2,0.0,20,2240.00,0.360,2880.00
+    5,Ueda,measured,3,823,400,23.4,0.0,20,2240.00,0.211,1688.00
+    5,Ueda,measured,4,1224,400,16.5,0.0,14,816.00,0.102,816.00
+
+    """
+  with_tool(() => {
+    expect run_on("5,Ueda,42,26,0\n", listed, "400 ...\n", "--hauling 8000 --list logs")
+      == CommandResult { stdout }
+  })
+}
+
 test "a loss gets no mark and no quotes of its own, whoever's it is" with scenarios {
   trees = "1,Aoki,5,3,0\n2,\"Mori, K\",5,3,0\n3,-Ueda,5,3,0\n4,森,20,12,0\n5,-7,5,3,0\n"
   stdout = """

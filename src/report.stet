@@ -10,7 +10,7 @@ pub fn text(survey: Survey, appraised: Appraisal) -> Text {
   sections = [
     instructions(survey, appraised),
     when_to_stop(survey, appraised.plan),
-    owners(appraised, has_costs: survey.conditions.costs is not none),
+    owners(appraised, survey.conditions.has_costs()),
     "Cutting each tree by its own best pattern would earn {amount(forgone)} more.\n",
   ]
 

@@ -14,8 +14,20 @@ spec fn centimeters_text(mm: Int) -> [u8] {
   signed_decimal(mm / 10) + ['.'] + signed_decimal(mm % 10) + [',']
 }
 
-spec fn sale_text(sold: Sale) -> [u8] {
-  signed_decimal(sold.class_cm) + [','] + "{sold.price}".bytes + ['\n']
+spec fn price_text(sold: Sale, has_costs: Bool) -> [u8] {
+  signed_decimal(sold.class_cm)
+    + [',']
+    + "{sold.price}".bytes
+    + if has_costs { [','] } else { ['\n'] }
+}
+
+spec fn hauling_text(sold: Sale) -> [u8] {
+  "{sold.volume}".bytes + [','] + "{sold.hauling}".bytes + ['\n']
+}
+
+spec fn sale_text(sold: Sale, has_costs: Bool) -> [u8] {
+  opaque
+  if has_costs { price_text(sold, true) + hauling_text(sold) } else { price_text(sold, false) }
 }
 
 // How many logs exact cutting gets, if it gets at least `below`.
@@ -80,7 +92,7 @@ spec fn lane_text(saw: Saw, felled: Felled, k: Lane, below: Int) -> [u8] {
   position_text(position.number, position.start_cm, position.length_cm)
     + centimeters_text(layer.thin_end_mm[k])
     + centimeters_text(layer.bow_mm[k])
-    + sale_text(grade)
+    + sale_text(grade, saw.conditions.has_costs())
 }
 
 proof fn are_all_tails(saw: Saw, tree: Packed, texts: [List<u8>]) {
