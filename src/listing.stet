@@ -1,4 +1,4 @@
-// Lists the trees, the logs or the owners as CSV.
+// Lists the trees, the logs, the owners or the mill's lots as CSV.
 import cores
 import csv
 import format { Flat }
@@ -8,6 +8,7 @@ import ./appraisal { Appraisal, Survey }
 import ./cutting { Cutting }
 import ./log_lines { Lines }
 import ./measurements { height_of }
+import ./mill { Lot }
 import ./names { Names }
 import ./prices { Money }
 import ./proceeds { Proceeds }
@@ -17,7 +18,7 @@ import ./stand { HeightSource, Noted, Stretch, Tree }
 import ./stock { Stock }
 import ./trees { Trunk }
 
-pub type Listing = trees | logs | owners
+pub type Listing = trees | logs | owners | mill
 
 type Tenths = Decimal(1)
 
@@ -91,6 +92,10 @@ pub fn print(listing: Listing, survey: Survey, appraised: Appraisal) {
       rows = owner_rows(appraised.proceeds)
       text = kept_text(rows, has_costs, (edit row) => { row.proceeds = row.proceeds.abs() })
       io.write_stdout(kept_header<OwnerRow>(has_costs) + text)
+    }
+    :mill => {
+      offer = mill.offer(survey.stand, appraised.saw, appraised.estimates_cm)
+      io.write_stdout(header<Lot>() + text_of(offer.lots))
     }
   }
 }

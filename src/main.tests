@@ -506,6 +506,33 @@ test "with costs, the list of logs ends with volume and hauling, even for a log 
   })
 }
 
+test "the mill's list has a row for each class that gets a log, with or without costs"
+    with scenarios {
+  hauled = """
+    length_cm,class_cm,logs,estimated_logs,volume_m3,sales
+    300,8,6,1,0.209,1881.00
+    300,16,2,2,0.196,2352.00
+    400,14,3,0,0.309,3399.14
+    400,20,7,2,2.167,30338.00
+
+    """
+  plain = """
+    length_cm,class_cm,logs,estimated_logs,volume_m3,sales
+    300,14,2,0,0.144,1200.00
+    400,19,1,0,0.160,1400.00
+    600,20,2,1,0.554,5001.00
+
+    """
+  with_tool(() => {
+    expect run_command("{usual} --list mill")
+      == CommandResult { stdout: plain, stderr: usual_warning }
+    expect run_on(five_trees, rates, three_patterns, "--hauling 8000 --list mill")
+      == CommandResult { stdout: hauled }
+    expect run_on(five_trees, rates, three_patterns, "--hauling 20000 --list mill").stdout
+      == hauled.lines()[0] + "\n"
+  })
+}
+
 test "a loss gets no mark and no quotes of its own, whoever's it is" with scenarios {
   trees = "1,Aoki,5,3,0\n2,\"Mori, K\",5,3,0\n3,-Ueda,5,3,0\n4,森,20,12,0\n5,-7,5,3,0\n"
   stdout = """

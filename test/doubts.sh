@@ -36,7 +36,7 @@ for gap in 17001 97; do
     }
     END { if (count > 20) printf "cedars: and %d more to check\n", count - 20 }' trees trees > expected
 
-  for list in '' '--list trees' '--list logs' '--list owners'; do
+  for list in '' '--list trees' '--list logs' '--list mill' '--list owners'; do
     cedars $list > out 2> found
     expect_warnings "a slip in $gap trees, $list"
   done
