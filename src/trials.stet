@@ -326,6 +326,10 @@ inline fn Spread.set(edit self, mm: Row) {
 // The accounts for one step further start at `further`, if they've been opened.
 data Loss { units: Int = 0, further: Size = 0 }
 
+// The trees of a row that could sell a step's log. Many accounts are charged for the same ones, so
+// the last sum of some of their prices is kept.
+data Sold { lanes: Lanes = no_lanes, summed: Lanes = no_lanes, units: Int = 0 }
+
 // The work on one size class.
 type Tally<P> {
   sums: List<[P; 16]>,  // what each step has earned from the last few rows
@@ -339,6 +343,7 @@ type Tally<P> {
   thin_ends: List<Spread>,  // by level, as far up as any log could sell
   live_levels: Size = 0,
   best: List<[P; lanes]>,  // from each fork
+  sold: List<Sold>,        // by step
   sellers: List<Lanes>,    // by fork, the trees that could sell a log from there
   missed: List<Size>,      // steps that some tree can't sell, though it could sell one that follows
 }
@@ -400,6 +405,7 @@ fn Trials.run_in<P: Purse>(self, bounds: Bounds, diameter_cm: Size, batches: [Ba
     bows: List.filled(@lengths.size, Spread {}),
     thin_ends: List.filled(@levels.size, Spread {}),
     best: List.filled(@choices.size, [nothing; lanes]),
+    sold: List.filled(steps.size, Sold {}),
     sellers: List.filled(@choices.size, no_lanes),
     missed: List.filled(steps.size, 0),
   }
@@ -540,17 +546,18 @@ simd fn Trials.price_steps<P: Purse>(
       if Int(thin.least) - bow.most < length.thinnest_mm {
         sold = lanes_where(k => found[k] != unsold)
         (prices, above) = (only_sold(prices, found), only_sold(above, found))
+        tally.missed[missed] = choice.step
+        missed += Int(tally.sellers[choice.to] & ~sold != no_lanes)
       }
 
       best =
         better(best, prices, above, proof_only(bounds.highest), proof_only(bounds.ceilings[fork]))
       sellers |= sold
+      tally.sold[choice.step] = Sold { lanes: sold }
 
       if filled < lanes { prices = only_first(filled, prices) }
       tally.sums[choice.step] =
         with_row(tally.sums[choice.step], prices, so_far, proof_only(bounds.highest))
-      tally.missed[missed] = choice.step
-      missed += Int(tally.sellers[choice.to] & ~sold != no_lanes)
     }
 
     for k in 0..lanes { tally.best[fork][k] = best[k] }
@@ -641,27 +648,15 @@ inline fn total<P: Purse>(row: [P; lanes]) -> Int {
   sum
 }
 
-inline fn Trials.prices_of<P: Purse>(self, choice: Choice, tally: Tally<P>) -> Row {
-  @lengths[choice.length].price_row(tally.thin_ends[choice.level], tally.bows[choice.length])
-}
-
-simd fn Trials.charge_unsold<P: Purse>(self, step: Size, edit tally: Tally<P>) {
+fn Trials.charge_unsold<P: Purse>(self, step: Size, edit tally: Tally<P>) {
   claim tally.best == (old tally).best and tally.sums == (old tally).sums
 
-  choice = @choices[@routes.steps[step].from][@routes.steps[step].choice]
-  prices = @prices_of(choice, tally)
-  losers = lanes_where(k => prices[k] == unsold) & ((1 << tally.filled) - 1)
-  @charge(choice.step, choice.to, losers, edit tally)
+  losers = ~tally.sold[step].lanes & ((1 << tally.filled) - 1)
+  @charge(step, @routes.steps[step].to, losers, edit tally)
 }
 
 // Charges the logs from this fork up, in the lanes of `losers`, to the accounts after `account`.
-simd fn Trials.charge<P: Purse>(
-  self,
-  account: Size,
-  fork: Size,
-  losers: Lanes,
-  edit tally: Tally<P>,
-) {
+fn Trials.charge<P: Purse>(self, account: Size, fork: Size, losers: Lanes, edit tally: Tally<P>) {
   claim tally.best == (old tally).best and tally.sums == (old tally).sums
 
   if tally.losses[account].further == 0 {
@@ -671,19 +666,27 @@ simd fn Trials.charge<P: Purse>(
 
   for i, choice in @choices[fork] {
     if choice.level >= tally.live_levels { break }
-    prices = @prices_of(choice, tally)
-    sellers = losers & lanes_where(k => prices[k] != unsold)
+    sellers = losers & tally.sold[choice.step].lanes
     if sellers == no_lanes { continue }
+    if sellers != tally.sold[choice.step].summed {
+      units = @lengths[choice.length].total_in(
+        sellers,
+        tally.thin_ends[choice.level],
+        tally.bows[choice.length],
+      )
+      (tally.sold[choice.step].summed, tally.sold[choice.step].units) = (sellers, units)
+    }
+
     next = tally.losses[account].further + i
-    tally.losses[next].units += total(only_in(sellers, prices)) << tally.doublings
+    tally.losses[next].units += tally.sold[choice.step].units << tally.doublings
 
     going_on = sellers & tally.sellers[choice.to]
     if going_on != no_lanes { @charge(next, choice.to, going_on, edit tally) }
   }
 }
 
-inline fn only_in(chosen: Lanes, prices: Row) -> Row {
-  var row = prices
+simd fn Length.total_in(self, chosen: Lanes, thin: Spread, bow: Spread) -> Int {
+  var row = @price_row(thin, bow)
   for part in 0..lanes / 32 {
     bits = u32.wrap(chosen >> (32 * part))
     for k in 0..32 {
@@ -691,5 +694,5 @@ inline fn only_in(chosen: Lanes, prices: Row) -> Row {
     }
   }
 
-  row
+  total(row)
 }
