@@ -9,8 +9,8 @@ import ./gauge { Gauge }
 import ./measurements { Packed, as_trunk, diameter_of, height_of, is_tree }
 import ./patterns { Pattern }
 import ./plan { Plan }
-import ./prices { LengthCm }
-import ./sales { Sale }
+import ./prices { LengthCm, Money }
+import ./sales { Sale, Volume }
 import ./trees { HeightCm, Trunk, max_diameter_cm }
 
 pub const lanes = 32
@@ -35,6 +35,13 @@ const out_of_reach_mm: i32 = 1 << 20
 // A length and a scaled diameter make a grade. A length's grades begin at `first`, with 0 cm.
 data Grading { thinnest_mm: i32 = 0, first: i32 = 0 }
 
+// The liters, price and hauling of some logs, which are added up as one vector.
+type Amounts = [Int; 4]
+
+fn amounts_of(sold: Sale) -> Amounts {
+  [sold.volume.units, sold.price.units, sold.hauling.units, 0]
+}
+
 pub type Saw {
   gauge: Gauge,
   pub readonly conditions: Conditions,
@@ -43,6 +50,7 @@ pub type Saw {
   pub readonly tallest_cm: HeightCm,
   rule_by_mm: List<u16>,
   // those that don't sell, which include grade 0, have nothing set
+  amounts: List<Amounts>,  // by grade
   pub readonly grades: List<Sale>,
 
   // These have an item for each rule's first log, then for each rule's second, and so on.
@@ -58,6 +66,7 @@ pub type Saw {
   claim @patterns.size == @plan.rules.size, @patterns.size <= @stride, @stride % window_rules == 0
   claim @rule_by_mm.size == 10_001, every mm in 1..=10_000 { @rule_by_mm[mm] == @plan.rule_for(mm) }
   claim @grades.size > 0, @grades[0] == Sale {}
+  claim @amounts.size == @grades.size, every i, sold in @grades { @amounts[i] == amounts_of(sold) }
   claim are_positions(@positions, @stride, @most_logs, @patterns, @conditions, @tallest_cm)
   claim @ends_cm.size == @positions.size, @squared_lengths.size == @positions.size
   claim @thinnest_mm.size == @positions.size, @first_grades.size == @positions.size
@@ -108,6 +117,7 @@ pub fn Saw.new(
     patterns: chosen,
     tallest_cm,
     rule_by_mm: List.filled_by(10 * max_diameter_cm + 1, mm => u16(plan.rule_for(max(mm, 1)))),
+    amounts: grades.map(sold => amounts_of(sold)),
     grades,
     ends_cm: positions.map(at => {
       if at.number == 0 { past_the_pattern } else { i32(at.start_cm + at.length_cm) }
@@ -621,8 +631,30 @@ pub inline fn Saw.accounts(self, count: Size, tree_at: fn(Size) -> Packed) -> Li
   found
 }
 
-fn Saw.add_up(self, felled: Felled, edit found: [Account]) {
-  require found.size == lanes
+// So few logs can't make a sum wrap.
+const max_layers = 1000
+
+inline fn Saw.total(self, layers: [Layer], k: Lane) -> Account {
+  proved require layers.size <= max_layers
+  claim @is_total(result, layers, k)
+
+  var sum: Amounts = [0; 4]
+  for i, layer in layers {
+    invariant every j in 0..3 { 0 <= sum[j] <= i << 45 }
+    invariant sum[0] == @sales_in(layers[..i], k).sum(sold => sold.volume.units)
+    invariant sum[1] == @sales_in(layers[..i], k).sum(sold => sold.price.units)
+    invariant sum[2] == @sales_in(layers[..i], k).sum(sold => sold.hauling.units)
+
+    more = @amounts[Int(layer.grade[k])]
+    for j in 0..4 { sum[j] = sum[j] +% more[j] }
+  }
+
+  costs = Money.units(sum[2]) + @conditions.felling()
+  Account { volume: Volume.units(sum[0]), sales: Money.units(sum[1]), costs }
+}
+
+simd fn Saw.add_up(self, felled: Felled, edit found: [Account]) {
+  require found.size == lanes, felled.depth <= max_layers
   claim every k in 0..lanes {
     if (felled.doubts >> k) & 1 == 1 or @has_cut(felled, k) {
       @is_account(found[k], as_trunk(felled.trees[k]))
@@ -635,18 +667,10 @@ fn Saw.add_up(self, felled: Felled, edit found: [Account]) {
       if @has_cut(felled, j) { @is_account(found[j], as_trunk(felled.trees[j])) }
     }
 
-    var account = Account { costs: @conditions.felling() }
-    for i, layer in layers {
-      invariant @is_total(account, layers[..i], k)
-
-      account.add_log(@grades[Int(layer.grade[k])])
-    }
-
+    found[k] = @total(layers, k)
     proof if @has_cut(felled, k) {
-      adds_up(self, account, layers, k, as_trunk(felled.trees[k]), felled.counts[k])
+      adds_up(self, found[k], layers, k, as_trunk(felled.trees[k]), felled.counts[k])
     }
-
-    found[k] = account
   }
 
   var doubts = felled.doubts

@@ -154,10 +154,11 @@ fn share_out(
   claim are_credits(result, noted_in(names, section), saw, estimates_cm)
 
   of_measured = value_measured(section, saw, estimates_cm)
-  of_estimated = if grid is some(cells) {
-    look_up_estimated(section, cells, by_cell, proof_only(saw), proof_only(estimates_cm))
-  } else {
+  spec estimated = of_kind(section.trees, false)
+  of_estimated = if grid is none {
     value_estimated(section, saw, estimates_cm)
+  } else {
+    List<Account>()
   }
 
   spec all = noted_in(names, section)
@@ -172,14 +173,41 @@ fn share_out(
     end = tree + run.trees
     measured_end = measured + section.count_measured(tree, end)
     (first, last) = (tree - measured, end - measured_end)
-    var account = accounts.total(of_measured[measured..measured_end])
-    account.add(accounts.total(of_estimated[first..last]))
-    share = Share { trees: run.trees, estimated_heights: last - first, account }
+    measured_sum = accounts.total(of_measured[measured..measured_end])
+    estimated_sum = if grid is some(cells) {
+      look_up_estimated(
+        section,
+        first,
+        last,
+        cells,
+        by_cell,
+        proof_only(saw),
+        proof_only(estimates_cm),
+      )
+    } else {
+      accounts.total(of_estimated[first..last])
+    }
+
+    var share = Share { trees: run.trees, estimated_heights: last - first, account: measured_sum }
+    share.account.add(estimated_sum)
 
     spec before = credits
     credits[run.owner].share.add(share)
     proof {
-      adds_up_run(share, section.trees, tree, end, of_measured, of_estimated, saw, estimates_cm)
+      adds_up_values(
+        measured_sum,
+        of_measured,
+        of_kind(section.trees, true),
+        measured,
+        measured_end,
+        saw,
+        estimates_cm,
+      )
+      if grid is none {
+        adds_up_values(estimated_sum, of_estimated, estimated, first, last, saw, estimates_cm)
+      }
+
+      adds_up_run(share, section.trees, tree, end, measured_sum, estimated_sum, saw, estimates_cm)
       has_one_owner(names, section, i)
       credits_a_run(
         before, credits, run.owner, share, all, section.trees, tree, end, saw, estimates_cm,
@@ -221,23 +249,31 @@ fn value_estimated(section: Measurements, saw: Saw, estimates_cm: [u16]) -> List
   values
 }
 
-fn look_up_estimated(
+// Adds up the section's estimated trees `first..last`.
+inline fn look_up_estimated(
   section: Measurements,
+  first: Size,
+  last: Size,
   grid: Grid,
   by_cell: [Account],
   saw: ProofOnly<Saw>,
   estimates_cm: ProofOnly<List<u16>>,
-) -> List<Account> {
+) -> Account {
+  require first <= last <= section.estimated_count
+  spec trees = of_kind(section.trees, false)
   proved require are_cell_values(by_cell, grid, saw, estimates_cm)
   proved require every tree in section.trees { can_cut(tree, saw, estimates_cm) and grid.has(tree) }
-  claim are_values(result, of_kind(section.trees, false), saw, estimates_cm)
+  claim is_sum(result, trees[first..last], saw, estimates_cm)
 
-  values = List.filled_by(section.estimated_count, i => by_cell[grid.cell(section.estimated(i))])
-  prove every i, tree in of_kind(section.trees, false) {
-    is_value(values[i], tree, saw, estimates_cm)
-  } by {
-    unfold is_cell_value(values[i], grid.cell(tree), grid, saw, estimates_cm)
+  var sum = Account {}
+  for i in first..last {
+    invariant is_sum(sum, trees[first..i], saw, estimates_cm)
+
+    cell = grid.cell(section.estimated(i))
+    sum.add(by_cell[cell])
+    proof unfold is_cell_value(by_cell[cell], cell, grid, saw, estimates_cm)
+    prove is_value(by_cell[cell], trees[i], saw, estimates_cm)
   }
 
-  values
+  sum
 }

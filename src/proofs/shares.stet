@@ -76,27 +76,28 @@ proof fn values_a_cell(account: Account, cell: Size, grid: Grid, saw: Saw, estim
   claim is_cell_value(account, cell, grid, saw, estimates_cm)
 }
 
-// A run's measured trees are together among the section's, and so are its estimated ones.
-proof fn adds_up_kind(
+spec fn is_sum(account: Account, trees: [Packed], saw: Saw, estimates_cm: [u16]) -> Bool {
+  every quantity: Quantity {
+    account.amount(quantity)
+      == trees.sum(tree => amount(tree, :booked(quantity), saw, estimates_cm))
+  }
+}
+
+proof fn adds_up_values(
+  sum: Account,
+  values: [Account],
   trees: [Packed],
   from: Int,
   to: Int,
-  are_measured: Bool,
-  values: [Account],
   saw: Saw,
   estimates_cm: [u16],
 ) {
-  require 0 <= from <= to <= trees.size,
-    are_values(values, of_kind(trees, are_measured), saw, estimates_cm)
-
-  spec first = of_kind(trees[..from], are_measured).size
-  spec last = of_kind(trees[..to], are_measured).size
-  spec run = of_kind(trees[from..to], are_measured)
-  claim first + run.size == last, last <= values.size
-  claim every quantity: Quantity {
-    values[first..last].sum(account => account.amount(quantity))
-      == run.sum(tree => amount(tree, :booked(quantity), saw, estimates_cm))
+  require are_values(values, trees, saw, estimates_cm), 0 <= from <= to <= values.size
+  require every quantity: Quantity {
+    sum.amount(quantity) == values[from..to].sum(account => account.amount(quantity))
   }
+
+  claim is_sum(sum, trees[from..to], saw, estimates_cm)
 }
 
 proof fn splits_by_kind(trees: [Packed], saw: Saw, estimates_cm: [u16]) {
@@ -121,23 +122,22 @@ proof fn adds_up_run(
   trees: [Packed],
   from: Int,
   to: Int,
-  of_measured: [Account],
-  of_estimated: [Account],
+  measured_sum: Account,
+  estimated_sum: Account,
   saw: Saw,
   estimates_cm: [u16],
 ) {
   require 0 <= from <= to <= trees.size
-  require are_values(of_measured, of_kind(trees, true), saw, estimates_cm)
-  require are_values(of_estimated, of_kind(trees, false), saw, estimates_cm)
 
+  spec (measured, estimated) = (of_kind(trees, true), of_kind(trees, false))
   spec (start, end) = (of_kind(trees[..from], true).size, of_kind(trees[..to], true).size)
 
-  require start <= end <= of_measured.size, 0 <= from - start <= to - end <= of_estimated.size
+  require start <= end <= measured.size, 0 <= from - start <= to - end <= estimated.size
+  require is_sum(measured_sum, measured[start..end], saw, estimates_cm)
+  require is_sum(estimated_sum, estimated[from - start..to - end], saw, estimates_cm)
   require share.trees == to - from, share.estimated_heights == (to - end) - (from - start)
   require every quantity: Quantity {
-    share.account.amount(quantity)
-      == of_measured[start..end].sum(account => account.amount(quantity))
-        + of_estimated[from - start..to - end].sum(account => account.amount(quantity))
+    share.account.amount(quantity) == measured_sum.amount(quantity) + estimated_sum.amount(quantity)
   }
 
   claim every measure: Measure {
@@ -145,8 +145,9 @@ proof fn adds_up_run(
   }
 
   measurements.kinds_add_up(trees[..from])
-  adds_up_kind(trees, from, to, true, of_measured, saw, estimates_cm)
-  adds_up_kind(trees, from, to, false, of_estimated, saw, estimates_cm)
+  measurements.kinds_add_up(trees[..to])
+  measurements.are_together(trees, from, to, true)
+  measurements.are_together(trees, from, to, false)
   splits_by_kind(trees[from..to], saw, estimates_cm)
 }
 
