@@ -4,11 +4,16 @@ import ./cutting { Conditions, KerfCm }
 import ./reading
 import ./samples { any_costs, any_pattern, any_prices, tapers }
 
-test "the lots are those of exact cutting, and add up to the stand" (kerf_cm: KerfCm) {
+test "the lots are those of exact cutting, and add up to the stand" (
+  kerf_cm: KerfCm,
+  are_alike: Bool,
+) {
+  (thinnest_mm, diameters, bends) =
+    (50 + Sim.below(300), if are_alike { 4 } else { 300 }, if are_alike { 3 } else { 40 })
   var text = "tree,owner,diameter_cm,height_m,bend_cm\n"
   for i in 0..1 + Sim.below(70) {
     height = if i == 0 or Sim.below(2) == 0 { "{200 + Sim.below(2000)}e-2" } else { "" }
-    text.add("{i},Ann,{50 + Sim.below(500)}e-1,{height},{Sim.below(40)}e-1\n")
+    text.add("{i},Ann,{thinnest_mm + Sim.below(diameters)}e-1,{height},{Sim.below(bends)}e-1\n")
   }
 
   (price_list, costs) = (any_prices(300_000), any_costs(200_000))
@@ -33,7 +38,7 @@ test "the lots are those of exact cutting, and add up to the stand" (kerf_cm: Ke
     sales: Money.units(alike.sum(pair => pair.0.sale.price.units)),
   })
 
-  lots = offer(survey.stand, appraised.saw, appraised.estimates_cm).lots
+  lots = offer(survey.stand, appraised.saw, appraised.estimates_cm, trees_per_kind: 1).lots
   expect lots == expected.sorted_by(lot => (lot.length_cm, lot.class_cm))
   expect lots.sum(lot => lot.volume) == appraised.proceeds.stand.account.volume
   expect lots.sum(lot => lot.sales) == appraised.proceeds.stand.account.sales

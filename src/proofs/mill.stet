@@ -1,0 +1,2 @@
+// Why the lots have every log once.
+part of mill
