@@ -33,7 +33,12 @@ const no_lanes: Lanes = 0
 const all_lanes: Lanes = (1 << lanes) - 1
 
 inline fn lanes_where(is_set: fn(Int) -> Bool) -> Lanes {
-  i128(masks.bitmask_x64(k => is_set(k))) | (i128(masks.bitmask_x32(k => is_set(64 + k))) << 64)
+  var found = no_lanes
+  for part in 0..vectors {
+    found |= i128(masks.bitmask_x16(k => is_set(16 * part + k))) << (16 * part)
+  }
+
+  found
 }
 
 // Stands for the price of a log that can't be cut and sold.
@@ -169,6 +174,7 @@ pub type Trials {
   routes: Routes,
   levels: List<Level>,
   choices: List<List<Choice>>,
+  last_levels: List<Size>,  // by fork, its highest choice's, or past them all if cutting may end
   lengths: List<Length>,
   depths: List<Depth>,  // by fork, the most logs that could be cut from there up
 }
@@ -211,6 +217,13 @@ pub fn Trials.new(
 ) -> Trials {
   routes = Routes.new(patterns, conditions, tallest_cm)
   levels = levels_of(routes.steps)
+  choices = routes.choices.map(steps => steps.map(step => Choice {
+    step,
+    level: levels.partition_point(level => level.steps <= step),
+    length: routes.steps[step].length,
+    to: routes.steps[step].to,
+  }))
+
   var depths = List<Depth>.filled(routes.choices.size, 0)
   for step in reverse routes.steps {
     depths[step.from] = max(depths[step.from], 1 + depths[step.to])
@@ -222,12 +235,10 @@ pub fn Trials.new(
     gauge: Gauge.new(conditions.taper, shortest_cm, tallest_cm),
     swellings: swellings_of(conditions.taper, shortest_cm, tallest_cm),
     kerf_cm: i32(conditions.kerf_cm),
-    choices: routes.choices.map(steps => steps.map(step => Choice {
-      step,
-      level: levels.partition_point(level => level.steps <= step),
-      length: routes.steps[step].length,
-      to: routes.steps[step].to,
-    })),
+    last_levels: List.filled_by(choices.size, fork => {
+      if routes.may_end[fork] { levels.size } else { choices[fork][choices[fork].size - 1].level }
+    }),
+    choices,
     levels,
     lengths: routes.lengths_cm.map(cm => Length.new(cm, conditions)),
     depths,
@@ -326,25 +337,26 @@ inline fn Spread.set(edit self, mm: Row) {
 // The accounts for one step further start at `further`, if they've been opened.
 data Loss { units: Int = 0, further: Size = 0 }
 
-// The trees of a row that could sell a step's log. Many accounts are charged for the same ones, so
-// the last sum of some of their prices is kept.
-data Sold { lanes: Lanes = no_lanes, summed: Lanes = no_lanes, units: Int = 0 }
+// The sum of a step's prices, in some lanes of one row.
+data Subtotal { row: Size = 0, lanes: Lanes = no_lanes, units: Int = 0 }
 
 // The work on one size class.
 type Tally<P> {
-  sums: List<[P; 16]>,  // what each step has earned from the last few rows
-  losses: List<Loss>,   // beginning with one for each step, which leads to its accounts
+  sums: List<[P; 16]>,        // what each step has earned from the last few rows
+  losses: List<Loss>,         // beginning with one for each step, which leads to its accounts
+  subtotals: List<Subtotal>,  // each step's last, since many accounts are charged the same one
   best_of_each: Int = 0,
 
   // The rest is about the row in hand.
+  row: Size = 0,  // its number
   doublings: Doublings = 0,
   filled: i32 = 0,          // how many lanes have a tree
   bows: List<Spread>,       // by length
   thin_ends: List<Spread>,  // by level, as far up as any log could sell
   live_levels: Size = 0,
   best: List<[P; lanes]>,  // from each fork
-  sold: List<Sold>,        // by step
-  sellers: List<Lanes>,    // by fork, the trees that could sell a log from there
+  sold: List<Lanes>,       // by step, the trees that could sell its log
+  sellers: List<Lanes>,    // by fork, those that could sell a log from there
   missed: List<Size>,      // steps that some tree can't sell, though it could sell one that follows
 }
 
@@ -405,7 +417,8 @@ fn Trials.run_in<P: Purse>(self, bounds: Bounds, diameter_cm: Size, batches: [Ba
     bows: List.filled(@lengths.size, Spread {}),
     thin_ends: List.filled(@levels.size, Spread {}),
     best: List.filled(@choices.size, [nothing; lanes]),
-    sold: List.filled(steps.size, Sold {}),
+    subtotals: List.filled(steps.size, Subtotal {}),
+    sold: List.filled(steps.size, no_lanes),
     sellers: List.filled(@choices.size, no_lanes),
     missed: List.filled(steps.size, 0),
   }
@@ -421,7 +434,7 @@ fn Trials.run_in<P: Purse>(self, bounds: Bounds, diameter_cm: Size, batches: [Ba
 
         stems = rows[lanes * row..].first_items(lanes)
         tally.live_levels = @measure(diameter_cm, stems, edit tally.bows, edit tally.thin_ends)
-        tally.filled = i32(stems.size)
+        (tally.row, tally.filled) = (tally.row + 1, i32(stems.size))
         if tally.live_levels == 0 { continue }
         widest_cm = tally.widest_cm()
         if widest_cm > bounds.reach_cm { return none }
@@ -531,7 +544,7 @@ simd fn Trials.price_steps<P: Purse>(
   // A step leads to a later fork, or to the one with no choices, whose values are always 0.
   for fork in reverse 0..@levels[live_levels - 1].forks {
     // A tree can't avoid a loss by stopping, unless some pattern would stop it here.
-    may_stop = @routes.may_end[fork] or @choices[fork][@choices[fork].size - 1].level >= live_levels
+    may_stop = live_levels <= @last_levels[fork]
     var best = [P.of_units(if may_stop { 0 } else { -bounds.ceilings[fork] }); lanes]
     var sellers = no_lanes
     for i, choice in @choices[fork] {
@@ -553,7 +566,7 @@ simd fn Trials.price_steps<P: Purse>(
       best =
         better(best, prices, above, proof_only(bounds.highest), proof_only(bounds.ceilings[fork]))
       sellers |= sold
-      tally.sold[choice.step] = Sold { lanes: sold }
+      tally.sold[choice.step] = sold
 
       if filled < lanes { prices = only_first(filled, prices) }
       tally.sums[choice.step] =
@@ -651,7 +664,7 @@ inline fn total<P: Purse>(row: [P; lanes]) -> Int {
 fn Trials.charge_unsold<P: Purse>(self, step: Size, edit tally: Tally<P>) {
   claim tally.best == (old tally).best and tally.sums == (old tally).sums
 
-  losers = ~tally.sold[step].lanes & ((1 << tally.filled) - 1)
+  losers = ~tally.sold[step] & ((1 << tally.filled) - 1)
   @charge(step, @routes.steps[step].to, losers, edit tally)
 }
 
@@ -666,19 +679,17 @@ fn Trials.charge<P: Purse>(self, account: Size, fork: Size, losers: Lanes, edit 
 
   for i, choice in @choices[fork] {
     if choice.level >= tally.live_levels { break }
-    sellers = losers & tally.sold[choice.step].lanes
+    sellers = losers & tally.sold[choice.step]
     if sellers == no_lanes { continue }
-    if sellers != tally.sold[choice.step].summed {
-      units = @lengths[choice.length].total_in(
-        sellers,
-        tally.thin_ends[choice.level],
-        tally.bows[choice.length],
-      )
-      (tally.sold[choice.step].summed, tally.sold[choice.step].units) = (sellers, units)
+    edit subtotal = tally.subtotals[choice.step]
+    if subtotal.row != tally.row or subtotal.lanes != sellers {
+      (thin, bow) = (tally.thin_ends[choice.level], tally.bows[choice.length])
+      units = @lengths[choice.length].total_in(sellers, thin, bow)
+      subtotal = Subtotal { row: tally.row, lanes: sellers, units }
     }
 
     next = tally.losses[account].further + i
-    tally.losses[next].units += tally.sold[choice.step].units << tally.doublings
+    tally.losses[next].units += subtotal.units << tally.doublings
 
     going_on = sellers & tally.sellers[choice.to]
     if going_on != no_lanes { @charge(next, choice.to, going_on, edit tally) }
