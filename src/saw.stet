@@ -634,21 +634,32 @@ pub inline fn Saw.accounts(self, count: Size, tree_at: fn(Size) -> Packed) -> Li
 // So few logs can't make a sum wrap.
 const max_layers = 1000
 
-inline fn Saw.total(self, layers: [Layer], k: Lane) -> Account {
-  proved require layers.size <= max_layers
-  claim @is_total(result, layers, k)
+// The accounts of four lanes, from `first`.
+inline fn Saw.totals(self, layers: [Layer], first: Int) -> [Account; 4] {
+  proved require layers.size <= max_layers, 0 <= first <= lanes - 4
+  claim every k in 0..4 { @is_total(result[k], layers, first + k) }
 
-  var sum: Amounts = [0; 4]
+  var a: Amounts = [0; 4], b = a, c = a, d = a
   for i, layer in layers {
-    invariant every j in 0..3 { 0 <= sum[j] <= i << 45 }
-    invariant sum[0] == @sales_in(layers[..i], k).sum(sold => sold.volume.units)
-    invariant sum[1] == @sales_in(layers[..i], k).sum(sold => sold.price.units)
-    invariant sum[2] == @sales_in(layers[..i], k).sum(sold => sold.hauling.units)
+    invariant @are_amounts(a, layers[..i], first), @are_amounts(b, layers[..i], first + 1)
+    invariant @are_amounts(c, layers[..i], first + 2), @are_amounts(d, layers[..i], first + 3)
 
-    more = @amounts[Int(layer.grade[k])]
-    for j in 0..4 { sum[j] = sum[j] +% more[j] }
+    a = plus(a, @amounts[Int(layer.grade[first])])
+    b = plus(b, @amounts[Int(layer.grade[first + 1])])
+    c = plus(c, @amounts[Int(layer.grade[first + 2])])
+    d = plus(d, @amounts[Int(layer.grade[first + 3])])
   }
 
+  [@account_of(a), @account_of(b), @account_of(c), @account_of(d)]
+}
+
+inline fn plus(sum: Amounts, more: Amounts) -> Amounts {
+  var found = sum
+  for j in 0..4 { found[j] = sum[j] +% more[j] }
+  found
+}
+
+inline fn Saw.account_of(self, sum: Amounts) -> Account {
   costs = Money.units(sum[2]) + @conditions.felling()
   Account { volume: Volume.units(sum[0]), sales: Money.units(sum[1]), costs }
 }
@@ -662,15 +673,18 @@ simd fn Saw.add_up(self, felled: Felled, edit found: [Account]) {
   }
 
   layers = felled.layers[..felled.depth]
-  for k in 0..lanes {
-    invariant every j in 0..k {
-      if @has_cut(felled, j) { @is_account(found[j], as_trunk(felled.trees[j])) }
-    }
+  for group in 0..lanes / 4 {
+    invariant every j in 0..4 * group { @is_total(found[j], layers, j) }
 
-    found[k] = @total(layers, k)
-    proof if @has_cut(felled, k) {
-      adds_up(self, found[k], layers, k, as_trunk(felled.trees[k]), felled.counts[k])
-    }
+    [a, b, c, d] = @totals(layers, 4 * group)
+    (found[4 * group], found[4 * group + 1], found[4 * group + 2], found[4 * group + 3]) =
+      (a, b, c, d)
+  }
+
+  prove every k in 0..lanes {
+    if @has_cut(felled, k) { @is_account(found[k], as_trunk(felled.trees[k])) }
+  } by {
+    adds_up(self, found[k], layers, k, as_trunk(felled.trees[k]), felled.counts[k])
   }
 
   var doubts = felled.doubts

@@ -259,6 +259,13 @@ pub spec fn Saw.sales_in(self, layers: [Layer], k: Lane) -> [Sale] {
   layers.map(layer => @grades.get(layer.grade[k]) else Sale {})
 }
 
+spec fn Saw.are_amounts(self, sum: Amounts, layers: [Layer], k: Lane) -> Bool {
+  sum[0] == @sales_in(layers, k).sum(sold => sold.volume.units)
+    and sum[1] == @sales_in(layers, k).sum(sold => sold.price.units)
+    and sum[2] == @sales_in(layers, k).sum(sold => sold.hauling.units)
+    and every j in 0..3 { 0 <= sum[j] <= layers.size * (1 << 45) }
+}
+
 spec fn Saw.is_total(self, account: Account, layers: [Layer], k: Lane) -> Bool {
   every quantity: Quantity {
     account.amount(quantity)
