@@ -1,6 +1,6 @@
 #!/bin/sh
 # Times each program that it's given on a district's whole survey, and checks that they all print
-# the same. For example: slow/district.sh tmp/old tmp/main
+# the same. With COSTS=1, it has rates and costs. For example: slow/district.sh tmp/old tmp/main
 set -eu
 
 folder=$(mktemp -d)
@@ -18,13 +18,16 @@ awk -v count="${TREES:-3000000}" 'BEGIN {
   }
 }' > "$folder/trees"
 
-awk 'BEGIN {
-  print "length_cm,diameter_cm,price"
+costs=${COSTS:+--felling 600 --hauling 8000}
+
+awk -v is_rated="${COSTS:+1}" 'BEGIN {
+  print "length_cm,diameter_cm," (is_rated ? "price_per_m3" : "price")
   split("200 300 400 600", lengths)
   split("0.62 0.9 1.05 1.3", rates)
   for (i = 1; i <= 4; i++)
     for (class = 8; class <= 60; class += 2)
-      printf "%d,%d,%.2f\n", lengths[i], class, rates[i] * lengths[i] * class ^ 2 * (56 + class) / 8000
+      printf "%d,%d,%.2f\n", lengths[i], class,
+        rates[i] * (is_rated ? 1000000 : lengths[i] * class ^ 2) * (56 + class) / 8000
 }' > "$folder/prices"
 
 lengths='200 300 400 600'
@@ -32,12 +35,12 @@ for a in $lengths; do for b in $lengths; do for c in $lengths; do for d in $leng
   for e in $lengths; do echo "$a $b $c $d $e ..."; done
 done; done; done; done > "$folder/patterns"
 
-for list in '' '--list logs'; do
+for list in '' '--list logs' ${COSTS:+'--list mill'}; do
   expected=
   for program in "$@"; do
     run() {
       "$@" "$folder/trees" "$folder/prices" "$folder/patterns" \
-        --taper '2.1x - 2.2x^2 + 1.25x^3' --bark 4 --rules 4 $list
+        --taper '2.1x - 2.2x^2 + 1.25x^3' --bark 4 --rules 4 $costs $list
     }
 
     sum=$(run "$program" | cksum)

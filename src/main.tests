@@ -590,7 +590,11 @@ data ModelRun { stump_cm: Small, kerf_cm: KerfCm, bark_percent: Small }
 fn ModelTree.diameter_mm(self) -> Int { 100 + 9 * @diameter }
 fn ModelTree.height_cm(self) -> Int { 600 + 53 * @height }
 
-// Each is a length, a class and a price.
+// The costs are in steps of 0.37 a tree and 5.01 a cubic meter. `are_rates` is by row of prices.
+data ModelTerms { felling: Small = 0, hauling: Small = 0, are_rates: [Bool; 6] = [false; 6] }
+data ModelLog { length: Int, class: Int, liters: Int, price: Int, hauling: Int }
+
+// Each is a length, a class and a price. A rate is 7.03 times the price.
 const model_prices = [
   (300, 8, 3),
   (300, 16, 11),
@@ -614,27 +618,63 @@ fn model_width(at_cm: Int, height: Int) -> Int {
   2 * rest * height.pow(2) - 2 * rest.pow(2) * height + rest.pow(3)
 }
 
-fn model_value(tree: ModelTree, pattern: Int, settings: ModelRun) -> Int {
+// In hundredths, for a log of this diameter in the class on this row.
+fn model_log(row: Int, diameter_cm: Int, terms: ModelTerms) -> ModelLog {
+  (length, class, listed) = model_prices[row]
+  liters = diameter_cm * diameter_cm * length / 1000
+  price = if terms.are_rates[row] { 703 * listed * liters / 1000 } else { 100 * listed }
+  ModelLog { length, class, liters, price, hauling: 501 * terms.hauling * liters / 1000 }
+}
+
+fn model_limit(length: Int, terms: ModelTerms) -> Int? {
+  for row, listed in model_prices {
+    log = model_log(row, listed.1, terms)
+    if log.length == length and log.price >= log.hauling { return log.class }
+  }
+
+  none
+}
+
+fn model_logs(
+  tree: ModelTree,
+  pattern: Int,
+  settings: ModelRun,
+  terms: ModelTerms,
+) -> List<ModelLog> {
   height = tree.height_cm()
-  var at_cm: Int = settings.stump_cm, value = 0
+  var at_cm: Int = settings.stump_cm, logs = List<ModelLog>()
   for length in model_lengths[pattern] {
     at_cm += settings.kerf_cm + length
     if at_cm + settings.kerf_cm > height { break }
     thin_end = tree.diameter_mm() * (100 - settings.bark_percent) * model_width(at_cm, height)
       / (100 * model_width(130, height))
     bow = (tree.bend * length * length + 159_999) / 160_000
-    row = model_prices.last_where(row => row.0 == length and row.1 * 10 <= thin_end - bow)
-      else break
-    value += row.2
+    limit = model_limit(length, terms) else break
+    if thin_end - bow < 10 * limit { break }
+    row = model_prices.find_last_where(row => row.0 == length and row.1 * 10 <= thin_end - bow)
+      else panic("the limit is a class")
+    logs.push(model_log(row, (thin_end - bow) / 10, terms))
   }
 
-  value
+  logs
+}
+
+// The liters, sales and costs.
+fn model_account(logs: [ModelLog], terms: ModelTerms) -> [Int; 3] {
+  costs = 37 * terms.felling + logs.sum(log => log.hauling)
+  [logs.sum(log => log.liters), logs.sum(log => log.price), costs]
+}
+
+fn model_value(tree: ModelTree, pattern: Int, settings: ModelRun, terms: ModelTerms) -> Int {
+  account = model_account(model_logs(tree, pattern, settings, terms), terms)
+  account[1] - account[2]
 }
 
 // Tries each boundary between two rules, with each pair of patterns.
-fn model_best(trees: [ModelTree], settings: ModelRun) -> Int {
-  values = trees.map(tree => List.filled_by(3, pattern => model_value(tree, pattern, settings)))
-  var best = 0
+fn model_best(trees: [ModelTree], settings: ModelRun, terms: ModelTerms) -> Int {
+  values =
+    trees.map(tree => List.filled_by(3, pattern => model_value(tree, pattern, settings, terms)))
+  var best = Int.min_value()
   for boundary_cm in 10..=47 {
     for pair in 0..9 {
       var total = 0
@@ -649,12 +689,8 @@ fn model_best(trees: [ModelTree], settings: ModelRun) -> Int {
   best
 }
 
-test "the command agrees with a plain model" (
-  first: ModelTree,
-  others: List<ModelTree>,
-  settings: ModelRun,
-) with scenarios {
-  trees = [first] + others
+// Writes the trees and the patterns, and returns the command for them.
+fn model_command(trees: [ModelTree], settings: ModelRun) -> Text {
   var rows = "tree,owner,diameter_cm,height_m,bend_cm\n"
   for i, tree in trees {
     owner = if tree.is_anns { "Ann" } else { "Bo" }
@@ -663,11 +699,20 @@ test "the command agrees with a plain model" (
     rows.add("{tree.bend / 10}.{tree.bend % 10}\n")
   }
 
-  command = "trees prices patterns --taper 2x-2x^2+x^3 --rules 2 --stump {settings.stump_cm} "
-    + "--kerf {settings.kerf_cm} --bark {settings.bark_percent} --list"
+  write_file("trees", rows)
+  write_file("patterns", model_patterns.join("\n"))
+  "trees prices patterns --taper 2x-2x^2+x^3 --rules 2 --stump {settings.stump_cm} "
+    + "--kerf {settings.kerf_cm} --bark {settings.bark_percent}"
+}
+
+test "the command agrees with a plain model" (
+  first: ModelTree,
+  others: List<ModelTree>,
+  settings: ModelRun,
+) with scenarios {
+  trees = [first] + others
   with_tool(() => {
-    write_file("trees", rows)
-    write_file("patterns", model_patterns.join("\n"))
+    command = model_command(trees, settings) + " --list"
     price_rows = model_prices.map(row => "{row.0},{row.1},{row.2}\n").join("")
     write_file("prices", "length_cm,diameter_cm,price\n{price_rows}")
 
@@ -677,15 +722,92 @@ test "the command agrees with a plain model" (
     for i, tree in trees {
       cells = listed.lines()[1 + i].split(',').list()
       pattern = model_patterns.find(cells[5]) else panic("the pattern is one of those listed")
-      value = model_value(tree, pattern, settings)
+      value = model_value(tree, pattern, settings, ModelTerms {}) / 100
       expect cells[11] == "{value}.00"
       expect cells[7..11].sum(cell => cell.to_int() else panic("a length")) == tree.height_cm()
       by_owner.get_or_insert(if tree.is_anns { "Ann" } else { "Bo" }, 0) += value
     }
 
-    expect by_owner.values().sum() == model_best(trees, settings)
+    expect 100 * by_owner.values().sum() == model_best(trees, settings, ModelTerms {})
     owners = run_command("{command} owners").stdout
     expect owners.lines()[1..].map(line => "{line.cut(',').0} {line.cut_last(',').1 else ""}")
       == by_owner.map((owner, value) => "{owner} {value}.00")
+  })
+}
+
+fn in_money(units: Int) -> Text {
+  "{if units < 0 { "-" } else { "" }}{units.abs() / 100}.{(units.abs() % 100).zero_pad(2)}"
+}
+
+fn in_m3(liters: Int) -> Text { "{liters / 1000}.{(liters % 1000).zero_pad(3)}" }
+
+// What's kept, and then the columns that costs add.
+fn model_cells(account: [Int; 3]) -> Text {
+  [liters, sales, costs] = account
+  "{in_money(sales - costs)},{in_m3(liters)},{in_money(sales)},{in_money(costs)}"
+}
+
+test "the command agrees with the model on rates and costs" (
+  first: ModelTree,
+  others: List<ModelTree>,
+  settings: ModelRun,
+  terms: ModelTerms,
+) with scenarios {
+  trees = [first] + others
+  var price_text = "length_cm,diameter_cm,price,price_per_m3\n"
+  for i, row in model_prices {
+    cells = if terms.are_rates[i] { ",{in_money(703 * row.2)}" } else { "{row.2}," }
+    price_text.add("{row.0},{row.1},{cells}\n")
+  }
+
+  with_tool(() => {
+    write_file("prices", price_text)
+    command = model_command(trees, settings)
+      + " --felling {in_money(37 * terms.felling)} --hauling {in_money(501 * terms.hauling)}"
+
+    listed = run_command("{command} --list trees").stdout
+    var by_owner = Map<Text, [Int; 3]>(), logs = List<ModelLog>()
+    expect listed.lines().size == 1 + trees.size
+    for i, tree in trees {
+      cells = listed.lines()[1 + i].split(',').list()
+      pattern = model_patterns.find(cells[5]) else panic("the pattern is one of those listed")
+      cut = model_logs(tree, pattern, settings, terms)
+      account = model_account(cut, terms)
+      expect cells[11..].join(",") == model_cells(account)
+      edit sum = by_owner.get_or_insert(cells[1], [0; 3])
+      for j in 0..3 { sum[j] += account[j] }
+      logs.extend(cut)
+    }
+
+    expect run_command("{command} --list owners").stdout
+        .lines()[1..]
+        .map(line => { line.split(',').list()[3..].join(",") })
+      == by_owner.map((_, sum) => model_cells(sum))
+    expect run_command("{command} --list logs").stdout
+        .lines()[1..]
+        .map(line => { line.split(',').list()[8..].join(",") })
+      == logs.map(
+        log => "{log.class},{in_money(log.price)},{in_m3(log.liters)},{in_money(log.hauling)}"
+      )
+
+    var lots = "length_cm,class_cm,logs,estimated_logs,volume_m3,sales\n"
+    for (length, class, _) in model_prices {
+      alike = logs.filter(log => log.length == length and log.class == class)
+      if alike.is_empty() { continue }
+      [liters, sales, _] = model_account(alike, terms)
+      lots.add("{length},{class},{alike.size},0,{in_m3(liters)},{in_money(sales)}\n")
+    }
+
+    expect run_command("{command} --list mill").stdout == lots
+
+    kept = by_owner.values().sum(sum => sum[1] - sum[2])
+    expect kept == model_best(trees, settings, terms)
+    best_of_each = trees.sum(tree => {
+      List.filled_by(3, pattern => model_value(tree, pattern, settings, terms)).max() else 0
+    })
+
+    expect run_command(command).stdout
+      .replace(",", "")
+      .ends_with(" {in_money(best_of_each - kept)} more.\n")
   })
 }
