@@ -10,7 +10,7 @@ import ./sales { Sale, Volume }
 import ./saw as sawing { Felled, Lane, Saw, lanes }
 import ./shares { can_cut }
 import ./sizes { Grid }
-import ./stand as stands { Stand, completed }
+import ./stand as stands { Noted, Stand, completed }
 import ./trees { Trunk }
 
 // Some logs of one length and class.
@@ -56,11 +56,14 @@ pub spec fn Question.of_log(self, sold: Sale, is_estimated: Bool) -> Int {
   }
 }
 
+pub spec fn Question.of_logs(self, logs: [Sale], is_estimated: Bool) -> Int {
+  logs.sum(sold => @of_log(sold, is_estimated))
+}
+
 // Over the logs that exact cutting gets from the trunk, by the pattern for its band.
 pub spec fn Question.of_trunk(self, trunk: Trunk, is_estimated: Bool, saw: Saw) -> Int {
   opaque
-  cutting.sales_of(trunk, saw.pattern_for(trunk), saw.conditions)
-    .sum(sold => @of_log(sold, is_estimated))
+  @of_logs(cutting.sales_of(trunk, saw.pattern_for(trunk), saw.conditions), is_estimated)
 }
 
 pub spec fn Question.of_trees(self, trees: [Packed], saw: Saw, estimates_cm: [u16]) -> Int {
@@ -153,6 +156,12 @@ pub fn offer(
       == question.of_trees(stand.noted().map(noted => noted.tree), saw, estimates_cm)
   }
 
+  // So the lots add up to the stand's volume and sales.
+  claim result.lots.sum(lot => lot.volume.units)
+    == shares.owed(stand.noted(), none, :booked(:liters), saw, estimates_cm)
+  claim result.lots.sum(lot => lot.sales.units)
+    == shares.owed(stand.noted(), none, :booked(:sales), saw, estimates_cm)
+
   sections = stand.measurements
   grid = Grid.new(sections, trees_per_kind)
   (alike, by_section) = parallel.both_complete(
@@ -164,8 +173,25 @@ pub fn offer(
     () => parallel.map(sections, section => offer_singly(section, grid is none, saw, estimates_cm)),
   )
 
+  spec start = alike
   var all = alike
-  for part in by_section { all.add_all(part) }
+  for i, part in by_section {
+    invariant every question: Question {
+      all.answer(question)
+        == start.answer(question) + by_section[..i].sum(done => done.answer(question))
+    }
+
+    all.add_all(part)
+  }
+
+  prove every question: Question {
+    all.answer(question)
+      == question.of_trees(stand.noted().map(noted => noted.tree), saw, estimates_cm)
+  } by {
+    joins_sections(question, stand, by_section, grid is none, sections.size, saw, estimates_cm)
+  }
+
+  proof adds_up_to_stand(all, stand.noted(), saw, estimates_cm)
   all
 }
 
@@ -176,17 +202,41 @@ fn offer_singly(
   saw: Saw,
   estimates_cm: [u16],
 ) -> Offer {
-  var found = offer_of(saw, section.measured_count, false, i => section.measured(i), _ => 1)
-  if with_estimated {
-    found.add_all(
-      offer_of(
-        saw,
-        section.estimated_count,
-        true,
-        i => with_estimate(section.estimated(i), estimates_cm),
-        _ => 1,
-      )
-    )
+  proved require every tree in section.trees { can_cut(tree, saw, estimates_cm) }
+  claim is_part(result, section.trees, with_estimated, saw, estimates_cm)
+
+  var found = offer_kind(section, true, saw, estimates_cm)
+  if with_estimated { found.add_all(offer_kind(section, false, saw, estimates_cm)) }
+  found
+}
+
+fn offer_kind(section: Measurements, are_measured: Bool, saw: Saw, estimates_cm: [u16]) -> Offer {
+  spec kind = of_kind(section.trees, are_measured)
+  proved require every tree in section.trees { can_cut(tree, saw, estimates_cm) }
+  claim every question: Question {
+    result.answer(question) == question.of_trees(kind, saw, estimates_cm)
+  }
+
+  trees = if are_measured {
+    List.filled_by(section.measured_count, i => section.measured(i))
+  } else {
+    List.filled_by(section.estimated_count, i => with_estimate(section.estimated(i), estimates_cm))
+  }
+
+  prove every i, tree in kind { stands_for(trees[i], tree, saw, estimates_cm) } by {
+    if are_measured {
+      shares.values_measured(section.measured(i), tree, saw, estimates_cm)
+    } else {
+      shares.values_estimated(section.estimated(i), tree, saw, estimates_cm)
+    }
+  }
+
+  copies = List<Size>.filled(trees.size, 1)
+  found = offer_of(trees, copies, not are_measured, saw)
+  prove every question: Question {
+    found.answer(question) == question.of_trees(kind, saw, estimates_cm)
+  } by {
+    weighs_each_once(question, trees, copies, kind, not are_measured, kind.size, saw, estimates_cm)
   }
 
   found
@@ -194,45 +244,128 @@ fn offer_singly(
 
 // The logs of all the estimated trees.
 fn offer_alike(sections: [Measurements], grid: Grid, saw: Saw, estimates_cm: [u16]) -> Offer {
-  var by_cell = List<Size>.filled(grid.size, 0)
-  for section in sections {
-    for i in 0..section.estimated_count { by_cell[grid.cell(section.estimated(i))] += 1 }
+  proved require every section in sections {
+    every tree in section.trees { can_cut(tree, saw, estimates_cm) and grid.has(tree) }
   }
 
-  offer_of(
-    saw,
-    grid.size,
-    true,
-    cell => with_estimate(grid.tree(cell), estimates_cm),
-    cell => by_cell[cell],
-  )
+  claim every question: Question {
+    result.answer(question) == question.of_estimated(sections, saw, estimates_cm)
+  }
+
+  trees = List.filled_by(grid.size, cell => with_estimate(grid.tree(cell), estimates_cm))
+  prove are_cells(trees, grid, saw, estimates_cm) by {
+    prove every tree: Packed {
+      if height_of(tree) == 0 and grid.has(tree) and can_cut(tree, saw, estimates_cm) {
+        stands_for(trees[grid.cell(tree)], tree, saw, estimates_cm)
+      }
+    } by {
+      sizes.finds_cell(grid, tree)
+      shares.values_estimated(grid.tree(grid.cell(tree)), tree, saw, estimates_cm)
+    }
+  }
+
+  var copies = List<Size>.filled(grid.size, 0)
+  prove every question: Question { question.of_copies(trees, copies, true, saw) == 0 } by {
+    weighs_nothing(copies, question.by_tree(trees, true, saw), copies.size)
+  }
+
+  for i, section in sections {
+    invariant can_copy(trees, copies, saw)
+    invariant every question: Question {
+      question.of_copies(trees, copies, true, saw)
+        == question.of_estimated(sections[..i], saw, estimates_cm)
+    }
+
+    count_cells(
+      section,
+      grid,
+      edit copies,
+      proof_only(trees),
+      proof_only(saw),
+      proof_only(estimates_cm),
+    )
+  }
+
+  offer_of(trees, copies, true, saw)
 }
 
-// The logs of the trees that `tree_at` gives for `0..count`, each of which stands for `copies_at`
-// trees. They're first counted by grade.
-inline fn offer_of(
-  saw: Saw,
-  count: Size,
-  are_estimated: Bool,
-  tree_at: fn(Size) -> Packed,
-  copies_at: fn(Size) -> Size,
-) -> Offer {
+fn count_cells(
+  section: Measurements,
+  grid: Grid,
+  edit copies: [Size],
+  trees: ProofOnly<List<Packed>>,
+  saw: ProofOnly<Saw>,
+  estimates_cm: ProofOnly<List<u16>>,
+) {
+  spec kind = of_kind(section.trees, false)
+  proved require are_cells(trees, grid, saw, estimates_cm), can_copy(trees, copies, saw)
+  proved require every tree in section.trees { can_cut(tree, saw, estimates_cm) and grid.has(tree) }
+  claim can_copy(trees, copies, saw)
+  claim every question: Question {
+    question.of_copies(trees, copies, true, saw)
+      == question.of_copies(trees, old copies, true, saw)
+        + question.of_trees(kind, saw, estimates_cm)
+  }
+
+  for i in 0..section.estimated_count {
+    invariant can_copy(trees, copies, saw)
+    invariant every question: Question {
+      question.of_copies(trees, copies, true, saw)
+        == question.of_copies(trees, old copies, true, saw)
+          + question.of_trees(kind[..i], saw, estimates_cm)
+    }
+
+    cell = grid.cell(section.estimated(i))
+    spec before = copies
+    copies[cell] += 1
+    proof counts_a_tree(trees, before, copies, kind[i], grid, saw, estimates_cm)
+  }
+}
+
+// The logs of so many copies of each tree. They're first counted by grade.
+fn offer_of(trees: [Packed], copies: [Size], are_estimated: Bool, saw: Saw) -> Offer {
+  proved require can_copy(trees, copies, saw)
+  claim every question: Question {
+    result.answer(question) == question.of_copies(trees, copies, are_estimated, saw)
+  }
+
   var found = Offer {}, by_grade = List<Size>.filled(saw.grades.size, 0)
+  prove every question: Question {
+    question.of_counts(found, by_grade, are_estimated, saw) == 0
+  } by {
+    weighs_nothing(by_grade, question.by_grade(are_estimated, saw), by_grade.size)
+  }
+
   var felled = saw.felled(), first: Size = 0
-  while first < count {
-    filled = min(lanes, count - first)
-    saw.cut_row(first, filled, tree_at, edit felled)
+  while first < trees.size {
+    invariant felled.layers.size == saw.most_logs,
+      first <= trees.size,
+      by_grade.size == saw.grades.size
+    invariant every question: Question {
+      question.of_counts(found, by_grade, are_estimated, saw)
+        == weighted(copies, question.by_tree(trees, are_estimated, saw), first)
+    }
+
+    filled = min(lanes, trees.size - first)
+    saw.cut_row(first, filled, i => trees[i], edit felled)
     for k in 0..filled {
-      add_lane(saw, felled, k, copies_at(first + k), are_estimated, edit found, edit by_grade)
+      invariant by_grade.size == saw.grades.size
+      invariant every question: Question {
+        question.of_counts(found, by_grade, are_estimated, saw)
+          == weighted(copies, question.by_tree(trees, are_estimated, saw), first + k)
+      }
+
+      prove felled.trees[k] == trees[first + k]
+      proof weighs_a_tree(trees, copies, first + k, are_estimated, saw)
+      if copies[first + k] > 0 {
+        add_lane(saw, felled, k, copies[first + k], are_estimated, edit found, edit by_grade)
+      }
     }
 
     first += filled
   }
 
-  for grade, logs in by_grade {
-    if logs > 0 { found.add(Lot.of(saw.grades[grade], logs, are_estimated)) }
-  }
-
+  found.add_all(offer_by_grade(by_grade, are_estimated, saw))
   found
 }
 
@@ -245,11 +378,89 @@ inline fn add_lane(
   edit found: Offer,
   edit by_grade: [Size],
 ) {
-  if (felled.doubts >> k) & 1 == 0 {
-    for layer in felled.layers[..felled.counts[k]] { by_grade[Int(layer.grade[k])] += copies }
-  } else if copies > 0 {
-    for log in saw.exact_cut(felled.trees[k]).logs {
-      found.add(Lot.of(log.sale, copies, is_estimated))
-    }
+  spec trunk = as_trunk(felled.trees[k])
+  proved require copies > 0, by_grade.size == saw.grades.size
+  proved require (felled.doubts >> k) & 1 == 1 or saw.has_cut(felled, k)
+  claim every question: Question {
+    question.of_counts(found, by_grade, is_estimated, saw)
+      == question.of_counts(old found, old by_grade, is_estimated, saw)
+        + copies * question.of_trunk(trunk, is_estimated, saw)
   }
+
+  if (felled.doubts >> k) & 1 == 1 {
+    found.add_exact(saw, felled.trees[k], copies, is_estimated)
+  } else {
+    count_lane(felled, k, copies, edit by_grade, proof_only(is_estimated), proof_only(saw))
+  }
+}
+
+inline fn count_lane(
+  felled: Felled,
+  k: Lane,
+  copies: Size,
+  edit by_grade: [Size],
+  is_estimated: ProofOnly<Bool>,
+  saw: ProofOnly<Saw>,
+) {
+  spec trunk = as_trunk(felled.trees[k])
+  proved require saw.has_cut(felled, k), by_grade.size == saw.grades.size
+  claim every question: Question {
+    question.of_grades(by_grade, is_estimated, saw)
+      == question.of_grades(old by_grade, is_estimated, saw)
+        + copies * question.of_trunk(trunk, is_estimated, saw)
+  }
+
+  spec logs = cutting.sales_of(trunk, saw.pattern_for(trunk), saw.conditions)
+  proof sawing.has_sales(saw, felled.layers[..felled.depth], k, trunk, felled.counts[k])
+  for i, layer in felled.layers[..felled.counts[k]] {
+    invariant every question: Question {
+      question.of_grades(by_grade, is_estimated, saw)
+        == question.of_grades(old by_grade, is_estimated, saw)
+          + copies * question.of_logs(logs[..i], is_estimated)
+    }
+
+    spec before = by_grade
+    by_grade[Int(layer.grade[k])] += copies
+    prove saw.grades[layer.grade[k]] == logs[i]
+    proof counts_a_log(before, by_grade, layer.grade[k], copies, is_estimated, saw)
+    proof copies_a_log(logs, i, copies, is_estimated)
+  }
+}
+
+fn Offer.add_exact(edit self, saw: Saw, tree: Packed, copies: Size, is_estimated: Bool) {
+  proved require copies > 0
+  claim every question: Question {
+    @answer(question)
+      == (old self).answer(question) + copies * question.of_trunk(as_trunk(tree), is_estimated, saw)
+  }
+
+  logs = saw.exact_cut(tree).logs.map(log => log.sale)
+  for i, sold in logs {
+    invariant every question: Question {
+      @answer(question)
+        == (old self).answer(question) + copies * question.of_logs(logs[..i], is_estimated)
+    }
+
+    @add(Lot.of(sold, copies, is_estimated))
+    proof copies_a_log(logs, i, copies, is_estimated)
+  }
+}
+
+fn offer_by_grade(by_grade: [Size], are_estimated: Bool, saw: Saw) -> Offer {
+  proved require by_grade.size == saw.grades.size
+  claim every question: Question {
+    result.answer(question) == question.of_grades(by_grade, are_estimated, saw)
+  }
+
+  var found = Offer {}
+  for grade, logs in by_grade {
+    invariant every question: Question {
+      found.answer(question) == weighted(by_grade, question.by_grade(are_estimated, saw), grade)
+    }
+
+    if logs > 0 { found.add(Lot.of(saw.grades[grade], logs, are_estimated)) }
+    proof weighs_a_grade(by_grade, grade, are_estimated, saw)
+  }
+
+  found
 }

@@ -63,6 +63,11 @@ spec fn is_thousandth(part: Int, whole: Int) -> Bool { 1000 * part <= whole < 10
 
 // Whether a log of just the class's diameter fetches at least its hauling.
 pub fn pays(class: PriceClass, length_cm: LengthCm, hauling: Price) -> Bool {
+  spec liters = class.diameter_cm * class.diameter_cm * length_cm / 1000
+  spec fetched = if class.is_per_m3 { class.price.units * liters / 1000 } else { class.price.units }
+  claim result == (fetched >= hauling.units * liters / 1000)
+  claim if hauling == 0 { result }
+
   thinnest = Sale.of(class, length_cm, class.diameter_cm, hauling)
   thinnest.price >= thinnest.hauling
 }

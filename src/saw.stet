@@ -650,7 +650,15 @@ inline fn Saw.totals(self, layers: [Layer], first: Int) -> [Account; 4] {
     d = plus(d, @amounts[Int(layer.grade[first + 3])])
   }
 
-  [@account_of(a), @account_of(b), @account_of(c), @account_of(d)]
+  found = [@account_of(a), @account_of(b), @account_of(c), @account_of(d)]
+  proof {
+    books(self, found[0], a, layers, first)
+    books(self, found[1], b, layers, first + 1)
+    books(self, found[2], c, layers, first + 2)
+    books(self, found[3], d, layers, first + 3)
+  }
+
+  found
 }
 
 inline fn plus(sum: Amounts, more: Amounts) -> Amounts {

@@ -365,8 +365,18 @@ inline fn Tally.widest_cm(self) -> ScaledCm {
   claim are_within_reach(@thin_ends[..@live_levels], @bows, result)
 
   var thickest_mm: i32 = 0, least_bow_mm = i32.max_value()
-  for thin in @thin_ends[..@live_levels] { thickest_mm = max(thickest_mm, thin.most) }
-  for bow in @bows { least_bow_mm = min(least_bow_mm, bow.least) }
+  for i, thin in @thin_ends[..@live_levels] {
+    invariant every done in @thin_ends[..i] { done.most <= thickest_mm }
+
+    thickest_mm = max(thickest_mm, thin.most)
+  }
+
+  for i, bow in @bows {
+    invariant every done in @bows[..i] { least_bow_mm <= done.least }
+
+    least_bow_mm = min(least_bow_mm, bow.least)
+  }
+
   sales.scaled_cm(Int(thickest_mm) - least_bow_mm)
 }
 

@@ -267,9 +267,25 @@ spec fn Saw.are_amounts(self, sum: Amounts, layers: [Layer], k: Lane) -> Bool {
 }
 
 spec fn Saw.is_total(self, account: Account, layers: [Layer], k: Lane) -> Bool {
+  opaque
   every quantity: Quantity {
     account.amount(quantity)
       == cutting.booked(@sales_in(layers, k), @conditions.felling(), quantity)
+  }
+}
+
+proof fn books(saw: Saw, account: Account, sum: Amounts, layers: [Layer], k: Lane) {
+  require saw.are_amounts(sum, layers, k),
+    account.volume.units == sum[0],
+    account.sales.units == sum[1]
+  require account.costs.units == sum[2] + saw.conditions.felling().units
+  claim saw.is_total(account, layers, k)
+
+  prove every quantity: Quantity {
+    account.amount(quantity)
+      == cutting.booked(saw.sales_in(layers, k), saw.conditions.felling(), quantity)
+  } by {
+    cases quantity
   }
 }
 

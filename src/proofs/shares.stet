@@ -149,6 +149,18 @@ proof fn adds_up_run(
   measurements.are_together(trees, from, to, true)
   measurements.are_together(trees, from, to, false)
   splits_by_kind(trees[from..to], saw, estimates_cm)
+  prove measured[start..end] == of_kind(trees[from..to], true)
+  prove estimated[from - start..to - end] == of_kind(trees[from..to], false)
+  prove every quantity: Quantity {
+    share.account.amount(quantity)
+      == trees[from..to].sum(tree => amount(tree, :booked(quantity), saw, estimates_cm))
+  }
+
+  prove every measure: Measure {
+    share.amount(measure) == trees[from..to].sum(tree => amount(tree, measure, saw, estimates_cm))
+  } by {
+    cases measure
+  }
 }
 
 proof fn has_one_owner(names: Names, section: Measurements, run: Int) {
