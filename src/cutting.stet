@@ -220,10 +220,8 @@ fn log_at(trunk: Trunk, start_cm: Size, length_cm: LengthCm, conditions: Conditi
   sold = Sale.of(class, length_cm, diameter_cm, hauling)
 
   proof {
-    unfold conditions.sale_for(length_cm, diameter_cm)
     prove would_sell(trunk, start_cm, length_cm, conditions)
       == sales.is_cut(classes, length_cm, diameter_cm, hauling)
-    prove if hauling == 0 { sales.pays(class, length_cm, hauling) }
     prove if hauling == 0 { sales.is_cut(classes, length_cm, diameter_cm, hauling) }
     if (thin_end_mm - bow) / 10 > 1000 {
       prices.same_above_the_highest(classes, 1000, (thin_end_mm - bow) / 10)

@@ -253,16 +253,7 @@ fn offer_alike(sections: [Measurements], grid: Grid, saw: Saw, estimates_cm: [u1
   }
 
   trees = List.filled_by(grid.size, cell => with_estimate(grid.tree(cell), estimates_cm))
-  prove are_cells(trees, grid, saw, estimates_cm) by {
-    prove every tree: Packed {
-      if height_of(tree) == 0 and grid.has(tree) and can_cut(tree, saw, estimates_cm) {
-        stands_for(trees[grid.cell(tree)], tree, saw, estimates_cm)
-      }
-    } by {
-      sizes.finds_cell(grid, tree)
-      shares.values_estimated(grid.tree(grid.cell(tree)), tree, saw, estimates_cm)
-    }
-  }
+  prove are_cells(trees, grid, saw, estimates_cm)
 
   var copies = List<Size>.filled(grid.size, 0)
   prove every question: Question { question.of_copies(trees, copies, true, saw) == 0 } by {
@@ -270,7 +261,6 @@ fn offer_alike(sections: [Measurements], grid: Grid, saw: Saw, estimates_cm: [u1
   }
 
   for i, section in sections {
-    invariant can_copy(trees, copies, saw)
     invariant every question: Question {
       question.of_copies(trees, copies, true, saw)
         == question.of_estimated(sections[..i], saw, estimates_cm)
@@ -308,7 +298,6 @@ fn count_cells(
   }
 
   for i in 0..section.estimated_count {
-    invariant can_copy(trees, copies, saw)
     invariant every question: Question {
       question.of_copies(trees, copies, true, saw)
         == question.of_copies(trees, old copies, true, saw)
@@ -338,9 +327,7 @@ fn offer_of(trees: [Packed], copies: [Size], are_estimated: Bool, saw: Saw) -> O
 
   var felled = saw.felled(), first: Size = 0
   while first < trees.size {
-    invariant felled.layers.size == saw.most_logs,
-      first <= trees.size,
-      by_grade.size == saw.grades.size
+    // Each log of the trees so far is either in a lot or counted under its grade.
     invariant every question: Question {
       question.of_counts(found, by_grade, are_estimated, saw)
         == weighted(copies, question.by_tree(trees, are_estimated, saw), first)
@@ -349,14 +336,11 @@ fn offer_of(trees: [Packed], copies: [Size], are_estimated: Bool, saw: Saw) -> O
     filled = min(lanes, trees.size - first)
     saw.cut_row(first, filled, i => trees[i], edit felled)
     for k in 0..filled {
-      invariant by_grade.size == saw.grades.size
       invariant every question: Question {
         question.of_counts(found, by_grade, are_estimated, saw)
           == weighted(copies, question.by_tree(trees, are_estimated, saw), first + k)
       }
 
-      prove felled.trees[k] == trees[first + k]
-      proof weighs_a_tree(trees, copies, first + k, are_estimated, saw)
       if copies[first + k] > 0 {
         add_lane(saw, felled, k, copies[first + k], are_estimated, edit found, edit by_grade)
       }
@@ -421,9 +405,7 @@ inline fn count_lane(
 
     spec before = by_grade
     by_grade[Int(layer.grade[k])] += copies
-    prove saw.grades[layer.grade[k]] == logs[i]
     proof counts_a_log(before, by_grade, layer.grade[k], copies, is_estimated, saw)
-    proof copies_a_log(logs, i, copies, is_estimated)
   }
 }
 
@@ -442,7 +424,6 @@ fn Offer.add_exact(edit self, saw: Saw, tree: Packed, copies: Size, is_estimated
     }
 
     @add(Lot.of(sold, copies, is_estimated))
-    proof copies_a_log(logs, i, copies, is_estimated)
   }
 }
 
@@ -454,12 +435,7 @@ fn offer_by_grade(by_grade: [Size], are_estimated: Bool, saw: Saw) -> Offer {
 
   var found = Offer {}
   for grade, logs in by_grade {
-    invariant every question: Question {
-      found.answer(question) == weighted(by_grade, question.by_grade(are_estimated, saw), grade)
-    }
-
     if logs > 0 { found.add(Lot.of(saw.grades[grade], logs, are_estimated)) }
-    proof weighs_a_grade(by_grade, grade, are_estimated, saw)
   }
 
   found

@@ -267,8 +267,6 @@ inline fn look_up_estimated(
 
   var sum = Account {}
   for i in first..last {
-    invariant is_sum(sum, trees[first..i], saw, estimates_cm)
-
     cell = grid.cell(section.estimated(i))
     sum.add(by_cell[cell])
     proof unfold is_cell_value(by_cell[cell], cell, grid, saw, estimates_cm)

@@ -371,11 +371,7 @@ inline fn Tally.widest_cm(self) -> ScaledCm {
     thickest_mm = max(thickest_mm, thin.most)
   }
 
-  for i, bow in @bows {
-    invariant every done in @bows[..i] { least_bow_mm <= done.least }
-
-    least_bow_mm = min(least_bow_mm, bow.least)
-  }
+  for bow in @bows { least_bow_mm = min(least_bow_mm, bow.least) }
 
   sales.scaled_cm(Int(thickest_mm) - least_bow_mm)
 }

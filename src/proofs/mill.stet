@@ -110,38 +110,6 @@ spec fn is_part(
   }
 }
 
-proof fn weighs_a_tree(trees: [Packed], copies: [Size], at: Int, is_estimated: Bool, saw: Saw) {
-  require 0 <= at < trees.size == copies.size
-  claim every question: Question {
-    weights = question.by_tree(trees, is_estimated, saw)
-    weighted(copies, weights, at + 1)
-      == weighted(copies, weights, at)
-        + copies[at] * question.of_trunk(as_trunk(trees[at]), is_estimated, saw)
-  } by {
-    unfold weighted(copies, question.by_tree(trees, is_estimated, saw), at + 1)
-  }
-}
-
-proof fn weighs_a_grade(counts: [Size], at: Int, is_estimated: Bool, saw: Saw) {
-  require 0 <= at < counts.size == saw.grades.size
-  claim every question: Question {
-    weights = question.by_grade(is_estimated, saw)
-    weighted(counts, weights, at + 1)
-      == weighted(counts, weights, at) + counts[at] * question.of_log(saw.grades[at], is_estimated)
-  } by {
-    unfold weighted(counts, question.by_grade(is_estimated, saw), at + 1)
-  }
-}
-
-proof fn copies_a_log(logs: [Sale], at: Int, copies: Int, is_estimated: Bool) {
-  require 0 <= at < logs.size
-  claim every question: Question {
-    copies * question.of_logs(logs[..at + 1], is_estimated)
-      == copies * question.of_logs(logs[..at], is_estimated)
-        + copies * question.of_log(logs[at], is_estimated)
-  }
-}
-
 proof fn counts_a_log(
   before: [Size],
   after: [Size],
@@ -191,8 +159,6 @@ proof fn counts_a_tree(
   }
 
   unfold are_cells(trees, grid, saw, estimates_cm)
-  sizes.finds_cell(grid, tree)
-  prove stands_for(trees[grid.cell(tree)], tree, saw, estimates_cm)
 }
 
 proof fn weighs_each_once(
@@ -254,10 +220,7 @@ proof fn joins_sections(
   trees = sections[n - 1].trees
   joins_sections(question, stand, parts, with_estimated, n - 1, saw, estimates_cm)
   splits_by_kind(question, trees, saw, estimates_cm)
-  unfold is_part(parts[n - 1], trees, with_estimated, saw, estimates_cm)
   prove stands.noted_in(stand.names[n - 1], sections[n - 1]).map(noted => noted.tree) == trees
-  prove stand.noted_before(n).map(noted => noted.tree)
-    == stand.noted_before(n - 1).map(noted => noted.tree) + trees
 }
 
 const all_liters = Question { column: :liters, among: none }
@@ -293,9 +256,6 @@ proof fn adds_up_to_stand(all: Offer, trees: [Noted], saw: Saw, estimates_cm: [u
   prove every lot in all.lots {
     all_liters.of_lot(lot) == lot.volume.units and all_sales.of_lot(lot) == lot.sales.units
   }
-
-  prove all.answer(all_liters) == all.lots.sum(lot => lot.volume.units)
-  prove all.answer(all_sales) == all.lots.sum(lot => lot.sales.units)
 
   adds_up_trees(trees, saw, estimates_cm)
 }

@@ -280,13 +280,6 @@ proof fn books(saw: Saw, account: Account, sum: Amounts, layers: [Layer], k: Lan
     account.sales.units == sum[1]
   require account.costs.units == sum[2] + saw.conditions.felling().units
   claim saw.is_total(account, layers, k)
-
-  prove every quantity: Quantity {
-    account.amount(quantity)
-      == cutting.booked(saw.sales_in(layers, k), saw.conditions.felling(), quantity)
-  } by {
-    cases quantity
-  }
 }
 
 // A lane's first layers have the model's sales, and the others have none.
@@ -301,9 +294,6 @@ pub proof fn has_sales(saw: Saw, layers: [Layer], k: Lane, trunk: Trunk, count: 
 
   prove every below in 0..count {
     saw.sales_in(layers, k)[below] == sale(trunk, pattern, below, saw.conditions)
-  } by {
-    layer = layers[below]
-    unfold saw.is_log(trunk, below, layer.thin_end_mm[k], layer.bow_mm[k], layer.grade[k])
   }
 }
 

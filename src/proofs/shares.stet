@@ -280,20 +280,4 @@ proof fn totals_credits(
         == owed(trees, owner, measure, saw, estimates_cm)
     }
   }
-
-  unfold are_credits(credits, trees, saw, estimates_cm)
-  prove every measure: Measure {
-    totals.stand.amount(measure) == credited(credits, none, measure)
-  } by {
-    cases measure
-  }
-
-  prove every owner: Text {
-    every measure: Measure {
-      (totals.by_owner.get(owner) else Share {}).amount(measure)
-        == credited(credits, owner, measure)
-    }
-  } by {
-    cases measure
-  }
 }
