@@ -56,7 +56,11 @@ fn at_rate(rate: Price, volume: LogVolume) -> LogMoney {
 }
 
 // A run is refused if it would cut such a log.
-pub fn Sale.is_too_dear(self) -> Bool { max(@price, @hauling) > max_price }
+pub fn Sale.is_too_dear(self) -> Bool {
+  claim result == (@price > 20_000_000 or @hauling > 20_000_000)
+
+  max(@price, @hauling) > max_price
+}
 
 // Whether it's a thousandth of the whole, rounded down.
 spec fn is_thousandth(part: Int, whole: Int) -> Bool { 1000 * part <= whole < 1000 * (part + 1) }

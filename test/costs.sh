@@ -11,7 +11,8 @@ awk 'BEGIN {
     owner = int(i / 130) % 7
     diameter = 9 + 6 * owner * rand()
     height = rand() < 0.3 ? sprintf("%.2f", 7 * log(diameter) - 6 + 6 * rand()) : ""
-    printf "P%d-%d,Grower %d,%.1f,%s,%.1f\n", i / 1500, i % 1500, owner, diameter, height, 2 * rand()
+    printf "P%d-%d,Grower %d,%.1f,%s,%.1f\n", i / 1500, i % 1500, owner, diameter, height,
+      2 * rand()
   }
 }' > trees
 
@@ -71,7 +72,8 @@ awk -F, '{
   lot = $6 " " $9
   logs[lot]++; estimated[lot] += $3 == "estimated"; liters[lot] += $11; sales[lot] += $10
 } END {
-  for (lot in logs) printf "%s %d %d %.0f %.0f\n", lot, logs[lot], estimated[lot], liters[lot], sales[lot]
+  for (lot in logs)
+    printf "%s %d %d %.0f %.0f\n", lot, logs[lot], estimated[lot], liters[lot], sales[lot]
 }' logs.csv | sort -k1,1n -k2,2n > expected
 awk -F, '{ printf "%d %d %d %d %.0f %.0f\n", $1, $2, $3, $4, $5, $6 }' mill.csv > found
 expect_same "the mill's list and the logs"
