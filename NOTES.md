@@ -56,6 +56,7 @@ None.
   or CR LF, and a lone CR is refused.
 - A cell that spans lines is refused at the line where it begins. A quote that's never closed gets
   the same message, since it may be a single ditto mark.
-- In a list, a name or a tag that a spreadsheet would run as a formula gets a `'` before it.
+- In a list, a name or a tag that a spreadsheet would run as a formula gets a `'` before it. A
+  negative amount never does, and is in quotes only if a name puts its whole row in them.
 - A stand is refused if its value might not fit in 64 bits, which takes over 19 million trees, or
   over 9 million with costs.

@@ -30,8 +30,39 @@ Whole stand     48                 14  469,850.00
 Cutting each tree by its own best pattern would earn 17,760.00 more.
 ```
 
-The example's figures are made up. Add `--list trees`, `--list logs` or `--list owners` to get CSV
-in place of the report.
+With a mill's rates by the cubic meter, and the costs of felling and hauling, it works out what the
+owners keep:
+
+    tmp/cedars example/trees.csv example/rates.csv example/patterns.txt \
+      --taper '2.1x - 2.2x^2 + 1.25x^3' --bark 4 --felling 600 --hauling 8000
+
+```text
+Tree diameter  Logs from the stump up (cm)  Trees       Value
+under 25 cm    300 ...                         13    1,659.00
+25 to 38.9 cm  600 300 ...                     22   80,988.20
+39 cm and up   600 400 400 300 ...             13  147,112.80
+
+Dots mean to repeat the last length.
+Stop before a log whose thin end, without bark or bow, would be under:
+  14 cm for a log of 300 cm
+  10 cm for a log of 400 cm
+  16 cm for a log of 600 cm
+
+Owner        Trees  Estimated heights  Volume (m3)       Sales       Costs    Proceeds
+Aoki            14                  3        2.368   38,215.40   27,344.00   10,871.40
+Hayashi         18                  5        9.307  149,682.40   85,256.00   64,426.40
+Mori            16                  6       18.342  310,798.20  156,336.00  154,462.20
+
+Whole stand     48                 14       30.017  498,696.00  268,936.00  229,760.00
+
+Cutting each tree by its own best pattern would earn 9,496.20 more.
+```
+
+The example's figures are made up. Add `--list trees`, `--list logs`, `--list owners` or
+`--list mill` to get CSV in place of the report. The mill's list has the logs, volume and sales of
+each length and class that gets a log, and counts those from trees with estimated heights. If
+either cost is given, even as 0, the lists of trees and owners end with `volume_m3,sales,costs`, and
+the list of logs with `volume_m3,hauling`.
 
 ## What it reads
 
@@ -48,6 +79,8 @@ in place of the report.
 **Prices** is CSV with `length_cm` (50 to 12000), `diameter_cm` (1 to 1000) and the `price` of one
 log (up to 20,000,000, in hundredths). A class runs from its diameter up to the next class of that
 length, and the highest has no upper end. If the mill won't pay for oversize logs, price them at 0.
+A column `price_per_m3`, with the same range, may stand beside `price` or in its place. Each row
+then fills just one of the two.
 
 In both files, a row is one line. A file is refused if any cell holds a line feed or a carriage
 return, even in a column that isn't read. That catches a `"` typed as a ditto mark, but it also
@@ -62,10 +95,13 @@ Dots at the end repeat the last length, and `#` starts a comment.
 | `--bark PERCENT` | The share of a diameter that's bark, up to 50 | 0 |
 | `--stump CM` | The stump's height, up to 120 | 20 |
 | `--kerf CM` | The width of a saw cut, up to 10 | 1 |
+| `--felling AMOUNT` | The cost of felling a tree, even one with no log, in a price's range | 0 |
+| `--hauling AMOUNT` | The cost of hauling a cubic meter, in a price's range | 0 |
 | `--rules N` | The most instructions to give the crew | 3 |
 
 It exits with 1 for a mistake in a file, 2 for a wrong option or a file that can't be read as UTF-8
-text, and 3 if its output was lost.
+text, and 3 if its output was lost. It also exits with 1, and names a tree, if any listed pattern
+would cut a log whose price or hauling is over 20,000,000.
 
 ## Trees to check
 
@@ -90,22 +126,29 @@ Warnings change neither the output nor the exit code.
 - A log's thin end is taken under the bark, and rounded down to a millimeter. Its bow is
   bend × (length / 4 m)², rounded up to a millimeter. The thin end less the bow is rounded down into
   a price class.
-- Cutting stops where the pattern ends, or at the first log that doesn't fit or is too thin for any
-  class. The rest is leftover top.
+- A log's scaled diameter is that same width in whole centimeters, and 1000 at most. Its volume is
+  the scaled diameter squared, times its length, rounded down to a thousandth of a cubic meter. A
+  rate or the hauling, times that volume, is rounded down to a hundredth.
+- A class pays if a log of just its diameter fetches at least its hauling. A length's limit is its
+  thinnest class that pays. A log that reaches the limit is cut and hauled, even at a loss.
+- Cutting stops where the pattern ends, or at the first log that doesn't fit or is under its limit.
+  The rest is leftover top.
+- A tree's value is what its logs fetch, less their hauling and its felling. It may be negative.
 - An instruction gives one pattern to a band of whole centimeters of diameter. The bands and
-  patterns are those that earn the most from the whole stand.
+  patterns are those that leave the whole stand the most after costs.
 
 On four idle cores, three million trees and 1,024 patterns take about 0.03 s and 25 MB. Listing
 their logs takes 0.06 s and 35 MB, apart from storing the text. `slow/district.sh tmp/cedars` times
-that. It's quickest when each plot's tags count up and no cell needs quotes. A file of trees that
-has a mistake or an empty row above its header may be read on one core.
+that, and with `COSTS=1` it has rates and costs. Hauling adds about a fifth to the time, and so does
+the mill's list. It's quickest when each plot's tags count up and no cell needs quotes. A file of
+trees that has a mistake or an empty row above its header may be read on one core.
 
 ## How sure it is
 
 Trees are cut in two ways. Exact cutting takes one log at a time, and gives the rows of the list of
 trees. Vector loops work in floats, and turn to exact arithmetic for a thin end that's in doubt. One
 of those, the trials, tries every pattern so that a plan can be chosen. The other, the saw, cuts the
-trees by that plan for the owners' totals and the list of logs.
+trees by that plan for the owners' totals, the list of logs and the mill's list.
 
 The proofs begin with the trees, prices, patterns, formula and options as they were read. They cover
 every input on which the program gives an answer, and don't show that it never stops with a panic.
@@ -113,26 +156,33 @@ every input on which the program gives an answer, and don't show that it never s
 Proved:
 
 - In exact cutting, a tree's logs, saw cuts, stump and top add up exactly to its height, and no logs
-  overlap. The logs follow the pattern, which stops early only at a log that doesn't fit or wouldn't
-  sell.
+  overlap. The logs follow the pattern, which stops early just at a log that doesn't fit or reaches
+  no class that pays.
 - In exact cutting, each log gets the highest class of its length that its thin end, less its bow,
   reaches. The thin end is the formula's exact value, rounded down.
+- A log's volume, price and hauling are rounded down as described above. A tree's sales are its
+  logs' prices, and its costs are each log's hauling and one felling. For each tree, each owner and
+  the stand, what's kept is exactly sales less costs.
 - The floats' error never changes a thin end or a bow. The saw cuts the same logs as exact cutting,
-  with the same classes and prices.
-- The stand's value is the sum of its trees, each cut exactly by the pattern for its band. An
-  owner's value, trees and estimated heights are those of that owner's trees, each counted once. The
-  owners' totals add up to the stand's.
+  with the same classes, volumes, prices and hauling.
+- The stand's volume, sales and costs are the sums of its trees', each cut exactly by the pattern
+  for its band. An owner's volume, sales, costs, trees and estimated heights are those of that
+  owner's trees, each counted once. The owners' totals add up to the stand's.
+- The mill's list counts every log once, in the row for its length and class, so it adds up to the
+  stand's volume and sales. Its rows are in order, and none is empty.
 - A measured height is kept, along with every other measurement, and any other height is marked as
   estimated. A row that's made for a tree has that tree's tag, owner and mark, and a log's row has
-  its own class and price. Handing each tree to the code that makes its rows is only tested.
+  its own class, price, volume and hauling. Handing each tree to the code that makes its rows is
+  only tested.
 - Where the list of logs is written without quotes, its very bytes spell out exact cutting, a
   stretch of about 800 trees at a time. Deciding which names need quotes or a `'` is only tested, as
   is any stretch that has such a name.
 - There are no more instructions than were asked for. Given what the trials say that each size of
-  tree earns by each pattern, no other plan within that limit earns more.
-- The thin ends, bows and price tables that the trials work from give each log its exact price, and
-  leave out none that would sell. The trials' sums can't wrap. Looking up the right ones for each
-  pattern's logs, and adding up their prices, is only tested.
+  tree earns after costs by each pattern, no other plan within that limit earns more.
+- The thin ends, bows and price tables that the trials work from give each log its exact price less
+  hauling, unless either is over 20,000,000, and leave out none that would sell. The trials' sums
+  can't wrap. Looking up the right ones for each pattern's logs, and adding up their prices, is only
+  tested.
 - Every doubtful tree is among those to be named or is counted, once, and no other tree is. Those to
   be named are the first 20, each with its own tag and measurements, and the range of diameters is
   that of the measured trees. Wording and printing the warnings is only tested.
@@ -143,6 +193,7 @@ Checked on every run, which stops with a panic if one fails:
 - The report's bands add up to the stand's trees and value. The bands come from the trials and the
   stand from the saw, so this compares the chosen plan's total with exact cutting.
 - Up to four trees get the same value from the trials as from exact cutting, by every pattern.
+- When a run is refused for a log over 20,000,000, exact cutting finds such a log too.
 - The trees' measurements are in their ranges, and the patterns' graph has the shape that the proof
   about sums relies on.
 
@@ -153,6 +204,7 @@ Only tested:
   and the plan with trying every plan on small stands. A slip there could choose a plan that earns
   less, or misstate a band or what the best pattern for each tree would earn, but couldn't misprice
   a log or an owner's share of the plan that's printed.
+- That every run with a log over 20,000,000 is refused, and that the tree that's named has one.
 - Reading the files, so that each line that isn't empty is one tree or one price, and refusing a tag
   that's repeated. The scanner that reads ordinary rows of trees is compared with the plain reader,
   and `test/agree.sh` gives it every diameter, height and bend.
