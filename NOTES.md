@@ -1,15 +1,17 @@
 # Notes
 
 ## Open questions
-None.
+- Who pays for the road if the stand's logs have no volume at all? The ticket gives no proportion
+  for that, but the owners' totals still have to add up to the stand's. For now every owner pays an
+  equal part. It could go by their trees instead, or the run could be refused.
 
 ## Rules that must always hold
 1. My tree's logs, saw cuts, stump and leftover top add up exactly to its height in centimeters.
 2. A log is never priced as thicker than it is. Its diameter is rounded down into the highest class
    that it reaches.
 3. An estimated height is always marked, and a height that I measured is never replaced.
-4. I'm credited with my own trees, each of them once, and the owners' totals add up to the stand's
-   value.
+4. I'm credited with my own trees, each of them once, and the owners' totals add up to the stand's.
+   So our parts of the road add up to exactly its amount.
 5. The crew gets no more instructions than were asked for, exactly one of them fits each tree, and
    no other set of that many would leave the stand more after costs.
 6. The fast loops price every tree exactly as cutting it log by log does.
@@ -19,6 +21,9 @@ None.
 9. For each tree, each owner and the stand, sales less costs is exactly what's kept, and every tree
    and log is charged once.
 10. The mill's list counts every log once, so it adds up to the stand's volume and sales.
+11. The road never changes how a tree is cut, or what a tree is worth.
+12. My part of the road is less than a hundredth away from my exact proportion of the stand's
+    volume, if the stand has any.
 
 ## Other rules
 - A bend acts only through a log's bow, which comes off its thin end before it's classed.
@@ -29,6 +34,10 @@ None.
 - A class pays if a log of just its diameter fetches at least its hauling, both as rounded. Cutting
   stops before a log that's under its length's thinnest class that pays. Any other log is cut and
   hauled, even at a loss, and every tree is felled, even if the stand then loses money.
+- The road is among the costs of the owners and the stand, and of no tree, log or band. So the
+  bands' values add up to the stand's proceeds plus the road.
+- Each part of the road is rounded down. The hundredths that are left go one each to the owners who
+  were rounded down the most, and in a tie to the one who's listed first.
 - A run is refused if any listed pattern, chosen or not, would cut a log whose price or hauling is
   over 20,000,000. A log above the place where cutting stops doesn't count. Just one tree is named,
   however many have such a log.
@@ -58,5 +67,5 @@ None.
   the same message, since it may be a single ditto mark.
 - In a list, a name or a tag that a spreadsheet would run as a formula gets a `'` before it. A
   negative amount never does, and is in quotes only if a name puts its whole row in them.
-- A stand is refused if its value might not fit in 64 bits, which takes over 19 million trees, or
-  over 9 million with costs.
+- A stand is refused if its value might not fit in 64 bits, or if its costs wouldn't with the road.
+  That takes over 19 million trees, or over 9 million with costs.
