@@ -1,0 +1,68 @@
+// Shares the cost of the road among the owners. That's done once the stand has been appraised,
+// which is never told the amount, so it can't sway the plan or a tree's value.
+import ./prices { Money, Price }
+import ./proceeds { Measure, Proceeds, Share }
+
+// What an owner or the whole stand is left with. The share's costs include `road`.
+pub data Payout { share: Share, road: Money }
+
+// Whether it's the share of some trees, with its part of the road among the costs and no other
+// change.
+pub spec fn Payout.is_for(self, of_trees: Share) -> Bool {
+  every measure: Measure {
+    @share.amount(measure) == of_trees.amount(measure) + added(@road.units, measure)
+  }
+}
+
+spec fn added(road_units: Int, measure: Measure) -> Int {
+  if measure == :booked(:costs) { road_units } else { 0 }
+}
+
+pub fn Payout.of(of_trees: Share, road: Money) -> Payout {
+  claim result.is_for(of_trees) and result.road == road
+
+  var share = of_trees
+  share.account.costs += road
+  Payout { share, road }
+}
+
+// The owners' payouts, in their order.
+pub fn payouts(totals: Proceeds, amount: Price) -> List<Payout> {
+  spec shares = totals.by_owner.values()
+  spec liters = totals.stand.account.volume.units
+  require totals.by_owner.size > 0
+  claim result.size == shares.size
+  claim every i, payout in result { payout.is_for(shares[i]) }
+
+  // Each part is less than a hundredth from its exact proportion.
+  claim if liters > 0 {
+    every i, payout in result {
+      (payout.road.units * liters - amount.units * shares[i].account.volume.units).abs() < liters
+    }
+  }
+
+  claim if liters == 0 {
+    every payout in result {
+      (payout.road.units * shares.size - amount.units).abs() < shares.size
+    }
+  }
+
+  // No money is made or lost, so the owners still add up to the stand.
+  claim result.sum(payout => payout.road.units) == amount.units
+  claim every measure: Measure {
+    result.sum(payout => payout.share.amount(measure))
+      == Payout.of(totals.stand, amount).share.amount(measure)
+  }
+
+  // Nobody gains by the road, or pays for it when only others take wood out.
+  claim every i, payout in result {
+    payout.road >= 0 and if liters > 0 and shares[i].account.volume == 0 { payout.road == 0 }
+  }
+
+  of_trees = totals.by_owner.values()
+  has_volume = totals.stand.account.volume != 0
+  weights = of_trees.map(share => if has_volume { share.account.volume.units } else { 1 })
+  whole: Money = amount
+  parts = whole.split_by_weights(weights) else panic("no volume is negative")
+  List.filled_by(parts.size, i => Payout.of(of_trees[i], parts[i]))
+}
