@@ -12,6 +12,7 @@ import ./plan { RuleLimit }
 import ./prices { Price, PriceList }
 import ./reading
 import ./report
+import ./road
 import ./taper { Taper }
 
 type BarkPercent = Decimal(1) where 0 <= it <= 50, "has to be from 0 to 50"
@@ -28,6 +29,7 @@ data Options {
   kerf: KerfCm = 1,  // the width of a saw cut
   felling: Price?,  // the cost of felling a tree, if any
   hauling: Price?,  // the cost of hauling a cubic meter, if any
+  road: Price?,  // the cost of the road, if any, which the owners share by their logs' volume
   rules: RuleLimit = 3,  // the most instructions to give the crew
   list: Listing?,  // print these as CSV, in place of the report
 }
@@ -42,13 +44,15 @@ Options is cli.Cli {
   kerf as "--kerf CM",
   felling as "--felling AMOUNT",
   hauling as "--hauling AMOUNT",
+  road as "--road AMOUNT",
   rules as "--rules N",
   list as "--list"
 }
 
-// The output has columns for costs if either is given, even as 0.
+// The output has columns for costs if any is given, even as 0. The road isn't one of a tree's
+// costs.
 fn Options.costs(self) -> Costs? {
-  if @felling is none and @hauling is none { return none }
+  if @felling is none and @hauling is none and @road is none { return none }
   Costs { felling: @felling else 0, hauling: @hauling else 0 }
 }
 
@@ -101,6 +105,10 @@ fn run(options: Options) {
     fail Failure { trouble: :bad_input, message: mistake.message }
   }
 
+  if options.road is some(amount) and road.would_overflow(appraised.proceeds, amount) {
+    fail Failure { trouble: :bad_input, message: "with the road, the costs are too much to add up" }
+  }
+
   // These come first, so that `| head` doesn't lose them.
   for warning in doubts.find(survey.stand, appraised.estimates_cm).warnings() {
     Log.line("cedars: {system.unquoted_line(warning)}")
@@ -109,7 +117,7 @@ fn run(options: Options) {
   {
     match options.list {
       some(wanted) => listing.print(wanted, survey, appraised)
-      none => io.write_stdout(report.text(survey, appraised))
+      none => io.write_stdout(report.text(survey, appraised, options.road))
     }
   } catch e {
     trouble: Trouble = if e.reason is :closed { :no_reader } else { :lost_output }

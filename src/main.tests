@@ -560,7 +560,7 @@ test "large volumes and losses have commas" with scenarios {
 
 test "a cost has a price's range and decimals" with scenarios {
   with_tool(() => {
-    for option in ["--felling", "--hauling"] {
+    for option in ["--felling", "--hauling", "--road"] {
       expect run_command("{usual} {option} 20000000").exit_code == 0
       for wrong in ["-1", "20000000.01", "1.005", "dear"] {
         result = run_command("{usual} {option} {wrong}")
@@ -578,6 +578,129 @@ test "a run is refused for a log's hauling too, but only if that log would be cu
       "the pattern 400 would cut a log of 400 cm from tree B3, whose hauling would be over 20,000,000",
     )
     expect run_on(tree, "{listed}499999.99", "400", "--hauling 20000000").exit_code == 0
+  })
+}
+
+const like_trees = "1,Mori,30,22,0\n2,Aoki,30,22,0\n3,Mori,30,,0\n4,Mori,30,22,0\n"
+const two_prices = "length_cm,diameter_cm,price\n400,14,860\n400,20,2240\n"
+
+test "the road is among the owners' costs, but not in the bands or the last line" with scenarios {
+  stdout = """
+    Tree diameter  Logs from the stump up (cm)  Trees     Value
+    under 24 cm    300 ...                          1   -545.00
+    24 to 41.9 cm  400 400 300 ...                  3  6,053.09
+    42 cm and up   400 ...                          1  6,414.05
+
+    Dots mean to repeat the last length.
+    Stop before a log whose thin end, without bark or bow, would be under:
+      8 cm for a log of 300 cm
+      14 cm for a log of 400 cm
+
+    Owner        Trees  Estimated heights  Volume (m3)      Sales      Costs  Of which road  Proceeds
+    Aoki             2                  0        0.323   3,863.03   4,753.00         969.00   -889.97
+    Mori             2                  1        1.338  17,333.06  15,918.00       4,014.00  1,415.06
+    Ueda             1                  0        1.220  16,774.05  14,020.00       3,660.00  2,754.05
+
+    Whole stand      5                  1        2.881  37,970.14  34,691.00       8,643.00  3,279.14
+
+    Cutting each tree by its own best pattern would earn 0.00 more.
+
+    """
+  with_tool(() => {
+    expect run_on(five_trees, rates, three_patterns, "--felling 600 --hauling 8000 --road 8643")
+      == CommandResult { stdout }
+  })
+}
+
+test "an owner with no logs pays nothing for the road, however dear it is" with scenarios {
+  stdout = """
+    Tree diameter  Logs from the stump up (cm)  Trees      Value
+    any            400 ...                          5  14,340.00
+
+    Dots mean to repeat the last length.
+    Stop before a log whose thin end, without bark or bow, would be under:
+      14 cm for a log of 400 cm
+
+    Owner        Trees  Estimated heights  Volume (m3)      Sales          Costs  Of which road        Proceeds
+    Ueda             1                  0        0.000       0.00         300.00           0.00         -300.00
+    Mori             3                  1        1.416  11,880.00  15,000,900.00  15,000,000.00  -14,989,020.00
+    Aoki             1                  0        0.472   3,960.00   5,000,300.00   5,000,000.00   -4,996,340.00
+
+    Whole stand      5                  1        1.888  15,840.00  20,001,500.00  20,000,000.00  -19,985,660.00
+
+    Cutting each tree by its own best pattern would earn 0.00 more.
+
+    """
+  with_tool(() => {
+    expect run_on(
+      "0,Ueda,14,14,0\n{like_trees}",
+      two_prices,
+      "400 ...\n",
+      "--felling 300 --road 20000000",
+    ) == CommandResult { stdout }
+  })
+}
+
+test "a road of 0 brings the columns for costs, and its own" with scenarios {
+  stdout = """
+    Tree diameter  Logs from the stump up (cm)  Trees     Value
+    under 24 cm    300 ...                          1    495.00
+    24 cm and up   400 400 300 ...                  1  3,368.03
+
+    Dots mean to repeat the last length.
+    Stop before a log whose thin end, without bark or bow, would be under:
+      8 cm for a log of 300 cm
+      8 cm for a log of 400 cm
+
+    Owner        Trees  Estimated heights  Volume (m3)     Sales  Costs  Of which road  Proceeds
+    Aoki             2                  0        0.323  3,863.03   0.00           0.00  3,863.03
+
+    Whole stand      2                  0        0.323  3,863.03   0.00           0.00  3,863.03
+
+    Cutting each tree by its own best pattern would earn 0.00 more.
+
+    """
+  with_tool(() => {
+    expect run_on("1,Aoki,14,14,0\n2,Aoki,24,19,0\n", rates, three_patterns, "--road 0")
+      == CommandResult { stdout }
+  })
+}
+
+test "the owners of a stand with no volume pay for the road equally" with scenarios {
+  trees = "1,Mori,5,3,0\n2,Aoki,5,3,0\n3,Aoki,5,3,0\n"
+  with_tool(() => {
+    expect run_on(trees, two_prices, "400", "--road 100.01").stdout.lines()[6..11] == [
+      "Owner        Trees  Estimated heights  Volume (m3)  Sales   Costs  Of which road  Proceeds",
+      "Mori             1                  0        0.000   0.00   50.01          50.01    -50.01",
+      "Aoki             2                  0        0.000   0.00   50.00          50.00    -50.00",
+      "",
+      "Whole stand      3                  0        0.000   0.00  100.01         100.01   -100.01",
+    ]
+  })
+}
+
+test "the road is charged to no tree or log, but their lists get the columns for costs"
+    with scenarios {
+  tree_list = """
+    tree,owner,diameter_cm,height_cm,height_source,pattern,logs,logs_cm,saw_cuts_cm,stump_cm,top_cm,value,volume_m3,sales,costs
+    1,Mori,30.0,2200,measured,400 ...,4,1600,5,20,575,6117.10,0.497,6117.10,0.00
+    2,Aoki,30.0,2200,measured,400 ...,4,1600,5,20,575,6117.10,0.497,6117.10,0.00
+    3,Mori,30.0,2200,estimated,400 ...,4,1600,5,20,575,6117.10,0.497,6117.10,0.00
+    4,Mori,30.0,2200,measured,400 ...,4,1600,5,20,575,6117.10,0.497,6117.10,0.00
+
+    """
+  log_list = """
+    tree,owner,height_source,log,start_cm,length_cm,thin_end_cm,bow_cm,class_cm,price,volume_m3,hauling
+    3,Mori,measured,1,21,400,26.2,1.5,20,3220.00,0.230,0.00
+    3,Mori,measured,2,422,400,20.3,1.5,14,1419.06,0.129,0.00
+    3,Mori,measured,3,823,400,14.3,1.5,8,399.00,0.057,0.00
+
+    """
+  with_tool(() => {
+    expect run_on(like_trees, rates, "400 ...\n", "--road 10000 --list trees")
+      == CommandResult { stdout: tree_list }
+    expect run_on("3,Mori,30.5,22,1.5\n", rates, "400 ...\n", "--road 1234.56 --list logs")
+      == CommandResult { stdout: log_list }
   })
 }
 

@@ -2,15 +2,16 @@
 import unicode
 import ./appraisal { Appraisal, Survey }
 import ./plan { Plan }
-import ./prices { Money }
-import ./proceeds { Share }
+import ./prices { Money, Price }
+import ./proceeds { Proceeds }
+import ./road { Payout }
 
-pub fn text(survey: Survey, appraised: Appraisal) -> Text {
+pub fn text(survey: Survey, appraised: Appraisal, road_cost: Price?) -> Text {
   forgone = appraised.best_of_each - appraised.proceeds.stand.account.value()
   sections = [
     instructions(survey, appraised),
     when_to_stop(survey, appraised.plan),
-    owners(appraised, survey.conditions.has_costs()),
+    owners(appraised.proceeds, survey.conditions.has_costs(), road_cost),
     "Cutting each tree by its own best pattern would earn {amount(forgone)} more.\n",
   ]
 
@@ -64,25 +65,34 @@ fn when_to_stop(survey: Survey, chosen: Plan) -> Text {
   note
 }
 
-fn owners(appraised: Appraisal, has_costs: Bool) -> Text {
+fn owners(totals: Proceeds, has_costs: Bool, road_cost: Price?) -> Text {
+  has_road = road_cost is not none
   var headings: List<Text> = ["Owner", "Trees", "Estimated heights"]
   if has_costs { headings.append(["Volume (m3)", "Sales", "Costs"]) }
+  if has_road { headings.push("Of which road") }
   headings.push("Proceeds")
 
+  payouts = road.payouts(totals, road_cost else 0)
   var rows: List<List<Text>> = [headings]
-  for owner, share in appraised.proceeds.by_owner { rows.push(share_row(owner, share, has_costs)) }
+  for i, owner in totals.by_owner.keys() {
+    rows.push(payout_row(owner, payouts[i], has_costs, has_road))
+  }
+
   rows.push([])
-  rows.push(share_row("Whole stand", appraised.proceeds.stand, has_costs))
-  unicode.format_table(rows, [:left, :right, :right, :right, :right, :right, :right])
+  rows.push(
+    payout_row("Whole stand", Payout.of(totals.stand, road_cost else 0), has_costs, has_road)
+  )
+  unicode.format_table(rows, [:left, :right, :right, :right, :right, :right, :right, :right])
 }
 
-fn share_row(name: Str, share: Share, has_costs: Bool) -> List<Text> {
-  account = share.account
+fn payout_row(name: Str, payout: Payout, has_costs: Bool, has_road: Bool) -> List<Text> {
+  (share, account) = (payout.share, payout.share.account)
   var row: List<Text> = [name, share.trees.with_commas(), share.estimated_heights.with_commas()]
   if has_costs {
     row.append([account.volume.text().with_commas(), amount(account.sales), amount(account.costs)])
   }
 
+  if has_road { row.push(amount(payout.road)) }
   row.push(amount(account.value()))
   row
 }

@@ -66,3 +66,8 @@ pub fn payouts(totals: Proceeds, amount: Price) -> List<Payout> {
   parts = whole.split_by_weights(weights) else panic("no volume is negative")
   List.filled_by(parts.size, i => Payout.of(of_trees[i], parts[i]))
 }
+
+// Appraising only makes sure that the trees' own costs fit.
+pub fn would_overflow(totals: Proceeds, amount: Price) -> Bool {
+  totals.stand.account.costs.checked_add(amount) is none
+}

@@ -37,6 +37,12 @@ test "the amount times a volume needn't fit in 64 bits" {
     == [0, 6_666_666.67, 13_333_333.33]
 }
 
+test "the stand's costs have to fit with the road" {
+  totals = totals_of([Account { costs: Money.units(Int.max_value() - 100) }])
+  expect not would_overflow(totals, 1) and would_overflow(totals, 1.01)
+  expect payouts(totals, 1)[0].share.account.value().units == -Int.max_value()
+}
+
 test "more wood never pays less" (amount: Price, first: u32, others: List<u32>) {
   liters = ([first] + others).map(units => Int(units))
   parts = parts_of(amount, liters)
