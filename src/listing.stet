@@ -10,8 +10,8 @@ import ./log_lines { Lines }
 import ./measurements { height_of }
 import ./mill { Lot }
 import ./names { Names }
-import ./prices { Money }
-import ./proceeds { Proceeds }
+import ./prices { Money, Price }
+import ./road { Payout }
 import ./sales { Volume }
 import ./shares
 import ./stand { HeightSource, Noted, Stretch, Tree }
@@ -57,6 +57,7 @@ data OwnerRow { owner: Text, trees: Int, estimated_heights: Int, proceeds: Money
 // A row that ends with what's kept, and then the columns that it gains when costs are given.
 data Costed<Row> { row: Flat<Row>, volume_m3: Volume, sales: Money, costs: Money }
 
+data RoadRow { row: Flat<Costed<OwnerRow>>, road: Money }
 data HauledRow { row: Flat<LogRow>, volume_m3: Volume, hauling: Money }
 
 // A row that begins as a LogRow does.
@@ -65,6 +66,7 @@ data NameRow { tree: Text, owner: Text, log: Int }
 TreeRow is csv.Csv
 LogRow is csv.Csv
 OwnerRow is csv.Csv
+RoadRow is csv.Csv
 HauledRow is csv.Csv
 NameRow is csv.Csv
 Costed<Row: csv.Csv> is csv.Csv
@@ -72,7 +74,7 @@ Costed<Row: csv.Csv> is csv.Csv
 // Enough trees to be worth a core's while, and few enough for their text to stay in its cache.
 const stretch_trees = 800
 
-pub fn print(listing: Listing, survey: Survey, appraised: Appraisal) {
+pub fn print(listing: Listing, survey: Survey, appraised: Appraisal, road_cost: Price?) {
   proved require shares.can_cut_all(survey.stand, appraised.saw, appraised.estimates_cm)
 
   has_costs = survey.conditions.has_costs()
@@ -89,9 +91,16 @@ pub fn print(listing: Listing, survey: Survey, appraised: Appraisal) {
       })
     }
     :owners => {
-      rows = owner_rows(appraised.proceeds)
-      text = kept_text(rows, has_costs, (edit row) => { row.proceeds = row.proceeds.abs() })
-      io.write_stdout(kept_header<OwnerRow>(has_costs) + text)
+      payouts = road.payouts(appraised.proceeds, road_cost else 0)
+      rows = owner_rows(appraised.proceeds.by_owner.keys(), payouts)
+      io.write_stdout(
+        if road_cost is none {
+          kept_header<OwnerRow>(has_costs)
+            + kept_text(rows, has_costs, (edit row) => { row.proceeds = row.proceeds.abs() })
+        } else {
+          header<RoadRow>() + road_text(rows, payouts)
+        }
+      )
     }
     :mill => {
       offer = mill.offer(survey.stand, appraised.saw, appraised.estimates_cm)
@@ -100,20 +109,22 @@ pub fn print(listing: Listing, survey: Survey, appraised: Appraisal) {
   }
 }
 
-fn owner_rows(totals: Proceeds) -> List<(OwnerRow, Account)> {
-  claim result.size == totals.by_owner.size
-  claim every i, entry in totals.by_owner.entry_list() {
+fn owner_rows(owners: [Text], payouts: [Payout]) -> List<(OwnerRow, Account)> {
+  require owners.size == payouts.size
+  claim result.size == owners.size
+  claim every i, payout in payouts {
     (row, account) = result[i]
-    row.owner == entry.key
-      and row.trees == entry.value.trees
-      and row.estimated_heights == entry.value.estimated_heights
-      and account == entry.value.account
+    row.owner == owners[i]
+      and row.trees == payout.share.trees
+      and row.estimated_heights == payout.share.estimated_heights
+      and account == payout.share.account
       and row.proceeds.units == account.sales.units - account.costs.units
   }
 
-  totals.by_owner.map((owner, share) => {
+  List.filled_by(owners.size, i => {
+    share = payouts[i].share
     row = OwnerRow {
-      owner,
+      owner: owners[i],
       trees: share.trees,
       estimated_heights: share.estimated_heights,
       proceeds: share.account.value(),
@@ -180,26 +191,38 @@ fn kept_text<Row: csv.Csv + Owned>(
   for (kept, account) in take rows {
     var row = kept
     drop_sign(edit row)
-    write(edit out, Costed {
-      row: Flat(row),
-      volume_m3: account.volume,
-      sales: account.sales,
-      costs: account.costs,
-    })
-
-    if account.value() >= 0 { continue }
-
-    // What's kept is in the fourth cell from the end, which has quotes if the others do.
-    text.add(out.take_text())
-    var at = text.size
-    for _ in 0..4 {
-      at = text.bytes[..at].find_last(',') else panic("a name comes first")
-    }
-
-    text.insert(at + if text[at + 1] == '"' { 2 } else { 1 }, "-")
+    write(edit out, costed(row, account))
+    if account.value() < 0 { add_as_loss(edit text, out.take_text(), cell_from_end: 4) }
   }
 
   text + out.take_text()
+}
+
+// The same for the owners' rows, when each ends with its part of the road.
+fn road_text(rows: [(OwnerRow, Account)], payouts: [Payout]) -> Text {
+  var out = writer<RoadRow>(), text = ""
+  for i, (kept, account) in rows {
+    row = OwnerRow { ..kept, proceeds: kept.proceeds.abs() }
+    write(edit out, RoadRow { row: Flat(costed(row, account)), road: payouts[i].road })
+    if account.value() < 0 { add_as_loss(edit text, out.take_text(), cell_from_end: 5) }
+  }
+
+  text + out.take_text()
+}
+
+fn costed<Row: Owned>(take row: Row, account: Account) -> Costed<Row> {
+  Costed { row: Flat(row), volume_m3: account.volume, sales: account.sales, costs: account.costs }
+}
+
+// Adds the lines, with a minus sign in one cell of the last. It has quotes if the others do.
+fn add_as_loss(edit text: Text, lines: Str, cell_from_end: Size) {
+  text.add(lines)
+  var at = text.size
+  for _ in 0..cell_from_end {
+    at = text.bytes[..at].find_last(',') else panic("a name comes first")
+  }
+
+  text.insert(at + if text[at + 1] == '"' { 2 } else { 1 }, "-")
 }
 
 fn log_header(has_costs: Bool) -> Text {

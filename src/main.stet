@@ -116,7 +116,7 @@ fn run(options: Options) {
 
   {
     match options.list {
-      some(wanted) => listing.print(wanted, survey, appraised)
+      some(wanted) => listing.print(wanted, survey, appraised, options.road)
       none => io.write_stdout(report.text(survey, appraised, options.road))
     }
   } catch e {

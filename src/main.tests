@@ -704,6 +704,43 @@ test "the road is charged to no tree or log, but their lists get the columns for
   })
 }
 
+test "with a road, the list of owners ends with their parts of it" with scenarios {
+  alone = """
+    owner,trees,estimated_heights,proceeds,volume_m3,sales,costs,road
+    Mori,3,1,4380.00,1.416,11880.00,7500.00,7500.00
+    Aoki,1,0,1460.00,0.472,3960.00,2500.00,2500.00
+
+    """
+  hauled = """
+    owner,trees,estimated_heights,proceeds,volume_m3,sales,costs,road
+    Aoki,2,0,468.30,0.323,3863.03,3394.73,810.73
+    Mori,2,1,3270.68,1.338,17333.06,14062.38,3358.38
+    Ueda,1,0,3951.85,1.220,16774.05,12822.20,3062.20
+
+    """
+  with_tool(() => {
+    expect run_on(like_trees, two_prices, "400 ...\n", "--road 10000 --list owners")
+      == CommandResult { stdout: alone }
+    expect run_on(five_trees, rates, three_patterns, "--hauling 8000 --road 7231.31 --list owners")
+      == CommandResult { stdout: hauled }
+  })
+}
+
+test "a loss from the road has its sign on the proceeds, whoever's it is" with scenarios {
+  trees = "1,Aoki,20,12,0\n2,\"Mori, K\",20,12,0\n3,Abe,5,3,0\n4,-Ueda,20,12,0\n"
+  stdout = """
+    owner,trees,estimated_heights,proceeds,volume_m3,sales,costs,road
+    Aoki,1,0,-141.98,0.078,858.03,1000.01,1000.01
+    "Mori, K",1,0,-141.97,0.078,858.03,1000.00,1000.00
+    Abe,1,0,0.00,0.000,0.00,0.00,0.00
+    "'-Ueda","1","0","-141.97","0.078","858.03","1000.00","1000.00"
+
+    """
+  with_tool(() => {
+    expect run_on(trees, rates, "400", "--road 3000.01 --list owners") == CommandResult { stdout }
+  })
+}
+
 // A plain model of the whole command. It calls none of the program's code.
 
 type Small = Int where 0 <= it <= 40
