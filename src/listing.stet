@@ -11,6 +11,7 @@ import ./measurements { height_of }
 import ./mill { Lot }
 import ./names { Names }
 import ./prices { Money, Price }
+import ./proceeds { Proceeds }
 import ./road { Payout }
 import ./sales { Volume }
 import ./shares
@@ -92,7 +93,7 @@ pub fn print(listing: Listing, survey: Survey, appraised: Appraisal, road_cost: 
     }
     :owners => {
       payouts = road.payouts(appraised.proceeds, road_cost else 0)
-      rows = owner_rows(appraised.proceeds.by_owner.keys(), payouts)
+      rows = owner_rows(appraised.proceeds, payouts)
       io.write_stdout(
         if road_cost is none {
           kept_header<OwnerRow>(has_costs)
@@ -109,22 +110,22 @@ pub fn print(listing: Listing, survey: Survey, appraised: Appraisal, road_cost: 
   }
 }
 
-fn owner_rows(owners: [Text], payouts: [Payout]) -> List<(OwnerRow, Account)> {
-  require owners.size == payouts.size
-  claim result.size == owners.size
+fn owner_rows(totals: Proceeds, payouts: [Payout]) -> List<(OwnerRow, Account)> {
+  require totals.by_owner.size == payouts.size
+  claim result.size == payouts.size
   claim every i, payout in payouts {
     (row, account) = result[i]
-    row.owner == owners[i]
+    row.owner == totals.by_owner.keys()[i]
       and row.trees == payout.share.trees
       and row.estimated_heights == payout.share.estimated_heights
       and account == payout.share.account
       and row.proceeds.units == account.sales.units - account.costs.units
   }
 
-  List.filled_by(owners.size, i => {
+  List.filled_by(payouts.size, i => {
     share = payouts[i].share
     row = OwnerRow {
-      owner: owners[i],
+      owner: totals.by_owner.key_at(i),
       trees: share.trees,
       estimated_heights: share.estimated_heights,
       proceeds: share.account.value(),

@@ -72,10 +72,9 @@ fn owners(totals: Proceeds, has_costs: Bool, road_cost: Price?) -> Text {
   if has_road { headings.push("Of which road") }
   headings.push("Proceeds")
 
-  payouts = road.payouts(totals, road_cost else 0)
   var rows: List<List<Text>> = [headings]
-  for i, owner in totals.by_owner.keys() {
-    rows.push(payout_row(owner, payouts[i], has_costs, has_road))
+  for i, payout in road.payouts(totals, road_cost else 0) {
+    rows.push(payout_row(totals.by_owner.key_at(i), payout, has_costs, has_road))
   }
 
   rows.push([])

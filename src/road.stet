@@ -59,12 +59,14 @@ pub fn payouts(totals: Proceeds, amount: Price) -> List<Payout> {
     payout.road >= 0 and if liters > 0 and shares[i].account.volume == 0 { payout.road == 0 }
   }
 
-  of_trees = totals.by_owner.values()
+  owners = totals.by_owner
+  if amount == 0 { return owners.map((_, share) => Payout.of(share, 0)) }
+
   has_volume = totals.stand.account.volume != 0
-  weights = of_trees.map(share => if has_volume { share.account.volume.units } else { 1 })
+  weights = owners.map((_, share) => if has_volume { share.account.volume.units } else { 1 })
   whole: Money = amount
   parts = whole.split_by_weights(weights) else panic("no volume is negative")
-  List.filled_by(parts.size, i => Payout.of(of_trees[i], parts[i]))
+  List.filled_by(parts.size, i => Payout.of(owners.value_at(i), parts[i]))
 }
 
 // Appraising only makes sure that the trees' own costs fit.
