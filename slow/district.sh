@@ -1,6 +1,7 @@
 #!/bin/sh
 # Times each program that it's given on a district's whole survey, and checks that they all print
-# the same. With COSTS=1, it has rates and costs. For example: slow/district.sh tmp/old tmp/main
+# the same. With COSTS=1, it has rates and costs, and with ROAD=1 a road. For example:
+# slow/district.sh tmp/old tmp/main
 set -eu
 
 folder=$(mktemp -d)
@@ -19,6 +20,7 @@ awk -v count="${TREES:-3000000}" 'BEGIN {
 }' > "$folder/trees"
 
 costs=${COSTS:+--felling 600 --hauling 8000}
+road=${ROAD:+--road 20000000}
 
 awk -v is_rated="${COSTS:+1}" 'BEGIN {
   print "length_cm,diameter_cm," (is_rated ? "price_per_m3" : "price")
@@ -35,12 +37,12 @@ for a in $lengths; do for b in $lengths; do for c in $lengths; do for d in $leng
   for e in $lengths; do echo "$a $b $c $d $e ..."; done
 done; done; done; done > "$folder/patterns"
 
-for list in '' '--list logs' ${COSTS:+'--list mill'}; do
+for list in '' '--list logs' ${COSTS:+'--list mill'} ${ROAD:+'--list owners'}; do
   expected=
   for program in "$@"; do
     run() {
       "$@" "$folder/trees" "$folder/prices" "$folder/patterns" \
-        --taper '2.1x - 2.2x^2 + 1.25x^3' --bark 4 --rules 4 $costs $list
+        --taper '2.1x - 2.2x^2 + 1.25x^3' --bark 4 --rules 4 $costs $road $list
     }
 
     sum=$(run "$program" | cksum)

@@ -907,11 +907,21 @@ fn model_cells(account: [Int; 3]) -> Text {
   "{in_money(sales - costs)},{in_m3(liters)},{in_money(sales)},{in_money(costs)}"
 }
 
+// With one or two owners, the first one's part is rounded to the nearest, and the other pays the
+// rest.
+fn model_parts(road_units: Int, liters: [Int]) -> List<Int> {
+  [first, second] = liters else return [road_units]
+  if first + second == 0 { return model_parts(road_units, [1, 1]) }
+  part = (2 * road_units * first + first + second) / (2 * (first + second))
+  [part, road_units - part]
+}
+
 test "the command agrees with the model on rates and costs" (
   first: ModelTree,
   others: List<ModelTree>,
   settings: ModelRun,
   terms: ModelTerms,
+  road_cost: Price,
 ) with scenarios {
   trees = [first] + others
   var price_text = "length_cm,diameter_cm,price,price_per_m3\n"
@@ -969,5 +979,49 @@ test "the command agrees with the model on rates and costs" (
     expect run_command(command).stdout
       .replace(",", "")
       .ends_with(" {in_money(best_of_each - kept)} more.\n")
+
+    sums = by_owner.values()
+    parts = model_parts(road_cost.units, sums.map(sum => sum[0]))
+    expect run_command("{command} --road {road_cost} --list owners").stdout
+        .lines()[1..]
+        .map(line => { line.split(',').list()[3..].join(",") })
+      == List.filled_by(sums.size, i => {
+        [liters, sales, costs] = sums[i]
+        "{model_cells([liters, sales, costs + parts[i]])},{in_money(parts[i])}"
+      })
+  })
+}
+
+// The report's parts, apart from its table of owners.
+fn without_owners(printed: Str) -> List<Str> {
+  printed.split_text("\n\n")
+    .filter(part => not part.starts_with("Owner") and not part.starts_with("Whole stand"))
+}
+
+test "the road changes nothing but the owners' figures" (
+  first: ModelTree,
+  others: List<ModelTree>,
+  settings: ModelRun,
+  road_cost: Price,
+) with scenarios {
+  costs = each("", " --felling 7 --hauling 30")
+  with_tool(() => {
+    write_file(
+      "prices",
+      "length_cm,diameter_cm,price\n"
+        + model_prices.map(row => "{row.0},{row.1},{row.2}\n").join(""),
+    )
+    plain = model_command([first] + others, settings) + costs
+    roaded = "{plain} --road {road_cost}"
+    expect without_owners(run_command(roaded).stdout) == without_owners(run_command(plain).stdout)
+
+    // The lists may gain columns, which come last.
+    for list in ["trees", "logs", "mill"] {
+      before = run_command("{plain} --list {list}").stdout
+      after = run_command("{roaded} --list {list}").stdout
+      columns = before.lines()[0].split(',').count()
+      expect after.lines().map(line => line.split(',').list()[..columns].join(","))
+        == before.lines().map(line => "{line}")
+    }
   })
 }

@@ -84,6 +84,28 @@ awk -F, '{ liters += $5; sales += $6; costs += $7; kept += $4 } END {
 awk '/^Whole stand/ { print $5, $6, $7, $8 }' report > found
 expect_same 'the stand and its owners'
 
+# The road is small enough for awk to multiply exactly.
+cedars --road 1000.01 --list owners | tr -d . | sed 1d | paste -d, owners.csv - > road.csv
+awk -F, 'NR == FNR { liters += $5; next } {
+  off = $15 * liters - 100001 * $5
+  if (off <= -liters || off >= liters) print $1, "pays an unfair part"
+  if ($11 != $4 - $15 || $14 != $7 + $15) print $1, "is not charged just that part"
+  paid += $15
+} END { print paid }' owners.csv road.csv > found
+echo 100001 > expected
+expect_same 'the road and its parts'
+
+awk '/^Whole stand/ { printf "%s %s %.0f 100001 %.0f\n", $5, $6, $7 + 100001, $8 - 100001 }' \
+  report > expected
+cedars --road 1000.01 | tr -d ., | awk '/^Whole stand/ { print $5, $6, $7, $8, $9 }' > found
+expect_same 'the stand with and without the road'
+
+for list in trees logs mill; do
+  cp $list.csv expected
+  cedars --road 1000.01 --list $list | tr -d . | sed 1d > found
+  expect_same "the lists of $list with and without the road"
+done
+
 # The one tree with a log that's too dear is in the last section.
 echo 'giant,Grower 1,900,60,0' >> trees
 echo '600,500,90000' >> prices
