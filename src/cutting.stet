@@ -195,6 +195,40 @@ pub spec fn worth(trunk: Trunk, pattern: Pattern, conditions: Conditions) -> Int
   amount(trunk, pattern, conditions, :sales) - amount(trunk, pattern, conditions, :costs)
 }
 
+// Costs of 0, which is all that a road alone brings, change neither a tree's logs nor its worth.
+pub proof fn zero_costs_change_nothing(trunk: Trunk, pattern: Pattern, plain: Conditions) {
+  spec zero = Conditions { ..plain, costs: Costs {} }
+
+  require plain.costs is none
+
+  claim sales_of(trunk, pattern, zero) == sales_of(trunk, pattern, plain)
+  claim worth(trunk, pattern, zero) == worth(trunk, pattern, plain)
+
+  same_sales(trunk, pattern, 0, plain)
+}
+
+proof fn same_sales(trunk: Trunk, pattern: Pattern, below: Int, plain: Conditions) {
+  spec zero = Conditions { ..plain, costs: Costs {} }
+
+  decreases trunk.height_cm - start_of(pattern, below, plain)
+  require plain.costs is none, below >= 0
+
+  claim sales_from(trunk, pattern, below, zero) == sales_from(trunk, pattern, below, plain)
+
+  same_start(pattern, below, zero, plain)
+  prove sale(trunk, pattern, below, zero) == sale(trunk, pattern, below, plain)
+  unfold sales_from(trunk, pattern, below, zero)
+  unfold sales_from(trunk, pattern, below, plain)
+  if sale(trunk, pattern, below, plain) is not none { same_sales(trunk, pattern, below + 1, plain) }
+}
+
+proof fn same_start(pattern: Pattern, below: Int, one: Conditions, other: Conditions) {
+  require one.stump_cm == other.stump_cm and one.kerf_cm == other.kerf_cm
+  claim start_of(pattern, below, one) == start_of(pattern, below, other)
+
+  if below > 0 { same_start(pattern, below - 1, one, other) }
+}
+
 fn log_at(trunk: Trunk, start_cm: Size, length_cm: LengthCm, conditions: Conditions) -> Piece? {
   claim result?.sale == sale_at(trunk, start_cm, length_cm, conditions)
   claim if result is some(log) {

@@ -52,6 +52,8 @@ Options is cli.Cli {
 // The output has columns for costs if any is given, even as 0. The road isn't one of a tree's
 // costs.
 fn Options.costs(self) -> Costs? {
+  claim (result else Costs {}) == Costs { felling: @felling else 0, hauling: @hauling else 0 }
+
   if @felling is none and @hauling is none and @road is none { return none }
   Costs { felling: @felling else 0, hauling: @hauling else 0 }
 }

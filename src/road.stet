@@ -51,7 +51,7 @@ pub fn payouts(totals: Proceeds, amount: Price) -> List<Payout> {
   claim result.sum(payout => payout.road.units) == amount.units
   claim every measure: Measure {
     result.sum(payout => payout.share.amount(measure))
-      == Payout.of(totals.stand, amount).share.amount(measure)
+      == totals.stand.amount(measure) + added(amount.units, measure)
   }
 
   // Nobody gains by the road, or pays for it when only others take wood out.
@@ -64,9 +64,40 @@ pub fn payouts(totals: Proceeds, amount: Price) -> List<Payout> {
 
   has_volume = totals.stand.account.volume != 0
   weights = owners.map((_, share) => if has_volume { share.account.volume.units } else { 1 })
+  proof if has_volume { sums_to(weights, shares, :booked(:liters)) }
   whole: Money = amount
   parts = whole.split_by_weights(weights) else panic("no volume is negative")
-  List.filled_by(parts.size, i => Payout.of(owners.value_at(i), parts[i]))
+  paid = List.filled_by(parts.size, i => Payout.of(owners.value_at(i), parts[i]))
+  prove every measure: Measure {
+    paid.sum(payout => payout.share.amount(measure))
+      == shares.sum(share => share.amount(measure))
+        + added(paid.sum(payout => payout.road.units), measure)
+  } by {
+    adds_up(paid, shares, measure)
+  }
+
+  paid
+}
+
+proof fn sums_to(weights: [Int], shares: [Share], measure: Measure) {
+  require weights.size == shares.size,
+    every i, share in shares { weights[i] == share.amount(measure) }
+  claim weights.sum() == shares.sum(share => share.amount(measure))
+
+  if shares.size > 0 {
+    sums_to(weights[..shares.size - 1], shares[..shares.size - 1], measure)
+  }
+}
+
+proof fn adds_up(paid: [Payout], shares: [Share], measure: Measure) {
+  require paid.size == shares.size, every i, payout in paid { payout.is_for(shares[i]) }
+  claim paid.sum(payout => payout.share.amount(measure))
+    == shares.sum(share => share.amount(measure))
+      + added(paid.sum(payout => payout.road.units), measure)
+
+  if paid.size > 0 {
+    adds_up(paid[..paid.size - 1], shares[..paid.size - 1], measure)
+  }
 }
 
 // Appraising only makes sure that the trees' own costs fit.
