@@ -215,18 +215,8 @@ proof fn same_sales(trunk: Trunk, pattern: Pattern, below: Int, plain: Condition
 
   claim sales_from(trunk, pattern, below, zero) == sales_from(trunk, pattern, below, plain)
 
-  same_start(pattern, below, zero, plain)
   prove sale(trunk, pattern, below, zero) == sale(trunk, pattern, below, plain)
-  unfold sales_from(trunk, pattern, below, zero)
-  unfold sales_from(trunk, pattern, below, plain)
   if sale(trunk, pattern, below, plain) is not none { same_sales(trunk, pattern, below + 1, plain) }
-}
-
-proof fn same_start(pattern: Pattern, below: Int, one: Conditions, other: Conditions) {
-  require one.stump_cm == other.stump_cm and one.kerf_cm == other.kerf_cm
-  claim start_of(pattern, below, one) == start_of(pattern, below, other)
-
-  if below > 0 { same_start(pattern, below - 1, one, other) }
 }
 
 fn log_at(trunk: Trunk, start_cm: Size, length_cm: LengthCm, conditions: Conditions) -> Piece? {
