@@ -58,11 +58,25 @@ Whole stand     48                 14       30.017  498,696.00  268,936.00  229,
 Cutting each tree by its own best pattern would earn 9,496.20 more.
 ```
 
+Add `--road 90000` to that, and the owners share the cost of the road by the volume of their logs:
+
+```text
+Owner        Trees  Estimated heights  Volume (m3)       Sales       Costs  Of which road    Proceeds
+Aoki            14                  3        2.368   38,215.40   34,443.98       7,099.98    3,771.42
+Hayashi         18                  5        9.307  149,682.40  113,161.19      27,905.19   36,521.21
+Mori            16                  6       18.342  310,798.20  211,330.83      54,994.83   99,467.37
+
+Whole stand     48                 14       30.017  498,696.00  358,936.00      90,000.00  139,760.00
+```
+
+The road is charged to no tree or log, so the rest of the report stays as it was.
+
 The example's figures are made up. Add `--list trees`, `--list logs`, `--list owners` or
 `--list mill` to get CSV in place of the report. The mill's list has the logs, volume and sales of
 each length and class that gets a log, and counts those from trees with estimated heights. If
-either cost is given, even as 0, the lists of trees and owners end with `volume_m3,sales,costs`, and
-the list of logs with `volume_m3,hauling`.
+any of the three costs is given, even as 0, the lists of trees and owners end with
+`volume_m3,sales,costs`, and the list of logs with `volume_m3,hauling`. With `--road`, the list of
+owners has `road` after those.
 
 ## What it reads
 
@@ -97,6 +111,7 @@ Dots at the end repeat the last length, and `#` starts a comment.
 | `--kerf CM` | The width of a saw cut, up to 10 | 1 |
 | `--felling AMOUNT` | The cost of felling a tree, even one with no log, in a price's range | 0 |
 | `--hauling AMOUNT` | The cost of hauling a cubic meter, in a price's range | 0 |
+| `--road AMOUNT` | The cost of the road, for the whole stand, in a price's range | 0 |
 | `--rules N` | The most instructions to give the crew | 3 |
 
 It exits with 1 for a mistake in a file, 2 for a wrong option or a file that can't be read as UTF-8
@@ -136,12 +151,16 @@ Warnings change neither the output nor the exit code.
 - A tree's value is what its logs fetch, less their hauling and its felling. It may be negative.
 - An instruction gives one pattern to a band of whole centimeters of diameter. The bands and
   patterns are those that leave the whole stand the most after costs.
+- The road is shared out last, in proportion to each owner's volume. The parts are rounded down, and
+  the hundredths that are left go to the owners who were rounded down the most, so that they add up
+  to the road. If the stand has no volume at all, the owners pay equal parts.
 
 On four idle cores, three million trees and 1,024 patterns take about 0.03 s and 25 MB. Listing
 their logs takes 0.06 s and 35 MB, apart from storing the text. `slow/district.sh tmp/cedars` times
-that, and with `COSTS=1` it has rates and costs. Hauling adds about a fifth to the time, and so does
-the mill's list. It's quickest when each plot's tags count up and no cell needs quotes. A file of
-trees that has a mistake or an empty row above its header may be read on one core.
+that. With `COSTS=1` it has rates and costs, and with `ROAD=1` a road, which adds next to no time.
+Hauling adds about a fifth, and so does the mill's list. It's quickest when each plot's tags count
+up and no cell needs quotes. A file of trees that has a mistake or an empty row above its header may
+be read on one core.
 
 ## How sure it is
 
@@ -165,9 +184,17 @@ Proved:
   the stand, what's kept is exactly sales less costs.
 - The floats' error never changes a thin end or a bow. The saw cuts the same logs as exact cutting,
   with the same classes, volumes, prices and hauling.
-- The stand's volume, sales and costs are the sums of its trees', each cut exactly by the pattern
-  for its band. An owner's volume, sales, costs, trees and estimated heights are those of that
-  owner's trees, each counted once. The owners' totals add up to the stand's.
+- Before the road, the stand's volume, sales and costs are the sums of its trees', each cut exactly
+  by the pattern for its band. An owner's volume, sales, costs, trees and estimated heights are
+  those of that owner's trees, each counted once. The owners' totals add up to the stand's.
+- Each owner's part of the road is less than a hundredth from their exact proportion, or from an
+  equal part if the stand has no volume. It's never negative, and is 0 for an owner with no volume
+  if others have some. The parts add up to the road. Each is added to its owner's costs and to
+  nothing else, so the owners' totals still add up to the stand's. Putting the parts in the report
+  and the list is only tested.
+- The road adds nothing to a tree's felling or hauling, and by any pattern, a tree has the same logs
+  and worth with costs of 0 as with none. That the same plan is then chosen is only tested, though
+  the code that chooses it is never given the road's amount.
 - The mill's list counts every log once, in the row for its length and class, so it adds up to the
   stand's volume and sales. Its rows are in order, and none is empty.
 - A measured height is kept, along with every other measurement, and any other height is marked as
@@ -190,8 +217,9 @@ Proved:
 Checked on every run, which stops with a panic if one fails:
 
 - The bands are in order and cover every diameter.
-- The report's bands add up to the stand's trees and value. The bands come from the trials and the
-  stand from the saw, so this compares the chosen plan's total with exact cutting.
+- The report's bands add up to the stand's trees, and to its value before the road. The bands come
+  from the trials and the stand from the saw, so this compares the chosen plan's total with exact
+  cutting.
 - Up to four trees get the same value from the trials as from exact cutting, by every pattern.
 - When a run is refused for a log over 20,000,000, exact cutting finds such a log too.
 - The trees' measurements are in their ranges, and the patterns' graph has the shape that the proof
@@ -208,7 +236,8 @@ Only tested:
 - Reading the files, so that each line that isn't empty is one tree or one price, and refusing a tag
   that's repeated. The scanner that reads ordinary rows of trees is compared with the plain reader,
   and `test/agree.sh` gives it every diameter, height and bend.
-- The estimates of height, and the choice among plans that earn the same.
+- The estimates of height, the choice among plans that earn the same, and which owners pay the
+  road's odd hundredths.
 - Writing the report and the other CSV as text, and putting a list's stretches together.
 
 Most of the lemmas are in `src/proofs`.
