@@ -164,13 +164,16 @@ be read on one core.
 
 ## How sure it is
 
-Trees are cut in two ways. Exact cutting takes one log at a time, and gives the rows of the list of
-trees. Vector loops work in floats, and turn to exact arithmetic for a thin end that's in doubt. One
-of those, the trials, tries every pattern so that a plan can be chosen. The other, the saw, cuts the
-trees by that plan for the owners' totals, the list of logs and the mill's list.
+The program cuts trees in three places:
 
-The proofs begin with the trees, prices, patterns, formula and options as they were read. They cover
-every input on which the program gives an answer, and don't show that it never stops with a panic.
+- *Exact cutting* takes one log at a time, in whole numbers. It gives the list of trees.
+- The *trials* are fast loops that try every pattern on every tree, so that a plan can be chosen.
+- The *saw* is a fast loop that cuts each tree by that plan. It gives the owners' totals, the list of
+  logs and the mill's list.
+
+The proofs are about the figures that are worked out, on every input that gets an answer. Reading
+the files and options, and nearly all of the printing, is only tested. Nothing proves that the
+program never stops with a panic.
 
 Proved:
 
@@ -182,37 +185,30 @@ Proved:
 - A log's volume, price and hauling are rounded down as described above. A tree's sales are its
   logs' prices, and its costs are each log's hauling and one felling. For each tree, each owner and
   the stand, what's kept is exactly sales less costs.
-- The floats' error never changes a thin end or a bow. The saw cuts the same logs as exact cutting,
-  with the same classes, volumes, prices and hauling.
+- The saw cuts the same logs as exact cutting, with the same classes, volumes, prices and hauling.
+  The fast loops work in floats, but that never changes a thin end or a bow.
 - Before the road, the stand's volume, sales and costs are the sums of its trees', each cut exactly
   by the pattern for its band. An owner's volume, sales, costs, trees and estimated heights are
   those of that owner's trees, each counted once. The owners' totals add up to the stand's.
 - Each owner's part of the road is less than a hundredth from their exact proportion, or from an
   equal part if the stand has no volume. It's never negative, and is 0 for an owner with no volume
-  if others have some. The parts add up to the road. Each is added to its owner's costs and to
-  nothing else, so the owners' totals still add up to the stand's. Putting the parts in the report
-  and the list is only tested.
-- The road adds nothing to a tree's felling or hauling, and by any pattern, a tree has the same logs
-  and worth with costs of 0 as with none. That the same plan is then chosen is only tested, though
-  the code that chooses it is never given the road's amount.
+  if others have some. The parts add up to the road, and each is added to its owner's costs alone.
+- Cut by a given pattern, a tree has the same logs and worth with or without a road. That the road
+  doesn't change which plan is chosen is only tested.
 - The mill's list counts every log once, in the row for its length and class, so it adds up to the
   stand's volume and sales. Its rows are in order, and none is empty.
-- A measured height is kept, along with every other measurement, and any other height is marked as
-  estimated. A row that's made for a tree has that tree's tag, owner and mark, and a log's row has
-  its own class, price, volume and hauling. Handing each tree to the code that makes its rows is
-  only tested.
-- Where the list of logs is written without quotes, its very bytes spell out exact cutting, a
-  stretch of about 800 trees at a time. Deciding which names need quotes or a `'` is only tested, as
-  is any stretch that has such a name.
-- There are no more instructions than were asked for. Given what the trials say that each size of
-  tree earns after costs by each pattern, no other plan within that limit earns more.
-- The thin ends, bows and price tables that the trials work from give each log its exact price less
-  hauling, unless either is over 20,000,000, and leave out none that would sell. The trials' sums
-  can't wrap. Looking up the right ones for each pattern's logs, and adding up their prices, is only
-  tested.
-- Every doubtful tree is among those to be named or is counted, once, and no other tree is. Those to
-  be named are the first 20, each with its own tag and measurements, and the range of diameters is
-  that of the measured trees. Wording and printing the warnings is only tested.
+- A tree's measurements are kept as they were read, and a height that wasn't measured is marked as
+  estimated.
+- A row in the list of trees has its tree's tag, owner, mark and value.
+- A line in the list of logs has its tree's tag, owner and mark, and the figures from exact cutting,
+  down to the printed text. That's proved for each batch of about 800 trees in which no name needs
+  quotes or a `'`. Other batches are only tested.
+- There are no more instructions than were asked for. If the trials are right about what each size
+  of tree earns by each pattern, no other plan within that limit earns more after costs.
+- The trials start from each log's exact price less hauling, and miss no log that would sell. That
+  leaves out logs over 20,000,000. Their sums never overflow unnoticed.
+- Every doubtful tree is named or counted, once, and no other tree is. Those named are the first 20,
+  each with its own tag and measurements, and the range of diameters is that of the measured trees.
 
 Checked on every run, which stops with a panic if one fails:
 
@@ -222,8 +218,8 @@ Checked on every run, which stops with a panic if one fails:
   cutting.
 - Up to four trees get the same value from the trials as from exact cutting, by every pattern.
 - When a run is refused for a log over 20,000,000, exact cutting finds such a log too.
-- The trees' measurements are in their ranges, and the patterns' graph has the shape that the proof
-  about sums relies on.
+- The trees' measurements are in their ranges, and the trials' merged patterns have the shape that
+  the proof about overflow relies on.
 
 Only tested:
 
@@ -236,8 +232,11 @@ Only tested:
 - Reading the files, so that each line that isn't empty is one tree or one price, and refusing a tag
   that's repeated. The scanner that reads ordinary rows of trees is compared with the plain reader,
   and `test/agree.sh` gives it every diameter, height and bend.
+- Handing each option on to the proved code, such as the bark, stump, kerf, costs and road.
 - The estimates of height, the choice among plans that earn the same, and which owners pay the
   road's odd hundredths.
-- Writing the report and the other CSV as text, and putting a list's stretches together.
+- Printing the report, the warnings and the lists. That includes the crew's instructions, the road's
+  column, the minus sign on a loss, which names need quotes or a `'`, and that a list has every
+  tree's rows once and in order.
 
 Most of the lemmas are in `src/proofs`.
