@@ -45,3 +45,43 @@ and the pattern `400 ...`.
    splits an owner over two lines that look the same, and so does a zero-width space. Tree `1`
    entered again with a byte-order mark before its tag is paid for twice. Look-alike names are
    settled as different, but nobody could see these in a file. Should they get a warning?
+
+## 2027-01-09, a second look
+
+No bug was found. The program was the same as in the review above, whose questions are still open.
+
+### What was tried
+- A new exact model, on about 600 drawn stands of 70,000 to 280,000 trees, run on one, three and
+  four cores. They had many trees that are alike, very short rows, names of about 64 bytes, long
+  stretches with no measured height, a million empty rows, and a few plans of over 16 instructions.
+  The plan, the crew's limits, the warnings' text and all four lists agreed, though a list of over
+  2.5 million logs wasn't compared. So did 64 small stands under valgrind, which has no AVX-512.
+- 1.2 million tags and owners made of signs, quotes and separators. The lists of trees and logs gave
+  the same names, no two owners became one, and every loss kept its minus sign. A tag that begins
+  with `ID` is in quotes in one list and not in the other, which a reader of CSV doesn't see.
+- A reader and a writer that stall for over two minutes, a non-blocking pipe, signals during a list,
+  and closed standard output or error. No run that was cut short exited with 0.
+- A file of 1.2 GB, read directly, from a pipe and with a repeated tag at its end, in 3 s at most.
+- Mills with many lengths, on a million bent trees. 161,051 patterns of 11 lengths took 5.5 s, and
+  10,201 patterns of 101 lengths took 12 s.
+
+### For the owner to decide
+These could hurt a user, and none gets a warning. Unless they say otherwise, the runs use the
+example's prices, `--taper x` and the pattern `400 ...`.
+
+7. **A point between thousands is read as a decimal point.** A rate of `12.000` is taken as 12, so a
+   tree of 30 cm and 22 m, with one class from 14 cm, fetches 5.65 and not 5,664.00. `--road 9.000`
+   charges 9.00. NOTES.md says that a number with too many decimals is refused, and `12.345` is, but
+   extra zeros are let through. That looks deliberate, since a test reads a diameter of `999.90`,
+   and nothing is rounded. Should money with three decimals always be refused?
+8. **A large bent tree can be felled and left whole.** Take ten copies of the example's trees, with
+   new tags, and add `49,Ueda,50,28,13`. Use the example's patterns, taper and bark, and
+   `--felling 600`. The tree's first log of 600 cm has too much bow, so cutting stops there and Ueda
+   owes 600.00. By `400 300 ...` its logs would fetch 13,510.00. Should the crew be told to try a
+   shorter log, or should such trees be named?
+9. **Measured trees of nearly one diameter give estimates that jump.** With trees of 30 cm and 18 m,
+   and 30.1 cm and 26 m, a tree of 29.9 cm is given 18 m and 4,910.00, and one of 30.2 cm is given
+   26 m and 7,150.00. Swap the two heights, and both are given 22 m. Should so narrow a sample give
+   the mean, as one diameter does?
+10. **Of an option that's given twice, only the last counts.** `--road 9000 --road 500` charges
+    500.00, though the user may have meant two stretches of road. Should that be refused?
