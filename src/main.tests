@@ -741,6 +741,19 @@ test "a loss from the road has its sign on the proceeds, whoever's it is" with s
   })
 }
 
+const one_tree = "1,Aoki,30,22,0\n"
+const one_rate = "length_cm,diameter_cm,price_per_m3\n400,14,12000\n"
+
+test "a point between thousands isn't taken for a decimal point" with scenarios {
+  pointed = "length_cm,diameter_cm,price_per_m3\n400,8,7000.00\n400,14,12.000\n"
+  with_tool(() => {
+    expect run_on(one_tree, pointed, "400 ...\n", "--list owners")
+      == refused(1, "prices:3: price_per_m3: must be a number with at most 2 decimal places")
+    result = run_on(one_tree, one_rate, "400 ...\n", "--road 9.000 --list owners")
+    expect result.exit_code == 2 and result.stdout == "" and result.stderr.contains("--road")
+  })
+}
+
 // A plain model of the whole command. It calls none of the program's code.
 
 type Small = Int where 0 <= it <= 40
