@@ -24,6 +24,7 @@
 11. The road never changes how a tree is cut, or what a tree is worth.
 12. My part of the road is less than a hundredth away from my exact proportion of the stand's
     volume, if the stand has any.
+13. No money that's written with over two decimals is accepted, even if they're zeros.
 
 ## Other rules
 - A bend acts only through a log's bow, which comes off its thin end before it's classed.
@@ -58,7 +59,10 @@
   `aoki`, or `7` and `07`. Owners are listed in the order of their first trees.
 - If the measured trees all have one diameter, or the thicker ones are shorter, every estimated
   height is their mean. If no height was measured, the stand is refused.
-- A number with too many decimals is refused, and never rounded.
+- A number is never rounded as it's read. It's refused if it has too many decimals, but a tree's
+  measurements and the bark may have extra zeros.
+- Money's decimals are the digits after its point, whatever exponent follows. So `1.000e3` is
+  refused, and `12000e-3` is 12.
 - In the CSV inputs, columns may come in any order and any case. Other columns and empty rows are
   ignored. A column that's read can't be there twice.
 - A pattern's line may end with any of Unicode's line breaks. In the CSV inputs, a row ends with LF

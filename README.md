@@ -96,6 +96,9 @@ length, and the highest has no upper end. If the mill won't pay for oversize log
 A column `price_per_m3`, with the same range, may stand beside `price` or in its place. Each row
 then fills just one of the two.
 
+Money, here or in an option, is refused if it's written with more than two decimals, even zeros. So
+`12.000` is never taken for 12. A tree's measurements may have extra zeros.
+
 In both files, a row is one line. A file is refused if any cell holds a line feed or a carriage
 return, even in a column that isn't read. That catches a `"` typed as a ditto mark, but it also
 refuses a spreadsheet's notes of several lines.
@@ -232,6 +235,7 @@ Only tested:
 - Reading the files, so that each line that isn't empty is one tree or one price, and refusing a tag
   that's repeated. The scanner that reads ordinary rows of trees is compared with the plain reader,
   and `test/agree.sh` gives it every diameter, height and bend.
+- Refusing money with more than two decimals.
 - Handing each option on to the proved code, such as the bark, stump, kerf, costs and road.
 - The estimates of height, the choice among plans that earn the same, and which owners pay the
   road's odd hundredths.

@@ -9,7 +9,7 @@ import ./input { Mistake }
 import ./listing { Listing }
 import ./patterns
 import ./plan { RuleLimit }
-import ./prices { Price, PriceList }
+import ./prices { Amount, Price, PriceList }
 import ./reading
 import ./report
 import ./road
@@ -27,9 +27,9 @@ data Options {
   bark: BarkPercent = 0,  // the share of a diameter that's bark
   stump: StumpCm = 20,  // the height of a stump
   kerf: KerfCm = 1,  // the width of a saw cut
-  felling: Price?,  // the cost of felling a tree, if any
-  hauling: Price?,  // the cost of hauling a cubic meter, if any
-  road: Price?,  // the cost of the road, if any, which the owners share by their logs' volume
+  felling: Amount?,  // the cost of felling a tree, if any
+  hauling: Amount?,  // the cost of hauling a cubic meter, if any
+  road: Amount?,  // the cost of the road, if any, which the owners share by their logs' volume
   rules: RuleLimit = 3,  // the most instructions to give the crew
   list: Listing?,  // print these as CSV, in place of the report
 }
@@ -52,10 +52,11 @@ Options is cli.Cli {
 // The output has columns for costs if any is given, even as 0. The road isn't one of a tree's
 // costs.
 fn Options.costs(self) -> Costs? {
-  claim (result else Costs {}) == Costs { felling: @felling else 0, hauling: @hauling else 0 }
+  claim (result else Costs {})
+    == Costs { felling: @felling?.amount else 0, hauling: @hauling?.amount else 0 }
 
   if @felling is none and @hauling is none and @road is none { return none }
-  Costs { felling: @felling else 0, hauling: @hauling else 0 }
+  Costs { felling: @felling?.amount else 0, hauling: @hauling?.amount else 0 }
 }
 
 table Trouble | exit_code: u8 {
@@ -107,7 +108,8 @@ fn run(options: Options) {
     fail Failure { trouble: :bad_input, message: mistake.message }
   }
 
-  if options.road is some(amount) and road.would_overflow(appraised.proceeds, amount) {
+  road_cost: Price? = options.road?.amount
+  if road_cost is some(amount) and road.would_overflow(appraised.proceeds, amount) {
     fail Failure { trouble: :bad_input, message: "with the road, the costs are too much to add up" }
   }
 
@@ -118,8 +120,8 @@ fn run(options: Options) {
 
   {
     match options.list {
-      some(wanted) => listing.print(wanted, survey, appraised, options.road)
-      none => io.write_stdout(report.text(survey, appraised, options.road))
+      some(wanted) => listing.print(wanted, survey, appraised, road_cost)
+      none => io.write_stdout(report.text(survey, appraised, road_cost))
     }
   } catch e {
     trouble: Trouble = if e.reason is :closed { :no_reader } else { :lost_output }

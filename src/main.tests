@@ -788,6 +788,16 @@ test "money is read as written if it has up to two decimals, and otherwise refus
   })
 }
 
+test "other numbers may have extra zeros" with scenarios {
+  padded = "length_cm,diameter_cm,price_per_m3\n400.0,14.0,12000.00\n"
+  with_tool(() => {
+    expected = run_on("1,Aoki,30.5,22,1.5\n", one_rate, "400 ...", "--bark 4 --list logs")
+    expect expected.exit_code == 0
+    expect run_on("1,Aoki,30.500,22.000,1.500\n", padded, "400 ...", "--bark 4.000 --list logs")
+      == expected
+  })
+}
+
 // A plain model of the whole command. It calls none of the program's code.
 
 type Small = Int where 0 <= it <= 40

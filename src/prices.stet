@@ -6,7 +6,7 @@ import ./trees { max_diameter_cm, max_height_cm }
 pub type Money = Decimal(2)
 
 // The price of one log or one cubic meter. In hundredths, it fits a 32-bit lane.
-pub type Price = Money where 0 <= it <= 20_000_000, "has to be from 0 to 20000000"
+pub type Price = Money where 0 <= it <= 20_000_000
 
 pub const max_price: Price = 20_000_000
 pub const min_length_cm = 50
@@ -14,13 +14,35 @@ pub const min_length_cm = 50
 pub type LengthCm = Int where min_length_cm <= it <= max_height_cm, "has to be from 50 to 12000"
 pub type ClassCm = Int where 1 <= it <= max_diameter_cm, "has to be from 1 to 1000"
 
+// Money that the user wrote, in a file or an option. Read as plain Money, 12.000 would be 12,
+// though its point may stand between thousands.
+pub type Written { pub readonly amount: Money }
+pub type Amount = Written where 0 <= it.amount <= 20_000_000, "has to be from 0 to 20000000"
+
+const two_decimals = "must be a number with at most 2 decimal places"
+const digits = ascii_set("0123456789")
+
+pub Written is Shown {
+  fn text(self) -> Text { @amount.text() }
+}
+
+pub Written is FromText {
+  is_number = true  // So a file can't have 1.2E+07, which a spreadsheet may have rounded.
+  misfit = two_decimals
+
+  fn read(text: Str) -> Written? {
+    if text.cut('.').1 is some(rest) and rest.skip(0, digits) > 2 { return none }
+    Written { amount: try Money.read(text) }
+  }
+}
+
 // A class runs from its own diameter up to the next class of the same length.
 pub data PriceClass { diameter_cm: ClassCm, price: Price, is_per_m3: Bool = false }
 
 pub type PriceList { by_length: Map<Int, List<PriceClass>> }
 
-data Row { length_cm: LengthCm, diameter_cm: ClassCm, price: Price }
-data RatedRow { length_cm: LengthCm, diameter_cm: ClassCm, price: Price?, price_per_m3: Price? }
+data Row { length_cm: LengthCm, diameter_cm: ClassCm, price: Amount? }
+data RatedRow { length_cm: LengthCm, diameter_cm: ClassCm, price: Amount?, price_per_m3: Amount? }
 
 Row is csv.Csv
 RatedRow is csv.Csv
@@ -34,17 +56,20 @@ pub fn PriceList.parse(text: Str) -> PriceList {
       optional: ["price"],
     )
   } else {
-    input.each_row<Row>(text, (row, line) => {
-      list.add(row.length_cm, PriceClass { diameter_cm: row.diameter_cm, price: row.price }, line)
-    })
+    input.each_row<Row>(text, (row, line) => list.add(row.length_cm, row.class(line), line))
   }
 
   if list.by_length.is_empty() { fail Mistake { message: "there are no prices" } }
   list
 }
 
+fn Row.class(self, line: Int) -> PriceClass {
+  price = @price else fail Mistake { line, message: "price: is empty, but {two_decimals}" }
+  PriceClass { diameter_cm: @diameter_cm, price: price.amount }
+}
+
 fn RatedRow.class(self, line: Int) -> PriceClass {
-  match (@price, @price_per_m3) {
+  match (@price?.amount, @price_per_m3?.amount) {
     (some(price), none) => PriceClass { diameter_cm: @diameter_cm, price }
     (none, some(price)) => PriceClass { diameter_cm: @diameter_cm, price, is_per_m3: true }
     else => fail Mistake { line, message: "a row needs a price or a price_per_m3, but not both" }

@@ -48,6 +48,10 @@ test "a mistake in the price list is refused, with its line" {
   expect refusal(each(header, "")) == "0: there are no prices"
 }
 
+test "a price that a spreadsheet may have rounded is refused" {
+  expect refusal(header + "400,14,1.2E+07") == "2: price: must be a number with all of its digits"
+}
+
 const both = "length_cm,diameter_cm,price, Price_per_m3\n"
 
 test "rates may stand beside prices, or in their place" {
