@@ -798,6 +798,30 @@ test "other numbers may have extra zeros" with scenarios {
   })
 }
 
+test "a ditto mark isn't paid as an owner" with scenarios {
+  trees = "1,Aoki,30,22,0\n2,\u{3003},30,22,0\n3,Mori,30,22,0\n4,同上,30,22,0\n"
+  with_tool(() => {
+    expect run_on(trees, one_rate, "400 ...\n", "--list owners")
+      == refused(1, "trees:3: owner: is a ditto mark, so write the name out")
+  })
+}
+
+test "a ditto mark may be in a longer name, or in another column" with scenarios {
+  trees = "{field_header},note\n1,Aoki,30.50,22.000,1.50,deer damage\n2,同上組合,30,22,0,\u{3003}\n"
+  stdout = """
+    owner,trees,estimated_heights,proceeds,volume_m3,sales,costs,road
+    Aoki,1,0,3919.19,0.359,4308.00,388.81,388.81
+    同上組合,1,0,5152.81,0.472,5664.00,511.19,511.19
+
+    """
+  with_tool(() => {
+    write_file("trees", trees)
+    write_file("prices", one_rate.replace("12000", "12000.00"))
+    write_file("patterns", "400 ...\n")
+    expect run_command("{usual} --road 900.0 --list owners") == CommandResult { stdout }
+  })
+}
+
 // A plain model of the whole command. It calls none of the program's code.
 
 type Small = Int where 0 <= it <= 40
