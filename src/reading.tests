@@ -184,3 +184,33 @@ test "a line break in any cell gets the file refused at that cell's line, by eit
 
   panic("the file is refused")
 }
+
+test "a file is refused just if an owner is a ditto mark, however it's written, by either reader" (
+  bytes_each: u8,
+  is_reordered: Bool,
+) {
+  marks = ["\"", "''", "“", "”", "\u{3003}", "同上"]
+  var text: Text = if is_reordered { "owner,tree,diameter_cm,height_m,bend_cm\n" } else { header }
+  var owners = List<Text>()
+  for i in 0..1 + Sim.below(4) {
+    mark = sim.one_of(marks)
+    owner =
+      sim.one_of<Text>(["Ann", "Ann", "'", "々", mark, mark, mark + mark, "{mark}Bo", "森 {mark}"])
+    space = sim.one_of(["", "", "", " ", "\u{3000}"])
+    cells = [if i == 1 { "{mark}" } else { "{i}" }, space + owner + space].map(cell => {
+      if cell.has('"') or Sim.below(8) == 0 { "\"{cell.replace("\"", "\"\"")}\"" } else { cell }
+    })
+
+    text.add("{cells[Int(is_reordered)]},{cells[Int(not is_reordered)]},30,20,0\n")
+    owners.push(owner)
+  }
+
+  first = owners.find_where(owner => marks.has(owner))
+  found = parse(text, 1 + Int(bytes_each)) catch mistake {
+    expect first is some(row) and mistake.line == row + 2
+    expect mistake.message.contains("write the name out")
+    return
+  }
+
+  expect first is none and found.entries().map(entry => entry.owner) == owners
+}
