@@ -90,6 +90,9 @@ owners has `road` after those.
 | `height_m` | Leave it empty to have it estimated | 1.31 to 120, in hundredths |
 | `bend_cm` | The widest gap between the trunk and a 4 m straight edge | 0 to 100, in tenths |
 
+Write each owner's name out. A file is refused if an owner, without the spaces around it, is just one
+of the ditto marks `"`, `''`, `“`, `”`, `〃` and `同上`. No other marks are caught.
+
 **Prices** is CSV with `length_cm` (50 to 12000), `diameter_cm` (1 to 1000) and the `price` of one
 log (up to 20,000,000, in hundredths). A class runs from its diameter up to the next class of that
 length, and the highest has no upper end. If the mill won't pay for oversize logs, price them at 0.
@@ -235,7 +238,7 @@ Only tested:
 - Reading the files, so that each line that isn't empty is one tree or one price, and refusing a tag
   that's repeated. The scanner that reads ordinary rows of trees is compared with the plain reader,
   and `test/agree.sh` gives it every diameter, height and bend.
-- Refusing money with more than two decimals.
+- Refusing money with more than two decimals, and an owner that's a ditto mark.
 - Handing each option on to the proved code, such as the bark, stump, kerf, costs and road.
 - The estimates of height, the choice among plans that earn the same, and which owners pay the
   road's odd hundredths.

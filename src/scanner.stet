@@ -1,6 +1,6 @@
 // Reads rows of trees in vector lanes, if they're written in the usual way: with no quotes, no
 // spaces around a cell, and numbers such as 30, 30.5 or 20.75. It leaves all else to the plain
-// reader, including every mistake.
+// reader, including every mistake but the ones that `Stand.of_sections` looks for.
 part standard_rows
 
 import csv

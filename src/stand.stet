@@ -159,6 +159,7 @@ pub fn Stand.of_sections(take sections: List<Section>) -> Stand? {
   }
 
   if stand.measurements.all(section => section.measured_count == 0) { return none }
+  if stand.names.any(names => names.owners.any(owner => is_ditto_mark(owner))) { return none }
   if naming.may_repeat(stand.names) { return none }
   stand
 }
@@ -347,6 +348,10 @@ fn Row.entry(self) -> Entry {
   (tag, owner) = (unicode.trim(@tree), unicode.trim(@owner))
   if tag == "" { fail Mistake { message: "tree: is empty" } }
   if owner == "" { fail Mistake { message: "owner: is empty" } }
+  if is_ditto_mark(owner) {
+    fail Mistake { message: "owner: is a ditto mark, so write the name out" }
+  }
+
   diameter_mm = DiameterMm.of(@diameter_cm.units)
     else fail Mistake { message: "diameter_cm: has to be from 0.1 to 1000" }
   bend_mm = BendMm.of(@bend_cm.units)
@@ -360,6 +365,8 @@ fn Row.entry(self) -> Entry {
 
   Entry { tag, owner, diameter_mm, height_cm, bend_mm }
 }
+
+fn is_ditto_mark(owner: Str) -> Bool { owner is "\"" | "''" | "“" | "”" | "\u{3003}" | "同上" }
 
 // Whether the tree is the one that was written down, and says truly where its height came from.
 spec fn is_faithful(tree: Tree, entry: Entry) -> Bool {
