@@ -822,6 +822,28 @@ test "a ditto mark may be in a longer name, or in another column" with scenarios
   })
 }
 
+test "an option can't be given a value twice, even the same one" with scenarios {
+  (name, first, second) = each<(Str, Str, Str)>(
+    ("--road", "9000", "500"),
+    ("--felling", "600", "0"),
+    ("--hauling", "8000", "1"),
+    ("--taper", "x", "x^2"),
+    ("--bark", "0", "4"),
+    ("--stump", "20", "30"),
+    ("--kerf", "1", "2"),
+    ("--rules", "3", "1"),
+    ("--list", "owners", "logs"),
+  )
+  start = if name == "--taper" { "trees prices patterns" } else { usual }
+  with_tool(() => {
+    expect run_command("{start} {name} {first}").exit_code == 0
+    for again in ["{name} {second}", "{name} {first}", "{name}={second}"] {
+      expect run_command("{start} {name} {first} {again}")
+        == refused(2, "{name} was given twice (see --help)")
+    }
+  })
+}
+
 // A plain model of the whole command. It calls none of the program's code.
 
 type Small = Int where 0 <= it <= 40
