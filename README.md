@@ -120,6 +120,8 @@ Dots at the end repeat the last length, and `#` starts a comment.
 | `--road AMOUNT` | The cost of the road, for the whole stand, in a price's range | 0 |
 | `--rules N` | The most instructions to give the crew | 3 |
 
+An option that's given a value twice is refused, even if the two are the same.
+
 It exits with 1 for a mistake in a file, 2 for a wrong option or a file that can't be read as UTF-8
 text, and 3 if its output was lost. It also exits with 1, and names a tree, if any listed pattern
 would cut a log whose price or hauling is over 20,000,000.

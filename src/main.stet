@@ -130,7 +130,7 @@ fn run(options: Options) {
 }
 
 fn main() -> u8 {
-  options = cli.read<Options>("cedars") catch e { return cli.report(e) }
+  options = cli.read<Options>("cedars", reject_repeats: true) catch e { return cli.report(e) }
   run(options) catch failure {
     // Like any other tool, it ends quietly after `| head`.
     if failure.trouble is :no_reader { return failure.trouble.exit_code }
