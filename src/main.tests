@@ -844,6 +844,56 @@ test "an option can't be given a value twice, even the same one" with scenarios 
   })
 }
 
+test "a class whose volume rounds to 0 doesn't pay just for that" with scenarios {
+  listed = "length_cm,diameter_cm,price_per_m3\n400,1,3000\n400,14,12000\n"
+  stdout = """
+    Tree diameter  Logs from the stump up (cm)  Trees     Value
+    any            400 ...                          1  1,888.00
+
+    Dots mean to repeat the last length.
+    Stop before a log whose thin end, without bark or bow, would be under:
+      14 cm for a log of 400 cm
+
+    Owner        Trees  Estimated heights  Volume (m3)     Sales     Costs  Proceeds
+    Aoki             1                  0        0.472  5,664.00  3,776.00  1,888.00
+
+    Whole stand      1                  0        0.472  5,664.00  3,776.00  1,888.00
+
+    Cutting each tree by its own best pattern would earn 0.00 more.
+
+    """
+  with_tool(() => {
+    expect run_on(one_tree, listed, "400 ...\n", "--hauling 8000") == CommandResult { stdout }
+  })
+}
+
+test "a price pays from just the exact hauling of its class's thinnest log" with scenarios {
+  // Logs of 8 cm cost 204.80 and 153.60 to haul, before their volumes are rounded.
+  listed = "length_cm,diameter_cm,price\n400,1,0\n400,8,204.79\n400,14,860\n400,20,2240\n"
+    + "300,1,0\n300,8,153.60\n"
+  stdout = """
+    Tree diameter  Logs from the stump up (cm)  Trees   Value
+    any            400 400 400 300 ...              1  145.60
+
+    Dots mean to repeat the last length.
+    Stop before a log whose thin end, without bark or bow, would be under:
+      8 cm for a log of 300 cm
+      14 cm for a log of 400 cm
+
+    Owner        Trees  Estimated heights  Volume (m3)     Sales     Costs  Proceeds
+    Aoki             1                  0        0.496  4,113.60  3,968.00    145.60
+
+    Whole stand      1                  0        0.496  4,113.60  3,968.00    145.60
+
+    Cutting each tree by its own best pattern would earn 0.00 more.
+
+    """
+  with_tool(() => {
+    expect run_on(one_tree, listed, "400 400 400 300 ...\n", "--hauling 8000")
+      == CommandResult { stdout }
+  })
+}
+
 // A plain model of the whole command. It calls none of the program's code.
 
 type Small = Int where 0 <= it <= 40
