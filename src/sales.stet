@@ -100,10 +100,30 @@ pub spec fn is_cut(
   }
 }
 
+// What a log of just the class's diameter leaves after hauling. It's in millionths of a hundredth,
+// so nothing is rounded.
+spec fn margin(class: PriceClass, length_cm: LengthCm, hauling: Price) -> Int {
+  cubic_cm = class.diameter_cm * class.diameter_cm * length_cm
+  fetched = class.price.units * if class.is_per_m3 { cubic_cm } else { 1_000_000 }
+  fetched - hauling.units * cubic_cm
+}
+
 // The thinnest class that pays, if any does.
 pub fn limit_cm(classes: [PriceClass], length_cm: LengthCm, hauling: Price) -> ClassCm? {
   claim every cm: Int {
     is_cut(classes, length_cm, cm, hauling) == (result is some(limit) and limit <= cm)
+  }
+
+  // The crew is never told to cut down to a class that loses money, or to stop above one that
+  // doesn't.
+  claim if result is some(limit) {
+    any class in classes {
+      class.diameter_cm == limit and margin(class, length_cm, hauling) >= 0
+    }
+  }
+
+  claim every class in classes {
+    margin(class, length_cm, hauling) < 0 or result is some(limit) and limit <= class.diameter_cm
   }
 
   var thinnest: ClassCm? = none
