@@ -25,6 +25,7 @@
 12. My part of the road is less than a hundredth away from my exact proportion of the stand's
     volume, if the stand has any.
 13. No money that's written with over two decimals is accepted, even if they're zeros.
+14. No length's limit is a class that loses money on a log of just its diameter, before rounding.
 
 ## Other rules
 - A bend acts only through a log's bow, which comes off its thin end before it's classed.
@@ -32,9 +33,10 @@
 - A class has either a price for one log or a rate for a cubic meter, and one list may have both
   kinds. A rate and the hauling go by the log's own volume, after that is rounded down.
 - A tree's size is its diameter at breast height alone.
-- A class pays if a log of just its diameter fetches at least its hauling, both as rounded. Cutting
-  stops before a log that's under its length's thinnest class that pays. Any other log is cut and
-  hauled, even at a loss, and every tree is felled, even if the stand then loses money.
+- A class pays if a log of just its diameter fetches at least its hauling, before anything is
+  rounded. Cutting stops before a log that's under its length's thinnest class that pays. Any other
+  log is cut and hauled, even at a loss, and every tree is felled, even if the stand then loses
+  money.
 - The road is among the costs of the owners and the stand, and of no tree, log or band. So the
   bands' values add up to the stand's proceeds plus the road.
 - Each part of the road is rounded down. The hundredths that are left go one each to the owners who

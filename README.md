@@ -152,8 +152,9 @@ Warnings change neither the output nor the exit code.
 - A log's scaled diameter is that same width in whole centimeters, and 1000 at most. Its volume is
   the scaled diameter squared, times its length, rounded down to a thousandth of a cubic meter. A
   rate or the hauling, times that volume, is rounded down to a hundredth.
-- A class pays if a log of just its diameter fetches at least its hauling. A length's limit is its
-  thinnest class that pays. A log that reaches the limit is cut and hauled, even at a loss.
+- A class pays if a log of just its diameter fetches at least its hauling, before anything is
+  rounded, its volume included. So a rate pays just when it's at least the hauling. A length's limit
+  is its thinnest class that pays. A log that reaches the limit is cut and hauled, even at a loss.
 - Cutting stops where the pattern ends, or at the first log that doesn't fit or is under its limit.
   The rest is leftover top.
 - A tree's value is what its logs fetch, less their hauling and its felling. It may be negative.
@@ -188,6 +189,8 @@ Proved:
 - In exact cutting, a tree's logs, saw cuts, stump and top add up exactly to its height, and no logs
   overlap. The logs follow the pattern, which stops early just at a log that doesn't fit or reaches
   no class that pays.
+- A length's limit is its thinnest class that doesn't lose money on a log of just its diameter,
+  before rounding. If every class would lose, no log of that length is cut.
 - In exact cutting, each log gets the highest class of its length that its thin end, less its bow,
   reaches. The thin end is the formula's exact value, rounded down.
 - A log's volume, price and hauling are rounded down as described above. A tree's sales are its

@@ -61,9 +61,9 @@ test "cutting stops under the limit, and a log that reaches it is cut even at a 
     == [(0, 25), (12.90, 12.90), (5, 4.80)]
 
   // The first class doesn't pay here, and none does at a higher rate.
-  dearer = "400,10,3.99\n400,18,12.90\n400,24,0"
+  dearer = "400,10,3.99\n400,18,12.96\n400,24,0"
   expect cut(tree, fours, Conditions { ..cone(dearer), costs: Costs { hauling: 100 } }).value()
-    == -25
+    == -24.94
   expect cut(tree, fours, Conditions { ..cone(dearer), costs: Costs { hauling: 101 } }).logs
     .is_empty()
 }

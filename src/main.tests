@@ -551,7 +551,7 @@ test "a loss gets no mark and no quotes of its own, whoever's it is" with scenar
 }
 
 test "large volumes and losses have commas" with scenarios {
-  listed = "length_cm,diameter_cm,price\n6000,1,0\n"
+  listed = "length_cm,diameter_cm,price\n6000,1,0.01\n6000,2,0\n"
   with_tool(() => {
     printed = run_on("1,Aoki,1000,120,0", listed, "6000", "--felling 123456 --hauling 1").stdout
     expect printed.lines()[7].words().list()[1..]
@@ -574,11 +574,11 @@ test "a cost has a price's range and decimals" with scenarios {
 test "a run is refused for a log's hauling too, but only if that log would be cut" with scenarios {
   (tree, listed) = ("B3,Mori,61,19.3,0\n", "length_cm,diameter_cm,price\n400,8,")
   with_tool(() => {
-    expect run_on(tree, "{listed}500000", "400", "--hauling 20000000") == refused(
+    expect run_on(tree, "{listed}512000", "400", "--hauling 20000000") == refused(
       1,
       "the pattern 400 would cut a log of 400 cm from tree B3, whose hauling would be over 20,000,000",
     )
-    expect run_on(tree, "{listed}499999.99", "400", "--hauling 20000000").exit_code == 0
+    expect run_on(tree, "{listed}511999.99", "400", "--hauling 20000000").exit_code == 0
   })
 }
 
@@ -940,9 +940,10 @@ fn model_log(row: Int, diameter_cm: Int, terms: ModelTerms) -> ModelLog {
 }
 
 fn model_limit(length: Int, terms: ModelTerms) -> Int? {
-  for row, listed in model_prices {
-    log = model_log(row, listed.1, terms)
-    if log.length == length and log.price >= log.hauling { return log.class }
+  for row, (listed_length, class, listed) in model_prices {
+    cubic_cm = class * class * length
+    fetched = if terms.are_rates[row] { 703 * listed * cubic_cm } else { 100 * listed * 1_000_000 }
+    if listed_length == length and fetched >= 501 * terms.hauling * cubic_cm { return class }
   }
 
   none

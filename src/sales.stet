@@ -65,15 +65,22 @@ pub fn Sale.is_too_dear(self) -> Bool {
 // Whether it's a thousandth of the whole, rounded down.
 spec fn is_thousandth(part: Int, whole: Int) -> Bool { 1000 * part <= whole < 1000 * (part + 1) }
 
-// Whether a log of just the class's diameter fetches at least its hauling.
+// What a log of just the class's diameter leaves after hauling. It's in millionths of a hundredth,
+// so nothing is rounded.
+spec fn margin(class: PriceClass, length_cm: LengthCm, hauling: Price) -> Int {
+  cubic_cm = class.diameter_cm * class.diameter_cm * length_cm
+  fetched = class.price.units * if class.is_per_m3 { cubic_cm } else { 1_000_000 }
+  fetched - hauling.units * cubic_cm
+}
+
+// Whether a log of just the class's diameter fetches at least its hauling, before any rounding.
 pub fn pays(class: PriceClass, length_cm: LengthCm, hauling: Price) -> Bool {
-  spec liters = class.diameter_cm * class.diameter_cm * length_cm / 1000
-  spec fetched = if class.is_per_m3 { class.price.units * liters / 1000 } else { class.price.units }
-  claim result == (fetched >= hauling.units * liters / 1000)
+  claim result == (margin(class, length_cm, hauling) >= 0)
   claim if hauling == 0 { result }
 
-  thinnest = Sale.of(class, length_cm, class.diameter_cm, hauling)
-  thinnest.price >= thinnest.hauling
+  if class.is_per_m3 { return class.price >= hauling }
+  cubic_cm = class.diameter_cm * class.diameter_cm * length_cm
+  i128(class.price.units) * 1_000_000 >= i128(hauling.units) * cubic_cm
 }
 
 // The sale of a log, or none if it isn't to be cut. Its own class needn't pay, if a thinner one
@@ -98,14 +105,6 @@ pub spec fn is_cut(
   any class in classes {
     class.diameter_cm <= diameter_cm and pays(class, length_cm, hauling)
   }
-}
-
-// What a log of just the class's diameter leaves after hauling. It's in millionths of a hundredth,
-// so nothing is rounded.
-spec fn margin(class: PriceClass, length_cm: LengthCm, hauling: Price) -> Int {
-  cubic_cm = class.diameter_cm * class.diameter_cm * length_cm
-  fetched = class.price.units * if class.is_per_m3 { cubic_cm } else { 1_000_000 }
-  fetched - hauling.units * cubic_cm
 }
 
 // The thinnest class that pays, if any does.

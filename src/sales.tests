@@ -27,14 +27,25 @@ test "hauling is rounded down for each log, and has a price's limit" {
 }
 
 test "the limit is the thinnest class that pays, even if it only breaks even" {
-  // Logs of these diameters have 0.160, 0.025 and 0.078 cubic meters.
+  // Logs of these diameters have 0.16, 0.0256 and 0.0784 cubic meters.
   classes = [
     PriceClass { diameter_cm: 20, price: 2240 },
     posts,
     PriceClass { diameter_cm: 14, price: 8000, is_per_m3: true },
   ]
-  expect limit_cm(classes, 400, each<Price>(0, 6000, 6000.39)) == 8
-  expect limit_cm(classes, 400, each<Price>(6000.40, 8000, 8000.12)) == 14
-  expect limit_cm(classes, 400, each<Price>(8000.13, 14_000.06)) == 20
-  expect limit_cm(classes, 400, 14_000.07) is none
+  expect limit_cm(classes, 400, each<Price>(0, 5859.37)) == 8
+  expect limit_cm(classes, 400, each<Price>(5859.38, 6000, 6000.39, 6000.40, 8000)) == 14
+  expect limit_cm(classes, 400, each<Price>(8000.01, 8000.12, 8000.13, 14_000)) == 20
+  expect limit_cm(classes, 400, each<Price>(14_000.01, 14_000.06, 14_000.07)) is none
+}
+
+test "the smallest and the largest logs pay by the same rule" {
+  free = PriceClass { diameter_cm: 1, price: 0, is_per_m3: each(false, true) }
+  expect pays(free, 50, 0) and not pays(free, 50, 0.01)
+
+  // This log has 12,000 cubic meters.
+  dearest = PriceClass { diameter_cm: 1000, price: 20_000_000 }
+  expect pays(dearest, 12_000, 1666.66)
+    and not pays(dearest, 12_000, each<Price>(1666.67, max_price))
+  expect pays(PriceClass { ..dearest, is_per_m3: true }, 12_000, max_price)
 }

@@ -235,7 +235,7 @@ test "a tree's best pattern may lose money, unless one that's listed stops in ti
 
 test "sums of the greatest losses are emptied in time too" {
   // Each tree has one log, of a cubic meter.
-  listed = PriceList.parse("length_cm,diameter_cm,price\n400,1,0")
+  listed = PriceList.parse("length_cm,diameter_cm,price\n400,1,8000\n400,2,0")
   costs = cutting.Costs {
     hauling: each<prices.Price>(1_789_569.70, 3_579_139.41, 3_579_139.42, 20_000_000),
   }
