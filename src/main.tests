@@ -894,6 +894,32 @@ test "a price pays from just the exact hauling of its class's thinnest log" with
   })
 }
 
+const bent_trees = "B47,Mori,50,28,0\nB48,Mori,50,28,0\nB49,Ueda,50,28,13\n"
+
+const beam_prices =
+  "length_cm,diameter_cm,price\n600,16,2610\n600,30,16000\n400,14,860\n400,20,2240\n"
+
+const beams_or_posts = "600 ...\n400 ...\n"
+
+fn left_whole_line(count: Str, thickest: Str) -> Text {
+  "cedars: trees with no log by the plan, but some by another pattern: {count} "
+    + "(the thickest is tree {thickest} cm)\n"
+}
+
+test "a large bent tree that gets no log by the plan is named, and no figure changes"
+    with scenarios {
+  stdout = """
+    owner,trees,estimated_heights,proceeds,volume_m3,sales,costs
+    Mori,2,0,41240.00,3.316,42440.00,1200.00
+    Ueda,1,0,-600.00,0.000,0.00,600.00
+
+    """
+  with_tool(() => {
+    expect run_on(bent_trees, beam_prices, beams_or_posts, "--felling 600 --list owners")
+      == CommandResult { stdout, stderr: left_whole_line("1", "B49, 50.0") }
+  })
+}
+
 // A plain model of the whole command. It calls none of the program's code.
 
 type Small = Int where 0 <= it <= 40
