@@ -1096,6 +1096,16 @@ fn model_parts(road_units: Int, liters: [Int]) -> List<Int> {
   [part, road_units - part]
 }
 
+fn model_price_text(terms: ModelTerms) -> Text {
+  var price_text = "length_cm,diameter_cm,price,price_per_m3\n"
+  for i, row in model_prices {
+    cells = if terms.are_rates[i] { ",{in_money(703 * row.2)}" } else { "{row.2}," }
+    price_text.add("{row.0},{row.1},{cells}\n")
+  }
+
+  price_text
+}
+
 test "the command agrees with the model on rates and costs" (
   first: ModelTree,
   others: List<ModelTree>,
@@ -1104,14 +1114,8 @@ test "the command agrees with the model on rates and costs" (
   road_cost: Price,
 ) with scenarios {
   trees = [first] + others
-  var price_text = "length_cm,diameter_cm,price,price_per_m3\n"
-  for i, row in model_prices {
-    cells = if terms.are_rates[i] { ",{in_money(703 * row.2)}" } else { "{row.2}," }
-    price_text.add("{row.0},{row.1},{cells}\n")
-  }
-
   with_tool(() => {
-    write_file("prices", price_text)
+    write_file("prices", model_price_text(terms))
     command = model_command(trees, settings)
       + " --felling {in_money(37 * terms.felling)} --hauling {in_money(501 * terms.hauling)}"
 
@@ -1203,5 +1207,42 @@ test "the road changes nothing but the owners' figures" (
       expect after.lines().map(line => line.split(',').list()[..columns].join(","))
         == before.lines().map(line => "{line}")
     }
+  })
+}
+
+test "the trees that get no log by the plan, but would by another pattern, are the model's" (
+  first: ModelTree,
+  others: List<ModelTree>,
+  settings: ModelRun,
+  terms: ModelTerms,
+) with scenarios {
+  // Good beams draw the plan toward a first log that many trees can't give.
+  trees = [first] + others + List.filled_by(Sim.below(9), _ => ModelTree {
+    is_anns: true,
+    diameter: 12 + Sim.below(8),
+    height: Sim.below(41),
+    bend: sim.one_of([0, 0, 40]),
+  })
+
+  with_tool(() => {
+    write_file("prices", model_price_text(terms))
+    command = model_command(trees, settings) + " --hauling {in_money(501 * terms.hauling)}"
+    listed = run_command("{command} --list trees")
+
+    var missed = List<Int>()
+    for i, tree in trees {
+      chosen = model_patterns.find(listed.stdout.lines()[1 + i].split(',').list()[5])
+        else panic("the pattern is one of those listed")
+      counts = List.filled_by(3, pattern => model_logs(tree, pattern, settings, terms).size)
+      if counts[chosen] == 0 and counts.sum() > 0 { missed.push(i) }
+    }
+
+    last_line = match missed.sorted_by(i => -trees[i].diameter).first() {
+      some(i) => left_whole_line("{missed.size}", "{i}, {in_cm(trees[i].diameter_mm())}")
+      none => ""
+    }
+
+    doubts = listed.stderr.lines().filter(line => line.contains("check")).map(line => "{line}\n")
+    expect listed.stderr == doubts.join("") + last_line
   })
 }
