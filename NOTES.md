@@ -26,6 +26,8 @@
     volume, if the stand has any.
 13. No money that's written with over two decimals is accepted, even if they're zeros.
 14. No length's limit is a class that loses money on a log of just its diameter, before rounding.
+15. Every tree that gets no log by the plan, but would by another listed pattern, is counted once,
+    and no other tree is.
 
 ## Other rules
 - A bend acts only through a log's bow, which comes off its thin end before it's classed.
@@ -56,6 +58,8 @@
 - A band begins at the smallest measured diameter in it, so sizes that no tree has fall in the band
   below.
 - A tree that yields no log is still listed and counted as felled, and is charged for that.
+- In the warning about such trees, any log that another pattern would cut counts, even one that
+  would fetch nothing or lose money.
 - Tags and owners are told apart by their exact spelling, apart from spaces around it, including
   full-width and no-break ones. So names that only look alike are different, such as `Aoki` and
   `aoki`, or `7` and `07`. Owners are listed in the order of their first trees.

@@ -138,6 +138,16 @@ cedars: check tree C4: 14.0 cm thick, but heights were measured only from 48.5 t
 A measured tree is doubtful if it's under 20 or over 200 times as tall as it's thick. One whose
 height is estimated is doubtful if its diameter is under three quarters of the thinnest measured
 tree's, or over four thirds of the thickest's. The first 20 are named, and any others are counted.
+
+A tree gets no log if its pattern's first one fails, as a long log does on a bent tree. It's still
+felled and charged for. If another listed pattern would give any such trees a log, one last line
+counts them, doubtful or not, and names the thickest, or the first in the file among equals. The
+first run above gives this:
+
+```text
+cedars: trees with no log by the plan, but some by another pattern: 1 (the thickest is tree 11, 15.2 cm)
+```
+
 Warnings change neither the output nor the exit code.
 
 ## How it works out a value

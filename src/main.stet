@@ -6,6 +6,7 @@ import ./appraisal { Survey }
 import ./cutting { Conditions, Costs, KerfCm, StumpCm }
 import ./doubts
 import ./input { Mistake }
+import ./left_whole
 import ./listing { Listing }
 import ./patterns
 import ./plan { RuleLimit }
@@ -113,10 +114,13 @@ fn run(options: Options) {
     fail Failure { trouble: :bad_input, message: "with the road, the costs are too much to add up" }
   }
 
-  // These come first, so that `| head` doesn't lose them.
-  for warning in doubts.find(survey.stand, appraised.estimates_cm).warnings() {
-    Log.line("cedars: {system.unquoted_line(warning)}")
+  var warnings = doubts.find(survey.stand, appraised.estimates_cm).warnings()
+  if left_whole.find(survey, appraised.plan, appraised.estimates_cm) is some(found) {
+    warnings.push(found.warning())
   }
+
+  // These come first, so that `| head` doesn't lose them.
+  for warning in warnings { Log.line("cedars: {system.unquoted_line(warning)}") }
 
   {
     match options.list {

@@ -1,7 +1,7 @@
 // These tests run the real main on a simulated machine.
 import csv
 import sim
-import server/scenarios { CommandResult, run_command, start_command, write_file }
+import server/scenarios { CommandResult, read_file, run_command, start_command, write_file }
 
 // With the taper "x", each of these loses a tenth of its diameter in every 180 cm.
 const tree_file = """
@@ -16,7 +16,9 @@ const tree_file = """
 const price_file = "length_cm,diameter_cm,price\n300,14,600\n400,19,1400\n600,20,2500.50\n"
 const pattern_file = "300 ...\n400\n600\n"
 const usual = "trees prices patterns --taper x"
-const usual_warning = "cedars: check tree 5: 8.0 cm thick and 19.30 m tall\n"
+
+const usual_warnings =
+  "cedars: check tree 5: 8.0 cm thick and 19.30 m tall\n" + left_whole_line("1", "4, 30.5")
 
 fn with_tool(scene: fn()) {
   files = [("trees", tree_file), ("prices", price_file), ("patterns", pattern_file)]
@@ -51,7 +53,7 @@ test "the report on a stand that was worked out by hand" with scenarios {
 
     """
   with_tool(() => {
-    expect run_command(usual) == CommandResult { stdout: expected, stderr: usual_warning }
+    expect run_command(usual) == CommandResult { stdout: expected, stderr: usual_warnings }
   })
 }
 
@@ -111,7 +113,8 @@ test "the lists of trees, logs and owners" with scenarios {
     """
   with_tool(() => {
     for (list, stdout) in [("trees", tree_list), ("logs", log_list), ("owners", owner_list)] {
-      expect run_command("{usual} --list {list}") == CommandResult { stdout, stderr: usual_warning }
+      expect run_command("{usual} --list {list}")
+        == CommandResult { stdout, stderr: usual_warnings }
     }
   })
 }
@@ -310,6 +313,24 @@ fn warning_endings(tree_list: Str) -> List<Text> {
   })
 }
 
+// The warning about trees that are left whole, if any, going by a run with each pattern alone.
+fn left_whole_ending(tree_list: Str) -> Text {
+  price_list = PriceList.parse(read_file("prices") else panic("it was read"))
+  by_pattern = patterns.parse(read_file("patterns") else panic("it was read"), price_list)
+    .map(pattern => {
+      write_file("alone", "{pattern}")
+      csv.rows(run_command("trees prices alone --taper x --list trees").stdout, ',')
+    })
+
+  var left = List<List<Text>>()
+  for i, cells in csv.rows(tree_list, ',') {
+    if cells[6] == "0" and by_pattern.any(rows => rows[i][6] != "0") { left.push(cells) }
+  }
+
+  thickest = left.min_by(cells => -(cells[2].to_float() else panic("a diameter"))) else return ""
+  left_whole_line("{left.size}", "{thickest[0]}, {thickest[2]}")
+}
+
 fn in_cm(mm: Int) -> Text { "{mm / 10}.{mm % 10}" }
 
 test "a damaged file is read or refused, without a panic" (
@@ -328,9 +349,12 @@ test "a damaged file is read or refused, without a panic" (
     } else if result.stdout == "" {
       expect result.exit_code == 1 and result.stderr.starts_with("cedars: ")
     } else {
-      endings = warning_endings(run_command("{usual} --list trees").stdout)
-      expect result.exit_code == 0 and result.stderr.lines().size == endings.size
-      for i, line in result.stderr.lines() {
+      tree_list = run_command("{usual} --list trees").stdout
+      (endings, last) = (warning_endings(tree_list), left_whole_ending(tree_list))
+      lines = result.stderr.lines()
+      expect result.exit_code == 0 and lines.size == endings.size + Int(last != "")
+      expect result.stderr.ends_with(last)
+      for i, line in lines[..endings.size] {
         expect line.starts_with("cedars: check tree ") and line.ends_with(endings[i])
       }
     }
@@ -526,7 +550,7 @@ test "the mill's list has a row for each class that gets a log, with or without 
     """
   with_tool(() => {
     expect run_command("{usual} --list mill")
-      == CommandResult { stdout: plain, stderr: usual_warning }
+      == CommandResult { stdout: plain, stderr: usual_warnings }
     expect run_on(five_trees, rates, three_patterns, "--hauling 8000 --list mill")
       == CommandResult { stdout: hauled }
     expect run_on(five_trees, rates, three_patterns, "--hauling 20000 --list mill").stdout
@@ -917,6 +941,24 @@ test "a large bent tree that gets no log by the plan is named, and no figure cha
   with_tool(() => {
     expect run_on(bent_trees, beam_prices, beams_or_posts, "--felling 600 --list owners")
       == CommandResult { stdout, stderr: left_whole_line("1", "B49, 50.0") }
+  })
+}
+
+test "trees that are left whole are counted after the doubtful ones, and the tag is escaped"
+    with scenarios {
+  rows = List.filled_by(1203, i => "{i},Ueda,49.9,28,13\n").join("")
+  trees = "{rows}\"B\u{1b}[1m\",Ueda,50,9.99,9\n{bent_trees}"
+
+  // At this price, the two straight trees decide the plan.
+  listed = beam_prices.replace("16000", "20000000")
+  with_tool(() => {
+    for option in ["--rules 1", "--rules 1 --list mill"] {
+      result = run_on(trees, listed, beams_or_posts, option)
+      expect result.exit_code == 0
+      expect result.stderr
+        == "cedars: check tree B\\x1b[1m: 50.0 cm thick and 9.99 m tall\n"
+          + left_whole_line("1,205", "B\\x1b[1m, 50.0")
+    }
   })
 }
 

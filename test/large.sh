@@ -53,6 +53,20 @@ expect_equal 'trees whose height is marked correctly' \
 expect_equal 'logs in too high a class' \
   "$(awk -F, 'NR > 1 && $9 > $7 - $8 + 0.01 { n++ } END { print n + 0 }' logs.csv)" 0
 
+# Exact cutting says which trees a pattern gives a log, if it's the only one that's listed.
+for first in $lengths; do
+  echo $first > alone
+  "$PROGRAM" trees prices alone --taper '2.1x - 2.2x^2 + 1.25x^3' --bark 4 --list trees
+done > alone.csv
+warning=$(awk -F, 'NR == FNR { if ($7 > 0) gives[$1]; next } $7 == 0 && $1 in gives {
+  count++
+  if ($3 > cm) { cm = $3; tag = $1 }
+} END {
+  printf "cedars: trees with no log by the plan, but some by another pattern: %d", count
+  printf " (the thickest is tree %s, %s cm)", tag, cm
+}' alone.csv trees.csv | sed 's/\([0-9]\)\([0-9]\{3\} (\)/\1,\2/')
+expect_equal 'the warning' "$(cedars 2>&1 > /dev/null)" "$warning"
+
 # The file is read in sections, and these two rows are in different ones.
 cp trees whole
 echo '7,owner 7,30,,0' >> trees
@@ -66,4 +80,4 @@ mv whole trees
 # Several cores are writing when the reader goes away.
 { code=0; cedars --list logs 2> err || code=$?; echo $code > code; } | head -n 1 > out
 expect_equal 'the exit code after head' "$(cat code)" 141
-expect_equal 'the message after head' "$(cat err)" ''
+expect_equal 'the message after head' "$(cat err)" "$warning"
