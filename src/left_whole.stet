@@ -9,6 +9,7 @@ import ./measurements { Extent, Measurements, Packed, diameter_of, trunk_of, wit
 import ./patterns { Pattern }
 import ./plan { Plan }
 import ./prices { ClassCm, LengthCm }
+import ./sizes { Grid }
 import ./stand { Stretch, Tree }
 import ./trees { Trunk, max_diameter_cm }
 
@@ -28,9 +29,21 @@ pub fn LeftWhole.warning(self) -> Text {
 // Returns none if there's no such tree. `estimates_cm` has the heights by diameter.
 pub fn find(survey: Survey, chosen: Plan, estimates_cm: [u16]) -> LeftWhole? {
   logs = FirstLogs.new(survey, chosen)
+
+  // In a large stand, many estimated trees are exactly alike, so each kind is tried just once.
+  grid = Grid.new(survey.stand.measurements)
+  by_cell = if grid is some(cells) {
+    parallel.filled_by(
+      cells.size,
+      cell => logs.leave_whole(trunk_of(with_estimate(cells.tree(cell), estimates_cm))),
+    )
+  } else {
+    List<Bool>()
+  }
+
   stretches = survey.stand.stretches(stretch_trees)
   tallies = parallel.map(stretches, stretch => {
-    tally_in(survey.stand.measurements[stretch.section], stretch, logs, estimates_cm)
+    tally_in(survey.stand.measurements[stretch.section], stretch, logs, estimates_cm, grid, by_cell)
   })
 
   var all = Tally {}, best: Size = 0
@@ -59,18 +72,37 @@ fn tally_in(
   stretch: Stretch,
   logs: FirstLogs,
   estimates_cm: [u16],
+  grid: Grid?,
+  by_cell: [Bool],
 ) -> Tally {
   (from, to) = (stretch.first_tree, stretch.end_tree)
   first = section.count_measured(0, from)
   end = first + section.count_measured(from, to)
 
   var tally = Tally {}
-  for i in first..end { tally = tally.joined(logs.tally(section.measured(i))) }
+  for i in first..end {
+    tree = section.measured(i)
+    tally.add(tree, logs.leave_whole(trunk_of(tree)))
+  }
+
   for i in from - first..to - end {
-    tally = tally.joined(logs.tally(with_estimate(section.estimated(i), estimates_cm)))
+    tree = section.estimated(i)
+    tally.add(
+      tree,
+      if grid is some(cells) {
+        by_cell[cells.cell(tree)]
+      } else {
+        logs.leave_whole(trunk_of(with_estimate(tree, estimates_cm)))
+      },
+    )
   }
 
   tally
+}
+
+inline fn Tally.add(edit self, tree: Packed, is_left: Bool) {
+  @count += Int(is_left)
+  @thickest_mm = max(@thickest_mm, Int(is_left) * diameter_of(tree))
 }
 
 // The log that some patterns begin with. It has no limit if its length doesn't pay.
@@ -100,14 +132,6 @@ fn FirstLogs.new(survey: Survey, chosen: Plan) -> FirstLogs {
 
 fn FirstLog.of(length_cm: LengthCm, conditions: Conditions) -> FirstLog {
   FirstLog { length_cm, limit_cm: conditions.limit_cm(length_cm) }
-}
-
-inline fn FirstLogs.tally(self, tree: Packed) -> Tally {
-  if @leave_whole(trunk_of(tree)) {
-    Tally { count: 1, thickest_mm: diameter_of(tree) }
-  } else {
-    Tally {}
-  }
 }
 
 inline fn FirstLogs.leave_whole(self, trunk: Trunk) -> Bool {
