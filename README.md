@@ -230,6 +230,9 @@ Proved:
   leaves out logs over 20,000,000. Their sums never overflow unnoticed.
 - Every doubtful tree is named or counted, once, and no other tree is. Those named are the first 20,
   each with its own tag and measurements, and the range of diameters is that of the measured trees.
+- Every tree that exact cutting gives no log by the plan, but some by another listed pattern, is
+  counted once, and no other tree is. The one that's named is among them, with its own tag and
+  diameter, and none of them is thicker. That it's the first of equals is only tested.
 
 Checked on every run, which stops with a panic if one fails:
 

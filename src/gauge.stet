@@ -130,9 +130,11 @@ pub inline fn Gauge.is_in_doubt_at(self, trunk: Trunk, at_cm: Int) -> Bool {
 // What `Taper.diameter_mm` gives, but in floats unless they're in doubt.
 pub inline fn Gauge.diameter_mm(self, trunk: Trunk, at_cm: Int) -> Int {
   require 0 <= at_cm <= trunk.height_cm
+  claim result == @taper.exact_mm(trunk, at_cm)
 
   scale = @scale(trunk.diameter_mm, trunk.height_cm)
   reading = @read(scale, 1.0 / F64(trunk.height_cm), F64(at_cm), @is_cubic)
+  prove reading == @reading(trunk, at_cm)
   if is_in_doubt(reading) { @taper.diameter_mm(trunk, at_cm) } else { Int(whole_mm(reading)) }
 }
 

@@ -1,16 +1,20 @@
 // Finds the trees that the plan leaves whole, though another listed pattern would give them a log.
 //
 // Cutting stops at the first log that fails, so only each pattern's first log has to be tried.
+part proofs/left_whole
+
 import parallel
 import ./appraisal { Survey }
-import ./cutting { Conditions }
+import ./cutting { Conditions, sales_of }
 import ./gauge { Gauge }
-import ./measurements { Extent, Measurements, Packed, diameter_of, trunk_of, with_estimate }
+import ./measurements {
+  Measurements, Packed, diameter_of, height_of, of_kind, trunk_of, with_estimate,
+}
 import ./patterns { Pattern }
 import ./plan { Plan }
 import ./prices { ClassCm, LengthCm }
 import ./sizes { Grid }
-import ./stand { Stretch, Tree }
+import ./stand as stands { Noted, Stand, Stretch, Tree, completed, is_as_noted }
 import ./trees { Trunk, max_diameter_cm }
 
 type Tenths = Decimal(1)
@@ -28,33 +32,42 @@ pub fn LeftWhole.warning(self) -> Text {
 
 // Returns none if there's no such tree. `estimates_cm` has the heights by diameter.
 pub fn find(survey: Survey, chosen: Plan, estimates_cm: [u16]) -> LeftWhole? {
-  logs = FirstLogs.new(survey, chosen)
+  spec trees = survey.stand.noted()
 
-  // In a large stand, many estimated trees are exactly alike, so each kind is tried just once.
-  grid = Grid.new(survey.stand.measurements)
-  by_cell = if grid is some(cells) {
-    parallel.filled_by(
-      cells.size,
-      cell => logs.leave_whole(trunk_of(with_estimate(cells.tree(cell), estimates_cm))),
-    )
-  } else {
-    List<Bool>()
+  // Every such tree is counted once, and no other is.
+  claim (result?.count else 0)
+    == trees.count(noted => is_left_whole(completed(noted.tree, estimates_cm), survey, chosen))
+  claim if result is some(found) {
+    found.count > 0
+      and is_left_whole(found.thickest.trunk, survey, chosen)
+      and (any noted in trees { is_as_noted(found.thickest, noted, estimates_cm) })
+      and every noted in trees {
+        diameter_of(noted.tree) <= found.thickest.trunk.diameter_mm
+          or not is_left_whole(completed(noted.tree, estimates_cm), survey, chosen)
+      }
+  }
+
+  logs = FirstLogs.new(survey, chosen)
+  prove every trunk: Trunk { logs.leaves(trunk) == is_left_whole(trunk, survey, chosen) } by {
+    first_logs_decide(logs, trunk, survey, chosen)
   }
 
   stretches = survey.stand.stretches(stretch_trees)
-  tallies = parallel.map(stretches, stretch => {
-    tally_in(survey.stand.measurements[stretch.section], stretch, logs, estimates_cm, grid, by_cell)
-  })
-
   var all = Tally {}, best: Size = 0
-  for i, tally in tallies {
+  for i, tally in tally_each(survey.stand, stretches, logs, estimates_cm) {
+    invariant all.is_of(
+      stretches[..i].flat_map(each => survey.stand.noted_in(each)),
+      logs,
+      estimates_cm,
+    )
+
     if tally.thickest_mm > all.thickest_mm { best = i }
     all = all.joined(tally)
   }
 
   if all.count == 0 { return none }
-  trees = survey.stand.trees_in(stretches[best], estimates_cm)
-  thickest = trees.first_where(
+  near = survey.stand.trees_in(stretches[best], estimates_cm)
+  thickest = near.first_where(
     tree => tree.trunk.diameter_mm == all.thickest_mm and logs.leave_whole(tree.trunk)
   ) else panic("it was counted in this stretch")
   LeftWhole { count: all.count, thickest }
@@ -67,42 +80,97 @@ inline fn Tally.joined(self, other: Tally) -> Tally {
   Tally { count: @count + other.count, thickest_mm: max(@thickest_mm, other.thickest_mm) }
 }
 
+inline fn Tally.add(edit self, tree: Packed, is_left: Bool) {
+  @count += Int(is_left)
+  @thickest_mm = max(@thickest_mm, Int(is_left) * diameter_of(tree))
+}
+
+fn tally_each(
+  stand: Stand,
+  stretches: [Stretch],
+  logs: FirstLogs,
+  estimates_cm: [u16],
+) -> List<Tally> {
+  proved require every stretch in stretches { stand.has(stretch) }
+  claim result.size == stretches.size
+  claim every i, tally in result {
+    tally.is_of(stand.noted_in(stretches[i]), logs, estimates_cm)
+  }
+
+  // In a large stand, many estimated trees are exactly alike, so each kind is tried just once.
+  grid = Grid.new(stand.measurements)
+  by_cell = if grid is some(cells) { try_cells(cells, logs, estimates_cm) } else { List<Bool>() }
+  parallel.map(stretches, stretch => tally_in(stand, stretch, logs, estimates_cm, grid, by_cell))
+}
+
+// Whether an estimated tree in each cell is left whole.
+fn try_cells(grid: Grid, logs: FirstLogs, estimates_cm: [u16]) -> List<Bool> {
+  claim are_cells(result, grid, logs, estimates_cm)
+
+  by_cell =
+    parallel.filled_by(grid.size, cell => logs.leave_estimated(grid.tree(cell), estimates_cm))
+  prove every tree: Packed {
+    if height_of(tree) == 0 and grid.has(tree) {
+      by_cell.get(grid.cell(tree)) == logs.leaves(completed(tree, estimates_cm))
+    }
+  } by {
+    sizes.finds_cell(grid, tree)
+  }
+
+  by_cell
+}
+
 fn tally_in(
-  section: Measurements,
+  stand: Stand,
   stretch: Stretch,
   logs: FirstLogs,
   estimates_cm: [u16],
   grid: Grid?,
   by_cell: [Bool],
 ) -> Tally {
-  (from, to) = (stretch.first_tree, stretch.end_tree)
+  proved require stand.has(stretch)
+  proved require if grid is some(cells) {
+    are_cells(by_cell, cells, logs, estimates_cm)
+      and every tree in stand.measurements[stretch.section].trees { cells.has(tree) }
+  }
+
+  claim result.is_of(stand.noted_in(stretch), logs, estimates_cm)
+
+  (section, from, to) = (stand.measurements[stretch.section], stretch.first_tree, stretch.end_tree)
   first = section.count_measured(0, from)
   end = first + section.count_measured(from, to)
+  spec measured = of_kind(section.trees[from..to], true)
+  spec estimated = of_kind(section.trees[from..to], false)
+  proof measurements.kinds_add_up(section.trees[..from])
 
   var tally = Tally {}
   for i in first..end {
+    invariant tally.count == logs.count_of(measured[..i - first], estimates_cm)
+    invariant logs.are_within(measured[..i - first], tally.thickest_mm, estimates_cm)
+
     tree = section.measured(i)
     tally.add(tree, logs.leave_whole(trunk_of(tree)))
   }
 
   for i in from - first..to - end {
+    invariant tally.count
+      == logs.count_of(measured, estimates_cm)
+        + logs.count_of(estimated[..i - (from - first)], estimates_cm)
+    invariant logs.are_within(measured, tally.thickest_mm, estimates_cm)
+    invariant logs.are_within(estimated[..i - (from - first)], tally.thickest_mm, estimates_cm)
+
     tree = section.estimated(i)
-    tally.add(
-      tree,
-      if grid is some(cells) {
-        by_cell[cells.cell(tree)]
-      } else {
-        logs.leave_whole(trunk_of(with_estimate(tree, estimates_cm)))
-      },
-    )
+    is_left = if grid is some(cells) {
+      by_cell[cells.cell(tree)]
+    } else {
+      logs.leave_estimated(tree, estimates_cm)
+    }
+
+    tally.add(tree, is_left)
   }
 
+  proof tallies_by_kind(tally, stand.noted_in(stretch), section.trees[from..to], logs, estimates_cm)
   tally
-}
-
-inline fn Tally.add(edit self, tree: Packed, is_left: Bool) {
-  @count += Int(is_left)
-  @thickest_mm = max(@thickest_mm, Int(is_left) * diameter_of(tree))
 }
 
 // The log that some patterns begin with. It has no limit if its length doesn't pay.
@@ -114,8 +182,13 @@ type FirstLogs {
   listed: List<FirstLog>,   // each length once
   planned: List<FirstLog>,  // by a tree's diameter in whole centimeters
 }
+  claim @gauge.taper == @conditions.taper, @planned.size == max_diameter_cm + 1
+  claim every log in @listed { log.is_for(@conditions) }
+  claim every log in @planned { log.is_for(@conditions) }
 
 fn FirstLogs.new(survey: Survey, chosen: Plan) -> FirstLogs {
+  claim result.are_of(survey, chosen)
+
   conditions = survey.conditions
   extent = measurements.extent_of(survey.stand.measurements)
   var lengths_cm = survey.patterns.map(pattern => pattern.lengths_cm[0]).sorted()
@@ -131,14 +204,31 @@ fn FirstLogs.new(survey: Survey, chosen: Plan) -> FirstLogs {
 }
 
 fn FirstLog.of(length_cm: LengthCm, conditions: Conditions) -> FirstLog {
+  claim result.length_cm == length_cm and result.is_for(conditions)
+
   FirstLog { length_cm, limit_cm: conditions.limit_cm(length_cm) }
 }
 
+// The tree's height is ignored.
+inline fn FirstLogs.leave_estimated(self, tree: Packed, estimates_cm: [u16]) -> Bool {
+  claim every same: Packed {
+    if height_of(same) == 0 and measurements.is_same_but_height(tree, same) {
+      result == @leaves(completed(same, estimates_cm))
+    }
+  }
+
+  @leave_whole(trunk_of(with_estimate(tree, estimates_cm)))
+}
+
 inline fn FirstLogs.leave_whole(self, trunk: Trunk) -> Bool {
+  claim result == @leaves(trunk)
+
   not @is_cut(@planned[trunk.diameter_mm / 10], trunk) and @listed.any(log => @is_cut(log, trunk))
 }
 
 inline fn FirstLogs.is_cut(self, log: FirstLog, trunk: Trunk) -> Bool {
+  claim if log.is_for(@conditions) { result == gives(trunk, log.length_cm, @conditions) }
+
   limit_cm = log.limit_cm else return false
   end_cm = @conditions.stump_cm + @conditions.kerf_cm + log.length_cm
   end_cm + @conditions.kerf_cm <= trunk.height_cm

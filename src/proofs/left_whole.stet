@@ -1,0 +1,121 @@
+// Which trees are left whole, and how the stretches' tallies add up.
+part of left_whole
+
+import ../sales
+
+// Whether exact cutting gives it no log by the pattern for its band, but some by a listed pattern.
+spec fn is_left_whole(trunk: Trunk, survey: Survey, chosen: Plan) -> Bool {
+  opaque
+  planned =
+    survey.patterns.get(chosen.rules[chosen.rule_for(trunk.diameter_mm)].pattern) else return false
+  sales_of(trunk, planned, survey.conditions).size == 0
+    and any pattern in survey.patterns { sales_of(trunk, pattern, survey.conditions).size > 0 }
+}
+
+// Whether the trunk gives a first log of this length.
+spec fn gives(trunk: Trunk, length_cm: LengthCm, conditions: Conditions) -> Bool {
+  opaque
+  cutting.sale_at(trunk, conditions.stump_cm + conditions.kerf_cm, length_cm, conditions)
+    is not none
+}
+
+proof fn first_log_decides(trunk: Trunk, pattern: Pattern, conditions: Conditions) {
+  require pattern.lengths_cm.size > 0
+  claim (sales_of(trunk, pattern, conditions).size > 0)
+    == gives(trunk, pattern.lengths_cm[0], conditions)
+}
+
+spec fn FirstLog.is_for(self, conditions: Conditions) -> Bool {
+  every cm: sales.ScaledCm {
+    (conditions.sale_for(@length_cm, cm) is not none)
+      == (@limit_cm is some(limit_cm) and limit_cm <= cm)
+  }
+}
+
+spec fn FirstLogs.leaves(self, trunk: Trunk) -> Bool {
+  opaque
+  not gives(trunk, @planned[trunk.diameter_mm / 10].length_cm, @conditions)
+    and any log in @listed { gives(trunk, log.length_cm, @conditions) }
+}
+
+spec fn FirstLogs.are_of(self, survey: Survey, chosen: Plan) -> Bool {
+  identical(@conditions, survey.conditions)
+    and (every pattern in survey.patterns {
+      pattern.lengths_cm.size > 0 and any log in @listed { log.length_cm == pattern.lengths_cm[0] }
+    })
+    and (every log in @listed {
+      any pattern in survey.patterns { pattern.lengths_cm.first() == log.length_cm }
+    })
+    and every cm, log in @planned {
+      survey.patterns.get(chosen.rules[plan.band_in(chosen.rules, cm)].pattern) is some(pattern)
+        and pattern.lengths_cm.first() == log.length_cm
+    }
+}
+
+proof fn first_logs_decide(logs: FirstLogs, trunk: Trunk, survey: Survey, chosen: Plan) {
+  require logs.are_of(survey, chosen)
+  claim logs.leaves(trunk) == is_left_whole(trunk, survey, chosen)
+
+  prove every pattern in survey.patterns {
+    (sales_of(trunk, pattern, survey.conditions).size > 0)
+      == gives(trunk, pattern.lengths_cm[0], survey.conditions)
+  } by {
+    first_log_decides(trunk, pattern, survey.conditions)
+  }
+}
+
+spec fn FirstLogs.count_of(self, trees: [Packed], estimates_cm: [u16]) -> Int {
+  trees.count(tree => @leaves(completed(tree, estimates_cm)))
+}
+
+spec fn are_cells(by_cell: [Bool], grid: Grid, logs: FirstLogs, estimates_cm: [u16]) -> Bool {
+  by_cell.size == grid.size and every tree: Packed {
+    if height_of(tree) == 0 and grid.has(tree) {
+      by_cell.get(grid.cell(tree)) == logs.leaves(completed(tree, estimates_cm))
+    }
+  }
+}
+
+// Whether none of the trees that are left whole is thicker than this.
+spec fn FirstLogs.are_within(self, trees: [Packed], thickest_mm: Int, estimates_cm: [u16]) -> Bool {
+  every tree in trees {
+    diameter_of(tree) <= thickest_mm or not @leaves(completed(tree, estimates_cm))
+  }
+}
+
+spec fn Tally.is_of(self, trees: [Noted], logs: FirstLogs, estimates_cm: [u16]) -> Bool {
+  @count == trees.count(noted => logs.leaves(completed(noted.tree, estimates_cm)))
+    and every noted in trees {
+      diameter_of(noted.tree) <= @thickest_mm
+        or not logs.leaves(completed(noted.tree, estimates_cm))
+    }
+}
+
+proof fn tallies_by_kind(
+  tally: Tally,
+  noted: [Noted],
+  trees: [Packed],
+  logs: FirstLogs,
+  estimates_cm: [u16],
+) {
+  require noted.size == trees.size, every i, tree in trees { noted[i].tree == tree }
+  require tally.count
+    == logs.count_of(of_kind(trees, true), estimates_cm)
+      + logs.count_of(of_kind(trees, false), estimates_cm)
+  require logs.are_within(of_kind(trees, true), tally.thickest_mm, estimates_cm)
+  require logs.are_within(of_kind(trees, false), tally.thickest_mm, estimates_cm)
+  claim tally.is_of(noted, logs, estimates_cm)
+
+  counts_by_kind(noted, trees, logs, estimates_cm)
+}
+
+proof fn counts_by_kind(noted: [Noted], trees: [Packed], logs: FirstLogs, estimates_cm: [u16]) {
+  require noted.size == trees.size, every i, tree in trees { noted[i].tree == tree }
+  claim noted.count(each => logs.leaves(completed(each.tree, estimates_cm)))
+    == logs.count_of(of_kind(trees, true), estimates_cm)
+      + logs.count_of(of_kind(trees, false), estimates_cm)
+
+  if trees.size > 0 {
+    counts_by_kind(noted[..trees.size - 1], trees[..trees.size - 1], logs, estimates_cm)
+  }
+}
