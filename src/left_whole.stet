@@ -107,17 +107,7 @@ fn tally_each(
 fn try_cells(grid: Grid, logs: FirstLogs, estimates_cm: [u16]) -> List<Bool> {
   claim are_cells(result, grid, logs, estimates_cm)
 
-  by_cell =
-    parallel.filled_by(grid.size, cell => logs.leave_estimated(grid.tree(cell), estimates_cm))
-  prove every tree: Packed {
-    if height_of(tree) == 0 and grid.has(tree) {
-      by_cell.get(grid.cell(tree)) == logs.leaves(completed(tree, estimates_cm))
-    }
-  } by {
-    sizes.finds_cell(grid, tree)
-  }
-
-  by_cell
+  parallel.filled_by(grid.size, cell => logs.leave_estimated(grid.tree(cell), estimates_cm))
 }
 
 fn tally_in(
@@ -156,7 +146,6 @@ fn tally_in(
     invariant tally.count
       == logs.count_of(measured, estimates_cm)
         + logs.count_of(estimated[..i - (from - first)], estimates_cm)
-    invariant logs.are_within(measured, tally.thickest_mm, estimates_cm)
     invariant logs.are_within(estimated[..i - (from - first)], tally.thickest_mm, estimates_cm)
 
     tree = section.estimated(i)

@@ -19,6 +19,7 @@ spec fn gives(trunk: Trunk, length_cm: LengthCm, conditions: Conditions) -> Bool
     is not none
 }
 
+// This is why the search needn't look above a pattern's first log.
 proof fn first_log_decides(trunk: Trunk, pattern: Pattern, conditions: Conditions) {
   require pattern.lengths_cm.size > 0
   claim (sales_of(trunk, pattern, conditions).size > 0)
