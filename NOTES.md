@@ -1,9 +1,7 @@
 # Notes
 
 ## Open questions
-- Who pays for the road if the stand's logs have no volume at all? The ticket gives no proportion
-  for that, but the owners' totals still have to add up to the stand's. For now every owner pays an
-  equal part. It could go by their trees instead, or the run could be refused.
+None.
 
 ## Rules that must always hold
 1. My tree's logs, saw cuts, stump and leftover top add up exactly to its height in centimeters.

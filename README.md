@@ -96,6 +96,7 @@ of the ditto marks `"`, `''`, `“`, `”`, `〃` and `同上`. No other marks a
 **Prices** is CSV with `length_cm` (50 to 12000), `diameter_cm` (1 to 1000) and the `price` of one
 log (up to 20,000,000, in hundredths). A class runs from its diameter up to the next class of that
 length, and the highest has no upper end. If the mill won't pay for oversize logs, price them at 0.
+They're still cut and hauled, so with `--hauling` each of them loses money.
 A column `price_per_m3`, with the same range, may stand beside `price` or in its place. Each row
 then fills just one of the two.
 

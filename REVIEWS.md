@@ -85,3 +85,8 @@ example's prices, `--taper x` and the pattern `400 ...`.
    the mean, as one diameter does?
 10. **Of an option that's given twice, only the last counts.** `--road 9000 --road 500` charges
     500.00, though the user may have meant two stretches of road. Should that be refused?
+
+## 2027-01-09, the owner's answers
+
+All ten questions are settled. Numbers 1, 3, 7, 8 and 10 changed the program, and the rest stay as
+they were.
