@@ -90,15 +90,15 @@ owners has `road` after those.
 | `height_m` | Leave it empty to have it estimated | 1.31 to 120, in hundredths |
 | `bend_cm` | The widest gap between the trunk and a 4 m straight edge | 0 to 100, in tenths |
 
-Write each owner's name out. A file is refused if an owner, without the spaces around it, is just one
-of the ditto marks `"`, `''`, `“`, `”`, `〃` and `同上`. No other marks are caught.
+Write each owner's name out. A file is refused if an owner, without the spaces around it, is just
+one of the ditto marks `"`, `''`, `“`, `”`, `〃` and `同上`. No other marks are caught.
 
 **Prices** is CSV with `length_cm` (50 to 12000), `diameter_cm` (1 to 1000) and the `price` of one
 log (up to 20,000,000, in hundredths). A class runs from its diameter up to the next class of that
 length, and the highest has no upper end. If the mill won't pay for oversize logs, price them at 0.
-They're still cut and hauled, so with `--hauling` each of them loses money.
-A column `price_per_m3`, with the same range, may stand beside `price` or in its place. Each row
-then fills just one of the two.
+They're still cut and hauled, so with `--hauling` each of them loses money. A column `price_per_m3`,
+with the same range, may stand beside `price` or in its place. Each row then fills just one of the
+two.
 
 Money, here or in an option, is refused if it's written with more than two decimals, even zeros. So
 `12.000` is never taken for 12. A tree's measurements may have extra zeros.
@@ -180,7 +180,8 @@ their logs takes 0.06 s and 35 MB, apart from storing the text. `slow/district.s
 that. With `COSTS=1` it has rates and costs, and with `ROAD=1` a road, which adds next to no time.
 Hauling adds about a fifth, and so does the mill's list. It's quickest when each plot's tags count
 up and no cell needs quotes. A file of trees that has a mistake or an empty row above its header may
-be read on one core.
+be read on one core. A tree that gets no log is tried with each length that a pattern begins with,
+so millions of such trees and a thousand such lengths take a few seconds.
 
 ## How sure it is
 
