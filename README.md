@@ -69,7 +69,8 @@ Mori            16                  6       18.342  310,798.20  211,330.83      
 Whole stand     48                 14       30.017  498,696.00  358,936.00      90,000.00  139,760.00
 ```
 
-The road is charged to no tree or log, so the rest of the report stays as it was.
+The road is charged to no tree or log, so the rest of the report stays as it was, and the bands add
+up to the stand's proceeds plus the road.
 
 The example's figures are made up. Add `--list trees`, `--list logs`, `--list owners` or
 `--list mill` to get CSV in place of the report. The mill's list has the logs, volume and sales of
@@ -101,7 +102,7 @@ with the same range, may stand beside `price` or in its place. Each row then fil
 two.
 
 Money, here or in an option, is refused if it's written with more than two decimals, even zeros. So
-`12.000` is never taken for 12. A tree's measurements may have extra zeros.
+`12.000` is never taken for 12. A tree's measurements and the bark may have extra zeros.
 
 In both files, a row is one line. A file is refused if any cell holds a line feed or a carriage
 return, even in a column that isn't read. That catches a `"` typed as a ditto mark, but it also
@@ -138,12 +139,14 @@ cedars: check tree C4: 14.0 cm thick, but heights were measured only from 48.5 t
 
 A measured tree is doubtful if it's under 20 or over 200 times as tall as it's thick. One whose
 height is estimated is doubtful if its diameter is under three quarters of the thinnest measured
-tree's, or over four thirds of the thickest's. The first 20 are named, and any others are counted.
+tree's, or over four thirds of the thickest's, even if those two are doubtful themselves. A tree
+that's right on a limit isn't doubtful. The first 20 in the file are named, and any others are
+counted.
 
 A tree gets no log if its pattern's first one fails, as a long log does on a bent tree. It's still
-felled and charged for. If another listed pattern would give any such trees a log, one last line
-counts them, doubtful or not, and names the thickest, or the first in the file among equals. The
-first run above gives this:
+felled, listed and charged for. If another listed pattern would give any such trees a log, one last
+line counts them, doubtful or not, and names the thickest, or the first in the file among equals.
+The second run above, with rates and costs, gives this:
 
 ```text
 cedars: trees with no log by the plan, but some by another pattern: 1 (the thickest is tree 11, 15.2 cm)
@@ -155,7 +158,7 @@ Warnings change neither the output nor the exit code.
 
 - A missing height comes from a least-squares fit of the measured heights to the logarithm of
   diameter, and is kept between the shortest and the tallest of them.
-- The formula is scaled to give each tree's measured diameter at 1.3 m.
+- One formula serves the whole stand. It's scaled to give each tree's measured diameter at 1.3 m.
 - One saw cut fells the tree above its stump, and one more frees each log.
 - A log's thin end is taken under the bark, and rounded down to a millimeter. Its bow is
   bend × (length / 4 m)², rounded up to a millimeter. The thin end less the bow is rounded down into
@@ -169,11 +172,12 @@ Warnings change neither the output nor the exit code.
 - Cutting stops where the pattern ends, or at the first log that doesn't fit or is under its limit.
   The rest is leftover top.
 - A tree's value is what its logs fetch, less their hauling and its felling. It may be negative.
-- An instruction gives one pattern to a band of whole centimeters of diameter. The bands and
-  patterns are those that leave the whole stand the most after costs.
+  Every tree is felled, even if the whole stand then loses money.
+- An instruction gives one pattern to a band of whole centimeters of diameter at 1.3 m. The bands
+  and patterns are those that leave the whole stand the most after costs.
 - The road is shared out last, in proportion to each owner's volume. The parts are rounded down, and
-  the hundredths that are left go to the owners who were rounded down the most, so that they add up
-  to the road. If the stand has no volume at all, the owners pay equal parts.
+  the hundredths that are left go one each to the owners who were rounded down the most, or in a tie
+  to the one who's listed first. If the stand has no volume at all, the owners pay equal parts.
 
 On four idle cores, three million trees and 1,024 patterns take about 0.03 s and 25 MB. Listing
 their logs takes 0.06 s and 35 MB, apart from storing the text. `slow/district.sh tmp/cedars` times
