@@ -962,6 +962,161 @@ test "trees that are left whole are counted after the doubtful ones, and the tag
   })
 }
 
+const curved_command =
+  "trees prices patterns --taper 2.1x-2.2x^2+1.25x^3 --bark 4.5 --stump 30 --kerf 2 --rules 2"
+
+const three_lengths = """
+  length_cm,diameter_cm,price
+  300,8,210
+  300,14,640
+  300,20,1350.50
+  400,14,860
+  400,20,2240
+  400,28,4700
+  600,22,4100
+  600,30,9800
+  """
+
+test "the report follows the taper, bark, stump and kerf that are given" with scenarios {
+  trees = "1,Aoki,16.2,14.5,0.5\n2,Aoki,24.5,,1\n3,Mori,31,22.3,1.5\n4,Mori,38.6,,0\n"
+    + "5,Ueda,47,27.5,2\n"
+  listed = "# From the stump up\n300 ...\n\n400 400 300... # posts\n600 400 300 ...\n"
+  stdout = """
+    Tree diameter  Logs from the stump up (cm)  Trees      Value
+    under 47 cm    400 400 300 ...                  4  16,791.00
+    47 cm and up   600 400 300 ...                  1  18,051.00
+
+    Dots mean to repeat the last length.
+    Stop before a log whose thin end, without bark or bow, would be under:
+      8 cm for a log of 300 cm
+      14 cm for a log of 400 cm
+      22 cm for a log of 600 cm
+
+    Owner        Trees  Estimated heights   Proceeds
+    Aoki             2                  1   2,140.00
+    Mori             2                  1  14,651.00
+    Ueda             1                  0  18,051.00
+
+    Whole stand      5                  2  34,842.00
+
+    Cutting each tree by its own best pattern would earn 1,151.50 more.
+
+    """
+  with_tool(() => {
+    write_file("trees", "{field_header}\n{trees}")
+    write_file("prices", three_lengths)
+    write_file("patterns", listed)
+    expect run_command(curved_command)
+      == CommandResult { stdout, stderr: left_whole_line("1", "1, 16.2") }
+  })
+}
+
+test "a spreadsheet's file of trees is read, with its columns in another order" with scenarios {
+  trees = "\u{feff}Owner,Tree,note,Bend_cm,Height_m,Diameter_cm\r\nAoki,1,,0.5,14.5,16.2\r\n"
+    + " Aoki ,2,\"leans, a little\",1,,24.5\r\n,,,,,\r\nMori,3,,1.5,22.30,31\r\n"
+    + "Mori,4,,0,,38.6\r\nUeda,5,,2,27.5,47\r\n"
+  stdout = """
+    tree,owner,diameter_cm,height_cm,height_source,pattern,logs,logs_cm,saw_cuts_cm,stump_cm,top_cm,value
+    1,Aoki,16.2,1450,measured,400 400 300 ...,0,0,2,30,1418,0.00
+    2,Aoki,24.5,1951,estimated,400 400 300 ...,4,1400,10,30,511,2140.00
+    3,Mori,31.0,2230,measured,400 400 300 ...,5,1700,12,30,488,4160.00
+    4,Mori,38.6,2505,estimated,400 400 300 ...,6,2000,14,30,461,10491.00
+    5,Ueda,47.0,2750,measured,600 400 300 ...,6,2200,14,30,506,18051.00
+
+    """
+  with_tool(() => {
+    write_file("trees", trees)
+    write_file("prices", three_lengths)
+    write_file("patterns", "300 ...\n400 400 300 ...\n600 400 300 ...\n")
+    expect run_command("{curved_command} --list trees")
+      == CommandResult { stdout, stderr: left_whole_line("1", "1, 16.2") }
+  })
+}
+
+test "felling, hauling and the road are all among an owner's costs" with scenarios {
+  trees = "1,Aoki,30,22,0\n=2,\"Mori, K\",30,22,0\n3,-Ueda,24,19,0\n4,Abe,12,11,0\n"
+  stdout = """
+    owner,trees,estimated_heights,proceeds,volume_m3,sales,costs,road
+    Aoki,1,0,-109.63,0.472,5664.00,5773.63,1397.63
+    "Mori, K",1,0,-109.63,0.472,5664.00,5773.63,1397.63
+    "'-Ueda","1","0","-352.74","0.238","2856.00","3208.74","704.74"
+    Abe,1,0,-600.00,0.000,0.00,600.00,0.00
+
+    """
+  with_tool(() => {
+    expect run_on(
+      trees,
+      one_rate,
+      "400 ...\n",
+      "--felling 600 --hauling 8000 --road 3500 --list owners",
+    ) == CommandResult { stdout }
+  })
+}
+
+test "a tree's loss is in quotes only if its tag or its owner puts the row in them" with scenarios {
+  trees = "1,Aoki,30,22,0\n=2,Mori,12,11,0\n3,-Ueda,24,19,0\n4,Abe,12,11,0\n"
+  stdout = """
+    tree,owner,diameter_cm,height_cm,height_source,pattern,logs,logs_cm,saw_cuts_cm,stump_cm,top_cm,value,volume_m3,sales,costs
+    1,Aoki,30.0,2200,measured,400 ...,3,1200,4,20,976,5064.00,0.472,5664.00,600.00
+    "'=2","Mori","12.0","1100","measured","400 ...","0","0","1","20","1079","-600.00","0.000","0.00","600.00"
+    "3","'-Ueda","24.0","1900","measured","400 ...","2","800","3","20","1077","2256.00","0.238","2856.00","600.00"
+    4,Abe,12.0,1100,measured,400 ...,0,0,1,20,1079,-600.00,0.000,0.00,600.00
+
+    """
+  with_tool(() => {
+    expect run_on(trees, one_rate, "400 ...\n", "--felling 600 --list trees")
+      == CommandResult { stdout }
+  })
+}
+
+test "of equal parts of the road, the first owner's gets the odd hundredth" with scenarios {
+  trees = "1,Mori,12,11,0\n2,Aoki,12,11,0\n3,Aoki,12,11,0\n4,Ueda,12,11,0\n"
+  stdout = """
+    owner,trees,estimated_heights,proceeds,volume_m3,sales,costs,road
+    Mori,1,0,-33.34,0.000,0.00,33.34,33.34
+    Aoki,2,0,-33.33,0.000,0.00,33.33,33.33
+    Ueda,1,0,-33.33,0.000,0.00,33.33,33.33
+
+    """
+  with_tool(() => {
+    expect run_on(trees, one_rate, "400 ...\n", "--road 100 --list owners")
+      == CommandResult { stdout }
+  })
+}
+
+test "the mill's list has no log from a tree that's left whole" with scenarios {
+  trees = "B47,Mori,50,28,0\nB48,Mori,50,,0\nB49,Ueda,50,,13\nB50,Ueda,50,28,13\n"
+  listed = beam_prices.replace("16000", "26000")
+  stdout = """
+    length_cm,class_cm,logs,estimated_logs,volume_m3,sales
+    600,16,4,2,1.396,10440.00
+    600,30,2,1,1.920,52000.00
+
+    """
+  with_tool(() => {
+    expect run_on(trees, listed, beams_or_posts, "--list mill")
+      == CommandResult { stdout, stderr: left_whole_line("2", "B49, 50.0") }
+  })
+}
+
+test "the tree that's named for a log that's too dear is the one that has it" with scenarios {
+  listed = "length_cm,diameter_cm,price_per_m3\n400,8,20000000\n"
+  with_tool(() => {
+    expect run_on("B2,Aoki,60,19.3,0\nB3,Mori,61,19.3,0\n", listed, "400\n", "") == refused(
+      1,
+      "the pattern 400 would cut a log of 400 cm from tree B3, whose price would be over 20,000,000",
+    )
+  })
+}
+
+test "a row with no price is refused at its line" with scenarios {
+  listed = "length_cm,diameter_cm,price\n400,14,860\n400,20,\n"
+  with_tool(() => {
+    expect run_on(one_tree, listed, "400 ...\n", "")
+      == refused(1, "prices:3: price: is empty, but must be a number with at most 2 decimal places")
+  })
+}
+
 // A plain model of the whole command. It calls none of the program's code.
 
 type Small = Int where 0 <= it <= 40
