@@ -4,10 +4,7 @@ part proofs/doubts
 import parallel
 import ./measurements { Measurements, Packed, diameter_of, height_of, of_kind }
 import ./stand as stands { Noted, Stand, Stretch, Tree, is_as_noted }
-import ./trees { DiameterMm, HeightCm, max_diameter_cm }
-
-type Tenths = Decimal(1)
-type Hundredths = Decimal(2)
+import ./trees { DiameterMm, HeightCm, Hundredths, Tenths, max_diameter_cm }
 
 const max_named = 20
 

@@ -15,9 +15,7 @@ import ./plan { Plan }
 import ./prices { ClassCm, LengthCm }
 import ./sizes { Grid }
 import ./stand as stands { Noted, Stand, Stretch, Tree, completed, is_as_noted }
-import ./trees { Trunk, max_diameter_cm }
-
-type Tenths = Decimal(1)
+import ./trees { Tenths, Trunk, max_diameter_cm }
 
 // Only the stretch that has the thickest tree gets its tags, so stretches are short.
 const stretch_trees = 2000

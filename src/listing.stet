@@ -17,11 +17,9 @@ import ./sales { Volume }
 import ./shares
 import ./stand { HeightSource, Noted, Stretch, Tree }
 import ./stock { Stock }
-import ./trees { Trunk }
+import ./trees { Tenths, Trunk }
 
 pub type Listing = trees | logs | owners | mill
-
-type Tenths = Decimal(1)
 
 const most_columns = csv.column_names<Costed<TreeRow>>().size
 

@@ -7,7 +7,7 @@ import ./heights { Curve, Sample }
 import ./input { Mistake }
 import ./measurements { Measurements, Packed, bend_of, diameter_of, height_of, of_kind }
 import ./names as naming { Name, Names }
-import ./trees { BendMm, DiameterMm, HeightCm, Trunk }
+import ./trees { BendMm, DiameterMm, HeightCm, Hundredths, Tenths, Trunk }
 
 pub type HeightSource = measured | estimated
 
@@ -21,9 +21,6 @@ pub data Entry {
   height_cm: HeightCm?,
   bend_mm: BendMm,
 }
-
-type Tenths = Decimal(1)
-type Hundredths = Decimal(2)
 
 data Row { tree: Text, owner: Text, diameter_cm: Tenths, height_m: Hundredths?, bend_cm: Tenths }
 Row is csv.Csv

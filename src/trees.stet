@@ -14,3 +14,7 @@ pub type DiameterMm = Int where 1 <= it <= 10 * max_diameter_cm
 pub type BendMm = Int where 0 <= it <= 1_000
 
 pub data Trunk { diameter_mm: DiameterMm, height_cm: HeightCm, bend_mm: BendMm }
+
+// A measurement as people write it: millimeters as centimeters, and centimeters as meters.
+pub type Tenths = Decimal(1)
+pub type Hundredths = Decimal(2)
