@@ -5,23 +5,21 @@ import format { Flat }
 import io
 import ./accounts { Account, Quantity }
 import ./appraisal { Appraisal, Survey }
-import ./cutting { Cutting }
-import ./log_lines { Lines }
-import ./measurements { height_of }
+import ./cutting
+import ./fast_logs
 import ./mill { Lot }
-import ./names { Names }
+import ./plain_logs
 import ./prices { Money, Price }
 import ./proceeds { Proceeds }
 import ./road { Payout }
 import ./sales { Volume }
 import ./shares
-import ./stand { HeightSource, Noted, Stretch, Tree }
+import ./sheet { header, text_of, write, writer }
+import ./stand { HeightSource, Stretch, Tree }
 import ./stock { Stock }
-import ./trees { Tenths, Trunk }
+import ./trees { Tenths }
 
 pub type Listing = trees | logs | owners | mill
-
-const most_columns = csv.column_names<Costed<TreeRow>>().size
 
 data TreeRow {
   tree: Text,
@@ -38,36 +36,16 @@ data TreeRow {
   value: Money,
 }
 
-data LogRow {
-  tree: Text,
-  owner: Text,
-  height_source: HeightSource,
-  log: Int,
-  start_cm: Int,
-  length_cm: Int,
-  thin_end_cm: Tenths,
-  bow_cm: Tenths,
-  class_cm: Int,
-  price: Money,
-}
-
 data OwnerRow { owner: Text, trees: Int, estimated_heights: Int, proceeds: Money }
 
 // A row that ends with what's kept, and then the columns that it gains when costs are given.
 data Costed<Row> { row: Flat<Row>, volume_m3: Volume, sales: Money, costs: Money }
 
 data RoadRow { row: Flat<Costed<OwnerRow>>, road: Money }
-data HauledRow { row: Flat<LogRow>, volume_m3: Volume, hauling: Money }
-
-// A row that begins as a LogRow does.
-data NameRow { tree: Text, owner: Text, log: Int }
 
 TreeRow is csv.Csv
-LogRow is csv.Csv
 OwnerRow is csv.Csv
 RoadRow is csv.Csv
-HauledRow is csv.Csv
-NameRow is csv.Csv
 Costed<Row: csv.Csv> is csv.Csv
 
 // Enough trees to be worth a core's while, and few enough for their text to stay in its cache.
@@ -85,8 +63,8 @@ pub fn print(listing: Listing, survey: Survey, appraised: Appraisal, road_cost: 
     })
     :logs => {
       stock = Stock.new(survey.stand, appraised.saw, appraised.estimates_cm)
-      print_by_stretch(log_header(has_costs), survey, stretch => {
-        logs_in(stretch, survey, appraised, stock)
+      print_by_stretch(plain_logs.header(survey.conditions), survey, stretch => {
+        fast_logs.text_in(stretch, survey, appraised, stock)
       })
     }
     :owners => {
@@ -146,29 +124,6 @@ inline fn print_by_stretch(first_line: Str, survey: Survey, text: pure fn(Stretc
   )
 }
 
-fn header<Row: csv.Csv>() -> Text { csv.column_names<Row>().join(",") + "\n" }
-
-fn writer<Row: csv.Csv>() -> csv.Writer {
-  // Only a cell that could run as a formula is escaped, so that tags still match the input's.
-  formats = List<csv.ColumnFormat>.filled(most_columns, :general)
-  var out = csv.Writer.for_people(',', formats, line_ending: :lf)
-
-  // A writer treats the start of a file specially, and these rows aren't that.
-  out.write_header<Row>()
-  _ = out.take_text()
-  out
-}
-
-fn write<Row: csv.Csv>(edit out: csv.Writer, row: Row) {
-  out.write_record(row) catch _ { panic("a row has the columns of its own header") }
-}
-
-fn text_of<Row: csv.Csv>(rows: [Row]) -> Text {
-  var out = writer<Row>()
-  for row in rows { write(edit out, row) }
-  out.take_text()
-}
-
 fn kept_header<Row: csv.Csv>(has_costs: Bool) -> Text {
   if has_costs { header<Costed<Row>>() } else { header<Row>() }
 }
@@ -224,145 +179,6 @@ fn add_as_loss(edit text: Text, lines: Str, cell_from_end: Size) {
   text.insert(at + if text[at + 1] == '"' { 2 } else { 1 }, "-")
 }
 
-fn log_header(has_costs: Bool) -> Text {
-  if has_costs { header<HauledRow>() } else { header<LogRow>() }
-}
-
-// The plain version of `logs_in`, which it also falls back on.
-fn plain_logs(stretch: Stretch, survey: Survey, appraised: Appraisal) -> Text {
-  trees = survey.stand.trees_in(stretch, appraised.estimates_cm)
-  if survey.conditions.has_costs() {
-    text_of(trees.flat_map(tree => hauled_rows(tree, survey.cut(tree, appraised.plan))))
-  } else {
-    text_of(trees.flat_map(tree => log_rows(tree, survey.cut(tree, appraised.plan))))
-  }
-}
-
-// The lines for these trees, from exact cutting.
-spec fn exact_lines(trees: [Noted], appraised: Appraisal) -> [u8] {
-  trees.flat_map(noted => {
-    trunk = stand.completed(noted.tree, appraised.estimates_cm)
-    log_lines.lines_for(noted.name, height_of(noted.tree) != 0, trunk, appraised.saw)
-  })
-}
-
-fn logs_in(stretch: Stretch, survey: Survey, appraised: Appraisal, stock: Stock) -> List<u8> {
-  proved require survey.stand.has(stretch),
-    stock.is_for(survey.stand, appraised.saw, appraised.estimates_cm)
-  spec are_bare = every run in stretch.first_run..stretch.end_run {
-    is_written_bare(survey.stand.names[stretch.section], run)
-  }
-
-  claim if are_bare {
-    result == exact_lines(survey.stand.noted_in(stretch), appraised)
-  }
-
-  (names, section) =
-    (survey.stand.names[stretch.section], survey.stand.measurements[stretch.section])
-  (first, size) = (stretch.first_tree, stretch.end_tree - stretch.first_tree)
-  cut = stock.cut(section, first, stretch.end_tree, appraised.saw, appraised.estimates_cm)
-  logs = stock.in_order(
-    cut,
-    section,
-    first,
-    stretch.end_tree,
-    proof_only(appraised.saw),
-    proof_only(appraised.estimates_cm),
-  )
-  marks = List.filled_by(size, i => section.is_measured(first + i))
-  spec all = survey.stand.noted_in(stretch)
-  spec trunks = all.map(noted => stand.completed(noted.tree, appraised.estimates_cm))
-
-  // Runs that need the writer wait, so that they can share one.
-  var lines = Lines.new(expected_bytes: 1 << 19), at: Size = 0
-  var waiting = Stretch { ..stretch, end_run: stretch.first_run, end_tree: first }
-  for run in stretch.first_run..stretch.end_run {
-    invariant first + at == names.first_tree(run)
-    invariant if are_bare {
-      waiting.first_run == waiting.end_run
-        and at <= size
-        and lines.text() == exact_lines(all[..at], appraised)
-    }
-
-    end = at + names.runs[run].trees
-    if is_written_bare(names, run) {
-      if waiting.first_run < waiting.end_run {
-        lines.add_text(plain_logs(waiting, survey, appraised))
-      }
-
-      (run_logs, run_marks) = (logs[at..end], marks[at..end])
-      lines.add_run(
-        stock.snippets,
-        names,
-        run,
-        run_logs,
-        run_marks,
-        proof_only(trunks[at..end]),
-        proof_only(appraised.saw),
-      )
-      proof lists_run(names, run, all, at, run_marks, trunks[at..end], appraised, end - at)
-      (waiting.first_run, waiting.first_tree) = (run + 1, first + end)
-    }
-
-    (waiting.end_run, waiting.end_tree, at) = (run + 1, first + end, end)
-  }
-
-  if waiting.first_run < waiting.end_run { lines.add_text(plain_logs(waiting, survey, appraised)) }
-  lines.finish()
-}
-
-proof fn lists_run(
-  names: Names,
-  run: Size,
-  all: [Noted],
-  at: Int,
-  marks: [Bool],
-  trunks: [Trunk],
-  appraised: Appraisal,
-  count: Int,
-) {
-  decreases count
-  require run < names.runs.size,
-    0 <= at,
-    0 <= count <= min(marks.size, trunks.size),
-    at + count <= all.size
-  require every i in 0..count {
-    names.listed().get(names.first_tree(run) + i) == all[at + i].name
-      and marks[i] == (height_of(all[at + i].tree) != 0)
-      and trunks[i] == stand.completed(all[at + i].tree, appraised.estimates_cm)
-  }
-
-  claim exact_lines(all[..at + count], appraised)
-    == exact_lines(all[..at], appraised)
-      + log_lines.run_lines(names, run, marks, trunks, appraised.saw, count)
-
-  if count > 0 {
-    lists_run(names, run, all, at, marks, trunks, appraised, count - 1)
-  }
-}
-
-// Whether a name, or the start of one, is letters and digits with single marks between them.
-fn is_harmless(name: [u8]) -> Bool {
-  var may_be_mark = false
-  for byte in name {
-    is_mark = byte is ' ' | '-' | '_' | '.'
-    if not (if is_mark { may_be_mark } else { byte.is_letter() or byte.is_digit() }) {
-      return false
-    }
-
-    may_be_mark = not is_mark
-  }
-
-  true
-}
-
-// Whether the run's rows get no quotes and no marks. Where that isn't obvious, the writer is asked.
-fn is_written_bare(names: Names, run: Size) -> Bool {
-  if is_harmless(names.prefix(run)) and is_harmless(names.owner(run)) { return true }
-  row = NameRow { tree: names.tag(run, 0), owner: names.owner(run), log: 1 }
-  text_of([row]) == "{row.tree},{row.owner},1\n"
-}
-
 fn tree_row(tree: Tree, survey: Survey, appraised: Appraisal) -> (TreeRow, Account) {
   spec pattern = survey.pattern_for(tree, appraised.plan)
   claim result.0.height_cm == tree.trunk.height_cm and result.0.height_source == tree.height_source
@@ -394,47 +210,4 @@ fn tree_row(tree: Tree, survey: Survey, appraised: Appraisal) -> (TreeRow, Accou
   }
 
   (row, account)
-}
-
-fn log_rows(tree: Tree, felled: Cutting) -> List<LogRow> {
-  claim result.size == felled.logs.size
-  claim every row in result {
-    row.tree == tree.tag and row.owner == tree.owner and row.height_source == tree.height_source
-  }
-
-  claim every i, row in result {
-    log = felled.logs[i]
-    (row.log, row.start_cm, row.length_cm) == (i + 1, log.start_cm, log.length_cm)
-      and (row.thin_end_cm.units, row.bow_cm.units) == (log.thin_end_mm, log.bow_mm)
-      and (row.class_cm, row.price) == (log.class.diameter_cm, log.sale.price)
-  }
-
-  List.filled_by(felled.logs.size, i => {
-    log = felled.logs[i]
-    LogRow {
-      tree: tree.tag,
-      owner: tree.owner,
-      height_source: tree.height_source,
-      log: i + 1,
-      start_cm: log.start_cm,
-      length_cm: log.length_cm,
-      thin_end_cm: Tenths.units(log.thin_end_mm),
-      bow_cm: Tenths.units(log.bow_mm),
-      class_cm: log.class.diameter_cm,
-      price: log.sale.price,
-    }
-  })
-}
-
-fn hauled_rows(tree: Tree, felled: Cutting) -> List<HauledRow> {
-  claim result.size == felled.logs.size
-  claim every i, row in result {
-    row.volume_m3 == felled.logs[i].sale.volume and row.hauling == felled.logs[i].sale.hauling
-  }
-
-  rows = log_rows(tree, felled)
-  List.filled_by(rows.size, i => {
-    sold = felled.logs[i].sale
-    HauledRow { row: Flat(rows[i]), volume_m3: sold.volume, hauling: sold.hauling }
-  })
 }

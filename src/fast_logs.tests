@@ -1,38 +1,20 @@
 import sim
-import ./appraisal { Survey }
 import ./cutting { Conditions }
 import ./samples { any_costs, any_pattern, any_prices, price_list, tapers }
 import ./patterns
-
-// The whole list through one writer, a row at a time.
-fn plain_list(survey: Survey, appraised: Appraisal) -> Text {
-  formats = List<csv.ColumnFormat>.filled(most_columns, :general)
-  var out = csv.Writer.for_people(',', formats, line_ending: :lf)
-  has_costs = survey.conditions.has_costs()
-  if has_costs { out.write_header<HauledRow>() } else { out.write_header<LogRow>() }
-  for tree in survey.stand.trees() {
-    felled = survey.cut(tree, appraised.plan)
-    if has_costs {
-      for row in hauled_rows(tree, felled) { out.write_record(row) }
-    } else {
-      for row in log_rows(tree, felled) { out.write_record(row) }
-    }
-  }
-
-  out.take_text()
-}
+import ./prices
 
 fn expect_plain_list(rows: Str, patterns: [patterns.Pattern], conditions: Conditions) {
   trees = stand.parse("tree,owner,diameter_cm,height_m,bend_cm\n{rows}")
   survey = Survey { stand: trees, patterns, conditions }
   appraised = survey.appraise(2)
   stock = Stock.new(trees, appraised.saw, appraised.estimates_cm, trees_per_kind: 1)
-  var list = log_header(conditions.has_costs())
+  var list = plain_logs.header(conditions)
   for stretch in trees.stretches(7) {
-    list.add(logs_in(stretch, survey, appraised, stock).utf8_lossy())
+    list.add(text_in(stretch, survey, appraised, stock).utf8_lossy())
   }
 
-  expect list == plain_list(survey, appraised)
+  expect list == plain_logs.whole_list(survey, appraised)
 }
 
 const name_parts: List<Str> = [
@@ -111,7 +93,7 @@ test "the writer leaves every harmless name alone" {
   for n in 0..parts.size.pow(4) {
     name = List.filled_by(4, i => parts[n / parts.size.pow(i) % parts.size]).join("").trim_end()
     if name == "" or not is_harmless(name) { continue }
-    expect text_of([NameRow { tree: name, owner: name, log: 1 }]) == "{name},{name},1\n"
+    expect sheet.text_of([NameRow { tree: name, owner: name, log: 1 }]) == "{name},{name},1\n"
   }
 }
 
