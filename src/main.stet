@@ -3,6 +3,7 @@ import cli
 import io
 import system
 import ./appraisal { Survey }
+import ./columns { Column }
 import ./cutting { Conditions, Costs, KerfCm, StumpCm }
 import ./doubts
 import ./input { Mistake }
@@ -50,14 +51,21 @@ Options is cli.Cli {
   list as "--list"
 }
 
-// The output has columns for costs if any is given, even as 0. The road isn't one of a tree's
-// costs.
+// What each tree is charged, or none if no cost is given at all. Appraising gets only this, and so
+// is never told the road's amount.
 fn Options.costs(self) -> Costs? {
   claim (result else Costs {})
     == Costs { felling: @felling?.amount else 0, hauling: @hauling?.amount else 0 }
 
   if @felling is none and @hauling is none and @road is none { return none }
   Costs { felling: @felling?.amount else 0, hauling: @hauling?.amount else 0 }
+}
+
+// A cost that's given brings its columns, even if it's 0.
+fn Options.columns(self) -> List<Column> {
+  if @road is not none { return [:volume, :sales, :costs, :road] }
+  if @costs() is not none { return [:volume, :sales, :costs] }
+  []
 }
 
 table Trouble | exit_code: u8 {
@@ -109,8 +117,8 @@ fn run(options: Options) {
     fail Failure { trouble: :bad_input, message: mistake.message }
   }
 
-  road_cost: Price? = options.road?.amount
-  if road_cost is some(amount) and road.would_overflow(appraised.proceeds, amount) {
+  road_cost: Price = options.road?.amount else 0
+  if road.would_overflow(appraised.proceeds, road_cost) {
     fail Failure { trouble: :bad_input, message: "with the road, the costs are too much to add up" }
   }
 
@@ -124,8 +132,8 @@ fn run(options: Options) {
 
   {
     match options.list {
-      some(wanted) => listing.print(wanted, survey, appraised, road_cost)
-      none => io.write_stdout(report.text(survey, appraised, road_cost))
+      some(wanted) => listing.print(wanted, survey, appraised, road_cost, options.columns())
+      none => io.write_stdout(report.text(survey, appraised, road_cost, options.columns()))
     }
   } catch e {
     trouble: Trouble = if e.reason is :closed { :no_reader } else { :lost_output }

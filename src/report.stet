@@ -1,17 +1,18 @@
 // The report that people read: the crew's instructions, and each owner's proceeds.
 import unicode
 import ./appraisal { Appraisal, Survey }
+import ./columns { Column }
 import ./plan { Plan }
 import ./prices { Money, Price }
 import ./proceeds { Proceeds }
 import ./road { Payout }
 
-pub fn text(survey: Survey, appraised: Appraisal, road_cost: Price?) -> Text {
+pub fn text(survey: Survey, appraised: Appraisal, road_cost: Price, shown: [Column]) -> Text {
   forgone = appraised.best_of_each - appraised.proceeds.stand.account.value()
   sections = [
     instructions(survey, appraised),
     when_to_stop(survey, appraised.plan),
-    owners(appraised.proceeds, survey.conditions.has_costs(), road_cost),
+    owners(appraised.proceeds, road_cost, shown),
     "Cutting each tree by its own best pattern would earn {amount(forgone)} more.\n",
   ]
 
@@ -65,33 +66,29 @@ fn when_to_stop(survey: Survey, chosen: Plan) -> Text {
   note
 }
 
-fn owners(totals: Proceeds, has_costs: Bool, road_cost: Price?) -> Text {
-  has_road = road_cost is not none
+fn owners(totals: Proceeds, road_cost: Price, shown: [Column]) -> Text {
   var headings: List<Text> = ["Owner", "Trees", "Estimated heights"]
-  if has_costs { headings.append(["Volume (m3)", "Sales", "Costs"]) }
-  if has_road { headings.push("Of which road") }
+  for column in shown { headings.push(column.report_heading) }
   headings.push("Proceeds")
 
   var rows: List<List<Text>> = [headings]
-  for i, payout in road.payouts(totals, road_cost else 0) {
-    rows.push(payout_row(totals.by_owner.key_at(i), payout, has_costs, has_road))
+  for i, payout in road.payouts(totals, road_cost) {
+    rows.push(payout_row(totals.by_owner.key_at(i), payout, shown))
   }
 
   rows.push([])
-  rows.push(
-    payout_row("Whole stand", Payout.of(totals.stand, road_cost else 0), has_costs, has_road)
-  )
-  unicode.format_table(rows, [:left, :right, :right, :right, :right, :right, :right, :right])
+  rows.push(payout_row("Whole stand", Payout.of(totals.stand, road_cost), shown))
+  unicode.format_table(rows, List.filled_by(headings.size, i => if i == 0 {
+    :left
+  } else {
+    :right
+  }))
 }
 
-fn payout_row(name: Str, payout: Payout, has_costs: Bool, has_road: Bool) -> List<Text> {
+fn payout_row(name: Str, payout: Payout, shown: [Column]) -> List<Text> {
   (share, account) = (payout.share, payout.share.account)
   var row: List<Text> = [name, share.trees.with_commas(), share.estimated_heights.with_commas()]
-  if has_costs {
-    row.append([account.volume.text().with_commas(), amount(account.sales), amount(account.costs)])
-  }
-
-  if has_road { row.push(amount(payout.road)) }
+  for column in shown { row.push(column.cell(account, payout.road).with_commas()) }
   row.push(amount(account.value()))
   row
 }
