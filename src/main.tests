@@ -2,10 +2,10 @@
 import csv
 import sim
 import server/scenarios { CommandResult, read_file, run_command, start_command, write_file }
+import ./samples { tree_header }
 
 // With the taper "x", each of these loses a tenth of its diameter in every 180 cm.
-const tree_file = """
-  tree,owner,diameter_cm,height_m,bend_cm
+const tree_file = tree_header + """
   1,Ann,30.9,19.3,0
   2,Bo,20,19.3,0
   3,Bo,30,,0
@@ -23,6 +23,21 @@ const usual_warnings =
 fn with_tool(scene: fn()) {
   files = [("trees", tree_file), ("prices", price_file), ("patterns", pattern_file)]
   scenarios.run(main, autostart: false, files: files.map(x => (x.0, x.1.bytes)), scene)
+}
+
+// Replaces the three files, and runs the command on them.
+fn run_on(
+  tree_rows: Str,
+  price_text: Str,
+  pattern_text: Str,
+  options: Str,
+  header: Str = tree_header,
+  taper: Str = "x",
+) -> CommandResult {
+  write_file("trees", header + tree_rows)
+  write_file("prices", price_text)
+  write_file("patterns", pattern_text)
+  run_command("trees prices patterns --taper {taper} {options}".trim())
 }
 
 fn refused(exit_code: u8, message: Str) -> CommandResult {
@@ -66,18 +81,15 @@ test "one rule covers trees of any size" with scenarios {
 
 test "the crew gets as many rules as pay, up to the number asked for" with scenarios {
   // Each tree's first log is one class above the last tree's, and the two lengths pay in turn.
-  var trees = "{tree_file.lines()[0]}\n", price_rows = "{price_file.lines()[0]}\n"
+  var trees = "", listed = "length_cm,diameter_cm,price\n"
   for cm in 10..50 {
     trees.add("{cm},Ann,{cm}.9,100,0\n")
-    price_rows.add("120,{cm},{cm % 2}\n121,{cm},{1 - cm % 2}\n")
+    listed.add("120,{cm},{cm % 2}\n121,{cm},{1 - cm % 2}\n")
   }
 
   with_tool(() => {
-    write_file("trees", trees)
-    write_file("prices", price_rows)
-    write_file("patterns", "120\n121\n")
     for (limit, rules, forgone) in [(18, 18, 11), (40, 40, 0), (99, 40, 0)] {
-      printed = run_command("{usual} --rules {limit}").stdout
+      printed = run_on(trees, listed, "120\n121\n", "--rules {limit}").stdout
       expect printed.lines().find("") == 1 + rules
       expect printed.ends_with("would earn {forgone}.00 more.\n")
     }
@@ -121,7 +133,7 @@ test "the lists of trees, logs and owners" with scenarios {
 
 test "a stand with nothing to sell still has a plan, and a header for its logs" with scenarios {
   with_tool(() => {
-    write_file("trees", "{tree_file.lines()[0]}\n1,Ann,5,3,0")
+    write_file("trees", "{tree_header}1,Ann,5,3,0")
     expect run_command(usual).stdout.contains("\nany ")
     expect run_command("{usual} --list logs").stdout.lines().size == 1
   })
@@ -129,7 +141,7 @@ test "a stand with nothing to sell still has a plan, and a header for its logs" 
 
 test "an owner's name can't run in a spreadsheet or a terminal" with scenarios {
   with_tool(() => {
-    write_file("trees", "{tree_file.lines()[0]}\n1,\"=A1,\u{1b}\",5,3,0")
+    write_file("trees", "{tree_header}1,\"=A1,\u{1b}\",5,3,0")
     expect run_command("{usual} --list owners").stdout.contains("\n\"'=A1,")
     expect run_command(usual).stdout.contains("\n=A1,\u{fffd} ")
   })
@@ -155,18 +167,10 @@ test "an empty row is ignored, even above the header or with too few cells" with
   })
 }
 
-const field_header = "tree,owner,diameter_cm,height_m,bend_cm"
+const noted_header = tree_header.replace("\n", ",note\n")
 
 const field_prices =
   "length_cm,diameter_cm,price\n400,10,360\n400,14,860\n400,18,1680\n400,24,3690\n"
-
-// Lists the owners of these trees, which are all cut into logs of 4 m.
-fn list_owners(trees: Str, price_rows: Str = field_prices) -> CommandResult {
-  write_file("trees", trees)
-  write_file("prices", price_rows)
-  write_file("patterns", "400 ...\n")
-  run_command("{usual} --list owners")
-}
 
 fn spans_lines(place: Str) -> CommandResult {
   refused(
@@ -177,7 +181,6 @@ fn spans_lines(place: Str) -> CommandResult {
 
 test "ditto marks are refused, where they would hide trees or prices" with scenarios {
   in_notes = """
-    {field_header},note
     1,Aoki,30,20,0,deer damage
     2,Aoki,31,21,0,"
     3,Aoki,32,22,0,
@@ -185,8 +188,8 @@ test "ditto marks are refused, where they would hide trees or prices" with scena
     5,Mori,33,22,0,
 
     """
-  in_owners =
-    "{field_header}\r\n1,Aoki,30,20,0\r\n\r\n2,\",31,21,0\r\n3,\",32,22,0\r\n4,Mori,33,22,0\r\n"
+  crlf_header = tree_header.replace("\n", "\r\n")
+  in_owners = "1,Aoki,30,20,0\r\n\r\n2,\",31,21,0\r\n3,\",32,22,0\r\n4,Mori,33,22,0\r\n"
   in_prices = """
     length_cm,diameter_cm,price,note
     400,10,360,posts
@@ -196,15 +199,19 @@ test "ditto marks are refused, where they would hide trees or prices" with scena
 
     """
   with_tool(() => {
-    expect list_owners(in_notes) == spans_lines("trees:3")
-    expect list_owners(in_owners) == spans_lines("trees:4")
-    expect list_owners("{field_header}\n1,Aoki,30,20,0\n", in_prices) == spans_lines("prices:3")
+    expect run_on(in_notes, field_prices, "400 ...\n", "--list owners", header: noted_header)
+      == spans_lines("trees:3")
+    expect run_on(in_owners, field_prices, "400 ...\n", "--list owners", header: crlf_header)
+      == spans_lines("trees:4")
+    expect run_on("1,Aoki,30,20,0\n", in_prices, "400 ...\n", "--list owners")
+      == spans_lines("prices:3")
   })
 }
 
 test "a heading can't span lines either" with scenarios {
+  header = noted_header.replace("note", "\"surveyor's\nnote\"")
   with_tool(() => {
-    expect list_owners("{field_header},\"surveyor's\nnote\"\n1,Aoki,30,20,0,\n")
+    expect run_on("1,Aoki,30,20,0,\n", field_prices, "400 ...\n", "--list owners", header: header)
       == spans_lines("trees:1")
   })
 }
@@ -217,23 +224,26 @@ fn owners_listed(rows: Str, warnings: [Text]) -> CommandResult {
 }
 
 test "quotes within a line are read, and trees right on a limit aren't doubted" with scenarios {
-  trees = "{field_header},note\n1,\"Aoki\",30,60,0,\"tall, with a 2\"\" scar\"\n"
+  trees = "1,\"Aoki\",30,60,0,\"tall, with a 2\"\" scar\"\n"
     + "2,Aoki,60,12,0,\"\"\"\"\n3,Mori,22.5,,0,\"\"\n4,Mori,80,,0,\n"
   with_tool(() => {
-    expect list_owners(trees) == owners_listed("Aoki,2,0,23920.00\nMori,2,2,27940.00\n", [])
+    expect run_on(trees, field_prices, "400 ...\n", "--list owners", header: noted_header)
+      == owners_listed("Aoki,2,0,23920.00\nMori,2,2,27940.00\n", [])
   })
 }
 
 test "a doubtful tree is priced, and named in the form for its case" with scenarios {
-  mistyped = "{field_header}\nB16,Aoki,31,21,0\nB17,Aoki,305,20,0\nB18,Mori,28,19,0\n"
-  far_off = "{field_header}\nC2,Aoki,60,32,0\nC3,Aoki,48.5,29,0\nC4,Mori,14,,0\nC5,Mori,50,,0\n"
+  mistyped = "B16,Aoki,31,21,0\nB17,Aoki,305,20,0\nB18,Mori,28,19,0\n"
+  far_off = "C2,Aoki,60,32,0\nC3,Aoki,48.5,29,0\nC4,Mori,14,,0\nC5,Mori,50,,0\n"
   with_tool(() => {
-    expect list_owners(mistyped) == owners_listed("Aoki,2,0,20490.00\nMori,1,0,2900.00\n", [
-      "check tree B17: 305.0 cm thick and 20.00 m tall",
-    ])
-    expect list_owners(far_off) == owners_listed("Aoki,2,0,30910.00\nMori,2,2,14330.00\n", [
-      "check tree C4: 14.0 cm thick, but heights were measured only from 48.5 to 60.0 cm",
-    ])
+    expect run_on(mistyped, field_prices, "400 ...\n", "--list owners")
+      == owners_listed("Aoki,2,0,20490.00\nMori,1,0,2900.00\n", [
+        "check tree B17: 305.0 cm thick and 20.00 m tall",
+      ])
+    expect run_on(far_off, field_prices, "400 ...\n", "--list owners")
+      == owners_listed("Aoki,2,0,30910.00\nMori,2,2,14330.00\n", [
+        "check tree C4: 14.0 cm thick, but heights were measured only from 48.5 to 60.0 cm",
+      ])
   })
 }
 
@@ -249,7 +259,7 @@ test "after 20 doubtful trees, the others are counted" with scenarios {
   })
 
   with_tool(() => {
-    expect list_owners("{field_header}\n1,Aoki,30,20,0\n{rows}")
+    expect run_on("1,Aoki,30,20,0\n{rows}", field_prices, "400 ...\n", "--list owners")
       == owners_listed("Aoki,1,0,5730.00\nMori,{count},{count},{proceeds}\n", named + ending)
   })
 }
@@ -257,8 +267,12 @@ test "after 20 doubtful trees, the others are counted" with scenarios {
 test "a warning has the whole tag, which can't act on a terminal" with scenarios {
   long = "n".repeat(2000)
   with_tool(() => {
-    expect list_owners("{field_header}\n\"木 7,\u{1b}[1m{long}\",Aoki,305,20,0").stderr
-      == "cedars: check tree 木 7,\\x1b[1m{long}: 305.0 cm thick and 20.00 m tall\n"
+    expect run_on(
+      "\"木 7,\u{1b}[1m{long}\",Aoki,305,20,0",
+      field_prices,
+      "400 ...\n",
+      "--list owners",
+    ).stderr == "cedars: check tree 木 7,\\x1b[1m{long}: 305.0 cm thick and 20.00 m tall\n"
   })
 }
 
@@ -382,13 +396,6 @@ const five_trees =
   "1,Aoki,14,14,0\n2,Aoki,24,19,0\n3,Mori,30.5,22,1.5\n4,Mori,37,,0\n5,Ueda,42,26,0\n"
 
 const three_patterns = "400 ...\n300 ...\n400 400 300 ...\n"
-
-fn run_on(tree_rows: Str, price_text: Str, pattern_text: Str, options: Str) -> CommandResult {
-  write_file("trees", "{field_header}\n{tree_rows}")
-  write_file("prices", price_text)
-  write_file("patterns", pattern_text)
-  run_command("{usual} {options}".trim())
-}
 
 test "a log in a class with a rate fetches that for its own volume" with scenarios {
   stdout = """
@@ -831,7 +838,7 @@ test "a ditto mark isn't paid as an owner" with scenarios {
 }
 
 test "a ditto mark may be in a longer name, or in another column" with scenarios {
-  trees = "{field_header},note\n1,Aoki,30.50,22.000,1.50,deer damage\n2,同上組合,30,22,0,\u{3003}\n"
+  trees = "1,Aoki,30.50,22.000,1.50,deer damage\n2,同上組合,30,22,0,\u{3003}\n"
   stdout = """
     owner,trees,estimated_heights,proceeds,volume_m3,sales,costs,road
     Aoki,1,0,3919.19,0.359,4308.00,388.81,388.81
@@ -839,10 +846,9 @@ test "a ditto mark may be in a longer name, or in another column" with scenarios
 
     """
   with_tool(() => {
-    write_file("trees", trees)
-    write_file("prices", one_rate.replace("12000", "12000.00"))
-    write_file("patterns", "400 ...\n")
-    expect run_command("{usual} --road 900.0 --list owners") == CommandResult { stdout }
+    listed = one_rate.replace("12000", "12000.00")
+    expect run_on(trees, listed, "400 ...\n", "--road 900.0 --list owners", header: noted_header)
+      == CommandResult { stdout }
   })
 }
 
@@ -962,8 +968,8 @@ test "trees that are left whole are counted after the doubtful ones, and the tag
   })
 }
 
-const curved_command =
-  "trees prices patterns --taper 2.1x-2.2x^2+1.25x^3 --bark 4.5 --stump 30 --kerf 2 --rules 2"
+const curved_taper = "2.1x-2.2x^2+1.25x^3"
+const curved_options = "--bark 4.5 --stump 30 --kerf 2 --rules 2"
 
 const three_lengths = """
   length_cm,diameter_cm,price
@@ -1003,18 +1009,16 @@ test "the report follows the taper, bark, stump and kerf that are given" with sc
 
     """
   with_tool(() => {
-    write_file("trees", "{field_header}\n{trees}")
-    write_file("prices", three_lengths)
-    write_file("patterns", listed)
-    expect run_command(curved_command)
+    expect run_on(trees, three_lengths, listed, curved_options, taper: curved_taper)
       == CommandResult { stdout, stderr: left_whole_line("1", "1, 16.2") }
   })
 }
 
 test "a spreadsheet's file of trees is read, with its columns in another order" with scenarios {
-  trees = "\u{feff}Owner,Tree,note,Bend_cm,Height_m,Diameter_cm\r\nAoki,1,,0.5,14.5,16.2\r\n"
-    + " Aoki ,2,\"leans, a little\",1,,24.5\r\n,,,,,\r\nMori,3,,1.5,22.30,31\r\n"
-    + "Mori,4,,0,,38.6\r\nUeda,5,,2,27.5,47\r\n"
+  header = "\u{feff}Owner,Tree,note,Bend_cm,Height_m,Diameter_cm\r\n"
+  trees = "Aoki,1,,0.5,14.5,16.2\r\n Aoki ,2,\"leans, a little\",1,,24.5\r\n,,,,,\r\n"
+    + "Mori,3,,1.5,22.30,31\r\nMori,4,,0,,38.6\r\nUeda,5,,2,27.5,47\r\n"
+  listed = "300 ...\n400 400 300 ...\n600 400 300 ...\n"
   stdout = """
     tree,owner,diameter_cm,height_cm,height_source,pattern,logs,logs_cm,saw_cuts_cm,stump_cm,top_cm,value
     1,Aoki,16.2,1450,measured,400 400 300 ...,0,0,2,30,1418,0.00
@@ -1025,11 +1029,14 @@ test "a spreadsheet's file of trees is read, with its columns in another order" 
 
     """
   with_tool(() => {
-    write_file("trees", trees)
-    write_file("prices", three_lengths)
-    write_file("patterns", "300 ...\n400 400 300 ...\n600 400 300 ...\n")
-    expect run_command("{curved_command} --list trees")
-      == CommandResult { stdout, stderr: left_whole_line("1", "1, 16.2") }
+    expect run_on(
+      trees,
+      three_lengths,
+      listed,
+      "{curved_options} --list trees",
+      header,
+      curved_taper,
+    ) == CommandResult { stdout, stderr: left_whole_line("1", "1, 16.2") }
   })
 }
 
@@ -1226,9 +1233,24 @@ fn model_best(trees: [ModelTree], settings: ModelRun, terms: ModelTerms) -> Int 
   best
 }
 
-// Writes the trees and the patterns, and returns the command for them.
-fn model_command(trees: [ModelTree], settings: ModelRun) -> Text {
-  var rows = "tree,owner,diameter_cm,height_m,bend_cm\n"
+// With no terms, it has no column for rates.
+fn model_price_text(terms: ModelTerms?) -> Text {
+  var text = "length_cm,diameter_cm,price{if terms is none { "" } else { ",price_per_m3" }}\n"
+  for i, (length, class, listed) in model_prices {
+    cells = match terms {
+      none => "{listed}"
+      some(given) => if given.are_rates[i] { ",{in_money(703 * listed)}" } else { "{listed}," }
+    }
+
+    text.add("{length},{class},{cells}\n")
+  }
+
+  text
+}
+
+// Writes the three files, and returns the command for them. It has no costs.
+fn model_command(trees: [ModelTree], settings: ModelRun, terms: ModelTerms? = none) -> Text {
+  var rows: Text = tree_header
   for i, tree in trees {
     owner = if tree.is_anns { "Ann" } else { "Bo" }
     (mm, cm) = (tree.diameter_mm(), tree.height_cm())
@@ -1237,6 +1259,7 @@ fn model_command(trees: [ModelTree], settings: ModelRun) -> Text {
   }
 
   write_file("trees", rows)
+  write_file("prices", model_price_text(terms))
   write_file("patterns", model_patterns.join("\n"))
   "trees prices patterns --taper 2x-2x^2+x^3 --rules 2 --stump {settings.stump_cm} "
     + "--kerf {settings.kerf_cm} --bark {settings.bark_percent}"
@@ -1250,8 +1273,6 @@ test "the command agrees with a plain model" (
   trees = [first] + others
   with_tool(() => {
     command = model_command(trees, settings) + " --list"
-    price_rows = model_prices.map(row => "{row.0},{row.1},{row.2}\n").join("")
-    write_file("prices", "length_cm,diameter_cm,price\n{price_rows}")
 
     listed = run_command("{command} trees").stdout
     var by_owner = Map<Text, Int>()
@@ -1293,16 +1314,6 @@ fn model_parts(road_units: Int, liters: [Int]) -> List<Int> {
   [part, road_units - part]
 }
 
-fn model_price_text(terms: ModelTerms) -> Text {
-  var price_text = "length_cm,diameter_cm,price,price_per_m3\n"
-  for i, row in model_prices {
-    cells = if terms.are_rates[i] { ",{in_money(703 * row.2)}" } else { "{row.2}," }
-    price_text.add("{row.0},{row.1},{cells}\n")
-  }
-
-  price_text
-}
-
 test "the command agrees with the model on rates and costs" (
   first: ModelTree,
   others: List<ModelTree>,
@@ -1312,8 +1323,7 @@ test "the command agrees with the model on rates and costs" (
 ) with scenarios {
   trees = [first] + others
   with_tool(() => {
-    write_file("prices", model_price_text(terms))
-    command = model_command(trees, settings)
+    command = model_command(trees, settings, terms)
       + " --felling {in_money(37 * terms.felling)} --hauling {in_money(501 * terms.hauling)}"
 
     listed = run_command("{command} --list trees").stdout
@@ -1387,11 +1397,6 @@ test "the road changes nothing but the owners' figures" (
 ) with scenarios {
   costs = each("", " --felling 7 --hauling 30")
   with_tool(() => {
-    write_file(
-      "prices",
-      "length_cm,diameter_cm,price\n"
-        + model_prices.map(row => "{row.0},{row.1},{row.2}\n").join(""),
-    )
     plain = model_command([first] + others, settings) + costs
     roaded = "{plain} --road {road_cost}"
     expect without_owners(run_command(roaded).stdout) == without_owners(run_command(plain).stdout)
@@ -1422,8 +1427,7 @@ test "the trees that get no log by the plan, but would by another pattern, are t
   })
 
   with_tool(() => {
-    write_file("prices", model_price_text(terms))
-    command = model_command(trees, settings) + " --hauling {in_money(501 * terms.hauling)}"
+    command = model_command(trees, settings, terms) + " --hauling {in_money(501 * terms.hauling)}"
     listed = run_command("{command} --list trees")
 
     var missed = List<Int>()

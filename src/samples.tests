@@ -6,6 +6,8 @@ import ./prices { LengthCm, Money, PriceList }
 import ./taper { Taper }
 import ./trees { Trunk }
 
+pub const tree_header = "tree,owner,diameter_cm,height_m,bend_cm\n"
+
 // Every centimeter up to 60 has its own price, so an error of one class shows.
 pub fn fine_prices(lengths: [Int]) -> PriceList {
   var text = "length_cm,diameter_cm,price\n"
