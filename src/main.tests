@@ -2,6 +2,9 @@
 import csv
 import sim
 import server/scenarios { CommandResult, read_file, run_command, start_command, write_file }
+import ./command/model {
+  ModelRun, ModelTerms, ModelTree, in_cm, in_money, model_command, model_logs, model_patterns,
+}
 import ./samples { tree_header }
 
 // With the taper "x", each of these loses a tenth of its diameter in every 180 cm.
@@ -20,7 +23,7 @@ const usual = "trees prices patterns --taper x"
 const usual_warnings =
   "cedars: check tree 5: 8.0 cm thick and 19.30 m tall\n" + left_whole_line("1", "4, 30.5")
 
-fn with_tool(scene: fn()) {
+pub fn with_tool(scene: fn()) {
   files = [("trees", tree_file), ("prices", price_file), ("patterns", pattern_file)]
   scenarios.run(main, autostart: false, files: files.map(x => (x.0, x.1.bytes)), scene)
 }
@@ -344,8 +347,6 @@ fn left_whole_ending(tree_list: Str) -> Text {
   thickest = left.min_by(cells => -(cells[2].to_float() else panic("a diameter"))) else return ""
   left_whole_line("{left.size}", "{thickest[0]}, {thickest[2]}")
 }
-
-fn in_cm(mm: Int) -> Text { "{mm / 10}.{mm % 10}" }
 
 test "a damaged file is read or refused, without a panic" (
   damaged: Input,
@@ -1121,265 +1122,6 @@ test "a row with no price is refused at its line" with scenarios {
   with_tool(() => {
     expect run_on(one_tree, listed, "400 ...\n", "")
       == refused(1, "prices:3: price: is empty, but must be a number with at most 2 decimal places")
-  })
-}
-
-// A plain model of the whole command. It calls none of the program's code.
-
-type Small = Int where 0 <= it <= 40
-data ModelTree { is_anns: Bool, diameter: Small, height: Small, bend: Small }
-data ModelRun { stump_cm: Small, kerf_cm: KerfCm, bark_percent: Small }
-
-fn ModelTree.diameter_mm(self) -> Int { 100 + 9 * @diameter }
-fn ModelTree.height_cm(self) -> Int { 600 + 53 * @height }
-
-// The costs are in steps of 0.37 a tree and 5.01 a cubic meter. `are_rates` is by row of prices.
-data ModelTerms { felling: Small = 0, hauling: Small = 0, are_rates: [Bool; 6] = [false; 6] }
-data ModelLog { length: Int, class: Int, liters: Int, price: Int, hauling: Int }
-
-// Each is a length, a class and a price. A rate is 7.03 times the price.
-const model_prices = [
-  (300, 8, 3),
-  (300, 16, 11),
-  (300, 24, 14),
-  (400, 12, 7),
-  (400, 22, 26),
-  (600, 18, 30),
-]
-
-const model_patterns = ["300 ...", "400 400 300", "600 400 ..."]
-
-const model_lengths: List<List<Int>> = [
-  List.filled(9, 300),
-  [400, 400, 300],
-  [600] + List.filled(9, 400),
-]
-
-// This is 2x - 2x^2 + x^3, times the cube of the height.
-fn model_width(at_cm: Int, height: Int) -> Int {
-  rest = height - at_cm
-  2 * rest * height.pow(2) - 2 * rest.pow(2) * height + rest.pow(3)
-}
-
-// In hundredths, for a log of this diameter in the class on this row.
-fn model_log(row: Int, diameter_cm: Int, terms: ModelTerms) -> ModelLog {
-  (length, class, listed) = model_prices[row]
-  liters = diameter_cm * diameter_cm * length / 1000
-  price = if terms.are_rates[row] { 703 * listed * liters / 1000 } else { 100 * listed }
-  ModelLog { length, class, liters, price, hauling: 501 * terms.hauling * liters / 1000 }
-}
-
-fn model_limit(length: Int, terms: ModelTerms) -> Int? {
-  for row, (listed_length, class, listed) in model_prices {
-    cubic_cm = class * class * length
-    fetched = if terms.are_rates[row] { 703 * listed * cubic_cm } else { 100 * listed * 1_000_000 }
-    if listed_length == length and fetched >= 501 * terms.hauling * cubic_cm { return class }
-  }
-
-  none
-}
-
-fn model_logs(
-  tree: ModelTree,
-  pattern: Int,
-  settings: ModelRun,
-  terms: ModelTerms,
-) -> List<ModelLog> {
-  height = tree.height_cm()
-  var at_cm: Int = settings.stump_cm, logs = List<ModelLog>()
-  for length in model_lengths[pattern] {
-    at_cm += settings.kerf_cm + length
-    if at_cm + settings.kerf_cm > height { break }
-    thin_end = tree.diameter_mm() * (100 - settings.bark_percent) * model_width(at_cm, height)
-      / (100 * model_width(130, height))
-    bow = (tree.bend * length * length + 159_999) / 160_000
-    limit = model_limit(length, terms) else break
-    if thin_end - bow < 10 * limit { break }
-    row = model_prices.find_last_where(row => row.0 == length and row.1 * 10 <= thin_end - bow)
-      else panic("the limit is a class")
-    logs.push(model_log(row, (thin_end - bow) / 10, terms))
-  }
-
-  logs
-}
-
-// The liters, sales and costs.
-fn model_account(logs: [ModelLog], terms: ModelTerms) -> [Int; 3] {
-  costs = 37 * terms.felling + logs.sum(log => log.hauling)
-  [logs.sum(log => log.liters), logs.sum(log => log.price), costs]
-}
-
-fn model_value(tree: ModelTree, pattern: Int, settings: ModelRun, terms: ModelTerms) -> Int {
-  account = model_account(model_logs(tree, pattern, settings, terms), terms)
-  account[1] - account[2]
-}
-
-// Tries each boundary between two rules, with each pair of patterns.
-fn model_best(trees: [ModelTree], settings: ModelRun, terms: ModelTerms) -> Int {
-  values =
-    trees.map(tree => List.filled_by(3, pattern => model_value(tree, pattern, settings, terms)))
-  var best = Int.min_value()
-  for boundary_cm in 10..=47 {
-    for pair in 0..9 {
-      var total = 0
-      for i, tree in trees {
-        total += values[i][if tree.diameter_mm() < 10 * boundary_cm { pair / 3 } else { pair % 3 }]
-      }
-
-      best = max(best, total)
-    }
-  }
-
-  best
-}
-
-// With no terms, it has no column for rates.
-fn model_price_text(terms: ModelTerms?) -> Text {
-  var text = "length_cm,diameter_cm,price{if terms is none { "" } else { ",price_per_m3" }}\n"
-  for i, (length, class, listed) in model_prices {
-    cells = match terms {
-      none => "{listed}"
-      some(given) => if given.are_rates[i] { ",{in_money(703 * listed)}" } else { "{listed}," }
-    }
-
-    text.add("{length},{class},{cells}\n")
-  }
-
-  text
-}
-
-// Writes the three files, and returns the command for them. It has no costs.
-fn model_command(trees: [ModelTree], settings: ModelRun, terms: ModelTerms? = none) -> Text {
-  var rows: Text = tree_header
-  for i, tree in trees {
-    owner = if tree.is_anns { "Ann" } else { "Bo" }
-    (mm, cm) = (tree.diameter_mm(), tree.height_cm())
-    rows.add("{i},{owner},{mm / 10}.{mm % 10},{cm / 100}.{(cm % 100).zero_pad(2)},")
-    rows.add("{tree.bend / 10}.{tree.bend % 10}\n")
-  }
-
-  write_file("trees", rows)
-  write_file("prices", model_price_text(terms))
-  write_file("patterns", model_patterns.join("\n"))
-  "trees prices patterns --taper 2x-2x^2+x^3 --rules 2 --stump {settings.stump_cm} "
-    + "--kerf {settings.kerf_cm} --bark {settings.bark_percent}"
-}
-
-test "the command agrees with a plain model" (
-  first: ModelTree,
-  others: List<ModelTree>,
-  settings: ModelRun,
-) with scenarios {
-  trees = [first] + others
-  with_tool(() => {
-    command = model_command(trees, settings) + " --list"
-
-    listed = run_command("{command} trees").stdout
-    var by_owner = Map<Text, Int>()
-    expect listed.lines().size == 1 + trees.size
-    for i, tree in trees {
-      cells = listed.lines()[1 + i].split(',').list()
-      pattern = model_patterns.find(cells[5]) else panic("the pattern is one of those listed")
-      value = model_value(tree, pattern, settings, ModelTerms {}) / 100
-      expect cells[11] == "{value}.00"
-      expect cells[7..11].sum(cell => cell.to_int() else panic("a length")) == tree.height_cm()
-      by_owner.get_or_insert(if tree.is_anns { "Ann" } else { "Bo" }, 0) += value
-    }
-
-    expect 100 * by_owner.values().sum() == model_best(trees, settings, ModelTerms {})
-    owners = run_command("{command} owners").stdout
-    expect owners.lines()[1..].map(line => "{line.cut(',').0} {line.cut_last(',').1 else ""}")
-      == by_owner.map((owner, value) => "{owner} {value}.00")
-  })
-}
-
-fn in_money(units: Int) -> Text {
-  "{if units < 0 { "-" } else { "" }}{units.abs() / 100}.{(units.abs() % 100).zero_pad(2)}"
-}
-
-fn in_m3(liters: Int) -> Text { "{liters / 1000}.{(liters % 1000).zero_pad(3)}" }
-
-// What's kept, and then the columns that costs add.
-fn model_cells(account: [Int; 3]) -> Text {
-  [liters, sales, costs] = account
-  "{in_money(sales - costs)},{in_m3(liters)},{in_money(sales)},{in_money(costs)}"
-}
-
-// With one or two owners, the first one's part is rounded to the nearest, and the other pays the
-// rest.
-fn model_parts(road_units: Int, liters: [Int]) -> List<Int> {
-  [first, second] = liters else return [road_units]
-  if first + second == 0 { return model_parts(road_units, [1, 1]) }
-  part = (2 * road_units * first + first + second) / (2 * (first + second))
-  [part, road_units - part]
-}
-
-test "the command agrees with the model on rates and costs" (
-  first: ModelTree,
-  others: List<ModelTree>,
-  settings: ModelRun,
-  terms: ModelTerms,
-  road_cost: Price,
-) with scenarios {
-  trees = [first] + others
-  with_tool(() => {
-    command = model_command(trees, settings, terms)
-      + " --felling {in_money(37 * terms.felling)} --hauling {in_money(501 * terms.hauling)}"
-
-    listed = run_command("{command} --list trees").stdout
-    var by_owner = Map<Text, [Int; 3]>(), logs = List<ModelLog>()
-    expect listed.lines().size == 1 + trees.size
-    for i, tree in trees {
-      cells = listed.lines()[1 + i].split(',').list()
-      pattern = model_patterns.find(cells[5]) else panic("the pattern is one of those listed")
-      cut = model_logs(tree, pattern, settings, terms)
-      account = model_account(cut, terms)
-      expect cells[11..].join(",") == model_cells(account)
-      edit sum = by_owner.get_or_insert(cells[1], [0; 3])
-      for j in 0..3 { sum[j] += account[j] }
-      logs.extend(cut)
-    }
-
-    expect run_command("{command} --list owners").stdout
-        .lines()[1..]
-        .map(line => { line.split(',').list()[3..].join(",") })
-      == by_owner.map((_, sum) => model_cells(sum))
-    expect run_command("{command} --list logs").stdout
-        .lines()[1..]
-        .map(line => { line.split(',').list()[8..].join(",") })
-      == logs.map(
-        log => "{log.class},{in_money(log.price)},{in_m3(log.liters)},{in_money(log.hauling)}"
-      )
-
-    var lots = "length_cm,class_cm,logs,estimated_logs,volume_m3,sales\n"
-    for (length, class, _) in model_prices {
-      alike = logs.filter(log => log.length == length and log.class == class)
-      if alike.is_empty() { continue }
-      [liters, sales, _] = model_account(alike, terms)
-      lots.add("{length},{class},{alike.size},0,{in_m3(liters)},{in_money(sales)}\n")
-    }
-
-    expect run_command("{command} --list mill").stdout == lots
-
-    kept = by_owner.values().sum(sum => sum[1] - sum[2])
-    expect kept == model_best(trees, settings, terms)
-    best_of_each = trees.sum(tree => {
-      List.filled_by(3, pattern => model_value(tree, pattern, settings, terms)).max() else 0
-    })
-
-    expect run_command(command).stdout
-      .replace(",", "")
-      .ends_with(" {in_money(best_of_each - kept)} more.\n")
-
-    sums = by_owner.values()
-    parts = model_parts(road_cost.units, sums.map(sum => sum[0]))
-    expect run_command("{command} --road {road_cost} --list owners").stdout
-        .lines()[1..]
-        .map(line => { line.split(',').list()[3..].join(",") })
-      == List.filled_by(sums.size, i => {
-        [liters, sales, costs] = sums[i]
-        "{model_cells([liters, sales, costs + parts[i]])},{in_money(parts[i])}"
-      })
   })
 }
 
