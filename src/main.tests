@@ -1,5 +1,4 @@
 // These tests run the real main on a simulated machine.
-import csv
 import sim
 import server/scenarios { CommandResult, read_file, run_command, start_command, write_file }
 import ./command/model {
@@ -8,7 +7,7 @@ import ./command/model {
 import ./samples { tree_header }
 
 // With the taper "x", each of these loses a tenth of its diameter in every 180 cm.
-const tree_file = tree_header + """
+pub const tree_file = tree_header + """
   1,Ann,30.9,19.3,0
   2,Bo,20,19.3,0
   3,Bo,30,,0
@@ -16,9 +15,9 @@ const tree_file = tree_header + """
   5,Cy,8,19.3,0
   6,Cy,24.5,19.3,0.4
   """
-const price_file = "length_cm,diameter_cm,price\n300,14,600\n400,19,1400\n600,20,2500.50\n"
-const pattern_file = "300 ...\n400\n600\n"
-const usual = "trees prices patterns --taper x"
+pub const price_file = "length_cm,diameter_cm,price\n300,14,600\n400,19,1400\n600,20,2500.50\n"
+pub const pattern_file = "300 ...\n400\n600\n"
+pub const usual = "trees prices patterns --taper x"
 
 const usual_warnings =
   "cedars: check tree 5: 8.0 cm thick and 19.30 m tall\n" + left_whole_line("1", "4, 30.5")
@@ -29,7 +28,7 @@ pub fn with_tool(scene: fn()) {
 }
 
 // Replaces the three files, and runs the command on them.
-fn run_on(
+pub fn run_on(
   tree_rows: Str,
   price_text: Str,
   pattern_text: Str,
@@ -43,7 +42,7 @@ fn run_on(
   run_command("trees prices patterns --taper {taper} {options}".trim())
 }
 
-fn refused(exit_code: u8, message: Str) -> CommandResult {
+pub fn refused(exit_code: u8, message: Str) -> CommandResult {
   CommandResult { exit_code, stderr: "cedars: {message}\n" }
 }
 
@@ -150,89 +149,23 @@ test "an owner's name can't run in a spreadsheet or a terminal" with scenarios {
   })
 }
 
-test "a wide space after a name makes neither a new owner nor a new tree" with scenarios {
-  with_tool(() => {
-    owners = run_command("{usual} --list owners")
-    write_file("trees", tree_file.replace("3,Bo,", "3,Bo\u{3000},"))
-    expect run_command("{usual} --list owners") == owners
-    write_file("trees", "{tree_file}\n2\u{a0},Bo,20,19.3,0")
-    expect run_command(usual) == refused(1, "trees:8: tree 2 is already on line 3")
-  })
-}
+pub const noted_header = tree_header.replace("\n", ",note\n")
 
-test "an empty row is ignored, even above the header or with too few cells" with scenarios {
-  with_tool(() => {
-    expected = run_command(usual)
-    write_file("trees", ",,,,\n{tree_file}")
-    expect run_command(usual) == expected
-    write_file("prices", "{price_file} \n")
-    expect run_command(usual) == expected
-  })
-}
-
-const noted_header = tree_header.replace("\n", ",note\n")
-
-const field_prices =
+pub const field_prices =
   "length_cm,diameter_cm,price\n400,10,360\n400,14,860\n400,18,1680\n400,24,3690\n"
 
-fn spans_lines(place: Str) -> CommandResult {
+pub fn spans_lines(place: Str) -> CommandResult {
   refused(
     1,
     "{place}: a quote isn't closed on its line. A cell can't span lines, and a ditto mark may be the cause",
   )
 }
 
-test "ditto marks are refused, where they would hide trees or prices" with scenarios {
-  in_notes = """
-    1,Aoki,30,20,0,deer damage
-    2,Aoki,31,21,0,"
-    3,Aoki,32,22,0,
-    4,Mori,32,22,0,"
-    5,Mori,33,22,0,
-
-    """
-  crlf_header = tree_header.replace("\n", "\r\n")
-  in_owners = "1,Aoki,30,20,0\r\n\r\n2,\",31,21,0\r\n3,\",32,22,0\r\n4,Mori,33,22,0\r\n"
-  in_prices = """
-    length_cm,diameter_cm,price,note
-    400,10,360,posts
-    400,14,860,"
-    400,18,1680,
-    400,24,3690,"
-
-    """
-  with_tool(() => {
-    expect run_on(in_notes, field_prices, "400 ...\n", "--list owners", header: noted_header)
-      == spans_lines("trees:3")
-    expect run_on(in_owners, field_prices, "400 ...\n", "--list owners", header: crlf_header)
-      == spans_lines("trees:4")
-    expect run_on("1,Aoki,30,20,0\n", in_prices, "400 ...\n", "--list owners")
-      == spans_lines("prices:3")
-  })
-}
-
-test "a heading can't span lines either" with scenarios {
-  header = noted_header.replace("note", "\"surveyor's\nnote\"")
-  with_tool(() => {
-    expect run_on("1,Aoki,30,20,0,\n", field_prices, "400 ...\n", "--list owners", header: header)
-      == spans_lines("trees:1")
-  })
-}
-
-fn owners_listed(rows: Str, warnings: [Text]) -> CommandResult {
+pub fn owners_listed(rows: Str, warnings: [Text]) -> CommandResult {
   CommandResult {
     stdout: "owner,trees,estimated_heights,proceeds\n{rows}",
     stderr: warnings.map(warning => "cedars: {warning}\n").join(""),
   }
-}
-
-test "quotes within a line are read, and trees right on a limit aren't doubted" with scenarios {
-  trees = "1,\"Aoki\",30,60,0,\"tall, with a 2\"\" scar\"\n"
-    + "2,Aoki,60,12,0,\"\"\"\"\n3,Mori,22.5,,0,\"\"\n4,Mori,80,,0,\n"
-  with_tool(() => {
-    expect run_on(trees, field_prices, "400 ...\n", "--list owners", header: noted_header)
-      == owners_listed("Aoki,2,0,23920.00\nMori,2,2,27940.00\n", [])
-  })
 }
 
 test "a doubtful tree is priced, and named in the form for its case" with scenarios {
@@ -279,111 +212,6 @@ test "a warning has the whole tag, which can't act on a terminal" with scenarios
   })
 }
 
-test "a mistake in a file exits with 1, and says where it is" with scenarios {
-  with_tool(() => {
-    write_file("trees", "{tree_file}\n2,Cy,20,,0")
-    expect run_command(usual) == refused(1, "trees:8: tree 2 is already on line 3")
-    write_file("patterns", "300\n500")
-    expect run_command(usual) == refused(1, "patterns:2: the price list has no logs of 500 cm")
-    write_file("prices", "")
-    expect run_command(usual) == refused(1, "prices: there are no prices")
-  })
-}
-
-test "a wrong command line exits with 2" with scenarios {
-  with_tool(() => {
-    expect run_command("lost prices patterns --taper x")
-      == refused(2, "lost: no such file or folder")
-    expect run_command("{usual}+x") == refused(2, "--taper: there are two terms in x^1")
-    expect run_command("trees prices patterns").exit_code == 2
-    for option in ["--rules 0", "--stump 121", "--stump -1", "--kerf 11", "--bark 50.1"] {
-      result = run_command("{usual} {option}")
-      expect result.exit_code == 2 and result.stdout == "" and result.stderr.contains("has to be")
-    }
-  })
-}
-
-table Input   | file: Str  | text: Str {
-  of_trees    | "trees"    | tree_file
-  of_prices   | "prices"   | price_file
-  of_patterns | "patterns" | pattern_file
-}
-
-// How each warning should end, going by a short list of trees.
-fn warning_endings(tree_list: Str) -> List<Text> {
-  trees = csv.rows(tree_list, ',')[1..].map(cells => {
-    mm = cells[2].replace(".", "").to_int() else panic("a diameter")
-    (mm, cells[3].to_int() else panic("a height"), cells[4] == "measured")
-  })
-
-  sampled = trees.filter(tree => tree.2).map(tree => tree.0).sorted()
-  (from, to) = (sampled[0], sampled[sampled.size - 1])
-  trees.filter_map(((mm, cm, is_measured)) => {
-    start = ": {in_cm(mm)} cm thick"
-    if is_measured and (cm < 2 * mm or cm > 20 * mm) {
-      some("{start} and {cm / 100}.{(cm % 100).zero_pad(2)} m tall")
-    } else if not is_measured and (4 * mm < 3 * from or 3 * mm > 4 * to) {
-      some("{start}, but heights were measured only from {in_cm(from)} to {in_cm(to)} cm")
-    } else {
-      none
-    }
-  })
-}
-
-// The warning about trees that are left whole, if any, going by a run with each pattern alone.
-fn left_whole_ending(tree_list: Str) -> Text {
-  price_list = PriceList.parse(read_file("prices") else panic("it was read"))
-  by_pattern = patterns.parse(read_file("patterns") else panic("it was read"), price_list)
-    .map(pattern => {
-      write_file("alone", "{pattern}")
-      csv.rows(run_command("trees prices alone --taper x --list trees").stdout, ',')
-    })
-
-  var left = List<List<Text>>()
-  for i, cells in csv.rows(tree_list, ',') {
-    if cells[6] == "0" and by_pattern.any(rows => rows[i][6] != "0") { left.push(cells) }
-  }
-
-  thickest = left.min_by(cells => -(cells[2].to_float() else panic("a diameter"))) else return ""
-  left_whole_line("{left.size}", "{thickest[0]}, {thickest[2]}")
-}
-
-test "a damaged file is read or refused, without a panic" (
-  damaged: Input,
-  position: u16,
-  new_byte: u8?,
-) with scenarios {
-  var bytes = copy damaged.text.bytes
-  index = Int(position) % bytes.size
-  if new_byte is some(byte) { bytes[index] = byte } else { bytes.truncate(index) }
-  with_tool(() => {
-    write_file(damaged.file, bytes)
-    result = run_command(usual)
-    if bytes.utf8() is none {
-      expect result.exit_code == 2
-    } else if result.stdout == "" {
-      expect result.exit_code == 1 and result.stderr.starts_with("cedars: ")
-    } else {
-      tree_list = run_command("{usual} --list trees").stdout
-      (endings, last) = (warning_endings(tree_list), left_whole_ending(tree_list))
-      lines = result.stderr.lines()
-      expect result.exit_code == 0 and lines.size == endings.size + Int(last != "")
-      expect result.stderr.ends_with(last)
-      for i, line in lines[..endings.size] {
-        expect line.starts_with("cedars: check tree ") and line.ends_with(endings[i])
-      }
-    }
-  })
-}
-
-test "a reader that goes away ends the tool with 141" with scenarios {
-  with_tool(() => {
-    process = start_command(usual)
-    process.close_output()
-    expect process.wait_for_exit(1m) == 141
-  })
-}
-
 const rates = """
   length_cm,diameter_cm,price_per_m3
   400,8,7000
@@ -393,7 +221,7 @@ const rates = """
   300,16,12000
   """
 
-const five_trees =
+pub const five_trees =
   "1,Aoki,14,14,0\n2,Aoki,24,19,0\n3,Mori,30.5,22,1.5\n4,Mori,37,,0\n5,Ueda,42,26,0\n"
 
 const three_patterns = "400 ...\n300 ...\n400 400 300 ...\n"
@@ -409,14 +237,6 @@ test "a log in a class with a rate fetches that for its own volume" with scenari
   with_tool(() => {
     expect run_on("3,Mori,30.5,22,1.5\n", rates, "400 ...\n", "--list logs")
       == CommandResult { stdout }
-  })
-}
-
-test "a row with both a price and a rate is refused at its line" with scenarios {
-  both = "length_cm,diameter_cm,price,price_per_m3\n400,8,150,\n400,14,860,11000\n"
-  with_tool(() => {
-    expect run_on(five_trees, both, "400 ...\n", "")
-      == refused(1, "prices:3: a row needs a price or a price_per_m3, but not both")
   })
 }
 
@@ -591,18 +411,6 @@ test "large volumes and losses have commas" with scenarios {
   })
 }
 
-test "a cost has a price's range and decimals" with scenarios {
-  with_tool(() => {
-    for option in ["--felling", "--hauling", "--road"] {
-      expect run_command("{usual} {option} 20000000").exit_code == 0
-      for wrong in ["-1", "20000000.01", "1.005", "dear"] {
-        result = run_command("{usual} {option} {wrong}")
-        expect result.exit_code == 2 and result.stdout == "" and result.stderr.contains(option)
-      }
-    }
-  })
-}
-
 test "a run is refused for a log's hauling too, but only if that log would be cut" with scenarios {
   (tree, listed) = ("B3,Mori,61,19.3,0\n", "length_cm,diameter_cm,price\n400,8,")
   with_tool(() => {
@@ -774,106 +582,8 @@ test "a loss from the road has its sign on the proceeds, whoever's it is" with s
   })
 }
 
-const one_tree = "1,Aoki,30,22,0\n"
-const one_rate = "length_cm,diameter_cm,price_per_m3\n400,14,12000\n"
-
-test "a point between thousands isn't taken for a decimal point" with scenarios {
-  pointed = "length_cm,diameter_cm,price_per_m3\n400,8,7000.00\n400,14,12.000\n"
-  with_tool(() => {
-    expect run_on(one_tree, pointed, "400 ...\n", "--list owners")
-      == refused(1, "prices:3: price_per_m3: must be a number with at most 2 decimal places")
-    result = run_on(one_tree, one_rate, "400 ...\n", "--road 9.000 --list owners")
-    expect result.exit_code == 2 and result.stdout == "" and result.stderr.contains("--road")
-  })
-}
-
-test "money is read as written if it has up to two decimals, and otherwise refused, wherever it is" (
-  whole: u16,
-) with scenarios {
-  decimals = List.filled_by(Sim.below(6), _ => sim.one_of(["0", "0", "0", "5"])).join("")
-  point = if decimals == "" { sim.one_of(["", "."]) } else { "." }
-  written = "{sim.one_of(["", "+", "0"])}{whole}{point}{decimals}{sim.one_of(["", "", "e-0"])}"
-  plain = "{whole}.{(decimals + "00").first_bytes(2)}"
-
-  // A # stands for the amount.
-  (price_text, options) = each<(Str, Str)>(
-    ("length_cm,diameter_cm,price\n400,14,#", ""),
-    ("length_cm,diameter_cm,price_per_m3\n400,14,\" # \"", ""),
-    ("length_cm,diameter_cm,price,price_per_m3\n400,14, #,", ""),
-    ("length_cm,diameter_cm,price,price_per_m3\n400,14,,#", ""),
-    (one_rate, "--felling #"),
-    (one_rate, "--hauling #"),
-    (one_rate, "--road #"),
-  )
-  with_tool(() => {
-    results = [written, plain].map(amount => {
-      run_on(one_tree, price_text.replace("#", amount), "400 ...", options.replace("#", amount))
-    })
-
-    if decimals.size <= 2 {
-      expect results[0].exit_code == 0 and results[0] == results[1]
-    } else {
-      (exit_code, place) = if options == "" { (1, "prices:2:") } else { (2, options.cut(' ').0) }
-      expect results[0].exit_code == exit_code and results[0].stdout == ""
-      expect results[0].stderr.starts_with("cedars: {place} ")
-    }
-  })
-}
-
-test "other numbers may have extra zeros" with scenarios {
-  padded = "length_cm,diameter_cm,price_per_m3\n400.0,14.0,12000.00\n"
-  with_tool(() => {
-    expected = run_on("1,Aoki,30.5,22,1.5\n", one_rate, "400 ...", "--bark 4 --list logs")
-    expect expected.exit_code == 0
-    expect run_on("1,Aoki,30.500,22.000,1.500\n", padded, "400 ...", "--bark 4.000 --list logs")
-      == expected
-  })
-}
-
-test "a ditto mark isn't paid as an owner" with scenarios {
-  trees = "1,Aoki,30,22,0\n2,\u{3003},30,22,0\n3,Mori,30,22,0\n4,同上,30,22,0\n"
-  with_tool(() => {
-    expect run_on(trees, one_rate, "400 ...\n", "--list owners")
-      == refused(1, "trees:3: owner: is a ditto mark, so write the name out")
-  })
-}
-
-test "a ditto mark may be in a longer name, or in another column" with scenarios {
-  trees = "1,Aoki,30.50,22.000,1.50,deer damage\n2,同上組合,30,22,0,\u{3003}\n"
-  stdout = """
-    owner,trees,estimated_heights,proceeds,volume_m3,sales,costs,road
-    Aoki,1,0,3919.19,0.359,4308.00,388.81,388.81
-    同上組合,1,0,5152.81,0.472,5664.00,511.19,511.19
-
-    """
-  with_tool(() => {
-    listed = one_rate.replace("12000", "12000.00")
-    expect run_on(trees, listed, "400 ...\n", "--road 900.0 --list owners", header: noted_header)
-      == CommandResult { stdout }
-  })
-}
-
-test "an option can't be given a value twice, even the same one" with scenarios {
-  (name, first, second) = each<(Str, Str, Str)>(
-    ("--road", "9000", "500"),
-    ("--felling", "600", "0"),
-    ("--hauling", "8000", "1"),
-    ("--taper", "x", "x^2"),
-    ("--bark", "0", "4"),
-    ("--stump", "20", "30"),
-    ("--kerf", "1", "2"),
-    ("--rules", "3", "1"),
-    ("--list", "owners", "logs"),
-  )
-  start = if name == "--taper" { "trees prices patterns" } else { usual }
-  with_tool(() => {
-    expect run_command("{start} {name} {first}").exit_code == 0
-    for again in ["{name} {second}", "{name} {first}", "{name}={second}"] {
-      expect run_command("{start} {name} {first} {again}")
-        == refused(2, "{name} was given twice (see --help)")
-    }
-  })
-}
+pub const one_tree = "1,Aoki,30,22,0\n"
+pub const one_rate = "length_cm,diameter_cm,price_per_m3\n400,14,12000\n"
 
 test "a class whose volume rounds to 0 doesn't pay just for that" with scenarios {
   listed = "length_cm,diameter_cm,price_per_m3\n400,1,3000\n400,14,12000\n"
@@ -932,7 +642,7 @@ const beam_prices =
 
 const beams_or_posts = "600 ...\n400 ...\n"
 
-fn left_whole_line(count: Str, thickest: Str) -> Text {
+pub fn left_whole_line(count: Str, thickest: Str) -> Text {
   "cedars: trees with no log by the plan, but some by another pattern: {count} "
     + "(the thickest is tree {thickest} cm)\n"
 }
@@ -969,10 +679,10 @@ test "trees that are left whole are counted after the doubtful ones, and the tag
   })
 }
 
-const curved_taper = "2.1x-2.2x^2+1.25x^3"
-const curved_options = "--bark 4.5 --stump 30 --kerf 2 --rules 2"
+pub const curved_taper = "2.1x-2.2x^2+1.25x^3"
+pub const curved_options = "--bark 4.5 --stump 30 --kerf 2 --rules 2"
 
-const three_lengths = """
+pub const three_lengths = """
   length_cm,diameter_cm,price
   300,8,210
   300,14,640
@@ -1012,32 +722,6 @@ test "the report follows the taper, bark, stump and kerf that are given" with sc
   with_tool(() => {
     expect run_on(trees, three_lengths, listed, curved_options, taper: curved_taper)
       == CommandResult { stdout, stderr: left_whole_line("1", "1, 16.2") }
-  })
-}
-
-test "a spreadsheet's file of trees is read, with its columns in another order" with scenarios {
-  header = "\u{feff}Owner,Tree,note,Bend_cm,Height_m,Diameter_cm\r\n"
-  trees = "Aoki,1,,0.5,14.5,16.2\r\n Aoki ,2,\"leans, a little\",1,,24.5\r\n,,,,,\r\n"
-    + "Mori,3,,1.5,22.30,31\r\nMori,4,,0,,38.6\r\nUeda,5,,2,27.5,47\r\n"
-  listed = "300 ...\n400 400 300 ...\n600 400 300 ...\n"
-  stdout = """
-    tree,owner,diameter_cm,height_cm,height_source,pattern,logs,logs_cm,saw_cuts_cm,stump_cm,top_cm,value
-    1,Aoki,16.2,1450,measured,400 400 300 ...,0,0,2,30,1418,0.00
-    2,Aoki,24.5,1951,estimated,400 400 300 ...,4,1400,10,30,511,2140.00
-    3,Mori,31.0,2230,measured,400 400 300 ...,5,1700,12,30,488,4160.00
-    4,Mori,38.6,2505,estimated,400 400 300 ...,6,2000,14,30,461,10491.00
-    5,Ueda,47.0,2750,measured,600 400 300 ...,6,2200,14,30,506,18051.00
-
-    """
-  with_tool(() => {
-    expect run_on(
-      trees,
-      three_lengths,
-      listed,
-      "{curved_options} --list trees",
-      header,
-      curved_taper,
-    ) == CommandResult { stdout, stderr: left_whole_line("1", "1, 16.2") }
   })
 }
 
@@ -1114,14 +798,6 @@ test "the tree that's named for a log that's too dear is the one that has it" wi
       1,
       "the pattern 400 would cut a log of 400 cm from tree B3, whose price would be over 20,000,000",
     )
-  })
-}
-
-test "a row with no price is refused at its line" with scenarios {
-  listed = "length_cm,diameter_cm,price\n400,14,860\n400,20,\n"
-  with_tool(() => {
-    expect run_on(one_tree, listed, "400 ...\n", "")
-      == refused(1, "prices:3: price: is empty, but must be a number with at most 2 decimal places")
   })
 }
 
