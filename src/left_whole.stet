@@ -7,13 +7,13 @@ import parallel
 import ./appraisal { Survey }
 import ./cutting { Conditions, sales_of }
 import ./gauge { Gauge }
+import ./grids { ByCell, Grid }
 import ./measurements {
   Measurements, Packed, diameter_of, height_of, of_kind, trunk_of, with_estimate,
 }
 import ./patterns { Pattern }
 import ./plan { Plan }
 import ./prices { ClassCm, LengthCm }
-import ./sizes { Grid }
 import ./stand as stands { Noted, Stand, Stretch, Tree, completed, is_as_noted }
 import ./trees { Tenths, Trunk, max_diameter_cm }
 
@@ -96,16 +96,17 @@ fn tally_each(
   }
 
   // In a large stand, many estimated trees are exactly alike, so each kind is tried just once.
-  grid = Grid.new(stand.measurements)
-  by_cell = if grid is some(cells) { try_cells(cells, logs, estimates_cm) } else { List<Bool>() }
-  parallel.map(stretches, stretch => tally_in(stand, stretch, logs, estimates_cm, grid, by_cell))
+  by_cell = Grid.new(stand.measurements).map(grid => try_cells(grid, logs, estimates_cm))
+  parallel.map(stretches, stretch => tally_in(stand, stretch, logs, estimates_cm, by_cell))
 }
 
 // Whether an estimated tree in each cell is left whole.
-fn try_cells(grid: Grid, logs: FirstLogs, estimates_cm: [u16]) -> List<Bool> {
-  claim are_cells(result, grid, logs, estimates_cm)
+fn try_cells(grid: Grid, logs: FirstLogs, estimates_cm: [u16]) -> ByCell<Bool> {
+  claim result.grid == grid, are_cells(result, logs, estimates_cm)
 
-  parallel.filled_by(grid.size, cell => logs.leave_estimated(grid.tree(cell), estimates_cm))
+  values =
+    parallel.filled_by(grid.size, cell => logs.leave_estimated(grid.tree(cell), estimates_cm))
+  ByCell { grid, values }
 }
 
 fn tally_in(
@@ -113,13 +114,12 @@ fn tally_in(
   stretch: Stretch,
   logs: FirstLogs,
   estimates_cm: [u16],
-  grid: Grid?,
-  by_cell: [Bool],
+  by_cell: ByCell<Bool>?,
 ) -> Tally {
   proved require stand.has(stretch)
-  proved require if grid is some(cells) {
-    are_cells(by_cell, cells, logs, estimates_cm)
-      and every tree in stand.measurements[stretch.section].trees { cells.has(tree) }
+  proved require if by_cell is some(cells) {
+    are_cells(cells, logs, estimates_cm)
+      and every tree in stand.measurements[stretch.section].trees { cells.grid.has(tree) }
   }
 
   claim result.is_of(stand.noted_in(stretch), logs, estimates_cm)
@@ -147,8 +147,8 @@ fn tally_in(
     invariant logs.are_within(estimated[..i - (from - first)], tally.thickest_mm, estimates_cm)
 
     tree = section.estimated(i)
-    is_left = if grid is some(cells) {
-      by_cell[cells.cell(tree)]
+    is_left = if by_cell is some(cells) {
+      cells.for_tree(tree)
     } else {
       logs.leave_estimated(tree, estimates_cm)
     }

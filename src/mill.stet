@@ -4,12 +4,12 @@ part proofs/mill
 import csv
 import parallel
 import ./cutting
+import ./grids { Grid, min_trees_per_cell }
 import ./measurements { Measurements, Packed, as_trunk, height_of, is_tree, of_kind, with_estimate }
 import ./prices { Money }
 import ./sales { Sale, Volume }
 import ./saw as sawing { Felled, Lane, Saw, lanes }
 import ./shares { can_cut }
-import ./sizes { Grid }
 import ./stand as stands { Noted, Stand, completed }
 import ./trees { Trunk }
 
@@ -139,14 +139,11 @@ fn Offer.add_all(edit self, other: Offer) {
   for lot in other.lots { @add(lot) }
 }
 
-// Cutting each kind of estimated tree just once pays only if several trees are of that kind.
-const min_trees_per_kind = 8
-
 pub fn offer(
   stand: Stand,
   saw: Saw,
   estimates_cm: [u16],
-  trees_per_kind: Size = min_trees_per_kind,
+  trees_per_cell: Size = min_trees_per_cell,
 ) -> Offer {
   proved require shares.can_cut_all(stand, saw, estimates_cm)
 
@@ -163,7 +160,7 @@ pub fn offer(
     == shares.owed(stand.noted(), none, :booked(:sales), saw, estimates_cm)
 
   sections = stand.measurements
-  grid = Grid.new(sections, trees_per_kind)
+  grid = Grid.new(sections, trees_per_cell)
   (alike, by_section) = parallel.both_complete(
     () => if grid is some(cells) {
       offer_alike(sections, cells, saw, estimates_cm)

@@ -38,7 +38,7 @@ test "the lots are those of exact cutting, and add up to the stand" (
     sales: Money.units(alike.sum(pair => pair.0.sale.price.units)),
   })
 
-  lots = offer(survey.stand, appraised.saw, appraised.estimates_cm, trees_per_kind: 1).lots
+  lots = offer(survey.stand, appraised.saw, appraised.estimates_cm, trees_per_cell: 1).lots
   expect lots == expected.sorted_by(lot => (lot.length_cm, lot.class_cm))
   expect lots.sum(lot => lot.volume) == appraised.proceeds.stand.account.volume
   expect lots.sum(lot => lot.sales) == appraised.proceeds.stand.account.sales

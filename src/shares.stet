@@ -4,13 +4,13 @@ part proofs/shares
 import parallel
 import ./accounts { Account, Quantity }
 import ./cutting
+import ./grids { ByCell, Grid }
 import ./measurements {
   Measurements, Packed, diameter_of, height_of, is_tree, of_kind, with_estimate,
 }
 import ./names as naming { Names }
 import ./proceeds { Credit, Measure, Proceeds, Share }
 import ./saw { Saw }
-import ./sizes { Grid }
 import ./stand { Noted, Stand, noted_in }
 
 // What one tree adds to a share. `estimates_cm` has the heights by diameter.
@@ -71,15 +71,9 @@ pub fn total(stand: Stand, saw: Saw, estimates_cm: [u16]) -> Proceeds {
     }
   }
 
-  grid = Grid.new(stand.measurements)
-  by_cell = if grid is some(cells) {
-    value_cells(cells, saw, estimates_cm)
-  } else {
-    List<Account>()
-  }
-
+  by_cell = Grid.new(stand.measurements).map(grid => value_cells(grid, saw, estimates_cm))
   by_section = parallel.filled_by(stand.names.size, i => {
-    share_out(stand.names[i], stand.measurements[i], saw, estimates_cm, grid, by_cell)
+    share_out(stand.names[i], stand.measurements[i], saw, estimates_cm, by_cell)
   })
 
   var credits = List<Credit>()
@@ -101,15 +95,15 @@ pub fn total(stand: Stand, saw: Saw, estimates_cm: [u16]) -> Proceeds {
 }
 
 // The account of an estimated tree in each cell.
-fn value_cells(grid: Grid, saw: Saw, estimates_cm: [u16]) -> List<Account> {
-  claim are_cell_values(result, grid, saw, estimates_cm)
+fn value_cells(grid: Grid, saw: Saw, estimates_cm: [u16]) -> ByCell<Account> {
+  claim result.grid == grid, are_cell_values(result, saw, estimates_cm)
 
-  var by_cell = List.filled(grid.size, Account {})
-  by_cell.parallel_chunks(2048, (first, edit part) => {
+  var values = List.filled(grid.size, Account {})
+  values.parallel_chunks(2048, (first, edit part) => {
     part.copy_from(value_some_cells(grid, first, part.size, saw, estimates_cm))
   })
 
-  by_cell
+  ByCell { grid, values }
 }
 
 fn value_some_cells(
@@ -134,31 +128,28 @@ fn value_some_cells(
   values
 }
 
-// Returns a credit for each of the section's owners. `by_cell` has a tree's account for each cell
-// of the grid, if there is one.
+// Returns a credit for each of the section's owners.
 fn share_out(
   names: Names,
   section: Measurements,
   saw: Saw,
   estimates_cm: [u16],
-  grid: Grid?,
-  by_cell: [Account],
+  by_cell: ByCell<Account>?,
 ) -> List<Credit> {
   proved require names.listed().size == section.trees.size
   proved require every tree in section.trees { can_cut(tree, saw, estimates_cm) }
-  proved require if grid is some(cells) {
-    are_cell_values(by_cell, cells, saw, estimates_cm)
-      and every tree in section.trees { cells.has(tree) }
+  proved require if by_cell is some(cells) {
+    are_cell_values(cells, saw, estimates_cm)
+      and every tree in section.trees { cells.grid.has(tree) }
   }
 
   claim are_credits(result, noted_in(names, section), saw, estimates_cm)
 
   of_measured = value_measured(section, saw, estimates_cm)
-  spec estimated = of_kind(section.trees, false)
-  of_estimated = if grid is none {
-    value_estimated(section, saw, estimates_cm)
+  of_estimated: Estimated = if by_cell is some(cells) {
+    :by_cell(cells)
   } else {
-    List<Account>()
+    :by_tree(value_estimated(section, saw, estimates_cm))
   }
 
   spec all = noted_in(names, section)
@@ -174,19 +165,8 @@ fn share_out(
     measured_end = measured + section.count_measured(tree, end)
     (first, last) = (tree - measured, end - measured_end)
     measured_sum = accounts.total(of_measured[measured..measured_end])
-    estimated_sum = if grid is some(cells) {
-      look_up_estimated(
-        section,
-        first,
-        last,
-        cells,
-        by_cell,
-        proof_only(saw),
-        proof_only(estimates_cm),
-      )
-    } else {
-      accounts.total(of_estimated[first..last])
-    }
+    estimated_sum =
+      of_estimated.total(section, first, last, proof_only(saw), proof_only(estimates_cm))
 
     var share = Share { trees: run.trees, estimated_heights: last - first, account: measured_sum }
     share.account.add(estimated_sum)
@@ -203,10 +183,6 @@ fn share_out(
         saw,
         estimates_cm,
       )
-      if grid is none {
-        adds_up_values(estimated_sum, of_estimated, estimated, first, last, saw, estimates_cm)
-      }
-
       adds_up_run(share, section.trees, tree, end, measured_sum, estimated_sum, saw, estimates_cm)
       has_one_owner(names, section, i)
       credits_a_run(
@@ -249,29 +225,41 @@ fn value_estimated(section: Measurements, saw: Saw, estimates_cm: [u16]) -> List
   values
 }
 
+// The accounts of a section's estimated trees.
+type Estimated = by_cell(read ByCell<Account>) | by_tree(List<Account>)
+
 // Adds up the section's estimated trees `first..last`.
-inline fn look_up_estimated(
+inline fn Estimated.total(
+  self,
   section: Measurements,
   first: Size,
   last: Size,
-  grid: Grid,
-  by_cell: [Account],
   saw: ProofOnly<Saw>,
   estimates_cm: ProofOnly<List<u16>>,
 ) -> Account {
   require first <= last <= section.estimated_count
   spec trees = of_kind(section.trees, false)
-  proved require are_cell_values(by_cell, grid, saw, estimates_cm)
-  proved require every tree in section.trees { can_cut(tree, saw, estimates_cm) and grid.has(tree) }
+  proved require @are_for(section, saw, estimates_cm)
+  proved require every tree in section.trees { can_cut(tree, saw, estimates_cm) }
   claim is_sum(result, trees[first..last], saw, estimates_cm)
 
-  var sum = Account {}
-  for i in first..last {
-    cell = grid.cell(section.estimated(i))
-    sum.add(by_cell[cell])
-    proof unfold is_cell_value(by_cell[cell], cell, grid, saw, estimates_cm)
-    prove is_value(by_cell[cell], trees[i], saw, estimates_cm)
-  }
+  match self {
+    :by_tree(values) => {
+      sum = accounts.total(values[first..last])
+      proof adds_up_values(sum, values, trees, first, last, saw, estimates_cm)
+      sum
+    }
+    :by_cell(cells) => {
+      var sum = Account {}
+      for i in first..last {
+        tree = section.estimated(i)
+        sum.add(cells.for_tree(tree))
+        spec cell = cells.grid.cell(tree)
+        proof unfold is_cell_value(cells.values[cell], cell, cells.grid, saw, estimates_cm)
+        prove is_value(cells.values[cell], trees[i], saw, estimates_cm)
+      }
 
-  sum
+      sum
+    }
+  }
 }

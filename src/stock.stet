@@ -1,10 +1,10 @@
 // Gets the tails of the lines for some trees, from what all the stretches of a list of logs share.
 import parallel
+import ./grids { Grid, min_trees_per_cell }
 import ./log_lines { Snippets, Tails, are_tails }
 import ./measurements { Measurements, Packed, height_of, of_kind, with_estimate }
 import ./saw { Saw }
 import ./shares { can_cut }
-import ./sizes { Grid }
 import ./stand { Stand, completed }
 
 pub type Stock { pub readonly snippets: Snippets, alike: Alike? }
@@ -13,9 +13,6 @@ pub type Stock { pub readonly snippets: Snippets, alike: Alike? }
 data Alike { grid: Grid, parts: List<Tails> }
 
 const part_cells = 1024
-
-// Keeping a kind's tails pays only if several trees use them.
-const min_trees_per_kind = 8
 
 pub spec fn Stock.is_for(self, stand: Stand, saw: Saw, estimates_cm: [u16]) -> Bool {
   every section in stand.measurements { @suits(section, saw, estimates_cm) }
@@ -42,13 +39,13 @@ pub fn Stock.new(
   stand: Stand,
   saw: Saw,
   estimates_cm: [u16],
-  trees_per_kind: Size = min_trees_per_kind,
+  trees_per_cell: Size = min_trees_per_cell,
 ) -> Stock {
   proved require shares.can_cut_all(stand, saw, estimates_cm)
   claim result.is_for(stand, saw, estimates_cm)
 
   snippets = Snippets.new(saw)
-  grid = Grid.new(stand.measurements, trees_per_kind) else return Stock { snippets, alike: none }
+  grid = Grid.new(stand.measurements, trees_per_cell) else return Stock { snippets, alike: none }
   parts = parallel.filled_by(
     grid.size.ceil_div(part_cells),
     part => cut_part(grid, part, snippets, saw, estimates_cm),
@@ -59,7 +56,7 @@ pub fn Stock.new(
       alike.has(tree, saw, estimates_cm)
     }
   } by {
-    sizes.finds_cell(grid, tree)
+    grids.finds_cell(grid, tree)
   }
 
   Stock { snippets, alike }

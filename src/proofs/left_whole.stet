@@ -69,10 +69,10 @@ spec fn FirstLogs.count_of(self, trees: [Packed], estimates_cm: [u16]) -> Int {
   trees.count(tree => @leaves(completed(tree, estimates_cm)))
 }
 
-spec fn are_cells(by_cell: [Bool], grid: Grid, logs: FirstLogs, estimates_cm: [u16]) -> Bool {
-  by_cell.size == grid.size and every tree: Packed {
-    if height_of(tree) == 0 and grid.has(tree) {
-      by_cell.get(grid.cell(tree)) == logs.leaves(completed(tree, estimates_cm))
+spec fn are_cells(cells: ByCell<Bool>, logs: FirstLogs, estimates_cm: [u16]) -> Bool {
+  cells.values.size == cells.grid.size and every tree: Packed {
+    if height_of(tree) == 0 and cells.grid.has(tree) {
+      cells.values.get(cells.grid.cell(tree)) == logs.leaves(completed(tree, estimates_cm))
     }
   }
 }

@@ -47,9 +47,18 @@ spec fn is_cell_value(
   }
 }
 
-spec fn are_cell_values(values: [Account], grid: Grid, saw: Saw, estimates_cm: [u16]) -> Bool {
-  values.size == grid.size
-    and every cell, account in values { is_cell_value(account, cell, grid, saw, estimates_cm) }
+spec fn are_cell_values(cells: ByCell<Account>, saw: Saw, estimates_cm: [u16]) -> Bool {
+  cells.values.size == cells.grid.size and every cell, account in cells.values {
+    is_cell_value(account, cell, cells.grid, saw, estimates_cm)
+  }
+}
+
+spec fn Estimated.are_for(self, section: Measurements, saw: Saw, estimates_cm: [u16]) -> Bool {
+  match self {
+    :by_tree(values) => are_values(values, of_kind(section.trees, false), saw, estimates_cm)
+    :by_cell(cells) => are_cell_values(cells, saw, estimates_cm)
+      and every tree in section.trees { cells.grid.has(tree) }
+  }
 }
 
 pub proof fn values_measured(found: Packed, tree: Packed, saw: Saw, estimates_cm: [u16]) {
