@@ -329,6 +329,62 @@ pub inline fn with_estimate(tree: Packed, estimates_cm: [u16]) -> Packed {
   with_height(tree, estimates_cm[diameter_of(tree)])
 }
 
+// Where some consecutive trees are kept. Each kind keeps the file's order, so theirs are
+// `measured(i)` for each i in one span, and `estimated(i)` for each i in the other.
+pub data Spans { measured: Span = Span {}, estimated: Span = Span {} }
+pub data Span { first: Size = 0, end: Size = 0 }
+
+pub inline fn Span.size(self) -> Size { @end - @first }
+
+// How many trees there are up to the last of these.
+inline fn Spans.end(self) -> Size { @measured.end + @estimated.end }
+
+pub spec fn Spans.are_of(self, trees: [Packed], from: Int, to: Int) -> Bool {
+  0 <= from <= to <= trees.size
+    and @measured.end + @estimated.end == to
+    and @measured.is_of(trees, from, to, true)
+    and @estimated.is_of(trees, from, to, false)
+}
+
+spec fn Span.is_of(self, trees: [Packed], from: Int, to: Int, are_measured: Bool) -> Bool {
+  kind = of_kind(trees, are_measured)
+  0 <= from <= to <= trees.size
+    and @first <= @end <= kind.size
+    and @end == of_kind(trees[..to], are_measured).size
+    and kind[@first..@end] == of_kind(trees[from..to], are_measured)
+}
+
+// The spans of the trees in `from..to`.
+pub fn Measurements.spans(self, from: Size, to: Size) -> Spans {
+  require from <= to <= @size()
+  claim result.are_of(@trees, from, to)
+
+  @spans_after(@spans_after(Spans {}, from), to)
+}
+
+// The spans of the trees that follow `before`, up to `to`. Unlike `spans`, this doesn't count from
+// the start of the section.
+pub inline fn Measurements.spans_after(self, before: Spans, to: Size) -> Spans {
+  spec start = before.measured.end + before.estimated.end
+  require before.end() <= to <= @size()
+  proved require before.measured.end == of_kind(@trees[..start], true).size
+  claim result.are_of(@trees, start, to)
+
+  from = before.end()
+  measured_end = before.measured.end + @count_measured(from, to)
+  proof {
+    kinds_add_up(@trees[..from])
+    kinds_add_up(@trees[..to])
+    are_together(@trees, from, to, true)
+    are_together(@trees, from, to, false)
+  }
+
+  Spans {
+    measured: Span { first: before.measured.end, end: measured_end },
+    estimated: Span { first: before.estimated.end, end: to - measured_end },
+  }
+}
+
 // How far from `from` the measured trees in `from..to` are, or else the estimated ones.
 pub fn Measurements.places(self, from: Size, to: Size, are_measured: Bool) -> List<Size> {
   require from <= to <= @size()

@@ -28,6 +28,18 @@ test "every tree comes back, in its place" (kinds: [Noted; 5], count: u8) {
   }
 }
 
+test "the spans of some trees have just those, a kind at a time" (kinds: [Noted; 5], count: u8) {
+  trees = List.filled_by(Int(count), _ => sim.one_of(kinds).packed())
+  kept = Measurements.of(trees)
+  from = Sim.below(trees.size + 1)
+  to = from + Sim.below(trees.size - from + 1)
+  Spans { measured, estimated } = kept.spans(from, to)
+  expect List.filled_by(measured.size(), i => trunk_of(kept.measured(measured.first + i)))
+    == trees[from..to].filter(tree => height_of(tree) != 0).map(tree => trunk_of(tree))
+  expect List.filled_by(estimated.size(), i => with_height(kept.estimated(estimated.first + i), 0))
+    == trees[from..to].filter(tree => height_of(tree) == 0)
+}
+
 test "the extent is that of all the sections" (first: List<Noted>, second: List<Noted>) {
   all = first + second
   heights = all.filter_map(tree => tree.height_cm)

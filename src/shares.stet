@@ -6,7 +6,7 @@ import ./accounts { Account, Quantity }
 import ./cutting
 import ./grids { ByCell, Grid }
 import ./measurements {
-  Measurements, Packed, diameter_of, height_of, is_tree, of_kind, with_estimate,
+  Measurements, Packed, Span, Spans, diameter_of, height_of, is_tree, of_kind, with_estimate,
 }
 import ./names as naming { Names }
 import ./proceeds { Credit, Measure, Proceeds, Share }
@@ -155,20 +155,23 @@ fn share_out(
   spec all = noted_in(names, section)
   var credits =
     List.filled_by(names.owners.size, i => Credit { owner: names.owners[i], share: Share {} })
-  var tree: Size = 0, measured: Size = 0
+  var tree: Size = 0, spans = Spans {}
   for i, run in names.runs {
-    invariant tree == names.first_tree(i),
-      tree <= all.size,
-      measured == of_kind(section.trees[..tree], true).size
+    invariant tree == names.first_tree(i), tree == spans.measured.end + spans.estimated.end
+    invariant tree <= all.size, spans.measured.end == of_kind(section.trees[..tree], true).size
 
     end = tree + run.trees
-    measured_end = measured + section.count_measured(tree, end)
-    (first, last) = (tree - measured, end - measured_end)
-    measured_sum = accounts.total(of_measured[measured..measured_end])
+    spans = section.spans_after(spans, end)
+    measured_sum = accounts.total(of_measured[spans.measured.first..spans.measured.end])
     estimated_sum =
-      of_estimated.total(section, first, last, proof_only(saw), proof_only(estimates_cm))
+      of_estimated.total(section, spans.estimated, proof_only(saw), proof_only(estimates_cm))
 
-    var share = Share { trees: run.trees, estimated_heights: last - first, account: measured_sum }
+    var share = Share {
+      trees: run.trees,
+      estimated_heights: spans.estimated.size(),
+      account: measured_sum,
+    }
+
     share.account.add(estimated_sum)
 
     spec before = credits
@@ -178,19 +181,19 @@ fn share_out(
         measured_sum,
         of_measured,
         of_kind(section.trees, true),
-        measured,
-        measured_end,
+        spans.measured.first,
+        spans.measured.end,
         saw,
         estimates_cm,
       )
-      adds_up_run(share, section.trees, tree, end, measured_sum, estimated_sum, saw, estimates_cm)
+      adds_up_run(share, section.trees[tree..end], measured_sum, estimated_sum, saw, estimates_cm)
       has_one_owner(names, section, i)
       credits_a_run(
         before, credits, run.owner, share, all, section.trees, tree, end, saw, estimates_cm,
       )
     }
 
-    (tree, measured) = (end, measured_end)
+    tree = end
   }
 
   credits
@@ -228,30 +231,29 @@ fn value_estimated(section: Measurements, saw: Saw, estimates_cm: [u16]) -> List
 // The accounts of a section's estimated trees.
 type Estimated = by_cell(read ByCell<Account>) | by_tree(List<Account>)
 
-// Adds up the section's estimated trees `first..last`.
+// Adds up the section's estimated trees that are in the span.
 inline fn Estimated.total(
   self,
   section: Measurements,
-  first: Size,
-  last: Size,
+  span: Span,
   saw: ProofOnly<Saw>,
   estimates_cm: ProofOnly<List<u16>>,
 ) -> Account {
-  require first <= last <= section.estimated_count
+  require span.first <= span.end <= section.estimated_count
   spec trees = of_kind(section.trees, false)
   proved require @are_for(section, saw, estimates_cm)
   proved require every tree in section.trees { can_cut(tree, saw, estimates_cm) }
-  claim is_sum(result, trees[first..last], saw, estimates_cm)
+  claim is_sum(result, trees[span.first..span.end], saw, estimates_cm)
 
   match self {
     :by_tree(values) => {
-      sum = accounts.total(values[first..last])
-      proof adds_up_values(sum, values, trees, first, last, saw, estimates_cm)
+      sum = accounts.total(values[span.first..span.end])
+      proof adds_up_values(sum, values, trees, span.first, span.end, saw, estimates_cm)
       sum
     }
     :by_cell(cells) => {
       var sum = Account {}
-      for i in first..last {
+      for i in span.first..span.end {
         tree = section.estimated(i)
         sum.add(cells.for_tree(tree))
         spec cell = cells.grid.cell(tree)

@@ -106,26 +106,25 @@ pub fn Stock.cut(
   proved require @suits(section, saw, estimates_cm)
   claim @has_cut(result, section.trees[from..to], saw, estimates_cm)
 
-  (first, count) = (section.count_measured(0, from), section.count_measured(from, to))
-  measured = Tails.of(saw, @snippets, count, i => section.measured(first + i))
-  single_count = if @alike is none { to - from - count } else { 0 }
+  spans = section.spans(from, to)
+  measured =
+    Tails.of(saw, @snippets, spans.measured.size(), i => section.measured(spans.measured.first + i))
+  single_count = if @alike is none { spans.estimated.size() } else { 0 }
   estimated = Tails.of(saw, @snippets, single_count, i => {
-    with_estimate(section.estimated(from - first + i), estimates_cm)
+    with_estimate(section.estimated(spans.estimated.first + i), estimates_cm)
   })
 
   proof {
-    measurements.kinds_add_up(section.trees[..from])
-    measurements.are_together(section.trees, from, to, true)
     prove every i, tree in of_kind(section.trees[from..to], true) {
       measured.has(i, completed(tree, estimates_cm), saw)
     } by {
-      shares.values_measured(section.measured(first + i), tree, saw, estimates_cm)
+      shares.values_measured(section.measured(spans.measured.first + i), tree, saw, estimates_cm)
     }
 
     prove every i, tree in of_kind(section.trees[from..to], false) {
       if @alike is none { estimated.has(i, completed(tree, estimates_cm), saw) }
     } by {
-      shares.values_estimated(section.estimated(from - first + i), tree, saw, estimates_cm)
+      shares.values_estimated(section.estimated(spans.estimated.first + i), tree, saw, estimates_cm)
     }
   }
 
@@ -159,9 +158,7 @@ pub fn Stock.in_order(
     logs[place] = cut.measured.of_tree(i)
   }
 
-  first = from - section.count_measured(0, from)
-  proof measurements.kinds_add_up(section.trees[..from])
-  proof measurements.are_together(section.trees, from, to, false)
+  first = section.spans(from, to).estimated.first
   for i, place in estimated {
     invariant every done in measured {
       are_tails(logs[done], completed(trees[done], estimates_cm), saw)

@@ -41,6 +41,13 @@ pub proof fn kinds_add_up(trees: [Packed]) {
   claim of_kind(trees, true).size + of_kind(trees, false).size == trees.size
 }
 
+// A sum over some trees can be made a kind at a time.
+pub proof fn splits_by_kind(trees: [Packed], amount: fn(Packed) -> Int) {
+  claim trees.sum(amount) == of_kind(trees, true).sum(amount) + of_kind(trees, false).sum(amount)
+
+  if trees.size > 0 { splits_by_kind(trees[..trees.size - 1], amount) }
+}
+
 pub proof fn joins(trees: [Packed], from: Int, middle: Int, to: Int, are_measured: Bool) {
   require 0 <= from <= middle <= to <= trees.size
   claim of_kind(trees[from..to], are_measured)
@@ -142,7 +149,7 @@ proof fn places_next(places: [Size], trees: [Packed], at: Size, are_measured: Bo
 }
 
 // Some trees of one kind are together among all of that kind.
-pub proof fn are_together(trees: [Packed], from: Int, to: Int, are_measured: Bool) {
+proof fn are_together(trees: [Packed], from: Int, to: Int, are_measured: Bool) {
   require 0 <= from <= to <= trees.size
 
   spec first = of_kind(trees[..from], are_measured).size

@@ -186,16 +186,6 @@ proof fn weighs_each_once(
   }
 }
 
-proof fn splits_by_kind(question: Question, trees: [Packed], saw: Saw, estimates_cm: [u16]) {
-  claim question.of_trees(trees, saw, estimates_cm)
-    == question.of_trees(of_kind(trees, true), saw, estimates_cm)
-      + question.of_trees(of_kind(trees, false), saw, estimates_cm)
-
-  if trees.size > 0 {
-    splits_by_kind(question, trees[..trees.size - 1], saw, estimates_cm)
-  }
-}
-
 proof fn joins_sections(
   question: Question,
   stand: Stand,
@@ -219,7 +209,10 @@ proof fn joins_sections(
   if n == 0 { return }
   trees = sections[n - 1].trees
   joins_sections(question, stand, parts, with_estimated, n - 1, saw, estimates_cm)
-  splits_by_kind(question, trees, saw, estimates_cm)
+  measurements.splits_by_kind(
+    trees,
+    tree => question.of_trunk(completed(tree, estimates_cm), height_of(tree) == 0, saw),
+  )
   prove stands.noted_in(stand.names[n - 1], sections[n - 1]).map(noted => noted.tree) == trees
 }
 

@@ -109,18 +109,13 @@ proof fn adds_up_values(
   claim is_sum(sum, trees[from..to], saw, estimates_cm)
 }
 
-proof fn splits_by_kind(trees: [Packed], saw: Saw, estimates_cm: [u16]) {
+proof fn counts_trees(trees: [Packed], saw: Saw, estimates_cm: [u16]) {
   claim trees.sum(tree => amount(tree, :trees, saw, estimates_cm)) == trees.size
   claim trees.sum(tree => amount(tree, :estimated_heights, saw, estimates_cm))
     == of_kind(trees, false).size
-  claim every measure: Measure {
-    trees.sum(tree => amount(tree, measure, saw, estimates_cm))
-      == of_kind(trees, true).sum(tree => amount(tree, measure, saw, estimates_cm))
-        + of_kind(trees, false).sum(tree => amount(tree, measure, saw, estimates_cm))
-  }
 
   if trees.last() is some(last) {
-    splits_by_kind(trees[..trees.size - 1], saw, estimates_cm)
+    counts_trees(trees[..trees.size - 1], saw, estimates_cm)
     unfold amount(last, :trees, saw, estimates_cm)
     unfold amount(last, :estimated_heights, saw, estimates_cm)
   }
@@ -129,44 +124,32 @@ proof fn splits_by_kind(trees: [Packed], saw: Saw, estimates_cm: [u16]) {
 proof fn adds_up_run(
   share: Share,
   trees: [Packed],
-  from: Int,
-  to: Int,
   measured_sum: Account,
   estimated_sum: Account,
   saw: Saw,
   estimates_cm: [u16],
 ) {
-  require 0 <= from <= to <= trees.size
-
-  spec (measured, estimated) = (of_kind(trees, true), of_kind(trees, false))
-  spec (start, end) = (of_kind(trees[..from], true).size, of_kind(trees[..to], true).size)
-
-  require start <= end <= measured.size, 0 <= from - start <= to - end <= estimated.size
-  require is_sum(measured_sum, measured[start..end], saw, estimates_cm)
-  require is_sum(estimated_sum, estimated[from - start..to - end], saw, estimates_cm)
-  require share.trees == to - from, share.estimated_heights == (to - end) - (from - start)
+  require is_sum(measured_sum, of_kind(trees, true), saw, estimates_cm)
+  require is_sum(estimated_sum, of_kind(trees, false), saw, estimates_cm)
+  require share.trees == trees.size, share.estimated_heights == of_kind(trees, false).size
   require every quantity: Quantity {
     share.account.amount(quantity) == measured_sum.amount(quantity) + estimated_sum.amount(quantity)
   }
 
   claim every measure: Measure {
-    share.amount(measure) == trees[from..to].sum(tree => amount(tree, measure, saw, estimates_cm))
+    share.amount(measure) == trees.sum(tree => amount(tree, measure, saw, estimates_cm))
   }
 
-  measurements.kinds_add_up(trees[..from])
-  measurements.kinds_add_up(trees[..to])
-  measurements.are_together(trees, from, to, true)
-  measurements.are_together(trees, from, to, false)
-  splits_by_kind(trees[from..to], saw, estimates_cm)
-  prove measured[start..end] == of_kind(trees[from..to], true)
-  prove estimated[from - start..to - end] == of_kind(trees[from..to], false)
+  counts_trees(trees, saw, estimates_cm)
   prove every quantity: Quantity {
     share.account.amount(quantity)
-      == trees[from..to].sum(tree => amount(tree, :booked(quantity), saw, estimates_cm))
+      == trees.sum(tree => amount(tree, :booked(quantity), saw, estimates_cm))
+  } by {
+    measurements.splits_by_kind(trees, tree => amount(tree, :booked(quantity), saw, estimates_cm))
   }
 
   prove every measure: Measure {
-    share.amount(measure) == trees[from..to].sum(tree => amount(tree, measure, saw, estimates_cm))
+    share.amount(measure) == trees.sum(tree => amount(tree, measure, saw, estimates_cm))
   } by {
     cases measure
   }
