@@ -4,6 +4,7 @@ part proofs/doubts
 import parallel
 import ./measurements { Measurements, Packed, diameter_of, height_of, of_kind }
 import ./stand as stands { Noted, Stand, Stretch, Tree, is_as_noted }
+import ./tallies { Search, Tally }
 import ./trees { DiameterMm, HeightCm, Hundredths, Tenths, max_diameter_cm }
 
 const max_named = 20
@@ -137,46 +138,19 @@ fn trees_in(stand: Stand, stretch: Stretch, sampled: Sampled, estimates_cm: [u16
 }
 
 fn count_in(stand: Stand, stretch: Stretch, sampled: Sampled) -> Int {
-  claim if stand.has(stretch) { result == doubtful(stand.noted_in(stretch), sampled).size }
+  proved require stand.has(stretch)
+  claim result == doubtful(stand.noted_in(stretch), sampled).size
 
-  section = stand.measurements[stretch.section]
-  proof if stand.has(stretch) {
-    counts_by_kind(
-      stand.noted_in(stretch),
-      section.trees[stretch.first_tree..stretch.end_tree],
-      sampled,
-    )
-  }
-
-  count_between(section, stretch.first_tree, stretch.end_tree, sampled)
+  Tally.of(stand, stretch, sampled).count
 }
 
-fn count_between(section: Measurements, from: Size, to: Size, sampled: Sampled) -> Int {
-  require from <= to <= section.size()
+Sampled is Search {
+  spec fn seeks(self, noted: Packed) -> Bool { is_doubtful(noted, self) }
+  spec fn covers(self, _noted: Packed) -> Bool { true }
 
-  spec measured = of_kind(section.trees[from..to], true)
-  spec estimated = of_kind(section.trees[from..to], false)
-  claim result == count_doubtful(measured, sampled) + count_doubtful(estimated, sampled)
-
-  first = section.count_measured(0, from)
-  end = first + section.count_measured(from, to)
-  proof measurements.kinds_add_up(section.trees[..from])
-
-  var count = 0
-  for i in first..end {
-    invariant count == count_doubtful(measured[..i - first], sampled)
-
-    tree = section.measured(i)
-    count += Int(is_out_of_proportion(diameter_of(tree), height_of(tree)))
+  inline fn finds_measured(self, tree: Packed) -> Bool {
+    is_out_of_proportion(diameter_of(tree), height_of(tree))
   }
 
-  for i in from - first..to - end {
-    invariant count
-      == count_doubtful(measured, sampled)
-        + count_doubtful(estimated[..i - (from - first)], sampled)
-
-    count += Int(sampled.is_far_from(diameter_of(section.estimated(i))))
-  }
-
-  count
+  inline fn finds_estimated(self, tree: Packed) -> Bool { @is_far_from(diameter_of(tree)) }
 }

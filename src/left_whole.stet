@@ -8,13 +8,12 @@ import ./appraisal { Survey }
 import ./cutting { Conditions, sales_of }
 import ./gauge { Gauge }
 import ./grids { ByCell, Grid }
-import ./measurements {
-  Measurements, Packed, diameter_of, height_of, of_kind, trunk_of, with_estimate,
-}
+import ./measurements { Packed, diameter_of, height_of, trunk_of, with_estimate }
 import ./patterns { Pattern }
 import ./plan { Plan }
 import ./prices { ClassCm, LengthCm }
-import ./stand as stands { Noted, Stand, Stretch, Tree, completed, is_as_noted }
+import ./stand as stands { Stand, Tree, completed, is_as_noted }
+import ./tallies { Search, Tally }
 import ./trees { Tenths, Trunk, max_diameter_cm }
 
 // Only the stretch that has the thickest tree gets its tags, so stretches are short.
@@ -50,14 +49,11 @@ pub fn find(survey: Survey, chosen: Plan, estimates_cm: [u16]) -> LeftWhole? {
     first_logs_decide(logs, trunk, survey, chosen)
   }
 
+  finder = Finder.new(survey.stand, logs, estimates_cm)
   stretches = survey.stand.stretches(stretch_trees)
   var all = Tally {}, best: Size = 0
-  for i, tally in tally_each(survey.stand, stretches, logs, estimates_cm) {
-    invariant all.is_of(
-      stretches[..i].flat_map(each => survey.stand.noted_in(each)),
-      logs,
-      estimates_cm,
-    )
+  for i, tally in parallel.map(stretches, stretch => Tally.of(survey.stand, stretch, finder)) {
+    invariant all.is_of(stretches[..i].flat_map(each => survey.stand.noted_in(each)), finder)
 
     if tally.thickest_mm > all.thickest_mm { best = i }
     all = all.joined(tally)
@@ -71,33 +67,33 @@ pub fn find(survey: Survey, chosen: Plan, estimates_cm: [u16]) -> LeftWhole? {
   LeftWhole { count: all.count, thickest }
 }
 
-// How many of some trees are left whole, and the greatest diameter among those.
-data Tally { count: Int = 0, thickest_mm: Int = 0 }
+// In a large stand, `by_cell` has the answers for the estimated trees, many of which are alike.
+data Finder { logs: read FirstLogs, estimates_cm: [u16], by_cell: ByCell<Bool>? }
 
-inline fn Tally.joined(self, other: Tally) -> Tally {
-  Tally { count: @count + other.count, thickest_mm: max(@thickest_mm, other.thickest_mm) }
-}
-
-inline fn Tally.add(edit self, tree: Packed, is_left: Bool) {
-  @count += Int(is_left)
-  @thickest_mm = max(@thickest_mm, Int(is_left) * diameter_of(tree))
-}
-
-fn tally_each(
-  stand: Stand,
-  stretches: [Stretch],
-  logs: FirstLogs,
-  estimates_cm: [u16],
-) -> List<Tally> {
-  proved require every stretch in stretches { stand.has(stretch) }
-  claim result.size == stretches.size
-  claim every i, tally in result {
-    tally.is_of(stand.noted_in(stretches[i]), logs, estimates_cm)
+fn Finder.new(stand: Stand, logs: FirstLogs, estimates_cm: [u16]) -> Finder {
+  claim identical(result.logs, logs), result.estimates_cm == estimates_cm
+  claim every section in stand.measurements {
+    every tree in section.trees { result.covers(tree) }
   }
 
-  // In a large stand, many estimated trees are exactly alike, so each kind is tried just once.
   by_cell = Grid.new(stand.measurements).map(grid => try_cells(grid, logs, estimates_cm))
-  parallel.map(stretches, stretch => tally_in(stand, stretch, logs, estimates_cm, by_cell))
+  Finder { logs, estimates_cm, by_cell }
+}
+
+Finder is Search {
+  spec fn seeks(self, noted: Packed) -> Bool { @logs.leaves(completed(noted, @estimates_cm)) }
+
+  spec fn covers(self, noted: Packed) -> Bool {
+    cells = @by_cell else return true
+    cells.grid.has(noted) and are_cells(cells, @logs, @estimates_cm)
+  }
+
+  inline fn finds_measured(self, tree: Packed) -> Bool { @logs.leave_whole(trunk_of(tree)) }
+
+  inline fn finds_estimated(self, tree: Packed) -> Bool {
+    if @by_cell is some(cells) { return cells.for_tree(tree) }
+    @logs.leave_estimated(tree, @estimates_cm)
+  }
 }
 
 // Whether an estimated tree in each cell is left whole.
@@ -107,57 +103,6 @@ fn try_cells(grid: Grid, logs: FirstLogs, estimates_cm: [u16]) -> ByCell<Bool> {
   values =
     parallel.filled_by(grid.size, cell => logs.leave_estimated(grid.tree(cell), estimates_cm))
   ByCell { grid, values }
-}
-
-fn tally_in(
-  stand: Stand,
-  stretch: Stretch,
-  logs: FirstLogs,
-  estimates_cm: [u16],
-  by_cell: ByCell<Bool>?,
-) -> Tally {
-  proved require stand.has(stretch)
-  proved require if by_cell is some(cells) {
-    are_cells(cells, logs, estimates_cm)
-      and every tree in stand.measurements[stretch.section].trees { cells.grid.has(tree) }
-  }
-
-  claim result.is_of(stand.noted_in(stretch), logs, estimates_cm)
-
-  (section, from, to) = (stand.measurements[stretch.section], stretch.first_tree, stretch.end_tree)
-  first = section.count_measured(0, from)
-  end = first + section.count_measured(from, to)
-  spec measured = of_kind(section.trees[from..to], true)
-  spec estimated = of_kind(section.trees[from..to], false)
-  proof measurements.kinds_add_up(section.trees[..from])
-
-  var tally = Tally {}
-  for i in first..end {
-    invariant tally.count == logs.count_of(measured[..i - first], estimates_cm)
-    invariant logs.are_within(measured[..i - first], tally.thickest_mm, estimates_cm)
-
-    tree = section.measured(i)
-    tally.add(tree, logs.leave_whole(trunk_of(tree)))
-  }
-
-  for i in from - first..to - end {
-    invariant tally.count
-      == logs.count_of(measured, estimates_cm)
-        + logs.count_of(estimated[..i - (from - first)], estimates_cm)
-    invariant logs.are_within(estimated[..i - (from - first)], tally.thickest_mm, estimates_cm)
-
-    tree = section.estimated(i)
-    is_left = if by_cell is some(cells) {
-      cells.for_tree(tree)
-    } else {
-      logs.leave_estimated(tree, estimates_cm)
-    }
-
-    tally.add(tree, is_left)
-  }
-
-  proof tallies_by_kind(tally, stand.noted_in(stretch), section.trees[from..to], logs, estimates_cm)
-  tally
 }
 
 // The log that some patterns begin with. It has no limit if its length doesn't pay.

@@ -63,18 +63,3 @@ proof fn joins_trees(a: Sampled, first: [Packed], b: Sampled, second: [Packed]) 
   require a.is_of(first), b.is_of(second)
   claim a.joined(b).is_of(first + second)
 }
-
-spec fn count_doubtful(trees: [Packed], sampled: Sampled) -> Int {
-  trees.count(tree => is_doubtful(tree, sampled))
-}
-
-proof fn counts_by_kind(noted: [Noted], trees: [Packed], sampled: Sampled) {
-  require noted.size == trees.size, every i, tree in trees { noted[i].tree == tree }
-  claim doubtful(noted, sampled).size
-    == count_doubtful(of_kind(trees, true), sampled)
-      + count_doubtful(of_kind(trees, false), sampled)
-
-  if trees.size > 0 {
-    counts_by_kind(noted[..trees.size - 1], trees[..trees.size - 1], sampled)
-  }
-}

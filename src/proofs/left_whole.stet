@@ -1,4 +1,4 @@
-// Which trees are left whole, and how the stretches' tallies add up.
+// Which trees are left whole, and why their first logs decide that.
 part of left_whole
 
 import ../sales
@@ -65,58 +65,10 @@ proof fn first_logs_decide(logs: FirstLogs, trunk: Trunk, survey: Survey, chosen
   }
 }
 
-spec fn FirstLogs.count_of(self, trees: [Packed], estimates_cm: [u16]) -> Int {
-  trees.count(tree => @leaves(completed(tree, estimates_cm)))
-}
-
 spec fn are_cells(cells: ByCell<Bool>, logs: FirstLogs, estimates_cm: [u16]) -> Bool {
   cells.values.size == cells.grid.size and every tree: Packed {
     if height_of(tree) == 0 and cells.grid.has(tree) {
       cells.values.get(cells.grid.cell(tree)) == logs.leaves(completed(tree, estimates_cm))
     }
-  }
-}
-
-// Whether none of the trees that are left whole is thicker than this.
-spec fn FirstLogs.are_within(self, trees: [Packed], thickest_mm: Int, estimates_cm: [u16]) -> Bool {
-  every tree in trees {
-    diameter_of(tree) <= thickest_mm or not @leaves(completed(tree, estimates_cm))
-  }
-}
-
-spec fn Tally.is_of(self, trees: [Noted], logs: FirstLogs, estimates_cm: [u16]) -> Bool {
-  @count == trees.count(noted => logs.leaves(completed(noted.tree, estimates_cm)))
-    and every noted in trees {
-      diameter_of(noted.tree) <= @thickest_mm
-        or not logs.leaves(completed(noted.tree, estimates_cm))
-    }
-}
-
-proof fn tallies_by_kind(
-  tally: Tally,
-  noted: [Noted],
-  trees: [Packed],
-  logs: FirstLogs,
-  estimates_cm: [u16],
-) {
-  require noted.size == trees.size, every i, tree in trees { noted[i].tree == tree }
-  require tally.count
-    == logs.count_of(of_kind(trees, true), estimates_cm)
-      + logs.count_of(of_kind(trees, false), estimates_cm)
-  require logs.are_within(of_kind(trees, true), tally.thickest_mm, estimates_cm)
-  require logs.are_within(of_kind(trees, false), tally.thickest_mm, estimates_cm)
-  claim tally.is_of(noted, logs, estimates_cm)
-
-  counts_by_kind(noted, trees, logs, estimates_cm)
-}
-
-proof fn counts_by_kind(noted: [Noted], trees: [Packed], logs: FirstLogs, estimates_cm: [u16]) {
-  require noted.size == trees.size, every i, tree in trees { noted[i].tree == tree }
-  claim noted.count(each => logs.leaves(completed(each.tree, estimates_cm)))
-    == logs.count_of(of_kind(trees, true), estimates_cm)
-      + logs.count_of(of_kind(trees, false), estimates_cm)
-
-  if trees.size > 0 {
-    counts_by_kind(noted[..trees.size - 1], trees[..trees.size - 1], logs, estimates_cm)
   }
 }

@@ -37,7 +37,7 @@ spec fn has_tree(bytes: [u8], at: Int, size: Int, tree: Packed) -> Bool {
     and (size == 3 or bytes[at + 3] == byte_of(tree, 3) and bytes[at + 4] == byte_of(tree, 4))
 }
 
-pub proof fn kinds_add_up(trees: [Packed]) {
+proof fn kinds_add_up(trees: [Packed]) {
   claim of_kind(trees, true).size + of_kind(trees, false).size == trees.size
 }
 
