@@ -336,21 +336,23 @@ pub data Span { first: Size = 0, end: Size = 0 }
 
 pub inline fn Span.size(self) -> Size { @end - @first }
 
-// How many trees there are up to the last of these.
-inline fn Spans.end(self) -> Size { @measured.end + @estimated.end }
-
 pub spec fn Spans.are_of(self, trees: [Packed], from: Int, to: Int) -> Bool {
   0 <= from <= to <= trees.size
-    and @measured.end + @estimated.end == to
+    and @end_at(trees, to)
     and @measured.is_of(trees, from, to, true)
     and @estimated.is_of(trees, from, to, false)
+}
+
+pub spec fn Spans.end_at(self, trees: [Packed], to: Int) -> Bool {
+  0 <= to <= trees.size
+    and @measured.end == of_kind(trees[..to], true).size
+    and @measured.end + @estimated.end == to
 }
 
 spec fn Span.is_of(self, trees: [Packed], from: Int, to: Int, are_measured: Bool) -> Bool {
   kind = of_kind(trees, are_measured)
   0 <= from <= to <= trees.size
     and @first <= @end <= kind.size
-    and @end == of_kind(trees[..to], are_measured).size
     and kind[@first..@end] == of_kind(trees[from..to], are_measured)
 }
 
@@ -359,18 +361,15 @@ pub fn Measurements.spans(self, from: Size, to: Size) -> Spans {
   require from <= to <= @size()
   claim result.are_of(@trees, from, to)
 
-  @spans_after(@spans_after(Spans {}, from), to)
+  @spans_after(@spans_after(Spans {}, 0, from), from, to)
 }
 
-// The spans of the trees that follow `before`, up to `to`. Unlike `spans`, this doesn't count from
-// the start of the section.
-pub inline fn Measurements.spans_after(self, before: Spans, to: Size) -> Spans {
-  spec start = before.measured.end + before.estimated.end
-  require before.end() <= to <= @size()
-  proved require before.measured.end == of_kind(@trees[..start], true).size
-  claim result.are_of(@trees, start, to)
+// The same, given the spans of some trees that end at `from`. That saves counting from the start of
+// the section.
+pub inline fn Measurements.spans_after(self, before: Spans, from: Size, to: Size) -> Spans {
+  proved require before.end_at(@trees, from)
+  claim result.are_of(@trees, from, to)
 
-  from = before.end()
   measured_end = before.measured.end + @count_measured(from, to)
   proof {
     kinds_add_up(@trees[..from])

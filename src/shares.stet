@@ -157,11 +157,10 @@ fn share_out(
     List.filled_by(names.owners.size, i => Credit { owner: names.owners[i], share: Share {} })
   var tree: Size = 0, spans = Spans {}
   for i, run in names.runs {
-    invariant tree == names.first_tree(i), tree == spans.measured.end + spans.estimated.end
-    invariant tree <= all.size, spans.measured.end == of_kind(section.trees[..tree], true).size
+    invariant tree == names.first_tree(i), spans.end_at(section.trees, tree)
 
     end = tree + run.trees
-    spans = section.spans_after(spans, end)
+    spans = section.spans_after(spans, tree, end)
     measured_sum = accounts.total(of_measured[spans.measured.first..spans.measured.end])
     estimated_sum =
       of_estimated.total(section, spans.estimated, proof_only(saw), proof_only(estimates_cm))
