@@ -1,14 +1,14 @@
 import sim
 import ./prices { PriceList }
 import ./proceeds { Credit }
-import ./samples { any_costs, any_pattern, any_prices, tapers }
+import ./samples { Variety, any_costs, any_pattern, any_prices, any_tree_file, tapers, tree_header }
 import ./taper { Taper }
 
 // Each tree is a cone that loses a tenth of its diameter in every 180 cm.
 fn survey_of(tree_rows: Str) -> Survey {
   price_list = PriceList.parse("length_cm,diameter_cm,price\n300,14,6\n600,20,15\n")
   Survey {
-    stand: stand.parse("tree,owner,diameter_cm,height_m,bend_cm\n{tree_rows}"),
+    stand: stand.parse(tree_header + tree_rows),
     patterns: patterns.parse("300\n600\n", price_list),
     conditions: Conditions { taper: Taper.parse("x", 0), price_list, stump_cm: 20, kerf_cm: 1 },
   }
@@ -102,12 +102,14 @@ fn expect_plain_appraisal(survey: Survey, max_rules: RuleLimit) {
 
 test "the appraisal is the plain version's" (are_alike: Bool, kerf_cm: cutting.KerfCm) {
   (diameters, bends) = if are_alike { (4, 2) } else { (500, 60) }
-  var text = "tree,owner,diameter_cm,height_m,bend_cm\n"
-  for i in 0..1 + Sim.below(30) {
-    height = if i == 0 or Sim.below(3) == 0 { "{500 + Sim.below(2000)}e-2" } else { "" }
-    text.add("{i},{sim.one_of(["Ann", "Ann", "Ann", "Bo"])},{198 + Sim.below(diameters)}e-1,")
-    text.add("{height},{Sim.below(bends)}e-1\n")
-  }
+  text = any_tree_file(Variety {
+    most_trees: 30,
+    owners: ["Ann", "Ann", "Ann", "Bo"],
+    thinnest_mm: 198,
+    diameters,
+    shortest_cm: 500,
+    bends,
+  })
 
   taper = sim.one_of(tapers)
   price_list = if Sim.below(2) == 0 { samples.price_list } else { any_prices(300_000) }

@@ -1,12 +1,10 @@
 import sim
-import ./heights
 import ./reading
-
-const header = "tree,owner,diameter_cm,height_m,bend_cm\n"
+import ./samples { estimates_for, tree_header }
 
 fn doubts_in(rows: Str, bytes_each: Size = 1000) -> Doubts {
-  found = reading.parse(header + rows, bytes_each)
-  find(found, heights.estimates_cm(found.measurements, measurements.extent_of(found.measurements)))
+  found = reading.parse(tree_header + rows, bytes_each)
+  find(found, estimates_for(found))
 }
 
 fn tags_in(rows: Str) -> Text { doubts_in(rows).named.map(tree => tree.tag).join(" ") }

@@ -1,11 +1,11 @@
 import sim
 import ./cutting { Conditions }
-import ./samples { any_costs, any_pattern, any_prices, price_list, tapers }
+import ./samples { any_costs, any_pattern, any_prices, price_list, tapers, tree_header }
 import ./patterns
 import ./prices
 
 fn expect_plain_list(rows: Str, patterns: [patterns.Pattern], conditions: Conditions) {
-  trees = stand.parse("tree,owner,diameter_cm,height_m,bend_cm\n{rows}")
+  trees = stand.parse(tree_header + rows)
   survey = Survey { stand: trees, patterns, conditions }
   appraised = survey.appraise(2)
   stock = Stock.new(trees, appraised.saw, appraised.estimates_cm, trees_per_cell: 1)

@@ -1,16 +1,14 @@
 import sim
+import ./samples { open_quote, summary_of }
 
 data Pair { a: Text, b: Int }
 Pair is csv.Csv
-
-const spans_lines =
-  "a quote isn't closed on its line. A cell can't span lines, and a ditto mark may be the cause"
 
 // Each row with its line, and then the mistake if there is one.
 fn read_all(text: Str) -> List<Text> {
   var found = List<Text>()
   each_row<Pair>(text, (row, line) => found.push("{line}: {row.a}/{row.b}")) catch mistake {
-    found.push("{mistake.line else 0}: {mistake.message}")
+    found.push(summary_of(mistake))
   }
 
   found
@@ -45,8 +43,8 @@ test "empty rows of any width change only the line numbers, wherever they are" (
     (",,1", "a row has a different number of cells than the header"),
     ("x,1,", "a row has a different number of cells than the header"),
     ("\",\"", "a row has a different number of cells than the header"),
-    (",\"", spans_lines),
-    ("\"\r\"", spans_lines),
+    (",\"", open_quote),
+    ("\"\r\"", open_quote),
     ("x,2\" scar", "an unquoted cell contains a quote"),
     (" \"\"", "an unquoted cell contains a quote"),
     (",\r,", "a CR isn't followed by an LF"),
@@ -56,7 +54,7 @@ test "empty rows of any width change only the line numbers, wherever they are" (
 
 test "lines are counted from the top of the file" {
   expect read_all("\n,\na,note,b\nx,,1\ny,,z\n").map(line => line.cut(':').0) == ["4", "5"]
-  expect read_all("\n,\na,\"two\nlines\",b\nx,,1\ny,,z\n") == ["3: {spans_lines}"]
+  expect read_all("\n,\na,\"two\nlines\",b\nx,,1\ny,,z\n") == ["3: {open_quote}"]
   expect read_all(" \na,b,A\n") == ["2: two columns have the same name"]
 }
 

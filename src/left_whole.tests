@@ -1,25 +1,13 @@
 import sim
-import ./plan { SizeClass }
-import ./prices { Money, PriceList }
+import ./prices { PriceList }
 import ./reading
-import ./samples { any_costs, any_pattern, any_prices, tapers }
-import ./heights
-
-const header = "tree,owner,diameter_cm,height_m,bend_cm\n"
-
-// Rule i is for trees from `i * width_cm`, and has pattern i.
-fn plan_of(rules: Size, width_cm: Size) -> Plan {
-  classes = List.filled_by(rules, i => SizeClass {
-    diameter_cm: width_cm * i,
-    earnings: List.filled_by(rules, pattern => Money.units(Int(pattern == i))),
-  })
-
-  plan.choose(classes, rules)
+import ./samples {
+  Variety, any_costs, any_pattern, any_prices, any_tree_file, estimates_for, plan_of, tapers,
+  tree_header,
 }
 
 fn find_in(survey: Survey, chosen: Plan) -> LeftWhole? {
-  sections = survey.stand.measurements
-  find(survey, chosen, heights.estimates_cm(sections, measurements.extent_of(sections)))
+  find(survey, chosen, estimates_for(survey.stand))
 }
 
 // The plan has just the first pattern, and the trees are cones.
@@ -27,7 +15,7 @@ fn summary(rows: Str, price_rows: Str, pattern_text: Str, hauling: prices.Price 
   price_list = PriceList.parse("length_cm,diameter_cm,price\n{price_rows}")
   costs = cutting.Costs { hauling }
   survey = Survey {
-    stand: reading.parse(header + rows),
+    stand: reading.parse(tree_header + rows),
     patterns: patterns.parse(pattern_text, price_list),
     conditions: Conditions { taper: tapers[0], price_list, stump_cm: 29, kerf_cm: 1, costs },
   }
@@ -70,18 +58,20 @@ test "the trees found are those that exact cutting finds, however the stand is d
   kerf_cm: cutting.KerfCm,
   bytes_each: u8,
 ) {
-  (thinnest_mm, diameters, bends) = if are_alike {
-    (10 * Sim.below(40) + 9, 3, 2)
+  (thinnest_mm, diameters, bends, bend_step_mm) = if are_alike {
+    (10 * Sim.below(40) + 9, 3, 2, 1)
   } else {
-    (1, 600, 9)
+    (1, 600, 9, 20)
   }
 
-  var text: Text = header
-  for i in 0..1 + Sim.below(40) {
-    height = if i == 0 or Sim.below(3) == 0 { "{131 + Sim.below(2000)}e-2" } else { "" }
-    bend_mm = Sim.below(bends) * if are_alike { 1 } else { 20 }
-    text.add("{i},Ann,{thinnest_mm + Sim.below(diameters)}e-1,{height},{bend_mm}e-1\n")
-  }
+  text = any_tree_file(Variety {
+    most_trees: 40,
+    thinnest_mm,
+    diameters,
+    shortest_cm: 131,
+    bends,
+    bend_step_mm,
+  })
 
   (price_list, costs) = (any_prices(300_000), any_costs(100_000))
   survey = Survey {

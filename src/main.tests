@@ -1,7 +1,7 @@
 // Runs the real main on a simulated machine, for the tests in command/, which has a file for each
 // subject. This file has the helpers and the inputs that more than one of them needs.
 import server/scenarios { CommandResult, run_command, write_file }
-import ./samples { tree_header }
+import ./samples { open_quote, tree_header }
 
 // The machine starts with the usual three files.
 pub fn with_tool(scene: fn()) {
@@ -30,12 +30,7 @@ pub fn refused(exit_code: u8, message: Str) -> CommandResult {
   CommandResult { exit_code, stderr: "cedars: {message}\n" }
 }
 
-pub fn spans_lines(place: Str) -> CommandResult {
-  refused(
-    1,
-    "{place}: a quote isn't closed on its line. A cell can't span lines, and a ditto mark may be the cause",
-  )
-}
+pub fn spans_lines(place: Str) -> CommandResult { refused(1, "{place}: {open_quote}") }
 
 pub fn owners_listed(rows: Str, warnings: [Text]) -> CommandResult {
   CommandResult {

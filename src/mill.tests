@@ -2,19 +2,21 @@ import sim
 import ./appraisal { Survey }
 import ./cutting { Conditions, KerfCm }
 import ./reading
-import ./samples { any_costs, any_pattern, any_prices, tapers }
+import ./samples { Variety, any_costs, any_pattern, any_prices, any_tree_file, tapers }
 
 test "the lots are those of exact cutting, and add up to the stand" (
   kerf_cm: KerfCm,
   are_alike: Bool,
 ) {
-  (thinnest_mm, diameters, bends) =
-    (50 + Sim.below(300), if are_alike { 4 } else { 300 }, if are_alike { 3 } else { 40 })
-  var text = "tree,owner,diameter_cm,height_m,bend_cm\n"
-  for i in 0..1 + Sim.below(70) {
-    height = if i == 0 or Sim.below(2) == 0 { "{200 + Sim.below(2000)}e-2" } else { "" }
-    text.add("{i},Ann,{thinnest_mm + Sim.below(diameters)}e-1,{height},{Sim.below(bends)}e-1\n")
-  }
+  (diameters, bends) = if are_alike { (4, 3) } else { (300, 40) }
+  text = any_tree_file(Variety {
+    most_trees: 70,
+    thinnest_mm: 50 + Sim.below(300),
+    diameters,
+    shortest_cm: 200,
+    measured_one_in: 2,
+    bends,
+  })
 
   (price_list, costs) = (any_prices(300_000), any_costs(200_000))
   survey = Survey {

@@ -1,10 +1,9 @@
 import sim
+import ./samples { summary_of }
 
 fn read_all(text: Str) -> Text {
   price_list = PriceList.parse("length_cm,diameter_cm,price\n300,14,8\n400,14,12\n")
-  patterns = parse(text, price_list) catch mistake {
-    return "{mistake.line else 0}: {mistake.message}"
-  }
+  patterns = parse(text, price_list) catch mistake { return summary_of(mistake) }
 
   patterns.map(pattern => "{pattern}").join("; ")
 }

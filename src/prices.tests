@@ -1,3 +1,5 @@
+import ./samples { summary_of }
+
 const header = "length_cm,diameter_cm,price\n"
 
 fn price_of(length_cm: Int, diameter_mm: Int) -> Text {
@@ -7,7 +9,7 @@ fn price_of(length_cm: Int, diameter_mm: Int) -> Text {
 }
 
 fn refusal(text: Str) -> Text {
-  _ = PriceList.parse(text) catch mistake { return "{mistake.line else 0}: {mistake.message}" }
+  _ = PriceList.parse(text) catch mistake { return summary_of(mistake) }
   "accepted"
 }
 

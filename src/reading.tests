@@ -1,7 +1,6 @@
 import sim
 import ./input
-
-const header = "tree,owner,diameter_cm,height_m,bend_cm\n"
+import ./samples { tree_header }
 
 // What the plain reader makes of the text, or none if it refuses it.
 fn plain_entries(text: Str) -> List<stand.Entry>? {
@@ -9,15 +8,16 @@ fn plain_entries(text: Str) -> List<stand.Entry>? {
 }
 
 test "a file is read in sections, wherever they're cut and however it ends" {
-  text =
-    header + "a8,Ann,30,20,0\na9,Ann,31,,1.5\n\nb,\"Bo, Jr\",32,21.25,2" + each("", "\n", "\n\n")
+  text = tree_header
+    + "a8,Ann,30,20,0\na9,Ann,31,,1.5\n\nb,\"Bo, Jr\",32,21.25,2"
+    + each("", "\n", "\n\n")
   expect plain_entries(text)?.size == 3
   expect from_text(text, each(1..=56))?.entries() == plain_entries(text)
 }
 
 test "a section may take several reads" {
   set_time_limit(120s)
-  var text: Text = header
+  var text: Text = tree_header
   for i in 0..700 {
     text.add("{"tag".repeat(i % 70)}{i},owner {i / 100},{1 + i % 90},{2 + i % 30},{i % 7}\n")
   }
@@ -27,19 +27,20 @@ test "a section may take several reads" {
 }
 
 test "the plain reader gets what sections can't settle" {
-  text = each("\n" + header + "a,Ann,30,20,0", header + "a,{"n".repeat(buffer_bytes)},30,20,0")
+  text =
+    each("\n" + tree_header + "a,Ann,30,20,0", tree_header + "a,{"n".repeat(buffer_bytes)},30,20,0")
 
   expect from_text(text, 10) is none
   expect parse(text, 10).entries() == plain_entries(text)
 }
 
 test "a cell isn't taken for rows when sections are cut inside it" {
-  text = header + "a,\"Ann\nb,Bo,30,20,0\n\",30,20,0\n"
+  text = tree_header + "a,\"Ann\nb,Bo,30,20,0\n\",30,20,0\n"
   expect parse(text, each(1..=32)) fails input.Mistake { line: some(2), .. }
 }
 
 test "a CR that ends the file is a mistake, and not half of a line's ending" {
-  text = header.replace("\n", "\r\n") + "a,Ann,30,20,0\r"
+  text = tree_header.replace("\n", "\r\n") + "a,Ann,30,20,0\r"
   expect from_text(text, 100)?.entries() == plain_entries(text)
 }
 
@@ -110,7 +111,7 @@ test "spaces around a name change nothing, for either reader, unless they break 
   has_note: Bool,
   pads_header: Bool,
 ) {
-  var rows: List<List<Str>> = [header.trim().split(',').list()]
+  var rows: List<List<Str>> = [tree_header.trim().split(',').list()]
   for _ in 0..1 + Sim.below(3) {
     tag = sim.one_of(["1", "2", "3", "木 4", "木\u{3000}4", ""])
     rows.push([tag, sim.one_of(["Ann", "Ann", "森", "森\u{3000}林", ""]), "30", "20", "0"])
@@ -154,7 +155,7 @@ test "other columns change nothing, and a column that's read can't be there twic
 
   headings = columns.map(column => sim.one_of(["{column.0}", column.0.upper_ascii()]))
   text = "{headings.join(",")}\n{columns.map(column => column.1).join(",")}\n"
-  expected = if is_ambiguous { none } else { plain_entries(header + "7,Ann,30,20,1") }
+  expected = if is_ambiguous { none } else { plain_entries(tree_header + "7,Ann,30,20,1") }
   expect plain_entries(text) == expected
   expect from_text(text, 100)?.entries() == expected
 }
@@ -190,7 +191,12 @@ test "a file is refused just if an owner is a ditto mark, however it's written, 
   is_reordered: Bool,
 ) {
   marks = ["\"", "''", "“", "”", "\u{3003}", "同上"]
-  var text: Text = if is_reordered { "owner,tree,diameter_cm,height_m,bend_cm\n" } else { header }
+  var text: Text = if is_reordered {
+    "owner,tree,diameter_cm,height_m,bend_cm\n"
+  } else {
+    tree_header
+  }
+
   var owners = List<Text>()
   for i in 0..1 + Sim.below(4) {
     mark = sim.one_of(marks)

@@ -1,12 +1,20 @@
-// Inputs that the tests of several modules share.
+// Inputs and helpers that the tests of several modules share.
 import sim
 import ./cutting { Costs }
+import ./heights
+import ./input { Mistake }
+import ./measurements
 import ./patterns { Pattern }
+import ./plan { Plan, SizeClass }
 import ./prices { LengthCm, Money, PriceList }
+import ./stand { Stand }
 import ./taper { Taper }
 import ./trees { Trunk }
 
 pub const tree_header = "tree,owner,diameter_cm,height_m,bend_cm\n"
+
+pub const open_quote =
+  "a quote isn't closed on its line. A cell can't span lines, and a ditto mark may be the cause"
 
 // Every centimeter up to 60 has its own price, so an error of one class shows.
 pub fn fine_prices(lengths: [Int]) -> PriceList {
@@ -73,3 +81,47 @@ pub fn ordinary_trunk() -> Trunk {
     bend_mm: Sim.below(3) * Sim.below(40),
   }
 }
+
+// What a drawn stand's trees may be like. Each measurement has so many values, from its least.
+pub data Variety {
+  most_trees: Int,
+  owners: List<Text> = ["Ann"],
+  thinnest_mm: Int,
+  diameters: Int,
+  shortest_cm: Int,
+  measured_one_in: Int = 3,
+  bends: Int,
+  bend_step_mm: Int = 1,
+}
+
+// The first tree always has a height.
+pub fn any_tree_file(variety: Variety) -> Text {
+  var text: Text = tree_header
+  for i in 0..1 + Sim.below(variety.most_trees) {
+    is_measured = i == 0 or Sim.below(variety.measured_one_in) == 0
+    height = if is_measured { "{variety.shortest_cm + Sim.below(2000)}e-2" } else { "" }
+    diameter_mm = variety.thinnest_mm + Sim.below(variety.diameters)
+    bend_mm = variety.bend_step_mm * Sim.below(variety.bends)
+    text.add("{i},{sim.one_of(variety.owners)},{diameter_mm}e-1,{height},{bend_mm}e-1\n")
+  }
+
+  text
+}
+
+// The heights by diameter, as the program estimates them.
+pub fn estimates_for(trees: Stand) -> List<u16> {
+  heights.estimates_cm(trees.measurements, measurements.extent_of(trees.measurements))
+}
+
+// Rule i is for trees from `i * width_cm`, and has pattern i.
+pub fn plan_of(rules: Size, width_cm: Size) -> Plan {
+  classes = List.filled_by(rules, i => SizeClass {
+    diameter_cm: width_cm * i,
+    earnings: List.filled_by(rules, pattern => Money.units(Int(pattern == i))),
+  })
+
+  plan.choose(classes, rules)
+}
+
+// Its line, or 0 if it has none, and its message.
+pub fn summary_of(mistake: Mistake) -> Text { "{mistake.line else 0}: {mistake.message}" }

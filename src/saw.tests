@@ -1,18 +1,9 @@
 import sim
-import ./plan { SizeClass }
-import ./prices { Money }
-import ./samples { any_costs, any_pattern, any_prices, ordinary_trunk, price_list, tapers }
+import ./samples { any_costs, any_pattern, any_prices, ordinary_trunk, plan_of, price_list, tapers }
 import ./trees { Trunk }
 
-// Rule i is for trees from 3i cm, and has pattern i.
-fn plan_of(rules: Size) -> Plan {
-  classes = List.filled_by(rules, i => SizeClass {
-    diameter_cm: 3 * i,
-    earnings: List.filled_by(rules, pattern => Money.units(Int(pattern == i))),
-  })
-
-  plan.choose(classes, rules)
-}
+// The plans here have a band for every so many centimeters.
+const band_cm = 3
 
 // Returns the lanes that were in doubt.
 fn expect_same(saw: Saw, trunks: [Trunk]) -> u32 {
@@ -25,7 +16,7 @@ fn expect_same(saw: Saw, trunks: [Trunk]) -> u32 {
   saw.cut(edit felled)
   accounts = saw.accounts(trunks.size, k => trees[k])
   for k, trunk in trunks {
-    rule = min(trunk.diameter_mm / 30, saw.patterns.size - 1)
+    rule = min(trunk.diameter_mm / (10 * band_cm), saw.patterns.size - 1)
     exact = cutting.cut(trunk, saw.patterns[rule], saw.conditions)
     expect accounts[k] == exact.account()
     if (felled.doubts >> k) & 1 == 1 { continue }
@@ -61,13 +52,13 @@ test "the lanes cut the logs that exact arithmetic does" (
   tallest_cm = trunks.map(trunk => trunk.height_cm).max() else 131
   rules = sim.one_of([1, 9, 16, 17, 22])
   listed = List.filled_by(rules, _ => any_pattern())
-  _ = expect_same(Saw.new(plan_of(rules), listed, conditions, 131, tallest_cm), trunks)
+  _ = expect_same(Saw.new(plan_of(rules, band_cm), listed, conditions, 131, tallest_cm), trunks)
 }
 
 test "a pattern may end at any log, and a thin end on a class's edge is cut exactly" {
   pattern = Pattern { lengths_cm: List.filled(each(1, 7, 8, 9, 16), 50) }
   conditions = Conditions { taper: tapers[0], price_list, stump_cm: 31, kerf_cm: 0 }
-  saw = Saw.new(plan_of(1), [pattern], conditions, 131, 2000)
+  saw = Saw.new(plan_of(1, band_cm), [pattern], conditions, 131, 2000)
   ordinary = Trunk { diameter_mm: 301, height_cm: 1931, bend_mm: 0 }
   on_the_edge = Trunk { diameter_mm: 1800, height_cm: 1930, bend_mm: 0 }
   expect expect_same(saw, [ordinary, on_the_edge, ordinary]) == 0b010

@@ -1,9 +1,9 @@
-const header = "tree,owner,diameter_cm,height_m,bend_cm\n"
+import ./samples { tree_header }
 
 // The same rows, in a layout that isn't the standard one.
 fn scanned_with_note(rows: Str) -> List<Text>? {
   scanned(
-    "note,{header}",
+    "note,{tree_header}",
     rows.split('\n').list().map(row => if row == "" { "" } else { "n,{row}" }).join("\n"),
   )
 }
@@ -35,7 +35,7 @@ fn scanned(first_line: Str, rows: [u8]) -> List<Text>? {
 
 test "numbers are read with up to two decimals" {
   expect scanned(
-    header,
+    tree_header,
     "a,Ann,0.1,1.31,0\nb,Bo,999.90,120,100\nc,森 林,7,,0.5\nd,Bo,30.5,20.5,09\n",
   ) == ["a/Ann/1/131/0", "b/Bo/9999/12000/1000", "c/森 林/70/0/5", "d/Bo/305/2050/90"]
 }
@@ -57,8 +57,8 @@ test "a run ends at the first tree that doesn't follow on" {
     ("P1-13", "Anm"),
   )
   rows = "P1-10,Ann,1,,0\nP1-11,Ann,1,,0\nP1-12,Ann,1,,0\n{tag},{owner},1,,0\n"
-  expect scanned(header, rows)?.last() == "{tag}/{owner}/10/0/0"
-  expect scanned_with_note(rows) == scanned(header, rows)
+  expect scanned(tree_header, rows)?.last() == "{tag}/{owner}/10/0/0"
+  expect scanned_with_note(rows) == scanned(tree_header, rows)
 }
 
 test "anything else is left to the plain reader" {
@@ -93,13 +93,13 @@ test "anything else is left to the plain reader" {
     "b,Bo,30, ,0",
   )
 
-  expect scanned(header, "a,Ann,30,20,0\n{row}\n") is none
-  expect scanned(header, "a1,Ann,30,20,0\na2,Ann,30,20,0\n{row.replace("b,Bo", "a3,Ann")}\n")
+  expect scanned(tree_header, "a,Ann,30,20,0\n{row}\n") is none
+  expect scanned(tree_header, "a1,Ann,30,20,0\na2,Ann,30,20,0\n{row.replace("b,Bo", "a3,Ann")}\n")
     is none
   expect scanned_with_note("a,Ann,30,20,0\n{row}\n") is none
 }
 
-expect scanned(header, concat(["a,Ann", [u8(255)], ",30,20,0\n"])) is none
+expect scanned(tree_header, concat(["a,Ann", [u8(255)], ",30,20,0\n"])) is none
 expect Layout.of("tree,owner,diameter_cm,height_m\n") is none
 expect Layout.of("tree,owner,diameter_cm,height_m,bend_cm,Tree\n") is none
 expect Layout.of("tree,owner,diameter_cm,height_m,bend_cm,\"a\rb\"\n") is none
@@ -107,7 +107,7 @@ expect Layout.of("tree,owner,diameter_cm,height_m,bend_cm,\"a\rb\"\n") is none
 test "standard rows may end in CR LF, and have long names" {
   owner = "n".repeat(each(1, 28, 59, 60, 61, 200))
   rows = "a1,{owner},1,,0\r\na2,{owner},2,3,4\r\na3,{owner}s,5,,6\r\n"
-  expect scanned(header.replace("\n", "\r\n"), rows)
+  expect scanned(tree_header.replace("\n", "\r\n"), rows)
     == ["a1/{owner}/10/0/0", "a2/{owner}/20/300/40", "a3/{owner}s/50/0/60"]
-  expect scanned(header.replace("\n", "\r\n"), rows.replace("4\r", "44")) is none
+  expect scanned(tree_header.replace("\n", "\r\n"), rows.replace("4\r", "44")) is none
 }
