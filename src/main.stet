@@ -11,7 +11,7 @@ import ./left_whole
 import ./listing { Listing }
 import ./patterns
 import ./plan { RuleLimit }
-import ./prices { Amount, Price, PriceList }
+import ./prices { Price, PriceList, WrittenPrice }
 import ./reading
 import ./report
 import ./road
@@ -29,11 +29,12 @@ data Options {
   bark: BarkPercent = 0,  // the share of a diameter that's bark
   stump: StumpCm = 20,  // the height of a stump
   kerf: KerfCm = 1,  // the width of a saw cut
-  felling: Amount?,  // the cost of felling a tree, if any
-  hauling: Amount?,  // the cost of hauling a cubic meter, if any
-  road: Amount?,  // the cost of the road, if any, which the owners share by their logs' volume
+  felling: WrittenPrice?,  // the cost of felling a tree, if any
+  hauling: WrittenPrice?,  // the cost of hauling a cubic meter, if any
+  // the cost of the road, if any, which the owners share by their logs' volume
+  road: WrittenPrice?,
   rules: RuleLimit = 3,  // the most instructions to give the crew
-  list: Listing?,  // print these as CSV, in place of the report
+  list: Listing?,        // print these as CSV, in place of the report
 }
 
 Options is cli.Cli {

@@ -3,36 +3,40 @@ import csv
 import ./input { Mistake }
 import ./trees { max_diameter_cm, max_height_cm }
 
+// Any sum of money, even a loss.
 pub type Money = Decimal(2)
 
-// The price of one log or one cubic meter. In hundredths, it fits a 32-bit lane.
-pub type Price = Money where 0 <= it <= 20_000_000
+// Money that's within the limit on a price or a cost, so that in hundredths it fits a 32-bit lane.
+pub type Price = Money where 0 <= it <= max_price
 
-pub const max_price: Price = 20_000_000
+pub const max_price: Money = 20_000_000
 pub const min_length_cm = 50
 
 pub type LengthCm = Int where min_length_cm <= it <= max_height_cm, "has to be from 50 to 12000"
 pub type ClassCm = Int where 1 <= it <= max_diameter_cm, "has to be from 1 to 1000"
 
-// Money that the user wrote, in a file or an option. Read as plain Money, 12.000 would be 12,
-// though its point may stand between thousands.
-pub type Written { pub readonly amount: Money }
-pub type Amount = Written where 0 <= it.amount <= 20_000_000, "has to be from 0 to 20000000"
+// Money as the user writes it, in a file or an option, with at most two decimals. Read as plain
+// Money, 12.000 would be 12, though its point may stand between thousands.
+pub type WrittenMoney { pub readonly amount: Money }
+
+// The same for a Price. Its range is tested apart from its decimals, so that each has its message.
+pub type WrittenPrice = WrittenMoney
+  where 0 <= it.amount <= max_price, "has to be from 0 to 20000000"
 
 const two_decimals = "must be a number with at most 2 decimal places"
 const digits = ascii_set("0123456789")
 
-pub Written is Shown {
+pub WrittenMoney is Shown {
   fn text(self) -> Text { @amount.text() }
 }
 
-pub Written is FromText {
+pub WrittenMoney is FromText {
   is_number = true  // So a file can't have 1.2E+07, which a spreadsheet may have rounded.
   misfit = two_decimals
 
-  fn read(text: Str) -> Written? {
+  fn read(text: Str) -> WrittenMoney? {
     if text.cut('.').1 is some(rest) and rest.skip(0, digits) > 2 { return none }
-    Written { amount: try Money.read(text) }
+    WrittenMoney { amount: try Money.read(text) }
   }
 }
 
@@ -41,37 +45,38 @@ pub data PriceClass { diameter_cm: ClassCm, price: Price, is_per_m3: Bool = fals
 
 pub type PriceList { by_length: Map<Int, List<PriceClass>> }
 
-data Row { length_cm: LengthCm, diameter_cm: ClassCm, price: Amount? }
-data RatedRow { length_cm: LengthCm, diameter_cm: ClassCm, price: Amount?, price_per_m3: Amount? }
+// A row fills just one of its two prices, and a file may have a column for only one.
+data Row {
+  length_cm: LengthCm,
+  diameter_cm: ClassCm,
+  price: WrittenPrice?,
+  price_per_m3: WrittenPrice?,
+}
 
 Row is csv.Csv
-RatedRow is csv.Csv
 
 pub fn PriceList.parse(text: Str) -> PriceList {
   var list = PriceList { by_length: Map() }
-  if input.has_column(text, "price_per_m3") {
-    input.each_row<RatedRow>(
-      text,
-      (row, line) => list.add(row.length_cm, row.class(line), line),
-      optional: ["price"],
-    )
-  } else {
-    input.each_row<Row>(text, (row, line) => list.add(row.length_cm, row.class(line), line))
-  }
+  has_rates = input.has_column(text, "price_per_m3")
+  input.each_row<Row>(
+    text,
+    (row, line) => list.add(row.length_cm, row.class(has_rates, line), line),
+    optional: [if has_rates { "price" } else { "price_per_m3" }],
+  )
 
   if list.by_length.is_empty() { fail Mistake { message: "there are no prices" } }
   list
 }
 
-fn Row.class(self, line: Int) -> PriceClass {
-  price = @price else fail Mistake { line, message: "price: is empty, but {two_decimals}" }
-  PriceClass { diameter_cm: @diameter_cm, price: price.amount }
-}
-
-fn RatedRow.class(self, line: Int) -> PriceClass {
+// `has_rates` is whether the file has a column for them.
+fn Row.class(self, has_rates: Bool, line: Int) -> PriceClass {
   match (@price?.amount, @price_per_m3?.amount) {
     (some(price), none) => PriceClass { diameter_cm: @diameter_cm, price }
     (none, some(price)) => PriceClass { diameter_cm: @diameter_cm, price, is_per_m3: true }
+    (none, none) if not has_rates => fail Mistake {
+      line,
+      message: "price: is empty, but {two_decimals}",
+    }
     else => fail Mistake { line, message: "a row needs a price or a price_per_m3, but not both" }
   }
 }
