@@ -7,7 +7,7 @@ import ./names { Names }
 import ./plain_logs
 import ./sheet
 import ./stand { Noted, Stretch }
-import ./stock { Stock }
+import ./tail_cache { TailCache }
 import ./trees { Trunk }
 
 // A row that begins as a log's does.
@@ -22,9 +22,14 @@ spec fn exact_lines(trees: [Noted], appraised: Appraisal) -> [u8] {
   })
 }
 
-pub fn text_in(stretch: Stretch, survey: Survey, appraised: Appraisal, stock: Stock) -> List<u8> {
+pub fn text_in(
+  stretch: Stretch,
+  survey: Survey,
+  appraised: Appraisal,
+  cache: TailCache,
+) -> List<u8> {
   proved require survey.stand.has(stretch),
-    stock.is_for(survey.stand, appraised.saw, appraised.estimates_cm)
+    cache.is_for(survey.stand, appraised.saw, appraised.estimates_cm)
   spec are_bare = every run in stretch.first_run..stretch.end_run {
     is_written_bare(survey.stand.names[stretch.section], run)
   }
@@ -36,9 +41,10 @@ pub fn text_in(stretch: Stretch, survey: Survey, appraised: Appraisal, stock: St
   (names, section) =
     (survey.stand.names[stretch.section], survey.stand.measurements[stretch.section])
   (first, size) = (stretch.first_tree, stretch.end_tree - stretch.first_tree)
-  cut = stock.cut(section, first, stretch.end_tree, appraised.saw, appraised.estimates_cm)
-  logs = stock.in_order(
-    cut,
+  missing =
+    cache.make_missing(section, first, stretch.end_tree, appraised.saw, appraised.estimates_cm)
+  logs = cache.in_order(
+    missing,
     section,
     first,
     stretch.end_tree,
@@ -68,7 +74,7 @@ pub fn text_in(stretch: Stretch, survey: Survey, appraised: Appraisal, stock: St
 
       (run_logs, run_marks) = (logs[at..end], marks[at..end])
       lines.add_run(
-        stock.snippets,
+        cache.snippets,
         names,
         run,
         run_logs,

@@ -8,10 +8,10 @@ fn expect_plain_list(rows: Str, patterns: [patterns.Pattern], conditions: Condit
   trees = stand.parse(tree_header + rows)
   survey = Survey { stand: trees, patterns, conditions }
   appraised = survey.appraise(2)
-  stock = Stock.new(trees, appraised.saw, appraised.estimates_cm, trees_per_cell: 1)
+  cache = TailCache.new(trees, appraised.saw, appraised.estimates_cm, trees_per_cell: 1)
   var list = plain_logs.header(conditions)
   for stretch in trees.stretches(7) {
-    list.add(text_in(stretch, survey, appraised, stock).utf8_lossy())
+    list.add(text_in(stretch, survey, appraised, cache).utf8_lossy())
   }
 
   expect list == plain_logs.whole_list(survey, appraised)

@@ -15,7 +15,7 @@ import ./road { Payout }
 import ./shares
 import ./sheet
 import ./stand { HeightSource, Stretch, Tree }
-import ./stock { Stock }
+import ./tail_cache { TailCache }
 import ./trees { Tenths }
 
 pub type Listing = trees | logs | owners | mill
@@ -63,9 +63,9 @@ pub fn print(
       })
     }
     :logs => {
-      stock = Stock.new(survey.stand, appraised.saw, appraised.estimates_cm)
+      cache = TailCache.new(survey.stand, appraised.saw, appraised.estimates_cm)
       print_by_stretch(plain_logs.header(survey.conditions), survey, stretch => {
-        fast_logs.text_in(stretch, survey, appraised, stock)
+        fast_logs.text_in(stretch, survey, appraised, cache)
       })
     }
     :owners => {

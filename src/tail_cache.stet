@@ -1,4 +1,5 @@
-// Gets the tails of the lines for some trees, from what all the stretches of a list of logs share.
+// Gets the text of the tails for some trees' lines in the list of logs. What all the stretches of
+// that list share is made just once.
 import parallel
 import ./grids { Grid, min_trees_per_cell }
 import ./log_lines { Snippets, Tails, are_tails }
@@ -7,18 +8,18 @@ import ./saw { Saw }
 import ./shares { can_cut }
 import ./stand { Stand, completed }
 
-pub type Stock { pub readonly snippets: Snippets, alike: Alike? }
+pub type TailCache { pub readonly snippets: Snippets, alike: Alike? }
 
-// The tails for each kind of estimated tree, in parts that are made on all cores.
+// The tails for an estimated tree in each cell, in parts that are made on all cores.
 data Alike { grid: Grid, parts: List<Tails> }
 
 const part_cells = 1024
 
-pub spec fn Stock.is_for(self, stand: Stand, saw: Saw, estimates_cm: [u16]) -> Bool {
+pub spec fn TailCache.is_for(self, stand: Stand, saw: Saw, estimates_cm: [u16]) -> Bool {
   every section in stand.measurements { @suits(section, saw, estimates_cm) }
 }
 
-spec fn Stock.suits(self, section: Measurements, saw: Saw, estimates_cm: [u16]) -> Bool {
+spec fn TailCache.suits(self, section: Measurements, saw: Saw, estimates_cm: [u16]) -> Bool {
   @snippets.are_for(saw) and every tree in section.trees {
     can_cut(tree, saw, estimates_cm)
       and if @alike is some(alike) and height_of(tree) == 0 {
@@ -35,20 +36,21 @@ spec fn Alike.has(self, tree: Packed, saw: Saw, estimates_cm: [u16]) -> Bool {
     and @parts[cell / part_cells].has(cell % part_cells, completed(tree, estimates_cm), saw)
 }
 
-pub fn Stock.new(
+pub fn TailCache.new(
   stand: Stand,
   saw: Saw,
   estimates_cm: [u16],
   trees_per_cell: Size = min_trees_per_cell,
-) -> Stock {
+) -> TailCache {
   proved require shares.can_cut_all(stand, saw, estimates_cm)
   claim result.is_for(stand, saw, estimates_cm)
 
   snippets = Snippets.new(saw)
-  grid = Grid.new(stand.measurements, trees_per_cell) else return Stock { snippets, alike: none }
+  grid = Grid.new(stand.measurements, trees_per_cell)
+    else return TailCache { snippets, alike: none }
   parts = parallel.filled_by(
     grid.size.ceil_div(part_cells),
-    part => cut_part(grid, part, snippets, saw, estimates_cm),
+    part => tails_of_part(grid, part, snippets, saw, estimates_cm),
   )
   alike = Alike { grid, parts }
   prove every tree: Packed {
@@ -59,10 +61,16 @@ pub fn Stock.new(
     grids.finds_cell(grid, tree)
   }
 
-  Stock { snippets, alike }
+  TailCache { snippets, alike }
 }
 
-fn cut_part(grid: Grid, part: Size, snippets: Snippets, saw: Saw, estimates_cm: [u16]) -> Tails {
+fn tails_of_part(
+  grid: Grid,
+  part: Size,
+  snippets: Snippets,
+  saw: Saw,
+  estimates_cm: [u16],
+) -> Tails {
   proved require snippets.are_for(saw)
   claim every tree: Packed {
     if height_of(tree) == 0
@@ -82,29 +90,35 @@ fn cut_part(grid: Grid, part: Size, snippets: Snippets, saw: Saw, estimates_cm: 
   tails
 }
 
-// The tails of some trees, apart from those that the stock already has.
-pub type Cut { measured: Tails, estimated: Tails }
+// The tails of some trees, apart from those that the cache already has.
+pub type MissingTails { measured: Tails, estimated: Tails }
 
-spec fn Stock.has_cut(self, cut: Cut, trees: [Packed], saw: Saw, estimates_cm: [u16]) -> Bool {
-  are_all(cut.measured, of_kind(trees, true), saw, estimates_cm)
-    and (@alike is not none or are_all(cut.estimated, of_kind(trees, false), saw, estimates_cm))
+spec fn TailCache.is_completed_by(
+  self,
+  missing: MissingTails,
+  trees: [Packed],
+  saw: Saw,
+  estimates_cm: [u16],
+) -> Bool {
+  are_all(missing.measured, of_kind(trees, true), saw, estimates_cm)
+    and (@alike is not none or are_all(missing.estimated, of_kind(trees, false), saw, estimates_cm))
 }
 
 spec fn are_all(tails: Tails, trees: [Packed], saw: Saw, estimates_cm: [u16]) -> Bool {
   every i, tree in trees { tails.has(i, completed(tree, estimates_cm), saw) }
 }
 
-pub fn Stock.cut(
+pub fn TailCache.make_missing(
   self,
   section: Measurements,
   from: Size,
   to: Size,
   saw: Saw,
   estimates_cm: [u16],
-) -> Cut {
+) -> MissingTails {
   require from <= to <= section.size()
   proved require @suits(section, saw, estimates_cm)
-  claim @has_cut(result, section.trees[from..to], saw, estimates_cm)
+  claim @is_completed_by(result, section.trees[from..to], saw, estimates_cm)
 
   spans = section.spans(from, to)
   measured =
@@ -128,14 +142,14 @@ pub fn Stock.cut(
     }
   }
 
-  Cut { measured, estimated }
+  MissingTails { measured, estimated }
 }
 
 // Each tree's tails. Each kind is put in its places separately, since which comes next can't be
 // predicted.
-pub fn Stock.in_order(
+pub fn TailCache.in_order(
   self,
-  cut: Cut,
+  missing: MissingTails,
   section: Measurements,
   from: Size,
   to: Size,
@@ -144,7 +158,8 @@ pub fn Stock.in_order(
 ) -> List<[u8]> {
   require from <= to <= section.size()
   spec trees = section.trees[from..to]
-  proved require @suits(section, saw, estimates_cm), @has_cut(cut, trees, saw, estimates_cm)
+  proved require @suits(section, saw, estimates_cm),
+    @is_completed_by(missing, trees, saw, estimates_cm)
   claim result.size == trees.size
   claim every i, tree in trees { are_tails(result[i], completed(tree, estimates_cm), saw) }
 
@@ -155,7 +170,7 @@ pub fn Stock.in_order(
       are_tails(logs[done], completed(trees[done], estimates_cm), saw)
     }
 
-    logs[place] = cut.measured.of_tree(i)
+    logs[place] = missing.measured.of_tree(i)
   }
 
   first = section.spans(from, to).estimated.first
@@ -172,7 +187,7 @@ pub fn Stock.in_order(
       cell = u64(alike.grid.cell(section.estimated(first + i)))
       alike.parts[Int(cell / part_cells)].of_tree(Int(cell % part_cells))
     } else {
-      cut.estimated.of_tree(i)
+      missing.estimated.of_tree(i)
     }
 
     logs[place] = tails
