@@ -1,4 +1,4 @@
-// Works out diameters in floats, for vector lanes, and says when the answer is in doubt.
+// Works out diameters in floats, for vector lanes, and says when exact arithmetic is needed.
 //
 // A reading is a diameter in 65,536ths of a millimeter. The floats are out by less than one of
 // those, so only a reading that's next to a whole millimeter needs exact arithmetic.
@@ -13,10 +13,10 @@ import ./trees { HeightCm, Trunk, breast_height_cm, max_height_cm }
 const fraction_bits = 16
 const per_mm = 65_536.0
 
-// A reading stops at this whole number of millimeters, and so is in doubt there.
+// A reading stops at this whole number of millimeters, and so needs exact arithmetic there.
 const max_reading = 1 << 30
 
-// Stands for the reading of a log that there's no room for. It's under 1 mm, and isn't in doubt.
+// Stands for the reading of a log that there's no room for. It's under 1 mm, and is certain.
 pub const no_wood: i32 = 2
 
 // Where the formula is smaller than this at breast height, its terms nearly cancel.
@@ -31,7 +31,7 @@ pub type Gauge {
   pub readonly is_cubic: Bool,  // or simpler
 
   // By height, what turns the formula's value into a reading for a tree of 1 mm. It's 0 where the
-  // floats can't be trusted, which puts every reading in doubt.
+  // floats can't be trusted, so that every reading needs exact arithmetic.
   scales: List<F64>,
 }
   claim is_formula(@formula, @taper)
@@ -39,7 +39,7 @@ pub type Gauge {
   claim @scales.size == max_height_cm + 1
   claim every height_cm, scale in @scales { is_scale_for(scale, @formula, @taper, height_cm) }
 
-// Trees of other heights can be read too, but are always in doubt.
+// Trees of other heights can be read too, but always need exact arithmetic.
 pub fn Gauge.new(taper: Taper, shortest_cm: HeightCm, tallest_cm: HeightCm) -> Gauge {
   claim result.taper == taper
 
@@ -104,12 +104,12 @@ pub inline fn Gauge.read(self, scale: F64, inverse_height: F64, at_cm: F64, is_c
   i32(found.to_int_clamped(0, max_reading))
 }
 
-// What `read` gives for a trunk. It's in doubt, or else its whole millimeters are exactly right.
+// What `read` gives for a trunk. If it's certain, its whole millimeters are exactly right.
 pub spec fn Gauge.reading(self, trunk: Trunk, at_cm: Int) -> i32 {
   opaque
 
   claim 0 <= result <= max_reading
-  claim if 0 <= at_cm <= trunk.height_cm and not is_in_doubt(result) {
+  claim if 0 <= at_cm <= trunk.height_cm and not needs_exact(result) {
     whole_mm(result) == @taper.exact_mm(trunk, at_cm) and @taper.has_breast(trunk)
   }
 
@@ -120,14 +120,14 @@ pub spec fn Gauge.reading(self, trunk: Trunk, at_cm: Int) -> i32 {
   reading
 }
 
-pub inline fn Gauge.is_in_doubt_at(self, trunk: Trunk, at_cm: Int) -> Bool {
-  claim if 0 <= at_cm <= trunk.height_cm { result == is_in_doubt(@reading(trunk, at_cm)) }
+pub inline fn Gauge.needs_exact_at(self, trunk: Trunk, at_cm: Int) -> Bool {
+  claim if 0 <= at_cm <= trunk.height_cm { result == needs_exact(@reading(trunk, at_cm)) }
 
   scale = @scale(trunk.diameter_mm, trunk.height_cm)
-  is_in_doubt(@read(scale, 1.0 / F64(trunk.height_cm), F64(at_cm), @is_cubic))
+  needs_exact(@read(scale, 1.0 / F64(trunk.height_cm), F64(at_cm), @is_cubic))
 }
 
-// What `Taper.diameter_mm` gives, but in floats unless they're in doubt.
+// What `Taper.diameter_mm` gives, but in floats wherever they're certain.
 pub inline fn Gauge.diameter_mm(self, trunk: Trunk, at_cm: Int) -> Int {
   require 0 <= at_cm <= trunk.height_cm
   claim result == @taper.exact_mm(trunk, at_cm)
@@ -135,10 +135,10 @@ pub inline fn Gauge.diameter_mm(self, trunk: Trunk, at_cm: Int) -> Int {
   scale = @scale(trunk.diameter_mm, trunk.height_cm)
   reading = @read(scale, 1.0 / F64(trunk.height_cm), F64(at_cm), @is_cubic)
   prove reading == @reading(trunk, at_cm)
-  if is_in_doubt(reading) { @taper.diameter_mm(trunk, at_cm) } else { Int(whole_mm(reading)) }
+  if needs_exact(reading) { @taper.diameter_mm(trunk, at_cm) } else { Int(whole_mm(reading)) }
 }
 
-// The diameter rounded down, unless the reading is in doubt.
+// The diameter rounded down, unless the reading needs exact arithmetic.
 pub inline fn whole_mm(reading: i32) -> i32 { reading >> fraction_bits }
 
 // Divides by 10, for anything from 0 to 16,388.
@@ -148,10 +148,10 @@ pub inline fn whole_cm(mm: i32) -> i32 {
   (mm * 6554) >> 16
 }
 
-// This is 0 if the reading is in doubt, and otherwise positive.
+// This is 0 if the reading needs exact arithmetic, and otherwise positive.
 pub inline fn certainty(reading: i32) -> i32 { reading & 0xfffe }
 
-pub inline fn is_in_doubt(reading: i32) -> Bool { certainty(reading) == 0 }
+pub inline fn needs_exact(reading: i32) -> Bool { certainty(reading) == 0 }
 
 // Equals `cutting.bow_mm`. The exact bow is a whole number of 160,000ths and the float is out by
 // far less than half of one, so adding all but that half rounds it up.

@@ -8,24 +8,27 @@ fn Gauge.reading_of(self, trunk: Trunk, at_cm: Int) -> i32 {
   @read(scale, 1.0 / F64(trunk.height_cm), F64(at_cm), @is_cubic)
 }
 
-test "a reading that isn't in doubt is exact" (trunk: Trunk, position: u16) {
+test "a reading that's certain is exact" (trunk: Trunk, position: u16) {
   at_cm = Int(position) % (trunk.height_cm + 1)
   for i, gauge in gauges {
     reading = gauge.reading_of(trunk, at_cm)
-    expect is_in_doubt(reading) or whole_mm(reading) == tapers[i].diameter_mm(trunk, at_cm)
+    expect needs_exact(reading) or whole_mm(reading) == tapers[i].diameter_mm(trunk, at_cm)
   }
 }
 
-test "a whole number of millimeters is in doubt" (diameter_mm: DiameterMm, height_cm: HeightCm) {
+test "a whole number of millimeters needs exact arithmetic" (
+  diameter_mm: DiameterMm,
+  height_cm: HeightCm,
+) {
   trunk = Trunk { diameter_mm, height_cm, bend_mm: 0 }
-  expect is_in_doubt(gauges[0].reading_of(trunk, 130))
+  expect needs_exact(gauges[0].reading_of(trunk, 130))
 }
 
-test "an ordinary reading isn't in doubt, unless the gauge wasn't made for its height" {
+test "an ordinary reading is certain, unless the gauge wasn't made for its height" {
   trunk = Trunk { diameter_mm: 300, height_cm: 1930, bend_mm: 0 }
-  expect not is_in_doubt(gauges[each(0..gauges.size)].reading_of(trunk, 421))
-  expect is_in_doubt(Gauge.new(tapers[1], 1000, 1929).reading_of(trunk, 421))
-  expect whole_mm(no_wood) == 0 and not is_in_doubt(no_wood)
+  expect not needs_exact(gauges[each(0..gauges.size)].reading_of(trunk, 421))
+  expect needs_exact(Gauge.new(tapers[1], 1000, 1929).reading_of(trunk, 421))
+  expect whole_mm(no_wood) == 0 and not needs_exact(no_wood)
 }
 
 test "a bow is the exact one" (bend_mm: trees.BendMm, length_cm: LengthCm) {

@@ -226,7 +226,7 @@ simd fn Tails.add_row(
     start <= @bytes.size,
     holds(@bytes[..start], @starts, done, saw)
   proved require every k in 0..filled {
-    if is_tree(felled.trees[k], saw.tallest_cm) and (felled.doubts >> k) & 1 == 0 {
+    if is_tree(felled.trees[k], saw.tallest_cm) and (felled.needs_exact >> k) & 1 == 0 {
       saw.has_cut(felled, k)
     }
   }
@@ -238,7 +238,7 @@ simd fn Tails.add_row(
     invariant at <= @bytes.size, holds(@bytes[..at], @starts, done + felled.trees[..k], saw)
 
     @starts.push(u32(at))
-    at = if (felled.doubts >> k) & 1 == 1 {
+    at = if (felled.needs_exact >> k) & 1 == 1 {
       add_exact(saw, felled.trees[k], edit @bytes, at)
     } else {
       add_lane(saw, snippets, felled, k, edit @bytes, at)

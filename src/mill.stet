@@ -361,14 +361,14 @@ inline fn add_lane(
 ) {
   spec trunk = as_trunk(felled.trees[k])
   proved require copies > 0, by_grade.size == saw.grades.size
-  proved require (felled.doubts >> k) & 1 == 1 or saw.has_cut(felled, k)
+  proved require (felled.needs_exact >> k) & 1 == 1 or saw.has_cut(felled, k)
   claim every question: Question {
     question.of_counts(found, by_grade, is_estimated, saw)
       == question.of_counts(old found, old by_grade, is_estimated, saw)
         + copies * question.of_trunk(trunk, is_estimated, saw)
   }
 
-  if (felled.doubts >> k) & 1 == 1 {
+  if (felled.needs_exact >> k) & 1 == 1 {
     found.add_exact(saw, felled.trees[k], copies, is_estimated)
   } else {
     count_lane(felled, k, copies, edit by_grade, proof_only(is_estimated), proof_only(saw))

@@ -49,8 +49,10 @@ pub type Saw {
   pub readonly patterns: List<Pattern>,  // by rule
   pub readonly tallest_cm: HeightCm,
   rule_by_mm: List<u16>,
-  // those that don't sell, which include grade 0, have nothing set
-  amounts: List<Amounts>,  // by grade
+
+  // These are by grade. Nothing is set for a grade that doesn't sell, or for grade 0, which stands
+  // for no log.
+  amounts: List<Amounts>,
   pub readonly grades: List<Sale>,
 
   // These have an item for each rule's first log, then for each rule's second, and so on.
@@ -227,8 +229,8 @@ pub data Felled {
   rules: Row = [0; lanes],
   counts: Row = [0; lanes],  // of logs
   layers: List<Layer>,
-  depth: Size = 0,  // the layers that are in use
-  doubts: u32 = 0,  // the lanes that mean nothing, since they need `cutting.cut`'s exact arithmetic
+  depth: Size = 0,       // the layers that are in use
+  needs_exact: u32 = 0,  // a bit for each lane that means nothing, and is left to `cutting.cut`
 }
 
 // Whether lane k has just the logs that the model cuts from its tree, with their thin ends, bows,
@@ -321,7 +323,7 @@ simd fn Saw.cut(self, edit felled: Felled) {
   proved require felled.layers.size == @most_logs
   claim felled.layers.size == @most_logs and felled.trees == old felled.trees
   claim every k in 0..lanes {
-    if @is_loaded(old felled, k) and (felled.doubts >> k) & 1 == 0 { @has_cut(felled, k) }
+    if @is_loaded(old felled, k) and (felled.needs_exact >> k) & 1 == 0 { @has_cut(felled, k) }
   }
 
   var rules: Row = [0; lanes], heights: Row = [0; lanes]
@@ -377,7 +379,7 @@ simd fn Saw.cut(self, edit felled: Felled) {
   proof ends_at_the_tallest(self)
   felled.depth = depth
   felled.counts = counts
-  felled.doubts = masks.bitmask_x32(k => certainties[k] == 0)
+  felled.needs_exact = masks.bitmask_x32(k => certainties[k] == 0)
 }
 
 inline fn have_stopped(tops: Row) -> Bool {
@@ -564,7 +566,7 @@ pub inline fn Saw.cut_row(
   claim felled.layers.size == @most_logs, filled <= lanes
   claim every k in 0..filled { felled.trees[k] == tree_at(first + k) }
   claim every k in 0..filled {
-    if is_tree(felled.trees[k], @tallest_cm) and (felled.doubts >> k) & 1 == 0 {
+    if is_tree(felled.trees[k], @tallest_cm) and (felled.needs_exact >> k) & 1 == 0 {
       @has_cut(felled, k)
     }
   }
@@ -675,7 +677,7 @@ inline fn Saw.account_of(self, sum: Amounts) -> Account {
 simd fn Saw.add_up(self, felled: Felled, edit found: [Account]) {
   require found.size == lanes, felled.depth <= max_layers
   claim every k in 0..lanes {
-    if (felled.doubts >> k) & 1 == 1 or @has_cut(felled, k) {
+    if (felled.needs_exact >> k) & 1 == 1 or @has_cut(felled, k) {
       @is_account(found[k], as_trunk(felled.trees[k]))
     }
   }
@@ -695,20 +697,20 @@ simd fn Saw.add_up(self, felled: Felled, edit found: [Account]) {
     adds_up(self, found[k], layers, k, as_trunk(felled.trees[k]), felled.counts[k])
   }
 
-  var doubts = felled.doubts
-  while doubts != 0 {
+  var pending = felled.needs_exact
+  while pending != 0 {
     invariant every k in 0..lanes {
-      if (felled.doubts >> k) & 1 == 1 or @has_cut(felled, k) {
-        (doubts >> k) & 1 == 1 or @is_account(found[k], as_trunk(felled.trees[k]))
+      if (felled.needs_exact >> k) & 1 == 1 or @has_cut(felled, k) {
+        (pending >> k) & 1 == 1 or @is_account(found[k], as_trunk(felled.trees[k]))
       }
     }
 
-    k = doubts.trailing_zeros()
+    k = pending.trailing_zeros()
     found[k] = @exact_cut(felled.trees[k]).account()
     prove every j in 0..32 {
-      j == k or ((doubts & (doubts - 1)) >> j) & 1 == (doubts >> j) & 1
+      j == k or ((pending & (pending - 1)) >> j) & 1 == (pending >> j) & 1
     } by bits
 
-    doubts &= doubts - 1
+    pending &= pending - 1
   }
 }

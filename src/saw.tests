@@ -5,7 +5,7 @@ import ./trees { Trunk }
 // The plans here have a band for every so many centimeters.
 const band_cm = 3
 
-// Returns the lanes that were in doubt.
+// Returns the lanes that needed exact arithmetic.
 fn expect_same(saw: Saw, trunks: [Trunk]) -> u32 {
   var trees = [u64(0); lanes], felled = saw.felled()
   for k, trunk in trunks {
@@ -19,7 +19,7 @@ fn expect_same(saw: Saw, trunks: [Trunk]) -> u32 {
     rule = min(trunk.diameter_mm / (10 * band_cm), saw.patterns.size - 1)
     exact = cutting.cut(trunk, saw.patterns[rule], saw.conditions)
     expect accounts[k] == exact.account()
-    if (felled.doubts >> k) & 1 == 1 { continue }
+    if (felled.needs_exact >> k) & 1 == 1 { continue }
 
     expect felled.counts[k] == exact.logs.size
     for below, log in exact.logs {
@@ -31,7 +31,7 @@ fn expect_same(saw: Saw, trunks: [Trunk]) -> u32 {
     }
   }
 
-  felled.doubts
+  felled.needs_exact
 }
 
 test "the lanes cut the logs that exact arithmetic does" (

@@ -238,11 +238,11 @@ inline fn Trials.round_down(
   for k in 0..lanes { mm[k] = max(gauge.whole_mm(found[k]), floor_mm) }
 
   thin.set(mm)
-  if has_doubt(found) { @settle(diameter_cm, row, end_cm, floor_mm, edit thin) }
+  if any_needs_exact(found) { @settle(diameter_cm, row, end_cm, floor_mm, edit thin) }
 }
 
-inline fn has_doubt(readings: Row) -> Bool {
-  claim result or every k in 0..lanes { not gauge.is_in_doubt(readings[k]) }
+inline fn any_needs_exact(readings: Row) -> Bool {
+  claim result or every k in 0..lanes { not gauge.needs_exact(readings[k]) }
 
   var least = [i32(0); 16]
   for k in 0..16 { least[k] = gauge.certainty(readings[k]) }
@@ -255,11 +255,11 @@ inline fn has_doubt(readings: Row) -> Bool {
     }
   }
 
-  doubts = masks.bitmask_x16(k => least[k] == 0)
-  doubts != 0
+  flagged = masks.bitmask_x16(k => least[k] == 0)
+  flagged != 0
 }
 
-// Works out the thin ends again, with exact arithmetic for those in doubt.
+// Works out the thin ends again, with exact arithmetic for those that need it.
 fn Trials.settle(
   self,
   diameter_cm: Size,
@@ -284,7 +284,7 @@ fn Trials.settle(
   var mm = copy thin.mm
   for k, stem in row {
     trunk = trunk_of(stem, diameter_cm)
-    if at_cm + @kerf_cm <= trunk.height_cm and @gauge.is_in_doubt_at(trunk, at_cm) {
+    if at_cm + @kerf_cm <= trunk.height_cm and @gauge.needs_exact_at(trunk, at_cm) {
       mm[k] = i32(max(min(@conditions.taper.diameter_mm(trunk, at_cm), ample_mm), floor_mm))
     }
   }

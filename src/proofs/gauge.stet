@@ -1,4 +1,4 @@
-// Why a reading that isn't in doubt is exact.
+// Why a reading that's certain is exact.
 part of gauge
 
 spec fn is_formula(formula: Formula, taper: Taper) -> Bool {
@@ -98,13 +98,13 @@ proof fn scale_is_near(at_breast: F64, mm: trees.DiameterMm, wood: Int) {
   )
 }
 
-proof fn no_scale_is_in_doubt(w: F64, mm: trees.DiameterMm) {
+proof fn no_scale_needs_exact(w: F64, mm: trees.DiameterMm) {
   require w.abs() <= 1.01
   claim w.mul_add(F64(mm) * 0.0, 1.0).to_int_clamped(0, max_reading) <= 1
 }
 
 proof fn has_margin(reading: i32) {
-  require 0 <= reading <= max_reading, not is_in_doubt(reading)
+  require 0 <= reading <= max_reading, not needs_exact(reading)
   claim 2 <= reading < max_reading
   claim 65_536 * whole_mm(reading) + 2 <= reading < 65_536 * (whole_mm(reading) + 1)
 }
@@ -115,11 +115,11 @@ proof fn reads_exactly(gauge: Gauge, trunk: Trunk, at_cm: Int, reading: i32) {
   require 0 <= at_cm <= trunk.height_cm
   require reading == gauge.read(scale, 1.0 / F64(trunk.height_cm), F64(at_cm), gauge.is_cubic)
 
-  claim if not is_in_doubt(reading) {
+  claim if not needs_exact(reading) {
     whole_mm(reading) == gauge.taper.exact_mm(trunk, at_cm) and gauge.taper.has_breast(trunk)
   }
 
-  if is_in_doubt(reading) { return }
+  if needs_exact(reading) { return }
   (taper, h, mm) = (gauge.taper, trunk.height_cm, trunk.diameter_mm)
   w = width(gauge.formula, 1.0 / F64(h), F64(at_cm), gauge.is_cubic)
   b = width(gauge.formula, 1.0 / F64(h), F64(breast_height_cm), false)
@@ -130,7 +130,7 @@ proof fn reads_exactly(gauge: Gauge, trunk: Trunk, at_cm: Int, reading: i32) {
   width_is_near(gauge.formula, taper, h, at_cm, gauge.is_cubic)
   width_is_near(gauge.formula, taper, h, breast_height_cm, false)
   rounding.is_small(b, at_breast, bottom, last_error)
-  no_scale_is_in_doubt(w, mm)
+  no_scale_needs_exact(w, mm)
 
   wood = mm * (1000 - taper.bark_permille)
   scale_is_near(b, mm, 1000 - taper.bark_permille)

@@ -170,7 +170,7 @@ proof fn cuts_a_log(
   spec has_room = saw.ends_cm[at] <= trunk.height_cm - saw.conditions.kerf_cm
   spec usable_mm = gauge.whole_mm(reading) - bow_mm
 
-  require not has_room or not gauge.is_in_doubt(reading)
+  require not has_room or not gauge.needs_exact(reading)
 
   claim if has_room and usable_mm >= saw.thinnest_mm[at] {
     0 <= usable_mm <= 16_384
@@ -240,7 +240,7 @@ proof fn takes_a_step(
   require 0 <= at < saw.positions.size
   require reading == saw.gauge.read(scale, inverse, F64(saw.ends_cm[at]), saw.gauge.is_cubic)
   require bow_mm == gauge.bow_mm(bend, F64(saw.squared_lengths[at]))
-  require saw.ends_cm[at] > top_cm or not gauge.is_in_doubt(reading)
+  require saw.ends_cm[at] > top_cm or not gauge.needs_exact(reading)
 
   spec usable_mm = gauge.whole_mm(reading) - bow_mm
   spec next_cm = next_top(top_cm, saw.ends_cm[at], usable_mm, saw.thinnest_mm[at])

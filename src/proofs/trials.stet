@@ -98,7 +98,7 @@ proof fn reads_row(
 }
 
 spec fn Trials.needs_settling(self, trunk: Trunk, end_cm: Int) -> Bool {
-  end_cm + @kerf_cm <= trunk.height_cm and gauge.is_in_doubt(@gauge.reading(trunk, end_cm))
+  end_cm + @kerf_cm <= trunk.height_cm and gauge.needs_exact(@gauge.reading(trunk, end_cm))
 }
 
 // The thin end that a lane holds.
