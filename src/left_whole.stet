@@ -45,7 +45,9 @@ pub fn find(survey: Survey, chosen: Plan, estimates_cm: [u16]) -> LeftWhole? {
   }
 
   logs = FirstLogs.new(survey, chosen)
-  prove every trunk: Trunk { logs.leaves(trunk) == is_left_whole(trunk, survey, chosen) } by {
+  prove every trunk: Trunk {
+    logs.only_unplanned_sell(trunk) == is_left_whole(trunk, survey, chosen)
+  } by {
     first_logs_decide(logs, trunk, survey, chosen)
   }
 
@@ -81,7 +83,9 @@ fn Finder.new(stand: Stand, logs: FirstLogs, estimates_cm: [u16]) -> Finder {
 }
 
 Finder is Search {
-  spec fn seeks(self, noted: Packed) -> Bool { @logs.leaves(completed(noted, @estimates_cm)) }
+  spec fn seeks(self, noted: Packed) -> Bool {
+    @logs.only_unplanned_sell(completed(noted, @estimates_cm))
+  }
 
   spec fn covers(self, noted: Packed) -> Bool {
     cells = @by_cell else return true
@@ -92,7 +96,7 @@ Finder is Search {
 
   inline fn finds_estimated(self, tree: Packed) -> Bool {
     if @by_cell is some(cells) { return cells.for_tree(tree) }
-    @logs.leave_estimated(tree, @estimates_cm)
+    @logs.leave_whole(trunk_of(with_estimate(tree, @estimates_cm)))
   }
 }
 
@@ -100,8 +104,10 @@ Finder is Search {
 fn try_cells(grid: Grid, logs: FirstLogs, estimates_cm: [u16]) -> ByCell<Bool> {
   claim result.grid == grid, are_cells(result, logs, estimates_cm)
 
-  values =
-    parallel.filled_by(grid.size, cell => logs.leave_estimated(grid.tree(cell), estimates_cm))
+  values = parallel.filled_by(
+    grid.size,
+    cell => logs.leave_whole(trunk_of(with_estimate(grid.tree(cell), estimates_cm))),
+  )
   ByCell { grid, values }
 }
 
@@ -141,19 +147,8 @@ fn FirstLog.of(length_cm: LengthCm, conditions: Conditions) -> FirstLog {
   FirstLog { length_cm, limit_cm: conditions.limit_cm(length_cm) }
 }
 
-// The tree's height is ignored.
-inline fn FirstLogs.leave_estimated(self, tree: Packed, estimates_cm: [u16]) -> Bool {
-  claim every same: Packed {
-    if height_of(same) == 0 and measurements.is_same_but_height(tree, same) {
-      result == @leaves(completed(same, estimates_cm))
-    }
-  }
-
-  @leave_whole(trunk_of(with_estimate(tree, estimates_cm)))
-}
-
 inline fn FirstLogs.leave_whole(self, trunk: Trunk) -> Bool {
-  claim result == @leaves(trunk)
+  claim result == @only_unplanned_sell(trunk)
 
   not @is_cut(@planned[trunk.diameter_mm / 10], trunk) and @listed.any(log => @is_cut(log, trunk))
 }

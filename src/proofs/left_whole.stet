@@ -33,7 +33,8 @@ spec fn FirstLog.is_for(self, conditions: Conditions) -> Bool {
   }
 }
 
-spec fn FirstLogs.leaves(self, trunk: Trunk) -> Bool {
+// What `leave_whole` has to say: the plan's first log fails, and some other one doesn't.
+spec fn FirstLogs.only_unplanned_sell(self, trunk: Trunk) -> Bool {
   opaque
   not gives(trunk, @planned[trunk.diameter_mm / 10].length_cm, @conditions)
     and any log in @listed { gives(trunk, log.length_cm, @conditions) }
@@ -55,7 +56,7 @@ spec fn FirstLogs.are_of(self, survey: Survey, chosen: Plan) -> Bool {
 
 proof fn first_logs_decide(logs: FirstLogs, trunk: Trunk, survey: Survey, chosen: Plan) {
   require logs.are_of(survey, chosen)
-  claim logs.leaves(trunk) == is_left_whole(trunk, survey, chosen)
+  claim logs.only_unplanned_sell(trunk) == is_left_whole(trunk, survey, chosen)
 
   prove every pattern in survey.patterns {
     (sales_of(trunk, pattern, survey.conditions).size > 0)
@@ -68,7 +69,8 @@ proof fn first_logs_decide(logs: FirstLogs, trunk: Trunk, survey: Survey, chosen
 spec fn are_cells(cells: ByCell<Bool>, logs: FirstLogs, estimates_cm: [u16]) -> Bool {
   cells.values.size == cells.grid.size and every tree: Packed {
     if height_of(tree) == 0 and cells.grid.has(tree) {
-      cells.values.get(cells.grid.cell(tree)) == logs.leaves(completed(tree, estimates_cm))
+      cells.values.get(cells.grid.cell(tree))
+        == logs.only_unplanned_sell(completed(tree, estimates_cm))
     }
   }
 }
