@@ -1,8 +1,8 @@
 // Estimates the heights that nobody measured, from the trees of the same stand that were.
+part models/heights
+
 import ./measurements { Extent, Measurements, diameter_of, height_of }
 import ./trees { DiameterMm, HeightCm, max_diameter_cm }
-
-pub data Sample { diameter_mm: DiameterMm, height_cm: HeightCm }
 
 // A least-squares fit of height to the logarithm of diameter.
 pub type Curve {
@@ -12,33 +12,6 @@ pub type Curve {
   pub readonly shortest_cm: HeightCm,
   pub readonly tallest_cm: HeightCm,
 } where shortest_cm <= tallest_cm
-
-// The plain version of `estimates_cm` uses this. Returns none if there are no samples.
-pub fn Curve.fit(samples: [Sample]) -> Curve? {
-  claim (result is none) == samples.is_empty()
-  claim if result is some(curve) {
-    samples.any(sample => sample.height_cm == curve.shortest_cm)
-      and samples.any(sample => sample.height_cm == curve.tallest_cm)
-  }
-
-  shortest_cm = (try samples.min_by(sample => sample.height_cm)).height_cm
-  tallest_cm = (try samples.max_by(sample => sample.height_cm)).height_cm
-  mean_log_diameter = samples.sum(sample => F64(sample.diameter_mm).ln()) / F64(samples.size)
-  mean_height_cm = F64(samples.sum(sample => Int(sample.height_cm))) / F64(samples.size)
-
-  var covariance = 0.0, variance = 0.0
-  for sample in samples {
-    offset = F64(sample.diameter_mm).ln() - mean_log_diameter
-    covariance += offset * (F64(sample.height_cm) - mean_height_cm)
-    variance += offset * offset
-  }
-
-  // Samples of one diameter show no slope, and ones that say thicker trees are shorter show only
-  // noise. Either way, the mean is the best guess.
-  is_one_diameter = samples.all(sample => sample.diameter_mm == samples[0].diameter_mm)
-  slope = if is_one_diameter or covariance < 0.0 { 0.0 } else { covariance / variance }
-  Curve { mean_log_diameter, mean_height_cm, slope, shortest_cm, tallest_cm }
-}
 
 // Stays within the measured heights, since a curve through a few similar trees can be far off for
 // a very different one.
@@ -50,7 +23,8 @@ pub fn Curve.height_cm(self, diameter_mm: DiameterMm) -> HeightCm {
 }
 
 // The estimated height for each diameter in millimeters that the stand spans. Some tree has to be
-// measured. The sums are in the same order as `Curve.fit`'s, so they're the same to the last bit.
+// measured. The sums are in the same order as those of the tests' model, `Curve.fit`, so the two
+// agree to the last bit.
 pub fn estimates_cm(sections: [Measurements], extent: Extent) -> List<u16> {
   claim result.size == 10_001 and every mm in extent.thinnest_mm..extent.thickest_mm + 1 {
     extent.shortest_cm <= result[mm] <= extent.tallest_cm
@@ -82,6 +56,8 @@ pub fn estimates_cm(sections: [Measurements], extent: Extent) -> List<u16> {
     }
   }
 
+  // Trees of one diameter show no slope, and ones that say thicker trees are shorter show only
+  // noise. Either way, the mean is the best guess.
   curve = Curve {
     mean_log_diameter,
     mean_height_cm,
