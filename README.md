@@ -1,8 +1,14 @@
 # Logs Inside Standing Cedars
 
-`cedars` predicts which logs each measured tree would yield. It tries every listed cutting pattern
-on every tree, picks a few that a crew can remember, assigns them by tree diameter, and totals each
-owner's proceeds.
+`cedars` tells a growers' cooperative what a stand of cedars is worth before it's felled. You give
+it the measured trees, a sawmill's prices and some patterns for cutting a trunk into logs. It tries
+every pattern on every tree, picks a few that a crew can remember, assigns them by tree diameter,
+and totals each owner's proceeds.
+
+## Running it
+
+Run these from the project's top folder. The first line builds the program, and the second appraises
+a stand whose figures are made up.
 
     stet build -o tmp/cedars
     tmp/cedars example/trees.csv example/prices.csv example/patterns.txt \
@@ -31,12 +37,13 @@ Cutting each tree by its own best pattern would earn 17,760.00 more.
 ```
 
 With a mill's rates by the cubic meter, and the costs of felling and hauling, it works out what the
-owners keep:
+owners keep. This run begins with a warning, which "Trees to check" explains below.
 
     tmp/cedars example/trees.csv example/rates.csv example/patterns.txt \
       --taper '2.1x - 2.2x^2 + 1.25x^3' --bark 4 --felling 600 --hauling 8000
 
 ```text
+cedars: trees with no log by the plan, but some by another pattern: 1 (the thickest is tree 11, 15.2 cm)
 Tree diameter  Logs from the stump up (cm)  Trees       Value
 under 25 cm    300 ...                         13    1,659.00
 25 to 38.9 cm  600 300 ...                     22   80,988.20
@@ -58,26 +65,28 @@ Whole stand     48                 14       30.017  498,696.00  268,936.00  229,
 Cutting each tree by its own best pattern would earn 9,496.20 more.
 ```
 
-Add `--road 90000` to that, and the owners share the cost of the road by the volume of their logs:
+With `--road`, the owners also share the cost of a road, by the volume of their logs. The report
+then has a column "Of which road". The road is charged to no tree or log, so the rest of the report
+stays as it was, and its bands add up to the stand's proceeds plus the road. This run prints a list
+of the owners in place of the report:
+
+    tmp/cedars example/trees.csv example/rates.csv example/patterns.txt \
+      --taper '2.1x - 2.2x^2 + 1.25x^3' --bark 4 --felling 600 --hauling 8000 \
+      --road 90000 --list owners
 
 ```text
-Owner        Trees  Estimated heights  Volume (m3)       Sales       Costs  Of which road    Proceeds
-Aoki            14                  3        2.368   38,215.40   34,443.98       7,099.98    3,771.42
-Hayashi         18                  5        9.307  149,682.40  113,161.19      27,905.19   36,521.21
-Mori            16                  6       18.342  310,798.20  211,330.83      54,994.83   99,467.37
-
-Whole stand     48                 14       30.017  498,696.00  358,936.00      90,000.00  139,760.00
+cedars: trees with no log by the plan, but some by another pattern: 1 (the thickest is tree 11, 15.2 cm)
+owner,trees,estimated_heights,proceeds,volume_m3,sales,costs,road
+Aoki,14,3,3771.42,2.368,38215.40,34443.98,7099.98
+Hayashi,18,5,36521.21,9.307,149682.40,113161.19,27905.19
+Mori,16,6,99467.37,18.342,310798.20,211330.83,54994.83
 ```
 
-The road is charged to no tree or log, so the rest of the report stays as it was, and the bands add
-up to the stand's proceeds plus the road.
-
-The example's figures are made up. Add `--list trees`, `--list logs`, `--list owners` or
-`--list mill` to get CSV in place of the report. The mill's list has the logs, volume and sales of
-each length and class that gets a log, and counts those from trees with estimated heights. If
-any of the three costs is given, even as 0, the lists of trees and owners end with
-`volume_m3,sales,costs`, and the list of logs with `volume_m3,hauling`. With `--road`, the list of
-owners has `road` after those.
+There are four such lists, all in CSV: `--list trees`, `--list logs`, `--list owners` and
+`--list mill`. The mill's list has the logs, volume and sales of each length and class that gets a
+log, and counts those from trees with estimated heights. If any of the three costs is given, even as
+0, the lists of trees and owners end with `volume_m3,sales,costs`, and the list of logs with
+`volume_m3,hauling`. With `--road`, the list of owners has `road` after those.
 
 ## What it reads
 
@@ -130,11 +139,17 @@ would cut a log whose price or hauling is over 20,000,000.
 
 ## Trees to check
 
-A doubtful tree is priced like any other, but gets a line on standard error:
+A tree whose measurements look like a slip is called doubtful. It's priced like any other, but gets
+a warning on standard error:
+
+    tmp/cedars example/slips.csv example/prices.csv example/patterns.txt --taper x --list owners
 
 ```text
 cedars: check tree B17: 305.0 cm thick and 20.00 m tall
-cedars: check tree C4: 14.0 cm thick, but heights were measured only from 48.5 to 60.0 cm
+cedars: check tree B19: 18.0 cm thick, but heights were measured only from 28.0 to 305.0 cm
+owner,trees,estimated_heights,proceeds
+Aoki,2,0,41150.00
+Mori,2,1,6280.00
 ```
 
 A measured tree is doubtful if it's under 20 or over 200 times as tall as it's thick. One whose
@@ -146,11 +161,7 @@ counted.
 A tree gets no log if its pattern's first one fails, as a long log does on a bent tree. It's still
 felled, listed and charged for. If another listed pattern would give any such trees a log, one last
 line counts them, doubtful or not, and names the thickest, or the first in the file among equals.
-The second run above, with rates and costs, gives this:
-
-```text
-cedars: trees with no log by the plan, but some by another pattern: 1 (the thickest is tree 11, 15.2 cm)
-```
+That's the warning about tree 11 in the runs above that have rates and costs.
 
 Warnings change neither the output nor the exit code.
 
@@ -179,95 +190,55 @@ Warnings change neither the output nor the exit code.
   the hundredths that are left go one each to the owners who were rounded down the most, or in a tie
   to the one who's listed first. If the stand has no volume at all, the owners pay equal parts.
 
-On four idle cores, three million trees and 1,024 patterns take about 0.03 s and 25 MB. Listing
-their logs takes 0.06 s and 35 MB, apart from storing the text. `slow/district.sh tmp/cedars` times
-that. With `COSTS=1` it has rates and costs, and with `ROAD=1` a road, which adds next to no time.
-Hauling adds about a fifth, and so does the mill's list. It's quickest when each plot's tags count
-up and no cell needs quotes. A file of trees that has a mistake or an empty row above its header may
-be read on one core. A tree that gets no log is tried with each length that a pattern begins with,
-so millions of such trees and a thousand such lengths take a few seconds.
+## How fast it is
+
+On four idle cores, three million trees and 1,024 patterns take about 0.05 s and 25 MB, and listing
+their logs takes about 0.08 s and 35 MB. `slow/district.sh tmp/cedars` times that. Set `COSTS=1` to
+give it rates and costs, or `ROAD=1` to give it a road.
+
+The program is quickest when each plot's tags count up, no cell needs quotes, and the file of trees
+has no mistake and no empty row above its header. Millions of trees that get no log, with patterns
+that begin with a thousand different lengths, take a few seconds.
 
 ## How sure it is
 
-The program cuts trees in three places:
+What's proved holds for every input that gets an answer. What's tested has held on the examples and
+the random stands that were tried. The proofs are about the figures that the program works out, and
+nothing proves that it never stops with an internal error.
 
-- *Exact cutting* takes one log at a time, in whole numbers. It gives the list of trees.
-- The *trials* are fast loops that try every pattern on every tree, so that a plan can be chosen.
-- The *saw* is a fast loop that cuts each tree by that plan. It gives the owners' totals, the list of
-  logs and the mill's list.
+These things are proved:
 
-The proofs are about the figures that are worked out, on every input that gets an answer. Reading
-the files and options, and nearly all of the printing, is only tested. Nothing proves that the
-program never stops with a panic.
+- A tree's logs, saw cuts, stump and top add up exactly to its height, and no wood is sold twice.
+- The logs follow the pattern until one doesn't fit or is under its limit. A length's limit is its
+  thinnest class that pays.
+- Each log is put in the highest class that it reaches. Its diameter, volume, price and hauling are
+  rounded down as described above.
+- Each tree and each log is charged once, and what's kept is exactly sales less costs.
+- Each owner is credited with their own trees, once each, and the owners add up to the stand.
+- The owners' parts of the road add up to its cost, and each is within a hundredth of its exact
+  share.
+- The mill's list counts every log once, so it adds up to the stand's volume and sales.
+- A measured height is never replaced, and an estimated one is marked.
+- The crew gets no more instructions than were asked for.
+- Each of the two kinds of warning takes in every tree that it should, once, and no other tree.
 
-Proved:
+That the plan is the best one is only partly proved. The program first works out what each size of
+tree would earn by each pattern, and that step is only tested. If it's right, then it's proved that
+no other plan with that many instructions earns more. A slip there could choose a poorer plan, or
+misstate a band's value or the report's last line, but it couldn't misprice a log or an owner's
+share under the plan that's printed. Every run also checks that the bands add up to the stand
+before the road, and stops if they don't.
 
-- In exact cutting, a tree's logs, saw cuts, stump and top add up exactly to its height, and no logs
-  overlap. The logs follow the pattern, which stops early just at a log that doesn't fit or reaches
-  no class that pays.
-- A length's limit is its thinnest class that doesn't lose money on a log of just its diameter,
-  before rounding. If every class would lose, no log of that length is cut.
-- In exact cutting, each log gets the highest class of its length that its thin end, less its bow,
-  reaches. The thin end is the formula's exact value, rounded down.
-- A log's volume, price and hauling are rounded down as described above. A tree's sales are its
-  logs' prices, and its costs are each log's hauling and one felling. For each tree, each owner and
-  the stand, what's kept is exactly sales less costs.
-- The saw cuts the same logs as exact cutting, with the same classes, volumes, prices and hauling.
-  The fast loops work in floats, but that never changes a thin end or a bow.
-- Before the road, the stand's volume, sales and costs are the sums of its trees', each cut exactly
-  by the pattern for its band. An owner's volume, sales, costs, trees and estimated heights are
-  those of that owner's trees, each counted once. The owners' totals add up to the stand's.
-- Each owner's part of the road is less than a hundredth from their exact proportion, or from an
-  equal part if the stand has no volume. It's never negative, and is 0 for an owner with no volume
-  if others have some. The parts add up to the road, and each is added to its owner's costs alone.
-- Cut by a given pattern, a tree has the same logs and worth with or without a road. That the road
-  doesn't change which plan is chosen is only tested.
-- The mill's list counts every log once, in the row for its length and class, so it adds up to the
-  stand's volume and sales. Its rows are in order, and none is empty.
-- A tree's measurements are kept as they were read, and a height that wasn't measured is marked as
-  estimated.
-- A row in the list of trees has its tree's tag, owner, mark and value.
-- A line in the list of logs has its tree's tag, owner and mark, and the figures from exact cutting,
-  down to the printed text. That's proved for each batch of about 800 trees in which no name needs
-  quotes or a `'`. Other batches are only tested.
-- There are no more instructions than were asked for. If the trials are right about what each size
-  of tree earns by each pattern, no other plan within that limit earns more after costs.
-- The trials start from each log's exact price less hauling, and miss no log that would sell. That
-  leaves out logs over 20,000,000. Their sums never overflow unnoticed.
-- Every doubtful tree is named or counted, once, and no other tree is. Those named are the first 20,
-  each with its own tag and measurements, and the range of diameters is that of the measured trees.
-- Every tree that exact cutting gives no log by the plan, but some by another listed pattern, is
-  counted once, and no other tree is. The one that's named is among them, with its own tag and
-  diameter, and none of them is thicker. That it's the first of equals is only tested.
+These things are only tested:
 
-Checked on every run, which stops with a panic if one fails:
+- The files and the options are read and handed on correctly, and mistakes in them are refused.
+- Missing heights are estimated as described above.
+- A run with a log over 20,000,000 is refused.
+- The road doesn't change which plan is chosen.
+- Ties go the right way, between plans, between equally thick trees and for the road's odd
+  hundredths.
+- The report, the warnings and the lists print the figures that were worked out. Only a part of that
+  is proved, for the lists of trees, owners and logs.
 
-- The bands are in order and cover every diameter.
-- The report's bands add up to the stand's trees, and to its value before the road. The bands come
-  from the trials and the stand from the saw, so this compares the chosen plan's total with exact
-  cutting.
-- Up to four trees get the same value from the trials as from exact cutting, by every pattern.
-- When a run is refused for a log over 20,000,000, exact cutting finds such a log too.
-- The trees' measurements are in their ranges, and the trials' merged patterns have the shape that
-  the proof about overflow relies on.
-
-Only tested:
-
-- What the trials say that each size earns by each pattern, which takes sorting the trees by size,
-  merging the patterns, and looking up and adding their logs. That's compared with exact cutting,
-  and the plan with trying every plan on small stands. A slip there could choose a plan that earns
-  less, or misstate a band or what the best pattern for each tree would earn, but couldn't misprice
-  a log or an owner's share of the plan that's printed.
-- That every run with a log over 20,000,000 is refused, and that the tree that's named has one.
-- Reading the files, so that each line that isn't empty is one tree or one price, and refusing a tag
-  that's repeated. The scanner that reads ordinary rows of trees is compared with the plain reader,
-  and `test/agree.sh` gives it every diameter, height and bend.
-- Refusing money with more than two decimals, and an owner that's a ditto mark.
-- Handing each option on to the proved code, such as the bark, stump, kerf, costs and road.
-- The estimates of height, the choice among plans that earn the same, and which owners pay the
-  road's odd hundredths.
-- Printing the report, the warnings and the lists. That includes the crew's instructions, the road's
-  column, the minus sign on a loss, which names need quotes or a `'`, and that a list has every
-  tree's rows once and in order.
-
-Most of the lemmas are in `src/proofs`.
+`stet prove` checks the proofs, and `stet test --scripts` runs the tests, which include the examples
+on this page.
