@@ -371,9 +371,10 @@ pub inline fn Measurements.spans_after(self, before: Spans, from: Size, to: Size
   claim result.are_of(@trees, from, to)
 
   measured_end = before.measured.end + @count_measured(from, to)
+
+  // The trees before these are of one kind or the other, and each kind keeps their order.
   proof {
     kinds_add_up(@trees[..from])
-    kinds_add_up(@trees[..to])
     are_together(@trees, from, to, true)
     are_together(@trees, from, to, false)
   }

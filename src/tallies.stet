@@ -1,5 +1,5 @@
-// The walk that the searches for trees to warn of share. It takes a stretch's measured trees and
-// then its estimated ones, since that's how they're kept.
+// Counts the trees that a warning is about. It walks a stretch's measured trees and then its
+// estimated ones, since that's how they're kept.
 import ./measurements { Packed, diameter_of, height_of, is_same, is_same_but_height, of_kind }
 import ./stand as stands { Noted, Stand, Stretch }
 

@@ -114,11 +114,7 @@ proof fn counts_trees(trees: [Packed], saw: Saw, estimates_cm: [u16]) {
   claim trees.sum(tree => amount(tree, :estimated_heights, saw, estimates_cm))
     == of_kind(trees, false).size
 
-  if trees.last() is some(last) {
-    counts_trees(trees[..trees.size - 1], saw, estimates_cm)
-    unfold amount(last, :trees, saw, estimates_cm)
-    unfold amount(last, :estimated_heights, saw, estimates_cm)
-  }
+  if trees.last() is some(last) { counts_trees(trees[..trees.size - 1], saw, estimates_cm) }
 }
 
 proof fn adds_up_run(
@@ -146,12 +142,6 @@ proof fn adds_up_run(
       == trees.sum(tree => amount(tree, :booked(quantity), saw, estimates_cm))
   } by {
     measurements.splits_by_kind(trees, tree => amount(tree, :booked(quantity), saw, estimates_cm))
-  }
-
-  prove every measure: Measure {
-    share.amount(measure) == trees.sum(tree => amount(tree, measure, saw, estimates_cm))
-  } by {
-    cases measure
   }
 }
 
