@@ -141,6 +141,8 @@ fn count_in(stand: Stand, stretch: Stretch, sampled: Sampled) -> Int {
   proved require stand.has(stretch)
   claim result == doubtful(stand.noted_in(stretch), sampled).size
 
+  // Without this step, the proof takes a long search.
+  proof counts_doubtful(stand.noted_in(stretch), sampled)
   Tally.of(stand, stretch, sampled).count
 }
 

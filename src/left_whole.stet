@@ -133,10 +133,22 @@ fn FirstLogs.new(survey: Survey, chosen: Plan) -> FirstLogs {
   lengths_cm.dedup()
   by_rule =
     chosen.rules.map(rule => FirstLog.of(survey.patterns[rule.pattern].lengths_cm[0], conditions))
+  listed = lengths_cm.map(cm => FirstLog.of(cm, conditions))
+
+  // Without these steps, the proof takes a long search.
+  prove every pattern in survey.patterns { lengths_cm.has(pattern.lengths_cm[0]) }
+  prove every cm in lengths_cm {
+    any log in listed { log.length_cm == cm }
+  }
+
+  prove every cm in lengths_cm {
+    any pattern in survey.patterns { pattern.lengths_cm.first() == cm }
+  }
+
   FirstLogs {
     gauge: Gauge.new(conditions.taper, extent.shortest_cm, extent.tallest_cm),
     conditions,
-    listed: lengths_cm.map(cm => FirstLog.of(cm, conditions)),
+    listed,
     planned: List.filled_by(max_diameter_cm + 1, cm => by_rule[chosen.rule_for(max(10 * cm, 1))]),
   }
 }

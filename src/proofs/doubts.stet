@@ -63,3 +63,9 @@ proof fn joins_trees(a: Sampled, first: [Packed], b: Sampled, second: [Packed]) 
   require a.is_of(first), b.is_of(second)
   claim a.joined(b).is_of(first + second)
 }
+
+proof fn counts_doubtful(trees: [Noted], sampled: Sampled) {
+  claim doubtful(trees, sampled).size == trees.count(noted => sampled.seeks(noted.tree))
+
+  if trees.size > 0 { counts_doubtful(trees[..trees.size - 1], sampled) }
+}
